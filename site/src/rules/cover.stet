@@ -1,0 +1,138 @@
+// Finds the parts of an edge that some triangles leave uncovered. Both the cut and the grip test
+// come down to this: a wall of the opening is a part of an outline that no other outline covers,
+// and a nut meets metal when a part of its outline is covered by none.
+import ./plane { Edge, Fraction, Place, Point, along, one, precedes, side, zero }
+
+// A triangle whose corners run clockwise. An outline is a fan of these round its center.
+pub data Wedge { center: Point, rim: Edge }
+
+pub data Stretch { from: Fraction, to: Fraction }
+
+// A wedge holds its own border, so a nut that only touches a wall hasn't met metal.
+pub spec fn holds(wedge: Wedge, place: Place) -> Bool {
+  side(wedge.rim, place) >= 0
+    and side(Edge { from: wedge.center, to: wedge.rim.from }, place) >= 0
+    and side(Edge { from: wedge.rim.to, to: wedge.center }, place) >= 0
+}
+
+pub spec fn is_inside(stretch: Stretch, t: Fraction) -> Bool {
+  precedes(stretch.from, t) and precedes(t, stretch.to)
+}
+
+spec fn is_on(stretch: Stretch?, t: Fraction) -> Bool {
+  stretch is some(s) and not precedes(t, s.from) and not precedes(s.to, t)
+}
+
+pub const whole = Stretch { from: zero, to: one }
+
+// Returns the stretches of `edge` that lie in none of the wedges, in order.
+pub fn uncovered(edge: Edge, wedges: [Wedge]) -> List<Stretch> {
+  claim every t: Fraction {
+    (any stretch in result { is_inside(stretch, t) })
+      == (is_inside(whole, t) and every wedge in wedges { not holds(wedge, along(edge, t)) })
+  }
+
+  claim every stretch in result { precedes(stretch.from, stretch.to) }
+
+  var open: List<Stretch> = [whole]
+  for wedge in wedges {
+    if open.is_empty() { break }
+    if covered(edge, wedge) is some(hidden) { open = without(open, hidden) }
+  }
+
+  open
+}
+
+fn covered(edge: Edge, wedge: Wedge) -> Stretch? {
+  claim every t: Fraction {
+    is_on(result, t) == (is_on(whole, t) and holds(wedge, along(edge, t)))
+  }
+
+  first = try right_of(wedge.rim, edge, whole)
+  second = try right_of(Edge { from: wedge.center, to: wedge.rim.from }, edge, first)
+  right_of(Edge { from: wedge.rim.to, to: wedge.center }, edge, second)
+}
+
+// Narrows a stretch of `edge` to the part that's on `line` or to its right.
+fn right_of(line: Edge, edge: Edge, stretch: Stretch) -> Stretch? {
+  claim every t: Fraction {
+    if is_on(whole, t) {
+      is_on(result, t) == (is_on(stretch, t) and side(line, along(edge, t)) >= 0)
+    }
+  }
+
+  (start, end) = (line.side_of(edge.from), line.side_of(edge.to))
+  prove every t: Fraction {
+    side(line, along(edge, t)) == start * (t.bottom - t.top) + end * t.top
+  }
+
+  if start >= 0 and end >= 0 { return stretch }
+  if start < 0 and end < 0 { return none }
+  if start < 0 {
+    stretch.starting_at(Fraction { top: -start, bottom: end - start })
+  } else {
+    stretch.ending_at(Fraction { top: start, bottom: start - end })
+  }
+}
+
+fn Stretch.starting_at(self, entry: Fraction) -> Stretch? {
+  claim every t: Fraction {
+    is_on(result, t) == (is_on(self, t) and not precedes(t, entry))
+  }
+
+  if @to.is_before(entry) { return none }
+  if @from.is_before(entry) { Stretch { ..self, from: entry } } else { self }
+}
+
+fn Stretch.ending_at(self, exit: Fraction) -> Stretch? {
+  claim every t: Fraction {
+    is_on(result, t) == (is_on(self, t) and not precedes(exit, t))
+  }
+
+  if exit.is_before(@from) { return none }
+  if exit.is_before(@to) { Stretch { ..self, to: exit } } else { self }
+}
+
+fn without(stretches: [Stretch], hidden: Stretch) -> List<Stretch> {
+  claim every t: Fraction {
+    (any stretch in result { is_inside(stretch, t) })
+      == (not is_on(hidden, t) and any stretch in stretches { is_inside(stretch, t) })
+  }
+
+  claim every stretch in result { precedes(stretch.from, stretch.to) }
+
+  var left = List<Stretch>()
+  for at, stretch in stretches {
+    invariant every t: Fraction {
+      (any part in left { is_inside(part, t) })
+        == (not is_on(hidden, t) and any part in stretches[..at] { is_inside(part, t) })
+    }
+
+    if stretch.before(hidden.from) is some(head) { left.push(head) }
+    if stretch.after(hidden.to) is some(tail) { left.push(tail) }
+  }
+
+  left
+}
+
+fn Stretch.before(self, limit: Fraction) -> Stretch? {
+  claim every t: Fraction {
+    (result is some(part) and is_inside(part, t)) == (is_inside(self, t) and precedes(t, limit))
+  }
+
+  claim if result is some(part) { precedes(part.from, part.to) }
+
+  to = if limit.is_before(@to) { limit } else { @to }
+  if @from.is_before(to) { Stretch { ..self, to } } else { none }
+}
+
+fn Stretch.after(self, limit: Fraction) -> Stretch? {
+  claim every t: Fraction {
+    (result is some(part) and is_inside(part, t)) == (is_inside(self, t) and precedes(limit, t))
+  }
+
+  claim if result is some(part) { precedes(part.from, part.to) }
+
+  from = if @from.is_before(limit) { limit } else { @from }
+  if from.is_before(@to) { Stretch { ..self, from } } else { none }
+}

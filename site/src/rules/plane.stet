@@ -1,0 +1,45 @@
+// Points and lines, in whole micrometers so that nothing about them is rounded. As on a screen, y
+// points down.
+
+pub const per_millimeter = 1000
+
+pub data Point { x: Int = 0, y: Int = 0 }
+pub data Edge { from: Point, to: Point }
+
+// How far along an edge something is, from 0 at its start to 1 at its end.
+pub data Fraction { top: Int, bottom: Int } where bottom > 0
+
+pub const zero = Fraction { top: 0, bottom: 1 }
+pub const one = Fraction { top: 1, bottom: 1 }
+
+pub fn Fraction.is_before(self, other: Fraction) -> Bool {
+  claim result == precedes(self, other)
+
+  @top * other.bottom < other.top * @bottom
+}
+
+// This is positive for a point on the right of someone who walks along the edge, and zero for one
+// on its line. Outlines run clockwise, so their inside is on the right.
+pub fn Edge.side_of(self, point: Point) -> Int {
+  claim result == side(self, Place { x: point.x, y: point.y, scale: 1 })
+
+  (@to.x - @from.x) * (point.y - @from.y) - (@to.y - @from.y) * (point.x - @from.x)
+}
+
+// For claims, the exact point (x / scale, y / scale), which may lie between micrometers.
+pub spec data Place { x: Int, y: Int, scale: Int }
+
+pub spec fn along(edge: Edge, t: Fraction) -> Place {
+  Place {
+    x: edge.from.x * (t.bottom - t.top) + edge.to.x * t.top,
+    y: edge.from.y * (t.bottom - t.top) + edge.to.y * t.top,
+    scale: t.bottom,
+  }
+}
+
+pub spec fn side(edge: Edge, place: Place) -> Int {
+  (edge.to.x - edge.from.x) * (place.y - edge.from.y * place.scale)
+    - (edge.to.y - edge.from.y) * (place.x - edge.from.x * place.scale)
+}
+
+pub spec fn precedes(a: Fraction, b: Fraction) -> Bool { a.top * b.bottom < b.top * a.bottom }
