@@ -15,6 +15,14 @@ pub spec fn holds(wedge: Wedge, place: Place) -> Bool {
     and side(Edge { from: wedge.rim.to, to: wedge.center }, place) >= 0
 }
 
+pub fn Wedge.contains(self, point: Point) -> Bool {
+  claim result == holds(self, Place { x: point.x, y: point.y, scale: 1 })
+
+  @rim.side_of(point) >= 0
+    and Edge { from: @center, to: @rim.from }.side_of(point) >= 0
+    and Edge { from: @rim.to, to: @center }.side_of(point) >= 0
+}
+
 pub spec fn is_inside(stretch: Stretch, t: Fraction) -> Bool {
   precedes(stretch.from, t) and precedes(t, stretch.to)
 }

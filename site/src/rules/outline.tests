@@ -1,0 +1,42 @@
+import ./helpers { at, block, every_kind }
+import ./nuts
+
+fn corners(placed: Placed, turn: Turn = 0) -> List<(Int, Int)> {
+  placed.outline(turn: turn).map(wedge => (wedge.rim.from.x, wedge.rim.from.y))
+}
+
+fn distance(a: Point, b: Point) -> F64 { F64(a.x - b.x).hypot(F64(a.y - b.y)) }
+
+test "an outline is drawn round the nut's center" {
+  expect corners(at(block(4.0), 10.0, -1.0))
+    == [(12_000, 1000), (8000, 1000), (8000, -3000), (12_000, -3000)]
+}
+
+test "a pose and a twist both turn a nut clockwise about its own center" {
+  kite = nuts.kite(10.0)
+  expect corners(at(kite, 3.0, 2.0))[0] == (13_000, 2000)
+  expect corners(at(kite, 3.0, 2.0, degrees: 90))[0] == (3000, 12_000)
+  expect corners(at(kite, 3.0, 2.0), turn: 300)[0] == (11_660, 7000)
+  expect corners(at(kite, 3.0, 2.0, degrees: 30), turn: -1200)[0] == (3000, -8000)
+}
+
+test "turning keeps every corner's distance from the center and its neighbor" (
+  pose: Pose,
+  turn: Turn,
+) {
+  for nut in every_kind(9.0) {
+    upright = at(nut, 0.0, 0.0).outline()
+    for i, wedge in Placed { nut, pose }.outline(turn: turn) {
+      (rim, before) = (wedge.rim, upright[i].rim)
+      expect distance(rim.from, pose.center()).is_near(F64(nut.corners[i].reach), 0.71)
+      expect distance(rim.from, rim.to).is_near(distance(before.from, before.to), 2.83)
+    }
+  }
+}
+
+test "a nut contains its border, but not the gap between its arms" {
+  cross = at(nuts.cross(10.0), 0.0, 0.0)
+  expect cross.contains(Point { x: 9511, y: 0 }) and cross.contains(Point {})
+  expect not cross.contains(Point { x: 9512, y: 0 })
+  expect not cross.contains(Point { x: 4000, y: 4000 })
+}
