@@ -33,6 +33,13 @@ spec fn is_on(stretch: Stretch?, t: Fraction) -> Bool {
 
 pub const whole = Stretch { from: zero, to: one }
 
+// Adding the tops and the bottoms gives a fraction between the two, and keeps its numbers small.
+pub fn Stretch.somewhere(self) -> Fraction {
+  claim if precedes(@from, @to) { is_inside(self, result) }
+
+  Fraction { top: @from.top + @to.top, bottom: @from.bottom + @to.bottom }
+}
+
 // Returns the stretches of `edge` that lie in none of the wedges, in order.
 pub fn uncovered(edge: Edge, wedges: [Wedge]) -> List<Stretch> {
   claim every t: Fraction {
@@ -143,4 +150,19 @@ fn Stretch.after(self, limit: Fraction) -> Stretch? {
 
   from = if @from.is_before(limit) { limit } else { @from }
   if from.is_before(@to) { Stretch { ..self, from } } else { none }
+}
+
+pub spec fn is_clockwise(wedge: Wedge) -> Bool {
+  side(wedge.rim, Place { x: wedge.center.x, y: wedge.center.y, scale: 1 }) >= 0
+}
+
+pub proof fn holds_its_rim(wedge: Wedge, t: Fraction) {
+  require is_clockwise(wedge) and is_inside(whole, t)
+  claim holds(wedge, along(wedge.rim, t))
+
+  area = side(wedge.rim, Place { x: wedge.center.x, y: wedge.center.y, scale: 1 })
+  place = along(wedge.rim, t)
+  prove side(wedge.rim, place) == 0
+  prove side(Edge { from: wedge.center, to: wedge.rim.from }, place) == area * t.top
+  prove side(Edge { from: wedge.rim.to, to: wedge.center }, place) == area * (t.bottom - t.top)
 }

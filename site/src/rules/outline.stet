@@ -12,7 +12,7 @@ pub const blank_radius = 21 * per_millimeter
 pub type Reach = Int where 0 <= it <= blank_radius
 pub type Offset = Int where -blank_radius <= it <= blank_radius
 pub type Degrees = Int where 0 <= it < 360
-pub type Turn = Int where -full_turn <= it <= full_turn
+pub type Turn = Int where 0 <= it < full_turn
 
 // A corner is given by its direction and distance from the nut's center, where the bolt is. So
 // turning a nut only adds to its bearings, and can neither move that center nor change the shape.
@@ -46,7 +46,7 @@ pub fn Placed.outline(self, turn: Turn = 0) -> List<Wedge> {
 
 // This is the only rounding that a verdict depends on, and it's to the nearest micrometer.
 fn locate(corner: Corner, pose: Pose, turn: Turn) -> Point {
-  bearing = (corner.bearing + pose.degrees * per_degree + turn).floor_mod(full_turn)
+  bearing = (corner.bearing + pose.degrees * per_degree + turn) % full_turn
   radians = (F64(bearing) / F64(per_degree)).to_radians()
   Point {
     x: pose.x + scaled(corner.reach, radians.cos()),

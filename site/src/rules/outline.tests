@@ -17,7 +17,7 @@ test "a pose and a twist both turn a nut clockwise about its own center" {
   expect corners(at(kite, 3.0, 2.0))[0] == (13_000, 2000)
   expect corners(at(kite, 3.0, 2.0, degrees: 90))[0] == (3000, 12_000)
   expect corners(at(kite, 3.0, 2.0), turn: 300)[0] == (11_660, 7000)
-  expect corners(at(kite, 3.0, 2.0, degrees: 30), turn: -1200)[0] == (3000, -8000)
+  expect corners(at(kite, 3.0, 2.0, degrees: 30), turn: 2400)[0] == (3000, -8000)
 }
 
 test "turning keeps every corner's distance from the center and its neighbor" (

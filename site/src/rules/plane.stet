@@ -26,6 +26,22 @@ pub fn Edge.side_of(self, point: Point) -> Int {
   (@to.x - @from.x) * (point.y - @from.y) - (@to.y - @from.y) * (point.x - @from.x)
 }
 
+// A position in millimeters, for measuring and drawing. No verdict depends on one.
+pub data Spot { x: F64 = 0.0, y: F64 = 0.0 }
+pub Spot is vector
+
+pub fn Spot.length(self) -> F64 { @x.hypot(@y) }
+
+// Each coordinate comes from one division of two exact numbers. So however a point is reached, and
+// along whichever edge, it gives the very same Spot.
+pub fn Edge.spot_at(self, t: Fraction) -> Spot {
+  divisor = F64(t.bottom * per_millimeter)
+  Spot {
+    x: F64(@from.x * (t.bottom - t.top) + @to.x * t.top) / divisor,
+    y: F64(@from.y * (t.bottom - t.top) + @to.y * t.top) / divisor,
+  }
+}
+
 // For claims, the exact point (x / scale, y / scale), which may lie between micrometers.
 pub spec data Place { x: Int, y: Int, scale: Int }
 

@@ -1,0 +1,135 @@
+// The test that each nut gets: it's seated where it was placed, and twisted each way about its own
+// center, a tenth of a degree at a time, until it meets metal.
+import ./cover { Wedge, holds, holds_its_rim, is_clockwise, is_inside, uncovered, whole }
+import ./outline { Placed, Turn, full_turn }
+import ./plane { Fraction, Place, Spot, along, side }
+
+// The most that a nut may turn, either way, before it has to meet metal.
+pub type Play = Int where 0 < it < full_turn / 2
+
+// A loose nut does jam in the end, but only after more than the allowed play.
+pub type Verdict = gripped | loose | spins
+
+// How far the nut had been twisted when it first met metal, and where that was.
+pub data Jam { turn: Turn, spot: Spot }
+pub data Stops { clockwise: Jam, counterclockwise: Jam }
+
+// A nut that spins has no stops.
+pub data Trial { stops: Stops?, verdict: Verdict }
+
+// This defines the opening: there's metal everywhere but in the placed outlines.
+pub spec fn is_metal(placed: [Placed], place: Place) -> Bool {
+  every nut in placed {
+    every wedge in nut.outline() { not holds(wedge, place) }
+  }
+}
+
+pub spec fn meets_metal(placed: [Placed], nut: Placed, turn: Turn) -> Bool {
+  any wedge in nut.outline(turn: turn) {
+    any t: Fraction {
+      is_inside(whole, t) and is_metal(placed, along(wedge.rim, t))
+    }
+  }
+}
+
+// Gives each placed nut its one trial, in the order that they're listed.
+pub fn try_all(placed: [Placed], play: Play) -> List<Trial> {
+  claim result.size == placed.size
+  claim every i, nut in placed { is_fair(result[i].verdict, placed, nut, play) }
+
+  placed.map(nut => try_nut(placed, nut, play))
+}
+
+// Turning counterclockwise by some angle is the same as turning clockwise by the rest of a turn.
+pub spec fn is_fair(verdict: Verdict, placed: [Placed], nut: Placed, play: Play) -> Bool {
+  tightens = any turn in 1..=play { meets_metal(placed, nut, turn) }
+  loosens = any turn in (full_turn - play)..full_turn { meets_metal(placed, nut, turn) }
+  ever_jams = any turn in 1..full_turn { meets_metal(placed, nut, turn) }
+  (verdict == :gripped) == (tightens and loosens) and (verdict == :spins) == not ever_jams
+}
+
+fn try_nut(placed: [Placed], nut: Placed, play: Play) -> Trial {
+  claim is_fair(result.verdict, placed, nut, play)
+  claim (result.stops is none) == (result.verdict == :spins)
+
+  clockwise = jam_clockwise(placed, nut) else return Trial { stops: none, verdict: :spins }
+  counterclockwise = jam_counterclockwise(placed, nut) else panic("a jam is met from both sides")
+  is_gripped = clockwise.turn <= play and counterclockwise.turn <= play
+  Trial {
+    stops: Stops { clockwise, counterclockwise },
+    verdict: if is_gripped { :gripped } else { :loose },
+  }
+}
+
+fn jam_clockwise(placed: [Placed], nut: Placed) -> Jam? {
+  claim if result is some(jam) { jam.turn > 0 and meets_metal(placed, nut, jam.turn) }
+  claim every turn in 1..(result?.turn else full_turn) { not meets_metal(placed, nut, turn) }
+
+  opening = wedges_of(placed)
+  for turn in 1..full_turn {
+    if contact(nut.outline(turn: turn), opening) is some(spot) { return Jam { turn, spot } }
+  }
+
+  none
+}
+
+fn jam_counterclockwise(placed: [Placed], nut: Placed) -> Jam? {
+  claim if result is some(jam) {
+    jam.turn > 0 and meets_metal(placed, nut, full_turn - jam.turn)
+  }
+
+  claim every turn in (full_turn - (result?.turn else full_turn) + 1)..full_turn {
+    not meets_metal(placed, nut, turn)
+  }
+
+  opening = wedges_of(placed)
+  for turn in reverse 1..full_turn {
+    if contact(nut.outline(turn: turn), opening) is some(spot) {
+      return Jam { turn: full_turn - turn, spot }
+    }
+  }
+
+  none
+}
+
+spec fn is_outside(opening: [Wedge], place: Place) -> Bool {
+  every wedge in opening { not holds(wedge, place) }
+}
+
+fn wedges_of(placed: [Placed]) -> List<Wedge> {
+  claim every place: Place { is_outside(result, place) == is_metal(placed, place) }
+
+  placed.flat_map(nut => nut.outline())
+}
+
+// Finds a spot where the outline has left the opening.
+fn contact(outline: [Wedge], opening: [Wedge]) -> Spot? {
+  claim (result is not none) == any wedge in outline {
+    any t: Fraction {
+      is_inside(whole, t) and is_outside(opening, along(wedge.rim, t))
+    }
+  }
+
+  for wedge in outline {
+    if uncovered(wedge.rim, opening).first() is some(stretch) {
+      return wedge.rim.spot_at(stretch.somewhere())
+    }
+  }
+
+  none
+}
+
+// Whatever else is placed, a nut goes into the opening at the pose where it was cut.
+pub proof fn admits(placed: [Placed], index: Size) {
+  require index < placed.size
+  require every wedge in placed[index].outline() { is_clockwise(wedge) }
+  claim not meets_metal(placed, placed[index], 0)
+
+  prove every wedge in placed[index].outline() {
+    every t: Fraction {
+      if is_inside(whole, t) { holds(wedge, along(wedge.rim, t)) }
+    }
+  } by {
+    holds_its_rim(wedge, t)
+  }
+}

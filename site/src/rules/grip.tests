@@ -1,0 +1,69 @@
+import ./helpers { at, block, every_kind }
+import ./nuts
+import ./outline { Pose }
+
+fn verdicts(placed: [Placed], play: Play) -> List<Verdict> {
+  try_all(placed, play).map(trial => trial.verdict)
+}
+
+// The last nut's clockwise and counterclockwise jams, in tenths of a degree.
+fn turns(placed: [Placed]) -> (Int, Int)? {
+  stops = try try_all(placed, 50)[placed.size - 1].stops
+  (stops.clockwise.turn, stops.counterclockwise.turn)
+}
+
+test "every kind of nut is snug in its own hole" {
+  for nut in every_kind(9.0) { expect turns([at(nut, 1.3, -2.0, degrees: 17)]) == (1, 1) }
+}
+
+test "a small nut in the middle of a big one spins" {
+  placed = [at(nuts.hex(10.0), 0.0, 0.0), at(nuts.square(8.6), 0.0, 0.0)]
+  expect verdicts(placed, 1700) == [:gripped, :spins]
+}
+
+// The corners are 5√2 from the center and the walls are 6, and 45° − acos(6 / 5√2) is 13.05°.
+test "a square in a larger square jams at the angle that trigonometry gives" {
+  placed = [at(block(12.0), 0.0, 0.0), at(block(10.0), 0.0, 0.0)]
+  expect turns(placed) == (131, 131)
+  expect verdicts(placed, 131) == [:gripped, :gripped]
+  expect verdicts(placed, 130) == [:gripped, :loose]
+}
+
+test "a nut that jams soon enough in only one direction is loose" {
+  ahead = [at(block(12.0), 0.0, 0.0), at(block(10.0), 0.0, 0.0, degrees: 10)]
+  behind = [at(block(12.0), 0.0, 0.0), at(block(10.0), 0.0, 0.0, degrees: 350)]
+  expect turns(ahead) == (31, 231) and turns(behind) == (231, 31)
+  expect verdicts(ahead, 50)[1] == :loose and verdicts(behind, 50)[1] == :loose
+}
+
+test "a nut turns about its own center, so one that's tucked against a wall is gripped" {
+  placed = [at(block(20.0), 0.0, 0.0), at(block(6.0), 7.0, 0.0)]
+  stops = try_all(placed, 50)[1].stops else panic("it spun")
+  expect (stops.clockwise.turn, stops.counterclockwise.turn) == (1, 1)
+
+  // Clockwise, it's the upper right corner that swings into the wall.
+  expect stops.clockwise.spot.x > 10.0 and stops.clockwise.spot.y < 0.0
+  expect stops.counterclockwise.spot.x > 10.0 and stops.counterclockwise.spot.y > 0.0
+}
+
+test "a corner that just touches a wall as it passes hasn't met metal" {
+  expect turns([at(block(20.0), 0.0, 0.0), at(nuts.triangle(10.0), 0.0, 0.0)]) is none
+  expect turns([at(block(20.0), 0.0, 0.0), at(nuts.triangle(10.01), 0.0, 0.0, degrees: 15)])
+    is not none
+}
+
+// The wing nut's waist is a corner of metal 5.6 from the middle, and the bar's long sides are 5.541
+// from there. They reach it after acos(5.541 / 5.6), or 8.34°, while the bar's corners are clear.
+test "a corner of the metal can stop a nut by its flat" {
+  placed = [at(nuts.wing(20.0), 0.0, 0.0), at(nuts.bar(16.2), 0.0, 0.0)]
+  expect turns(placed) == (84, 84)
+}
+
+// This is what `admits` requires. Moving a nut doesn't change it, so these are all the cases.
+test "the wedges of every kind of nut run clockwise at every angle" {
+  for nut in every_kind(4.0) {
+    for degrees in 0..360 {
+      expect at(nut, 0.0, 0.0, degrees: degrees).outline().all(w => w.rim.side_of(w.center) > 0)
+    }
+  }
+}
