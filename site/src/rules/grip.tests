@@ -1,4 +1,4 @@
-import ./helpers { at, block, every_kind }
+import ./helpers { Sample, at, block, distance_to_border, encloses, every_kind, polygon }
 import ./nuts
 import ./outline { Pose }
 
@@ -64,6 +64,44 @@ test "the wedges of every kind of nut run clockwise at every angle" {
   for nut in every_kind(4.0) {
     for degrees in 0..360 {
       expect at(nut, 0.0, 0.0, degrees: degrees).outline().all(w => w.rim.side_of(w.center) > 0)
+    }
+  }
+}
+
+// The model rounds nothing, so it may differ from the rules by a micrometer or two.
+fn is_in_opening(opening: [List<Spot>], spot: Spot) -> Bool {
+  opening.any(it => encloses(it, spot) or distance_to_border(it, spot) < 0.002)
+}
+
+fn is_clear(opening: [List<Spot>], outline: [Spot]) -> Bool {
+  List
+    .filled_by(outline.size * 10, i => {
+      (from, to) = (outline[i / 10], outline[(i / 10 + 1) % outline.size])
+      from + (to - from) * (F64(i % 10) / 10.0)
+    })
+    .all(spot => is_in_opening(opening, spot))
+}
+
+test "a plain model agrees on where a nut jams, and that it's clear until then" (
+  a: Sample,
+  b: Sample,
+) {
+  set_time_limit(120s)
+  placed = [a.placed(), at(nuts.hex(12.0), 0.0, 0.0), b.placed()]
+  opening = placed.map(nut => polygon(nut))
+  stops = try_nut(placed, placed[0], 50).stops else {
+    for step in 0..24 {
+      expect is_clear(opening, polygon(placed[0], degrees: F64(step) * 15.1))
+    }
+
+    return
+  }
+
+  for (jam, sign) in [(stops.clockwise, 0.1), (stops.counterclockwise, -0.1)] {
+    expect distance_to_border(polygon(placed[0], degrees: F64(jam.turn) * sign), jam.spot) < 0.002
+    expect opening.all(it => not encloses(it, jam.spot) or distance_to_border(it, jam.spot) < 0.002)
+    for turn in [jam.turn / 2, jam.turn - 1] {
+      expect is_clear(opening, polygon(placed[0], degrees: F64(turn) * sign))
     }
   }
 }

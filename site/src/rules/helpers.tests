@@ -1,6 +1,7 @@
 // What the tests of the rules share. Lengths here are in millimeters.
 import ./nuts
 import ./outline { Nut, Placed, Pose }
+import ./plane { Spot }
 
 pub fn at(nut: Nut, x: F64, y: F64, degrees: Int = 0) -> Placed {
   Placed { nut, pose: Pose { x: micrometers(x), y: micrometers(y), degrees } }
@@ -18,4 +19,55 @@ pub fn every_kind(size: F64) -> List<Nut> {
     nuts.ratchet(size), nuts.cross(size), nuts.tri_wing(size), nuts.wing(size), nuts.spline(size),
     nuts.kite(size), nuts.one_flat(size),
   ]
+}
+
+// A generated nut and pose. The values are coarse, so that edges and corners often coincide.
+pub data Sample {
+  kind: Int where 0 <= it < 16,
+  size: Int where 2 <= it <= 5,
+  x: Int where -4 <= it <= 4,
+  y: Int where -4 <= it <= 4,
+  twelfths: Int where 0 <= it < 12,
+  skew: Int where 0 <= it < 3,
+}
+
+pub fn Sample.placed(self) -> Placed {
+  nut = every_kind(F64(@size) * 2.0)[@kind]
+  at(nut, F64(@x) * 2.0, F64(@y) * 2.0, degrees: @twelfths * 30 + @skew * 7)
+}
+
+// A slow model that shares none of the rules' geometry. It works in floats, on plain polygons.
+pub fn polygon(placed: Placed, degrees: F64 = 0.0) -> List<Spot> {
+  center = Spot { x: F64(placed.pose.x), y: F64(placed.pose.y) }
+  placed.nut.corners.map(corner => {
+    angle = (F64(corner.bearing) / 10.0 + F64(placed.pose.degrees) + degrees).to_radians()
+    (center + Spot { x: angle.cos(), y: angle.sin() } * F64(corner.reach)) / 1000.0
+  })
+}
+
+// The spans of the line at height `y` that are inside the polygon.
+pub fn spans(polygon: [Spot], y: F64) -> List<(F64, F64)> {
+  var xs = List<F64>()
+  for i, a in polygon {
+    b = polygon[(i + 1) % polygon.size]
+    if (a.y > y) != (b.y > y) { xs.push(a.x + (y - a.y) / (b.y - a.y) * (b.x - a.x)) }
+  }
+
+  xs.sort_with((a, b) => a < b)
+  List.filled_by(xs.size / 2, i => (xs[2 * i], xs[2 * i + 1]))
+}
+
+pub fn encloses(polygon: [Spot], spot: Spot) -> Bool {
+  spans(polygon, spot.y).any(((left, right)) => left <= spot.x <= right)
+}
+
+pub fn distance_to_border(polygon: [Spot], spot: Spot) -> F64 {
+  var nearest = F64.infinity()
+  for i, a in polygon {
+    (edge, offset) = (polygon[(i + 1) % polygon.size] - a, spot - a)
+    t = (edge.x * offset.x + edge.y * offset.y) / (edge.x * edge.x + edge.y * edge.y)
+    nearest = min(nearest, (offset - edge * t.clamp(0.0, 1.0)).length())
+  }
+
+  nearest
 }
