@@ -1,0 +1,71 @@
+// Where a job's nuts are on the blank. Every nut on the list is always somewhere on it.
+import ./outline { Nut, Placed, Pose, Reach, blank_radius }
+
+// Nuts are moved in steps of a tenth of a millimeter.
+pub const step = 100
+
+// `leeway` is how far a job lets a nut's center be from the middle of the blank.
+pub type Layout { pub readonly placed: List<Placed>, pub readonly leeway: Reach }
+  claim every it in @placed { is_within(it.pose.x, it.pose.y, room_for(it.nut, @leeway)) }
+
+// How far a nut's center can go while the whole nut, at any angle, stays on the blank.
+fn room_for(nut: Nut, leeway: Reach) -> Reach {
+  claim result <= leeway
+  claim every corner in nut.corners { result + corner.reach <= blank_radius }
+
+  min(leeway, blank_radius - nut.reach())
+}
+
+fn is_within(x: Int, y: Int, room: Reach) -> Bool {
+  -room <= x <= room and -room <= y <= room and x * x + y * y <= room * room
+}
+
+// Every nut starts in the middle.
+pub fn Layout.new(nuts: [Nut], leeway: Reach) -> Layout {
+  claim result.placed.map(it => it.nut) == nuts and result.leeway == leeway
+
+  Layout { placed: nuts.map(nut => Placed { nut, pose: Pose {} }), leeway }
+}
+
+// Puts one nut at (x, y), or as far toward it from the middle as there's room for.
+pub fn Layout.put(edit self, index: Size, x: Int, y: Int, degrees: Int) {
+  require index < @placed.size
+  spec before = old @placed
+  claim @placed.size == before.size and @leeway == old @leeway
+  claim every i, it in @placed { it.nut == before[i].nut and (i == index or it == before[i]) }
+  claim @placed[index].pose.degrees == degrees.floor_mod(360)
+  claim if is_within(x, y, room_for(before[index].nut, @leeway)) {
+    @placed[index].pose.x == x and @placed[index].pose.y == y
+  }
+
+  spot = pulled_in(x, y, room_for(@placed[index].nut, @leeway))
+  @placed[index].pose = Pose { x: spot.0, y: spot.1, degrees: degrees.floor_mod(360) }
+}
+
+fn pulled_in(x: Int, y: Int, room: Reach) -> (Int, Int) {
+  claim is_within(result.0, result.1, room)
+  claim if is_within(x, y, room) { result == (x, y) }
+
+  if is_within(x, y, room) { return (x, y) }
+
+  // The distance is rounded up and the steps toward zero, so the check below should never fail.
+  distance = F64(x).hypot(F64(y)).ceil().to_int_clamped(1, Int.max_value())
+  (near_x, near_y) = (x * room / distance / step * step, y * room / distance / step * step)
+  if is_within(near_x, near_y, room) {
+    (near_x, near_y)
+  } else {
+    panic("it was pulled in too little")
+  }
+}
+
+pub fn Layout.poses(self) -> List<Pose> { @placed.map(it => it.pose) }
+
+// Takes up saved poses. Any that are missing or out of bounds leave a valid layout all the same.
+pub fn Layout.arrange(edit self, poses: [Pose]) {
+  claim @placed.size == (old @placed).size and @leeway == old @leeway
+  claim every i, it in @placed { it.nut == (old @placed)[i].nut }
+
+  for index, pose in poses {
+    if index < @placed.size { @put(index, pose.x, pose.y, pose.degrees) }
+  }
+}
