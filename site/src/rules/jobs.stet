@@ -1,0 +1,74 @@
+// The repairs that the station needs, from the easiest to the hardest.
+import ./grip { Play }
+import ./layout { Layout }
+import ./nuts
+import ./opening { Area }
+import ./outline { Nut, Reach, blank_radius }
+
+// An opening earns a second star at `good` and a third at `par`. Each par is a little above the
+// best layout that a long search found, and jobs.tests has those layouts.
+pub table Job  | title: Str     | play: Play | good: Area | par: Area | leeway: Reach {
+  handrail     | "Handrail"     | 120        | 2750       | 2600      | blank_radius
+  solar_array  | "Solar array"  | 100        | 2500       | 2390      | blank_radius
+  coolant_pump | "Coolant pump" | 80         | 2900       | 2750      | blank_radius
+  airlock      | "Airlock"      | 80         | 2700       | 2600      | 1000
+  plumbing     | "Old plumbing" | 60         | 3220       | 3150      | blank_radius
+  antenna      | "Antenna"      | 50         | 2750       | 2580      | blank_radius
+  gyroscope    | "Gyroscope"    | 40         | 3550       | 3390      | 1000
+  everything   | "Everything"   | 30         | 3750       | 3550      | blank_radius
+}
+
+claim every job: Job { job.par < job.good }
+
+pub fn Job.nuts(self) -> List<Nut> {
+  match self {
+    :handrail => [nuts.hex(10.0), nuts.square(7.0)]
+    :solar_array => [nuts.square(10.0), nuts.triangle(12.5), nuts.pentagon(6.0)]
+    :coolant_pump => [nuts.cross(11.0), nuts.bar(12.0), nuts.kite(12.0), nuts.octagon(4.5)]
+    :airlock => [nuts.star(12.5), nuts.square(10.0), nuts.triangle(6.5)]
+    :plumbing => [nuts.hex(11.0), nuts.worn(9.2), nuts.one_flat(8.5), nuts.octagon(8.0)]
+    :antenna => [
+      nuts.tri_wing(12.0), nuts.wing(11.5), nuts.kite(11.0), nuts.triangle(9.0), nuts.worn(4.5),
+    ]
+    :gyroscope => [
+      nuts.spline(11.0), nuts.wing(12.5), nuts.triangle(12.0), nuts.pentagon(6.6),
+      nuts.one_flat(6.4),
+    ]
+    :everything => [
+      nuts.cross(12.5), nuts.triangle(12.5), nuts.star(12.0), nuts.wing(11.0), nuts.hex(8.5),
+      nuts.ratchet(8.0), nuts.worn(6.0),
+    ]
+  }
+}
+
+pub table briefing(job: Job) -> Str {
+  :handrail     => "Drag the square into the hex to save metal. In the middle it will only spin, so find it a wall."
+  :solar_array  => "Neither big nut fits inside the other. Turn them until as little as possible sticks out."
+  :coolant_pump => "Long nuts can share an arm. The little octagon needs somewhere snug."
+  :airlock      => "These bolts are down a narrow shaft, so no nut can go far. The triangle has to catch the corners that the others leave."
+  :plumbing     => "Years of bad wrenches have rounded these off. They all fit in the hex, but will it hold them?"
+  :antenna      => "Wings and points. Lay them along each other, and then look after the small ones."
+  :gyroscope    => "Another shaft, and the tolerances are tight. Mind which corners the big nuts erase."
+  :everything   => "Seven nuts, three degrees of play, and one trip outside."
+}
+
+pub fn Job.has_shaft(self) -> Bool { @leeway < blank_radius }
+
+pub fn Job.next(self) -> Job? { Job.all.get(Int(self) + 1) }
+
+// The nuts start spread round the blank as far apart as they can go, and askew.
+pub fn Job.first_layout(self) -> Layout {
+  claim result.placed.size == @nuts().size
+  claim every i, it in result.placed { it.nut == @nuts()[i] }
+
+  var spread = Layout(@nuts(), @leeway)
+  count = spread.placed.size
+  for i in 0..count {
+    angle = (180.0 + 360.0 * F64(i) / F64(count)).to_radians()
+    spread.put(i, far(angle.cos()), far(angle.sin()), i * 47 % 360)
+  }
+
+  spread
+}
+
+fn far(factor: F64) -> Int { (factor * 2.0 * F64(blank_radius)).round().to_int_clamped() }

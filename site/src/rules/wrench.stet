@@ -1,0 +1,48 @@
+// Cuts a wrench from a layout, tries the job's nuts in it, and scores it.
+import ./grip { Trial, is_fair }
+import ./jobs { Job }
+import ./layout { Layout }
+import ./opening { Area, Opening }
+import ./outline { Placed }
+
+pub type Stars = Int where 0 <= it <= 3
+
+pub type Wrench {
+  pub readonly job: Job,
+  pub readonly placed: List<Placed>,
+  pub readonly opening: Opening,
+  pub readonly trials: List<Trial>,
+}
+  // The opening is one hole.
+  claim @opening.loops.size == 1
+  // Every nut has one verdict, and it's the right one for the job's play.
+  claim @trials.size == @placed.size
+  claim every i, nut in @placed { is_fair(@trials[i].verdict, @placed, nut, @job.play) }
+
+// Returns none if the outlines don't make one hole.
+pub fn cut(job: Job, layout: Layout) -> Wrench? {
+  claim (result is none) == (Opening(layout.placed).flaw() is not none)
+  claim if result is some(wrench) { wrench.job == job and wrench.placed == layout.placed }
+
+  opening = Opening(layout.placed)
+  if opening.flaw() is not none { return none }
+  Wrench { job, placed: layout.placed, opening, trials: grip.try_all(layout.placed, job.play) }
+}
+
+pub fn Wrench.stars(self) -> Stars {
+  claim (result > 0) == every trial in @trials { trial.verdict == :gripped }
+
+  // However small it is, a wrench never earns a star if a nut can get past its play untouched.
+  claim if result > 0 {
+    every nut in @placed {
+      any turn in 1..=@job.play { grip.meets_metal(@placed, nut, turn) }
+    }
+  }
+
+  if @trials.all(trial => trial.verdict == :gripped) { stars_for(@job, @opening.area()) } else { 0 }
+}
+
+// What an opening of this size earns, if it grips every nut.
+pub fn stars_for(job: Job, area: Area) -> Stars {
+  if area <= job.par { 3 } else if area <= job.good { 2 } else { 1 }
+}
