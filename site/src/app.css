@@ -1,0 +1,27 @@
+.app { display: grid; grid-template: auto minmax(0, 1fr) / minmax(0, 1fr); height: 100dvh; min-height: 30rem }
+
+header {
+  display: flex; flex-wrap: wrap; align-items: center; gap: 0.25rem 1rem; padding: 0.5rem 1.25rem;
+  background: var(--panel); border-bottom: 1px solid var(--line);
+}
+h1 { margin: 0 auto 0 0; font-size: 1.2rem; white-space: nowrap }
+h1 span { font-weight: 400; color: var(--faint) }
+
+nav :global([role=tablist]) { gap: 0.25rem; border: 0; box-shadow: none }
+nav :global([role=tab]) {
+  display: grid; gap: 0; justify-items: center; width: 2.9rem; height: 2.6rem; margin: 0; padding: 0.15rem 0;
+  border: 1px solid transparent; border-radius: 8px; box-shadow: none; line-height: 1.1;
+}
+nav :global([role=tab][aria-selected=true]) { background: var(--raised); border-color: var(--gold) }
+
+.workshop { display: grid; grid-template: minmax(0, 1fr) / minmax(0, 1fr) 22rem; height: 100%; margin: 0; padding: 0 }
+.stage { position: relative; overflow: hidden; background: var(--space) }
+
+@media (max-width: 50rem) {
+  .app { display: block; height: auto }
+  header { padding-inline: 0.75rem }
+  nav { order: 1; width: 100% }
+  nav :global([role=tab]) { flex: 1; min-width: 0 }
+  .workshop { display: block }
+  .stage { height: min(100vw, 70dvh) }
+}

@@ -1,0 +1,31 @@
+.panel {
+  display: flex; flex-direction: column; gap: 1rem; min-height: 0; overflow-y: auto;
+  padding: 1.25rem; background: var(--panel); border-inline-start: 1px solid var(--line);
+}
+.panel p, .panel h2 { margin: 0 }
+
+header { display: grid; grid-template-columns: 1fr auto; gap: 0.2rem 0.5rem; align-items: center }
+h2 { font-size: 1.45rem }
+.eyebrow, .briefing { grid-column: 1 / -1; color: var(--faint) }
+.eyebrow { font-size: 0.72rem; letter-spacing: 0.12em; text-transform: uppercase }
+.play { padding: 0.15rem 0.6rem; border: 1px solid var(--line); border-radius: 1rem; font-size: 0.85rem }
+.briefing { padding-top: 0.25rem; font-size: 0.92rem; line-height: 1.45 }
+
+.nuts { display: grid; gap: 0.25rem; margin: 0; padding: 0; list-style: none }
+.nuts li { display: flex; align-items: center; gap: 0.6rem }
+.nuts svg { width: 2rem; height: 2rem; flex: none; fill: var(--nut) }
+
+footer { display: grid; gap: 0.75rem; margin-top: auto }
+.advice { font-size: 0.9rem; color: var(--gold) }
+
+.gauge > p:first-child { display: flex; justify-content: space-between; align-items: baseline; color: var(--faint) }
+.area { font-size: 1.6rem; color: var(--text); font-variant-numeric: tabular-nums }
+.bar {
+  position: relative; height: 0.5rem; margin-block: 0.4rem; border-radius: 0.25rem;
+  background: linear-gradient(to right, var(--gold) 30%, #8f7a48 30% 65%, var(--line) 65%);
+}
+.needle {
+  position: absolute; top: -0.3rem; width: 0.5rem; height: 1.1rem; translate: -50%;
+  border: 2px solid var(--panel); border-radius: 0.25rem; background: white;
+}
+.marks { display: grid; grid-template-columns: 30% 35%; text-align: end; font-size: 0.8rem; color: var(--faint) }

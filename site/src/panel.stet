@@ -1,0 +1,49 @@
+// The job's card: its briefing, its list of nuts, and the size of the opening.
+import ./bench
+import ./paths
+import ./rules/jobs { Job }
+import ./rules/opening { Area }
+import ./words
+
+pub view Panel() {
+  <aside class="panel" aria-label="Job">
+    <header>
+      <p class="eyebrow">"Job {Int(bench.job) + 1} of {Job.all.size}"</p>
+      <h2>{bench.job.title}</h2>
+      <p class="play">"Play ±{words.round_figure(bench.job.play)}°"</p>
+      <p class="briefing">{jobs.briefing(bench.job)}</p>
+    </header>
+    <NutList/>
+    <footer>
+      <Gauge job={bench.job} area={bench.opening.area()}/>
+      <p class="advice" role="status">
+        if bench.opening.flaw() is some(flaw) { {words.flaw(flaw)} }
+      </p>
+    </footer>
+  </aside>
+}
+
+view NutList() {
+  <ul class="nuts" aria-label="Nuts">
+    for i, placed in bench.layout.placed key i {
+      <li class="nut-{i}">
+        <svg viewBox="-13 -13 26 26" aria-hidden="true"><path d={paths.upright(placed.nut)}/></svg>
+        <span class="name">{placed.nut.name}</span>
+      </li>
+    }
+  </ul>
+}
+
+// The bar runs from well under the third star's mark to well over the second's.
+view Gauge(job: Job, area: Area) {
+  live percent = (30.0 + 35.0 * F64(area - job.par) / F64(job.good - job.par)).clamp(0.0, 100.0)
+
+  <div class="gauge">
+    <p>"Opening" <strong class="area">{words.area(area)}</strong></p>
+    <div class="bar"><div class="needle" style.left="{@percent.round_to(1)}%"></div></div>
+    <p class="marks">
+      <span>"★★★ {words.round_figure(job.par)}"</span>
+      <span>"★★ {words.round_figure(job.good)}"</span>
+    </p>
+  </div>
+}
