@@ -1,4 +1,6 @@
-.board { position: absolute; inset: 0; width: 100%; height: 100%; user-select: none }
+.board { position: absolute; inset: 0; width: 100%; height: 100%; user-select: none; touch-action: none; outline-offset: -3px }
+.can-grab { cursor: grab }
+.dragging { cursor: grabbing }
 
 /* Machinists paint a blank blue before they mark it out. */
 .marked { fill: #101d45; fill-rule: evenodd }
@@ -9,3 +11,11 @@
 .bolt { fill: var(--nut); stroke: #101d45; stroke-width: 0.12 }
 .shaft { fill: none; stroke: white; stroke-width: 0.07; stroke-dasharray: 0.2 0.15 }
 .island { fill: none; stroke: var(--bad); stroke-width: 0.25 }
+.hovered .shape { fill-opacity: 0.22 }
+.selected .shape { fill-opacity: 0.3; stroke-width: 0.16; stroke-opacity: 1 }
+
+.bite { fill: white }
+.ghost-outline { fill: none; stroke: white; stroke-width: 0.06; stroke-dasharray: 0.25 0.25; opacity: 0.55 }
+.ring { fill: none; stroke: var(--nut); stroke-width: 0.1; opacity: 0.65 }
+.knob circle { fill: var(--nut); stroke: #101d45; stroke-width: 0.14 }
+.knob path { fill: none; stroke: #101d45; stroke-width: 0.17; stroke-linecap: round; stroke-linejoin: round }

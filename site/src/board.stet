@@ -1,19 +1,51 @@
-// The blank, with the outlines laid over it.
+// The blank, with the outlines laid over it to be dragged and turned.
 import ./bench
+import ./gesture { Grab }
 import ./paths
+import ./rules/outline { Placed }
+import ./rules/plane { Spot }
 import ./scenery
 
 pub view Board() {
-  <svg class="board" viewBox="-27 -27 54 54" role="application" aria-label="The blank">
+  var hover: Spot? = none
+  live target = if bench.is_dragging { none } else { grab_at(try @hover, 1.6) }
+
+  <svg
+    id="board"
+    class="board"
+    class.can-grab={@target is not none}
+    class.dragging={bench.is_dragging}
+    viewBox="-27 -27 54 54"
+    role="application"
+    aria-label="The blank"
+    tabindex="0"
+    on.pointerdown={press(event)}
+    on.pointermove={
+      @hover = if event.touch { none } else { gesture.spot_of(event) }
+      bench.drag_to(event.id, gesture.spot_of(event))
+    }
+    on.pointerup={bench.release(event.id)}
+    on.pointercancel={bench.cancel_drag()}
+    on.pointerleave={@hover = none}
+  >
     <scenery.Sky/>
     <scenery.Metal job={bench.job} hole=""/>
+    <Bites placed={bench.current}/>
     <path class="marked" d={paths.hole(bench.opening)}/>
     for i, placed in bench.layout.placed key i {
-      center = paths.center(placed.pose)
-      <g class="outline nut-{i}">
+      <g
+        class="outline nut-{i}"
+        class.selected={i == bench.selected}
+        class.hovered={@target?.index == i}
+      >
         <path class="shape" d={paths.outline(placed)}/>
         <path class="walls" d={paths.walls(bench.opening, i)}/>
-        <circle class="bolt" cx={center.x} cy={center.y} r="0.55"/>
+        <circle
+          class="bolt"
+          cx={paths.center(placed.pose).x}
+          cy={paths.center(placed.pose).y}
+          r="0.45"
+        />
       </g>
     }
     if bench.job.has_shaft() {
@@ -22,5 +54,40 @@ pub view Board() {
     for i, island in bench.opening.islands() key i {
       <circle class="island" cx={island.middle().x} cy={island.middle().y} r="1.4"/>
     }
+    <Handle placed={bench.current}/>
   </svg>
+}
+
+fn grab_at(spot: Spot, slack: F64) -> Grab? {
+  gesture.grab_at(bench.layout.placed, bench.selected, spot, slack)
+}
+
+fn press(event: PointerEvent) {
+  if event.button != 0 { return }
+  grab = grab_at(gesture.spot_of(event), if event.touch { 3.0 } else { 1.6 }) else return
+  bench.press(event.id, grab)
+}
+
+// This is the selected nut twisted as far as the play allows. It's drawn under the opening, so that
+// only the parts that would be in metal show.
+view Bites(placed: Placed) {
+  for turn in [bench.job.play, -bench.job.play] {
+    <path class="bite" d={paths.outline(placed, turn: turn)}/>
+  }
+}
+
+view Handle(placed: Placed) {
+  live center = paths.center(placed.pose)
+  live knob = gesture.knob(placed)
+
+  <g class="handle nut-{bench.selected}">
+    for turn in [bench.job.play, -bench.job.play] {
+      <path class="ghost-outline" d={paths.outline(placed, turn: turn)}/>
+    }
+    <circle class="ring" cx={@center.x} cy={@center.y} r={gesture.ring_radius(placed)}/>
+    <g class="knob" transform="translate({paths.pair(@knob)}) rotate({placed.pose.degrees})">
+      <circle r="1.25"/>
+      <path d="M-0.75 0.15Q0 -0.35 0.75 0.15M-0.6 -0.35L-0.75 0.15L-0.25 0.3M0.6 -0.35L0.75 0.15L0.25 0.3"/>
+    </g>
+  </g>
 }

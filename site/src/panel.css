@@ -12,7 +12,12 @@ h2 { font-size: 1.45rem }
 .briefing { padding-top: 0.25rem; font-size: 0.92rem; line-height: 1.45 }
 
 .nuts { display: grid; gap: 0.25rem; margin: 0; padding: 0; list-style: none }
-.nuts li { display: flex; align-items: center; gap: 0.6rem }
+.nuts button {
+  display: flex; align-items: center; gap: 0.6rem; width: 100%; padding: 0.15rem 0.6rem 0.15rem 0.4rem;
+  border: 1px solid transparent; border-radius: 8px; cursor: pointer;
+}
+.nuts button:hover { background: var(--raised) }
+.nuts button[aria-pressed=true] { background: var(--raised); border-color: var(--nut) }
 .nuts svg { width: 2rem; height: 2rem; flex: none; fill: var(--nut) }
 
 footer { display: grid; gap: 0.75rem; margin-top: auto }

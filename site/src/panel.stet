@@ -27,8 +27,12 @@ view NutList() {
   <ul class="nuts" aria-label="Nuts">
     for i, placed in bench.layout.placed key i {
       <li class="nut-{i}">
-        <svg viewBox="-13 -13 26 26" aria-hidden="true"><path d={paths.upright(placed.nut)}/></svg>
-        <span class="name">{placed.nut.name}</span>
+        <button class="plain" aria-pressed={i == bench.selected} on.click={bench.select(i)}>
+          <svg viewBox="-13 -13 26 26" aria-hidden="true">
+            <path d={paths.upright(placed.nut)}/>
+          </svg>
+          <span class="name">{placed.nut.name}</span>
+        </button>
       </li>
     }
   </ul>

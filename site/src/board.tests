@@ -1,0 +1,84 @@
+// In the first job, the hex starts at (-11, 0). The square starts at (14, 0), turned by 47°.
+import test_tabs { css, open_blank_tab, open_tab, role }
+import ./player { area, blank, center, click_at, degrees, drag, selected }
+
+with test_tabs
+
+test "dragging the square into the hex leaves one hole, which is the hex" {
+  tab = open_tab("/")
+  drag(tab, (15.0, 1.0), (-10.0, 2.0))
+  expect center(tab, 1) == "-11 1" and center(tab, 0) == "-11 0"
+  expect area(tab) == "259.8 mm²" and tab.texts(css(".advice")) == [""]
+  expect tab.attribute(css(".marked"), "d") == "M-1 0L-6 8.66L-16 8.66L-21 0L-16 -8.66L-6 -8.66Z"
+  expect tab.attribute(css(".nut-1 .walls"), "d") == ""
+}
+
+test "the knob turns a nut about its center" {
+  tab = open_tab("/")
+  tab.click("Hex")
+  drag(tab, (-11.0, -12.0), (4.0, 0.0))
+  expect degrees(tab) == 90 and center(tab, 0) == "-11 0"
+  expect tab.attribute(css(".nut-0 .shape"), "d")
+    == "M-11 10L-19.66 5L-19.66 -5L-11 -10L-2.34 -5L-2.34 5Z"
+}
+
+test "the bites are the selected nut twisted each way by the play" {
+  tab = open_tab("/")
+  tab.click("Hex")
+
+  // 10 cos 12° is 9.781, and 10 sin 12° is 2.079.
+  expect tab.count(css(".bite[d^='M-1.219 2.079L']")) == 1
+  expect tab.count(css(".bite[d^='M-1.219 -2.079L']")) == 1
+}
+
+test "a nut can't be dragged off the blank, or its center out of a shaft" {
+  tab = open_tab("/")
+  drag(tab, (14.0, 0.0), (0.0, 26.0))
+  expect center(tab, 1) == "0 14"
+  tab.click(role(:tab, "4 Airlock"))
+  tab.click("Star")
+  drag(tab, (-1.0, 0.0), (0.0, -20.0))
+  expect center(tab, 0) == "0 -1"
+}
+
+test "a small nut is taken from inside the selected one by its bolt, or by clicking again" {
+  tab = open_tab("/")
+  drag(tab, (14.0, 0.0), (-9.0, 0.0))
+  click_at(tab, (-19.0, 0.0))
+  expect selected(tab) == "Hex"
+  click_at(tab, (-7.0, 2.0))
+  expect selected(tab) == "Square"
+  click_at(tab, (-7.0, 2.0))
+  expect selected(tab) == "Hex"
+  drag(tab, (-9.0, 0.0), (-9.0, 5.0))
+  expect center(tab, 1) == "-9 5" and center(tab, 0) == "-11 0"
+}
+
+test "a drag on bare metal moves nothing" {
+  tab = open_tab("/")
+  drag(tab, (0.0, 18.0), (0.0, 0.0))
+  expect area(tab) == "357.8 mm²" and center(tab, 1) == "14 0" and degrees(tab) == 47
+}
+
+test "a second finger is ignored, and a touch that's interrupted puts the nut back" {
+  tab = open_blank_tab()
+  tab.add_touch_screen()
+  tab.visit("/")
+  tab.finger_down(blank, 14.0, 0.0)
+  tab.finger_move(blank, 5.0, 5.0)
+  tab.finger_down(blank, -11.0, 0.0, finger: 2)
+  tab.finger_move(blank, -5.0, -5.0, finger: 2)
+  tab.finger_up(finger: 2)
+  tab.finger_move(blank, 6.0, 6.0)
+  expect center(tab, 1) == "6 6" and center(tab, 0) == "-11 0"
+  tab.cancel_touch()
+  expect center(tab, 1) == "14 0"
+}
+
+test "an island of metal is ringed" {
+  tab = open_tab("/")
+  expect tab.count(css(".island")) == 0
+  tab.click(role(:tab, "8 Everything"))
+  expect tab.count(css(".island")) == 1
+  expect tab.has_text(css(".advice"), "The ringed island of metal would float away.")
+}

@@ -1,0 +1,80 @@
+// What a press on the blank takes hold of, and where a drag takes it.
+import ./paths
+import ./rules/layout { step }
+import ./rules/outline { Placed, Pose }
+import ./rules/plane { Point, Spot, per_millimeter }
+
+// The picture always shows this many millimeters across its shorter side.
+pub const view_size = 54.0
+
+const bolt_radius = 1.4
+
+pub type Hold = body | knob
+
+// `pose` is the nut's, and `from` the pointer's, when it was pressed.
+pub data Grab { index: Size, hold: Hold, pose: Pose, from: Spot }
+
+pub fn spot_of(event: PointerEvent) -> Spot {
+  middle = Spot { x: event.width, y: event.height } / 2.0
+  (Spot { x: event.x, y: event.y } - middle)
+    * (view_size / max(min(event.width, event.height), 1.0))
+}
+
+pub fn ring_radius(placed: Placed) -> F64 { paths.millimeters(placed.nut.reach()) + 2.0 }
+
+pub fn knob(placed: Placed) -> Spot {
+  paths.center(placed.pose) + paths.on_dial(ring_radius(placed), F64(placed.pose.degrees))
+}
+
+pub fn distance(placed: Placed, spot: Spot) -> F64 { (spot - paths.center(placed.pose)).length() }
+
+// `slack` is how far from the knob or its ring a press may land, which is more for a finger.
+pub fn grab_at(placed: [Placed], selected: Size, spot: Spot, slack: F64) -> Grab? {
+  current = placed[selected]
+  turning = Grab { index: selected, hold: :knob, pose: current.pose, from: spot }
+  if (spot - knob(current)).length() <= slack { return turning }
+
+  if pick(placed, selected, spot) is some(index) {
+    return Grab { index, hold: :body, pose: placed[index].pose, from: spot }
+  }
+
+  if (distance(current, spot) - ring_radius(current)).abs() <= slack { turning } else { none }
+}
+
+// The selected nut comes first, so that it can be dragged out from under the rest. But a nut can
+// always be taken by its bolt, or a small one couldn't be taken from inside a big one.
+fn pick(placed: [Placed], selected: Size, spot: Spot) -> Size? {
+  pile(placed, spot).min_by(i => (distance(placed[i], spot) > bolt_radius, i != selected))
+}
+
+// The nuts that cover a spot, with the smallest first.
+fn pile(placed: [Placed], spot: Spot) -> List<Size> {
+  point = Point { x: whole(spot.x * F64(per_millimeter)), y: whole(spot.y * F64(per_millimeter)) }
+  var found = List<Size>()
+  for i, nut in placed {
+    if nut.contains(point) { found.push(i) }
+  }
+
+  found.sorted_by(i => placed[i].nut.reach())
+}
+
+// Clicking the same spot again and again goes down through the pile.
+pub fn next_in_pile(placed: [Placed], index: Size, spot: Spot) -> Size {
+  found = pile(placed, spot)
+  at = found.find(index) else return index
+  found[(at + 1) % found.size]
+}
+
+// How far the pointer has gone since the press, to the nearest step each way.
+pub fn Grab.shift(self, to: Spot) -> Point {
+  steps = (to - @from) * F64(per_millimeter / step)
+  Point { x: whole(steps.x) * step, y: whole(steps.y) * step }
+}
+
+// How many degrees the pointer has gone round the nut since the press.
+pub fn Grab.swing(self, to: Spot) -> Int {
+  (before, after) = (@from - paths.center(@pose), to - paths.center(@pose))
+  whole((after.y.atan2(after.x) - before.y.atan2(before.x)).to_degrees())
+}
+
+fn whole(number: F64) -> Int { number.round().to_int_clamped() }

@@ -1,0 +1,33 @@
+// What the page tests share: things that a player does, and things that they read.
+import test_tabs { BrowserTab, css }
+
+pub const blank = css("#board")
+
+pub fn start_drag(tab: BrowserTab, from: (F64, F64), to: (F64, F64)) {
+  tab.point_at(blank, from.0, from.1)
+  tab.pointer_down()
+  tab.point_at(blank, to.0, to.1)
+}
+
+pub fn drag(tab: BrowserTab, from: (F64, F64), to: (F64, F64)) {
+  start_drag(tab, from, to)
+  tab.pointer_up()
+}
+
+pub fn click_at(tab: BrowserTab, spot: (F64, F64)) { drag(tab, spot, spot) }
+
+// Where a nut's center is drawn, as in "14 0".
+pub fn center(tab: BrowserTab, nut: Int) -> Text {
+  bolt = css(".nut-{nut} .bolt")
+  "{tab.attribute(bolt, "cx") else "?"} {tab.attribute(bolt, "cy") else "?"}"
+}
+
+// The angle that the selected nut's knob is drawn at.
+pub fn degrees(tab: BrowserTab) -> Int? {
+  transform = try tab.attribute(css(".knob"), "transform")
+  (_, rotation) = transform.cut_text("rotate(")
+  (try (try rotation).strip_suffix(")")).to_int()
+}
+
+pub fn selected(tab: BrowserTab) -> Text { tab.texts(css("[aria-pressed=true] .name")).join(", ") }
+pub fn area(tab: BrowserTab) -> Text { tab.texts(css(".area")).join(", ") }
