@@ -15,7 +15,8 @@ nav :global([role=tab]) {
 nav :global([role=tab][aria-selected=true]) { background: var(--raised); border-color: var(--gold) }
 
 .workshop { display: grid; grid-template: minmax(0, 1fr) / minmax(0, 1fr) 22rem; height: 100%; margin: 0; padding: 0 }
-.stage { position: relative; overflow: hidden; background: var(--space) }
+.stage { position: relative; background: var(--space) }
+.window { position: relative; height: 100%; overflow: hidden }
 
 @media (max-width: 50rem) {
   .app { display: block; height: auto }
@@ -23,5 +24,5 @@ nav :global([role=tab][aria-selected=true]) { background: var(--raised); border-
   nav { order: 1; width: 100% }
   nav :global([role=tab]) { flex: 1; min-width: 0 }
   .workshop { display: block }
-  .stage { height: min(100vw, 70dvh) }
+  .window { height: min(100vw, 70dvh) }
 }

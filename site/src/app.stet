@@ -1,27 +1,41 @@
 // One Wrench for Everything: overlay odd nuts to cut the one opening that grips them all.
+import widgets/shortcuts
 import widgets/tabs
+import widgets/tooltips
+import ./commands
+import ./tools { Tools }
 import ./bench
 import ./board { Board }
 import ./panel { Panel }
 import ./rules/jobs { Job }
 
 view Page() {
-  <div class="app dark">
+  var listener = shortcuts.Listener()
+
+  <div
+    class="app dark"
+    on.keydown={if @listener.press(event, commands.available) is some(id) { commands.run(id) }}
+  >
     <header>
       <h1>"One Wrench " <span>"for Everything"</span></h1>
       <JobTabs/>
     </header>
     <main>
       <tabs.Panel id="jobs" class="workshop">
-        <div class="stage"><Board/></div>
+        <div class="stage">
+          <div class="window"><Board/></div>
+          <Tools/>
+        </div>
         <Panel/>
       </tabs.Panel>
     </main>
+    <tooltips.Tooltips/>
   </div>
 }
 
 view JobTabs() {
-  <nav>
+  // The arrows go from tab to tab here, and mustn't nudge a nut as well.
+  <nav on.keydown={if event.key.starts_with("Arrow") { event.stop_propagation() }}>
     <tabs.Tabs
       id="jobs"
       aria-label="Jobs"

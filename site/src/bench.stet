@@ -1,7 +1,8 @@
 // The job on the bench, how its nuts are laid out, and the drag that's changing that.
+import extra/undo
 import ./gesture { Grab }
 import ./rules/jobs { Job }
-import ./rules/layout { Layout }
+import ./rules/layout { Layout, step }
 import ./rules/opening { Opening }
 import ./rules/plane { Spot }
 
@@ -14,10 +15,16 @@ pub var job = Job.handrail
 pub var layout = @job.first_layout()
 pub var selected: Size = 1
 var drag: Drag? = none
+var history = undo.History<Layout>.new()
+
+// A run of nudges to one nut is a single step for Undo. This is the nut whose run is going on.
+var nudged: Size? = none
 
 pub live opening = Opening(@layout.placed)
 pub live current = @layout.placed[@selected]
 pub live is_dragging = @drag is not none
+pub live can_undo = @history.can_undo()
+pub live can_redo = @history.can_redo()
 
 pub fn open(job: Job) {
   if job == @job { return }
@@ -25,6 +32,8 @@ pub fn open(job: Job) {
   @job = job
   @layout = job.first_layout()
   @selected = 1
+  @history.clear()
+  @nudged = none
 }
 
 pub fn select(index: Size) {
@@ -57,6 +66,7 @@ fn follow(grab: Grab, spot: Spot) {
 pub fn release(pointer: Int) {
   if @drag?.pointer != pointer { return }
   ended = @drag.take() else return
+  keep(ended.before)
   if ended.was_selected and not ended.has_moved and ended.grab.hold == :body {
     @selected = gesture.next_in_pile(@layout.placed, @selected, ended.grab.from)
   }
@@ -65,4 +75,40 @@ pub fn release(pointer: Int) {
 // Puts back whatever is being dragged.
 pub fn cancel_drag() {
   if @drag.take() is some(ended) { @layout = ended.before }
+}
+
+// Moves the selected nut by some steps, and turns it by some degrees.
+pub fn nudge(right: Int, down: Int, degrees: Int) {
+  before = copy @layout
+  pose = before.placed[@selected].pose
+  @layout.put(@selected, pose.x + right * step, pose.y + down * step, pose.degrees + degrees)
+
+  // During a drag, this is a part of the drag's own step.
+  if @is_dragging or @layout == before { return }
+  if @nudged != @selected { keep(before) }
+  @nudged = @selected
+}
+
+pub fn start_over() {
+  cancel_drag()
+  keep(replace(edit @layout, @job.first_layout()))
+}
+
+pub fn undo_step() {
+  cancel_drag()
+  @history.undo(edit @layout)
+  @nudged = none
+}
+
+pub fn redo_step() {
+  cancel_drag()
+  @history.redo(edit @layout)
+  @nudged = none
+}
+
+// Makes whatever has changed since `before` a step that can be undone.
+fn keep(before: Layout) {
+  if before == @layout { return }
+  @history.record(before)
+  @nudged = none
 }

@@ -26,6 +26,7 @@ pub view Board() {
     }
     on.pointerup={bench.release(event.id)}
     on.pointercancel={bench.cancel_drag()}
+    on.wheel={turn_by_wheel(event)}
     on.pointerleave={@hover = none}
   >
     <scenery.Sky/>
@@ -66,6 +67,14 @@ fn press(event: PointerEvent) {
   if event.button != 0 { return }
   grab = grab_at(gesture.spot_of(event), if event.touch { 3.0 } else { 1.6 }) else return
   bench.press(event.id, grab)
+}
+
+// Outside the selected nut's ring, the wheel is left to scroll the page.
+fn turn_by_wheel(event: PointerEvent) {
+  distance = gesture.distance(bench.current, gesture.spot_of(event))
+  if event.ctrl or event.dy == 0.0 or distance > gesture.ring_radius(bench.current) { return }
+  event.prevent_default()
+  bench.nudge(0, 0, if event.dy > 0.0 { 1 } else { -1 })
 }
 
 // This is the selected nut twisted as far as the play allows. It's drawn under the opening, so that

@@ -13,7 +13,7 @@ h2 { font-size: 1.45rem }
 
 .nuts { display: grid; gap: 0.25rem; margin: 0; padding: 0; list-style: none }
 .nuts button {
-  display: flex; align-items: center; gap: 0.6rem; width: 100%; padding: 0.15rem 0.6rem 0.15rem 0.4rem;
+  display: flex; align-items: center; justify-content: start; gap: 0.6rem; width: 100%; padding: 0.15rem 0.6rem 0.15rem 0.4rem;
   border: 1px solid transparent; border-radius: 8px; cursor: pointer;
 }
 .nuts button:hover { background: var(--raised) }

@@ -1,9 +1,14 @@
 // How the page words its figures and findings.
 import ./rules/opening { Area, Flaw }
+import ./rules/outline { Pose }
 
 pub fn area(tenths: Area) -> Text { "{decimal(tenths)} mm²" }
 
 pub fn angle(tenths: Int) -> Text { "{decimal(tenths)}°" }
+
+pub fn pose(it: Pose) -> Text {
+  "{decimal(it.x / 100)}, {decimal(it.y / 100)} mm · {it.degrees}°"
+}
 
 // A whole number is written without its point.
 pub fn round_figure(tenths: Int) -> Text {

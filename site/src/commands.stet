@@ -1,0 +1,51 @@
+// Everything that can be done from the keyboard.
+import widgets/shortcuts { Command }
+import ./bench
+
+pub type Action =
+  | nudge(right: Int, down: Int)
+  | turn(degrees: Int)
+  | next_nut
+  | undo
+  | redo
+  | escape
+
+// With Shift, these keys go ten times as far.
+const fine: List<Command<Action>> = [
+  Command { id: :nudge(-1, 0), label: "Nudge left", keys: "left" },
+  Command { id: :nudge(1, 0), label: "Nudge right", keys: "right" },
+  Command { id: :nudge(0, -1), label: "Nudge up", keys: "up" },
+  Command { id: :nudge(0, 1), label: "Nudge down", keys: "down" },
+  Command { id: :turn(-1), label: "Turn counterclockwise", keys: "q" },
+  Command { id: :turn(1), label: "Turn clockwise", keys: "e" },
+]
+
+const others: List<Command<Action>> = [
+  Command { id: :next_nut, label: "Select the next nut", keys: "n" },
+  Command { id: :undo, label: "Undo", keys: "mod+z" },
+  Command { id: :redo, label: "Redo", keys: "mod+shift+z" },
+  Command { id: :escape, label: "Cancel a drag", keys: "escape" },
+]
+
+pub live available = fine + fine.map(coarse) + others
+
+fn coarse(command: Command<Action>) -> Command<Action> {
+  id: Action = match command.id {
+    :nudge(right, down) => :nudge(right * 10, down * 10)
+    :turn(degrees) => :turn(degrees * 10)
+    else => command.id
+  }
+
+  Command { id, label: command.label, keys: "shift+{command.keys}" }
+}
+
+pub fn run(action: Action) {
+  match action {
+    :nudge(right, down) => bench.nudge(right, down, 0)
+    :turn(degrees) => bench.nudge(0, 0, degrees)
+    :next_nut => bench.select((bench.selected + 1) % bench.layout.placed.size)
+    :undo => bench.undo_step()
+    :redo => bench.redo_step()
+    :escape => bench.cancel_drag()
+  }
+}

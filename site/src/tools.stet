@@ -1,0 +1,47 @@
+// The buttons round the blank, for fine moves and for taking moves back.
+import icons { Drawing, Icon }
+import ./bench
+import ./words
+
+pub view Tools() {
+  <div class="tools">
+    <div class="pad nut-{bench.selected}" role="group" aria-label="Fine moves">
+      <p class="readout" aria-live="polite" aria-busy={bench.is_dragging}>
+        <strong>{bench.current.nut.name}</strong>
+        <span class="pose">{words.pose(bench.current.pose)}</span>
+      </p>
+      <Tool
+        label="Turn counterclockwise"
+        keys="Q"
+        icon={icons.rotate_ccw}
+        on.click={bench.nudge(0, 0, -1)}
+      />
+      <Tool label="Nudge up" keys="↑" icon={icons.arrow_up} on.click={bench.nudge(0, -1, 0)}/>
+      <Tool label="Turn clockwise" keys="E" icon={icons.rotate_cw} on.click={bench.nudge(0, 0, 1)}/>
+      <Tool label="Nudge left" keys="←" icon={icons.arrow_left} on.click={bench.nudge(-1, 0, 0)}/>
+      <Tool label="Nudge down" keys="↓" icon={icons.arrow_down} on.click={bench.nudge(0, 1, 0)}/>
+      <Tool label="Nudge right" keys="→" icon={icons.arrow_right} on.click={bench.nudge(1, 0, 0)}/>
+    </div>
+    <div class="history" role="group" aria-label="History">
+      <Tool
+        label="Undo"
+        icon={icons.undo_2}
+        disabled={not bench.can_undo}
+        on.click={bench.undo_step()}
+      />
+      <Tool
+        label="Redo"
+        icon={icons.redo_2}
+        disabled={not bench.can_redo}
+        on.click={bench.redo_step()}
+      />
+      <Tool label="Spread the nuts out" icon={icons.expand} on.click={bench.start_over()}/>
+    </div>
+  </div>
+}
+
+view Tool(label: Str, icon: Drawing, keys: Str? = none, ...button) {
+  <button class="icon" aria-label={label} data-tip={label} data-tip-keys={keys} ...>
+    <Icon name={icon}/>
+  </button>
+}

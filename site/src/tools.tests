@@ -1,0 +1,85 @@
+import test_tabs { css, open_tab, role }
+import ./player { blank, center, degrees, drag, selected, start_drag }
+
+with test_tabs
+
+test "each button moves the selected nut its own way, and the readout follows" {
+  tab = open_tab("/")
+  for (button, pose) in [
+    ("Nudge left", "13.9, 0.0 mm · 47°"),
+    ("Nudge up", "13.9, -0.1 mm · 47°"),
+    ("Turn clockwise", "13.9, -0.1 mm · 48°"),
+    ("Nudge down", "13.9, 0.0 mm · 48°"),
+    ("Nudge right", "14.0, 0.0 mm · 48°"),
+    ("Turn counterclockwise", "14.0, 0.0 mm · 47°"),
+  ] {
+    tab.click(button)
+    expect tab.texts(css(".pose")) == [pose]
+  }
+}
+
+test "the keys nudge, turn and select, and go ten times as far with Shift" {
+  tab = open_tab("/")
+  for key in ["shift+left", "left", "shift+up", "down", "shift+e", "q"] { tab.press(key) }
+  expect center(tab, 1) == "12.9 -0.9" and degrees(tab) == 56
+  for key in ["n", "right", "q"] { tab.press(key) }
+  expect selected(tab) == "Hex" and center(tab, 0) == "-10.9 0" and degrees(tab) == 359
+}
+
+test "an arrow on the tabs changes the job and moves no nut" {
+  tab = open_tab("/")
+  tab.press_in(role(:tab, "1 Handrail"), "right")
+  expect tab.texts(css("h2")) == ["Solar array"] and tab.is_disabled("Undo")
+}
+
+test "a run of nudges is undone as one, and a new move ends what could be redone" {
+  tab = open_tab("/")
+  for key in ["left", "left", "e", "n", "right"] { tab.press(key) }
+  tab.click("Undo")
+  expect center(tab, 0) == "-11 0" and center(tab, 1) == "13.8 0"
+  tab.press("ctrl+z")
+  expect center(tab, 1) == "14 0" and tab.is_disabled("Undo")
+  tab.click("Redo")
+  expect center(tab, 1) == "13.8 0"
+  tab.press("up")
+  expect tab.is_disabled("Redo")
+}
+
+test "a nudge against the edge of the blank leaves nothing to undo" {
+  tab = open_tab("/")
+  tab.press("right")
+  expect center(tab, 1) == "14 0" and tab.is_disabled("Undo")
+}
+
+test "spreading the nuts out can be undone, but not from another job" {
+  tab = open_tab("/")
+  tab.press("shift+left")
+  tab.click("Spread the nuts out")
+  expect center(tab, 1) == "14 0"
+  tab.click("Undo")
+  expect center(tab, 1) == "13 0"
+  tab.click(role(:tab, "2 Solar array"))
+  expect tab.is_disabled("Undo") and tab.is_disabled("Redo")
+}
+
+test "a drag is one step, and Escape abandons it" {
+  tab = open_tab("/")
+  drag(tab, (14.0, 0.0), (5.0, 5.0))
+  start_drag(tab, (5.0, 5.0), (0.0, -8.0))
+  tab.press("e")
+  tab.press("escape")
+  tab.point_at(blank, 1.0, -9.0)
+  tab.pointer_up()
+  expect center(tab, 1) == "5 5" and degrees(tab) == 47
+  tab.click("Undo")
+  expect center(tab, 1) == "14 0" and tab.is_disabled("Undo")
+}
+
+test "the wheel turns the selected nut while the pointer is inside its ring" {
+  tab = open_tab("/")
+  tab.scroll_by(blank, 0.0, 100.0)
+  expect degrees(tab) == 47
+  drag(tab, (14.0, 0.0), (0.0, 0.0))
+  tab.scroll_by(blank, 0.0, 100.0)
+  expect degrees(tab) == 48
+}
