@@ -27,3 +27,6 @@ body { background: var(--space); color: var(--text) }
 .nut-4 { --nut: #b69cff }
 .nut-5 { --nut: #4fe8d3 }
 .nut-6 { --nut: #fff08a }
+
+.clockwise { --way: white }
+.counterclockwise { --way: #ff3049 }

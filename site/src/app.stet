@@ -3,6 +3,8 @@ import widgets/shortcuts
 import widgets/tabs
 import widgets/tooltips
 import ./commands
+import ./rig
+import ./trial { TestRig }
 import ./tools { Tools }
 import ./bench
 import ./board { Board }
@@ -23,8 +25,12 @@ view Page() {
     <main>
       <tabs.Panel id="jobs" class="workshop">
         <div class="stage">
-          <div class="window"><Board/></div>
-          <Tools/>
+          if rig.is_open and rig.last_cut is some(wrench) {
+            <div class="window"><TestRig wrench={wrench}/></div>
+          } else {
+            <div class="window"><Board/></div>
+            <Tools/>
+          }
         </div>
         <Panel/>
       </tabs.Panel>
@@ -41,7 +47,7 @@ view JobTabs() {
       aria-label="Jobs"
       items={Job.all}
       selected={bench.job}
-      on.select={bench.open(value)}
+      on.select={rig.open_job(value)}
     >
       view label(job) {
         "{Int(job) + 1}" <span class="sr-only">" {job.title}"</span>

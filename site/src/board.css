@@ -14,8 +14,8 @@
 .hovered .shape { fill-opacity: 0.22 }
 .selected .shape { fill-opacity: 0.3; stroke-width: 0.16; stroke-opacity: 1 }
 
-.bite { fill: white }
-.ghost-outline { fill: none; stroke: white; stroke-width: 0.06; stroke-dasharray: 0.25 0.25; opacity: 0.55 }
+.bites path { fill: var(--way) }
+.ghosts path { fill: none; stroke: var(--way); stroke-width: 0.06; stroke-dasharray: 0.25 0.25; opacity: 0.7 }
 .ring { fill: none; stroke: var(--nut); stroke-width: 0.1; opacity: 0.65 }
 .knob circle { fill: var(--nut); stroke: #101d45; stroke-width: 0.14 }
 .knob path { fill: none; stroke: #101d45; stroke-width: 0.17; stroke-linecap: round; stroke-linejoin: round }

@@ -31,7 +31,7 @@ pub view Board() {
   >
     <scenery.Sky/>
     <scenery.Metal job={bench.job} hole=""/>
-    <Bites placed={bench.current}/>
+    <g class="bites"><Twisted placed={bench.current}/></g>
     <path class="marked" d={paths.hole(bench.opening)}/>
     for i, placed in bench.layout.placed key i {
       <g
@@ -55,6 +55,7 @@ pub view Board() {
     for i, island in bench.opening.islands() key i {
       <circle class="island" cx={island.middle().x} cy={island.middle().y} r="1.4"/>
     }
+    <g class="ghosts"><Twisted placed={bench.current}/></g>
     <Handle placed={bench.current}/>
   </svg>
 }
@@ -77,12 +78,11 @@ fn turn_by_wheel(event: PointerEvent) {
   bench.nudge(0, 0, if event.dy > 0.0 { 1 } else { -1 })
 }
 
-// This is the selected nut twisted as far as the play allows. It's drawn under the opening, so that
-// only the parts that would be in metal show.
-view Bites(placed: Placed) {
-  for turn in [bench.job.play, -bench.job.play] {
-    <path class="bite" d={paths.outline(placed, turn: turn)}/>
-  }
+// The selected nut, twisted each way as far as the play allows. It's drawn filled under the
+// opening, so that only the parts that would be in metal show, and again as a faint line on top.
+view Twisted(placed: Placed) {
+  <path class="clockwise" d={paths.outline(placed, turn: bench.job.play)}/>
+  <path class="counterclockwise" d={paths.outline(placed, turn: -bench.job.play)}/>
 }
 
 view Handle(placed: Placed) {
@@ -90,9 +90,6 @@ view Handle(placed: Placed) {
   live knob = gesture.knob(placed)
 
   <g class="handle nut-{bench.selected}">
-    for turn in [bench.job.play, -bench.job.play] {
-      <path class="ghost-outline" d={paths.outline(placed, turn: turn)}/>
-    }
     <circle class="ring" cx={@center.x} cy={@center.y} r={gesture.ring_radius(placed)}/>
     <g class="knob" transform="translate({paths.pair(@knob)}) rotate({placed.pose.degrees})">
       <circle r="1.25"/>

@@ -8,7 +8,8 @@ test "dragging the square into the hex leaves one hole, which is the hex" {
   tab = open_tab("/")
   drag(tab, (15.0, 1.0), (-10.0, 2.0))
   expect center(tab, 1) == "-11 1" and center(tab, 0) == "-11 0"
-  expect area(tab) == "259.8 mm²" and tab.texts(css(".advice")) == [""]
+  expect area(tab) == "259.8 mm²"
+    and tab.texts(css(".advice")) == ["That's one hole, ready to cut."]
   expect tab.attribute(css(".marked"), "d") == "M-1 0L-6 8.66L-16 8.66L-21 0L-16 -8.66L-6 -8.66Z"
   expect tab.attribute(css(".nut-1 .walls"), "d") == ""
 }
@@ -27,8 +28,8 @@ test "the bites are the selected nut twisted each way by the play" {
   tab.click("Hex")
 
   // 10 cos 12° is 9.781, and 10 sin 12° is 2.079.
-  expect tab.count(css(".bite[d^='M-1.219 2.079L']")) == 1
-  expect tab.count(css(".bite[d^='M-1.219 -2.079L']")) == 1
+  expect tab.count(css(".bites .clockwise[d^='M-1.219 2.079L']")) == 1
+  expect tab.count(css(".bites .counterclockwise[d^='M-1.219 -2.079L']")) == 1
 }
 
 test "a nut can't be dragged off the blank, or its center out of a shaft" {

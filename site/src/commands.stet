@@ -1,6 +1,7 @@
 // Everything that can be done from the keyboard.
 import widgets/shortcuts { Command }
 import ./bench
+import ./rig
 
 pub type Action =
   | nudge(right: Int, down: Int)
@@ -8,6 +9,7 @@ pub type Action =
   | next_nut
   | undo
   | redo
+  | cut
   | escape
 
 // With Shift, these keys go ten times as far.
@@ -20,14 +22,22 @@ const fine: List<Command<Action>> = [
   Command { id: :turn(1), label: "Turn clockwise", keys: "e" },
 ]
 
-const others: List<Command<Action>> = [
-  Command { id: :next_nut, label: "Select the next nut", keys: "n" },
+const at_the_bench: List<Command<Action>> = [
   Command { id: :undo, label: "Undo", keys: "mod+z" },
   Command { id: :redo, label: "Redo", keys: "mod+shift+z" },
-  Command { id: :escape, label: "Cancel a drag", keys: "escape" },
+  Command { id: :cut, label: "Cut and test", keys: "c" },
 ]
 
-pub live available = fine + fine.map(coarse) + others
+const anywhere: List<Command<Action>> = [
+  Command { id: :next_nut, label: "Select the next nut", keys: "n" },
+  Command { id: :escape, label: "Cancel a drag, or leave the test", keys: "escape" },
+]
+
+pub live available = if rig.is_open {
+  anywhere
+} else {
+  fine + fine.map(coarse) + at_the_bench + anywhere
+}
 
 fn coarse(command: Command<Action>) -> Command<Action> {
   id: Action = match command.id {
@@ -46,6 +56,7 @@ pub fn run(action: Action) {
     :next_nut => bench.select((bench.selected + 1) % bench.layout.placed.size)
     :undo => bench.undo_step()
     :redo => bench.redo_step()
-    :escape => bench.cancel_drag()
+    :cut => rig.cut()
+    :escape => if rig.is_open { rig.back_to_bench() } else { bench.cancel_drag() }
   }
 }

@@ -19,9 +19,14 @@ h2 { font-size: 1.45rem }
 .nuts button:hover { background: var(--raised) }
 .nuts button[aria-pressed=true] { background: var(--raised); border-color: var(--nut) }
 .nuts svg { width: 2rem; height: 2rem; flex: none; fill: var(--nut) }
+.verdict { margin-inline-start: auto; font-size: 0.88rem; font-weight: 600; color: var(--bad) }
+.verdict.gripped { color: var(--good) }
+.verdict.past { font-size: 0.78rem; font-weight: 400 }
+
+.legend { font-size: 0.8rem; line-height: 1.5; color: var(--faint) }
+.legend span { color: var(--text); border-bottom: 3px solid var(--way) }
 
 footer { display: grid; gap: 0.75rem; margin-top: auto }
-.advice { font-size: 0.9rem; color: var(--gold) }
 
 .gauge > p:first-child { display: flex; justify-content: space-between; align-items: baseline; color: var(--faint) }
 .area { font-size: 1.6rem; color: var(--text); font-variant-numeric: tabular-nums }

@@ -1,6 +1,8 @@
 // The job's card: its briefing, its list of nuts, and the size of the opening.
 import ./bench
+import ./outcome { Outcome }
 import ./paths
+import ./rig
 import ./rules/jobs { Job }
 import ./rules/opening { Area }
 import ./words
@@ -14,11 +16,18 @@ pub view Panel() {
       <p class="briefing">{jobs.briefing(bench.job)}</p>
     </header>
     <NutList/>
+    if not rig.is_open {
+      <p class="legend">
+        "Colored slivers show where the selected nut would bite, twisted "
+        <span class="clockwise">"clockwise"</span>
+        " or "
+        <span class="counterclockwise">"counterclockwise"</span>
+        ". It needs both."
+      </p>
+    }
     <footer>
       <Gauge job={bench.job} area={bench.opening.area()}/>
-      <p class="advice" role="status">
-        if bench.opening.flaw() is some(flaw) { {words.flaw(flaw)} }
-      </p>
+      <Outcome/>
     </footer>
   </aside>
 }
@@ -32,6 +41,12 @@ view NutList() {
             <path d={paths.upright(placed.nut)}/>
           </svg>
           <span class="name">{placed.nut.name}</span>
+          if rig.last_cut?.trials.get(i) is some(trial) {
+            <span class="verdict {trial.verdict.name}" class.past={not rig.is_open}>
+              if not rig.is_open { "Last cut: " }
+              {words.verdict(trial.verdict)}
+            </span>
+          }
         </button>
       </li>
     }

@@ -15,6 +15,14 @@ pub fn on_dial(radius: F64, degrees: F64) -> Spot {
 // Adding zero turns −0 into 0.
 pub fn pair(spot: Spot) -> Text { "{spot.x.round_to(3) + 0.0} {spot.y.round_to(3) + 0.0}" }
 
+// An arc of a dial between two angles, which are in tenths of a degree.
+pub fn arc(radius: F64, from: Int, to: Int) -> Text {
+  (start, end) = (on_dial(radius, F64(from) / 10.0), on_dial(radius, F64(to) / 10.0))
+  is_long = if (to - from).abs() > full_turn / 2 { 1 } else { 0 }
+  is_clockwise = if to > from { 1 } else { 0 }
+  "M{pair(start)}A{radius} {radius} 0 {is_long} {is_clockwise} {pair(end)}"
+}
+
 fn polygon(spots: [Spot]) -> Text { "M{spots.map(pair).join("L")}Z" }
 
 pub fn outline(placed: Placed, turn: Int = 0) -> Text {

@@ -31,3 +31,22 @@ pub fn degrees(tab: BrowserTab) -> Int? {
 
 pub fn selected(tab: BrowserTab) -> Text { tab.texts(css("[aria-pressed=true] .name")).join(", ") }
 pub fn area(tab: BrowserTab) -> Text { tab.texts(css(".area")).join(", ") }
+
+// In the first job, this turns the square upright and puts its center this many millimeters below
+// the hex's. The square's sides are 9.9 long, and the hex's lower flat is 8.66 down.
+pub fn put_square_in_hex(tab: BrowserTab, down: F64) {
+  tenths = (down * 10.0).round().to_int_clamped()
+  for (key, times) in [
+    ("shift+left", 25),
+    ("shift+down", tenths / 10),
+    ("down", tenths % 10),
+    ("shift+q", 4),
+    ("q", 7),
+  ] {
+    for _ in 0..times { tab.press(key) }
+  }
+}
+
+pub fn cut_and_test(tab: BrowserTab) { tab.click("Cut and test") }
+
+pub fn verdicts(tab: BrowserTab) -> List<Text> { tab.texts(css(".verdict")) }

@@ -1,6 +1,8 @@
 // How the page words its figures and findings.
 import ./rules/opening { Area, Flaw }
-import ./rules/outline { Pose }
+import ./rules/grip { Play, Stops, Trial, Verdict }
+import ./rules/outline { Nut, Pose }
+import ./rules/wrench { Wrench }
 
 pub fn area(tenths: Area) -> Text { "{decimal(tenths)} mm²" }
 
@@ -22,5 +24,36 @@ pub fn flaw(found: Flaw) -> Text {
     :separate_holes(count) => "That's {count} separate holes. Overlap the outlines to make one."
     :islands(1) => "The ringed island of metal would float away. Close it up, or open a way to it."
     :islands(count) => "The {count} ringed islands of metal would float away. Close them up."
+  }
+}
+
+pub table verdict(it: Verdict) -> Str {
+  :gripped => "Gripped"
+  :loose   => "Too loose"
+  :spins   => "Spins free"
+}
+
+pub fn finding(nut: Nut, trial: Trial, play: Play) -> Text {
+  stops = trial.stops else return "{nut.name}: a full turn without meeting metal."
+  "{nut.name}: meets metal after {angle(stops.clockwise.turn)} clockwise"
+    + " and {angle(stops.counterclockwise.turn)} counterclockwise, with {round_figure(play)}° allowed."
+}
+
+pub fn headline(wrench: Wrench) -> Text {
+  gripped = wrench.trials.count(trial => trial.verdict == :gripped)
+  if wrench.stars() > 0 {
+    "Cleared to go outside"
+  } else {
+    "It grips {gripped} of {wrench.trials.size}"
+  }
+}
+
+pub fn advice(wrench: Wrench) -> Text {
+  size = wrench.opening.area()
+  match wrench.stars() {
+    0 => "Tuck a nut that slips against a wall, or let one of its corners stick out."
+    1 => "It grips every nut. Trim {area(size - wrench.job.good)} for a second star."
+    2 => "It grips every nut. Trim {area(size - wrench.job.par)} for a third star."
+    else => "It grips every nut, with hardly any room to spare."
   }
 }

@@ -1,0 +1,13 @@
+.outcome { display: grid; gap: 0.2rem; align-content: center; min-height: 2.6rem }
+h3, p { margin: 0 }
+h3 { font-size: 1.15rem; color: var(--good) }
+h3.failed { color: var(--bad) }
+.advice { font-size: 0.9rem; line-height: 1.4; color: var(--faint) }
+.flaw { color: var(--gold) }
+
+.stars { line-height: 1; color: #3a4868 }
+.earned { color: var(--gold) }
+.outcome .stars { font-size: 2rem }
+
+.choices { display: flex; gap: 0.5rem }
+.choices button { flex: auto; height: 2.9rem; font-size: 1rem }

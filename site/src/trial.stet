@@ -1,0 +1,73 @@
+// The cut wrench, with a nut being tried in it.
+import ./bench
+import ./gesture
+import ./paths
+import ./rules/grip { Jam, Play, Trial }
+import ./rules/outline { Placed, per_degree }
+import ./rules/wrench { Wrench }
+import ./scenery
+import ./words
+
+pub view TestRig(wrench: Wrench) {
+  live placed = wrench.placed[bench.selected]
+  live trial = wrench.trials[bench.selected]
+
+  <svg class="rig" viewBox="-27 -27 54 54" role="img" aria-label="The cut wrench">
+    <scenery.Sky/>
+    <scenery.Metal job={wrench.job} hole={paths.hole(wrench.opening)}/>
+    <path class="cut-edge" d={paths.hole(wrench.opening)}/>
+    <g class="nut-{bench.selected}">
+      <SolidNut placed={@placed} turn={0}/>
+      <Dial placed={@placed} play={wrench.job.play} turn={0}/>
+      <Findings placed={@placed} trial={@trial} play={wrench.job.play}/>
+    </g>
+  </svg>
+  <p class="caption">{words.finding(@placed.nut, @trial, wrench.job.play)}</p>
+}
+
+view SolidNut(placed: Placed, turn: Int) {
+  live center = paths.center(placed.pose)
+
+  <path class="solid" d={paths.outline(placed, turn: turn)}/>
+  <circle class="boss" cx={@center.x} cy={@center.y} r="2.1"/>
+  <circle class="thread" cx={@center.x} cy={@center.y} r="1.35"/>
+}
+
+// A ring round the nut, with the allowed play marked at the top and a needle that turns with it.
+view Dial(placed: Placed, play: Play, turn: Int) {
+  live radius = gesture.ring_radius(placed)
+
+  <g transform="translate({paths.pair(paths.center(placed.pose))})">
+    <circle class="dial" r={@radius}/>
+    <path class="allowed" d={paths.arc(@radius, -play, play)}/>
+    <path
+      class="needle"
+      d="M0 -2.1V{-@radius - 1.4}"
+      transform="rotate({F64(turn) / F64(per_degree)})"
+    />
+  </g>
+}
+
+// How far the nut got each way, and where it met metal.
+view Findings(placed: Placed, trial: Trial, play: Play) {
+  live center = paths.center(placed.pose)
+
+  if trial.stops is some(stops) {
+    <Stop placed={placed} jam={stops.clockwise} sign={1} play={play}/>
+    <Stop placed={placed} jam={stops.counterclockwise} sign={-1} play={play}/>
+  } else {
+    <circle class="swept" cx={@center.x} cy={@center.y} r={paths.millimeters(placed.nut.reach())}/>
+  }
+}
+
+view Stop(placed: Placed, jam: Jam, sign: Int, play: Play) {
+  <g class="stop" class.late={jam.turn > play}>
+    <path class="jammed" d={paths.outline(placed, turn: sign * jam.turn)}/>
+    <path
+      class="travel"
+      d={paths.arc(gesture.ring_radius(placed), 0, sign * jam.turn)}
+      transform="translate({paths.pair(paths.center(placed.pose))})"
+    />
+    <circle class="contact" cx={jam.spot.x.round_to(2)} cy={jam.spot.y.round_to(2)} r="0.6"/>
+  </g>
+}

@@ -1,0 +1,97 @@
+import test_tabs { BrowserTab, css, open_tab, role }
+import ./player { center, cut_and_test, put_square_in_hex, selected, start_drag, verdicts }
+
+with test_tabs
+
+fn tested(down: F64, browser: Str = "first") -> BrowserTab {
+  tab = open_tab("/", browser: browser)
+  put_square_in_hex(tab, down)
+  cut_and_test(tab)
+  tab
+}
+
+fn outcome(tab: BrowserTab) -> List<Text> { tab.texts(css(".outcome h3, .outcome p")) }
+fn caption(tab: BrowserTab) -> Text { tab.texts(css(".caption")).join("") }
+
+test "separate holes can't be cut, by button or by key" {
+  tab = open_tab("/")
+  tab.press("c")
+  expect tab.is_disabled("Cut and test") and verdicts(tab).is_empty()
+}
+
+test "a square in the middle of the hex spins, and earns nothing" {
+  tab = tested(0.0)
+  expect verdicts(tab) == ["Gripped", "Spins free"] and outcome(tab)[0] == "It grips 1 of 2"
+  expect caption(tab) == "Square: a full turn without meeting metal."
+  expect tab.attribute(css(".swept"), "r") == "7" and not tab.is_visible("Next job")
+  expect tab.count(css(".outcome .stars")) == 0
+}
+
+// The square's corners are 7 from its center and the flat is 5.66, and 45° − acos(5.66 / 7) is
+// 8.96°.
+test "a square that's near a wall is gripped, and the next job is offered" {
+  tab = tested(3.0)
+  expect verdicts(tab) == ["Gripped", "Gripped"]
+  expect outcome(tab)
+    == ["Cleared to go outside", "It grips every nut, with hardly any room to spare."]
+  expect tab.is_visible(css(".outcome [aria-label='3 of 3 stars']"))
+  expect caption(tab)
+    == "Square: meets metal after 9.0° clockwise and 9.0° counterclockwise, with 12° allowed."
+  tab.click("Next job")
+  expect tab.texts(css("h2")) == ["Solar array"] and verdicts(tab).is_empty()
+}
+
+test "the same square, turned by 4°, is too loose one way, and the picture shows which" {
+  tab = open_tab("/")
+  put_square_in_hex(tab, 3.0)
+  for key in ["e", "e", "e", "e", "n"] { tab.press(key) }
+  cut_and_test(tab)
+  expect verdicts(tab) == ["Gripped", "Too loose"] and selected(tab) == "Square"
+  expect caption(tab)
+    == "Square: meets metal after 5.0° clockwise and 13.0° counterclockwise, with 12° allowed."
+
+  // The dial's radius is 9, and the late corner lands 7 sin 36°, or 4.1, left of the square's
+  // center.
+  expect tab.attribute(css(".allowed"), "d") == "M-1.871 -8.803A9 9 0 0 1 1.871 -8.803"
+  expect tab.attribute(css(".late .travel"), "d") == "M0 -9A9 9 0 0 0 -2.025 -8.769"
+  expect tab.attribute(css(".late .contact"), "cx") == "-15.1"
+}
+
+// The square sticks out by 2.29 mm. Its strip is 22.67 mm², and the hex has 259.81.
+test "a roomier wrench is told how much to trim, and its hole is the two outlines" {
+  tab = tested(6.0)
+  expect outcome(tab)[1] == "It grips every nut. Trim 7.5 mm² for a second star."
+  hole = "M-1 0L-6 8.66L-6.05 8.66L-6.05 10.95L-15.95 10.95L-15.95 8.66L-16 8.66L-21 0L-16 -8.66L-6 -8.66Z"
+  expect (tab.attribute(css(".metal"), "d") else "").ends_with(hole)
+  expect outcome(tested(5.0, browser: "second"))[1]
+    == "It grips every nut. Trim 12.6 mm² for a third star."
+}
+
+test "choosing another nut shows its test" {
+  tab = tested(0.0)
+  tab.click(css(".nuts button", showing: "Hex"))
+  expect caption(tab)
+    == "Hex: meets metal after 0.1° clockwise and 0.1° counterclockwise, with 12° allowed."
+}
+
+test "nothing moves while the wrench is in the rig, and the bench is as it was left" {
+  tab = tested(0.0)
+  for key in ["left", "e", "ctrl+z", "c", "escape"] { tab.press(key) }
+  expect center(tab, 1) == "-11 0" and tab.is_focused(css("#board"))
+  expect verdicts(tab) == ["Last cut: Gripped", "Last cut: Spins free"]
+}
+
+test "a nut that's still being dragged can't be cut" {
+  tab = open_tab("/")
+  start_drag(tab, (14.0, 0.0), (-5.0, 0.0))
+  tab.press("c")
+  expect verdicts(tab).is_empty()
+  tab.pointer_up()
+  expect tab.is_enabled("Cut and test")
+}
+
+test "changing jobs leaves the rig, and forgets its verdicts" {
+  tab = tested(0.0)
+  tab.click(role(:tab, "8 Everything"))
+  expect tab.count(css("#board")) == 1 and verdicts(tab).is_empty()
+}
