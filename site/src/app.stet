@@ -25,8 +25,8 @@ view Page() {
     <main>
       <tabs.Panel id="jobs" class="workshop">
         <div class="stage">
-          if rig.is_open and rig.last_cut is some(wrench) {
-            <div class="window"><TestRig wrench={wrench}/></div>
+          if rig.scene is some(scene) and rig.last_cut is some(wrench) {
+            <div class="window"><TestRig wrench={wrench} scene={scene}/></div>
           } else {
             <div class="window"><Board/></div>
             <Tools/>

@@ -30,7 +30,7 @@ const at_the_bench: List<Command<Action>> = [
 
 const anywhere: List<Command<Action>> = [
   Command { id: :next_nut, label: "Select the next nut", keys: "n" },
-  Command { id: :escape, label: "Cancel a drag, or leave the test", keys: "escape" },
+  Command { id: :escape, label: "Cancel a drag, or skip or leave the test", keys: "escape" },
 ]
 
 pub live available = if rig.is_open {
@@ -53,10 +53,13 @@ pub fn run(action: Action) {
   match action {
     :nudge(right, down) => bench.nudge(right, down, 0)
     :turn(degrees) => bench.nudge(0, 0, degrees)
+    :next_nut if rig.is_playing => {}
     :next_nut => bench.select((bench.selected + 1) % bench.layout.placed.size)
     :undo => bench.undo_step()
     :redo => bench.redo_step()
     :cut => rig.cut()
-    :escape => if rig.is_open { rig.back_to_bench() } else { bench.cancel_drag() }
+    :escape if rig.is_playing => rig.finish()
+    :escape if rig.is_open => rig.back_to_bench()
+    :escape => bench.cancel_drag()
   }
 }

@@ -7,7 +7,9 @@ import ./words
 
 pub view Outcome() {
   <div class="outcome" role="status">
-    if rig.is_open and rig.last_cut is some(wrench) {
+    if rig.is_playing {
+      <p class="advice">"Each nut gets one test."</p>
+    } else if rig.is_open and rig.last_cut is some(wrench) {
       if wrench.stars() > 0 { <StarRow stars={wrench.stars()}/> }
       <h3 class.failed={wrench.stars() == 0}>{words.headline(wrench)}</h3>
       <p class="advice">{words.advice(wrench)}</p>
@@ -18,7 +20,9 @@ pub view Outcome() {
     }
   </div>
   <div class="choices">
-    if rig.is_open {
+    if rig.is_playing {
+      <button autofocus on.click={rig.finish()}>"Skip to the verdicts"</button>
+    } else if rig.is_open {
       <NextSteps is_done={(rig.last_cut?.stars() else 0) > 0}/>
     } else {
       <button class="primary" disabled={not rig.can_cut} on.click={rig.cut()}>

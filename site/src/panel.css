@@ -16,7 +16,8 @@ h2 { font-size: 1.45rem }
   display: flex; align-items: center; justify-content: start; gap: 0.6rem; width: 100%; padding: 0.15rem 0.6rem 0.15rem 0.4rem;
   border: 1px solid transparent; border-radius: 8px; cursor: pointer;
 }
-.nuts button:hover { background: var(--raised) }
+.nuts button:disabled { opacity: 1; cursor: default }
+.nuts button:hover:enabled { background: var(--raised) }
 .nuts button[aria-pressed=true] { background: var(--raised); border-color: var(--nut) }
 .nuts svg { width: 2rem; height: 2rem; flex: none; fill: var(--nut) }
 .verdict { margin-inline-start: auto; font-size: 0.88rem; font-weight: 600; color: var(--bad) }

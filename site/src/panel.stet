@@ -36,12 +36,17 @@ view NutList() {
   <ul class="nuts" aria-label="Nuts">
     for i, placed in bench.layout.placed key i {
       <li class="nut-{i}">
-        <button class="plain" aria-pressed={i == bench.selected} on.click={bench.select(i)}>
+        <button
+          class="plain"
+          aria-pressed={i == bench.selected}
+          disabled={rig.is_playing}
+          on.click={bench.select(i)}
+        >
           <svg viewBox="-13 -13 26 26" aria-hidden="true">
             <path d={paths.upright(placed.nut)}/>
           </svg>
           <span class="name">{placed.nut.name}</span>
-          if rig.last_cut?.trials.get(i) is some(trial) {
+          if (rig.scene else :over).has_verdict(i) and rig.last_cut?.trials.get(i) is some(trial) {
             <span class="verdict {trial.verdict.name}" class.past={not rig.is_open}>
               if not rig.is_open { "Last cut: " }
               {words.verdict(trial.verdict)}

@@ -23,7 +23,9 @@ pub fn arc(radius: F64, from: Int, to: Int) -> Text {
   "M{pair(start)}A{radius} {radius} 0 {is_long} {is_clockwise} {pair(end)}"
 }
 
-fn polygon(spots: [Spot]) -> Text { "M{spots.map(pair).join("L")}Z" }
+pub fn line(spots: [Spot]) -> Text { "M{spots.map(pair).join("L")}" }
+
+fn polygon(spots: [Spot]) -> Text { "{line(spots)}Z" }
 
 pub fn outline(placed: Placed, turn: Int = 0) -> Text {
   polygon(placed.outline(turn: turn.floor_mod(full_turn)).map(wedge => wedge.rim.spot_at(zero)))

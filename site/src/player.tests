@@ -47,6 +47,9 @@ pub fn put_square_in_hex(tab: BrowserTab, down: F64) {
   }
 }
 
-pub fn cut_and_test(tab: BrowserTab) { tab.click("Cut and test") }
+pub fn cut_and_test(tab: BrowserTab) {
+  tab.click("Cut and test")
+  tab.click("Skip to the verdicts")
+}
 
 pub fn verdicts(tab: BrowserTab) -> List<Text> { tab.texts(css(".verdict")) }

@@ -1,34 +1,60 @@
-// The wrench that was last cut, and whether it's in the test rig or the player is back at the
-// bench.
+// The wrench that was last cut, and how far its test has been shown.
 import ./bench
 import ./rules/jobs { Job }
 import ./rules/wrench { Wrench }
+import ./show { Scene }
 
 pub var last_cut: Wrench? = none
-pub var is_open = false
 
+// This is none while the player is at the bench.
+pub var scene: Scene? = none
+
+pub live is_open = @scene is not none
+pub live is_playing = @is_open and @scene != :over
 pub live can_cut = not @is_open and not bench.is_dragging and bench.opening.flaw() is none
 
 pub fn cut() {
   if not @can_cut { return }
   @last_cut = wrench.cut(bench.job, bench.layout)
-  @is_open = true
-  show_first_failure()
+  @scene = :cutting(0.0)
+  if Window.matches_media("(prefers-reduced-motion: reduce)") { finish() }
 }
 
-fn show_first_failure() {
-  trials = @last_cut?.trials else return
-  if trials.find_where(trial => trial.verdict != :gripped) is some(index) { bench.select(index) }
+task play {
+  run while @is_playing
+
+  var seconds = 0.0, last_frame = await Window.next_frame()
+  loop {
+    now = await Window.next_frame()
+
+    // A hidden tab gets no frames, so a long gap counts as a short one.
+    seconds += min(now - last_frame, 100.0) / 1000.0
+    last_frame = now
+    advance(show.scene_at(seconds, bench.layout.placed.size))
+  }
+}
+
+fn advance(next: Scene) {
+  if next == :over { return finish() }
+  if next is :trying(index, _) { bench.select(index) }
+  @scene = next
+}
+
+// Ends the show, and turns to the first nut that slipped.
+pub fn finish() {
+  tested = @last_cut else return
+  @scene = :over
+  if tested.trials.find_where(trial => trial.verdict != :gripped) is some(i) { bench.select(i) }
 }
 
 pub fn back_to_bench() {
-  @is_open = false
+  @scene = none
   Window.focus("board")
 }
 
 pub fn open_job(job: Job) {
   if job == bench.job { return }
   @last_cut = none
-  @is_open = false
+  @scene = none
   bench.open(job)
 }

@@ -21,3 +21,15 @@
   position: absolute; inset: auto 0.75rem 0.75rem; width: fit-content; margin: 0 auto; padding: 0.5rem 1rem;
   border: 1px solid var(--line); border-radius: 12px; background: rgb(14 21 38 / 0.92); text-align: center;
 }
+
+.ruling {
+  position: absolute; inset: 9% 0 auto; width: fit-content; margin: 0 auto; padding: 0.2rem 1rem;
+  border: 3px solid; border-radius: 8px; background: rgb(14 21 38 / 0.92); color: var(--good); rotate: -3deg;
+  font-size: clamp(1rem, 3.2vmin, 1.7rem); font-weight: 800; letter-spacing: 0.1em; text-transform: uppercase;
+}
+.ruling.slipped { color: var(--bad) }
+
+@media (prefers-reduced-motion: no-preference) {
+  .ruling { animation: stamp 0.16s ease-out }
+}
+@keyframes stamp { from { scale: 1.8; opacity: 0 } }

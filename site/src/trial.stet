@@ -6,23 +6,60 @@ import ./rules/grip { Jam, Play, Trial }
 import ./rules/outline { Placed, per_degree }
 import ./rules/wrench { Wrench }
 import ./scenery
+import ./show { Motion, Scene }
+import ./torch { Cutting, Slug }
 import ./words
 
-pub view TestRig(wrench: Wrench) {
+pub view TestRig(wrench: Wrench, scene: Scene) {
+  live hole = paths.hole(wrench.opening)
   live placed = wrench.placed[bench.selected]
   live trial = wrench.trials[bench.selected]
+  live motion = if scene is :trying(_, progress) {
+    show.motion(@trial, progress)
+  } else {
+    Motion {}
+  }
+
+  live has_verdict = scene.has_verdict(bench.selected)
 
   <svg class="rig" viewBox="-27 -27 54 54" role="img" aria-label="The cut wrench">
     <scenery.Sky/>
-    <scenery.Metal job={wrench.job} hole={paths.hole(wrench.opening)}/>
-    <path class="cut-edge" d={paths.hole(wrench.opening)}/>
-    <g class="nut-{bench.selected}">
-      <SolidNut placed={@placed} turn={0}/>
-      <Dial placed={@placed} play={wrench.job.play} turn={0}/>
-      <Findings placed={@placed} trial={@trial} play={wrench.job.play}/>
+    <g
+      class="tool"
+      transform="rotate({@motion.strain.round_to(2)} {paths.pair(paths.center(@placed.pose))})"
+    >
+      <scenery.Metal job={wrench.job} hole={@hole}/>
+      <path class="cut-edge" d={@hole}/>
+      match scene {
+        :cutting(progress) => <Cutting opening={wrench.opening} progress={progress}/>
+        :clearing(progress) => <Slug opening={wrench.opening} progress={progress}/>
+        :trying(_, _) | :over => <g class="nut-{bench.selected}" opacity={@motion.arrival}>
+          <SolidNut placed={@placed} turn={@motion.turn}/>
+          <Dial placed={@placed} play={wrench.job.play} turn={@motion.turn}/>
+          if @has_verdict {
+            <Findings placed={@placed} trial={@trial} play={wrench.job.play}/>
+          }
+        </g>
+      }
     </g>
   </svg>
-  <p class="caption">{words.finding(@placed.nut, @trial, wrench.job.play)}</p>
+  if @has_verdict {
+    <p
+      class="ruling"
+      class.slipped={@trial.verdict != :gripped}
+      key={bench.selected}
+      aria-hidden="true"
+    >
+      {words.verdict(@trial.verdict)}
+    </p>
+  }
+  <p class="caption">
+    match scene {
+      :cutting(_) | :clearing(_) => "Cutting…"
+      :trying(_, _) => "Test {bench.selected + 1} of {wrench.placed.size}: {@placed.nut.name}"
+      :over => "{words.finding(@placed.nut, @trial, wrench.job.play)}"
+    }
+  </p>
 }
 
 view SolidNut(placed: Placed, turn: Int) {

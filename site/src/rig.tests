@@ -1,0 +1,53 @@
+import test_tabs { BrowserTab, css, open_tab, role, wait }
+import ./player { put_square_in_hex, selected, verdicts }
+
+with test_tabs
+
+fn cutting() -> BrowserTab {
+  tab = open_tab("/")
+  put_square_in_hex(tab, 0.0)
+  tab.click("Cut and test")
+  tab
+}
+
+test "the show cuts the hole, and then gives the verdicts one at a time" {
+  tab = cutting()
+  wait(1s)
+  expect tab.count(css(".kerf")) == 1 and verdicts(tab).is_empty()
+  wait(1500ms)
+  expect tab.is_visible("Test 1 of 2: Hex") and verdicts(tab).is_empty()
+  wait(2s)
+  expect tab.is_visible("Test 2 of 2: Square") and verdicts(tab) == ["Gripped"]
+  expect not tab.is_visible("It grips 1 of 2")
+  wait(1500ms)
+  expect verdicts(tab) == ["Gripped", "Spins free"] and tab.is_visible("It grips 1 of 2")
+  expect tab.texts(css(".ruling")) == ["Spins free"] and tab.is_focused("Back to the bench")
+}
+
+test "Escape skips the show, and the next cut starts it from the beginning" {
+  tab = cutting()
+  wait(3s)
+  tab.press("escape")
+  wait(1s)
+  expect verdicts(tab) == ["Gripped", "Spins free"] and selected(tab) == "Square"
+  tab.press("escape")
+  tab.press("c")
+  wait(500ms)
+  expect tab.is_visible("Cutting…") and verdicts(tab).is_empty()
+}
+
+test "changing jobs in the middle of the show ends it" {
+  tab = cutting()
+  wait(3s)
+  tab.click(role(:tab, "2 Solar array"))
+  wait(10s)
+  expect tab.count(css("#board")) == 1 and verdicts(tab).is_empty()
+}
+
+test "someone who asks for less motion gets the verdicts at once" {
+  tab = open_tab("/")
+  tab.set_reduced_motion(true)
+  put_square_in_hex(tab, 0.0)
+  tab.click("Cut and test")
+  expect verdicts(tab) == ["Gripped", "Spins free"]
+}

@@ -1,0 +1,83 @@
+// The timing of the show that follows a cut. It only acts out verdicts that are already settled.
+import ./rules/grip { Stops, Trial }
+import ./rules/opening { Loop }
+import ./rules/outline { full_turn }
+import ./rules/plane { Spot }
+
+const cutting_seconds = 1.3
+const clearing_seconds = 0.7
+const seconds_per_nut = 1.8
+
+// A nut's verdict is given this far through its turn in the show.
+pub const verdict_at = 0.72
+
+// Each scene's number is its progress, from 0 to 1.
+pub type Scene = cutting(F64) | clearing(F64) | trying(index: Size, progress: F64) | over
+
+pub fn scene_at(seconds: F64, nut_count: Size) -> Scene {
+  if seconds < cutting_seconds { return :cutting(seconds / cutting_seconds) }
+  since_cut = seconds - cutting_seconds
+  if since_cut < clearing_seconds { return :clearing(since_cut / clearing_seconds) }
+
+  nuts_tried = (since_cut - clearing_seconds) / seconds_per_nut
+  index = nuts_tried.floor().to_int_clamped(0, nut_count)
+  if index == nut_count { :over } else { :trying(index, nuts_tried - F64(index)) }
+}
+
+pub fn Scene.has_verdict(self, nut: Int) -> Bool {
+  match self {
+    :cutting(_) | :clearing(_) => false
+    :trying(index, progress) => nut < index or (nut == index and progress >= verdict_at)
+    :over => true
+  }
+}
+
+// `turn` is the nut's twist in the opening, in tenths of a degree. Once it has jammed, it drags the
+// wrench round with it by `strain` degrees.
+pub data Motion { arrival: F64 = 1.0, turn: Int = 0, strain: F64 = 0.0 }
+
+pub fn motion(trial: Trial, progress: F64) -> Motion {
+  arrival = eased(progress, 0.0, 0.14)
+  if trial.stops is some(stops) {
+    Motion { arrival, turn: back_and_forth(stops, progress), strain: tugs(progress) }
+  } else {
+    Motion { arrival, turn: whole(F64(2 * full_turn) * eased(progress, 0.14, 1.0)) }
+  }
+}
+
+fn back_and_forth(stops: Stops, progress: F64) -> Int {
+  (ahead, behind) = (F64(stops.clockwise.turn), F64(stops.counterclockwise.turn))
+  whole(
+    ahead * eased(progress, 0.14, 0.26)
+      - (ahead + behind) * eased(progress, 0.42, 0.56)
+      + behind * eased(progress, 0.72, 0.86)
+  )
+}
+
+fn tugs(progress: F64) -> F64 {
+  clockwise = eased(progress, 0.26, 0.33) - eased(progress, 0.33, 0.42)
+  counterclockwise = eased(progress, 0.56, 0.63) - eased(progress, 0.63, 0.72)
+  3.0 * (clockwise - counterclockwise)
+}
+
+// Goes smoothly from 0 to 1 as `progress` goes from `start` to `end`.
+fn eased(progress: F64, start: F64, end: F64) -> F64 {
+  t = ((progress - start) / (end - start)).clamp(0.0, 1.0)
+  t * t * (3.0 - 2.0 * t)
+}
+
+fn whole(number: F64) -> Int { number.round().to_int_clamped() }
+
+// The part of the border that the torch has cut so far. The torch is at its end.
+pub fn torch_trail(border: Loop, progress: F64) -> List<Spot> {
+  spots = border.spots
+  sides = List.filled_by(spots.size, i => spots[(i + 1) % spots.size] - spots[i])
+  var left = progress * sides.sum(side => side.length()), trail: List<Spot> = [spots[0]]
+  for i, side in sides {
+    trail.push(spots[i] + side * min(left / side.length(), 1.0))
+    left -= side.length()
+    if left <= 0.0 { break }
+  }
+
+  trail
+}

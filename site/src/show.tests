@@ -1,0 +1,38 @@
+import ./rules/grip { Jam }
+
+test "every nut has one scene, in order, and its verdict never goes away" {
+  var tried = List<Int>(), verdicts = 0
+  for frame in 0..600 {
+    scene = scene_at(F64(frame) / 60.0, 3)
+    if scene is :trying(index, _) and tried.last() != index { tried.push(index) }
+    given = [0, 1, 2].count(nut => scene.has_verdict(nut))
+    expect verdicts <= given <= tried.size
+    verdicts = given
+  }
+
+  expect tried == [0, 1, 2] and verdicts == 3
+}
+
+test "a nut is shown going just as far as its jams, and it moves the wrench only there" {
+  stops = Stops {
+    clockwise: Jam { turn: 50, spot: Spot {} },
+    counterclockwise: Jam { turn: 130, spot: Spot {} },
+  }
+
+  motions = List.filled_by(101, i => motion(Trial { stops, verdict: :loose }, F64(i) / 100.0))
+  turns = motions.map(it => it.turn)
+  expect turns.max() == 50 and turns.min() == -130 and turns.last() == 0
+  expect Set.of(motions.filter(it => it.strain > 0.0).map(it => it.turn)) == Set.of([50])
+  expect Set.of(motions.filter(it => it.strain < 0.0).map(it => it.turn)) == Set.of([-130])
+}
+
+test "a nut that spins goes round twice, and never moves the wrench" {
+  spinner = Trial { stops: none, verdict: :spins }
+  expect motion(spinner, 1.0) == Motion { turn: 7200 } and motion(spinner, 0.33).strain == 0.0
+}
+
+test "the torch moves along the border at an even speed" {
+  border = Loop { spots: [Spot {}, Spot { x: 3.0 }, Spot { x: 3.0, y: 1.0 }, Spot { y: 1.0 }] }
+  expect torch_trail(border, 0.4375) == [Spot {}, Spot { x: 3.0 }, Spot { x: 3.0, y: 0.5 }]
+  expect torch_trail(border, 1.0).last() == Spot {}
+}
