@@ -3,7 +3,9 @@ import widgets/shortcuts
 import widgets/tabs
 import widgets/tooltips
 import ./commands
+import ./outcome { StarRow }
 import ./rig
+import ./saved
 import ./trial { TestRig }
 import ./tools { Tools }
 import ./bench
@@ -51,6 +53,7 @@ view JobTabs() {
     >
       view label(job) {
         "{Int(job) + 1}" <span class="sr-only">" {job.title}"</span>
+        <StarRow stars={saved.book.stars(job)}/>
       }
     </tabs.Tabs>
   </nav>

@@ -1,4 +1,5 @@
 import test_tabs { css, open_tab, role }
+import ./player { job_tab }
 
 with test_tabs
 
@@ -18,7 +19,7 @@ test "the first job opens with its two nuts apart, and says what to do about it"
 test "each tab opens its job, and a shaft is drawn only where there is one" {
   tab = open_tab("/")
   expect tab.count(css(".shaft")) == 0
-  tab.click(role(:tab, "4 Airlock"))
+  tab.click(job_tab(4))
   expect tab.texts(css("h2")) == ["Airlock"] and tab.texts(css(".play")) == ["Play ±8°"]
   expect tab.texts(css(".nuts .name")) == ["Star", "Square", "Triangle"]
   expect tab.attribute(css(".shaft"), "r") == "1"

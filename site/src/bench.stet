@@ -1,5 +1,7 @@
 // The job on the bench, how its nuts are laid out, and the drag that's changing that.
 import extra/undo
+import ./rules/outline { Pose }
+import ./saved
 import ./gesture { Grab }
 import ./rules/jobs { Job }
 import ./rules/layout { Layout, step }
@@ -11,8 +13,8 @@ const click_slop = 0.25
 
 data Drag { pointer: Int, grab: Grab, before: Layout, was_selected: Bool, has_moved: Bool = false }
 
-pub var job = Job.handrail
-pub var layout = @job.first_layout()
+pub var job = saved.book.job()
+pub var layout = as_left(@job)
 pub var selected: Size = 1
 var drag: Drag? = none
 var history = undo.History<Layout>.new()
@@ -26,14 +28,21 @@ pub live is_dragging = @drag is not none
 pub live can_undo = @history.can_undo()
 pub live can_redo = @history.can_redo()
 
+fn as_left(job: Job) -> Layout {
+  var left = job.first_layout()
+  left.arrange(saved.book.draft(job))
+  left
+}
+
 pub fn open(job: Job) {
   if job == @job { return }
   @drag = none
   @job = job
-  @layout = job.first_layout()
+  @layout = as_left(job)
   @selected = 1
   @history.clear()
   @nudged = none
+  save()
 }
 
 pub fn select(index: Size) {
@@ -85,25 +94,32 @@ pub fn nudge(right: Int, down: Int, degrees: Int) {
 
   // During a drag, this is a part of the drag's own step.
   if @is_dragging or @layout == before { return }
-  if @nudged != @selected { keep(before) }
+  if @nudged != @selected { @history.record(before) }
   @nudged = @selected
+  save()
 }
 
-pub fn start_over() {
+pub fn arrange(poses: [Pose]) {
   cancel_drag()
-  keep(replace(edit @layout, @job.first_layout()))
+  before = copy @layout
+  @layout.arrange(poses)
+  keep(before)
 }
+
+pub fn start_over() { arrange(@job.first_layout().poses()) }
 
 pub fn undo_step() {
   cancel_drag()
   @history.undo(edit @layout)
   @nudged = none
+  save()
 }
 
 pub fn redo_step() {
   cancel_drag()
   @history.redo(edit @layout)
   @nudged = none
+  save()
 }
 
 // Makes whatever has changed since `before` a step that can be undone.
@@ -111,4 +127,7 @@ fn keep(before: Layout) {
   if before == @layout { return }
   @history.record(before)
   @nudged = none
+  save()
 }
+
+fn save() { saved.keep_draft(@job, @layout.poses()) }

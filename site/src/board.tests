@@ -1,6 +1,6 @@
 // In the first job, the hex starts at (-11, 0). The square starts at (14, 0), turned by 47°.
 import test_tabs { css, open_blank_tab, open_tab, role }
-import ./player { area, blank, center, click_at, degrees, drag, selected }
+import ./player { job_tab, area, blank, center, click_at, degrees, drag, selected }
 
 with test_tabs
 
@@ -36,7 +36,7 @@ test "a nut can't be dragged off the blank, or its center out of a shaft" {
   tab = open_tab("/")
   drag(tab, (14.0, 0.0), (0.0, 26.0))
   expect center(tab, 1) == "0 14"
-  tab.click(role(:tab, "4 Airlock"))
+  tab.click(job_tab(4))
   tab.click("Star")
   drag(tab, (-1.0, 0.0), (0.0, -20.0))
   expect center(tab, 0) == "0 -1"
@@ -79,7 +79,7 @@ test "a second finger is ignored, and a touch that's interrupted puts the nut ba
 test "an island of metal is ringed" {
   tab = open_tab("/")
   expect tab.count(css(".island")) == 0
-  tab.click(role(:tab, "8 Everything"))
+  tab.click(job_tab(8))
   expect tab.count(css(".island")) == 1
   expect tab.has_text(css(".advice"), "The ringed island of metal would float away.")
 }

@@ -5,9 +5,10 @@ h3.failed { color: var(--bad) }
 .advice { font-size: 0.9rem; line-height: 1.4; color: var(--faint) }
 .flaw { color: var(--gold) }
 
-.stars { line-height: 1; color: #3a4868 }
+.stars { font-size: 0.7rem; line-height: 1; color: #3a4868 }
 .earned { color: var(--gold) }
-.outcome .stars { font-size: 2rem }
+.award { display: flex; align-items: center; justify-content: space-between }
+.award .stars { font-size: 2rem }
 
 .choices { display: flex; gap: 0.5rem }
 .choices button { flex: auto; height: 2.9rem; font-size: 1rem }

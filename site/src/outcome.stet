@@ -10,7 +10,12 @@ pub view Outcome() {
     if rig.is_playing {
       <p class="advice">"Each nut gets one test."</p>
     } else if rig.is_open and rig.last_cut is some(wrench) {
-      if wrench.stars() > 0 { <StarRow stars={wrench.stars()}/> }
+      if wrench.stars() > 0 {
+        <p class="award">
+          <StarRow stars={wrench.stars()}/>
+          if rig.is_new_best { <span class="badge">"Your best yet"</span> }
+        </p>
+      }
       <h3 class.failed={wrench.stars() == 0}>{words.headline(wrench)}</h3>
       <p class="advice">{words.advice(wrench)}</p>
     } else if bench.opening.flaw() is some(flaw) {
@@ -45,7 +50,7 @@ view NextSteps(is_done: Bool) {
 }
 
 pub view StarRow(stars: Stars) {
-  <span class="stars" role="img" aria-label="{stars} of 3 stars">
+  <span class="stars" role="img" aria-label={stars.with_noun("star", "stars")}>
     for i in 0..3 { <span class.earned={i < stars}>"★"</span> }
   </span>
 }

@@ -40,3 +40,4 @@ footer { display: grid; gap: 0.75rem; margin-top: auto }
   border: 2px solid var(--panel); border-radius: 0.25rem; background: white;
 }
 .marks { display: grid; grid-template-columns: 30% 35%; text-align: end; font-size: 0.8rem; color: var(--faint) }
+.best { display: flex; justify-content: space-between; gap: 0.5rem; font-size: 0.85rem; color: var(--faint) }

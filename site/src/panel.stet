@@ -5,6 +5,7 @@ import ./paths
 import ./rig
 import ./rules/jobs { Job }
 import ./rules/opening { Area }
+import ./saved
 import ./words
 
 pub view Panel() {
@@ -27,6 +28,12 @@ pub view Panel() {
     }
     <footer>
       <Gauge job={bench.job} area={bench.opening.area()}/>
+      if not rig.is_open and saved.book.best(bench.job) is some(best) {
+        <p class="best">
+          "Your best is {words.area(best.area)}."
+          <button class="link" on.click={bench.arrange(best.poses)}>"Lay it out again"</button>
+        </p>
+      }
       <Outcome/>
     </footer>
   </aside>

@@ -3,6 +3,8 @@ import test_tabs { BrowserTab, css }
 
 pub const blank = css("#board")
 
+pub fn job_tab(number: Int) -> Text { css("[role=tab]:nth-of-type({number})") }
+
 pub fn start_drag(tab: BrowserTab, from: (F64, F64), to: (F64, F64)) {
   tab.point_at(blank, from.0, from.1)
   tab.pointer_down()

@@ -2,12 +2,15 @@
 import ./bench
 import ./rules/jobs { Job }
 import ./rules/wrench { Wrench }
+import ./saved
 import ./show { Scene }
 
 pub var last_cut: Wrench? = none
 
 // This is none while the player is at the bench.
 pub var scene: Scene? = none
+
+pub var is_new_best = false
 
 pub live is_open = @scene is not none
 pub live is_playing = @is_open and @scene != :over
@@ -40,10 +43,13 @@ fn advance(next: Scene) {
   @scene = next
 }
 
-// Ends the show, and turns to the first nut that slipped.
+// Ends the show, and turns to the first nut that slipped. The wrench is only entered in the logbook
+// now, or its stars would give the ending away.
 pub fn finish() {
+  if not @is_playing { return }
   tested = @last_cut else return
   @scene = :over
+  @is_new_best = saved.enter(tested)
   if tested.trials.find_where(trial => trial.verdict != :gripped) is some(i) { bench.select(i) }
 }
 

@@ -1,5 +1,5 @@
 import test_tabs { BrowserTab, css, open_tab, role, wait }
-import ./player { put_square_in_hex, selected, verdicts }
+import ./player { job_tab, put_square_in_hex, selected, verdicts }
 
 with test_tabs
 
@@ -39,7 +39,7 @@ test "Escape skips the show, and the next cut starts it from the beginning" {
 test "changing jobs in the middle of the show ends it" {
   tab = cutting()
   wait(3s)
-  tab.click(role(:tab, "2 Solar array"))
+  tab.click(job_tab(2))
   wait(10s)
   expect tab.count(css("#board")) == 1 and verdicts(tab).is_empty()
 }

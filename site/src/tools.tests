@@ -1,5 +1,5 @@
 import test_tabs { css, open_tab, role }
-import ./player { blank, center, degrees, drag, selected, start_drag }
+import ./player { job_tab, blank, center, degrees, drag, selected, start_drag }
 
 with test_tabs
 
@@ -28,7 +28,7 @@ test "the keys nudge, turn and select, and go ten times as far with Shift" {
 
 test "an arrow on the tabs changes the job and moves no nut" {
   tab = open_tab("/")
-  tab.press_in(role(:tab, "1 Handrail"), "right")
+  tab.press_in(job_tab(1), "right")
   expect tab.texts(css("h2")) == ["Solar array"] and tab.is_disabled("Undo")
 }
 
@@ -58,7 +58,7 @@ test "spreading the nuts out can be undone, but not from another job" {
   expect center(tab, 1) == "14 0"
   tab.click("Undo")
   expect center(tab, 1) == "13 0"
-  tab.click(role(:tab, "2 Solar array"))
+  tab.click(job_tab(2))
   expect tab.is_disabled("Undo") and tab.is_disabled("Redo")
 }
 

@@ -23,7 +23,7 @@
 }
 
 .ruling {
-  position: absolute; inset: 9% 0 auto; width: fit-content; margin: 0 auto; padding: 0.2rem 1rem;
+  position: absolute; inset: 3.5% 0 auto; width: fit-content; margin: 0 auto; padding: 0.2rem 1rem;
   border: 3px solid; border-radius: 8px; background: rgb(14 21 38 / 0.92); color: var(--good); rotate: -3deg;
   font-size: clamp(1rem, 3.2vmin, 1.7rem); font-weight: 800; letter-spacing: 0.1em; text-transform: uppercase;
 }

@@ -1,5 +1,5 @@
 import test_tabs { BrowserTab, css, open_tab, role }
-import ./player { center, cut_and_test, put_square_in_hex, selected, start_drag, verdicts }
+import ./player { job_tab, center, cut_and_test, put_square_in_hex, selected, start_drag, verdicts }
 
 with test_tabs
 
@@ -10,7 +10,7 @@ fn tested(down: F64, browser: Str = "first") -> BrowserTab {
   tab
 }
 
-fn outcome(tab: BrowserTab) -> List<Text> { tab.texts(css(".outcome h3, .outcome p")) }
+fn outcome(tab: BrowserTab) -> List<Text> { tab.texts(css(".outcome h3, .advice")) }
 fn caption(tab: BrowserTab) -> Text { tab.texts(css(".caption")).join("") }
 
 test "separate holes can't be cut, by button or by key" {
@@ -34,7 +34,7 @@ test "a square that's near a wall is gripped, and the next job is offered" {
   expect verdicts(tab) == ["Gripped", "Gripped"]
   expect outcome(tab)
     == ["Cleared to go outside", "It grips every nut, with hardly any room to spare."]
-  expect tab.is_visible(css(".outcome [aria-label='3 of 3 stars']"))
+  expect tab.is_visible(css(".outcome [aria-label='3 stars']"))
   expect caption(tab)
     == "Square: meets metal after 9.0° clockwise and 9.0° counterclockwise, with 12° allowed."
   tab.click("Next job")
@@ -92,6 +92,6 @@ test "a nut that's still being dragged can't be cut" {
 
 test "changing jobs leaves the rig, and forgets its verdicts" {
   tab = tested(0.0)
-  tab.click(role(:tab, "8 Everything"))
+  tab.click(job_tab(8))
   expect tab.count(css("#board")) == 1 and verdicts(tab).is_empty()
 }

@@ -1,4 +1,5 @@
 // A nut's shape, and its outline once it has been put somewhere on the blank.
+import json { Json }
 import ./cover { Wedge }
 import ./plane { Edge, Point, per_millimeter }
 
@@ -22,6 +23,8 @@ pub data Corner { bearing: Turn, reach: Reach }
 pub data Nut { name: Text, corners: List<Corner> }
 
 pub data Pose { x: Offset = 0, y: Offset = 0, degrees: Degrees = 0 }
+pub Pose is Json
+
 pub data Placed { nut: Nut, pose: Pose }
 
 pub fn Nut.reach(self) -> Reach {

@@ -1,0 +1,14 @@
+// The logbook, in the browser's storage.
+import storage
+import ./rules/jobs { Job }
+import ./rules/logbook { Logbook }
+import ./rules/outline { Pose }
+import ./rules/wrench { Wrench }
+
+live slot = storage.slot("one-wrench", Logbook())
+
+pub live book = @slot.value
+
+pub fn keep_draft(job: Job, poses: [Pose]) { @slot.change(it => it.keep_draft(job, poses)) }
+
+pub fn enter(wrench: Wrench) -> Bool { @slot.change(it => it.enter(wrench)) }

@@ -1,0 +1,89 @@
+import test_tabs { BrowserTab, css, open_blank_tab, open_tab, wait }
+import ./player { area, center, cut_and_test, drag, job_tab, put_square_in_hex }
+
+with test_tabs
+
+fn stars(tab: BrowserTab, job: Int) -> Text? {
+  tab.attribute(css("[role=tab]:nth-of-type({job}) .stars"), "aria-label")
+}
+
+fn recut(tab: BrowserTab, keys: [Str]) {
+  tab.click("Back to the bench")
+  for key in keys { tab.press(key) }
+  cut_and_test(tab)
+}
+
+test "the job and each job's layout are as they were left after a reload" {
+  tab = open_tab("/")
+  drag(tab, (14.0, 0.0), (3.0, 4.0))
+  tab.click(job_tab(4))
+  tab.reload()
+  expect tab.texts(css("h2")) == ["Airlock"]
+  tab.click(job_tab(1))
+  expect center(tab, 1) == "3 4"
+}
+
+test "nudges, undo and redo are all saved" {
+  for (keys, expected) in [
+    (["left", "left", "left"], "13.7 0"),
+    (["left", "left", "ctrl+z"], "14 0"),
+    (["left", "ctrl+z", "ctrl+shift+z"], "13.9 0"),
+  ] {
+    tab = open_tab("/", browser: expected)
+    for key in keys { tab.press(key) }
+    tab.reload()
+    expect center(tab, 1) == expected
+  }
+}
+
+test "only a smaller wrench that grips everything replaces the best" {
+  tab = open_tab("/")
+  put_square_in_hex(tab, 5.0)
+  cut_and_test(tab)
+  expect stars(tab, 1) == "2 stars"
+    and stars(tab, 2) == "0 stars"
+    and tab.is_visible("Your best yet")
+  recut(tab, ["shift+down"])
+  expect stars(tab, 1) == "2 stars" and not tab.is_visible("Your best yet")
+  recut(tab, ["shift+up"; 6])
+  expect stars(tab, 1) == "2 stars" and area(tab) == "259.8 mm²"
+
+  tab.reload()
+  expect tab.has_text(css(".best"), "Your best is 272.6 mm².")
+  tab.click("Lay it out again")
+  expect center(tab, 1) == "-11 5"
+  for _ in 0..2 { tab.press("shift+up") }
+  cut_and_test(tab)
+  expect stars(tab, 1) == "3 stars"
+}
+
+test "the stars aren't given away before the show ends" {
+  tab = open_tab("/")
+  put_square_in_hex(tab, 3.0)
+  tab.click("Cut and test")
+  wait(5s)
+  expect stars(tab, 1) == "0 stars"
+  wait(1s)
+  expect stars(tab, 1) == "3 stars"
+}
+
+test "a second tab doesn't erase what the first has earned" {
+  (first, second) = (open_tab("/"), open_tab("/"))
+  put_square_in_hex(first, 3.0)
+  cut_and_test(first)
+  second.press("left")
+  first.reload()
+  expect stars(first, 1) == "3 stars" and stars(second, 1) == "3 stars"
+}
+
+test "a damaged logbook, or one with nuts off the blank, still opens" {
+  for (text, expected) in [
+    ("nonsense", "14 0"),
+    (`{"last_job":"gone","drafts":{"handrail":[{},{"y":21000},{}]}}`, "0 14"),
+  ] {
+    tab = open_tab("/", browser: expected)
+    tab.store(:local, "one-wrench", text)
+    tab.reload()
+    expect center(tab, 1) == expected
+  }
+}
