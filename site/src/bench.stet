@@ -2,6 +2,7 @@
 import extra/undo
 import ./rules/outline { Pose }
 import ./saved
+import ./camera
 import ./gesture { Grab }
 import ./rules/jobs { Job }
 import ./rules/layout { Layout, step }
@@ -16,6 +17,7 @@ data Drag { pointer: Int, grab: Grab, before: Layout, was_selected: Bool, has_mo
 pub var job = saved.book.job()
 pub var layout = as_left(@job)
 pub var selected: Size = 1
+pub var framing = camera.wide
 var drag: Drag? = none
 var history = undo.History<Layout>.new()
 
@@ -25,6 +27,7 @@ var nudged: Size? = none
 pub live opening = Opening(@layout.placed)
 pub live current = @layout.placed[@selected]
 pub live is_dragging = @drag is not none
+pub live is_close_up = @framing != camera.wide
 pub live can_undo = @history.can_undo()
 pub live can_redo = @history.can_redo()
 
@@ -40,6 +43,7 @@ pub fn open(job: Job) {
   @job = job
   @layout = as_left(job)
   @selected = 1
+  @framing = camera.wide
   @history.clear()
   @nudged = none
   save()
@@ -47,6 +51,11 @@ pub fn open(job: Job) {
 
 pub fn select(index: Size) {
   if not @is_dragging { @selected = index }
+}
+
+pub fn toggle_close_up() {
+  if @is_dragging { return }
+  @framing = if @is_close_up { camera.wide } else { camera.close_on(@layout.placed) }
 }
 
 // A second finger is ignored while the first is down.
@@ -103,6 +112,7 @@ pub fn arrange(poses: [Pose]) {
   cancel_drag()
   before = copy @layout
   @layout.arrange(poses)
+  @framing = camera.wide
   keep(before)
 }
 

@@ -15,14 +15,14 @@ pub view Board() {
     class="board"
     class.can-grab={@target is not none}
     class.dragging={bench.is_dragging}
-    viewBox="-27 -27 54 54"
+    viewBox={bench.framing.view_box()}
     role="application"
     aria-label="The blank"
     tabindex="0"
     on.pointerdown={press(event)}
     on.pointermove={
-      @hover = if event.touch { none } else { gesture.spot_of(event) }
-      bench.drag_to(event.id, gesture.spot_of(event))
+      @hover = if event.touch { none } else { bench.framing.spot_of(event) }
+      bench.drag_to(event.id, bench.framing.spot_of(event))
     }
     on.pointerup={bench.release(event.id)}
     on.pointercancel={bench.cancel_drag()}
@@ -66,13 +66,13 @@ fn grab_at(spot: Spot, slack: F64) -> Grab? {
 
 fn press(event: PointerEvent) {
   if event.button != 0 { return }
-  grab = grab_at(gesture.spot_of(event), if event.touch { 3.0 } else { 1.6 }) else return
+  grab = grab_at(bench.framing.spot_of(event), if event.touch { 3.0 } else { 1.6 }) else return
   bench.press(event.id, grab)
 }
 
 // Outside the selected nut's ring, the wheel is left to scroll the page.
 fn turn_by_wheel(event: PointerEvent) {
-  distance = gesture.distance(bench.current, gesture.spot_of(event))
+  distance = gesture.distance(bench.current, bench.framing.spot_of(event))
   if event.ctrl or event.dy == 0.0 or distance > gesture.ring_radius(bench.current) { return }
   event.prevent_default()
   bench.nudge(0, 0, if event.dy > 0.0 { 1 } else { -1 })

@@ -83,3 +83,23 @@ test "an island of metal is ringed" {
   expect tab.count(css(".island")) == 1
   expect tab.has_text(css(".advice"), "The ringed island of metal would float away.")
 }
+
+test "zooming in frames the nuts, and a drag still follows the pointer" {
+  tab = open_tab("/")
+  drag(tab, (14.0, 0.0), (-9.0, 0.0))
+  tab.click("Zoom in")
+  expect tab.attribute(blank, "viewBox") == "-24.5 -13.5 27 27"
+  drag(tab, (-9.0, 0.0), (-10.3, 2.7))
+  expect center(tab, 1) == "-10.3 2.7"
+  tab.press("z")
+  expect tab.attribute(blank, "viewBox") == "-27 -27 54 54"
+}
+
+test "spreading the nuts out or changing jobs zooms out, so that no nut is lost" {
+  tab = open_tab("/")
+  for target in [css("[aria-label='Spread the nuts out']"), job_tab(2)] {
+    tab.click("Zoom in")
+    tab.click(target)
+    expect tab.attribute(blank, "viewBox") == "-27 -27 54 54"
+  }
+}

@@ -9,6 +9,7 @@ pub type Action =
   | next_nut
   | undo
   | redo
+  | zoom
   | cut
   | escape
 
@@ -30,6 +31,7 @@ const at_the_bench: List<Command<Action>> = [
 
 const anywhere: List<Command<Action>> = [
   Command { id: :next_nut, label: "Select the next nut", keys: "n" },
+  Command { id: :zoom, label: "Zoom in or out", keys: "z" },
   Command { id: :escape, label: "Cancel a drag, or skip or leave the test", keys: "escape" },
 ]
 
@@ -57,6 +59,7 @@ pub fn run(action: Action) {
     :next_nut => bench.select((bench.selected + 1) % bench.layout.placed.size)
     :undo => bench.undo_step()
     :redo => bench.redo_step()
+    :zoom => bench.toggle_close_up()
     :cut => rig.cut()
     :escape if rig.is_playing => rig.finish()
     :escape if rig.is_open => rig.back_to_bench()

@@ -4,21 +4,12 @@ import ./rules/layout { step }
 import ./rules/outline { Placed, Pose }
 import ./rules/plane { Point, Spot, per_millimeter }
 
-// The picture always shows this many millimeters across its shorter side.
-pub const view_size = 54.0
-
 const bolt_radius = 1.4
 
 pub type Hold = body | knob
 
 // `pose` is the nut's, and `from` the pointer's, when it was pressed.
 pub data Grab { index: Size, hold: Hold, pose: Pose, from: Spot }
-
-pub fn spot_of(event: PointerEvent) -> Spot {
-  middle = Spot { x: event.width, y: event.height } / 2.0
-  (Spot { x: event.x, y: event.y } - middle)
-    * (view_size / max(min(event.width, event.height), 1.0))
-}
 
 pub fn ring_radius(placed: Placed) -> F64 { paths.millimeters(placed.nut.reach()) + 2.0 }
 

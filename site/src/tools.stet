@@ -1,4 +1,4 @@
-// The buttons round the blank, for fine moves and for taking moves back.
+// The buttons round the blank, for making fine moves, taking moves back, and zooming.
 import icons { Drawing, Icon }
 import ./bench
 import ./words
@@ -22,7 +22,7 @@ pub view Tools() {
       <Tool label="Nudge down" keys="↓" icon={icons.arrow_down} on.click={bench.nudge(0, 1, 0)}/>
       <Tool label="Nudge right" keys="→" icon={icons.arrow_right} on.click={bench.nudge(1, 0, 0)}/>
     </div>
-    <div class="history" role="group" aria-label="History">
+    <div class="extras" role="group" aria-label="Bench">
       <Tool
         label="Undo"
         icon={icons.undo_2}
@@ -35,7 +35,13 @@ pub view Tools() {
         disabled={not bench.can_redo}
         on.click={bench.redo_step()}
       />
-      <Tool label="Spread the nuts out" icon={icons.expand} on.click={bench.start_over()}/>
+      <Tool label="Spread the nuts out" icon={icons.refresh_ccw_dot} on.click={bench.start_over()}/>
+      <Tool
+        label={if bench.is_close_up { "Zoom out" } else { "Zoom in" }}
+        keys="Z"
+        icon={if bench.is_close_up { icons.zoom_out } else { icons.zoom_in }}
+        on.click={bench.toggle_close_up()}
+      />
     </div>
   </div>
 }

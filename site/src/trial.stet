@@ -22,7 +22,7 @@ pub view TestRig(wrench: Wrench, scene: Scene) {
 
   live has_verdict = scene.has_verdict(bench.selected)
 
-  <svg class="rig" viewBox="-27 -27 54 54" role="img" aria-label="The cut wrench">
+  <svg class="rig" viewBox={bench.framing.view_box()} role="img" aria-label="The cut wrench">
     <scenery.Sky/>
     <g
       class="tool"
