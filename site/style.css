@@ -30,3 +30,6 @@ body { background: var(--space); color: var(--text) }
 
 .clockwise { --way: white }
 .counterclockwise { --way: #ff3049 }
+
+/* Toasts would cover the main button in their usual corner. */
+.toasts { --toasts-inset: 4.5rem 1rem auto auto }

@@ -1,17 +1,21 @@
 // One Wrench for Everything: overlay odd nuts to cut the one opening that grips them all.
 import widgets/shortcuts
 import widgets/tabs
+import widgets/toasts
 import widgets/tooltips
 import ./commands
 import ./outcome { StarRow }
 import ./rig
 import ./saved
+import ./sharing
 import ./trial { TestRig }
 import ./tools { Tools }
 import ./bench
 import ./board { Board }
 import ./panel { Panel }
 import ./rules/jobs { Job }
+
+task on_arrival { sharing.open_link() }
 
 view Page() {
   var listener = shortcuts.Listener()
@@ -37,6 +41,7 @@ view Page() {
         <Panel/>
       </tabs.Panel>
     </main>
+    <toasts.ToastList/>
     <tooltips.Tooltips/>
   </div>
 }

@@ -6,6 +6,7 @@ import ./rig
 import ./rules/jobs { Job }
 import ./rules/opening { Area }
 import ./saved
+import ./sharing { Keepsakes }
 import ./words
 
 pub view Panel() {
@@ -33,6 +34,9 @@ pub view Panel() {
           "Your best is {words.area(best.area)}."
           <button class="link" on.click={bench.arrange(best.poses)}>"Lay it out again"</button>
         </p>
+      }
+      if rig.scene == :over and rig.last_cut is some(wrench) and wrench.stars() > 0 {
+        <Keepsakes wrench={wrench}/>
       }
       <Outcome/>
     </footer>

@@ -1,0 +1,49 @@
+import test_tabs { css, open_tab }
+import ./player { area, center, cut_and_test, put_square_in_hex, verdicts }
+
+with test_tabs
+
+test "a friend who opens a copied link gets the same layout, and keeps their changes to it" {
+  tab = open_tab("/")
+  put_square_in_hex(tab, 3.0)
+  cut_and_test(tab)
+  tab.click("Copy a link")
+  link = "/?wrench=handrail_-110.0.0_-110.30.0"
+  expect (tab.copied() else "").ends_with(link)
+
+  friend = open_tab(link, browser: "friend")
+  expect center(friend, 1) == "-11 3" and friend.address() == "/"
+  friend.press("up")
+  friend.reload()
+  expect center(friend, 1) == "-11 2.9"
+}
+
+test "Undo brings back the layout that a link replaced" {
+  tab = open_tab("/")
+  tab.press("left")
+  tab.visit("/?wrench=handrail_0.0.0_0.30.0")
+  tab.click("Undo")
+  expect center(tab, 1) == "13.9 0"
+}
+
+test "a broken link says so, and changes nothing" {
+  tab = open_tab("/?wrench=airlock_0.0")
+  expect tab.is_visible("That link doesn't describe a wrench.") and area(tab) == "357.8 mm²"
+}
+
+test "the last job can be finished, and the browser scores it as the rules do" {
+  tab = open_tab("/?wrench=everything_0.0.0_3.-4.228_-5.9.233_-2.-2.5_-13.7.141_-11.5.157_15.4.261")
+  cut_and_test(tab)
+  expect verdicts(tab) == ["Gripped"; 7] and area(tab) == "349.4 mm²"
+  expect tab.is_visible("Cleared to go outside") and not tab.is_visible("Next job")
+}
+
+test "the saved drawing is life size, and has the hole" {
+  tab = open_tab("/?wrench=handrail_0.0.0_0.30.0")
+  cut_and_test(tab)
+  tab.click("Save the drawing")
+  file = tab.downloads()[0]
+  expect file.name == "wrench-handrail.svg"
+  expect file.text().contains(`width="180mm" height="54mm" viewBox="-27 -27 180 54"`)
+  expect file.text().contains("M10 0L5 8.66L-5 8.66L-10 0L-5 -8.66L5 -8.66Z")
+}
