@@ -20,7 +20,8 @@ nav :global([role=tab][aria-selected=true]) { background: var(--raised); border-
 
 @media (max-width: 50rem) {
   .app { display: block; height: auto }
-  header { padding-inline: 0.75rem }
+  header { column-gap: 0; padding-inline: 0.75rem }
+  h1 { font-size: 1.05rem }
   nav { order: 1; width: 100% }
   nav :global([role=tab]) { flex: 1; min-width: 0 }
   .workshop { display: block }

@@ -4,6 +4,7 @@ import widgets/tabs
 import widgets/toasts
 import widgets/tooltips
 import ./commands
+import ./help { Help }
 import ./outcome { StarRow }
 import ./rig
 import ./saved
@@ -27,6 +28,7 @@ view Page() {
     <header>
       <h1>"One Wrench " <span>"for Everything"</span></h1>
       <JobTabs/>
+      <Help/>
     </header>
     <main>
       <tabs.Panel id="jobs" class="workshop">

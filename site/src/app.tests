@@ -24,3 +24,26 @@ test "each tab opens its job, and a shaft is drawn only where there is one" {
   expect tab.texts(css(".nuts .name")) == ["Star", "Square", "Triangle"]
   expect tab.attribute(css(".shaft"), "r") == "1"
 }
+
+test "the help opens and closes, and keys pressed in it don't move a nut" {
+  tab = open_tab("/")
+  tab.click("How to play")
+  expect tab.has_text(role(:dialog), "Overlap the outlines.")
+  tab.press("left")
+  tab.click("Got it")
+  expect tab.count(role(:dialog)) == 0 and tab.is_disabled("Undo")
+}
+
+test "the page fits a phone, with the main button on the first screen" {
+  tab = open_tab("/")
+  tab.resize(360, 740)
+  expect not tab.overflows_horizontally(css("html"))
+  button = tab.bounding_box("Cut and test")
+  expect button.y + button.height <= 740.0
+}
+
+test "clicking about at random breaks nothing" {
+  set_time_limit(120s)
+  tab = open_tab("/?wrench=solar_array_0.0.0_-8.0.210_9.-20.255")
+  tab.run_random_steps(150)
+}

@@ -32,8 +32,10 @@ const at_the_bench: List<Command<Action>> = [
 const anywhere: List<Command<Action>> = [
   Command { id: :next_nut, label: "Select the next nut", keys: "n" },
   Command { id: :zoom, label: "Zoom in or out", keys: "z" },
-  Command { id: :escape, label: "Cancel a drag, or skip or leave the test", keys: "escape" },
+  Command { id: :escape, label: "Cancel, skip or go back", keys: "escape" },
 ]
+
+pub const listed = fine + at_the_bench + anywhere
 
 pub live available = if rig.is_open {
   anywhere

@@ -41,3 +41,10 @@ footer { display: grid; gap: 0.75rem; margin-top: auto }
 }
 .marks { display: grid; grid-template-columns: 30% 35%; text-align: end; font-size: 0.8rem; color: var(--faint) }
 .best { display: flex; justify-content: space-between; gap: 0.5rem; font-size: 0.85rem; color: var(--faint) }
+
+/* On a phone, the figure and the main button go right under the blank. */
+@media (max-width: 50rem) {
+  .panel { padding: 0.5rem 0.75rem 1.25rem; border: 0; overflow: visible }
+  footer { order: -1; gap: 0.4rem }
+  .area { font-size: 1.25rem }
+}
