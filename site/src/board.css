@@ -6,15 +6,17 @@
 .marked { fill: #101d45; fill-rule: evenodd }
 
 .outline path { stroke: var(--nut); stroke-linejoin: round; stroke-linecap: round }
-.shape { fill: var(--nut); fill-opacity: 0.1; stroke-width: 0.09; stroke-opacity: 0.8 }
+.shape { fill: var(--nut); fill-opacity: 0.06; stroke-width: 0.09; stroke-opacity: 0.8 }
 .walls { fill: none; stroke-width: 0.22 }
-.bolt { fill: var(--nut); stroke: #101d45; stroke-width: 0.12 }
+.bolt { fill: none; stroke: var(--nut); stroke-width: 0.16 }
+.selected .bolt { fill: var(--nut) }
 .shaft { fill: none; stroke: white; stroke-width: 0.07; stroke-dasharray: 0.2 0.15 }
 .island { fill: none; stroke: var(--bad); stroke-width: 0.25 }
-.hovered .shape { fill-opacity: 0.22 }
+.hovered .shape { fill-opacity: 0.2 }
 .selected .shape { fill-opacity: 0.3; stroke-width: 0.16; stroke-opacity: 1 }
 
 .bites path { fill: var(--way) }
+.bite-mark circle { fill: var(--way); stroke: #101d45; stroke-width: 0.13 }
 .ghosts path { fill: none; stroke: var(--way); stroke-width: 0.06; stroke-dasharray: 0.25 0.25; opacity: 0.7 }
 .ring { fill: none; stroke: var(--nut); stroke-width: 0.1; opacity: 0.65 }
 .knob circle { fill: var(--nut); stroke: #101d45; stroke-width: 0.14 }

@@ -2,7 +2,8 @@
 import ./bench
 import ./gesture { Grab }
 import ./paths
-import ./rules/outline { Placed }
+import ./rules/grip
+import ./rules/outline { Placed, Turn, full_turn }
 import ./rules/plane { Spot }
 import ./scenery
 
@@ -56,6 +57,8 @@ pub view Board() {
       <circle class="island" cx={island.middle().x} cy={island.middle().y} r="1.4"/>
     }
     <g class="ghosts"><Twisted placed={bench.current}/></g>
+    <BiteMark turn={bench.job.play} class="clockwise"/>
+    <BiteMark turn={full_turn - bench.job.play} class="counterclockwise"/>
     <Handle placed={bench.current}/>
   </svg>
 }
@@ -83,6 +86,15 @@ fn turn_by_wheel(event: PointerEvent) {
 view Twisted(placed: Placed) {
   <path class="clockwise" d={paths.outline(placed, turn: bench.job.play)}/>
   <path class="counterclockwise" d={paths.outline(placed, turn: -bench.job.play)}/>
+}
+
+// In a tight job the slivers are too thin to see, so a dot marks one spot on each side.
+view BiteMark(turn: Turn, ...g) {
+  <g class="bite-mark" ...>
+    if grip.bite(bench.layout.placed, bench.current, turn) is some(spot) {
+      <circle cx={spot.x.round_to(1)} cy={spot.y.round_to(1)} r="0.5"/>
+    }
+  </g>
 }
 
 view Handle(placed: Placed) {

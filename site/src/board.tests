@@ -1,5 +1,5 @@
 // In the first job, the hex starts at (-11, 0). The square starts at (14, 0), turned by 47°.
-import test_tabs { css, open_blank_tab, open_tab, role }
+import test_tabs { BrowserTab, css, open_blank_tab, open_tab, role }
 import ./player { job_tab, area, blank, center, click_at, degrees, drag, selected }
 
 with test_tabs
@@ -102,4 +102,20 @@ test "spreading the nuts out or changing jobs zooms out, so that no nut is lost"
     tab.click(target)
     expect tab.attribute(blank, "viewBox") == "-27 -27 54 54"
   }
+}
+
+// The square is 3 below the hex's center, where it has 9° of play each way when it's upright.
+test "a dot shows for each way that the selected nut would bite" {
+  tab = open_tab("/?wrench=handrail_0.0.0_0.30.0")
+  expect dots(tab) == (1, 1)
+  for _ in 0..4 { tab.press("e") }
+  expect dots(tab) == (1, 0)
+  for _ in 0..8 { tab.press("q") }
+  expect dots(tab) == (0, 1)
+  for _ in 0..3 { tab.press("shift+up") }
+  expect dots(tab) == (0, 0)
+}
+
+fn dots(tab: BrowserTab) -> (Int, Int) {
+  (tab.count(css(".clockwise circle")), tab.count(css(".counterclockwise circle")))
 }

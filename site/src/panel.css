@@ -25,7 +25,8 @@ h2 { font-size: 1.45rem }
 .verdict.past { font-size: 0.78rem; font-weight: 400 }
 
 .legend { font-size: 0.8rem; line-height: 1.5; color: var(--faint) }
-.legend span { color: var(--text); border-bottom: 3px solid var(--way) }
+.legend span { color: var(--text); white-space: nowrap }
+.legend span::before { content: "● "; color: var(--way) }
 
 footer { display: grid; gap: 0.75rem; margin-top: auto }
 

@@ -20,11 +20,11 @@ pub view Panel() {
     <NutList/>
     if not rig.is_open {
       <p class="legend">
-        "Colored slivers show where the selected nut would bite, twisted "
+        "Dots show where the selected nut would bite, "
         <span class="clockwise">"clockwise"</span>
-        " or "
+        " and "
         <span class="counterclockwise">"counterclockwise"</span>
-        ". It needs both."
+        ". With both, it's gripped."
       </p>
     }
     <footer>

@@ -92,6 +92,13 @@ fn jam_counterclockwise(placed: [Placed], nut: Placed) -> Jam? {
   none
 }
 
+// A spot where the nut would be in metal if it were twisted by just this much.
+pub fn bite(placed: [Placed], nut: Placed, turn: Turn) -> Spot? {
+  claim (result is not none) == meets_metal(placed, nut, turn)
+
+  contact(nut.outline(turn: turn), wedges_of(placed))
+}
+
 spec fn is_outside(opening: [Wedge], place: Place) -> Bool {
   every wedge in opening { not holds(wedge, place) }
 }
