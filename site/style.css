@@ -32,4 +32,12 @@ body { background: var(--space); color: var(--text) }
 .counterclockwise { --way: #ff3049 }
 
 /* Toasts would cover the main button in their usual corner. */
-.toasts { --toasts-inset: 4.5rem 1rem auto auto }
+.toasts { --toasts-inset: 4.5rem 23rem auto auto }
+@media (max-width: 50rem) {
+  .toasts { --toasts-inset: 6.5rem 1rem auto auto }
+}
+
+.keepsakes { justify-content: center }
+
+/* The look's grays are warmer than this page. */
+.app { --secondary: var(--raised); --muted: var(--raised); --accent: var(--raised); --popover: var(--raised) }

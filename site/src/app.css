@@ -25,5 +25,5 @@ nav :global([role=tab][aria-selected=true]) { background: var(--raised); border-
   nav { order: 1; width: 100% }
   nav :global([role=tab]) { flex: 1; min-width: 0 }
   .workshop { display: block }
-  .window { height: min(100vw, 70dvh) }
+  .window { height: min(100vw, max(100dvh - 24.5rem, 18rem)) }
 }

@@ -9,7 +9,7 @@ import ./outcome { StarRow }
 import ./rig
 import ./saved
 import ./sharing
-import ./trial { TestRig }
+import ./trial { Caption, TestRig }
 import ./tools { Tools }
 import ./bench
 import ./board { Board }
@@ -35,6 +35,7 @@ view Page() {
         <div class="stage">
           if rig.scene is some(scene) and rig.last_cut is some(wrench) {
             <div class="window"><TestRig wrench={wrench} scene={scene}/></div>
+            <Caption wrench={wrench} scene={scene}/>
           } else {
             <div class="window"><Board/></div>
             <Tools/>

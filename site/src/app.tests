@@ -42,6 +42,14 @@ test "the page fits a phone, with the main button on the first screen" {
   expect button.y + button.height <= 740.0
 }
 
+test "the main button stays in sight in a short window, under the longest list" {
+  tab = open_tab("/")
+  tab.resize(1200, 560)
+  tab.click(job_tab(8))
+  button = tab.bounding_box("Cut and test")
+  expect button.y + button.height <= 560.0
+}
+
 test "clicking about at random breaks nothing" {
   set_time_limit(120s)
   tab = open_tab("/?wrench=solar_array_0.0.0_-8.0.210_9.-20.255")

@@ -3,7 +3,8 @@ h3, p { margin: 0 }
 h3 { font-size: 1.15rem; color: var(--good) }
 h3.failed { color: var(--bad) }
 .advice { font-size: 0.9rem; line-height: 1.4; color: var(--faint) }
-.flaw { color: var(--gold) }
+.farewell { font-size: 0.9rem }
+.flaw, .farewell { color: var(--gold) }
 
 .stars { font-size: 0.7rem; line-height: 1; color: #3a4868 }
 .earned { color: var(--gold) }
@@ -11,4 +12,5 @@ h3.failed { color: var(--bad) }
 .award .stars { font-size: 2rem }
 
 .choices { display: flex; gap: 0.5rem }
+.choices button:not(.primary) { background: var(--raised); border-color: var(--line) }
 .choices button { flex: auto; height: 2.9rem; font-size: 1rem }

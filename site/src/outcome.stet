@@ -3,6 +3,7 @@ import icons { Icon }
 import ./bench
 import ./rig
 import ./rules/wrench { Stars, Wrench }
+import ./saved
 import ./words
 
 pub view Outcome() {
@@ -18,6 +19,9 @@ pub view Outcome() {
       }
       <h3 class.failed={wrench.stars() == 0}>{words.headline(wrench)}</h3>
       <p class="advice">{words.advice(wrench)}</p>
+      if wrench.stars() > 0 and words.farewell(saved.book) is some(text) {
+        <p class="farewell">{text}</p>
+      }
     } else if bench.opening.flaw() is some(flaw) {
       <p class="advice flaw">{words.flaw(flaw)}</p>
     } else {

@@ -1,6 +1,6 @@
 .panel {
   display: flex; flex-direction: column; gap: 1rem; min-height: 0; overflow-y: auto;
-  padding: 1.25rem; background: var(--panel); border-inline-start: 1px solid var(--line);
+  padding: 1.25rem 1.25rem 0; background: var(--panel); border-inline-start: 1px solid var(--line);
 }
 .panel p, .panel h2 { margin: 0 }
 
@@ -28,7 +28,11 @@ h2 { font-size: 1.45rem }
 .legend span { color: var(--text); white-space: nowrap }
 .legend span::before { content: "● "; color: var(--way) }
 
-footer { display: grid; gap: 0.75rem; margin-top: auto }
+/* In a short window the list scrolls, and the main button stays in sight. */
+footer {
+  position: sticky; bottom: 0; display: grid; gap: 0.75rem; margin-top: auto; padding-block: 0.25rem 1rem;
+  background: var(--panel);
+}
 
 .gauge > p:first-child { display: flex; justify-content: space-between; align-items: baseline; color: var(--faint) }
 .area { font-size: 1.6rem; color: var(--text); font-variant-numeric: tabular-nums }
@@ -43,9 +47,23 @@ footer { display: grid; gap: 0.75rem; margin-top: auto }
 .marks { display: grid; grid-template-columns: 30% 35%; text-align: end; font-size: 0.8rem; color: var(--faint) }
 .best { display: flex; justify-content: space-between; gap: 0.5rem; font-size: 0.85rem; color: var(--faint) }
 
-/* On a phone, the figure and the main button go right under the blank. */
+@media (max-height: 50rem) {
+  .panel { gap: 0.6rem; padding-top: 0.75rem }
+  .nuts { gap: 0 }
+  .nuts svg { width: 1.6rem; height: 1.6rem }
+  footer { gap: 0.5rem }
+}
+
+/* On a phone, a row of nuts, the figure and the main button go right under the blank. */
 @media (max-width: 50rem) {
-  .panel { padding: 0.5rem 0.75rem 1.25rem; border: 0; overflow: visible }
-  footer { order: -1; gap: 0.4rem }
-  .area { font-size: 1.25rem }
+  .panel { gap: 0.4rem; padding: 0 0.75rem 1.25rem; border: 0; overflow: visible }
+  .nuts { order: -2; display: flex; gap: 0.2rem }
+  .nuts li { flex: 1; min-width: 0 }
+  .nuts button { justify-content: center; gap: 0; padding: 0.2rem 0 }
+  .nuts svg { width: 1.8rem; height: 1.8rem }
+  .nuts .name, .nuts .verdict { margin: 0; font-size: 0 }
+  .verdict::before { content: "✕" / ""; font-size: 0.85rem }
+  .verdict.gripped::before { content: "✓" / "" }
+  footer { order: -1; position: static; gap: 0.3rem; padding-block: 0 0.75rem }
+  .area { font-size: 1.15rem }
 }

@@ -35,10 +35,10 @@ pub view Panel() {
           <button class="link" on.click={bench.arrange(best.poses)}>"Lay it out again"</button>
         </p>
       }
+      <Outcome/>
       if rig.scene == :over and rig.last_cut is some(wrench) and wrench.stars() > 0 {
         <Keepsakes wrench={wrench}/>
       }
-      <Outcome/>
     </footer>
   </aside>
 }

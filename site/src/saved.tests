@@ -87,3 +87,13 @@ test "a damaged logbook, or one with nuts off the blank, still opens" {
     expect center(tab, 1) == expected
   }
 }
+
+test "the station is repaired once the last job that was left is done" {
+  others = Job.all[1..].map(job => "\"{job.name}\": \{\"area\": 9000, \"poses\": []}").join(",")
+  tab = open_tab("/?wrench=handrail_0.0.0_0.30.0")
+  cut_and_test(tab)
+  expect tab.count(css(".farewell")) == 0
+  tab.store(:local, "one-wrench", "\{\"bests\": \{{others}}}")
+  recut(tab, [])
+  expect tab.texts(css(".farewell")) == ["The whole station is repaired, with 10 of 24 stars."]
+}

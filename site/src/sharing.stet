@@ -11,7 +11,7 @@ import ./rig
 import ./rules/wrench { Wrench }
 
 pub view Keepsakes(wrench: Wrench) {
-  <div class="row">
+  <div class="row keepsakes">
     <button class="ghost small" on.click={copy_link()}>
       <Icon name={icons.link}/>"Copy a link"
     </button>

@@ -33,3 +33,10 @@
   .ruling { animation: stamp 0.16s ease-out }
 }
 @keyframes stamp { from { scale: 1.8; opacity: 0 } }
+
+@media (max-width: 50rem) {
+  .caption {
+    position: static; display: grid; align-content: center; width: auto; min-height: 4.6rem;
+    border: 0; border-radius: 0; background: var(--panel);
+  }
+}

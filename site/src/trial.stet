@@ -53,11 +53,16 @@ pub view TestRig(wrench: Wrench, scene: Scene) {
       {words.verdict(@trial.verdict)}
     </p>
   }
+}
+
+pub view Caption(wrench: Wrench, scene: Scene) {
+  live nut = wrench.placed[bench.selected].nut
+
   <p class="caption">
     match scene {
       :cutting(_) | :clearing(_) => "Cutting…"
-      :trying(_, _) => "Test {bench.selected + 1} of {wrench.placed.size}: {@placed.nut.name}"
-      :over => "{words.finding(@placed.nut, @trial, wrench.job.play)}"
+      :trying(index, _) => "Test {index + 1} of {wrench.placed.size}: {@nut.name}"
+      :over => "{words.finding(@nut, wrench.trials[bench.selected], wrench.job.play)}"
     }
   </p>
 }

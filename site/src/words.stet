@@ -1,6 +1,8 @@
 // How the page words its figures and findings.
 import ./rules/opening { Area, Flaw }
 import ./rules/grip { Play, Stops, Trial, Verdict }
+import ./rules/jobs { Job }
+import ./rules/logbook { Logbook }
 import ./rules/outline { Nut, Pose }
 import ./rules/wrench { Wrench }
 
@@ -51,9 +53,16 @@ pub fn headline(wrench: Wrench) -> Text {
 pub fn advice(wrench: Wrench) -> Text {
   size = wrench.opening.area()
   match wrench.stars() {
-    0 => "Tuck a nut that slips against a wall, or let one of its corners stick out."
+    0 => "If a nut slips, tuck it against a wall, or let one of its corners stick out."
     1 => "It grips every nut. Trim {area(size - wrench.job.good)} for a second star."
     2 => "It grips every nut. Trim {area(size - wrench.job.par)} for a third star."
     else => "It grips every nut, with hardly any room to spare."
   }
+}
+
+// This is none until every job has been done.
+pub fn farewell(book: Logbook) -> Text? {
+  stars = Job.all.map(job => Int(book.stars(job)))
+  if stars.has(0) { return none }
+  "The whole station is repaired, with {stars.sum()} of {3 * stars.size} stars."
 }
