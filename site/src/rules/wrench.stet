@@ -13,14 +13,16 @@ pub type Wrench {
   pub readonly opening: Opening,
   pub readonly trials: List<Trial>,
 }
-  // The opening is one hole.
-  claim @opening.loops.size == 1
-  // Every nut has one verdict, and it's the right one for the job's play.
+  // What's measured and drawn was traced from the outlines that were tested, and is one hole.
+  claim identical(@opening, Opening(@placed)) and @opening.loops.size == 1
+  // Every nut on the job's list has one verdict, and it's the right one for the job's play.
+  claim @placed.map(it => it.nut) == @job.nuts()
   claim @trials.size == @placed.size
   claim every i, nut in @placed { is_fair(@trials[i].verdict, @placed, nut, @job.play) }
 
 // Returns none if the outlines don't make one hole.
 pub fn cut(job: Job, layout: Layout) -> Wrench? {
+  require layout.placed.map(it => it.nut) == job.nuts()
   claim (result is none) == (Opening(layout.placed).flaw() is not none)
   claim if result is some(wrench) { wrench.job == job and wrench.placed == layout.placed }
 
