@@ -3,18 +3,18 @@ import widgets/shortcuts
 import widgets/tabs
 import widgets/toasts
 import widgets/tooltips
+import ./bench
+import ./board { Board }
 import ./commands
 import ./help { Help }
 import ./outcome { StarRow }
+import ./panel { Panel }
 import ./rig
+import ./rules/jobs { Job }
 import ./saved
 import ./sharing
-import ./trial { Caption, TestRig }
 import ./tools { Tools }
-import ./bench
-import ./board { Board }
-import ./panel { Panel }
-import ./rules/jobs { Job }
+import ./trial { Caption, TestRig }
 
 task on_arrival { sharing.open_link() }
 

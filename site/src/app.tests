@@ -55,3 +55,18 @@ test "clicking about at random breaks nothing" {
   tab = open_tab("/?wrench=solar_array_0.0.0_-8.0.210_9.-20.255")
   tab.run_random_steps(150)
 }
+
+// The third star's mark is 30% along the bar, and the second's is 65%. 272.6 is 84% of the way from
+// one to the other.
+test "the needle sits between the marks in proportion, and stays on the bar" {
+  tab = open_tab("/")
+  expect (tab.attribute(css(".gauge .needle"), "style") else "").contains("100%")
+  tab.visit("/?wrench=handrail_0.0.0_0.50.0")
+  expect (tab.attribute(css(".gauge .needle"), "style") else "").contains("59.4%")
+}
+
+test "the list draws each nut upright, and to one scale" {
+  tab = open_tab("/")
+  expect tab.attribute(css(".nuts .nut-1 path"), "d")
+    == "M4.95 4.95L-4.95 4.95L-4.95 -4.95L4.95 -4.95Z"
+}

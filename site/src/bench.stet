@@ -1,13 +1,13 @@
 // The job on the bench, how its nuts are laid out, and the drag that's changing that.
 import extra/undo
-import ./rules/outline { Pose }
-import ./saved
 import ./camera
 import ./gesture { Grab }
 import ./rules/jobs { Job }
 import ./rules/layout { Layout, step }
 import ./rules/opening { Opening }
+import ./rules/outline { Pose }
 import ./rules/plane { Spot }
+import ./saved
 
 // A press that goes no further than this, in millimeters, is a click.
 const click_slop = 0.25

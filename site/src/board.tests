@@ -119,3 +119,9 @@ test "a dot shows for each way that the selected nut would bite" {
 fn dots(tab: BrowserTab) -> (Int, Int) {
   (tab.count(css(".clockwise circle")), tab.count(css(".counterclockwise circle")))
 }
+
+test "a nut's own walls are the parts of it that stick out" {
+  tab = open_tab("/?wrench=handrail_0.0.0_0.60.0")
+  expect tab.attribute(css(".nut-1 .walls"), "d")
+    == "M4.95 10.95L-4.95 10.95M-4.95 10.95L-4.95 8.66M4.95 8.66L4.95 10.95"
+}

@@ -1,8 +1,8 @@
 // How the page words its figures and findings.
-import ./rules/opening { Area, Flaw }
 import ./rules/grip { Play, Stops, Trial, Verdict }
 import ./rules/jobs { Job }
 import ./rules/logbook { Logbook }
+import ./rules/opening { Area, Flaw }
 import ./rules/outline { Nut, Pose }
 import ./rules/wrench { Wrench }
 
