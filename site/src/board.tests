@@ -125,3 +125,18 @@ test "a nut's own walls are the parts of it that stick out" {
   expect tab.attribute(css(".nut-1 .walls"), "d")
     == "M4.95 10.95L-4.95 10.95M-4.95 10.95L-4.95 8.66M4.95 8.66L4.95 10.95"
 }
+
+test "the ring turns a nut too, wherever it isn't over another" {
+  tab = open_tab("/")
+  drag(tab, (14.0, 9.0), (5.0, 0.0))
+  expect degrees(tab) == 137 and center(tab, 1) == "14 0"
+}
+
+// The octagon closes off a corner of the cross. That leaves a triangle of metal, whose corners are
+// at (3.4, -3.4), (5.52, -3.4) and (3.4, -5.52).
+test "an island's ring is centered on it, and it can't be cut" {
+  tab = open_tab("/?wrench=coolant_pump_0.0.0_0.50.0_0.50.90_74.-74.0")
+  expect (tab.attribute(css(".island"), "cx") else "").starts_with("4.10")
+  expect (tab.attribute(css(".island"), "cy") else "").starts_with("-4.10")
+  expect tab.is_disabled("Cut and test")
+}

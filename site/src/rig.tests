@@ -67,3 +67,10 @@ test "the nut is drawn twisting to each jam in turn, and then back where it was 
     expect tab.attribute(css(".rig .needle"), "transform") == needle
   }
 }
+
+test "a nut that has jammed drags the wrench round its own center" {
+  tab = open_tab("/?wrench=handrail_0.0.0_0.30.0")
+  tab.click("Cut and test")
+  wait(4420ms)
+  expect tab.count(css(".tool[transform^='rotate(2.'][transform$=' 0 3)']")) == 1
+}

@@ -95,3 +95,16 @@ test "changing jobs leaves the rig, and forgets its verdicts" {
   tab.click(job_tab(8))
   expect tab.count(css("#board")) == 1 and verdicts(tab).is_empty()
 }
+
+test "a nut that jams at exactly the allowed play is gripped, and is drawn that way" {
+  tab = open_tab("/?wrench=handrail_0.0.0_0.30.3")
+  cut_and_test(tab)
+  expect caption(tab).contains("12.0° counterclockwise") and verdicts(tab)[1] == "Gripped"
+  expect tab.count(css(".stop")) == 2 and tab.count(css(".late")) == 0
+
+  // Its first corner stops at 54° one way, and 36° the other.
+  expect tab.count(css(".jammed[d^='M4.114 8.663L']")) == 1
+  expect tab.count(css(".jammed[d^='M5.663 7.114L']")) == 1
+}
+
+test "as many stars are lit as were earned" { expect tested(5.0).count(css(".award .earned")) == 2 }
