@@ -42,7 +42,7 @@ These hold for every layout. They speak of calls that return, and nothing is pro
 ## What's only tested
 
 - Working out an outline's corners from a nut and its angle, which uses sines. The proofs above take those outlines as given.
-- Tracing the hole that's drawn, measuring its area, and finding separate holes and islands. These use the proved routine for what's covered, and are compared with a plain model on generated layouts, as are the angles at which nuts jam.
+- Tracing the hole that's drawn, measuring its area, and finding separate holes and islands. These use the proved routine for what's covered. The hole, its area and the angles that are shown for jams are compared with a plain model on generated layouts.
 - That each job can be done for three stars. The marks come from a search, so a smaller opening may exist.
 - The page: dragging, touch, keys, undo, the show, saving, links, and the figures and drawings, which tests read back and compare with answers worked out by hand.
 

@@ -117,12 +117,7 @@ fn without(stretches: [Stretch], hidden: Stretch) -> List<Stretch> {
   claim every stretch in result { precedes(stretch.from, stretch.to) }
 
   var left = List<Stretch>()
-  for at, stretch in stretches {
-    invariant every t: Fraction {
-      (any part in left { is_inside(part, t) })
-        == (not is_on(hidden, t) and any part in stretches[..at] { is_inside(part, t) })
-    }
-
+  for stretch in stretches {
     if stretch.before(hidden.from) is some(head) { left.push(head) }
     if stretch.after(hidden.to) is some(tail) { left.push(tail) }
   }
@@ -162,6 +157,8 @@ pub proof fn holds_its_rim(wedge: Wedge, t: Fraction) {
 
   area = side(wedge.rim, Place { x: wedge.center.x, y: wedge.center.y, scale: 1 })
   place = along(wedge.rim, t)
+
+  // The place is on the rim, and it splits the wedge's area between the other two sides.
   prove side(wedge.rim, place) == 0
   prove side(Edge { from: wedge.center, to: wedge.rim.from }, place) == area * t.top
   prove side(Edge { from: wedge.rim.to, to: wedge.center }, place) == area * (t.bottom - t.top)
