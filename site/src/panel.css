@@ -64,6 +64,7 @@ footer {
   .nuts .name, .nuts .verdict { margin: 0; font-size: 0 }
   .verdict::before { content: "✕" / ""; font-size: 0.85rem }
   .verdict.gripped::before { content: "✓" / "" }
+  .verdict.past { opacity: 0.45 }
   footer { order: -1; position: static; gap: 0.3rem; padding-block: 0 0.75rem }
   .area { font-size: 1.15rem }
 }
