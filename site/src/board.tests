@@ -1,6 +1,7 @@
 // In the first job, the hex starts at (-11, 0). The square starts at (14, 0), turned by 47°.
 import test_tabs { BrowserTab, css, open_blank_tab, open_tab, role }
-import ./player { job_tab, area, blank, center, click_at, degrees, drag, selected }
+import ./player { job_tab, area, blank, center, click_at, cut_and_test, degrees, drag, selected }
+import ./rules/plane { Spot }
 
 with test_tabs
 
@@ -118,6 +119,101 @@ test "a dot shows for each way that the selected nut would bite" {
 
 fn dots(tab: BrowserTab) -> (Int, Int) {
   (tab.count(css(".clockwise circle")), tab.count(css(".counterclockwise circle")))
+}
+
+fn circle_at(tab: BrowserTab, selector: Str) -> Spot? {
+  circle = css(selector)
+  if tab.count(circle) == 0 { return none }
+  Spot {
+    x: try (try tab.attribute(circle, "cx")).to_float(),
+    y: try (try tab.attribute(circle, "cy")).to_float(),
+  }
+}
+
+// The white dot and the red one.
+fn dot_spots(tab: BrowserTab) -> (Spot?, Spot?) {
+  (circle_at(tab, ".clockwise circle"), circle_at(tab, ".counterclockwise circle"))
+}
+
+fn open_nut(link: Str, name: Str) -> BrowserTab {
+  tab = open_tab("/?wrench={link}")
+  tab.click(css(".nuts .name", text: name))
+  tab
+}
+
+// Cuts the wrench, and expects that the selected nut's dots were where its test marks a jam that
+// came in time, and nowhere else. Returns the test's ruling and its caption.
+fn test_the_dots(tab: BrowserTab) -> (Text, Text) {
+  (name, shown) = (selected(tab), dot_spots(tab))
+  cut_and_test(tab)
+  tab.click(css(".nuts .name", text: name))
+  clockwise = circle_at(tab, ".stop:not(.late):not(:last-child) .contact")
+  counterclockwise = circle_at(tab, ".stop:not(.late):last-child .contact")
+  expect shown == (clockwise, counterclockwise)
+  (tab.texts(css(".ruling")).join(""), tab.texts(css(".caption")).join(""))
+}
+
+// By the time it has used up its play, the corner has gone through the metal and out again.
+test "both dots are by a corner that sticks out" {
+  tab = open_nut("handrail_0.0.0_29.4.28", "Square")
+  (white, red) = dot_spots(tab)
+  for dot in [white, red] {
+    expect dot is some(spot) and (spot - Spot { x: 9.6, y: -1.6 }).length() < 1.0
+  }
+
+  (ruling, caption) = test_the_dots(tab)
+  expect ruling == "Gripped" and caption.contains("0.1° clockwise and 0.1° counterclockwise")
+}
+
+test "a wrench that earns three stars shows both dots" {
+  tab = open_nut("handrail_0.0.0_13.12.72", "Square")
+  expect dots(tab) == (1, 1)
+  (ruling, caption) = test_the_dots(tab)
+  expect ruling == "Gripped" and caption.contains("0.1° clockwise and 0.1° counterclockwise")
+  expect area(tab) == "259.8 mm²" and tab.is_visible(css(".outcome [aria-label='3 stars']"))
+}
+
+test "a nut that's gripped among several others shows both dots" {
+  tab = open_nut("gyroscope_4.8.338_7.0.299_9.-4.243_0.-3.49_-3.-3.38", "Pentagon")
+  expect dots(tab) == (1, 1)
+  expect test_the_dots(tab).0 == "Gripped"
+}
+
+test "a nut that only grazes metal, and only clockwise, shows the white dot" {
+  tab = open_nut("airlock_7.7.211_3.-5.140_-6.-5.197", "Triangle")
+  expect dots(tab) == (1, 0)
+  (ruling, caption) = test_the_dots(tab)
+  expect ruling == "Too loose" and caption.contains("0.3° clockwise and 76.1° counterclockwise")
+}
+
+test "a dot is where the nut first meets metal, and not where its play would end" {
+  tab = open_nut("handrail_0.0.0_0.30.4", "Square")
+  expect dots(tab) == (1, 0)
+  (ruling, caption) = test_the_dots(tab)
+  expect ruling == "Too loose" and caption.contains("5.0° clockwise and 13.0° counterclockwise")
+}
+
+test "a jam at exactly the play has its dot" {
+  for (degrees, finding) in [
+    (3, "6.0° clockwise and 12.0° counterclockwise"),
+    (357, "12.0° clockwise and 6.0° counterclockwise"),
+  ] {
+    tab = open_nut("handrail_0.0.0_0.30.{degrees}", "Square")
+    expect dots(tab) == (1, 1)
+    (ruling, caption) = test_the_dots(tab)
+    expect ruling == "Gripped" and caption.contains(finding)
+  }
+}
+
+test "a nut that spins free has no dot" {
+  tab = open_nut("handrail_0.0.0_0.0.0", "Square")
+  expect dots(tab) == (0, 0)
+  expect test_the_dots(tab).0 == "Spins free"
+}
+
+test "the dots show in a layout that can't be cut yet" {
+  tab = open_nut("handrail_-110.0.0_140.0.47", "Square")
+  expect dots(tab) == (1, 1) and tab.is_disabled("Cut and test")
 }
 
 test "a nut's own walls are the parts of it that stick out" {
