@@ -2,14 +2,15 @@
 import ./bench
 import ./gesture { Grab }
 import ./paths
-import ./rules/grip
-import ./rules/outline { Placed, Turn, full_turn }
+import ./rules/grip { Jam }
+import ./rules/outline { Placed }
 import ./rules/plane { Spot }
 import ./scenery
 
 pub view Board() {
   var hover: Spot? = none
   live target = if bench.is_dragging { none } else { grab_at(try @hover, 1.6) }
+  live bites = grip.bites(bench.layout.placed, bench.current, bench.job.play)
 
   <svg
     id="board"
@@ -57,8 +58,8 @@ pub view Board() {
       <circle class="island" cx={island.middle().x} cy={island.middle().y} r="1.4"/>
     }
     <g class="ghosts"><Twisted placed={bench.current}/></g>
-    <BiteMark turn={bench.job.play} class="clockwise"/>
-    <BiteMark turn={full_turn - bench.job.play} class="counterclockwise"/>
+    <BiteMark jam={@bites.clockwise} class="clockwise"/>
+    <BiteMark jam={@bites.counterclockwise} class="counterclockwise"/>
     <Handle placed={bench.current}/>
   </svg>
 }
@@ -89,9 +90,9 @@ view Twisted(placed: Placed) {
 }
 
 // In a tight job the slivers are too thin to see, so a dot marks one spot on each side.
-view BiteMark(turn: Turn, ...g) {
+view BiteMark(jam: Jam?, ...g) {
   <g class="bite-mark" ...>
-    if grip.bite(bench.layout.placed, bench.current, turn) is some(spot) {
+    if jam?.spot is some(spot) {
       <circle cx={spot.x.round_to(1)} cy={spot.y.round_to(1)} r="0.5"/>
     }
   </g>

@@ -17,6 +17,9 @@ pub data Stops { clockwise: Jam, counterclockwise: Jam }
 // A nut that spins has no stops.
 pub data Trial { stops: Stops?, verdict: Verdict }
 
+// The stops that come within the play, which the bench shows before anything is cut.
+pub data Bites { clockwise: Jam?, counterclockwise: Jam? }
+
 // This defines the opening: there's metal everywhere but in the placed outlines.
 pub spec fn is_metal(placed: [Placed], place: Place) -> Bool {
   every nut in placed {
@@ -28,6 +31,17 @@ pub spec fn meets_metal(placed: [Placed], nut: Placed, turn: Turn) -> Bool {
   any wedge in nut.outline(turn: turn) {
     any t: Fraction {
       is_inside(whole, t) and is_metal(placed, along(wedge.rim, t))
+    }
+  }
+}
+
+// The spot is on the twisted nut's outline, and in metal.
+spec fn meets_metal_at(placed: [Placed], nut: Placed, turn: Turn, spot: Spot) -> Bool {
+  any wedge in nut.outline(turn: turn) {
+    any t: Fraction {
+      is_inside(whole, t)
+        and is_metal(placed, along(wedge.rim, t))
+        and identical(spot, wedge.rim.spot_at(t))
     }
   }
 }
@@ -92,11 +106,43 @@ fn jam_counterclockwise(placed: [Placed], nut: Placed) -> Jam? {
   none
 }
 
-// A spot where the nut would be in metal if it were twisted by just this much.
-pub fn bite(placed: [Placed], nut: Placed, turn: Turn) -> Spot? {
-  claim (result is not none) == meets_metal(placed, nut, turn)
+pub fn bites(placed: [Placed], nut: Placed, play: Play) -> Bites {
+  claim (result.clockwise is not none) == any turn in 1..=play { meets_metal(placed, nut, turn) }
+  claim (result.counterclockwise is not none)
+    == any turn in (full_turn - play)..full_turn { meets_metal(placed, nut, turn) }
 
-  contact(nut.outline(turn: turn), wedges_of(placed))
+  // A bite is never at a spot that the nut could only reach by passing through metal.
+  claim if result.clockwise is some(jam) {
+    meets_metal_at(placed, nut, jam.turn, jam.spot)
+      and every turn in 1..jam.turn { not meets_metal(placed, nut, turn) }
+  }
+
+  claim if result.counterclockwise is some(jam) {
+    jam.turn > 0
+      and meets_metal_at(placed, nut, full_turn - jam.turn, jam.spot)
+      and every turn in (full_turn - jam.turn + 1)..full_turn { not meets_metal(placed, nut, turn) }
+  }
+
+  opening = wedges_of(placed)
+  Bites {
+    clockwise: contact(nut.outline(turn: play), opening).map(spot => Jam { turn: play, spot }),
+    counterclockwise: contact(nut.outline(turn: full_turn - play), opening)
+      .map(spot => Jam { turn: play, spot }),
+  }
+}
+
+// The bench never tells a player one thing about a nut, and its test another.
+pub proof fn bites_foretell_the_trial(placed: [Placed], nut: Placed, play: Play) {
+  spec shown = bites(placed, nut, play)
+  spec trial = try_nut(placed, nut, play)
+  claim (trial.verdict == :gripped)
+    == (shown.clockwise is not none and shown.counterclockwise is not none)
+  claim identical(shown.clockwise, if_in_time(trial.stops?.clockwise, play))
+  claim identical(shown.counterclockwise, if_in_time(trial.stops?.counterclockwise, play))
+}
+
+spec fn if_in_time(stop: Jam?, play: Play) -> Jam? {
+  if stop is some(jam) and jam.turn <= play { stop } else { none }
 }
 
 spec fn is_outside(opening: [Wedge], place: Place) -> Bool {

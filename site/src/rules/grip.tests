@@ -105,3 +105,29 @@ test "a plain model agrees on where a nut jams, and that it's clear until then" 
     }
   }
 }
+
+// The second nut is moved a little from the middle of the first, so that its corners often graze.
+test "a nut's bites are the stops of its trial that come within the play" (
+  a: Sample,
+  b: Sample,
+  play: Play,
+) {
+  set_time_limit(120s)
+  big = a.placed()
+  near = Pose { ..b.placed().pose, x: big.pose.x + b.x * 300, y: big.pose.y + b.y * 300 }
+  placed = [big, Placed { nut: b.placed().nut, pose: near }]
+  for nut in placed {
+    (shown, trial) = (bites(placed, nut, play), try_nut(placed, nut, play))
+    stops = trial.stops else {
+      expect shown == Bites { clockwise: none, counterclockwise: none }
+      continue
+    }
+
+    for (bite, stop) in [
+      (shown.clockwise, stops.clockwise),
+      (shown.counterclockwise, stops.counterclockwise),
+    ] {
+      expect bite == if stop.turn <= play { some(stop) } else { none }
+    }
+  }
+}
