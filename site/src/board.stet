@@ -89,11 +89,12 @@ view Twisted(placed: Placed) {
   <path class="counterclockwise" d={paths.outline(placed, turn: -bench.job.play)}/>
 }
 
-// In a tight job the slivers are too thin to see, so a dot marks one spot on each side.
+// A dot marks where the test will find that the nut first meets metal. The slivers can't show that,
+// since a corner may be through the metal and out again by the end of the play.
 view BiteMark(jam: Jam?, ...g) {
   <g class="bite-mark" ...>
     if jam?.spot is some(spot) {
-      <circle cx={spot.x.round_to(1)} cy={spot.y.round_to(1)} r="0.5"/>
+      <circle cx={spot.x.round_to(2)} cy={spot.y.round_to(2)} r="0.5"/>
     }
   </g>
 }

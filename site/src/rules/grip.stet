@@ -66,8 +66,10 @@ fn try_nut(placed: [Placed], nut: Placed, play: Play) -> Trial {
   claim is_fair(result.verdict, placed, nut, play)
   claim (result.stops is none) == (result.verdict == :spins)
 
-  clockwise = jam_clockwise(placed, nut) else return Trial { stops: none, verdict: :spins }
-  counterclockwise = jam_counterclockwise(placed, nut) else panic("a jam is met from both sides")
+  clockwise = jam_clockwise(placed, nut, full_turn - 1)
+    else return Trial { stops: none, verdict: :spins }
+  counterclockwise =
+    jam_counterclockwise(placed, nut, full_turn - 1) else panic("a jam is met from both sides")
   is_gripped = clockwise.turn <= play and counterclockwise.turn <= play
   Trial {
     stops: Stops { clockwise, counterclockwise },
@@ -75,29 +77,40 @@ fn try_nut(placed: [Placed], nut: Placed, play: Play) -> Trial {
   }
 }
 
-fn jam_clockwise(placed: [Placed], nut: Placed) -> Jam? {
-  claim if result is some(jam) { jam.turn > 0 and meets_metal(placed, nut, jam.turn) }
-  claim every turn in 1..(result?.turn else full_turn) { not meets_metal(placed, nut, turn) }
+// Twists the nut until it first meets metal, but by no more than `limit`.
+fn jam_clockwise(placed: [Placed], nut: Placed, limit: Turn) -> Jam? {
+  claim if result is some(jam) {
+    0 < jam.turn <= limit
+      and meets_metal(placed, nut, jam.turn)
+      and identical(contact(nut.outline(turn: jam.turn), wedges_of(placed)), some(jam.spot))
+  }
+
+  claim every turn in 1..(result?.turn else limit + 1) { not meets_metal(placed, nut, turn) }
 
   opening = wedges_of(placed)
-  for turn in 1..full_turn {
+  for turn in 1..=limit {
     if contact(nut.outline(turn: turn), opening) is some(spot) { return Jam { turn, spot } }
   }
 
   none
 }
 
-fn jam_counterclockwise(placed: [Placed], nut: Placed) -> Jam? {
+fn jam_counterclockwise(placed: [Placed], nut: Placed, limit: Turn) -> Jam? {
   claim if result is some(jam) {
-    jam.turn > 0 and meets_metal(placed, nut, full_turn - jam.turn)
+    0 < jam.turn <= limit
+      and meets_metal(placed, nut, full_turn - jam.turn)
+      and identical(
+        contact(nut.outline(turn: full_turn - jam.turn), wedges_of(placed)),
+        some(jam.spot),
+      )
   }
 
-  claim every turn in (full_turn - (result?.turn else full_turn) + 1)..full_turn {
+  claim every turn in (full_turn - (result?.turn else limit + 1) + 1)..full_turn {
     not meets_metal(placed, nut, turn)
   }
 
   opening = wedges_of(placed)
-  for turn in reverse 1..full_turn {
+  for turn in reverse (full_turn - limit)..full_turn {
     if contact(nut.outline(turn: turn), opening) is some(spot) {
       return Jam { turn: full_turn - turn, spot }
     }
@@ -106,6 +119,7 @@ fn jam_counterclockwise(placed: [Placed], nut: Placed) -> Jam? {
   none
 }
 
+// This runs at every move of a drag, so it twists the nut no further than the play.
 pub fn bites(placed: [Placed], nut: Placed, play: Play) -> Bites {
   claim (result.clockwise is not none) == any turn in 1..=play { meets_metal(placed, nut, turn) }
   claim (result.counterclockwise is not none)
@@ -123,11 +137,9 @@ pub fn bites(placed: [Placed], nut: Placed, play: Play) -> Bites {
       and every turn in (full_turn - jam.turn + 1)..full_turn { not meets_metal(placed, nut, turn) }
   }
 
-  opening = wedges_of(placed)
   Bites {
-    clockwise: contact(nut.outline(turn: play), opening).map(spot => Jam { turn: play, spot }),
-    counterclockwise: contact(nut.outline(turn: full_turn - play), opening)
-      .map(spot => Jam { turn: play, spot }),
+    clockwise: jam_clockwise(placed, nut, play),
+    counterclockwise: jam_counterclockwise(placed, nut, play),
   }
 }
 
@@ -160,6 +172,16 @@ fn contact(outline: [Wedge], opening: [Wedge]) -> Spot? {
   claim (result is not none) == any wedge in outline {
     any t: Fraction {
       is_inside(whole, t) and is_outside(opening, along(wedge.rim, t))
+    }
+  }
+
+  claim if result is some(spot) {
+    any wedge in outline {
+      any t: Fraction {
+        is_inside(whole, t)
+          and is_outside(opening, along(wedge.rim, t))
+          and identical(spot, wedge.rim.spot_at(t))
+      }
     }
   }
 
