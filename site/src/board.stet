@@ -58,8 +58,9 @@ pub view Board() {
       <circle class="island" cx={island.middle().x} cy={island.middle().y} r="1.4"/>
     }
     <g class="ghosts"><Twisted placed={bench.current}/></g>
-    <BiteMark jam={@bites.clockwise} class="clockwise"/>
-    <BiteMark jam={@bites.counterclockwise} class="counterclockwise"/>
+    // The red dot is smaller and on top, so both show even when they're at the same spot.
+    <BiteMark jam={@bites.clockwise} radius={0.85} class="clockwise"/>
+    <BiteMark jam={@bites.counterclockwise} radius={0.45} class="counterclockwise"/>
     <Handle placed={bench.current}/>
   </svg>
 }
@@ -91,10 +92,10 @@ view Twisted(placed: Placed) {
 
 // A dot marks where the test will find that the nut first meets metal. The slivers can't show that,
 // since a corner may be through the metal and out again by the end of the play.
-view BiteMark(jam: Jam?, ...g) {
+view BiteMark(jam: Jam?, radius: F64, ...g) {
   <g class="bite-mark" ...>
     if jam?.spot is some(spot) {
-      <circle cx={spot.x.round_to(2)} cy={spot.y.round_to(2)} r="0.5"/>
+      <circle cx={spot.x.round_to(2)} cy={spot.y.round_to(2)} r={radius}/>
     }
   </g>
 }

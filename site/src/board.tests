@@ -179,6 +179,15 @@ test "a nut that's gripped among several others shows both dots" {
   expect test_the_dots(tab).0 == "Gripped"
 }
 
+test "where the dots are at one spot, the red one is on top and leaves a rim of white" {
+  tab = open_nut("gyroscope_4.8.338_7.0.299_9.-4.243_0.-3.49_-3.-3.38", "Pentagon")
+  white = tab.bounding_box(css(".clockwise circle"))
+  red = tab.bounding_box(css(".clockwise + .counterclockwise circle"))
+  expect red.width >= 8.0
+  expect white.x + 3.0 <= red.x and red.x + red.width + 3.0 <= white.x + white.width
+  expect white.y + 3.0 <= red.y and red.y + red.height + 3.0 <= white.y + white.height
+}
+
 test "a nut that only grazes metal, and only clockwise, shows the white dot" {
   tab = open_nut("airlock_7.7.211_3.-5.140_-6.-5.197", "Triangle")
   expect dots(tab) == (1, 0)
