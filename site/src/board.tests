@@ -1,6 +1,8 @@
 // In the first job, the hex starts at (-11, 0). The square starts at (14, 0), turned by 47°.
 import test_tabs { BrowserTab, css, open_blank_tab, open_tab, role }
-import ./player { job_tab, area, blank, center, click_at, cut_and_test, degrees, drag, selected }
+import ./player {
+  job_tab, area, blank, center, click_at, cut_and_test, degrees, drag, selected, start_drag,
+}
 import ./rules/plane { Spot }
 
 with test_tabs
@@ -135,6 +137,10 @@ fn dot_spots(tab: BrowserTab) -> (Spot?, Spot?) {
   (circle_at(tab, ".clockwise circle"), circle_at(tab, ".counterclockwise circle"))
 }
 
+fn is_by(dot: Spot?, place: (F64, F64), within: F64) -> Bool {
+  dot is some(spot) and (spot - Spot { x: place.0, y: place.1 }).length() < within
+}
+
 fn open_nut(link: Str, name: Str) -> BrowserTab {
   tab = open_tab("/?wrench={link}")
   tab.click(css(".nuts .name", text: name))
@@ -157,10 +163,7 @@ fn test_the_dots(tab: BrowserTab) -> (Text, Text) {
 test "both dots are by a corner that sticks out" {
   tab = open_nut("handrail_0.0.0_29.4.28", "Square")
   (white, red) = dot_spots(tab)
-  for dot in [white, red] {
-    expect dot is some(spot) and (spot - Spot { x: 9.6, y: -1.6 }).length() < 1.0
-  }
-
+  expect is_by(white, (9.6, -1.6), 1.0) and is_by(red, (9.6, -1.6), 1.0)
   (ruling, caption) = test_the_dots(tab)
   expect ruling == "Gripped" and caption.contains("0.1° clockwise and 0.1° counterclockwise")
 }
@@ -223,6 +226,28 @@ test "a nut that spins free has no dot" {
 test "the dots show in a layout that can't be cut yet" {
   tab = open_nut("handrail_-110.0.0_140.0.47", "Square")
   expect dots(tab) == (1, 1) and tab.is_disabled("Cut and test")
+}
+
+// The hex's lower flat is 8.66 down, and the square's corners are 7 from its center. From 3 down
+// they reach the flat √(7² − 5.66²), or 4.1, to each side, and from 3.5 down, 4.7.
+test "the dots follow a drag while it's going on, and a nudge" {
+  tab = open_nut("handrail_0.0.0_0.0.0", "Square")
+  start_drag(tab, (0.0, 0.0), (0.0, 3.0))
+  expect dots_are_by(tab, (4.1, 8.66), (-4.1, 8.66))
+  tab.point_at(blank, 0.0, 1.0)
+  expect dots(tab) == (0, 0)
+  tab.point_at(blank, 0.0, 3.5)
+  expect dots_are_by(tab, (4.7, 8.66), (-4.7, 8.66))
+  tab.pointer_up()
+
+  // This pokes the lower left corner through the hex's slanted side, where it bites both ways.
+  for _ in 0..2 { tab.press("left") }
+  expect dots_are_by(tab, (-5.15, 8.45), (-5.15, 8.45))
+}
+
+fn dots_are_by(tab: BrowserTab, white: (F64, F64), red: (F64, F64)) -> Bool {
+  shown = dot_spots(tab)
+  is_by(shown.0, white, 0.1) and is_by(shown.1, red, 0.1)
 }
 
 test "a nut's own walls are the parts of it that stick out" {

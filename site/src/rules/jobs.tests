@@ -1,3 +1,4 @@
+import ./grip
 import ./outline { Pose }
 import ./wrench
 
@@ -29,6 +30,17 @@ test "every job can be done for three stars" {
     var solved = job.first_layout()
     solved.arrange(best_poses(job))
     expect solved.poses() == best_poses(job) and stars(job, solved) == 3
+  }
+}
+
+test "in the best layout of every job, every nut bites both ways" {
+  for job in Job.all {
+    var solved = job.first_layout()
+    solved.arrange(best_poses(job))
+    for nut in solved.placed {
+      bites = grip.bites(solved.placed, nut, job.play)
+      expect bites.clockwise is not none and bites.counterclockwise is not none
+    }
   }
 }
 
