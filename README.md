@@ -35,7 +35,7 @@ These hold for every layout. They speak of calls that return, and nothing is pro
 
 - **The opening that a nut is tested in is the union.** A point along an edge counts as metal exactly when it's in none of the placed outlines (cover.stet, grip.stet).
 - **The verdicts are right.** A nut is gripped exactly when its outline meets metal at some step within the play in each direction, and it spins exactly when it does so at no step of a full turn (grip.stet).
-- **The dots foretell the test.** A nut has both exactly when its test says it's gripped, and each is at the spot that the test finds. That spot is on the nut's outline and in metal, and the nut meets metal at no earlier step (grip.stet). Turning the exact spot into millimeters, and drawing it, are only tested.
+- **The dots foretell the test.** A nut has both exactly when its test says it's gripped, and each is at the spot that the test finds. That spot is on the nut's outline and in metal, and the nut meets metal at no earlier step (grip.stet). Turning the exact spot into millimeters, and drawing the dot and the test's mark there, are only tested.
 - **A wrench has one verdict for each nut that was placed,** and earns a star exactly when all of them are gripped (wrench.stet). That those are the nuts on the job's list is checked on every cut.
 - **Every nut goes into the opening** where it was placed, given that its corners run clockwise, which is only tested.
 - **Moving a nut changes no other,** and puts it just where it was asked to go if there's room (layout.stet). That it stays on the blank is checked on every move.

@@ -144,9 +144,11 @@ pub fn bites(placed: [Placed], nut: Placed, play: Play) -> Bites {
 }
 
 // The bench never tells a player one thing about a nut, and its test another.
-pub proof fn bites_foretell_the_trial(placed: [Placed], nut: Placed, play: Play) {
-  spec shown = bites(placed, nut, play)
-  spec trial = try_nut(placed, nut, play)
+pub proof fn bites_foretell_the_trial(placed: [Placed], index: Size, play: Play) {
+  require index < placed.size
+
+  spec shown = bites(placed, placed[index], play)
+  spec trial = try_all(placed, play)[index]
   claim (trial.verdict == :gripped)
     == (shown.clockwise is not none and shown.counterclockwise is not none)
   claim identical(shown.clockwise, if_in_time(trial.stops?.clockwise, play))
