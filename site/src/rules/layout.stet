@@ -17,6 +17,8 @@ fn room_for(nut: Nut, leeway: Reach) -> Reach {
 }
 
 fn is_within(x: Int, y: Int, room: Reach) -> Bool {
+  claim result == (x * x + y * y <= room * room)
+
   -room <= x <= room and -room <= y <= room and x * x + y * y <= room * room
 }
 
@@ -65,7 +67,24 @@ pub fn Layout.arrange(edit self, poses: [Pose]) {
   claim @placed.size == (old @placed).size and @leeway == old @leeway
   claim every i, it in @placed { it.nut == (old @placed)[i].nut }
 
+  // Each pose that there's room for is taken up as it is.
+  claim every i in 0..min(poses.size, @placed.size) {
+    if is_within(poses[i].x, poses[i].y, room_for(@placed[i].nut, @leeway)) {
+      @placed[i].pose == poses[i]
+    }
+  }
+
   for index, pose in poses {
     if index < @placed.size { @put(index, pose.x, pose.y, pose.degrees) }
   }
+}
+
+// So "Lay it out again" brings back the very layout whose poses were kept.
+pub fn is_restored(take now: Layout, kept: Layout) -> Bool {
+  require now.leeway == kept.leeway
+    and now.placed.map(it => it.nut) == kept.placed.map(it => it.nut)
+  claim result
+
+  now.arrange(kept.poses())
+  now.placed == kept.placed
 }

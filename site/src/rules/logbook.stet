@@ -14,6 +14,17 @@ pub type Logbook {
   drafts: Map<Text, List<Pose>> = Map(),
   bests: Map<Text, Best> = Map(),
 }
+  // Whatever is done to a logbook, no job's best area grows, and no job loses a star.
+  claim every method {
+    every job: Job {
+      if (old self).best(job) is some(before) {
+        @best(job) is some(after) and after.area <= before.area
+      }
+    }
+  }
+  claim every method {
+    every job: Job { @stars(job) >= (old self).stars(job) }
+  }
 
 pub Logbook is Json
 
@@ -28,6 +39,8 @@ pub fn Logbook.stars(self, job: Job) -> Stars {
 }
 
 pub fn Logbook.keep_draft(edit self, job: Job, poses: [Pose]) {
+  claim @job() == job and @draft(job) == poses
+  claim every other: Job { other == job or @draft(other) == (old self).draft(other) }
   claim identical(@bests, old @bests)
 
   @last_job = job.name
@@ -40,6 +53,25 @@ pub fn Logbook.enter(edit self, wrench: Wrench) -> Bool {
   claim if result { wrench.stars() > 0 } else { identical(self, old self) }
   claim every job: Job { @stars(job) >= (old self).stars(job) }
   claim @stars(wrench.job) >= wrench.stars()
+
+  // It's entered exactly when it's smaller than the best so far, so a tie keeps the earlier one.
+  spec is_smallest = if (old self).best(wrench.job) is some(best) {
+    wrench.opening.area() < best.area
+  } else {
+    true
+  }
+
+  claim result == (wrench.stars() > 0 and is_smallest)
+
+  // What's kept is this wrench's own area and poses, and nothing else changes.
+  claim if result {
+    @best(wrench.job) is some(best)
+      and best.area == wrench.opening.area()
+      and best.poses == wrench.placed.map(it => it.pose)
+  }
+
+  claim every job: Job { job == wrench.job or @best(job) == (old self).best(job) }
+  claim identical(self, Logbook { ..old self, bests: @bests })
 
   area = wrench.opening.area()
   if wrench.stars() == 0 { return false }

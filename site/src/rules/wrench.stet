@@ -33,6 +33,7 @@ pub fn cut(job: Job, layout: Layout) -> Wrench? {
 
 pub fn Wrench.stars(self) -> Stars {
   claim (result > 0) == every trial in @trials { trial.verdict == :gripped }
+  claim if result > 0 { result == stars_for(@job, @opening.area()) }
 
   // However small it is, a wrench never earns a star if a nut can get past its play untouched.
   claim if result > 0 {
@@ -46,5 +47,8 @@ pub fn Wrench.stars(self) -> Stars {
 
 // What an opening of this size earns, if it grips every nut.
 pub fn stars_for(job: Job, area: Area) -> Stars {
+  claim result >= 1
+  claim (result >= 2) == (area <= job.good) and (result == 3) == (area <= job.par)
+
   if area <= job.par { 3 } else if area <= job.good { 2 } else { 1 }
 }

@@ -1,0 +1,31 @@
+import ./layout { Layout }
+import ./wrench
+
+// The square is this far below the hex's center. wrench.tests has the areas.
+fn handrail(square_y: Int) -> Wrench {
+  var layout = Layout(Job.handrail.nuts(), Job.handrail.leeway)
+  layout.put(1, 0, square_y, 0)
+  wrench.cut(:handrail, layout) else panic("it's one hole")
+}
+
+test "the best is the first of the smallest wrenches that grip, with its own poses" {
+  var book = Logbook()
+  for (square_y, is_entered, area, kept_y) in [
+    (6000, true, 2825, 6000),
+    (5000, true, 2726, 5000),
+    (5100, false, 2726, 5000),  // It has as many stars, but is larger.
+    (4900, true, 2716, 4900),   // It has no more stars, but is smaller.
+    (0, false, 2716, 4900),     // The square spins.
+    (3700, true, 2598, 3700),
+    (3600, false, 2598, 3700),  // It's a tie.
+  ] {
+    expect book.enter(handrail(square_y)) == is_entered
+    expect book.best(:handrail) == Best { area, poses: [Pose {}, Pose { y: kept_y }] }
+  }
+
+  expect book.best(:airlock) is none and book.stars(:airlock) == 0
+}
+
+test "a logbook reads back as it was saved" (book: Logbook) {
+  expect json.decode<Logbook>(json.encode(book)) == book
+}
