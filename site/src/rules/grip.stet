@@ -50,6 +50,7 @@ spec fn meets_metal_at(placed: [Placed], nut: Placed, turn: Turn, spot: Spot) ->
 pub fn try_all(placed: [Placed], play: Play) -> List<Trial> {
   claim result.size == placed.size
   claim every i, nut in placed { is_fair(result[i].verdict, placed, nut, play) }
+  claim every i, nut in placed { shows_its_jams(result[i], placed, nut, play) }
 
   placed.map(nut => try_nut(placed, nut, play))
 }
@@ -62,8 +63,31 @@ pub spec fn is_fair(verdict: Verdict, placed: [Placed], nut: Placed, play: Play)
   (verdict == :gripped) == (tightens and loosens) and (verdict == :spins) == not ever_jams
 }
 
+// The stops are where the nut first meets metal each way, however long after the play that is, and
+// the verdict is the one that someone would read from them.
+pub spec fn shows_its_jams(trial: Trial, placed: [Placed], nut: Placed, play: Play) -> Bool {
+  stops = trial.stops else return trial.verdict == :spins
+  is_in_time = stops.clockwise.turn <= play and stops.counterclockwise.turn <= play
+  is_first_clockwise(stops.clockwise, placed, nut)
+    and is_first_counterclockwise(stops.counterclockwise, placed, nut)
+    and trial.verdict == if is_in_time { :gripped } else { :loose }
+}
+
+spec fn is_first_clockwise(jam: Jam, placed: [Placed], nut: Placed) -> Bool {
+  jam.turn > 0
+    and meets_metal_at(placed, nut, jam.turn, jam.spot)
+    and every turn in 1..jam.turn { not meets_metal(placed, nut, turn) }
+}
+
+spec fn is_first_counterclockwise(jam: Jam, placed: [Placed], nut: Placed) -> Bool {
+  jam.turn > 0
+    and meets_metal_at(placed, nut, full_turn - jam.turn, jam.spot)
+    and every turn in (full_turn - jam.turn + 1)..full_turn { not meets_metal(placed, nut, turn) }
+}
+
 fn try_nut(placed: [Placed], nut: Placed, play: Play) -> Trial {
   claim is_fair(result.verdict, placed, nut, play)
+  claim shows_its_jams(result, placed, nut, play)
   claim (result.stops is none) == (result.verdict == :spins)
 
   clockwise = jam_clockwise(placed, nut, full_turn - 1)
@@ -79,6 +103,7 @@ fn try_nut(placed: [Placed], nut: Placed, play: Play) -> Trial {
 
 // Twists the nut until it first meets metal, but by no more than `limit`.
 fn jam_clockwise(placed: [Placed], nut: Placed, limit: Turn) -> Jam? {
+  claim if result is some(jam) { meets_metal_at(placed, nut, jam.turn, jam.spot) }
   claim if result is some(jam) {
     0 < jam.turn <= limit
       and meets_metal(placed, nut, jam.turn)
@@ -96,6 +121,7 @@ fn jam_clockwise(placed: [Placed], nut: Placed, limit: Turn) -> Jam? {
 }
 
 fn jam_counterclockwise(placed: [Placed], nut: Placed, limit: Turn) -> Jam? {
+  claim if result is some(jam) { meets_metal_at(placed, nut, full_turn - jam.turn, jam.spot) }
   claim if result is some(jam) {
     0 < jam.turn <= limit
       and meets_metal(placed, nut, full_turn - jam.turn)
@@ -126,16 +152,8 @@ pub fn bites(placed: [Placed], nut: Placed, play: Play) -> Bites {
     == any turn in (full_turn - play)..full_turn { meets_metal(placed, nut, turn) }
 
   // A bite is never at a spot that the nut could only reach by passing through metal.
-  claim if result.clockwise is some(jam) {
-    meets_metal_at(placed, nut, jam.turn, jam.spot)
-      and every turn in 1..jam.turn { not meets_metal(placed, nut, turn) }
-  }
-
-  claim if result.counterclockwise is some(jam) {
-    jam.turn > 0
-      and meets_metal_at(placed, nut, full_turn - jam.turn, jam.spot)
-      and every turn in (full_turn - jam.turn + 1)..full_turn { not meets_metal(placed, nut, turn) }
-  }
+  claim if result.clockwise is some(jam) { is_first_clockwise(jam, placed, nut) }
+  claim if result.counterclockwise is some(jam) { is_first_counterclockwise(jam, placed, nut) }
 
   Bites {
     clockwise: jam_clockwise(placed, nut, play),

@@ -36,6 +36,17 @@ test "a nut that jams soon enough in only one direction is loose" {
   expect verdicts(ahead, 50)[1] == :loose and verdicts(behind, 50)[1] == :loose
 }
 
+// The square is 0.5 to the right, so its corners reach that wall first, acos(5.5 / 5√2) or 38.94°
+// from level. At 6.1° a corner is 0.003 into the wall, and 5√2 sin 38.9°, or 4.44, from the axis.
+test "a jam that comes after the play has its own angle and spot" {
+  placed = [at(block(12.0), 0.0, 0.0), at(block(10.0), 0.5, 0.0)]
+  trial = try_all(placed, 10)[1]
+  stops = trial.stops else panic("it spun")
+  expect trial.verdict == :loose and turns(placed) == (61, 61)
+  expect (stops.clockwise.spot - Spot { x: 6.0, y: -4.44 }).length() < 0.03
+  expect (stops.counterclockwise.spot - Spot { x: 6.0, y: 4.44 }).length() < 0.03
+}
+
 test "a nut turns about its own center, so one that's tucked against a wall is gripped" {
   placed = [at(block(20.0), 0.0, 0.0), at(block(6.0), 7.0, 0.0)]
   stops = try_all(placed, 50)[1].stops else panic("it spun")

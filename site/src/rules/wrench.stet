@@ -1,5 +1,5 @@
 // Cuts a wrench from a layout, tries the job's nuts in it, and scores it.
-import ./grip { Trial, is_fair }
+import ./grip { Trial, is_fair, shows_its_jams }
 import ./jobs { Job }
 import ./layout { Layout }
 import ./opening { Area, Opening }
@@ -19,6 +19,8 @@ pub type Wrench {
   claim @placed.map(it => it.nut) == @job.nuts()
   claim @trials.size == @placed.size
   claim every i, nut in @placed { is_fair(@trials[i].verdict, @placed, nut, @job.play) }
+  // The angles and spots that it shows are where each nut first meets metal.
+  claim every i, nut in @placed { shows_its_jams(@trials[i], @placed, nut, @job.play) }
 
 // Returns none if the outlines don't make one hole.
 pub fn cut(job: Job, layout: Layout) -> Wrench? {
