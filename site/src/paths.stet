@@ -1,6 +1,7 @@
 // Shapes as the text of SVG paths, in millimeters.
+import ./rules/compass { Turn, full_turn }
 import ./rules/opening { Opening }
-import ./rules/outline { Nut, Placed, Pose, Turn, full_turn }
+import ./rules/outline { Nut, Placed, Pose }
 import ./rules/plane { Spot, per_millimeter, zero }
 
 pub fn millimeters(micrometers: Int) -> F64 { F64(micrometers) / F64(per_millimeter) }

@@ -2,8 +2,9 @@
 import ./bench
 import ./gesture
 import ./paths
+import ./rules/compass { per_degree }
 import ./rules/grip { Jam, Play, Trial }
-import ./rules/outline { Placed, per_degree }
+import ./rules/outline { Placed }
 import ./rules/wrench { Wrench }
 import ./scenery
 import ./show { Motion, Scene }

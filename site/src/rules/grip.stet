@@ -1,7 +1,8 @@
 // The test that each nut gets: it's seated where it was placed, and twisted each way about its own
 // center, a tenth of a degree at a time, until it meets metal.
+import ./compass { Turn, full_turn }
 import ./cover { Wedge, holds, holds_its_rim, is_clockwise, is_inside, uncovered, whole }
-import ./outline { Placed, Turn, full_turn }
+import ./outline { Placed }
 import ./plane { Fraction, Place, Spot, along, side }
 
 // The most that a nut may turn, either way, before it has to meet metal.

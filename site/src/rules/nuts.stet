@@ -1,5 +1,6 @@
 // The kinds of nut that the station uses. Sizes are in millimeters, from the center to a corner.
-import ./outline { Corner, Nut, full_turn, per_degree }
+import ./compass { full_turn, per_degree }
+import ./outline { Corner, Nut }
 import ./plane { per_millimeter }
 
 pub fn triangle(size: F64) -> Nut { repeated("Triangle", 3, [(30.0, size)]) }
