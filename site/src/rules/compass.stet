@@ -1,6 +1,8 @@
 // The direction that each angle points in, as whole numbers. A proof can't follow a sine, so the
 // build makes a table of them, and checks that it obeys the laws that sines do.
 
+part proofs/compass
+
 // Angles are in tenths of a degree, clockwise.
 pub const per_degree = 10
 pub const full_turn = 360 * per_degree
@@ -84,33 +86,6 @@ pub proof fn steps_are_equal(start: Turn, turn: Turn) {
   add_quarters(b, q)
   add_quarters(a + b, (p + q) % 4)
   prove (a + b + (p + q) % 4 * quarter_turn) % full_turn == (start + turn) % full_turn
-}
-
-proof fn steps_are_equal_in_a_quarter(a: Turn, b: Turn) {
-  require a < quarter_turn and b < quarter_turn
-  claim are_apart_by(direction(a), direction(a + b), direction(b))
-
-  prove subtracts(sines, max(a, (a + b) % quarter_turn), min(a, (a + b) % quarter_turn))
-}
-
-spec fn quartered(it: Direction, quarters: Int) -> Direction {
-  match quarters {
-    0 => it
-    1 => Direction { x: -it.y, y: it.x }
-    2 => Direction { x: -it.x, y: -it.y }
-    else => Direction { x: it.y, y: -it.x }
-  }
-}
-
-proof fn add_quarters(turn: Turn, quarters: Int) {
-  require 0 <= quarters < 4
-  claim direction((turn + quarters * quarter_turn) % full_turn)
-    == quartered(direction(turn), quarters)
-}
-
-proof fn quarters_are_exact(from: Direction, to: Direction, angle: Direction, p: Int, q: Int) {
-  require 0 <= p < 4 and 0 <= q < 4 and are_apart_by(from, to, angle)
-  claim are_apart_by(quartered(from, p), quartered(to, (p + q) % 4), quartered(angle, q))
 }
 
 // Rotating one angle's direction by another angle gives the direction of their sum.

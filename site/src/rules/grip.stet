@@ -2,7 +2,7 @@
 // center, a tenth of a degree at a time, until it meets metal.
 import ./compass { Turn, full_turn }
 import ./cover { Wedge, holds, holds_its_rim, is_clockwise, is_inside, uncovered, whole }
-import ./outline { Placed }
+import ./outline { Placed, runs_clockwise }
 import ./plane { Fraction, Place, Spot, along, side }
 
 // The most that a nut may turn, either way, before it has to meet metal.
@@ -218,8 +218,11 @@ fn contact(outline: [Wedge], opening: [Wedge]) -> Spot? {
 // Whatever else is placed, a nut goes into the opening at the pose where it was cut.
 pub proof fn admits(placed: [Placed], index: Size) {
   require index < placed.size
-  require every wedge in placed[index].outline() { is_clockwise(wedge) }
   claim not meets_metal(placed, placed[index], 0)
+
+  prove every i, wedge in placed[index].outline() { is_clockwise(wedge) } by {
+    runs_clockwise(placed[index], 0, i)
+  }
 
   prove every wedge in placed[index].outline() {
     every t: Fraction {

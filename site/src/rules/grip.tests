@@ -70,7 +70,6 @@ test "a corner of the metal can stop a nut by its flat" {
   expect turns(placed) == (84, 84)
 }
 
-// This is what `admits` requires. Moving a nut doesn't change it, so these are all the cases.
 test "the wedges of every kind of nut run clockwise at every angle" {
   for nut in every_kind(4.0) {
     for degrees in 0..360 {

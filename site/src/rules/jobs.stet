@@ -20,8 +20,13 @@ pub table Job  | title: Str     | play: Play | good: Area | par: Area | leeway: 
 
 claim every job: Job { job.par < job.good }
 
-pub fn Job.nuts(self) -> List<Nut> {
-  match self {
+// The build makes the lists, so it would stop at a nut whose corners were out of order.
+const lists: List<List<Nut>> = Job.all.map(list_for)
+
+pub fn Job.nuts(self) -> List<Nut> { lists[Int(self)] }
+
+fn list_for(job: Job) -> List<Nut> {
+  match job {
     :handrail => [nuts.hex(10.0), nuts.square(7.0)]
     :solar_array => [nuts.square(10.0), nuts.triangle(12.5), nuts.pentagon(6.0)]
     :coolant_pump => [nuts.cross(11.0), nuts.bar(12.0), nuts.kite(12.0), nuts.octagon(4.5)]

@@ -1,8 +1,13 @@
 // A nut's shape, and its outline once it has been put somewhere on the blank.
 import json { Json }
-import ./compass { Component, Turn, direction, full_turn, per_degree, turns_add_up, unit }
+import ./compass {
+  Component, Direction, Turn, direction, full_turn, half_turn, per_degree, steps_are_equal,
+  turns_add_up, unit,
+}
 import ./cover { Wedge }
-import ./plane { Edge, Point, per_millimeter }
+import ./plane { Edge, Place, Point, per_millimeter, side }
+
+part proofs/outline
 
 // No part of a nut may be further than this from the middle of the blank.
 pub const blank_radius = 21 * per_millimeter
@@ -15,8 +20,25 @@ pub type Degrees = Int where 0 <= it < 360
 // turning a nut only adds to its bearings, and can neither move that center nor change the shape.
 pub data Corner { bearing: Turn, reach: Reach }
 
-// The corners run clockwise, and the whole outline can be seen from the center.
-pub data Nut { name: Text, corners: List<Corner> }
+// The corners run once round, clockwise, and the whole outline can be seen from the center.
+pub data Nut { name: Text, corners: List<Corner> } where corners.size >= 3 and is_fan(corners)
+
+// Rounding could flip a wedge that was much thinner than this, or much flatter or shorter.
+const least_gap = per_degree
+const least_reach = 300
+
+fn is_fan(corners: [Corner]) -> Bool {
+  every i, corner in corners {
+    corner.reach >= least_reach and least_gap <= gap_after(corners, i) <= half_turn - least_gap
+  }
+}
+
+fn gap_after(corners: [Corner], i: Int) -> Int {
+  require 0 <= i < corners.size
+
+  next = if i + 1 < corners.size { corners[i + 1].bearing } else { corners[0].bearing + full_turn }
+  next - corners[i].bearing
+}
 
 pub data Pose { x: Offset = 0, y: Offset = 0, degrees: Degrees = 0 }
 pub Pose is Json
@@ -50,9 +72,22 @@ pub fn Placed.outline(self, turn: Turn = 0) -> List<Wedge> {
 // The point is the corner's reach from the nut's center, to the nearest micrometer. It's in the
 // direction of the corner's bearing, once the pose's angle and the twist have been added to that.
 pub spec fn is_at(point: Point, corner: Corner, pose: Pose, turn: Turn) -> Bool {
-  toward = direction((corner.bearing + pose.degrees * 10 + turn) % 3600)
-  ((point.x - pose.x) * unit - corner.reach * toward.x).abs() <= unit / 2
-    and ((point.y - pose.y) * unit - corner.reach * toward.y).abs() <= unit / 2
+  is_rounded(offset(point, pose), corner.reach, direction(heading(corner, pose, turn)))
+}
+
+pub spec data Vector { x: Int, y: Int }
+
+pub spec fn offset(point: Point, pose: Pose) -> Vector {
+  Vector { x: point.x - pose.x, y: point.y - pose.y }
+}
+
+spec fn heading(corner: Corner, pose: Pose, turn: Turn) -> Turn {
+  (corner.bearing + pose.degrees * 10 + turn) % 3600
+}
+
+spec fn is_rounded(it: Vector, reach: Reach, toward: Direction) -> Bool {
+  (it.x * unit - reach * toward.x).abs() <= unit / 2
+    and (it.y * unit - reach * toward.y).abs() <= unit / 2
 }
 
 // This is the only rounding that a verdict depends on, and it's to the nearest micrometer.
@@ -80,62 +115,32 @@ pub fn Placed.contains(self, point: Point) -> Bool {
 pub proof fn twists_about_its_center(placed: Placed, turn: Turn, index: Size) {
   require index < placed.nut.corners.size
 
-  spec before = placed.outline()[index].rim.from
-  spec after = placed.outline(turn: turn)[index].rim.from
-  spec x = before.x - placed.pose.x
-  spec y = before.y - placed.pose.y
+  spec before = offset(placed.outline()[index].rim.from, placed.pose)
+  spec after = offset(placed.outline(turn: turn)[index].rim.from, placed.pose)
   spec twist = direction(turn)
-  claim ((after.x - placed.pose.x) * unit - (x * twist.x - y * twist.y)).abs() <= 2 * unit
-  claim ((after.y - placed.pose.y) * unit - (x * twist.y + y * twist.x)).abs() <= 2 * unit
+  claim (after.x * unit - (before.x * twist.x - before.y * twist.y)).abs() <= 2 * unit
+  claim (after.y * unit - (before.x * twist.y + before.y * twist.x)).abs() <= 2 * unit
 
   corner = placed.nut.corners[index]
-  start = (corner.bearing + placed.pose.degrees * per_degree) % full_turn
-  end = (start + turn) % full_turn
-  prove end == (corner.bearing + placed.pose.degrees * per_degree + turn) % full_turn
+  (start, end) = (heading(corner, placed.pose, 0), heading(corner, placed.pose, turn))
+  prove end == (start + turn) % full_turn
   turns_add_up(start, turn)
-  (from, to) = (direction(start), direction(end))
-  errors_stay_small(
-    corner.reach,
-    x,
-    -y,
-    from.x,
-    -from.y,
-    twist.x,
-    twist.y,
-    after.x - placed.pose.x,
-    to.x,
-  )
-  errors_stay_small(
-    corner.reach,
-    x,
-    y,
-    from.x,
-    from.y,
-    twist.y,
-    twist.x,
-    after.y - placed.pose.y,
-    to.y,
-  )
+  rounding_keeps_rotation(corner.reach, before, direction(start), after, direction(end), twist)
 }
 
-// If a direction is about a·c + b·d, and points are rounded from all three, so is its point.
-proof fn errors_stay_small(
-  reach: Reach,
-  x: Int,
-  y: Int,
-  a: Int,
-  b: Int,
-  c: Component,
-  d: Component,
-  rounded: Int,
-  sum: Int,
-) {
-  require (x * unit - reach * a).abs() <= unit / 2 and (y * unit - reach * b).abs() <= unit / 2
-  require (rounded * unit - reach * sum).abs() <= unit / 2
-  require (a * c + b * d - sum * unit).abs() <= 2 * unit
-  claim (rounded * unit - (x * c + y * d)).abs() <= 2 * unit
+// Wherever a nut is and however it's twisted, its center is strictly on the right of every rim.
+pub proof fn runs_clockwise(placed: Placed, turn: Turn, index: Size) {
+  require index < placed.nut.corners.size
 
-  prove ((x * unit - reach * a) * c).abs() <= unit * unit / 2
-  prove ((y * unit - reach * b) * d).abs() <= unit * unit / 2
-  prove (reach * (a * c + b * d - sum * unit)).abs() <= blank_radius * 2 * unit
+  spec wedge = placed.outline(turn: turn)[index]
+  claim side(wedge.rim, Place { x: wedge.center.x, y: wedge.center.y, scale: 1 }) > 0
+
+  (corners, pose) = (placed.nut.corners, placed.pose)
+  (first, second) = (corners[index], corners[(index + 1) % corners.size])
+  prove is_at(wedge.rim.from, first, pose, turn) and is_at(wedge.rim.to, second, pose, turn)
+  (start, end) = (heading(first, pose, turn), heading(second, pose, turn))
+  prove end == (start + gap_after(corners, index)) % full_turn
+  steps_are_equal(start, gap_after(corners, index))
+  (from, to) = (offset(wedge.rim.from, pose), offset(wedge.rim.to, pose))
+  rounding_keeps_order(from, first.reach, direction(start), to, second.reach, direction(end))
 }

@@ -40,3 +40,13 @@ test "a nut contains its border, but not the gap between its arms" {
   expect not cross.contains(Point { x: 9512, y: 0 })
   expect not cross.contains(Point { x: 4000, y: 4000 })
 }
+
+fn is_nut(bearings: [Turn], reach: Reach = 5000) -> Bool {
+  is_fan(bearings.map(bearing => Corner { bearing, reach }))
+}
+
+test "a nut can't run backward, go round twice, or leave its center outside" {
+  expect is_nut([0, 1200, 2400])
+  expect not is_nut([0, 2400, 1200]) and not is_nut([0, 1440, 2880, 720, 2160])
+  expect not is_nut([0, 900, 1800]) and not is_nut([0, 1200, 2400], reach: 0)
+}

@@ -1,0 +1,66 @@
+// Why rounding a corner to the micrometer does no harm.
+part of outline
+
+proof fn product_is_bounded(a: Int, a_limit: Int, b: Int, b_limit: Int) {
+  require a.abs() <= a_limit and b.abs() <= b_limit
+  claim (a * b).abs() <= a_limit * b_limit
+}
+
+proof fn rounding_keeps_rotation(
+  reach: Reach,
+  before: Vector,
+  from: Direction,
+  after: Vector,
+  to: Direction,
+  twist: Direction,
+) {
+  require is_rounded(before, reach, from) and is_rounded(after, reach, to)
+  require (from.x * twist.x - from.y * twist.y - to.x * unit).abs() <= 2 * unit
+  require (from.x * twist.y + from.y * twist.x - to.y * unit).abs() <= 2 * unit
+  claim (after.x * unit - (before.x * twist.x - before.y * twist.y)).abs() <= 2 * unit
+  claim (after.y * unit - (before.x * twist.y + before.y * twist.x)).abs() <= 2 * unit
+
+  (dx, dy) = (before.x * unit - reach * from.x, before.y * unit - reach * from.y)
+  product_is_bounded(dx, unit / 2, twist.x, unit)
+  product_is_bounded(dx, unit / 2, twist.y, unit)
+  product_is_bounded(dy, unit / 2, twist.x, unit)
+  product_is_bounded(dy, unit / 2, twist.y, unit)
+  product_is_bounded(
+    reach,
+    blank_radius,
+    from.x * twist.x - from.y * twist.y - to.x * unit,
+    2 * unit,
+  )
+  product_is_bounded(
+    reach,
+    blank_radius,
+    from.x * twist.y + from.y * twist.x - to.y * unit,
+    2 * unit,
+  )
+}
+
+// The corners p and q are rounded from r·a and s·b, and b is well clockwise from a.
+proof fn rounding_keeps_order(
+  p: Vector,
+  r: Reach,
+  a: Direction,
+  q: Vector,
+  s: Reach,
+  b: Direction,
+) {
+  require r >= least_reach and is_rounded(p, r, a)
+  require s >= least_reach and is_rounded(q, s, b)
+  require a.x * b.y - a.y * b.x >= unit * unit / 100
+  claim p.x * q.y - p.y * q.x > 0
+
+  // First, q is clockwise from a.
+  product_is_bounded(a.x, unit, q.y * unit - s * b.y, unit / 2)
+  product_is_bounded(a.y, unit, q.x * unit - s * b.x, unit / 2)
+  prove s * (a.x * b.y - a.y * b.x) >= s * (unit * unit / 100)
+  prove (a.x * q.y - a.y * q.x) * 100 >= (s - 100) * unit
+  prove r * (a.x * q.y - a.y * q.x) * 100 >= least_reach * (s - 100) * unit
+
+  // That's by more than rounding p can take away.
+  product_is_bounded(p.x * unit - r * a.x, unit / 2, q.y, s)
+  product_is_bounded(p.y * unit - r * a.y, unit / 2, q.x, s)
+}
