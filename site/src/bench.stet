@@ -76,7 +76,7 @@ pub fn drag_to(pointer: Int, spot: Spot) {
 fn follow(grab: Grab, spot: Spot) {
   (start, now, shift) = (grab.pose, copy @current.pose, grab.shift(spot))
   match grab.hold {
-    :body => @layout.put(grab.index, start.x + shift.x, start.y + shift.y, now.degrees)
+    :body => @layout.put(grab.index, start.x + shift.0, start.y + shift.1, now.degrees)
     :knob => @layout.put(grab.index, now.x, now.y, start.degrees + grab.swing(spot))
   }
 }

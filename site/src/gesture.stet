@@ -2,7 +2,7 @@
 import ./paths
 import ./rules/layout { step }
 import ./rules/outline { Placed, Pose }
-import ./rules/plane { Point, Spot, per_millimeter }
+import ./rules/plane { Coordinate, Point, Spot, per_millimeter }
 
 const bolt_radius = 1.4
 
@@ -40,10 +40,11 @@ fn pick(placed: [Placed], selected: Size, spot: Spot) -> Size? {
 
 // The nuts that cover a spot, with the smallest first.
 fn pile(placed: [Placed], spot: Spot) -> List<Size> {
-  point = Point { x: whole(spot.x * F64(per_millimeter)), y: whole(spot.y * F64(per_millimeter)) }
+  x = Coordinate.of(whole(spot.x * F64(per_millimeter))) else return []
+  y = Coordinate.of(whole(spot.y * F64(per_millimeter))) else return []
   var found = List<Size>()
   for i, nut in placed {
-    if nut.contains(point) { found.push(i) }
+    if nut.contains(Point { x, y }) { found.push(i) }
   }
 
   found.sorted_by(i => placed[i].nut.reach())
@@ -57,9 +58,9 @@ pub fn next_in_pile(placed: [Placed], index: Size, spot: Spot) -> Size {
 }
 
 // How far the pointer has gone since the press, to the nearest step each way.
-pub fn Grab.shift(self, to: Spot) -> Point {
+pub fn Grab.shift(self, to: Spot) -> (Int, Int) {
   steps = (to - @from) * F64(per_millimeter / step)
-  Point { x: whole(steps.x) * step, y: whole(steps.y) * step }
+  (whole(steps.x) * step, whole(steps.y) * step)
 }
 
 // How many degrees the pointer has gone round the nut since the press.

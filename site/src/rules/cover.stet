@@ -6,7 +6,10 @@ import ./plane { Edge, Fraction, Place, Point, along, one, precedes, side, zero 
 // A triangle whose corners run clockwise. An outline is a fan of these round its center.
 pub data Wedge { center: Point, rim: Edge }
 
-pub data Stretch { from: Fraction, to: Fraction }
+pub data Stretch { from: Fraction, to: Fraction } where is_end(from) and is_end(to)
+
+// A stretch ends where its edge does, or where that crosses a line, so its numbers never grow.
+fn is_end(t: Fraction) -> Bool { 0 <= t.top <= t.bottom <= 1 << 35 }
 
 // A wedge holds its own border, so a nut that only touches a wall hasn't met metal.
 pub spec fn holds(wedge: Wedge, place: Place) -> Bool {
@@ -91,6 +94,7 @@ fn right_of(line: Edge, edge: Edge, stretch: Stretch) -> Stretch? {
 }
 
 fn Stretch.starting_at(self, entry: Fraction) -> Stretch? {
+  require is_end(entry)
   claim every t: Fraction {
     is_on(result, t) == (is_on(self, t) and not precedes(t, entry))
   }
@@ -100,6 +104,7 @@ fn Stretch.starting_at(self, entry: Fraction) -> Stretch? {
 }
 
 fn Stretch.ending_at(self, exit: Fraction) -> Stretch? {
+  require is_end(exit)
   claim every t: Fraction {
     is_on(result, t) == (is_on(self, t) and not precedes(exit, t))
   }
@@ -126,6 +131,7 @@ fn without(stretches: [Stretch], hidden: Stretch) -> List<Stretch> {
 }
 
 fn Stretch.before(self, limit: Fraction) -> Stretch? {
+  require is_end(limit)
   claim every t: Fraction {
     (result is some(part) and is_inside(part, t)) == (is_inside(self, t) and precedes(t, limit))
   }
@@ -137,6 +143,7 @@ fn Stretch.before(self, limit: Fraction) -> Stretch? {
 }
 
 fn Stretch.after(self, limit: Fraction) -> Stretch? {
+  require is_end(limit)
   claim every t: Fraction {
     (result is some(part) and is_inside(part, t)) == (is_inside(self, t) and precedes(limit, t))
   }

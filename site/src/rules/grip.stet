@@ -3,7 +3,10 @@
 import ./compass { Turn, full_turn }
 import ./cover { Wedge, holds, holds_its_rim, is_clockwise, is_inside, uncovered, whole }
 import ./outline { Placed, runs_clockwise }
-import ./plane { Fraction, Place, Spot, along, side }
+import ./plane { Fraction, Place, Spot, along, in_millimeters }
+
+// This covers the modules that are imported too.
+must not panic
 
 // The most that a nut may turn, either way, before it has to meet metal.
 pub type Play = Int where 0 < it < full_turn / 2
@@ -42,13 +45,14 @@ spec fn meets_metal_at(placed: [Placed], nut: Placed, turn: Turn, spot: Spot) ->
     any t: Fraction {
       is_inside(whole, t)
         and is_metal(placed, along(wedge.rim, t))
-        and identical(spot, wedge.rim.spot_at(t))
+        and identical(spot, in_millimeters(along(wedge.rim, t)))
     }
   }
 }
 
 // Gives each placed nut its one trial, in the order that they're listed.
 pub fn try_all(placed: [Placed], play: Play) -> List<Trial> {
+  claim terminates
   claim result.size == placed.size
   claim every i, nut in placed { is_fair(result[i].verdict, placed, nut, play) }
   claim every i, nut in placed { shows_its_jams(result[i], placed, nut, play) }
@@ -148,6 +152,7 @@ fn jam_counterclockwise(placed: [Placed], nut: Placed, limit: Turn) -> Jam? {
 
 // This runs at every move of a drag, so it twists the nut no further than the play.
 pub fn bites(placed: [Placed], nut: Placed, play: Play) -> Bites {
+  claim terminates
   claim (result.clockwise is not none) == any turn in 1..=play { meets_metal(placed, nut, turn) }
   claim (result.counterclockwise is not none)
     == any turn in (full_turn - play)..full_turn { meets_metal(placed, nut, turn) }
@@ -201,7 +206,7 @@ fn contact(outline: [Wedge], opening: [Wedge]) -> Spot? {
       any t: Fraction {
         is_inside(whole, t)
           and is_outside(opening, along(wedge.rim, t))
-          and identical(spot, wedge.rim.spot_at(t))
+          and identical(spot, in_millimeters(along(wedge.rim, t)))
       }
     }
   }

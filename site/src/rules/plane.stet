@@ -3,7 +3,10 @@
 
 pub const per_millimeter = 1000
 
-pub data Point { x: Int = 0, y: Int = 0 }
+// A center is within the blank's 21 mm, and a corner is within as much again of its center.
+pub type Coordinate = Int where -42 * per_millimeter <= it <= 42 * per_millimeter
+
+pub data Point { x: Coordinate = 0, y: Coordinate = 0 }
 pub data Edge { from: Point, to: Point }
 
 // How far along an edge something is, from 0 at its start to 1 at its end.
@@ -15,12 +18,15 @@ pub const one = Fraction { top: 1, bottom: 1 }
 pub fn Fraction.is_before(self, other: Fraction) -> Bool {
   claim result == precedes(self, other)
 
-  @top * other.bottom < other.top * @bottom
+  i128(@top) * other.bottom < i128(other.top) * @bottom
 }
+
+// This is twice the area of a triangle of Points.
+pub type Side = Int where -(1 << 34) <= it <= 1 << 34
 
 // This is positive for a point on the right of someone who walks along the edge, and zero for one
 // on its line. Outlines run clockwise, so their inside is on the right.
-pub fn Edge.side_of(self, point: Point) -> Int {
+pub fn Edge.side_of(self, point: Point) -> Side {
   claim result == side(self, Place { x: point.x, y: point.y, scale: 1 })
 
   (@to.x - @from.x) * (point.y - @from.y) - (@to.y - @from.y) * (point.x - @from.x)
@@ -35,10 +41,13 @@ pub fn Spot.length(self) -> F64 { @x.hypot(@y) }
 // Each coordinate comes from one division of two exact numbers. So however a point is reached, and
 // along whichever edge, it gives the very same Spot.
 pub fn Edge.spot_at(self, t: Fraction) -> Spot {
-  divisor = F64(t.bottom * per_millimeter)
+  claim identical(result, in_millimeters(along(self, t)))
+
+  (top, bottom) = (i128(t.top), i128(t.bottom))
+  divisor = F64(bottom * per_millimeter)
   Spot {
-    x: F64(@from.x * (t.bottom - t.top) + @to.x * t.top) / divisor,
-    y: F64(@from.y * (t.bottom - t.top) + @to.y * t.top) / divisor,
+    x: F64(@from.x * (bottom - top) + @to.x * top) / divisor,
+    y: F64(@from.y * (bottom - top) + @to.y * top) / divisor,
   }
 }
 
@@ -59,3 +68,8 @@ pub spec fn side(edge: Edge, place: Place) -> Int {
 }
 
 pub spec fn precedes(a: Fraction, b: Fraction) -> Bool { a.top * b.bottom < b.top * a.bottom }
+
+// This is as near as a float can get, as long as the place's numbers are under 2⁵³.
+pub spec fn in_millimeters(place: Place) -> Spot {
+  Spot { x: F64(place.x) / F64(place.scale * 1000), y: F64(place.y) / F64(place.scale * 1000) }
+}
