@@ -1,8 +1,16 @@
 // Where a job's nuts are on the blank. Every nut on the list is always somewhere on it.
-import ./outline { Nut, Placed, Pose, Reach, blank_radius }
+import ./compass { Turn }
+import ./outline { Nut, Placed, Pose, Reach, blank_radius, stays_in_reach }
+
+must not panic
 
 // Nuts are moved in steps of a tenth of a millimeter.
 pub const step = 100
+
+// A pull of over a kilometer counts as a kilometer, so that its square fits.
+const longest_pull = 1_000_000_000
+
+type Pull = Int where -longest_pull <= it <= longest_pull
 
 // `leeway` is how far a job lets a nut's center be from the middle of the blank.
 pub type Layout { pub readonly placed: List<Placed>, pub readonly leeway: Reach }
@@ -50,14 +58,43 @@ fn pulled_in(x: Int, y: Int, room: Reach) -> (Int, Int) {
 
   if is_within(x, y, room) { return (x, y) }
 
-  // The distance is rounded up and the steps toward zero, so the check below should never fail.
-  distance = F64(x).hypot(F64(y)).ceil().to_int_clamped(1, Int.max_value())
-  (near_x, near_y) = (x * room / distance / step * step, y * room / distance / step * step)
-  if is_within(near_x, near_y, room) {
-    (near_x, near_y)
-  } else {
-    panic("it was pulled in too little")
-  }
+  // The distance is rounded up and the steps toward zero, so this can only fall short of the edge.
+  (far_x, far_y) = (x.clamp(-longest_pull, longest_pull), y.clamp(-longest_pull, longest_pull))
+  distance = root_rounded_up(far_x * far_x + far_y * far_y)
+  (near_x, near_y) = (shrunk(far_x, room, distance), shrunk(far_y, room, distance))
+  proof stays_within(far_x, far_y, near_x, near_y, room, distance)
+  (near_x, near_y)
+}
+
+fn root_rounded_up(square: Int) -> Int {
+  require square > 0
+  claim result > 0 and result * result >= square
+
+  (square - 1).isqrt() + 1
+}
+
+fn shrunk(pull: Pull, room: Reach, distance: Int) -> Int {
+  require distance > 0
+  claim result.abs() * distance <= pull.abs() * room
+
+  pull * room / distance / step * step
+}
+
+proof fn stays_within(x: Int, y: Int, near_x: Int, near_y: Int, room: Reach, distance: Int) {
+  require distance > 0 and x * x + y * y <= distance * distance
+  require near_x.abs() * distance <= x.abs() * room and near_y.abs() * distance <= y.abs() * room
+  claim near_x * near_x + near_y * near_y <= room * room
+
+  squares_keep_order(near_x.abs() * distance, x.abs() * room)
+  squares_keep_order(near_y.abs() * distance, y.abs() * room)
+  prove (x * x + y * y) * (room * room) <= (distance * distance) * (room * room)
+  prove (near_x * near_x + near_y * near_y) * (distance * distance)
+    <= (room * room) * (distance * distance)
+}
+
+proof fn squares_keep_order(a: Int, b: Int) {
+  require 0 <= a <= b
+  claim a * a <= b * b
 }
 
 pub fn Layout.poses(self) -> List<Pose> { @placed.map(it => it.pose) }
@@ -87,4 +124,19 @@ pub fn is_restored(take now: Layout, kept: Layout) -> Bool {
 
   now.arrange(kept.poses())
   now.placed == kept.placed
+}
+
+// However a nut is twisted, no corner is off the blank by more than its rounding.
+pub proof fn stays_on_the_blank(layout: Layout, index: Size, turn: Turn, corner: Size) {
+  require index < layout.placed.size and corner < layout.placed[index].nut.corners.size
+
+  spec nut = layout.placed[index]
+  spec point = nut.outline(turn: turn)[corner].rim.from
+  claim point.x * point.x + point.y * point.y <= 21_001 * 21_001
+  claim nut.pose.x * nut.pose.x + nut.pose.y * nut.pose.y <= layout.leeway * layout.leeway
+
+  room = room_for(nut.nut, layout.leeway)
+  squares_keep_order(room, layout.leeway)
+  stays_in_reach(nut, turn, corner, room)
+  squares_keep_order(room + nut.nut.corners[corner].reach + 1, blank_radius + 1)
 }

@@ -31,6 +31,21 @@ test "no corner ever leaves the blank" (x: i32, y: i32, degrees: Int, leeway: Re
   }
 }
 
+test "a nut that's pulled too far stops within a step each way of the edge" (x: i32, y: i32) {
+  var layout = two_nuts()
+  layout.put(0, x, y, 0)
+  (pose, share) = (layout.poses()[0], min(10_000.0 / F64(x).hypot(F64(y)), 1.0))
+  if max(Int(x).abs(), Int(y).abs()) <= longest_pull {
+    expect F64(pose.x).is_near(F64(x) * share, 101.0) and F64(pose.y).is_near(F64(y) * share, 101.0)
+  }
+}
+
+test "the longest pull there is leaves a nut at the edge" {
+  var layout = two_nuts()
+  layout.put(0, Int.min_value(), Int.max_value(), Int.min_value())
+  expect layout.poses()[0] == Pose { x: -7000, y: 7000, degrees: 352 }
+}
+
 test "too few or too many saved poses are harmless" {
   var layout = two_nuts()
   layout.arrange([Pose { x: 500 }])

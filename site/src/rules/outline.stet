@@ -144,3 +144,19 @@ pub proof fn runs_clockwise(placed: Placed, turn: Turn, index: Size) {
   (from, to) = (offset(wedge.rim.from, pose), offset(wedge.rim.to, pose))
   rounding_keeps_order(from, first.reach, direction(start), to, second.reach, direction(end))
 }
+
+// If a nut's center is within `room` of the middle, a corner is no more than its reach further out.
+pub proof fn stays_in_reach(placed: Placed, turn: Turn, index: Size, room: Reach) {
+  require index < placed.nut.corners.size
+  require placed.pose.x * placed.pose.x + placed.pose.y * placed.pose.y <= room * room
+
+  spec corner = placed.nut.corners[index]
+  spec point = placed.outline(turn: turn)[index].rim.from
+  spec limit = room + corner.reach + 1
+  claim point.x * point.x + point.y * point.y <= limit * limit
+
+  arm = offset(point, placed.pose)
+  steps_are_equal(heading(corner, placed.pose, turn), 0)
+  rounding_keeps_length(arm, corner.reach, direction(heading(corner, placed.pose, turn)))
+  lengths_add_up(placed.pose.x, placed.pose.y, room, arm.x, arm.y, corner.reach + 1)
+}

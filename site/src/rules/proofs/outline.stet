@@ -64,3 +64,34 @@ proof fn rounding_keeps_order(
   product_is_bounded(p.x * unit - r * a.x, unit / 2, q.y, s)
   product_is_bounded(p.y * unit - r * a.y, unit / 2, q.x, s)
 }
+
+proof fn rounding_keeps_length(it: Vector, reach: Reach, toward: Direction) {
+  require is_rounded(it, reach, toward)
+  require toward.x * toward.x + toward.y * toward.y <= (unit + 1) * (unit + 1)
+  claim it.x * it.x + it.y * it.y <= (reach + 1) * (reach + 1)
+
+  (dx, dy) = (it.x * unit - reach * toward.x, it.y * unit - reach * toward.y)
+  product_is_bounded(dx, unit / 2, dx, unit / 2)
+  product_is_bounded(dy, unit / 2, dy, unit / 2)
+  prove reach * reach * (toward.x * toward.x + toward.y * toward.y)
+    <= reach * reach * (unit + 1) * (unit + 1)
+  lengths_add_up(reach * toward.x, reach * toward.y, reach * (unit + 1), dx, dy, unit - reach)
+}
+
+// The triangle inequality, for (x, y) within r of the origin, and (u, v) within s.
+proof fn lengths_add_up(x: Int, y: Int, r: Int, u: Int, v: Int, s: Int) {
+  require r >= 0 and x * x + y * y <= r * r
+  require s >= 0 and u * u + v * v <= s * s
+  claim (x + u) * (x + u) + (y + v) * (y + v) <= (r + s) * (r + s)
+
+  (dot, cross) = (x * u + y * v, x * v - y * u)
+  product_is_bounded(x * x + y * y, r * r, u * u + v * v, s * s)
+  prove cross * cross >= 0
+  prove dot * dot <= (r * s) * (r * s)
+  root_is_bounded(dot, r * s)
+}
+
+proof fn root_is_bounded(a: Int, limit: Int) {
+  require limit >= 0 and a * a <= limit * limit
+  claim a <= limit
+}
