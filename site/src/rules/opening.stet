@@ -1,11 +1,8 @@
 // Traces the border of the union of the placed outlines, to draw it, measure it, and see whether
 // it's one hole.
-import ./cover { Wedge, uncovered }
+import ./border { Wall, are_the_walls, walls_of }
 import ./outline { Placed }
-import ./plane { Edge, Spot }
-
-// A piece of the border, with the opening on its right. `owner` says whose outline it's a part of.
-pub data Wall { owner: Int, from: Spot, to: Spot }
+import ./plane { Spot }
 
 // A closed run of walls that never touches itself. It goes clockwise round a hole, and
 // counterclockwise round an island of metal.
@@ -21,32 +18,10 @@ pub type Flaw = separate_holes(count: Int) | islands(count: Int)
 pub type Area = Size
 
 pub fn Opening.new(placed: [Placed]) -> Opening {
-  outlines = placed.map(nut => nut.outline())
-  var walls = List<Wall>()
-  for owner, outline in outlines {
-    for wedge in outline { walls.append(walls_along(wedge.rim, owner, outlines)) }
-  }
+  claim are_the_walls(result.walls, placed)
 
+  walls = walls_of(placed)
   Opening { loops: join(walls), walls }
-}
-
-fn walls_along(edge: Edge, owner: Int, outlines: [List<Wedge>]) -> List<Wall> {
-  var others = List<Wedge>()
-  for index, outline in outlines {
-    // Where two outlines share a wall, each covers the other's, so the earlier one keeps it.
-    if index < owner { others.extend(outline) }
-    if index > owner {
-      others.append(outline.filter(wedge => not runs_along(wedge.rim, edge)))
-    }
-  }
-
-  uncovered(edge, others)
-    .map(stretch => Wall { owner, from: edge.spot_at(stretch.from), to: edge.spot_at(stretch.to) })
-}
-
-fn runs_along(a: Edge, b: Edge) -> Bool {
-  dot = (a.to.x - a.from.x) * (b.to.x - b.from.x) + (a.to.y - a.from.y) * (b.to.y - b.from.y)
-  dot > 0 and a.side_of(b.from) == 0 and a.side_of(b.to) == 0
 }
 
 // Follows the walls end to end, and closes a loop whenever the path comes back to itself.

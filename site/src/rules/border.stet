@@ -1,0 +1,131 @@
+// Finds the walls of the opening: the parts of the outlines that have metal beside them.
+import ./cover { Stretch, Wedge, holds, is_inside, uncovered, whole }
+import ./outline { Placed }
+import ./plane { Edge, Fraction, Place, Spot, along, in_millimeters, precedes, side }
+
+// A stretch of one rim, with the opening on its right. `owner` says whose outline it's a part of.
+pub data Wall { owner: Int, rim: Edge, stretch: Stretch, from: Spot, to: Spot }
+
+// The walls are all the bare parts of the rims, and nothing else.
+pub spec fn are_the_walls(walls: [Wall], placed: [Placed]) -> Bool {
+  outlines = placed.map(nut => nut.outline())
+  (every wall in walls { is_wall(wall, outlines) }) and every owner, outline in outlines {
+    every wedge in outline { is_walled(wedge.rim, owner, walls, outlines) }
+  }
+}
+
+spec fn is_wall(wall: Wall, outlines: [List<Wedge>]) -> Bool {
+  0 <= wall.owner < outlines.size
+    and (any wedge in outlines[wall.owner] { wedge.rim == wall.rim })
+    and is_bare_stretch(wall, outlines)
+}
+
+spec fn is_bare_stretch(wall: Wall, outlines: [List<Wedge>]) -> Bool {
+  precedes(wall.stretch.from, wall.stretch.to)
+    and identical(wall.from, in_millimeters(along(wall.rim, wall.stretch.from)))
+    and identical(wall.to, in_millimeters(along(wall.rim, wall.stretch.to)))
+    and every t: Fraction {
+      if is_inside(wall.stretch, t) { is_bare(wall.rim, t, wall.owner, outlines) }
+    }
+}
+
+spec fn is_walled(rim: Edge, owner: Int, walls: [Wall], outlines: [List<Wedge>]) -> Bool {
+  every t: Fraction {
+    if is_bare(rim, t, owner, outlines) {
+      any wall in walls {
+        wall.owner == owner and wall.rim == rim and is_inside(wall.stretch, t)
+      }
+    }
+  }
+}
+
+// Where two outlines share a wall, each covers the other's, so the earlier one keeps it.
+spec fn is_bare(rim: Edge, t: Fraction, owner: Int, outlines: [List<Wedge>]) -> Bool {
+  is_inside(whole, t) and every index, outline in outlines {
+    every wedge in outline {
+      not holds(wedge, along(rim, t)) or (index >= owner and runs_along(wedge.rim, rim))
+    }
+  }
+}
+
+pub fn walls_of(placed: [Placed]) -> List<Wall> {
+  claim are_the_walls(result, placed)
+  claim terminates
+
+  outlines = placed.map(nut => nut.outline())
+  var walls = List<Wall>()
+  for owner, outline in outlines {
+    invariant every wall in walls { is_wall(wall, outlines) }
+    invariant every done in 0..owner {
+      every wedge in outlines[done] { is_walled(wedge.rim, done, walls, outlines) }
+    }
+
+    for at, wedge in outline {
+      invariant every wall in walls { is_wall(wall, outlines) }
+      invariant every done in 0..owner {
+        every it in outlines[done] { is_walled(it.rim, done, walls, outlines) }
+      }
+
+      invariant every done in 0..at { is_walled(outline[done].rim, owner, walls, outlines) }
+
+      more = walls_along(wedge.rim, owner, outlines)
+      proof more_walls_keep_rims_walled(walls, more, outlines)
+      walls.append(more)
+    }
+  }
+
+  walls
+}
+
+proof fn more_walls_keep_rims_walled(a: [Wall], b: [Wall], outlines: [List<Wedge>]) {
+  claim every rim: Edge {
+    every owner: Int {
+      if is_walled(rim, owner, a, outlines) or is_walled(rim, owner, b, outlines) {
+        is_walled(rim, owner, a + b, outlines)
+      }
+    }
+  }
+}
+
+fn walls_along(rim: Edge, owner: Int, outlines: [List<Wedge>]) -> List<Wall> {
+  claim every wall in result {
+    wall.owner == owner and wall.rim == rim and is_bare_stretch(wall, outlines)
+  }
+
+  claim is_walled(rim, owner, result, outlines)
+
+  uncovered(rim, hiding(rim, owner, outlines)).map(stretch => Wall {
+    owner,
+    rim,
+    stretch,
+    from: rim.spot_at(stretch.from),
+    to: rim.spot_at(stretch.to),
+  })
+}
+
+// The wedges that can hide a part of this rim.
+fn hiding(rim: Edge, owner: Int, outlines: [List<Wedge>]) -> List<Wedge> {
+  claim every place: Place {
+    (every wedge in result { not holds(wedge, place) }) == every index, outline in outlines {
+      every wedge in outline {
+        not holds(wedge, place) or (index >= owner and runs_along(wedge.rim, rim))
+      }
+    }
+  }
+
+  var others = List<Wedge>()
+  for index, outline in outlines {
+    if index < owner {
+      others.extend(outline)
+    } else {
+      others.append(outline.filter(wedge => not runs_along(wedge.rim, rim)))
+    }
+  }
+
+  others
+}
+
+fn runs_along(a: Edge, b: Edge) -> Bool {
+  dot = (a.to.x - a.from.x) * (b.to.x - b.from.x) + (a.to.y - a.from.y) * (b.to.y - b.from.y)
+  dot > 0 and a.side_of(b.from) == 0 and a.side_of(b.to) == 0
+}
