@@ -12,6 +12,9 @@ pub fn write(shared: Shared) -> Text {
 }
 
 pub fn read(text: Str) -> Shared? {
+  claim if result is some(shared) { shared.poses.size == shared.job.nuts().size }
+  claim never panics
+
   job = try Job.all.first_where(it => text.starts_with("{it.name}_"))
   var poses = List<Pose>()
   for part in text[job.name.size + 1..].split('_') { poses.push(try read_pose(part)) }

@@ -1,7 +1,7 @@
 // The timing of the show that follows a cut. It only acts out verdicts that are already settled.
 import ./rules/compass { full_turn }
 import ./rules/grip { Stops, Trial }
-import ./rules/opening { Loop }
+import ./rules/loops { Loop }
 import ./rules/plane { Spot }
 
 const cutting_seconds = 1.3

@@ -26,6 +26,7 @@ pub fn flaw(found: Flaw) -> Text {
     :separate_holes(count) => "That's {count} separate holes. Overlap the outlines to make one."
     :islands(1) => "The ringed island of metal would float away. Close it up, or open a way to it."
     :islands(count) => "The {count} ringed islands of metal would float away. Close them up."
+    :gap => "The border of this opening doesn't join up, so it can't be cut. Nudge a nut."
   }
 }
 

@@ -65,6 +65,8 @@ pub fn Job.next(self) -> Job? { Job.all.get(Int(self) + 1) }
 pub fn Job.first_layout(self) -> Layout {
   claim result.placed.size == @nuts().size
   claim every i, it in result.placed { it.nut == @nuts()[i] }
+  claim result.leeway == @leeway
+  claim never panics
 
   var spread = Layout(@nuts(), @leeway)
   count = spread.placed.size

@@ -42,6 +42,7 @@ pub fn Logbook.keep_draft(edit self, job: Job, poses: [Pose]) {
   claim @job() == job and @draft(job) == poses
   claim every other: Job { other == job or @draft(other) == (old self).draft(other) }
   claim identical(@bests, old @bests)
+  claim never panics
 
   @last_job = job.name
   @drafts[job.name] = poses
@@ -49,6 +50,8 @@ pub fn Logbook.keep_draft(edit self, job: Job, poses: [Pose]) {
 
 // Returns true if the wrench is the best yet for its job.
 pub fn Logbook.enter(edit self, wrench: Wrench) -> Bool {
+  claim never panics
+
   // Only a wrench that grips every nut is entered, and no job ever loses a star.
   claim if result { wrench.stars() > 0 } else { identical(self, old self) }
   claim every job: Job { @stars(job) >= (old self).stars(job) }

@@ -1,5 +1,6 @@
 import ./helpers { Sample, at, block, distance_to_border, encloses, polygon, spans }
 import ./nuts
+import ./plane { Spot }
 
 fn blocks(centers: [(F64, F64)]) -> Opening {
   Opening(centers.map(((x, y)) => at(block(4.0), x, y)))
@@ -40,6 +41,10 @@ test "a ring of outlines leaves an island, which isn't part of the area" {
 test "metal that hangs by only a point is an island" {
   expect blocks([(0.0, -4.0), (4.0, 0.0), (0.0, 3.0), (-3.0, 2.0), (-3.0, -1.0)]).flaw()
     == :islands(1)
+}
+
+test "a border that doesn't join up is a flaw" {
+  expect Opening { walls: blocks([(0.0, 0.0)]).walls[1..], loops: [] }.flaw() == :gap
 }
 
 // Adds up the union's width along many level lines.

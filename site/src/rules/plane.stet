@@ -38,6 +38,13 @@ pub Spot is vector
 
 pub fn Spot.length(self) -> F64 { @x.hypot(@y) }
 
+// A proof needs the bits to match. They're slow to get at in a browser, so they're compared last.
+pub fn Spot.is_same(self, other: Spot) -> Bool {
+  claim result == identical(self, other)
+
+  not (@x < other.x or @x > other.x) and @x.bits() == other.x.bits() and @y.bits() == other.y.bits()
+}
+
 // Each coordinate comes from one division of two exact numbers. So however a point is reached, and
 // along whichever edge, it gives the very same Spot.
 pub fn Edge.spot_at(self, t: Fraction) -> Spot {

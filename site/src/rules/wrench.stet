@@ -1,7 +1,9 @@
 // Cuts a wrench from a layout, tries the job's nuts in it, and scores it.
+import ./border { are_the_walls }
 import ./grip { Trial, is_fair, shows_its_jams }
 import ./jobs { Job }
 import ./layout { Layout }
+import ./loops { draws }
 import ./opening { Area, Opening }
 import ./outline { Placed }
 
@@ -14,7 +16,9 @@ pub type Wrench {
   pub readonly trials: List<Trial>,
 }
   // What's measured and drawn was traced from the outlines that were tested, and is one hole.
-  claim identical(@opening, Opening(@placed)) and @opening.loops.size == 1
+  claim if Opening(@placed) returns traced { identical(@opening, traced) }
+  claim @opening.loops.size == 1
+  claim are_the_walls(@opening.walls, @placed) and draws(@opening.loops, @opening.walls)
   // Every nut on the job's list has one verdict, and it's the right one for the job's play.
   claim @placed.map(it => it.nut) == @job.nuts()
   claim @trials.size == @placed.size
@@ -27,6 +31,8 @@ pub fn cut(job: Job, layout: Layout) -> Wrench? {
   require layout.placed.map(it => it.nut) == job.nuts()
   claim (result is none) == (Opening(layout.placed).flaw() is not none)
   claim if result is some(wrench) { wrench.job == job and wrench.placed == layout.placed }
+  claim never panics
+  claim terminates
 
   opening = Opening(layout.placed)
   if opening.flaw() is not none { return none }
