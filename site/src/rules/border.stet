@@ -1,7 +1,10 @@
 // Finds the walls of the opening: the parts of the outlines that have metal beside them.
 import ./cover { Stretch, Wedge, holds, is_inside, uncovered, whole }
-import ./outline { Placed }
-import ./plane { Edge, Fraction, Place, Spot, along, in_millimeters, precedes, side }
+import ./grip { is_metal }
+import ./outline { Placed, runs_clockwise }
+import ./plane { Edge, Fraction, Place, Point, Spot, along, in_millimeters, precedes, side }
+
+part proofs/border
 
 // A stretch of one rim, with the opening on its right. `owner` says whose outline it's a part of.
 pub data Wall { owner: Int, rim: Edge, stretch: Stretch, from: Spot, to: Spot }
@@ -77,16 +80,6 @@ pub fn walls_of(placed: [Placed]) -> List<Wall> {
   walls
 }
 
-proof fn more_walls_keep_rims_walled(a: [Wall], b: [Wall], outlines: [List<Wedge>]) {
-  claim every rim: Edge {
-    every owner: Int {
-      if is_walled(rim, owner, a, outlines) or is_walled(rim, owner, b, outlines) {
-        is_walled(rim, owner, a + b, outlines)
-      }
-    }
-  }
-}
-
 fn walls_along(rim: Edge, owner: Int, outlines: [List<Wedge>]) -> List<Wall> {
   claim every wall in result {
     wall.owner == owner and wall.rim == rim and is_bare_stretch(wall, outlines)
@@ -128,4 +121,49 @@ fn hiding(rim: Edge, owner: Int, outlines: [List<Wedge>]) -> List<Wedge> {
 fn runs_along(a: Edge, b: Edge) -> Bool {
   dot = (a.to.x - a.from.x) * (b.to.x - b.from.x) + (a.to.y - a.from.y) * (b.to.y - b.from.y)
   dot > 0 and a.side_of(b.from) == 0 and a.side_of(b.to) == 0
+}
+
+// Step off a wall toward any point, by little enough, and you're in metal if that point is on the
+// wall's left, and in the opening if it isn't.
+pub proof fn walls_part_metal_from_opening(
+  placed: [Placed],
+  walls: [Wall],
+  index: Size,
+  t: Fraction,
+  toward: Point,
+  nearness: Nearness,
+) {
+  require are_the_walls(walls, placed) and index < walls.size and is_inside(walls[index].stretch, t)
+
+  spec wall = walls[index]
+  spec beside = stepped(along(wall.rim, t), toward, nearness)
+  claim is_metal(placed, beside) == (wall.rim.side_of(toward) < 0)
+
+  outlines = placed.map(nut => nut.outline())
+  prove is_wall(wall, outlines) and is_bare(wall.rim, t, wall.owner, outlines)
+  at = outlines[wall.owner].find_where(it => it.rim == wall.rim) else never
+  runs_clockwise(placed[wall.owner], 0, at)
+  own = outlines[wall.owner][at]
+  if wall.rim.side_of(toward) >= 0 {
+    holds_beside_its_rim(own, t, toward, nearness)
+  } else {
+    prove every owner, outline in outlines {
+      every wedge in outline { not holds(wedge, beside) }
+    } by {
+      misses_the_left(wedge, wall.rim, t, toward, nearness)
+    }
+
+    prove every i, nut in placed { nut.outline() == outlines[i] }
+  }
+}
+
+pub type Nearness = Int where it > 1 << 34
+
+// The larger `nearness` is, the shorter the step.
+pub spec fn stepped(from: Place, toward: Point, nearness: Nearness) -> Place {
+  Place {
+    x: from.x * nearness + toward.x,
+    y: from.y * nearness + toward.y,
+    scale: from.scale * nearness + 1,
+  }
 }
