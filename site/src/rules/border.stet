@@ -5,6 +5,7 @@ import ./outline { Placed, runs_clockwise }
 import ./plane { Edge, Fraction, Place, Point, Spot, along, in_millimeters, precedes, side }
 
 part proofs/border
+part proofs/crossing
 
 // A stretch of one rim, with the opening on its right. `owner` says whose outline it's a part of.
 pub data Wall { owner: Int, rim: Edge, stretch: Stretch, from: Spot, to: Spot }
@@ -166,4 +167,59 @@ pub spec fn stepped(from: Place, toward: Point, nearness: Nearness) -> Place {
     y: from.y * nearness + toward.y,
     scale: from.scale * nearness + 1,
   }
+}
+
+// No wall is missing: a straight path from the opening into metal crosses one, from right to left.
+pub proof fn every_way_out_crosses_a_wall(placed: [Placed], walls: [Wall], path: Edge) {
+  require are_the_walls(walls, placed) and misses_corners(path, placed.map(nut => nut.outline()))
+  require not is_metal(placed, exactly(path.from)) and is_metal(placed, exactly(path.to))
+  claim any wall in walls { crosses(path, wall) }
+
+  outlines = placed.map(nut => nut.outline())
+  prove every i, nut in placed { nut.outline() == outlines[i] }
+  prove every owner, outline in outlines { is_closed_fan(outline) } by {
+    outline_is_closed_fan(placed[owner])
+  }
+
+  wedges = outlines.flat_map(it => it)
+  start = Fraction { top: 0, bottom: 1 }
+  prove along(path, start) == exactly(path.from)
+  has_last_exit(wedges, path, start)
+  prove every t: Fraction {
+    if is_last_exit(t, wedges, path) {
+      any wall in walls { crosses(path, wall) }
+    }
+  } by {
+    last_exit_is_on_a_wall(outlines, walls, path, t)
+  }
+}
+
+// The path's ends are on either side of the wall's line, and a point of the wall is on the path's.
+pub spec fn crosses(path: Edge, wall: Wall) -> Bool {
+  wall.rim.side_of(path.from) >= 0 and wall.rim.side_of(path.to) < 0 and any t: Fraction {
+    is_inside(wall.stretch, t) and side(path, along(wall.rim, t)) == 0
+  }
+}
+
+// The path's line goes through no nut's center or corner, and no point where two rims' lines cross.
+// That's true of nearly every line.
+pub spec fn misses_corners(path: Edge, outlines: [List<Wedge>]) -> Bool {
+  every outline in outlines {
+    every a in outline {
+      misses_wedge_corners(path, a) and every other in outlines {
+        every b in other { misses_crossing(path, a.rim, b.rim) }
+      }
+    }
+  }
+}
+
+spec fn misses_wedge_corners(path: Edge, wedge: Wedge) -> Bool {
+  path.side_of(wedge.center) != 0
+    and path.side_of(wedge.rim.from) != 0
+    and path.side_of(wedge.rim.to) != 0
+}
+
+spec fn misses_crossing(path: Edge, a: Edge, b: Edge) -> Bool {
+  (a.side_of(b.from) == 0 and a.side_of(b.to) == 0)
+    or every t: Fraction { side(a, along(path, t)) != 0 or side(b, along(path, t)) != 0 }
 }
