@@ -1,4 +1,7 @@
 // What the tests of the rules share. Lengths here are in millimeters.
+import random
+import ./jobs { Job }
+import ./layout { Layout, step }
 import ./nuts
 import ./outline { Nut, Placed, Pose }
 import ./plane { Spot }
@@ -70,4 +73,59 @@ pub fn distance_to_border(polygon: [Spot], spot: Spot) -> F64 {
   }
 
   nearest
+}
+
+// The placed outlines' corners in millimeters, just as they were rounded.
+pub fn corners_of(placed: [Placed]) -> List<List<Spot>> {
+  placed.map(
+    nut => nut.outline().map(it => Spot { x: F64(it.rim.from.x), y: F64(it.rim.from.y) } / 1000.0)
+  )
+}
+
+// The area of the polygons' union. Between the heights of their corners and crossings, its width
+// changes evenly, so the width halfway up each such strip gives that strip's area exactly.
+pub fn union_area(polygons: [List<Spot>]) -> F64 {
+  sides =
+    polygons.flat_map(it => List.filled_by(it.size, i => (it[i], it[(i + 1) % it.size] - it[i])))
+  var heights = sides.map(((from, _)) => from.y)
+  for i, (a, u) in sides {
+    for (b, v) in sides[..i] {
+      (s, t) = (cross(b - a, v) / cross(u, v), cross(b - a, u) / cross(u, v))
+      if 0.0 < s < 1.0 and 0.0 < t < 1.0 { heights.push(a.y + s * u.y) }
+    }
+  }
+
+  heights.sort_with((a, b) => a < b)
+  var total = 0.0
+  for i in 1..heights.size {
+    total += (heights[i] - heights[i - 1]) * width(polygons, (heights[i] + heights[i - 1]) / 2.0)
+  }
+
+  total
+}
+
+fn cross(a: Spot, b: Spot) -> F64 { a.x * b.y - a.y * b.x }
+
+fn width(polygons: [List<Spot>], y: F64) -> F64 {
+  var all = polygons.flat_map(it => spans(it, y)), reached = -100.0, total = 0.0
+  all.sort_with((a, b) => a.0 < b.0)
+  for (left, right) in all {
+    total += max(right - max(left, reached), 0.0)
+    reached = max(reached, right)
+  }
+
+  total
+}
+
+// A layout that a player could make. Half are on a coarse grid, where walls and corners coincide.
+pub fn random_layout(job: Job, seed: u64) -> Layout {
+  var rng = random.new(seed), made = job.first_layout()
+  (stride, notch) = [(1, 1), (1, 1), (1, 1), (10, 15), (5, 90), (25, 30)][rng.below(6)]
+  spread = [0, 10, 30, 60, 150][rng.below(5)] / stride
+  for i in 0..made.placed.size {
+    (x, y) = (rng.below(2 * spread + 1) - spread, rng.below(2 * spread + 1) - spread)
+    made.put(i, x * stride * step, y * stride * step, rng.below(360 / notch) * notch)
+  }
+
+  made
 }

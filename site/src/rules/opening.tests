@@ -1,4 +1,8 @@
-import ./helpers { Sample, at, block, distance_to_border, encloses, polygon, spans }
+import ./helpers {
+  Sample, at, block, distance_to_border, encloses, corners_of, polygon, random_layout, spans,
+  union_area,
+}
+import ./jobs { Job }
 import ./nuts
 import ./plane { Spot }
 
@@ -86,4 +90,52 @@ test "squares on a grid, which share walls and corners in every way, add up cell
   centers = cells[..min(cells.size, 8)].map(((x, y)) => (Int(x % 5), Int(y % 5)))
   covered = Set.of(centers.flat_map(((x, y)) => [(x, y), (x + 1, y), (x, y + 1), (x + 1, y + 1)]))
   expect blocks(centers.map(((x, y)) => (F64(x) * 2.0, F64(y) * 2.0))).area() == covered.size * 40
+}
+
+fn is_measured_exactly(placed: [Placed]) -> Bool {
+  (opening, exact) = (Opening(placed), union_area(corners_of(placed)))
+  opening.flaw() != :gap
+    and opening.loops.sum(it => it.area()).is_near(exact, 1e-9)
+    and (F64(opening.area()) / 10.0).is_near(exact, 0.05 + 1e-9)
+}
+
+test "every job's border joins up, and its area is the union's to the nearest tenth" (seed: u64) {
+  set_time_limit(120s)
+  for job in Job.all { expect is_measured_exactly(random_layout(job, seed).placed) }
+}
+
+test "so does that of any nuts, whose sides often coincide" (samples: [Sample]) {
+  expect is_measured_exactly(samples[..min(samples.size, 6)].map(sample => sample.placed()))
+}
+
+// The second square adds a strip that's 4 long, so these are 16.048 and 16.052.
+test "the area is rounded to the nearest tenth" {
+  expect blocks([(0.0, 0.0), (0.012, 0.0)]).area() == 160
+  expect blocks([(0.0, 0.0), (0.013, 0.0)]).area() == 161
+}
+
+// Counts the groups of cells that are joined by their sides.
+fn count_pieces(take cells: Set<(Int, Int)>) -> Int {
+  var pieces = 0
+  for start in 0..64 {
+    var reached: List<(Int, Int)> = [(start % 8, start / 8)]
+    if cells.has(reached[0]) { pieces += 1 }
+    while reached.pop() is some((x, y)) {
+      if not cells.has((x, y)) { continue }
+      _ = cells.swap_remove((x, y))
+      reached.extend([(x - 1, y), (x + 1, y), (x, y - 1), (x, y + 1)])
+    }
+  }
+
+  pieces
+}
+
+test "squares on a grid can be cut just when the opening and the metal are each in one piece" (
+  cells: [(u8, u8)],
+) {
+  centers = cells[..min(cells.size, 10)].map(((x, y)) => (Int(x % 5) + 1, Int(y % 5) + 1))
+  open = Set.of(centers.flat_map(((x, y)) => [(x, y), (x + 1, y), (x, y + 1), (x + 1, y + 1)]))
+  metal = Set.of(List.filled_by(64, i => (i % 8, i / 8)).filter(cell => not open.has(cell)))
+  flaw = blocks(centers.map(((x, y)) => (F64(x) * 2.0, F64(y) * 2.0))).flaw()
+  expect (flaw is none) == (count_pieces(open) == 1 and count_pieces(metal) == 1)
 }
