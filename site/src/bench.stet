@@ -31,6 +31,10 @@ pub live is_close_up = @framing != camera.wide
 pub live can_undo = @history.can_undo()
 pub live can_redo = @history.can_redo()
 
+// What a cut requires, and what the views' indexes rely on.
+tested claim @layout.placed.map(it => it.nut) == @job.nuts() and @layout.leeway == @job.leeway
+tested claim @selected < @layout.placed.size
+
 fn as_left(job: Job) -> Layout {
   var left = job.first_layout()
   left.arrange(saved.book.draft(job))

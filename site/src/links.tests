@@ -1,8 +1,15 @@
+import ./rules/helpers { random_layout }
+
 test "every job's layout reads back from its link" {
   for job in Job.all {
     shared = Shared { job, poses: job.first_layout().poses() }
     expect read(write(shared)) == shared
   }
+}
+
+test "so does any layout that a player could make" (job: Job, seed: u64) {
+  shared = Shared { job, poses: random_layout(job, seed).poses() }
+  expect read(write(shared)) == shared
 }
 
 test "a link that's cut short, padded or out of range is refused" {

@@ -16,6 +16,11 @@ pub live is_open = @scene is not none
 pub live is_playing = @is_open and @scene != :over
 pub live can_cut = not @is_open and not bench.is_dragging and bench.opening.flaw() is none
 
+// The link and the gauge come from the bench, and have to describe the wrench that's on show.
+tested claim if @is_open {
+  @last_cut is some(tested) and tested.job == bench.job and tested.placed == bench.layout.placed
+}
+
 pub fn cut() {
   if not @can_cut { return }
   @last_cut = wrench.cut(bench.job, bench.layout)

@@ -1,5 +1,6 @@
 import test_tabs { css, open_tab }
 import ./player { area, center, cut_and_test, put_square_in_hex, verdicts }
+import ./reader { is_union, polygons_in }
 
 with test_tabs
 
@@ -46,4 +47,19 @@ test "the saved drawing is life size, and has the hole" {
   expect file.name == "wrench-handrail.svg"
   expect file.text().contains(`width="180mm" height="54mm" viewBox="-27 -27 180 54"`)
   expect file.text().contains("M10 0L5 8.66L-5 8.66L-10 0L-5 -8.66L5 -8.66Z")
+}
+
+test "the bench, the cut wrench and the saved drawing all have the union of the drawn outlines" {
+  tab = open_tab("/?wrench=everything_0.0.0_3.-4.228_-5.9.233_-2.-2.5_-13.7.141_-11.5.157_15.4.261")
+  shapes = List.filled_by(7, i => tab.attribute(css(".nut-{i} .shape"), "d") else "")
+  hole = tab.attribute(css(".marked"), "d") else ""
+  expect is_union(polygons_in(hole), shapes.flat_map(it => polygons_in(it)))
+
+  cut_and_test(tab)
+  expect tab.attribute(css(".cut-edge"), "d") == hole
+  expect tab.attribute(css(".metal"), "d") == paths.blank + hole
+
+  tab.click("Save the drawing")
+  expect tab.downloads()[0].text().lines()[1..]
+    == ["<path d=\"{paths.blank}{hole}\" fill=\"#8795ab\" fill-rule=\"evenodd\"/>", "</svg>"]
 }
