@@ -141,7 +141,6 @@ pub proof fn walls_part_metal_from_opening(
   claim is_metal(placed, beside) == (wall.rim.side_of(toward) < 0)
 
   outlines = placed.map(nut => nut.outline())
-  prove is_wall(wall, outlines) and is_bare(wall.rim, t, wall.owner, outlines)
   at = outlines[wall.owner].find_where(it => it.rim == wall.rim) else never
   runs_clockwise(placed[wall.owner], 0, at)
   own = outlines[wall.owner][at]
@@ -153,8 +152,6 @@ pub proof fn walls_part_metal_from_opening(
     } by {
       misses_the_left(wedge, wall.rim, t, toward, nearness)
     }
-
-    prove every i, nut in placed { nut.outline() == outlines[i] }
   }
 }
 
@@ -176,7 +173,6 @@ pub proof fn every_way_out_crosses_a_wall(placed: [Placed], walls: [Wall], path:
   claim any wall in walls { crosses(path, wall) }
 
   outlines = placed.map(nut => nut.outline())
-  prove every i, nut in placed { nut.outline() == outlines[i] }
   prove every owner, outline in outlines { is_closed_fan(outline) } by {
     outline_is_closed_fan(placed[owner])
   }
@@ -193,6 +189,8 @@ pub proof fn every_way_out_crosses_a_wall(placed: [Placed], walls: [Wall], path:
     last_exit_is_on_a_wall(outlines, walls, path, t)
   }
 }
+
+spec fn exactly(point: Point) -> Place { Place { x: point.x, y: point.y, scale: 1 } }
 
 // The path's ends are on either side of the wall's line, and a point of the wall is on the path's.
 pub spec fn crosses(path: Edge, wall: Wall) -> Bool {

@@ -85,7 +85,6 @@ pub proof fn steps_are_equal(start: Turn, turn: Turn) {
   add_quarters(a, p)
   add_quarters(b, q)
   add_quarters(a + b, (p + q) % 4)
-  prove (a + b + (p + q) % 4 * quarter_turn) % full_turn == (start + turn) % full_turn
 }
 
 // Rotating one angle's direction by another angle gives the direction of their sum.

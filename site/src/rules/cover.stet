@@ -168,5 +168,7 @@ pub proof fn holds_its_rim(wedge: Wedge, t: Fraction) {
   // The place is on the rim, and it splits the wedge's area between the other two sides.
   prove side(wedge.rim, place) == 0
   prove side(Edge { from: wedge.center, to: wedge.rim.from }, place) == area * t.top
+
+  // The other side has the rest.
   prove side(Edge { from: wedge.rim.to, to: wedge.center }, place) == area * (t.bottom - t.top)
 }

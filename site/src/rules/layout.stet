@@ -4,6 +4,8 @@ import ./outline { Nut, Placed, Pose, Reach, blank_radius, stays_in_reach }
 
 must not panic
 
+part proofs/layout
+
 // Nuts are moved in steps of a tenth of a millimeter.
 pub const step = 100
 
@@ -80,23 +82,6 @@ fn shrunk(pull: Pull, room: Reach, distance: Int) -> Int {
   pull * room / distance / step * step
 }
 
-proof fn stays_within(x: Int, y: Int, near_x: Int, near_y: Int, room: Reach, distance: Int) {
-  require distance > 0 and x * x + y * y <= distance * distance
-  require near_x.abs() * distance <= x.abs() * room and near_y.abs() * distance <= y.abs() * room
-  claim near_x * near_x + near_y * near_y <= room * room
-
-  squares_keep_order(near_x.abs() * distance, x.abs() * room)
-  squares_keep_order(near_y.abs() * distance, y.abs() * room)
-  prove (x * x + y * y) * (room * room) <= (distance * distance) * (room * room)
-  prove (near_x * near_x + near_y * near_y) * (distance * distance)
-    <= (room * room) * (distance * distance)
-}
-
-proof fn squares_keep_order(a: Int, b: Int) {
-  require 0 <= a <= b
-  claim a * a <= b * b
-}
-
 pub fn Layout.poses(self) -> List<Pose> { @placed.map(it => it.pose) }
 
 // Takes up saved poses. Any that are missing or out of bounds leave a valid layout all the same.
@@ -136,7 +121,5 @@ pub proof fn stays_on_the_blank(layout: Layout, index: Size, turn: Turn, corner:
   claim nut.pose.x * nut.pose.x + nut.pose.y * nut.pose.y <= layout.leeway * layout.leeway
 
   room = room_for(nut.nut, layout.leeway)
-  squares_keep_order(room, layout.leeway)
   stays_in_reach(nut, turn, corner, room)
-  squares_keep_order(room + nut.nut.corners[corner].reach + 1, blank_radius + 1)
 }

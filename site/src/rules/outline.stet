@@ -123,7 +123,6 @@ pub proof fn twists_about_its_center(placed: Placed, turn: Turn, index: Size) {
 
   corner = placed.nut.corners[index]
   (start, end) = (heading(corner, placed.pose, 0), heading(corner, placed.pose, turn))
-  prove end == (start + turn) % full_turn
   turns_add_up(start, turn)
   rounding_keeps_rotation(corner.reach, before, direction(start), after, direction(end), twist)
 }
@@ -137,7 +136,6 @@ pub proof fn runs_clockwise(placed: Placed, turn: Turn, index: Size) {
 
   (corners, pose) = (placed.nut.corners, placed.pose)
   (first, second) = (corners[index], corners[(index + 1) % corners.size])
-  prove is_at(wedge.rim.from, first, pose, turn) and is_at(wedge.rim.to, second, pose, turn)
   (start, end) = (heading(first, pose, turn), heading(second, pose, turn))
   prove end == (start + gap_after(corners, index)) % full_turn
   steps_are_equal(start, gap_after(corners, index))

@@ -1,3 +1,5 @@
+// Why a wall has metal on its left. Any wedge that holds a point of it has its rim along the wall,
+// and so lies to the right. A short enough step off the wall enters no other wedge.
 part of border
 
 proof fn more_walls_keep_rims_walled(a: [Wall], b: [Wall], outlines: [List<Wedge>]) {
@@ -9,8 +11,6 @@ proof fn more_walls_keep_rims_walled(a: [Wall], b: [Wall], outlines: [List<Wedge
     }
   }
 }
-
-spec fn exactly(point: Point) -> Place { Place { x: point.x, y: point.y, scale: 1 } }
 
 // A wedge's three sides are its rim and these.
 spec fn outward(wedge: Wedge) -> Edge { Edge { from: wedge.center, to: wedge.rim.from } }
@@ -42,7 +42,6 @@ proof fn holds_beside_its_rim(wedge: Wedge, t: Fraction, toward: Point, nearness
   prove side(wedge.rim, place) == 0
   prove side(outward(wedge), place) == size(wedge) * t.top
   prove side(inward(wedge), place) == size(wedge) * (t.bottom - t.top)
-  step_keeps_side(wedge.rim, place, toward, nearness)
   step_keeps_side(outward(wedge), place, toward, nearness)
   step_keeps_side(inward(wedge), place, toward, nearness)
 }
@@ -71,12 +70,14 @@ proof fn one_line_has_one_left(a: Edge, b: Edge, point: Point) {
   require a.side_of(b.from) == 0 and a.side_of(b.to) == 0 and b.side_of(point) < 0
   claim runs_along(a, b) == (a.side_of(point) < 0)
 
+  // Split the way to the point into a part along b and a part across it.
   share = dot(b, Edge { from: b.from, to: point })
-  prove dot(b, b) > 0
   prove dot(b, b) * side(a, exactly(point))
     == dot(a, b) * side(b, exactly(point))
       + (dot(b, b) - share) * side(a, exactly(b.from))
       + share * side(a, exactly(b.to))
+  prove dot(b, b) > 0
+
   same_sign(dot(b, b), side(a, exactly(point)), -side(b, exactly(point)), -dot(a, b))
 }
 

@@ -21,13 +21,6 @@ proof fn outline_is_closed_fan(nut: Placed) {
 
   outline = nut.outline()
   prove every i, wedge in outline { size(wedge) > 0 } by { runs_clockwise(nut, 0, i) }
-  prove every i, wedge in outline {
-    any next in outline {
-      next.center == wedge.center and next.rim.from == wedge.rim.to
-    }
-  } by {
-    prove outline[(i + 1) % outline.size].rim.from == wedge.rim.to
-  }
 
   prove every i, wedge in outline {
     any last in outline {
@@ -74,7 +67,6 @@ proof fn limit_is_last(line: Edge, path: Edge, t: Fraction, u: Fraction) {
   (start, end) = (line.side_of(path.from), line.side_of(path.to))
   if end < 0 {
     limit_is_ahead(line, path, t)
-    prove limit(line, path).top == start and limit(line, path).bottom == start - end
     stays_right_until(start, end, limit(line, path), u)
   } else {
     stays_right(start, end, t, u)
@@ -90,12 +82,6 @@ proof fn stays_right(start: Int, end: Int, t: Fraction, u: Fraction) {
   require end >= 0 and is_on_path(u) and not precedes(u, t)
   require start * (t.bottom - t.top) + end * t.top >= 0
   claim start * (u.bottom - u.top) + end * u.top >= 0
-
-  if start < 0 {
-    prove (end - start) * (u.top * t.bottom - t.top * u.bottom) >= 0
-    prove (start * (t.bottom - t.top) + end * t.top) * u.bottom >= 0
-    prove (start * (u.bottom - u.top) + end * u.top) * t.bottom >= 0
-  }
 }
 
 proof fn limit_is_ahead(line: Edge, path: Edge, t: Fraction) {
@@ -116,23 +102,9 @@ spec fn earlier(a: Fraction, b: Fraction) -> Fraction {
   if precedes(b, a) { b } else { a }
 }
 
-proof fn order_is_transitive(a: Fraction, b: Fraction, c: Fraction) {
-  require not precedes(b, a) and not precedes(c, b)
-  claim not precedes(c, a)
-  claim if precedes(a, b) or precedes(b, c) { precedes(a, c) }
-}
-
 // Where the path leaves a wedge that it's in at some point.
 spec fn exit_from(wedge: Wedge, path: Edge) -> Fraction {
   earlier(earlier(limit(wedge.rim, path), limit(outward(wedge), path)), limit(inward(wedge), path))
-}
-
-proof fn earliest_of_three(a: Fraction, b: Fraction, c: Fraction) {
-  spec first = earlier(earlier(a, b), c)
-  claim not precedes(a, first) and not precedes(b, first) and not precedes(c, first)
-
-  order_is_transitive(first, earlier(a, b), a)
-  order_is_transitive(first, earlier(a, b), b)
 }
 
 proof fn exit_is_last(wedge: Wedge, path: Edge, t: Fraction) {
@@ -145,11 +117,9 @@ proof fn exit_is_last(wedge: Wedge, path: Edge, t: Fraction) {
   limit_is_ahead(wedge.rim, path, t)
   limit_is_ahead(outward(wedge), path, t)
   limit_is_ahead(inward(wedge), path, t)
-  earliest_of_three(limit(wedge.rim, path), limit(outward(wedge), path), limit(inward(wedge), path))
   limit_is_last(wedge.rim, path, t, exit)
   limit_is_last(outward(wedge), path, t, exit)
   limit_is_last(inward(wedge), path, t, exit)
-  prove precedes(exit, Fraction { top: 1, bottom: 1 })
 }
 
 spec fn is_last_exit(t: Fraction, wedges: [Wedge], path: Edge) -> Bool {
@@ -172,8 +142,6 @@ proof fn has_last_exit(wedges: [Wedge], path: Edge, t: Fraction) {
     next = exit_from(wedges[at], path)
     fewer_lie_ahead(wedges, path, t, next)
     has_last_exit(wedges, path, next)
-  } else {
-    prove is_last_exit(t, wedges, path)
   }
 }
 
@@ -185,10 +153,7 @@ proof fn fewer_lie_ahead(wedges: [Wedge], path: Edge, t: Fraction, next: Fractio
   claim after <= before
   claim if any wedge in wedges { exit_from(wedge, path) == next } { after < before }
 
-  if wedges.last() is some(last) {
-    fewer_lie_ahead(wedges[..wedges.size - 1], path, t, next)
-    if precedes(next, exit_from(last, path)) { order_is_transitive(t, next, exit_from(last, path)) }
-  }
+  if wedges.last() is some(last) { fewer_lie_ahead(wedges[..wedges.size - 1], path, t, next) }
 }
 
 // A place is a blend of a wedge's corners, each weighted by its distance from the opposite side.
@@ -222,8 +187,6 @@ proof fn spoke_is_shared(first: Wedge, second: Wedge, place: Place) {
   require first.center == second.center and first.rim.to == second.rim.from
   claim side(inward(first), place) == -side(outward(second), place)
   claim if side(inward(first), place) == 0 { holds(first, place) == holds(second, place) }
-
-  prove side(inward(first), place) == -side(outward(second), place)
 
   if side(inward(first), place) == 0 {
     blend(first, second.rim, place)
@@ -300,11 +263,6 @@ proof fn is_on_the_rim(wedge: Wedge, path: Edge, t: Fraction, line: Edge) {
 proof fn same_blend(b: Int, c: Int, p: Int, q: Int, u: Int, v: Int, area: Int, it: Int) {
   require b > 0 and p > 0 and area > 0 and b * q == c * p and area * it == b * u + c * v
   claim (u * p + v * q < 0) == (it < 0)
-
-  prove b * q * v == c * p * v
-  prove p * (area * it) == p * (b * u + c * v)
-
-  same_sign(b, u * p + v * q, p * area, it)
 }
 
 spec fn is_left_by_rims(outlines: [List<Wedge>], path: Edge, t: Fraction) -> Bool {
@@ -372,7 +330,4 @@ proof fn last_exit_is_on_a_wall(outlines: [List<Wedge>], walls: [Wall], path: Ed
   exit_is_bare(outlines, owner, at, path, t)
   limit_is_ahead(rim, path, t)
   prove is_walled(rim, owner, walls, outlines)
-  wall =
-    walls.first_where(it => it.rim == rim and is_inside(it.stretch, crossing(rim, path))) else never
-  prove crosses(path, wall)
 }

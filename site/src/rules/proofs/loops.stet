@@ -1,3 +1,5 @@
+// Why joining only gives up at a dead end. A closed loop leaves each spot as often as it arrives,
+// so if no wall is left to lead on from the end of the path, there was one too few to begin with.
 part of loops
 
 spec fn is_chain(path: [Wall]) -> Bool {
@@ -31,9 +33,4 @@ proof fn is_stuck(done: [Wall], path: [Wall], left: [Wall], walls: [Wall]) {
 
   last = path[path.size - 1]
   chain_surplus(path, last.to)
-  prove surplus(left, last.to) >= 0
-  prove surplus(done + path + left, last.to) > 0
-  prove surplus(walls, last.to) > 0
-  prove identical((done + path + left)[done.size + path.size - 1], last)
-  prove any wall in walls { identical(wall, last) }
 }

@@ -56,7 +56,6 @@ proof fn rounding_keeps_order(
   // First, q is clockwise from a.
   product_is_bounded(a.x, unit, q.y * unit - s * b.y, unit / 2)
   product_is_bounded(a.y, unit, q.x * unit - s * b.x, unit / 2)
-  prove s * (a.x * b.y - a.y * b.x) >= s * (unit * unit / 100)
   prove (a.x * q.y - a.y * q.x) * 100 >= (s - 100) * unit
   prove r * (a.x * q.y - a.y * q.x) * 100 >= least_reach * (s - 100) * unit
 
@@ -73,8 +72,6 @@ proof fn rounding_keeps_length(it: Vector, reach: Reach, toward: Direction) {
   (dx, dy) = (it.x * unit - reach * toward.x, it.y * unit - reach * toward.y)
   product_is_bounded(dx, unit / 2, dx, unit / 2)
   product_is_bounded(dy, unit / 2, dy, unit / 2)
-  prove reach * reach * (toward.x * toward.x + toward.y * toward.y)
-    <= reach * reach * (unit + 1) * (unit + 1)
   lengths_add_up(reach * toward.x, reach * toward.y, reach * (unit + 1), dx, dy, unit - reach)
 }
 
@@ -87,7 +84,6 @@ proof fn lengths_add_up(x: Int, y: Int, r: Int, u: Int, v: Int, s: Int) {
   (dot, cross) = (x * u + y * v, x * v - y * u)
   product_is_bounded(x * x + y * y, r * r, u * u + v * v, s * s)
   prove cross * cross >= 0
-  prove dot * dot <= (r * s) * (r * s)
   root_is_bounded(dot, r * s)
 }
 
