@@ -22,6 +22,7 @@ pub type Layout { pub readonly placed: List<Placed>, pub readonly leeway: Reach 
 fn room_for(nut: Nut, leeway: Reach) -> Reach {
   claim result <= leeway
   claim every corner in nut.corners { result + corner.reach <= blank_radius }
+  claim result == leeway or any corner in nut.corners { result + corner.reach == blank_radius }
 
   min(leeway, blank_radius - nut.reach())
 }

@@ -47,6 +47,7 @@ pub data Placed { nut: Nut, pose: Pose }
 
 pub fn Nut.reach(self) -> Reach {
   claim every corner in @corners { corner.reach <= result }
+  claim any corner in @corners { corner.reach == result }
 
   @corners.map(corner => corner.reach).max() else 0
 }
