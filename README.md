@@ -31,25 +31,37 @@ Corners are rounded to the micrometer, and what's covered is then worked out exa
 
 ## What's proved
 
-These hold for every layout. They speak of calls that return, and nothing is proved about panics.
+These hold for every layout.
 
 - **The opening that a nut is tested in is the union.** A point along an edge counts as metal exactly when it's in none of the placed outlines (cover.stet, grip.stet).
+- **The hole that's traced is that same union.** Every wall has metal just to its left and the opening just to its right. No wall is missing: a straight path from the opening into metal crosses one, if its line misses the nuts' centers and corners, and the points where their sides' lines cross (border.stet). A wrench's hole is one loop that has every wall once, and nothing else (loops.stet, wrench.stet). The proof stops at that loop's points, which are the walls' exact ends divided into millimeters.
+- **A twist turns a nut about its own center,** by the angle and in the direction named. Each corner is at its distance and bearing from the center, rounded to the micrometer, and the outline always runs clockwise (outline.stet). The directions come from a table of sines that the build checks, and are proved to go once round in 3,600 equal steps, to two parts in a billion (compass.stet).
+- **Every nut goes into the opening** where it was placed (grip.stet).
 - **The verdicts are right.** A nut is gripped exactly when its outline meets metal at some step within the play in each direction, and it spins exactly when it does so at no step of a full turn (grip.stet).
-- **The dots foretell the test.** A nut has both exactly when its test says it's gripped, and each is at the spot that the test finds. That spot is on the nut's outline and in metal, and the nut meets metal at no earlier step (grip.stet). Turning the exact spot into millimeters, and drawing the dot and the test's mark there, are only tested.
-- **A wrench has one verdict for each nut that was placed,** and earns a star exactly when all of them are gripped (wrench.stet). That those are the nuts on the job's list is checked on every cut.
-- **Every nut goes into the opening** where it was placed, given that its corners run clockwise, which is only tested.
-- **Moving a nut changes no other,** and puts it just where it was asked to go if there's room (layout.stet). That it stays on the blank is checked on every move.
-- **Entering a wrench in the logbook** never costs a job a star, and does nothing unless the wrench grips every nut (logbook.stet).
+- **So are the jams,** within the play or after it. Each has the first step at which the nut meets metal that way, and a spot that's then on its outline and in metal (grip.stet, wrench.stet).
+- **The dots foretell the test.** A nut has both exactly when its test says it's gripped, and each is at the spot that the test finds (grip.stet).
+- **A wrench has one verdict for each nut on its job's list.** It earns a star exactly when all of them are gripped, and the other two by its measured area (wrench.stet).
+- **Moving a nut changes no other,** and puts it just where it was asked to go if there's room. No center leaves its shaft, and however a nut is twisted, no corner is more than a micrometer off the blank (layout.stet).
+- **The logbook keeps the best.** A wrench is entered exactly when it grips every nut and is smaller than its job's best, and what's kept is its own area and poses. None of the logbook's methods lets a best area grow or costs a job a star (logbook.stet). Laying those poses out again brings back the same layout (layout.stet). A logbook that's read from the browser is taken on trust.
+- **The rules don't panic,** unless memory runs out. That covers moving a nut, finding its dots, tracing and measuring the hole, cutting, entering a wrench, and reading a link. Finding the dots, tracing and cutting also always end.
+
+## What's checked as it runs
+
+- That the walls join up into loops. Joining is proved to give up only if more walls arrive at some point than leave it. That shouldn't happen, and no test has seen it, but it isn't proved. The page would then refuse the cut, and ask for a nudge.
+- That the page cuts a layout of the job's own nuts, and only moves or draws a nut that's on the list. The page's handlers and views aren't proved never to panic. Page tests check these two after every event, and also that the wrench on show is the layout on the bench.
+- That each nut's corners go once round its center. This is checked when the page is built.
 
 ## What's only tested
 
-- Working out an outline's corners from a nut and its angle, which uses sines. The proofs above take those outlines as given.
-- Tracing the hole that's drawn, measuring its area, and finding separate holes and islands. These use the proved routine for what's covered. The hole, its area and the angles that are shown for jams are compared with a plain model on generated layouts.
+- The area, on which the second and third stars and the logbook depend. It's added up from the loops in floats. On generated layouts of every job, it's compared with an exact model to a billionth of a square millimeter, and what's shown has to be the nearest tenth.
+- That no two walls overlap, that a layout which makes one hole is never refused, and whether a refused one has separate holes or islands.
+- Writing the loops as SVG. Tests read back the hole on the bench, on the cut wrench and in the saved drawing, and compare what it fills with the outlines.
+- That a nut which is pulled too far stops near the edge, toward the pointer.
 - That each job can be done for three stars. The marks come from a search, so a smaller opening may exist.
-- The page: dragging, touch, keys, undo, the show, saving, links, and the figures and drawings, which tests read back and compare with answers worked out by hand. That a drag stays smooth is only measured, with `stet profile`: the dots add about 3 ms a move for a nut that spins free.
+- The page: dragging, touch, keys, undo, the show, saving, links, and the figures, dots and marks, which tests read back and compare with answers worked out by hand. That a drag stays smooth is only measured, with `stet profile`: the dots add about 3 ms a move for a nut that spins free.
 
 ## The code
 
-site/src/rules/ has the geometry and the scoring, with no vars or views. Start at cover.stet, on which both the cut and the test are built. In site/src/, bench.stet, rig.stet and saved.stet hold the state, and board.stet, trial.stet and panel.stet are the main views.
+site/src/rules/ has the geometry and the scoring, with no vars or views. Start at cover.stet, on which both the cut and the test are built. The longer proofs are in site/src/rules/proofs/. In site/src/, bench.stet, rig.stet and saved.stet hold the state, and board.stet, trial.stet and panel.stet are the main views.
 
 The page uses Stet's look, icons, tabs, dialog, toasts, tooltips, shortcuts and extra/undo. It leaves out extra/zoomable and extra/gestures, which pan on a drag, since here a drag moves a nut. It also leaves out extra/data_table, since the list of nuts is a picker, with nothing to sort or filter.
