@@ -108,3 +108,13 @@ test "a nut that jams at exactly the allowed play is gripped, and is drawn that 
 }
 
 test "as many stars are lit as were earned" { expect tested(5.0).count(css(".award .earned")) == 2 }
+
+// Only a short piece of the worn nut's flat is a wall. Turning one way takes the flat off that
+// piece, by less than a micrometer at first, and doesn't bring it back until 9.8°.
+test "a nut that turns away from a wall isn't gripped by it" {
+  tab = open_tab("/?wrench=antenna_9.-10.243_11.23.191_-3.14.124_6.12.150_-10.23.167")
+  cut_and_test(tab)
+  expect verdicts(tab)[4] == "Too loose" and outcome(tab)[0] == "It grips 4 of 5"
+  expect caption(tab)
+    == "Worn nut: meets metal after 0.1° clockwise and 9.8° counterclockwise, with 5° allowed."
+}
