@@ -111,16 +111,16 @@ pub fn Placed.contains(self, point: Point) -> Bool {
   @outline().any(wedge => wedge.contains(point))
 }
 
-// A twist rotates every corner about the nut's own center, clockwise by the angle that's named. The
-// corner is rounded both before and after, so it's right to two micrometers.
+// A twist rotates every corner about the nut's own center, clockwise by the angle that's named, and
+// is right to the nearest nanometer.
 pub proof fn twists_about_its_center(placed: Placed, turn: Turn, index: Size) {
   require index < placed.nut.corners.size
 
   spec before = offset(placed.outline()[index].rim.from, placed.pose)
   spec after = offset(placed.outline(turn: turn)[index].rim.from, placed.pose)
   spec twist = direction(turn)
-  claim (after.x * unit - (before.x * twist.x - before.y * twist.y)).abs() <= 2 * unit
-  claim (after.y * unit - (before.x * twist.y + before.y * twist.x)).abs() <= 2 * unit
+  claim (after.x * unit - (before.x * twist.x - before.y * twist.y)).abs() <= unit / 2000
+  claim (after.y * unit - (before.x * twist.y + before.y * twist.x)).abs() <= unit / 2000
 
   corner = placed.nut.corners[index]
   (start, end) = (heading(corner, placed.pose, 0), heading(corner, placed.pose, turn))
