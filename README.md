@@ -27,7 +27,7 @@ The brief gives the first three. It left the rest open.
 - Every nut is always on the blank. In two jobs the bolts are down a shaft, and each center has to stay within 1 mm of the middle.
 - Stars go by the area as it's shown, to a tenth of a square millimeter. A wrench goes in the logbook when its test has played out or been skipped.
 
-Corners are rounded to the micrometer, and what's covered is then worked out exactly. A nut is twisted a tenth of a degree at a time, so a graze that begins and ends between two steps isn't noticed, by the test or by the dots.
+A placed nut's corners are rounded to the micrometer, and what's covered is then worked out exactly. That same outline is what's twisted. A nut is twisted a tenth of a degree at a time, so a graze that begins and ends between two steps isn't noticed, by the test or by the dots.
 
 ## What's proved
 
@@ -35,7 +35,7 @@ These hold for every layout.
 
 - **The opening that a nut is tested in is the union.** A point along an edge counts as metal exactly when it's in none of the placed outlines (cover.stet, grip.stet).
 - **The hole that's traced is that same union.** Every wall has metal just to its left and the opening just to its right. No wall is missing: a straight path from the opening into metal crosses one, if its line misses the nuts' centers and corners, and the points where their sides' lines cross (border.stet). A wrench's hole is one loop that has every wall once, and nothing else (loops.stet, wrench.stet). The proof stops at that loop's points, which are the walls' exact ends divided into millimeters.
-- **A twist turns a nut about its own center,** by the angle and in the direction named. Each corner is at its distance and bearing from the center, rounded to the micrometer, and the outline always runs clockwise (outline.stet). The directions come from a table of sines that the build checks, and are proved to go once round in 3,600 equal steps, to two parts in a billion (compass.stet).
+- **A twist turns a nut about its own center,** by the angle and in the direction named. Each corner is placed at its distance and bearing from the center, to the micrometer, and is rotated from there to the nanometer. A placed outline always runs clockwise (outline.stet). The directions come from a table of sines that the build checks, and are proved to go once round in 3,600 equal steps, to two parts in a billion (compass.stet).
 - **Every nut goes into the opening** where it was placed (grip.stet).
 - **The verdicts are right.** A nut is gripped exactly when its outline meets metal at some step within the play in each direction, and it spins exactly when it does so at no step of a full turn (grip.stet).
 - **So are the jams,** within the play or after it. Each has the first step at which the nut meets metal that way, and a spot that's then on its outline and in metal (grip.stet, wrench.stet).

@@ -29,7 +29,7 @@ pub fn line(spots: [Spot]) -> Text { "M{spots.map(pair).join("L")}" }
 fn polygon(spots: [Spot]) -> Text { "{line(spots)}Z" }
 
 pub fn outline(placed: Placed, turn: Int = 0) -> Text {
-  polygon(placed.outline(turn: turn.floor_mod(full_turn)).map(wedge => wedge.rim.spot_at(zero)))
+  polygon(placed.sides(turn.floor_mod(full_turn)).map(side => side.spot_at(zero)))
 }
 
 pub fn upright(nut: Nut) -> Text { outline(Placed { nut, pose: Pose {} }) }

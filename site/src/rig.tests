@@ -53,13 +53,13 @@ test "someone who asks for less motion gets the verdicts at once" {
 }
 
 // With 3 mm between the centers, the square jams at 9° each way. Its first corner is then at 54° or
-// 36°, and 7 cos 54° is 4.114.
+// 36°. It was placed at (4.95, 4.95), and 4.95√2 cos 54° is 4.115.
 test "the nut is drawn twisting to each jam in turn, and then back where it was placed" {
   tab = open_tab("/?wrench=handrail_0.0.0_0.30.0")
   tab.click("Cut and test")
   for (pause, corner, needle) in [
-    (4420ms, "M4.114 8.663L", "rotate(9)"),
-    (540ms, "M5.663 7.114L", "rotate(-9)"),
+    (4420ms, "M4.115 8.663L", "rotate(9)"),
+    (540ms, "M5.663 7.115L", "rotate(-9)"),
     (1s, "M4.95 7.95L", "rotate(0)"),
   ] {
     wait(pause)

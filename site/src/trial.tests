@@ -102,8 +102,8 @@ test "a nut that jams at exactly the allowed play is gripped, and is drawn that 
   expect caption(tab).contains("12.0° counterclockwise") and verdicts(tab)[1] == "Gripped"
   expect tab.count(css(".stop")) == 2 and tab.count(css(".late")) == 0
 
-  // Its first corner stops at 54° one way, and 36° the other.
-  expect tab.count(css(".jammed[d^='M4.114 8.663L']")) == 1
+  // Its first corner, which was placed at (4.684, 5.202), stops at 54° one way, and 36° the other.
+  expect tab.count(css(".jammed[d^='M4.115 8.663L']")) == 1
   expect tab.count(css(".jammed[d^='M5.663 7.114L']")) == 1
 }
 

@@ -88,12 +88,13 @@ fn walls_along(rim: Edge, owner: Int, outlines: [List<Wedge>]) -> List<Wall> {
 
   claim is_walled(rim, owner, result, outlines)
 
-  uncovered(rim, hiding(rim, owner, outlines)).map(stretch => Wall {
+  segment = rim.segment()
+  uncovered(segment, hiding(rim, owner, outlines)).map(stretch => Wall {
     owner,
     rim,
     stretch,
-    from: rim.spot_at(stretch.from),
-    to: rim.spot_at(stretch.to),
+    from: segment.spot_at(stretch.from),
+    to: segment.spot_at(stretch.to),
   })
 }
 
@@ -142,7 +143,7 @@ pub proof fn walls_part_metal_from_opening(
 
   outlines = placed.map(nut => nut.outline())
   at = outlines[wall.owner].find_where(it => it.rim == wall.rim) else never
-  runs_clockwise(placed[wall.owner], 0, at)
+  runs_clockwise(placed[wall.owner], at)
   own = outlines[wall.owner][at]
   if wall.rim.side_of(toward) >= 0 {
     holds_beside_its_rim(own, t, toward, nearness)

@@ -86,16 +86,3 @@ pub proof fn steps_are_equal(start: Turn, turn: Turn) {
   add_quarters(b, q)
   add_quarters(a + b, (p + q) % 4)
 }
-
-// Rotating one angle's direction by another angle gives the direction of their sum.
-pub proof fn turns_add_up(start: Turn, turn: Turn) {
-  spec from = direction(start)
-  spec twist = direction(turn)
-  spec to = direction((start + turn) % full_turn)
-  claim (from.x * twist.x - from.y * twist.y - to.x * unit).abs() <= 2 * unit
-  claim (from.x * twist.y + from.y * twist.x - to.y * unit).abs() <= 2 * unit
-
-  back = (full_turn - start) % full_turn
-  prove direction(back).x == from.x and direction(back).y == -from.y
-  steps_are_equal(back, (start + turn) % full_turn)
-}

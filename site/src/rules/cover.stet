@@ -1,15 +1,15 @@
-// Finds the parts of an edge that some triangles leave uncovered. Both the cut and the grip test
+// Finds the parts of a segment that some triangles leave uncovered. Both the cut and the grip test
 // come down to this: a wall of the opening is a part of an outline that no other outline covers,
 // and a nut meets metal when a part of its outline is covered by none.
-import ./plane { Edge, Fraction, Place, Point, along, one, precedes, side, zero }
+import ./plane { Edge, Fraction, Place, Point, Segment, along, one, place_on, precedes, side, zero }
 
 // A triangle whose corners run clockwise. An outline is a fan of these round its center.
 pub data Wedge { center: Point, rim: Edge }
 
 pub data Stretch { from: Fraction, to: Fraction } where is_end(from) and is_end(to)
 
-// A stretch ends where its edge does, or where that crosses a line, so its numbers never grow.
-fn is_end(t: Fraction) -> Bool { 0 <= t.top <= t.bottom <= 1 << 35 }
+// A stretch ends where its segment does, or where that crosses a line, so its numbers never grow.
+fn is_end(t: Fraction) -> Bool { 0 <= t.top <= t.bottom <= 1 << 46 }
 
 // A wedge holds its own border, so a nut that only touches a wall hasn't met metal.
 pub spec fn holds(wedge: Wedge, place: Place) -> Bool {
@@ -43,11 +43,11 @@ pub fn Stretch.somewhere(self) -> Fraction {
   Fraction { top: @from.top + @to.top, bottom: @from.bottom + @to.bottom }
 }
 
-// Returns the stretches of `edge` that lie in none of the wedges, in order.
-pub fn uncovered(edge: Edge, wedges: [Wedge]) -> List<Stretch> {
+// Returns the stretches of `segment` that lie in none of the wedges, in order.
+pub fn uncovered(segment: Segment, wedges: [Wedge]) -> List<Stretch> {
   claim every t: Fraction {
     (any stretch in result { is_inside(stretch, t) })
-      == (is_inside(whole, t) and every wedge in wedges { not holds(wedge, along(edge, t)) })
+      == (is_inside(whole, t) and every wedge in wedges { not holds(wedge, place_on(segment, t)) })
   }
 
   claim every stretch in result { precedes(stretch.from, stretch.to) }
@@ -55,33 +55,34 @@ pub fn uncovered(edge: Edge, wedges: [Wedge]) -> List<Stretch> {
   var open: List<Stretch> = [whole]
   for wedge in wedges {
     if open.is_empty() { break }
-    if covered(edge, wedge) is some(hidden) { open = without(open, hidden) }
+    if covered(segment, wedge) is some(hidden) { open = without(open, hidden) }
   }
 
   open
 }
 
-fn covered(edge: Edge, wedge: Wedge) -> Stretch? {
+fn covered(segment: Segment, wedge: Wedge) -> Stretch? {
   claim every t: Fraction {
-    is_on(result, t) == (is_on(whole, t) and holds(wedge, along(edge, t)))
+    is_on(result, t) == (is_on(whole, t) and holds(wedge, place_on(segment, t)))
   }
 
-  first = try right_of(wedge.rim, edge, whole)
-  second = try right_of(Edge { from: wedge.center, to: wedge.rim.from }, edge, first)
-  right_of(Edge { from: wedge.rim.to, to: wedge.center }, edge, second)
+  first = try right_of(wedge.rim, segment, whole)
+  second = try right_of(Edge { from: wedge.center, to: wedge.rim.from }, segment, first)
+  right_of(Edge { from: wedge.rim.to, to: wedge.center }, segment, second)
 }
 
-// Narrows a stretch of `edge` to the part that's on `line` or to its right.
-fn right_of(line: Edge, edge: Edge, stretch: Stretch) -> Stretch? {
+// Narrows a stretch of `segment` to the part that's on `line` or to its right.
+fn right_of(line: Edge, segment: Segment, stretch: Stretch) -> Stretch? {
   claim every t: Fraction {
     if is_on(whole, t) {
-      is_on(result, t) == (is_on(stretch, t) and side(line, along(edge, t)) >= 0)
+      is_on(result, t) == (is_on(stretch, t) and side(line, place_on(segment, t)) >= 0)
     }
   }
 
-  (start, end) = (line.side_of(edge.from), line.side_of(edge.to))
+  start = line.side_of_end(segment.from, segment.scale)
+  end = line.side_of_end(segment.to, segment.scale)
   prove every t: Fraction {
-    side(line, along(edge, t)) == start * (t.bottom - t.top) + end * t.top
+    side(line, place_on(segment, t)) == start * (t.bottom - t.top) + end * t.top
   }
 
   if start >= 0 and end >= 0 { return stretch }

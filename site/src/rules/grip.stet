@@ -3,7 +3,7 @@
 import ./compass { Turn, full_turn }
 import ./cover { Wedge, holds, holds_its_rim, is_clockwise, is_inside, uncovered, whole }
 import ./outline { Placed, runs_clockwise }
-import ./plane { Fraction, Place, Spot, along, in_millimeters }
+import ./plane { Fraction, Place, Segment, Spot, along, in_millimeters, place_on }
 
 // This covers the modules that are imported too.
 must not panic
@@ -32,20 +32,20 @@ pub spec fn is_metal(placed: [Placed], place: Place) -> Bool {
 }
 
 pub spec fn meets_metal(placed: [Placed], nut: Placed, turn: Turn) -> Bool {
-  any wedge in nut.outline(turn: turn) {
+  any segment in nut.sides(turn) {
     any t: Fraction {
-      is_inside(whole, t) and is_metal(placed, along(wedge.rim, t))
+      is_inside(whole, t) and is_metal(placed, place_on(segment, t))
     }
   }
 }
 
 // The spot is on the twisted nut's outline, and in metal.
 spec fn meets_metal_at(placed: [Placed], nut: Placed, turn: Turn, spot: Spot) -> Bool {
-  any wedge in nut.outline(turn: turn) {
+  any segment in nut.sides(turn) {
     any t: Fraction {
       is_inside(whole, t)
-        and is_metal(placed, along(wedge.rim, t))
-        and identical(spot, in_millimeters(along(wedge.rim, t)))
+        and is_metal(placed, place_on(segment, t))
+        and identical(spot, in_millimeters(place_on(segment, t)))
     }
   }
 }
@@ -112,14 +112,14 @@ fn jam_clockwise(placed: [Placed], nut: Placed, limit: Turn) -> Jam? {
   claim if result is some(jam) {
     0 < jam.turn <= limit
       and meets_metal(placed, nut, jam.turn)
-      and identical(contact(nut.outline(turn: jam.turn), wedges_of(placed)), some(jam.spot))
+      and identical(contact(nut.sides(jam.turn), wedges_of(placed)), some(jam.spot))
   }
 
   claim every turn in 1..(result?.turn else limit + 1) { not meets_metal(placed, nut, turn) }
 
   opening = wedges_of(placed)
   for turn in 1..=limit {
-    if contact(nut.outline(turn: turn), opening) is some(spot) { return Jam { turn, spot } }
+    if contact(nut.sides(turn), opening) is some(spot) { return Jam { turn, spot } }
   }
 
   none
@@ -130,10 +130,7 @@ fn jam_counterclockwise(placed: [Placed], nut: Placed, limit: Turn) -> Jam? {
   claim if result is some(jam) {
     0 < jam.turn <= limit
       and meets_metal(placed, nut, full_turn - jam.turn)
-      and identical(
-        contact(nut.outline(turn: full_turn - jam.turn), wedges_of(placed)),
-        some(jam.spot),
-      )
+      and identical(contact(nut.sides(full_turn - jam.turn), wedges_of(placed)), some(jam.spot))
   }
 
   claim every turn in (full_turn - (result?.turn else limit + 1) + 1)..full_turn {
@@ -142,7 +139,7 @@ fn jam_counterclockwise(placed: [Placed], nut: Placed, limit: Turn) -> Jam? {
 
   opening = wedges_of(placed)
   for turn in reverse (full_turn - limit)..full_turn {
-    if contact(nut.outline(turn: turn), opening) is some(spot) {
+    if contact(nut.sides(turn), opening) is some(spot) {
       return Jam { turn: full_turn - turn, spot }
     }
   }
@@ -193,27 +190,27 @@ fn wedges_of(placed: [Placed]) -> List<Wedge> {
   placed.flat_map(nut => nut.outline())
 }
 
-// Finds a spot where the outline has left the opening.
-fn contact(outline: [Wedge], opening: [Wedge]) -> Spot? {
-  claim (result is not none) == any wedge in outline {
+// Finds a spot where a segment has left the opening.
+fn contact(segments: [Segment], opening: [Wedge]) -> Spot? {
+  claim (result is not none) == any segment in segments {
     any t: Fraction {
-      is_inside(whole, t) and is_outside(opening, along(wedge.rim, t))
+      is_inside(whole, t) and is_outside(opening, place_on(segment, t))
     }
   }
 
   claim if result is some(spot) {
-    any wedge in outline {
+    any segment in segments {
       any t: Fraction {
         is_inside(whole, t)
-          and is_outside(opening, along(wedge.rim, t))
-          and identical(spot, in_millimeters(along(wedge.rim, t)))
+          and is_outside(opening, place_on(segment, t))
+          and identical(spot, in_millimeters(place_on(segment, t)))
       }
     }
   }
 
-  for wedge in outline {
-    if uncovered(wedge.rim, opening).first() is some(stretch) {
-      return wedge.rim.spot_at(stretch.somewhere())
+  for segment in segments {
+    if uncovered(segment, opening).first() is some(stretch) {
+      return segment.spot_at(stretch.somewhere())
     }
   }
 
@@ -223,10 +220,14 @@ fn contact(outline: [Wedge], opening: [Wedge]) -> Spot? {
 // Whatever else is placed, a nut goes into the opening at the pose where it was cut.
 pub proof fn admits(placed: [Placed], index: Size) {
   require index < placed.size
-  claim not meets_metal(placed, placed[index], 0)
+  claim every wedge in placed[index].outline() {
+    every t: Fraction {
+      not (is_inside(whole, t) and is_metal(placed, along(wedge.rim, t)))
+    }
+  }
 
   prove every i, wedge in placed[index].outline() { is_clockwise(wedge) } by {
-    runs_clockwise(placed[index], 0, i)
+    runs_clockwise(placed[index], i)
   }
 
   prove every wedge in placed[index].outline() {

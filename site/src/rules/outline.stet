@@ -1,11 +1,10 @@
 // A nut's shape, and its outline once it has been put somewhere on the blank.
 import json { Json }
 import ./compass {
-  Component, Direction, Turn, direction, full_turn, half_turn, per_degree, steps_are_equal,
-  turns_add_up, unit,
+  Component, Direction, Turn, direction, full_turn, half_turn, per_degree, steps_are_equal, unit,
 }
 import ./cover { Wedge }
-import ./plane { Edge, Place, Point, per_millimeter, side }
+import ./plane { Edge, End, Place, Point, Segment, per_micrometer, per_millimeter, side }
 
 part proofs/outline
 
@@ -17,7 +16,7 @@ pub type Offset = Int where -blank_radius <= it <= blank_radius
 pub type Degrees = Int where 0 <= it < 360
 
 // A corner is given by its direction and distance from the nut's center, where the bolt is. So
-// turning a nut only adds to its bearings, and can neither move that center nor change the shape.
+// posing a nut only adds to its bearings, and can neither move that center nor change the shape.
 pub data Corner { bearing: Turn, reach: Reach }
 
 // The corners run once round, clockwise, and the whole outline can be seen from the center.
@@ -54,16 +53,16 @@ pub fn Nut.reach(self) -> Reach {
 
 pub fn Pose.center(self) -> Point { Point { x: @x, y: @y } }
 
-// The nut's outline as a fan of wedges, after it has been twisted by `turn` from where it was put.
-pub fn Placed.outline(self, turn: Turn = 0) -> List<Wedge> {
+// The nut's outline as a fan of wedges, where it was put.
+pub fn Placed.outline(self) -> List<Wedge> {
   claim result.size == @nut.corners.size
   claim every wedge in result { wedge.center == Point { x: @pose.x, y: @pose.y } }
 
   // Each rim starts at its corner, and ends where the next one starts.
-  claim every i, wedge in result { is_at(wedge.rim.from, @nut.corners[i], @pose, turn) }
+  claim every i, wedge in result { is_at(wedge.rim.from, @nut.corners[i], @pose) }
   claim every i, wedge in result { wedge.rim.to == result[(i + 1) % result.size].rim.from }
 
-  points = @nut.corners.map(corner => locate(corner, @pose, turn))
+  points = @nut.corners.map(corner => locate(corner, @pose))
   List.filled_by(points.size, i => Wedge {
     center: @pose.center(),
     rim: Edge { from: points[i], to: points[(i + 1) % points.size] },
@@ -71,9 +70,9 @@ pub fn Placed.outline(self, turn: Turn = 0) -> List<Wedge> {
 }
 
 // The point is the corner's reach from the nut's center, to the nearest micrometer. It's in the
-// direction of the corner's bearing, once the pose's angle and the twist have been added to that.
-pub spec fn is_at(point: Point, corner: Corner, pose: Pose, turn: Turn) -> Bool {
-  is_rounded(offset(point, pose), corner.reach, direction(heading(corner, pose, turn)))
+// direction of the corner's bearing, once the pose's angle has been added to that.
+pub spec fn is_at(point: Point, corner: Corner, pose: Pose) -> Bool {
+  is_rounded(offset(point, pose), corner.reach, direction(heading(corner, pose)))
 }
 
 pub spec data Vector { x: Int, y: Int }
@@ -82,62 +81,89 @@ pub spec fn offset(point: Point, pose: Pose) -> Vector {
   Vector { x: point.x - pose.x, y: point.y - pose.y }
 }
 
-spec fn heading(corner: Corner, pose: Pose, turn: Turn) -> Turn {
-  (corner.bearing + pose.degrees * 10 + turn) % 3600
-}
+spec fn heading(corner: Corner, pose: Pose) -> Turn { (corner.bearing + pose.degrees * 10) % 3600 }
 
 spec fn is_rounded(it: Vector, reach: Reach, toward: Direction) -> Bool {
   (it.x * unit - reach * toward.x).abs() <= unit / 2
     and (it.y * unit - reach * toward.y).abs() <= unit / 2
 }
 
-// This is the only rounding that a verdict depends on, and it's to the nearest micrometer.
-fn locate(corner: Corner, pose: Pose, turn: Turn) -> Point {
-  claim is_at(result, corner, pose, turn)
+fn locate(corner: Corner, pose: Pose) -> Point {
+  claim is_at(result, corner, pose)
 
-  toward = direction((corner.bearing + pose.degrees * per_degree + turn) % full_turn)
-  Point { x: pose.x + scaled(corner.reach, toward.x), y: pose.y + scaled(corner.reach, toward.y) }
+  (x, y) = arm(corner, pose)
+  Point { x: pose.x + x, y: pose.y + y }
+}
+
+// The way from a placed nut's center to its corner.
+fn arm(corner: Corner, pose: Pose) -> (Offset, Offset) {
+  toward = direction((corner.bearing + pose.degrees * per_degree) % full_turn)
+  (rounded(corner.reach * toward.x, unit), rounded(corner.reach * toward.y, unit))
 }
 
 // Halves are rounded away from zero, so that a nut's opposite corners stay opposite.
-fn scaled(reach: Reach, factor: Component) -> Offset {
-  claim (result * unit - reach * factor).abs() <= unit / 2
+fn rounded(exact: Int, divisor: Int) -> Int {
+  require -(1 << 46) <= exact <= 1 << 46 and 0 < divisor <= unit
 
-  exact = reach * factor
-  (if exact < 0 { exact - unit / 2 } else { exact + unit / 2 }) / unit
+  (if exact < 0 { exact - divisor / 2 } else { exact + divisor / 2 }) / divisor
 }
 
 pub fn Placed.contains(self, point: Point) -> Bool {
   @outline().any(wedge => wedge.contains(point))
 }
 
-// A twist rotates every corner about the nut's own center, clockwise by the angle that's named, and
-// is right to the nearest nanometer.
-pub proof fn twists_about_its_center(placed: Placed, turn: Turn, index: Size) {
-  require index < placed.nut.corners.size
+// The corners of the placed outline, in nanometers, once it has been twisted by `turn`. They're
+// rotated from where they were put, so it's the very shape that was cut.
+pub fn Placed.twisted(self, turn: Turn) -> List<End> {
+  claim result.size == @nut.corners.size
+  claim every i, end in result { is_twisted(end, @outline()[i].rim.from, @pose, turn) }
 
-  spec before = offset(placed.outline()[index].rim.from, placed.pose)
-  spec after = offset(placed.outline(turn: turn)[index].rim.from, placed.pose)
-  spec twist = direction(turn)
-  claim (after.x * unit - (before.x * twist.x - before.y * twist.y)).abs() <= unit / 2000
-  claim (after.y * unit - (before.x * twist.y + before.y * twist.x)).abs() <= unit / 2000
-
-  corner = placed.nut.corners[index]
-  (start, end) = (heading(corner, placed.pose, 0), heading(corner, placed.pose, turn))
-  turns_add_up(start, turn)
-  rounding_keeps_rotation(corner.reach, before, direction(start), after, direction(end), twist)
+  twist = direction(turn)
+  @nut.corners.map(corner => {
+    (x, y) = arm(corner, @pose)
+    End {
+      x: @pose.x * per_micrometer + rounded(x * twist.x - y * twist.y, unit / per_micrometer),
+      y: @pose.y * per_micrometer + rounded(x * twist.y + y * twist.x, unit / per_micrometer),
+    }
+  })
 }
 
-// Wherever a nut is and however it's twisted, its center is strictly on the right of every rim.
-pub proof fn runs_clockwise(placed: Placed, turn: Turn, index: Size) {
+// The point has been rotated about the nut's own center, clockwise by the angle that's named, and
+// is right to the nearest nanometer.
+pub spec fn is_twisted(end: End, point: Point, pose: Pose, turn: Turn) -> Bool {
+  after = Vector { x: end.x - pose.x * 1000, y: end.y - pose.y * 1000 }
+  is_rotated(after, offset(point, pose), direction(turn))
+}
+
+spec fn is_rotated(after: Vector, before: Vector, twist: Direction) -> Bool {
+  (after.x * unit - (before.x * twist.x - before.y * twist.y) * 1000).abs() <= unit / 2
+    and (after.y * unit - (before.x * twist.y + before.y * twist.x) * 1000).abs() <= unit / 2
+}
+
+// The twisted nut's sides, each from its corner to the next.
+pub fn Placed.sides(self, turn: Turn) -> List<Segment> {
+  claim result.size == @nut.corners.size
+  claim every i, it in result { it.scale == 1000 and it.from == @twisted(turn)[i] }
+  claim every i, it in result { it.to == result[(i + 1) % result.size].from }
+
+  ends = @twisted(turn)
+  List.filled_by(ends.size, i => Segment {
+    from: ends[i],
+    to: ends[(i + 1) % ends.size],
+    scale: per_micrometer,
+  })
+}
+
+// Wherever a nut is and however it's turned, its center is strictly on the right of every rim.
+pub proof fn runs_clockwise(placed: Placed, index: Size) {
   require index < placed.nut.corners.size
 
-  spec wedge = placed.outline(turn: turn)[index]
+  spec wedge = placed.outline()[index]
   claim side(wedge.rim, Place { x: wedge.center.x, y: wedge.center.y, scale: 1 }) > 0
 
   (corners, pose) = (placed.nut.corners, placed.pose)
   (first, second) = (corners[index], corners[(index + 1) % corners.size])
-  (start, end) = (heading(first, pose, turn), heading(second, pose, turn))
+  (start, end) = (heading(first, pose), heading(second, pose))
   prove end == (start + gap_after(corners, index)) % full_turn
   steps_are_equal(start, gap_after(corners, index))
   (from, to) = (offset(wedge.rim.from, pose), offset(wedge.rim.to, pose))
@@ -150,12 +176,16 @@ pub proof fn stays_in_reach(placed: Placed, turn: Turn, index: Size, room: Reach
   require placed.pose.x * placed.pose.x + placed.pose.y * placed.pose.y <= room * room
 
   spec corner = placed.nut.corners[index]
-  spec point = placed.outline(turn: turn)[index].rim.from
-  spec limit = room + corner.reach + 1
-  claim point.x * point.x + point.y * point.y <= limit * limit
+  spec end = placed.twisted(turn)[index]
+  spec limit = (room + corner.reach + 1) * 1000
+  claim end.x * end.x + end.y * end.y <= limit * limit
 
-  arm = offset(point, placed.pose)
-  steps_are_equal(heading(corner, placed.pose, turn), 0)
-  rounding_keeps_length(arm, corner.reach, direction(heading(corner, placed.pose, turn)))
-  lengths_add_up(placed.pose.x, placed.pose.y, room, arm.x, arm.y, corner.reach + 1)
+  (x, y) = (placed.pose.x * 1000, placed.pose.y * 1000)
+  before = offset(placed.outline()[index].rim.from, placed.pose)
+  after = Vector { x: end.x - x, y: end.y - y }
+  steps_are_equal(heading(corner, placed.pose), 0)
+  rounding_keeps_length(before, corner.reach, direction(heading(corner, placed.pose)))
+  steps_are_equal(turn, 0)
+  twisting_keeps_length(after, before, corner.reach, direction(turn))
+  lengths_add_up(x, y, room * 1000, after.x, after.y, (corner.reach + 1) * 1000)
 }

@@ -2,10 +2,11 @@ import ./helpers { at, block, every_kind }
 import ./nuts
 
 fn corners(placed: Placed, turn: Turn = 0) -> List<(Int, Int)> {
-  placed.outline(turn: turn).map(wedge => (wedge.rim.from.x, wedge.rim.from.y))
+  placed.twisted(turn).map(end => (rounded(end.x, 1000), rounded(end.y, 1000)))
 }
 
-fn distance(a: Point, b: Point) -> F64 { F64(a.x - b.x).hypot(F64(a.y - b.y)) }
+// This is in micrometers.
+fn distance(a: End, b: End) -> F64 { F64(a.x - b.x).hypot(F64(a.y - b.y)) / 1000.0 }
 
 test "an outline is drawn round the nut's center" {
   expect corners(at(block(4.0), 10.0, -1.0))
@@ -25,11 +26,16 @@ test "turning keeps every corner's distance from the center and its neighbor" (
   turn: Turn,
 ) {
   for nut in every_kind(9.0) {
-    upright = at(nut, 0.0, 0.0).outline()
-    for i, wedge in Placed { nut, pose }.outline(turn: turn) {
-      (rim, before) = (wedge.rim, upright[i].rim)
-      expect distance(rim.from, pose.center()).is_near(F64(nut.corners[i].reach), 0.71)
-      expect distance(rim.from, rim.to).is_near(distance(before.from, before.to), 2.83)
+    (placed, upright) = (Placed { nut, pose }, at(nut, 0.0, 0.0).sides(0))
+    center = End { x: pose.x * 1000, y: pose.y * 1000 }
+    for i, put in placed.sides(0) {
+      (reach, length) = (distance(put.from, center), distance(put.from, put.to))
+      expect reach.is_near(F64(nut.corners[i].reach), 0.71)
+      expect length.is_near(distance(upright[i].from, upright[i].to), 2.83)
+
+      twisted = placed.sides(turn)[i]
+      expect distance(twisted.from, center).is_near(reach, 0.001)
+      expect distance(twisted.from, twisted.to).is_near(length, 0.002)
     }
   }
 }

@@ -32,6 +32,30 @@ pub fn Edge.side_of(self, point: Point) -> Side {
   (@to.x - @from.x) * (point.y - @from.y) - (@to.y - @from.y) * (point.x - @from.x)
 }
 
+// A twisted nut is placed to the nanometer, since one step can move its flat by under a micrometer.
+pub const per_micrometer = 1000
+
+pub type FineCoordinate = Int where -63_000 * per_micrometer <= it <= 63_000 * per_micrometer
+pub type Scale = Int where 1 <= it <= per_micrometer
+
+// A segment is like an edge, but its ends are counted in units of which `scale` make a micrometer.
+pub data End { x: FineCoordinate, y: FineCoordinate }
+pub data Segment { from: End, to: End, scale: Scale }
+
+pub fn Edge.segment(self) -> Segment {
+  claim every t: Fraction { place_on(result, t) == along(self, t) }
+
+  Segment { from: End { x: @from.x, y: @from.y }, to: End { x: @to.x, y: @to.y }, scale: 1 }
+}
+
+pub type FineSide = Int where -(1 << 45) <= it <= 1 << 45
+
+pub fn Edge.side_of_end(self, end: End, scale: Scale) -> FineSide {
+  claim result == side(self, Place { x: end.x, y: end.y, scale })
+
+  (@to.x - @from.x) * (end.y - @from.y * scale) - (@to.y - @from.y) * (end.x - @from.x * scale)
+}
+
 // A position in millimeters, for measuring and drawing. No verdict depends on one.
 pub data Spot { x: F64 = 0.0, y: F64 = 0.0 }
 pub Spot is vector
@@ -45,13 +69,13 @@ pub fn Spot.is_same(self, other: Spot) -> Bool {
   not (@x < other.x or @x > other.x) and @x.bits() == other.x.bits() and @y.bits() == other.y.bits()
 }
 
-// Each coordinate comes from one division of two exact numbers. So however a point is reached, and
-// along whichever edge, it gives the very same Spot.
-pub fn Edge.spot_at(self, t: Fraction) -> Spot {
-  claim identical(result, in_millimeters(along(self, t)))
+// On an Edge's segment, each coordinate comes from one division of two exact numbers. So however a
+// point is reached, and along whichever edge, it gives the very same Spot.
+pub fn Segment.spot_at(self, t: Fraction) -> Spot {
+  claim identical(result, in_millimeters(place_on(self, t)))
 
   (top, bottom) = (i128(t.top), i128(t.bottom))
-  divisor = F64(bottom * per_millimeter)
+  divisor = F64(bottom * @scale * per_millimeter)
   Spot {
     x: F64(@from.x * (bottom - top) + @to.x * top) / divisor,
     y: F64(@from.y * (bottom - top) + @to.y * top) / divisor,
@@ -66,6 +90,14 @@ pub spec fn along(edge: Edge, t: Fraction) -> Place {
     x: edge.from.x * (t.bottom - t.top) + edge.to.x * t.top,
     y: edge.from.y * (t.bottom - t.top) + edge.to.y * t.top,
     scale: t.bottom,
+  }
+}
+
+pub spec fn place_on(segment: Segment, t: Fraction) -> Place {
+  Place {
+    x: segment.from.x * (t.bottom - t.top) + segment.to.x * t.top,
+    y: segment.from.y * (t.bottom - t.top) + segment.to.y * t.top,
+    scale: t.bottom * segment.scale,
   }
 }
 

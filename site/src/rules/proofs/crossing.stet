@@ -20,7 +20,7 @@ proof fn outline_is_closed_fan(nut: Placed) {
   claim is_closed_fan(nut.outline())
 
   outline = nut.outline()
-  prove every i, wedge in outline { size(wedge) > 0 } by { runs_clockwise(nut, 0, i) }
+  prove every i, wedge in outline { size(wedge) > 0 } by { runs_clockwise(nut, i) }
 
   prove every i, wedge in outline {
     any last in outline {

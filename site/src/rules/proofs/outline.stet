@@ -6,39 +6,6 @@ proof fn product_is_bounded(a: Int, a_limit: Int, b: Int, b_limit: Int) {
   claim (a * b).abs() <= a_limit * b_limit
 }
 
-proof fn rounding_keeps_rotation(
-  reach: Reach,
-  before: Vector,
-  from: Direction,
-  after: Vector,
-  to: Direction,
-  twist: Direction,
-) {
-  require is_rounded(before, reach, from) and is_rounded(after, reach, to)
-  require (from.x * twist.x - from.y * twist.y - to.x * unit).abs() <= 2 * unit
-  require (from.x * twist.y + from.y * twist.x - to.y * unit).abs() <= 2 * unit
-  claim (after.x * unit - (before.x * twist.x - before.y * twist.y)).abs() <= 2 * unit
-  claim (after.y * unit - (before.x * twist.y + before.y * twist.x)).abs() <= 2 * unit
-
-  (dx, dy) = (before.x * unit - reach * from.x, before.y * unit - reach * from.y)
-  product_is_bounded(dx, unit / 2, twist.x, unit)
-  product_is_bounded(dx, unit / 2, twist.y, unit)
-  product_is_bounded(dy, unit / 2, twist.x, unit)
-  product_is_bounded(dy, unit / 2, twist.y, unit)
-  product_is_bounded(
-    reach,
-    blank_radius,
-    from.x * twist.x - from.y * twist.y - to.x * unit,
-    2 * unit,
-  )
-  product_is_bounded(
-    reach,
-    blank_radius,
-    from.x * twist.y + from.y * twist.x - to.y * unit,
-    2 * unit,
-  )
-}
-
 // The corners p and q are rounded from r·a and s·b, and b is well clockwise from a.
 proof fn rounding_keeps_order(
   p: Vector,
@@ -67,12 +34,35 @@ proof fn rounding_keeps_order(
 proof fn rounding_keeps_length(it: Vector, reach: Reach, toward: Direction) {
   require is_rounded(it, reach, toward)
   require toward.x * toward.x + toward.y * toward.y <= (unit + 1) * (unit + 1)
-  claim it.x * it.x + it.y * it.y <= (reach + 1) * (reach + 1)
+  claim 16 * (it.x * it.x + it.y * it.y) <= (4 * reach + 3) * (4 * reach + 3)
 
   (dx, dy) = (it.x * unit - reach * toward.x, it.y * unit - reach * toward.y)
   product_is_bounded(dx, unit / 2, dx, unit / 2)
   product_is_bounded(dy, unit / 2, dy, unit / 2)
-  lengths_add_up(reach * toward.x, reach * toward.y, reach * (unit + 1), dx, dy, unit - reach)
+  slack = unit / 4 * 3 - reach
+  lengths_add_up(reach * toward.x, reach * toward.y, reach * (unit + 1), dx, dy, slack)
+}
+
+// Placing a corner takes it up to three quarters of a micrometer out, and a twist adds far less.
+proof fn twisting_keeps_length(after: Vector, before: Vector, reach: Reach, twist: Direction) {
+  require is_rotated(after, before, twist) and before.x.abs() <= 42_000 and before.y.abs() <= 42_000
+  require twist.x * twist.x + twist.y * twist.y <= (unit + 1) * (unit + 1)
+  require 16 * (before.x * before.x + before.y * before.y) <= (4 * reach + 3) * (4 * reach + 3)
+  claim after.x * after.x + after.y * after.y <= (reach + 1) * (reach + 1) * 1_000_000
+
+  (x, y) = (before.x * twist.x - before.y * twist.y, before.x * twist.y + before.y * twist.x)
+  product_is_bounded(
+    16 * (before.x * before.x + before.y * before.y),
+    (4 * reach + 3) * (4 * reach + 3),
+    twist.x * twist.x + twist.y * twist.y,
+    (unit + 1) * (unit + 1),
+  )
+
+  (dx, dy) = (after.x * unit - x * 1000, after.y * unit - y * 1000)
+  product_is_bounded(dx, unit / 2, dx, unit / 2)
+  product_is_bounded(dy, unit / 2, dy, unit / 2)
+  length = 250 * (4 * reach + 3) * (unit + 1)
+  lengths_add_up(x * 1000, y * 1000, length, dx, dy, (reach + 1) * 1000 * unit - length)
 }
 
 // The triangle inequality, for (x, y) within r of the origin, and (u, v) within s.
