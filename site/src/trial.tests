@@ -118,3 +118,20 @@ test "a nut that turns away from a wall isn't gripped by it" {
   expect caption(tab)
     == "Worn nut: meets metal after 0.1° clockwise and 9.8° counterclockwise, with 5° allowed."
 }
+
+// A corner sticks out by a few micrometers, and a step of the twist takes it about 12.
+test "a nut can't pass through metal between two steps of its twist" {
+  for (link, name, finding) in [
+    ("gyroscope_3.7.340_4.0.299_5.-6.250_-2.-3.53_-8.-4.24", "Pentagon", "0.1° clockwise and 0.1°"),
+    ("handrail_2.6.7_-21.-11.116", "Square", "0.1° clockwise and 0.1°"),
+
+    // Here it's a corner of the metal that the nut clips on its way.
+    ("coolant_pump_2.-1.358_10.-5.3_6.-7.2_-1.14.320", "Octagon", "4.1° clockwise and 0.8°"),
+  ] {
+    tab = open_tab("/?wrench={link}")
+    cut_and_test(tab)
+    tab.click(css(".nuts .name", text: name))
+    expect caption(tab).starts_with("{name}: meets metal after {finding} counterclockwise")
+    expect tab.texts(css(".ruling")) == ["Gripped"]
+  }
+}
