@@ -88,3 +88,14 @@ test "a nut is only said to jam where a rigid one reaches metal" (job: Job, seed
     }
   }
 }
+
+test "a rigid nut is clear of metal until its jam, between the steps too" (job: Job, seed: u32) {
+  set_time_limit(120s)
+  for more in 0..10 {
+    for (model, bite) in twists(job, u64(seed) * 10 + u64(more)) {
+      for turn in 1..(bite?.turn else job.play + 1) {
+        expect model.deepest_in(turn) < 10.0 * nanometer
+      }
+    }
+  }
+}
