@@ -27,7 +27,7 @@ The brief gives the first three. It left the rest open.
 - Every nut is always on the blank. In two jobs the bolts are down a shaft, and each center has to stay within 1 mm of the middle.
 - Stars go by the area as it's shown, to a tenth of a square millimeter. A wrench goes in the logbook when its test has played out or been skipped.
 
-A placed nut's corners are rounded to the micrometer, and what's covered is then worked out exactly. That same outline is what's twisted. A nut is twisted a tenth of a degree at a time, so a graze that begins and ends between two steps isn't noticed, by the test or by the dots.
+A placed nut's corners are rounded to the micrometer, and what's covered is then worked out exactly. That same outline is what's twisted. It goes a tenth of a degree at a time, and its corners are followed between the steps, so even a brief graze is a jam. A jam's angle is rounded up to its step.
 
 ## What's proved
 
@@ -37,8 +37,8 @@ These hold for every layout.
 - **The hole that's traced is that same union.** Every wall has metal just to its left and the opening just to its right. No wall is missing: a straight path from the opening into metal crosses one, if its line misses the nuts' centers and corners, and the points where their sides' lines cross (border.stet). A wrench's hole is one loop that has every wall once, and nothing else (loops.stet, wrench.stet). The proof stops at that loop's points, which are the walls' exact ends divided into millimeters.
 - **A twist turns a nut about its own center,** by the angle and in the direction named. Each corner is placed at its distance and bearing from the center, to the micrometer, and is rotated from there to the nanometer. A placed outline always runs clockwise (outline.stet). The directions come from a table of sines that the build checks, and are proved to go once round in 3,600 equal steps, to two parts in a billion (compass.stet).
 - **Every nut goes into the opening** where it was placed (grip.stet).
-- **The verdicts are right.** A nut is gripped exactly when its outline meets metal at some step within the play in each direction, and it spins exactly when it does so at no step of a full turn (grip.stet).
-- **So are the jams,** within the play or after it. Each has the first step at which the nut meets metal that way, and a spot that's then on its outline and in metal (grip.stet, wrench.stet).
+- **The verdicts are right.** A nut is gripped exactly when it meets metal in some step within the play in each direction, and it spins exactly when it does so in no step of a full turn either way (grip.stet). Here meeting metal means that there's some on a side where the step ends, or on a corner's straight track during the step.
+- **So are the jams,** within the play or after it. Each has the first step at which the nut meets metal that way, and a spot in metal on one of those sides or tracks (grip.stet, wrench.stet).
 - **The dots foretell the test.** A nut has both exactly when its test says it's gripped, and each is at the spot that the test finds (grip.stet).
 - **A wrench has one verdict for each nut on its job's list.** It earns a star exactly when all of them are gripped, and the other two by its measured area (wrench.stet).
 - **Moving a nut changes no other,** and puts it just where it was asked to go if there's room. No center leaves its shaft, and however a nut is twisted, no corner is more than a micrometer off the blank (layout.stet).
@@ -54,6 +54,7 @@ These hold for every layout.
 ## What's only tested
 
 - The area, on which the second and third stars and the logbook depend. It's added up from the loops in floats. On generated layouts of every job, it's compared with an exact model to a billionth of a square millimeter, and what's shown has to be the nearest tenth.
+- That those sides and tracks find just what a smoothly turning nut would meet. On tight layouts of every job, a separate model agrees within the play, to ten nanometers.
 - That no two walls overlap, that a layout which makes one hole is never refused, and whether a refused one has separate holes or islands.
 - Writing the loops as SVG. Tests read back the hole on the bench, on the cut wrench and in the saved drawing, and compare what it fills with the outlines.
 - That a nut which is pulled too far stops near the edge, toward the pointer.

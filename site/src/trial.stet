@@ -2,7 +2,7 @@
 import ./bench
 import ./gesture
 import ./paths
-import ./rules/compass { per_degree }
+import ./rules/compass { full_turn, per_degree }
 import ./rules/grip { Jam, Play, Trial }
 import ./rules/outline { Placed }
 import ./rules/wrench { Wrench }
@@ -104,11 +104,14 @@ view Findings(placed: Placed, trial: Trial, play: Play) {
 }
 
 view Stop(placed: Placed, jam: Jam, sign: Int, play: Play) {
+  // SVG draws nothing for an arc that ends where it began.
+  live travel = min(jam.turn, full_turn - 1)
+
   <g class="stop" class.late={jam.turn > play}>
     <path class="jammed" d={paths.outline(placed, turn: sign * jam.turn)}/>
     <path
       class="travel"
-      d={paths.arc(gesture.ring_radius(placed), 0, sign * jam.turn)}
+      d={paths.arc(gesture.ring_radius(placed), 0, sign * @travel)}
       transform="translate({paths.pair(paths.center(placed.pose))})"
     />
     <circle class="contact" cx={jam.spot.x.round_to(2)} cy={jam.spot.y.round_to(2)} r="0.6"/>

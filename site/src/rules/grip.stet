@@ -1,6 +1,6 @@
 // The test that each nut gets: it's seated where it was placed, and twisted each way about its own
 // center, a tenth of a degree at a time, until it meets metal.
-import ./compass { Turn, full_turn }
+import ./compass { full_turn }
 import ./cover { Wedge, holds, holds_its_rim, is_clockwise, is_inside, uncovered, whole }
 import ./outline { Placed, runs_clockwise }
 import ./plane { Fraction, Place, Segment, Spot, along, in_millimeters, place_on }
@@ -11,11 +11,16 @@ must not panic
 // The most that a nut may turn, either way, before it has to meet metal.
 pub type Play = Int where 0 < it < full_turn / 2
 
+// A twist's steps are numbered from 1, so a step's number is also the angle at which it ends.
+pub type Step = Int where 1 <= it <= full_turn
+
+pub type Way = clockwise | counterclockwise
+
 // A loose nut does jam in the end, but only after more than the allowed play.
 pub type Verdict = gripped | loose | spins
 
 // How far the nut had been twisted when it first met metal, and where that was.
-pub data Jam { turn: Turn, spot: Spot }
+pub data Jam { turn: Step, spot: Spot }
 pub data Stops { clockwise: Jam, counterclockwise: Jam }
 
 // A nut that spins has no stops.
@@ -31,23 +36,42 @@ pub spec fn is_metal(placed: [Placed], place: Place) -> Bool {
   }
 }
 
-pub spec fn meets_metal(placed: [Placed], nut: Placed, turn: Turn) -> Bool {
-  any segment in nut.sides(turn) {
+// What a step has to keep clear of metal: the nut's sides where the step ends, and the tracks of
+// its corners on the way there. With the sides where it began, they fence in all that it sweeps
+// over. Turning counterclockwise by some angle is the same as turning clockwise by the rest of a
+// turn.
+fn swept(nut: Placed, way: Way, step: Step) -> List<Segment> {
+  match way {
+    :clockwise => nut.sides(step % full_turn) + nut.tracks(step - 1)
+    :counterclockwise => nut.sides(full_turn - step) + nut.tracks(full_turn - step)
+  }
+}
+
+pub spec fn meets_metal(placed: [Placed], nut: Placed, way: Way, step: Step) -> Bool {
+  reaches_metal(placed, swept(nut, way, step))
+}
+
+spec fn reaches_metal(placed: [Placed], segments: [Segment]) -> Bool {
+  any segment in segments {
     any t: Fraction {
       is_inside(whole, t) and is_metal(placed, place_on(segment, t))
     }
   }
 }
 
-// The spot is on the twisted nut's outline, and in metal.
-spec fn meets_metal_at(placed: [Placed], nut: Placed, turn: Turn, spot: Spot) -> Bool {
-  any segment in nut.sides(turn) {
+// The spot is on one of the segments, and in metal.
+spec fn reaches_metal_at(placed: [Placed], segments: [Segment], spot: Spot) -> Bool {
+  any segment in segments {
     any t: Fraction {
       is_inside(whole, t)
         and is_metal(placed, place_on(segment, t))
         and identical(spot, in_millimeters(place_on(segment, t)))
     }
   }
+}
+
+pub spec fn jams_within(placed: [Placed], nut: Placed, way: Way, limit: Step) -> Bool {
+  any step in 1..=limit { meets_metal(placed, nut, way, step) }
 }
 
 // Gives each placed nut its one trial, in the order that they're listed.
@@ -60,11 +84,11 @@ pub fn try_all(placed: [Placed], play: Play) -> List<Trial> {
   placed.map(nut => try_nut(placed, nut, play))
 }
 
-// Turning counterclockwise by some angle is the same as turning clockwise by the rest of a turn.
 pub spec fn is_fair(verdict: Verdict, placed: [Placed], nut: Placed, play: Play) -> Bool {
-  tightens = any turn in 1..=play { meets_metal(placed, nut, turn) }
-  loosens = any turn in (full_turn - play)..full_turn { meets_metal(placed, nut, turn) }
-  ever_jams = any turn in 1..full_turn { meets_metal(placed, nut, turn) }
+  tightens = jams_within(placed, nut, :clockwise, play)
+  loosens = jams_within(placed, nut, :counterclockwise, play)
+  ever_jams = jams_within(placed, nut, :clockwise, full_turn)
+    or jams_within(placed, nut, :counterclockwise, full_turn)
   (verdict == :gripped) == (tightens and loosens) and (verdict == :spins) == not ever_jams
 }
 
@@ -73,21 +97,14 @@ pub spec fn is_fair(verdict: Verdict, placed: [Placed], nut: Placed, play: Play)
 pub spec fn shows_its_jams(trial: Trial, placed: [Placed], nut: Placed, play: Play) -> Bool {
   stops = trial.stops else return trial.verdict == :spins
   is_in_time = stops.clockwise.turn <= play and stops.counterclockwise.turn <= play
-  is_first_clockwise(stops.clockwise, placed, nut)
-    and is_first_counterclockwise(stops.counterclockwise, placed, nut)
+  is_first(stops.clockwise, placed, nut, :clockwise)
+    and is_first(stops.counterclockwise, placed, nut, :counterclockwise)
     and trial.verdict == if is_in_time { :gripped } else { :loose }
 }
 
-spec fn is_first_clockwise(jam: Jam, placed: [Placed], nut: Placed) -> Bool {
-  jam.turn > 0
-    and meets_metal_at(placed, nut, jam.turn, jam.spot)
-    and every turn in 1..jam.turn { not meets_metal(placed, nut, turn) }
-}
-
-spec fn is_first_counterclockwise(jam: Jam, placed: [Placed], nut: Placed) -> Bool {
-  jam.turn > 0
-    and meets_metal_at(placed, nut, full_turn - jam.turn, jam.spot)
-    and every turn in (full_turn - jam.turn + 1)..full_turn { not meets_metal(placed, nut, turn) }
+spec fn is_first(jam: Jam, placed: [Placed], nut: Placed, way: Way) -> Bool {
+  reaches_metal_at(placed, swept(nut, way, jam.turn), jam.spot)
+    and every step in 1..jam.turn { not meets_metal(placed, nut, way, step) }
 }
 
 fn try_nut(placed: [Placed], nut: Placed, play: Play) -> Trial {
@@ -95,10 +112,11 @@ fn try_nut(placed: [Placed], nut: Placed, play: Play) -> Trial {
   claim shows_its_jams(result, placed, nut, play)
   claim (result.stops is none) == (result.verdict == :spins)
 
-  clockwise = jam_clockwise(placed, nut, full_turn - 1)
+  proof is_met_from_both_sides(placed, nut)
+  clockwise = first_jam(placed, nut, :clockwise, full_turn)
     else return Trial { stops: none, verdict: :spins }
   counterclockwise =
-    jam_counterclockwise(placed, nut, full_turn - 1) else panic("a jam is met from both sides")
+    first_jam(placed, nut, :counterclockwise, full_turn) else panic("a jam is met from both sides")
   is_gripped = clockwise.turn <= play and counterclockwise.turn <= play
   Trial {
     stops: Stops { clockwise, counterclockwise },
@@ -106,42 +124,44 @@ fn try_nut(placed: [Placed], nut: Placed, play: Play) -> Trial {
   }
 }
 
-// Twists the nut until it first meets metal, but by no more than `limit`.
-fn jam_clockwise(placed: [Placed], nut: Placed, limit: Turn) -> Jam? {
-  claim if result is some(jam) { meets_metal_at(placed, nut, jam.turn, jam.spot) }
-  claim if result is some(jam) {
-    0 < jam.turn <= limit
-      and meets_metal(placed, nut, jam.turn)
-      and identical(contact(nut.sides(jam.turn), wedges_of(placed)), some(jam.spot))
+// A full turn has the same sides and tracks, whichever way it goes.
+proof fn is_met_from_both_sides(placed: [Placed], nut: Placed) {
+  spec tightens = jams_within(placed, nut, :clockwise, full_turn)
+  spec loosens = jams_within(placed, nut, :counterclockwise, full_turn)
+  claim tightens == loosens
+
+  prove every turn in 0..full_turn {
+    if reaches_metal(placed, nut.sides(turn)) {
+      meets_metal(placed, nut, :clockwise, if turn == 0 { full_turn } else { turn })
+        and meets_metal(placed, nut, :counterclockwise, full_turn - turn)
+    }
   }
 
-  claim every turn in 1..(result?.turn else limit + 1) { not meets_metal(placed, nut, turn) }
-
-  opening = wedges_of(placed)
-  for turn in 1..=limit {
-    if contact(nut.sides(turn), opening) is some(spot) { return Jam { turn, spot } }
+  prove every turn in 0..full_turn {
+    if reaches_metal(placed, nut.tracks(turn)) {
+      meets_metal(placed, nut, :clockwise, turn + 1)
+        and meets_metal(placed, nut, :counterclockwise, full_turn - turn)
+    }
   }
-
-  none
 }
 
-fn jam_counterclockwise(placed: [Placed], nut: Placed, limit: Turn) -> Jam? {
-  claim if result is some(jam) { meets_metal_at(placed, nut, full_turn - jam.turn, jam.spot) }
+// Twists the nut until it first meets metal, but by no more than `limit`.
+fn first_jam(placed: [Placed], nut: Placed, way: Way, limit: Step) -> Jam? {
   claim if result is some(jam) {
-    0 < jam.turn <= limit
-      and meets_metal(placed, nut, full_turn - jam.turn)
-      and identical(contact(nut.sides(full_turn - jam.turn), wedges_of(placed)), some(jam.spot))
+    reaches_metal_at(placed, swept(nut, way, jam.turn), jam.spot)
   }
 
-  claim every turn in (full_turn - (result?.turn else limit + 1) + 1)..full_turn {
-    not meets_metal(placed, nut, turn)
+  claim if result is some(jam) {
+    jam.turn <= limit
+      and meets_metal(placed, nut, way, jam.turn)
+      and identical(contact(swept(nut, way, jam.turn), wedges_of(placed)), some(jam.spot))
   }
+
+  claim every step in 1..(result?.turn else limit + 1) { not meets_metal(placed, nut, way, step) }
 
   opening = wedges_of(placed)
-  for turn in reverse (full_turn - limit)..full_turn {
-    if contact(nut.sides(turn), opening) is some(spot) {
-      return Jam { turn: full_turn - turn, spot }
-    }
+  for step in 1..=limit {
+    if contact(swept(nut, way, step), opening) is some(spot) { return Jam { turn: step, spot } }
   }
 
   none
@@ -150,17 +170,16 @@ fn jam_counterclockwise(placed: [Placed], nut: Placed, limit: Turn) -> Jam? {
 // This runs at every move of a drag, so it twists the nut no further than the play.
 pub fn bites(placed: [Placed], nut: Placed, play: Play) -> Bites {
   claim terminates
-  claim (result.clockwise is not none) == any turn in 1..=play { meets_metal(placed, nut, turn) }
-  claim (result.counterclockwise is not none)
-    == any turn in (full_turn - play)..full_turn { meets_metal(placed, nut, turn) }
+  claim (result.clockwise is not none) == jams_within(placed, nut, :clockwise, play)
+  claim (result.counterclockwise is not none) == jams_within(placed, nut, :counterclockwise, play)
 
   // A bite is never at a spot that the nut could only reach by passing through metal.
-  claim if result.clockwise is some(jam) { is_first_clockwise(jam, placed, nut) }
-  claim if result.counterclockwise is some(jam) { is_first_counterclockwise(jam, placed, nut) }
+  claim if result.clockwise is some(jam) { is_first(jam, placed, nut, :clockwise) }
+  claim if result.counterclockwise is some(jam) { is_first(jam, placed, nut, :counterclockwise) }
 
   Bites {
-    clockwise: jam_clockwise(placed, nut, play),
-    counterclockwise: jam_counterclockwise(placed, nut, play),
+    clockwise: first_jam(placed, nut, :clockwise, play),
+    counterclockwise: first_jam(placed, nut, :counterclockwise, play),
   }
 }
 

@@ -154,6 +154,17 @@ pub fn Placed.sides(self, turn: Turn) -> List<Segment> {
   })
 }
 
+// The lines that the corners travel between `turn` and the next step clockwise. Each is within ten
+// nanometers of its arc.
+pub fn Placed.tracks(self, turn: Turn) -> List<Segment> {
+  claim result.size == @nut.corners.size
+  claim every i, it in result { it.scale == 1000 and it.from == @twisted(turn)[i] }
+  claim every i, it in result { it.to == @twisted((turn + 1) % 3600)[i] }
+
+  (starts, ends) = (@twisted(turn), @twisted((turn + 1) % full_turn))
+  List.filled_by(starts.size, i => Segment { from: starts[i], to: ends[i], scale: per_micrometer })
+}
+
 // Wherever a nut is and however it's turned, its center is strictly on the right of every rim.
 pub proof fn runs_clockwise(placed: Placed, index: Size) {
   require index < placed.nut.corners.size

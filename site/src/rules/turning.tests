@@ -43,11 +43,11 @@ fn Model.depth(self, tenths: F64) -> F64 {
   deepest
 }
 
-// The deepest that the nut gets during one step of its twist.
-fn Model.deepest_in(self, turn: Int) -> F64 {
+// The deepest that the nut gets at some evenly spaced moments in one step of its twist.
+fn Model.deepest_in(self, turn: Int, moments: Int = 4) -> F64 {
   var deepest = -F64.infinity()
-  for part in 1..=4 {
-    deepest = max(deepest, @depth(F64(turn - 1) + F64(part) / 4.0))
+  for part in 1..=moments {
+    deepest = max(deepest, @depth(F64(turn - 1) + F64(part) / F64(moments)))
   }
 
   deepest
@@ -84,7 +84,11 @@ test "a nut is only said to jam where a rigid one reaches metal" (job: Job, seed
   set_time_limit(120s)
   for more in 0..20 {
     for (model, bite) in twists(job, u64(seed) * 20 + u64(more)) {
-      if bite is some(jam) { expect model.deepest_in(jam.turn) > -nanometer }
+      jam = bite else continue
+
+      // A corner may be in the metal for only a sliver of the step.
+      expect model.deepest_in(jam.turn) > -nanometer
+        or model.deepest_in(jam.turn, moments: 20_000) > 0.0
     }
   }
 }

@@ -1,6 +1,5 @@
 // Cuts a wrench from a layout, tries the job's nuts in it, and scores it.
 import ./border { are_the_walls }
-import ./compass { full_turn }
 import ./grip { Trial, is_fair, shows_its_jams }
 import ./jobs { Job }
 import ./layout { Layout }
@@ -47,8 +46,8 @@ pub fn Wrench.stars(self) -> Stars {
   // However small it is, a wrench never earns a star if a nut can get past its play untouched.
   claim if result > 0 {
     every nut in @placed {
-      (any turn in 1..=@job.play { grip.meets_metal(@placed, nut, turn) })
-        and any turn in (full_turn - @job.play)..full_turn { grip.meets_metal(@placed, nut, turn) }
+      grip.jams_within(@placed, nut, :clockwise, @job.play)
+        and grip.jams_within(@placed, nut, :counterclockwise, @job.play)
     }
   }
 
