@@ -83,3 +83,12 @@ test "the wheel turns the selected nut while the pointer is inside its ring" {
   tab.scroll_by(blank, 0.0, 100.0)
   expect degrees(tab) == 48
 }
+
+test "a nudge along the edge of the blank or a shaft goes the way that was asked" {
+  tab = open_tab("/")
+  tab.press("down")
+  expect center(tab, 1) == "13.9 0.1"
+  tab.visit("/?wrench=airlock_0.0.0_6.8.0_0.0.0")
+  tab.press("right")
+  expect center(tab, 1) == "0.7 0.7"
+}
