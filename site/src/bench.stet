@@ -3,7 +3,7 @@ import extra/undo
 import ./camera
 import ./gesture { Grab }
 import ./rules/jobs { Job }
-import ./rules/layout { Layout, step }
+import ./rules/layout { Layout }
 import ./rules/opening { Opening }
 import ./rules/outline { Pose }
 import ./rules/plane { Spot }
@@ -100,10 +100,9 @@ pub fn cancel_drag() {
 }
 
 // Moves the selected nut by some steps, and turns it by some degrees.
-pub fn nudge(right: Int, down: Int, degrees: Int) {
+pub fn nudge(right: i8, down: i8, degrees: i8) {
   before = copy @layout
-  pose = before.placed[@selected].pose
-  @layout.put(@selected, pose.x + right * step, pose.y + down * step, pose.degrees + degrees)
+  @layout.nudge(@selected, right, down, degrees)
 
   // During a drag, this is a part of the drag's own step.
   if @is_dragging or @layout == before { return }

@@ -4,8 +4,8 @@ import ./bench
 import ./rig
 
 pub type Action =
-  | nudge(right: Int, down: Int)
-  | turn(degrees: Int)
+  | nudge(right: i8, down: i8)
+  | turn(degrees: i8)
   | next_nut
   | undo
   | redo

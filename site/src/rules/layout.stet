@@ -55,6 +55,33 @@ pub fn Layout.put(edit self, index: Size, x: Int, y: Int, degrees: Int) {
   @placed[index].pose = Pose { x: spot.0, y: spot.1, degrees: degrees.floor_mod(360) }
 }
 
+// Moves one nut by some steps, either across or down, and turns it by some degrees.
+pub fn Layout.nudge(edit self, index: Size, right: i8, down: i8, degrees: i8) {
+  require index < @placed.size and (right == 0 or down == 0)
+  spec before = old @placed
+  spec from = before[index].pose
+  spec x = from.x + Int(right) * step
+  spec y = from.y + Int(down) * step
+  claim @placed.size == before.size and @leeway == old @leeway
+  claim every i, it in @placed { it.nut == before[i].nut and (i == index or it == before[i]) }
+  claim @placed[index].pose.degrees == (from.degrees + degrees).floor_mod(360)
+  claim if is_within(x, y, room_for(before[index].nut, @leeway)) {
+    @placed[index].pose.x == x and @placed[index].pose.y == y
+  }
+
+  claim is_as_asked(from, @placed[index].pose, right, down)
+
+  pose = @placed[index].pose
+  @put(index, pose.x + Int(right) * step, pose.y + Int(down) * step, pose.degrees + degrees)
+}
+
+// It goes neither backward nor too far, and no further to the side than it goes ahead.
+spec fn is_as_asked(from: Pose, to: Pose, right: Int, down: Int) -> Bool {
+  (x, y) = (to.x - from.x, to.y - from.y)
+  (ahead, aside, steps) = if down == 0 { (x, y, right) } else { (y, x, down) }
+  min(steps, 0) * step <= ahead <= max(steps, 0) * step and aside.abs() <= ahead.abs()
+}
+
 fn pulled_in(x: Int, y: Int, room: Reach) -> (Int, Int) {
   claim is_within(result.0, result.1, room)
   claim if is_within(x, y, room) { result == (x, y) }
