@@ -41,7 +41,7 @@ These hold for every layout.
 - **So are the jams,** within the play or after it. Each has the first step at which the nut meets metal that way, and a spot in metal on one of those sides or tracks (grip.stet, wrench.stet).
 - **The dots foretell the test.** A nut has both exactly when its test says it's gripped, and each is at the spot that the test finds (grip.stet).
 - **A wrench has one verdict for each nut on its job's list.** It earns a star exactly when all of them are gripped, and the other two by its measured area (wrench.stet).
-- **Moving a nut changes no other,** and puts it just where it was asked to go if there's room. No center leaves its shaft, and however a nut is twisted, no corner is more than a micrometer off the blank (layout.stet).
+- **Moving a nut changes no other,** and puts it just where it was asked to go if there's room. A nudge never goes backward, too far, or more to the side than ahead. No center leaves its shaft, and however a nut is twisted, no corner is more than a micrometer off the blank (layout.stet).
 - **The logbook keeps the best.** A wrench is entered exactly when it grips every nut and is smaller than its job's best, and what's kept is its own area and poses. None of the logbook's methods lets a best area grow or costs a job a star (logbook.stet). Laying those poses out again brings back the same layout (layout.stet). A logbook that's read from the browser is taken on trust.
 - **The rules don't panic,** unless memory runs out. That covers moving a nut, finding its dots, tracing and measuring the hole, cutting, entering a wrench, and reading a link. Finding the dots, tracing and cutting also always end.
 
@@ -57,7 +57,7 @@ These hold for every layout.
 - That those sides and tracks find just what a smoothly turning nut would meet. On tight layouts of every job, a separate model agrees within the play, to ten nanometers.
 - That no two walls overlap, that a layout which makes one hole is never refused, and whether a refused one has separate holes or islands.
 - Writing the loops as SVG. Tests read back the hole on the bench, on the cut wrench and in the saved drawing, and compare what it fills with the outlines.
-- That a nut which is pulled too far stops near the edge, toward the pointer.
+- That a nut which is pulled too far stops near the edge, toward the pointer, and that a nudge slides round the edge.
 - That each job can be done for three stars. The marks come from a search, so a smaller opening may exist.
 - The page: dragging, touch, keys, undo, the show, saving, links, and the figures, dots and marks, which tests read back and compare with answers worked out by hand. That a drag stays smooth is only measured, with `stet profile`: the dots add about 3 ms a move for a nut that spins free.
 

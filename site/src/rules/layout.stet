@@ -71,8 +71,10 @@ pub fn Layout.nudge(edit self, index: Size, right: i8, down: i8, degrees: i8) {
 
   claim is_as_asked(from, @placed[index].pose, right, down)
 
-  pose = @placed[index].pose
-  @put(index, pose.x + Int(right) * step, pose.y + Int(down) * step, pose.degrees + degrees)
+  (pose, room) = (@placed[index].pose, room_for(@placed[index].nut, @leeway))
+  (slid_x, slid_y) = slide(pose.x, pose.y, right, room)
+  (end_y, end_x) = slide(slid_y, slid_x, down, room)
+  @put(index, end_x, end_y, pose.degrees + degrees)
 }
 
 // It goes neither backward nor too far, and no further to the side than it goes ahead.
@@ -80,6 +82,31 @@ spec fn is_as_asked(from: Pose, to: Pose, right: Int, down: Int) -> Bool {
   (x, y) = (to.x - from.x, to.y - from.y)
   (ahead, aside, steps) = if down == 0 { (x, y, right) } else { (y, x, down) }
   min(steps, 0) * step <= ahead <= max(steps, 0) * step and aside.abs() <= ahead.abs()
+}
+
+// Moves a center along one axis. To get round the edge, it may give way by a step on the other axis
+// for each step that it goes.
+fn slide(ahead: Int, aside: Int, steps: i8, room: Reach) -> (Int, Int) {
+  require is_within(ahead, aside, room)
+  claim is_within(result.0, result.1, room)
+  claim min(Int(steps), 0) * step <= result.0 - ahead <= max(Int(steps), 0) * step
+  claim (result.1 - aside).abs() <= (result.0 - ahead).abs()
+
+  goal = ahead + Int(steps) * step
+  if is_within(goal, aside, room) { return (goal, aside) }
+
+  var at = (ahead, aside)
+  for _ in 0..Int(steps).abs() {
+    next = at.0 + (goal - at.0).clamp(-step, step)
+    inward = at.1 - at.1.clamp(-step, step)
+    if is_within(next, at.1, room) {
+      at = (next, at.1)
+    } else if is_within(next, inward, room) {
+      at = (next, inward)
+    }
+  }
+
+  at
 }
 
 fn pulled_in(x: Int, y: Int, room: Reach) -> (Int, Int) {

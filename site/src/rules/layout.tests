@@ -46,6 +46,18 @@ test "the longest pull there is leaves a nut at the edge" {
   expect layout.poses()[0] == Pose { x: -7000, y: 7000, degrees: 352 }
 }
 
+// The shaft's radius is 10 steps, so its edge goes through (10, 0), (8, 6) and (6, 8).
+test "a nudge gives way to the edge by as little as it can, and stops where that's too steep" {
+  for (right, down, x, y) in [
+    (1, 0, 1000, 0), (0, 4, 900, 400), (0, -6, 800, -600), (0, 10, 600, 800),
+  ] {
+    var layout = two_nuts(leeway: 1000)
+    layout.put(1, 1000, 0, 0)
+    layout.nudge(1, i8(right), i8(down), 0)
+    expect layout.poses()[1] == Pose { x, y }
+  }
+}
+
 test "too few or too many saved poses are harmless" {
   var layout = two_nuts()
   layout.arrange([Pose { x: 500 }])
