@@ -67,6 +67,16 @@ test "the stars aren't given away before the show ends" {
   expect stars(tab, 1) == "3 stars"
 }
 
+test "a wrench keeps its stars, whenever and however its show is left" {
+  tab = open_tab("/?wrench=handrail_0.0.0_0.30.0")
+  tab.click("Cut and test")
+
+  // By the last of these, both nuts have been ruled gripped.
+  wait(each(0s, 3s, 5400ms))
+  if each(true, false) { tab.click(job_tab(2)) } else { tab.reload() }
+  expect stars(tab, 1) == "3 stars"
+}
+
 test "a second tab doesn't erase what the first has earned" {
   (first, second) = (open_tab("/"), open_tab("/"))
   put_square_in_hex(first, 3.0)
