@@ -21,6 +21,11 @@ tested claim if @is_open {
   @last_cut is some(tested) and tested.job == bench.job and tested.placed == bench.layout.placed
 }
 
+// The show may be left at any moment, so the logbook has to have the wrench already, or a better one.
+tested claim if @is_playing and @last_cut is some(tested) and tested.stars() > 0 {
+  saved.book.best(tested.job) is some(best) and best.area <= tested.opening.area()
+}
+
 pub fn cut() {
   if not @can_cut { return }
   @last_cut = wrench.cut(bench.job, bench.layout)
