@@ -25,7 +25,7 @@ The brief gives the first three. It left the rest open.
 - A dot shows exactly when the test would find that the selected nut meets metal that way within the play, and a jam at exactly the play counts. It sits at the spot that the test marks, where the nut first meets metal. The dots follow every move, even in a layout that can't be cut yet.
 - A layout can only be cut if it makes one hole. Outlines that touch at only a point are separate holes, and an island of metal is refused, since it would float away.
 - Every nut is always on the blank. In two jobs the bolts are down a shaft, and each center has to stay within 1 mm of the middle.
-- Stars go by the area as it's shown, to a tenth of a square millimeter. A wrench goes in the logbook when its test has played out or been skipped.
+- Stars go by the area as it's shown, to a tenth of a square millimeter. A wrench goes in the logbook as soon as it's cut, and its stars show once its test is over.
 
 A placed nut's corners are rounded to the micrometer, and what's covered is then worked out exactly. That same outline is what's twisted. It goes a tenth of a degree at a time, and its corners are followed between the steps, so even a brief graze is a jam. A jam's angle is rounded up to its step.
 

@@ -11,7 +11,6 @@ import ./outcome { StarRow }
 import ./panel { Panel }
 import ./rig
 import ./rules/jobs { Job }
-import ./saved
 import ./sharing
 import ./tools { Tools }
 import ./trial { Caption, TestRig }
@@ -61,7 +60,7 @@ view JobTabs() {
     >
       view label(job) {
         "{Int(job) + 1}" <span class="sr-only">" {job.title}"</span>
-        <StarRow stars={saved.book.stars(job)}/>
+        <StarRow stars={rig.stars_to_show(job)}/>
       }
     </tabs.Tabs>
   </nav>

@@ -1,7 +1,7 @@
 // The wrench that was last cut, and how far its test has been shown.
 import ./bench
 import ./rules/jobs { Job }
-import ./rules/wrench { Wrench }
+import ./rules/wrench { Stars, Wrench }
 import ./saved
 import ./show { Scene }
 
@@ -11,6 +11,7 @@ pub var last_cut: Wrench? = none
 pub var scene: Scene? = none
 
 pub var is_new_best = false
+var stars_before_cut: Stars = 0
 
 pub live is_open = @scene is not none
 pub live is_playing = @is_open and @scene != :over
@@ -21,16 +22,25 @@ tested claim if @is_open {
   @last_cut is some(tested) and tested.job == bench.job and tested.placed == bench.layout.placed
 }
 
-// The show may be left at any moment, so the logbook has to have the wrench already, or a better one.
+// The show may be left at any moment, so the logbook has to have the wrench already, or a better
+// one.
 tested claim if @is_playing and @last_cut is some(tested) and tested.stars() > 0 {
   saved.book.best(tested.job) is some(best) and best.area <= tested.opening.area()
 }
 
 pub fn cut() {
   if not @can_cut { return }
-  @last_cut = wrench.cut(bench.job, bench.layout)
+  made = wrench.cut(bench.job, bench.layout) else panic("an opening with no flaw can be cut")
+  @stars_before_cut = saved.book.stars(bench.job)
+  @is_new_best = saved.enter(made)
+  @last_cut = made
   @scene = :cutting(0.0)
   if Window.matches_media("(prefers-reduced-motion: reduce)") { finish() }
+}
+
+// A job's new stars are held back during the show, or they'd give its ending away.
+pub fn stars_to_show(job: Job) -> Stars {
+  if @is_playing and job == bench.job { @stars_before_cut } else { saved.book.stars(job) }
 }
 
 task play {
@@ -53,13 +63,11 @@ fn advance(next: Scene) {
   @scene = next
 }
 
-// Ends the show, and turns to the first nut that slipped. The wrench is only entered in the logbook
-// now, or its stars would give the ending away.
+// Ends the show, and turns to the first nut that slipped.
 pub fn finish() {
   if not @is_playing { return }
   tested = @last_cut else return
   @scene = :over
-  @is_new_best = saved.enter(tested)
   if tested.trials.find_where(trial => trial.verdict != :gripped) is some(i) { bench.select(i) }
 }
 
