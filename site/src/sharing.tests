@@ -27,6 +27,14 @@ test "Undo brings back the layout that a link replaced" {
   expect center(tab, 1) == "13.9 0"
 }
 
+test "looking at a link in another tab doesn't cost a player their own layout" {
+  tab = open_tab("/")
+  tab.press("left")
+  open_tab("/?wrench=handrail_0.0.0_0.30.0").close()
+  tab.reload()
+  expect center(tab, 1) == "13.9 0"
+}
+
 test "a broken link says so, and changes nothing" {
   tab = open_tab("/?wrench=airlock_0.0")
   expect tab.is_visible("That link doesn't describe a wrench.") and area(tab) == "357.8 mm²"
