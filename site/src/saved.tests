@@ -107,3 +107,29 @@ test "the station is repaired once the last job that was left is done" {
   recut(tab, [])
   expect tab.texts(css(".farewell")) == ["The whole station is repaired, with 10 of 24 stars."]
 }
+
+type Look = link | reload | other_job | this_job | cut | escape | next_nut | zoom | redo
+
+// With nothing undone, Redo moves no nut either.
+test "a saved layout lasts through anything that isn't a move" (looks: [Look]) {
+  set_time_limit(120s)
+  tab = open_tab("/")
+  tab.press("left")
+  for look in looks[..min(looks.size, 8)] {
+    match look {
+      :link => tab.visit("/?wrench=handrail_0.0.0_0.30.0")
+      :reload => tab.reload()
+      :other_job => tab.click(job_tab(2))
+      :this_job => tab.click(job_tab(1))
+      :cut => tab.press("c")
+      :escape => tab.press("escape")
+      :next_nut => tab.press("n")
+      :zoom => tab.press("z")
+      :redo => tab.press("ctrl+shift+z")
+    }
+  }
+
+  tab.reload()
+  tab.click(job_tab(1))
+  expect center(tab, 0) == "-11 0" and center(tab, 1) == "13.9 0"
+}
