@@ -111,26 +111,31 @@ pub fn nudge(right: i8, down: i8, degrees: i8) {
   save()
 }
 
-pub fn arrange(poses: [Pose]) {
+// Lays the nuts out as a step that can be undone, and leaves the saved layout as it is.
+pub fn preview(poses: [Pose]) {
   cancel_drag()
-  before = copy @layout
-  @layout.arrange(poses)
+  @history.change(edit @layout, it => it.arrange(poses))
   @framing = camera.wide
-  keep(before)
+  @nudged = none
+}
+
+pub fn arrange(poses: [Pose]) {
+  preview(poses)
+  save()
 }
 
 pub fn start_over() { arrange(@job.first_layout().poses()) }
 
 pub fn undo_step() {
   cancel_drag()
-  @history.undo(edit @layout)
+  if not @history.undo(edit @layout) { return }
   @nudged = none
   save()
 }
 
 pub fn redo_step() {
   cancel_drag()
-  @history.redo(edit @layout)
+  if not @history.redo(edit @layout) { return }
   @nudged = none
   save()
 }

@@ -49,7 +49,7 @@ pub fn open_link() {
   text = router.query("wrench") else return
   if links.read(text) is some(shared) {
     rig.open_job(shared.job)
-    bench.arrange(shared.poses)
+    bench.preview(shared.poses)
     toasts.show("Here's the layout from your link. Can you make it smaller?")
   } else {
     toasts.show("That link doesn't describe a wrench.", kind: :error)
