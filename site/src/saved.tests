@@ -86,6 +86,14 @@ test "a second tab doesn't erase what the first has earned" {
   expect stars(first, 1) == "3 stars" and stars(second, 1) == "3 stars"
 }
 
+test "a move in a tab that was left open doesn't erase a layout that was made since" {
+  (first, second) = (open_tab("/"), open_tab("/"))
+  put_square_in_hex(first, 3.0)
+  for key in ["n", "right"] { second.press(key) }
+  first.reload()
+  expect center(first, 0) == "-10.9 0" and center(first, 1) == "-11 3"
+}
+
 test "a damaged logbook, or one with nuts off the blank, still opens" {
   for (text, expected) in [
     ("nonsense", "14 0"),
