@@ -1,5 +1,5 @@
 import test_tabs { BrowserTab, css, open_blank_tab, open_tab, wait }
-import ./player { area, center, cut_and_test, drag, job_tab, put_square_in_hex }
+import ./player { area, blank, center, cut_and_test, drag, job_tab, put_square_in_hex }
 
 with test_tabs
 
@@ -140,4 +140,38 @@ test "a saved layout lasts through anything that isn't a move" (looks: [Look]) {
   tab.reload()
   tab.click(job_tab(1))
   expect center(tab, 0) == "-11 0" and center(tab, 1) == "13.9 0"
+}
+
+type Act = nudge | undo | cut | escape | change_job
+
+// One tab moves the hex, and the other the square. A tab that's in the rig shows no blank.
+test "two tabs never take back each other's moves" (acts: [(Bool, Act)]) {
+  set_time_limit(120s)
+  first = open_tab("/?wrench=handrail_0.0.0_0.50.0")
+  first.press("right")
+  first.reload()
+  first.press("n")
+  tabs = [first, open_tab("/")]
+  var centers: List<Text> = ["0 0", "0.1 5"]
+  for (is_second, act) in acts[..min(acts.size, 12)] {
+    (nut, tab) = (Int(is_second), tabs[Int(is_second)])
+    match act {
+      :nudge => tab.press("right")
+      :undo => tab.press("ctrl+z")
+      :cut => tab.press("c")
+      :escape => tab.press("escape")
+      :change_job => {
+        for job in [2, 1] { tab.click(job_tab(job)) }
+        tab.click(css(".nuts .nut-{nut} button"))
+      }
+    }
+
+    if tab.count(blank) == 1 { centers[nut] = center(tab, nut) }
+    for it in tabs {
+      if it.count(blank) == 1 { expect [center(it, 0), center(it, 1)] == centers }
+    }
+  }
+
+  first.reload()
+  expect [center(first, 0), center(first, 1)] == centers
 }
