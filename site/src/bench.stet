@@ -24,6 +24,9 @@ var history = undo.History<Layout>.new()
 // A run of nudges to one nut is a single step for Undo. This is the nut whose run is going on.
 var nudged: Size? = none
 
+// The job's saved poses, as this tab last read or wrote them.
+var known_draft = @layout.poses()
+
 pub live opening = Opening(@layout.placed)
 pub live current = @layout.placed[@selected]
 pub live is_dragging = @drag is not none
@@ -148,4 +151,17 @@ fn keep(before: Layout) {
   save()
 }
 
-fn save() { saved.keep_draft(@job, @layout.poses()) }
+fn save() {
+  @known_draft = @layout.poses()
+  saved.keep_draft(@job, @layout.poses())
+}
+
+// Takes up a layout that another tab has saved for this job. Undo would erase it, so that's
+// cleared.
+pub fn catch_up() {
+  draft = saved.book.draft(@job)
+  if draft.is_empty() or draft == @known_draft { return }
+  preview(draft)
+  @history.clear()
+  @known_draft = draft
+}

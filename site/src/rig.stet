@@ -43,6 +43,14 @@ pub fn stars_to_show(job: Job) -> Stars {
   if @is_playing and job == bench.job { @stars_before_cut } else { saved.book.stars(job) }
 }
 
+// The bench has to match the wrench that's on show, so it only catches up once that's put away.
+task follow_other_tabs {
+  run while not @is_open
+  restart on saved.book
+
+  bench.catch_up()
+}
+
 task play {
   run while @is_playing
 

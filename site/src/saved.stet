@@ -9,6 +9,14 @@ live slot = storage.slot("one-wrench", Logbook())
 
 pub live book = @slot.value
 
+// A tab that the browser has put to sleep doesn't hear what the others save.
+task read_on_waking {
+  loop {
+    await Window.wait_for(["visibilitychange", "pageshow"])
+    if not @slot.has_failed { @slot.read_again() }
+  }
+}
+
 pub fn keep_draft(job: Job, poses: [Pose]) { @slot.change(it => it.keep_draft(job, poses)) }
 
 pub fn enter(wrench: Wrench) -> Bool { @slot.change(it => it.enter(wrench)) }

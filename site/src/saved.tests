@@ -1,3 +1,4 @@
+import random
 import test_tabs { BrowserTab, css, open_blank_tab, open_tab, wait }
 import ./player { area, blank, center, cut_and_test, drag, job_tab, put_square_in_hex }
 
@@ -94,6 +95,34 @@ test "a move in a tab that was left open doesn't erase a layout that was made si
   expect center(first, 0) == "-10.9 0" and center(first, 1) == "-11 3"
 }
 
+test "a tab that was asleep catches up too" {
+  tab = open_tab("/")
+  tab.hide()
+  tab.store(:local, "one-wrench", `{"drafts":{"handrail":[{},{"y":3000}]}}`, is_heard: false)
+  tab.show()
+  tab.press("left")
+  expect center(tab, 1) == "-0.1 3"
+}
+
+test "work on another job in another tab leaves a link's layout and its Undo alone" {
+  (first, second) = (open_tab("/?wrench=handrail_0.0.0_0.30.0"), open_tab("/"))
+  second.click(job_tab(2))
+  second.press("e")
+  second.click(job_tab(1))
+  expect center(first, 1) == "0 3" and first.is_enabled("Undo")
+}
+
+test "a full browser loses no move while the page is open" {
+  tab = open_tab("/")
+  tab.press("left")
+  tab.set_storage_full(true)
+  for key in ["shift+left", "shift+up", "shift+up"] { tab.press(key) }
+  tab.hide()
+  tab.show()
+  expect center(tab, 1) == "12.9 -2" and tab.is_enabled("Undo")
+  expect tab.is_visible("Your changes couldn't be saved on this device.")
+}
+
 test "a damaged logbook, or one with nuts off the blank, still opens" {
   for (text, expected) in [
     ("nonsense", "14 0"),
@@ -145,18 +174,19 @@ test "a saved layout lasts through anything that isn't a move" (looks: [Look]) {
 type Act = nudge | undo | cut | escape | change_job
 
 // One tab moves the hex, and the other the square. A tab that's in the rig shows no blank.
-test "two tabs never take back each other's moves" (acts: [(Bool, Act)]) {
+test "two tabs never take back each other's moves" {
   set_time_limit(120s)
   first = open_tab("/?wrench=handrail_0.0.0_0.50.0")
   first.press("right")
   first.reload()
   first.press("n")
   tabs = [first, open_tab("/")]
-  var centers: List<Text> = ["0 0", "0.1 5"]
-  for (is_second, act) in acts[..min(acts.size, 12)] {
-    (nut, tab) = (Int(is_second), tabs[Int(is_second)])
-    match act {
-      :nudge => tab.press("right")
+  var centers: List<Text> = ["0 0", "0.1 5"], rng = random.new(1)
+  for _ in 0..400 {
+    nut = rng.below(2)
+    tab = tabs[nut]
+    match Act.all[rng.below(Act.all.size)] {
+      :nudge => tab.press(["left", "right"][rng.below(2)])
       :undo => tab.press("ctrl+z")
       :cut => tab.press("c")
       :escape => tab.press("escape")
