@@ -79,6 +79,19 @@ test "a second finger is ignored, and a touch that's interrupted puts the nut ba
   expect center(tab, 1) == "14 0"
 }
 
+test "a stray touch doesn't disturb a drag, wherever it lands and however it ends" {
+  tab = open_blank_tab()
+  tab.add_touch_screen()
+  tab.visit("/")
+  start_drag(tab, (14.0, 0.0), (5.0, 5.0))
+  (x, y) = each((0.0, 18.0), (-11.0, 0.0), (5.0, 5.0))
+  tab.finger_down(blank, x, y)
+  if each(true, false) { tab.finger_up() } else { tab.cancel_touch() }
+  tab.point_at(blank, 6.0, 6.0)
+  tab.pointer_up()
+  expect center(tab, 1) == "6 6" and center(tab, 0) == "-11 0"
+}
+
 test "an island of metal is ringed" {
   tab = open_tab("/")
   expect tab.count(css(".island")) == 0
