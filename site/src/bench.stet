@@ -97,6 +97,10 @@ pub fn release(pointer: Int) {
   }
 }
 
+pub fn interrupt(pointer: Int) {
+  if @drag?.pointer == pointer { cancel_drag() }
+}
+
 // Puts back whatever is being dragged.
 pub fn cancel_drag() {
   if @drag.take() is some(ended) { @layout = ended.before }

@@ -27,7 +27,7 @@ pub view Board() {
       bench.drag_to(event.id, bench.framing.spot_of(event))
     }
     on.pointerup={bench.release(event.id)}
-    on.pointercancel={bench.cancel_drag()}
+    on.pointercancel={bench.interrupt(event.id)}
     on.wheel={turn_by_wheel(event)}
     on.pointerleave={@hover = none}
   >
