@@ -166,8 +166,10 @@ pub proof fn holds_its_rim(wedge: Wedge, t: Fraction) {
   area = side(wedge.rim, Place { x: wedge.center.x, y: wedge.center.y, scale: 1 })
   place = along(wedge.rim, t)
 
-  // The place is on the rim, and it splits the wedge's area between the other two sides.
+  // The place is on the rim.
   prove side(wedge.rim, place) == 0
+
+  // It splits the wedge's area between the other two sides.
   prove side(Edge { from: wedge.center, to: wedge.rim.from }, place) == area * t.top
 
   // The other side has the rest.

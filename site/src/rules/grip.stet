@@ -19,7 +19,7 @@ pub type Way = clockwise | counterclockwise
 // A loose nut does jam in the end, but only after more than the allowed play.
 pub type Verdict = gripped | loose | spins
 
-// How far the nut had been twisted when it first met metal, and where that was.
+// The step in which the nut first met metal, and where that was.
 pub data Jam { turn: Step, spot: Spot }
 pub data Stops { clockwise: Jam, counterclockwise: Jam }
 
@@ -130,6 +130,7 @@ proof fn is_met_from_both_sides(placed: [Placed], nut: Placed) {
   spec loosens = jams_within(placed, nut, :counterclockwise, full_turn)
   claim tightens == loosens
 
+  // Each angle ends one step each way.
   prove every turn in 0..full_turn {
     if reaches_metal(placed, nut.sides(turn)) {
       meets_metal(placed, nut, :clockwise, if turn == 0 { full_turn } else { turn })
@@ -137,6 +138,7 @@ proof fn is_met_from_both_sides(placed: [Placed], nut: Placed) {
     }
   }
 
+  // Each track is traveled in one step each way.
   prove every turn in 0..full_turn {
     if reaches_metal(placed, nut.tracks(turn)) {
       meets_metal(placed, nut, :clockwise, turn + 1)

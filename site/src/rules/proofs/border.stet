@@ -39,7 +39,6 @@ proof fn holds_beside_its_rim(wedge: Wedge, t: Fraction, toward: Point, nearness
   claim holds(wedge, stepped(along(wedge.rim, t), toward, nearness))
 
   place = along(wedge.rim, t)
-  prove side(wedge.rim, place) == 0
   prove side(outward(wedge), place) == size(wedge) * t.top
   prove side(inward(wedge), place) == size(wedge) * (t.bottom - t.top)
   step_keeps_side(outward(wedge), place, toward, nearness)

@@ -28,7 +28,6 @@ proof fn outline_is_closed_fan(nut: Placed) {
     }
   } by {
     before = if i == 0 { outline.size - 1 } else { i - 1 }
-    prove (before + 1) % outline.size == i
     prove outline[before].rim.to == wedge.rim.from
   }
 }
@@ -62,7 +61,6 @@ proof fn limit_is_last(line: Edge, path: Edge, t: Fraction, u: Fraction) {
   require is_on_path(u) and not precedes(u, t) and not precedes(limit(line, path), u)
   claim side(line, along(path, u)) >= 0
 
-  side_along(line, path, t)
   side_along(line, path, u)
   (start, end) = (line.side_of(path.from), line.side_of(path.to))
   if end < 0 {
@@ -329,5 +327,4 @@ proof fn last_exit_is_on_a_wall(outlines: [List<Wedge>], walls: [Wall], path: Ed
   rim = outlines[owner][at].rim
   exit_is_bare(outlines, owner, at, path, t)
   limit_is_ahead(rim, path, t)
-  prove is_walled(rim, owner, walls, outlines)
 }
