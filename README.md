@@ -8,6 +8,12 @@ A puzzle in a web page. An astronaut can take only one wrench outside, so you ov
 
 It's written in Stet, whose pages are experimental. It has only been tried in Chromium, and has to be served at the top of its site.
 
+## Questions for the owner
+
+- **Should a grip need some depth of metal?** Today any metal counts, even a graze that's under a micrometer deep, so a wrench with three stars may not hold a real nut. A least depth would mean finding new marks for the stars.
+- **Should saved bests be cut again when the page opens?** Today they're taken on trust, so a logbook that was edited by hand, or earned under other rules, keeps its stars. Checking would take some away. One that can't be read is set aside, and the player starts afresh without being told.
+- **Should a link's layout be kept apart from the player's own?** Today, moving a nut in it makes it the job's one saved layout, and only Undo brings the old one back. Cutting it earns its stars too.
+
 ## How to play
 
 Drag an outline to move it, and turn it by its knob or the wheel. The arrow keys, Q and E make fine moves, as do the buttons by the blank. Pick a buried nut from the list, or click the pile again. A white dot shows where the selected nut would bite clockwise, and a smaller red one counterclockwise. Then press **Cut and test**. **How to play** lists the other keys.
@@ -48,18 +54,18 @@ These hold for every layout.
 ## What's checked as it runs
 
 - That the walls join up into loops. Joining is proved to give up only if more walls arrive at some point than leave it. That shouldn't happen, and no test has seen it, but it isn't proved. The page would then refuse the cut, and ask for a nudge.
-- That the page cuts a layout of the job's own nuts, and only moves or draws a nut that's on the list. The page's handlers and views aren't proved never to panic. Page tests check these two after every event, and also that the wrench on show is the layout on the bench.
+- That the page cuts a layout of the job's own nuts, and only moves or draws a nut that's on the list. The page's handlers and views aren't proved never to panic. Page tests check these two after every event, and also that the wrench on show is the layout on the bench, and that the logbook already has it or a better one, if it grips.
 - That each nut's corners go once round its center. This is checked when the page is built.
 
 ## What's only tested
 
 - The area, on which the second and third stars and the logbook depend. It's added up from the loops in floats. On generated layouts of every job, it's compared with an exact model to a billionth of a square millimeter, and what's shown has to be the nearest tenth.
 - That those sides and tracks find just what a smoothly turning nut would meet. On tight layouts of every job, a separate model agrees within the play, to ten nanometers.
-- That no two walls overlap, that a layout which makes one hole is never refused, and whether a refused one has separate holes or islands.
+- That no two walls overlap, that a layout which makes one hole is never refused, and whether a refused one has separate holes or islands. Where holes touch at single points to make a ring, the refusal may count too few of them.
 - Writing the loops as SVG. Tests read back the hole on the bench, on the cut wrench and in the saved drawing, and compare what it fills with the outlines.
 - That a nut which is pulled too far stops near the edge, toward the pointer, and that a nudge slides round the edge.
 - That each job can be done for three stars. The marks come from a search, so a smaller opening may exist.
-- The page: dragging, touch, keys, undo, the show, saving, links, and the figures, dots and marks, which tests read back and compare with answers worked out by hand. That a drag stays smooth is only measured, with `stet profile`: the dots add about 3 ms a move for a nut that spins free.
+- The page: dragging, touch, keys, undo, the show, saving, other tabs, links, and the figures, dots and marks, which tests read back and compare with answers worked out by hand. That a drag stays smooth is only measured, with `stet profile`: a move takes about 7 ms of script for a nut that spins free in the first job.
 
 ## The code
 
