@@ -34,6 +34,10 @@ pub fn degrees(tab: BrowserTab) -> Int? {
 pub fn selected(tab: BrowserTab) -> Text { tab.texts(css("[aria-pressed=true] .name")).join(", ") }
 pub fn area(tab: BrowserTab) -> Text { tab.texts(css(".area")).join(", ") }
 
+pub fn stars(tab: BrowserTab, job: Int) -> Text? {
+  tab.attribute(css("[role=tab]:nth-of-type({job}) .stars"), "aria-label")
+}
+
 // In the first job, this turns the square upright and puts its center this many millimeters below
 // the hex's. The square's sides are 9.9 long, and the hex's lower flat is 8.66 down.
 pub fn put_square_in_hex(tab: BrowserTab, down: F64) {

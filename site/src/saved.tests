@@ -1,12 +1,8 @@
 import random
 import test_tabs { BrowserTab, css, open_blank_tab, open_tab, wait }
-import ./player { area, blank, center, cut_and_test, drag, job_tab, put_square_in_hex }
+import ./player { area, blank, center, cut_and_test, drag, job_tab, put_square_in_hex, stars }
 
 with test_tabs
-
-fn stars(tab: BrowserTab, job: Int) -> Text? {
-  tab.attribute(css("[role=tab]:nth-of-type({job}) .stars"), "aria-label")
-}
 
 fn recut(tab: BrowserTab, keys: [Str]) {
   tab.click("Back to the bench")
