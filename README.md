@@ -12,13 +12,14 @@ It's written in Stet, whose pages are experimental. It has only been tried in Ch
 
 - **Should a grip need some depth of metal?** Today any metal counts, even a graze that's under a micrometer deep, so a wrench with three stars may not hold a real nut. A least depth would mean finding new marks for the stars.
 - **Should saved bests be cut again when the page opens?** Today they're taken on trust, so a logbook that was edited by hand, or earned under other rules, keeps its stars. Checking would take some away. One that can't be read is set aside, and the player starts afresh without being told.
-- **Should a link's layout be kept apart from the player's own?** Today, moving a nut in it makes it the job's one saved layout, and only Undo brings the old one back. Cutting it earns its stars too.
 
 ## How to play
 
 Drag an outline to move it, and turn it by its knob or the wheel. The arrow keys, Q and E make fine moves, as do the buttons by the blank. Pick a buried nut from the list, or click the pile again. A white dot shows where the selected nut would bite clockwise, and a smaller red one counterclockwise. Then press **Cut and test**. **How to play** lists the other keys.
 
-Your layouts and best wrenches are kept in the browser. A wrench that works can be sent as a link, or saved as a life-size SVG. Each job keeps one layout, and a link's only replaces yours once you move a nut in it. Tabs that have the same job open follow each other, and a move in one clears Undo in the rest.
+Your layouts and best wrenches are kept in the browser. A wrench that works can be sent as a link, or saved as a life-size SVG. Each job keeps one layout. Tabs that have the same job open follow each other, and a move in one clears Undo in the rest.
+
+A link's layout is kept apart from yours. You can move it, and cut it for its stars, but no move is saved, Undo stops at the link as it opened, and other tabs neither follow it nor disturb it. **Keep this layout** makes it your saved one, as a move that Undo takes back. **Back to my layout** puts it away, as does a reload or opening another job.
 
 ## The rules
 

@@ -26,4 +26,7 @@ nav :global([role=tab][aria-selected=true]) { background: var(--raised); border-
   nav :global([role=tab]) { flex: 1; min-width: 0 }
   .workshop { display: block }
   .window { height: min(100vw, max(100dvh - 24.5rem, 18rem)) }
+
+  /* The blank makes room for a link's two buttons, so that the main one stays on the first screen. */
+  .with-link .window { height: min(100vw, max(100dvh - 29.25rem, 16rem)) }
 }

@@ -31,7 +31,7 @@ view Page() {
     </header>
     <main>
       <tabs.Panel id="jobs" class="workshop">
-        <div class="stage">
+        <div class="stage" class.with-link={bench.is_from_link}>
           if rig.scene is some(scene) and rig.last_cut is some(wrench) {
             <div class="window"><TestRig wrench={wrench} scene={scene}/></div>
             <Caption wrench={wrench} scene={scene}/>

@@ -21,6 +21,9 @@ pub var framing = camera.wide
 var drag: Drag? = none
 var history = undo.History<Layout>.new()
 
+// A link's layout is kept apart from the player's own. It isn't saved, and follows no other tab.
+pub var is_from_link = false
+
 // A run of nudges to one nut is a single step for Undo. This is the nut whose run is going on.
 var nudged: Size? = none
 
@@ -46,12 +49,36 @@ fn as_left(job: Job) -> Layout {
 
 pub fn open(job: Job) {
   if job == @job { return }
-  @drag = none
   @job = job
-  @layout = as_left(job)
   @selected = 1
+  take_up_saved()
+  save()
+}
+
+// Puts the player's latest saved layout on the bench, with nothing to undo or redo.
+pub fn take_up_saved() {
+  @drag = none
+  @is_from_link = false
+  @layout = as_left(@job)
+  @known_draft = saved.book.draft(@job)
   @framing = camera.wide
   @history.clear()
+  @nudged = none
+}
+
+pub fn try_link(poses: [Pose]) {
+  @is_from_link = true
+  arrange(poses)
+  @history.clear()
+}
+
+// This is one step from the player's latest saved layout, whatever was done to the link's.
+pub fn keep_link() {
+  cancel_drag()
+  own = as_left(@job)
+  @is_from_link = false
+  @history.clear()
+  if own != @layout { @history.record(own) }
   @nudged = none
   save()
 }
@@ -118,16 +145,12 @@ pub fn nudge(right: i8, down: i8, degrees: i8) {
   save()
 }
 
-// Lays the nuts out as a step that can be undone, and leaves the saved layout as it is.
-pub fn preview(poses: [Pose]) {
+// Lays the nuts out as a step that can be undone.
+pub fn arrange(poses: [Pose]) {
   cancel_drag()
   @history.change(edit @layout, it => it.arrange(poses))
   @framing = camera.wide
   @nudged = none
-}
-
-pub fn arrange(poses: [Pose]) {
-  preview(poses)
   save()
 }
 
@@ -156,6 +179,7 @@ fn keep(before: Layout) {
 }
 
 fn save() {
+  if @is_from_link { return }
   @known_draft = @layout.poses()
   saved.keep_draft(@job, @layout.poses())
 }
@@ -164,8 +188,6 @@ fn save() {
 // cleared.
 pub fn catch_up() {
   draft = saved.book.draft(@job)
-  if draft.is_empty() or draft == @known_draft { return }
-  preview(draft)
-  @history.clear()
-  @known_draft = draft
+  if @is_from_link or draft.is_empty() or draft == @known_draft { return }
+  take_up_saved()
 }

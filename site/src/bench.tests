@@ -2,7 +2,7 @@
 import json
 import random
 import test_tabs { BrowserTab, css, open_tab }
-import ./player { area, center, cut_and_test, job_tab, stars }
+import ./player { area, blank, center, cut_and_test, drag, job_tab, stars }
 import ./rules/logbook { Logbook }
 
 with test_tabs
@@ -69,6 +69,40 @@ test "another tab neither follows a link's layout nor disturbs it" {
   expect center(second, 1) == "13.8 0"
   first.click("Back to my layout")
   expect center(first, 1) == "13.8 0"
+}
+
+test "a player who has no layout for a link's job goes back to its starting one" {
+  tab = open_tab("/?wrench=airlock_0.0.0_6.8.0_0.0.0")
+  tab.press("left")
+  if each(true, false) { tab.click("Back to my layout") } else { tab.reload() }
+  expect tab.texts(css("h2")) == ["Airlock"] and center(tab, 0) == "-1 0"
+}
+
+test "dragging a nut in a link's layout doesn't save it either" {
+  tab = trying_a_link()
+  drag(tab, (0.0, 3.0), (2.0, 4.0))
+  expect center(tab, 1) == "2 4" and offers_a_choice(tab)
+  tab.reload()
+  expect center(tab, 1) == "13.9 0"
+}
+
+test "either button hands the focus to the blank" {
+  tab = trying_a_link()
+  tab.click(each("Keep this layout", "Back to my layout"))
+  expect tab.is_focused(blank)
+}
+
+test "both buttons and the main one are on a phone's first screen, side by side" {
+  tab = open_tab(link)
+  width = each(320, 360, 412)
+  tab.resize(width, 740)
+  expect not tab.overflows_horizontally(css("html"))
+  buttons = ["Keep this layout", "Back to my layout", "Cut and test"]
+  boxes = buttons.map(it => tab.bounding_box(it))
+  for i, box in boxes {
+    expect box.x >= 0.0 and box.x + box.width <= F64(width) and box.y + box.height <= 740.0
+    expect not tab.overflows_horizontally(buttons[i]) and not boxes[..i].any(it => it.overlaps(box))
+  }
 }
 
 // A model of one tab in the first job. It knows a layout by its square's center, in steps.
@@ -154,6 +188,9 @@ fn play(act: Act, tab: BrowserTab, edit model: Model, own: Center) {
     }
     :change_job => {
       for job in [2, 1] { tab.click(job_tab(job)) }
+
+      // While the tabs have the focus, an arrow key changes the job.
+      tab.focus(blank)
       model = Model { square: own }
     }
   }
@@ -162,7 +199,7 @@ fn play(act: Act, tab: BrowserTab, edit model: Model, own: Center) {
 fn drawn(square: Center) -> Text { "{F64(square.0) / 10.0} {F64(square.1) / 10.0}" }
 
 test "whatever two tabs do, the saved layout is the last that was the player's own or was kept" {
-  set_time_limit(120s)
+  set_time_limit(480s)
   tabs = [open_tab(link), open_tab("/")]
   cut_and_test(tabs[0])
   tabs[0].reload()

@@ -6,7 +6,7 @@ import ./rig
 import ./rules/jobs { Job }
 import ./rules/opening { Area }
 import ./saved
-import ./sharing { Keepsakes }
+import ./sharing { Keepsakes, LinkChoice }
 import ./words
 
 pub view Panel() {
@@ -28,6 +28,7 @@ pub view Panel() {
       </p>
     }
     <footer>
+      if not rig.is_open and bench.is_from_link { <LinkChoice/> }
       <Gauge job={bench.job} area={bench.opening.area()}/>
       if not rig.is_open and saved.book.best(bench.job) is some(best) {
         <p class="best">

@@ -102,10 +102,11 @@ test "a tab that was asleep catches up too" {
 
 test "work on another job in another tab leaves a link's layout and its Undo alone" {
   (first, second) = (open_tab("/?wrench=handrail_0.0.0_0.30.0"), open_tab("/"))
+  first.press("right")
   second.click(job_tab(2))
   second.press("e")
   second.click(job_tab(1))
-  expect center(first, 1) == "0 3" and first.is_enabled("Undo")
+  expect center(first, 1) == "0.1 3" and first.is_enabled("Undo")
 }
 
 test "a full browser loses no move while the page is open" {
@@ -174,6 +175,7 @@ test "two tabs never take back each other's moves" {
   set_time_limit(120s)
   first = open_tab("/?wrench=handrail_0.0.0_0.50.0")
   first.press("right")
+  first.click("Keep this layout")
   first.reload()
   first.press("n")
   tabs = [first, open_tab("/")]

@@ -22,6 +22,31 @@ pub view Keepsakes(wrench: Wrench) {
   </div>
 }
 
+// Either button goes away once it's pressed, so the focus moves to the blank.
+pub view LinkChoice() {
+  <div class="from-link">
+    <p role="status">"This layout is from a link, and isn't saved."</p>
+    <button
+      class="small"
+      on.click={
+        bench.keep_link()
+        Window.focus("board")
+      }
+    >
+      "Keep this layout"
+    </button>
+    <button
+      class="small"
+      on.click={
+        bench.take_up_saved()
+        Window.focus("board")
+      }
+    >
+      "Back to my layout"
+    </button>
+  </div>
+}
+
 action copy_link() {
   skip if running
 
@@ -44,13 +69,12 @@ fn download(wrench: Wrench) {
   Files.download(File([drawing.text()], "wrench-{wrench.job.name}.svg"))
 }
 
-// The link is taken out of the address, or a reload would undo whatever was done after opening it.
+// The link is taken out of the address, so that a reload puts its layout away.
 pub fn open_link() {
   text = router.query("wrench") else return
   if links.read(text) is some(shared) {
     rig.open_job(shared.job)
-    bench.preview(shared.poses)
-    toasts.show("Here's the layout from your link. Can you make it smaller?")
+    bench.try_link(shared.poses)
   } else {
     toasts.show("That link doesn't describe a wrench.", kind: :error)
   }

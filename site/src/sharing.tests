@@ -4,7 +4,7 @@ import ./reader { is_union, polygons_in }
 
 with test_tabs
 
-test "a friend who opens a copied link gets the same layout, and keeps their changes to it" {
+test "a friend who opens a copied link gets the same layout, and can keep it and change it" {
   tab = open_tab("/")
   put_square_in_hex(tab, 3.0)
   cut_and_test(tab)
@@ -14,15 +14,17 @@ test "a friend who opens a copied link gets the same layout, and keeps their cha
 
   friend = open_tab(link, browser: "friend")
   expect center(friend, 1) == "-11 3" and friend.address() == "/"
+  friend.click("Keep this layout")
   friend.press("up")
   friend.reload()
   expect center(friend, 1) == "-11 2.9"
 }
 
-test "Undo brings back the layout that a link replaced" {
+test "Undo brings back the layout that a kept link replaced" {
   tab = open_tab("/")
   tab.press("left")
   tab.visit("/?wrench=handrail_0.0.0_0.30.0")
+  tab.click("Keep this layout")
   tab.click("Undo")
   expect center(tab, 1) == "13.9 0"
 }
