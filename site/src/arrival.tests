@@ -1,8 +1,12 @@
 // When the page opens, each saved best counts for just what its layout earns if it's cut now.
-import json
+import json { Json }
+import random
 import test_tabs { BrowserTab, css, open_blank_tab }
 import ./links
 import ./player { cut_and_test, job_tab, stars }
+import ./rules/jobs { Job, best_poses }
+import ./rules/wrench
+import ./words
 
 with test_tabs
 
@@ -53,4 +57,73 @@ test "a best that has a place for the hex alone is removed" {
   tab = opened_with(`{"bests": {"handrail": {"area": 0, "poses": [{}]}}}`)
   expect stars(tab, 1) == "0 stars" and tab.count(css(".best")) == 0
   expect notices(tab) == ["Your best for Handrail no longer passes the test, so it was removed."]
+}
+
+// These can hold what a logbook can't, as one that was edited by hand might.
+data Place is Json { x: Int, y: Int, degrees: Int }
+data Stored is Json { area: Int, poses: List<Place> }
+
+type Damage = intact | jostled | too_few | too_many | out_of_room | off_the_blank | overturned
+
+fn damaged(job: Job, damage: Damage, edit rng: random.Rng) -> List<Place> {
+  var places = best_poses(job).map(it => Place { x: it.x, y: it.y, degrees: it.degrees })
+  i = rng.below(places.size)
+  match damage {
+    :intact => {}
+    :jostled => places[i].degrees = (places[i].degrees + 1 + rng.below(5)) % 360
+    :too_few => places.truncate(i)
+    :too_many => places.push(places[i])
+    :out_of_room => for edit it in places {
+      it.x += if job.has_shaft() { 1000 } else { 12_000 }
+    }
+    :off_the_blank => places[i].y = 21_100
+    :overturned => places[i].degrees += 360
+  }
+
+  places
+}
+
+// Lays the places out as a player would, and cuts them. This is none unless that earns a star.
+fn cut_again(job: Job, places: [Place]) -> wrench.Wrench? {
+  var layout = job.first_layout()
+  for i, it in places[..min(places.size, job.nuts().size)] { layout.put(i, it.x, it.y, it.degrees) }
+  reached = layout.poses().map(it => Place { x: it.x, y: it.y, degrees: it.degrees })
+  if reached != places { return none }
+  made = try wrench.cut(job, layout)
+  if made.stars() > 0 { made } else { none }
+}
+
+test "whatever is stored as each job's best, the page opens with just what that earns" {
+  set_time_limit(480s)
+  var rng = random.new(1)
+  for round in 0..2 * Damage.all.size {
+    var bests = Map<Text, Stored>()
+    for i, job in Job.all {
+      bests[job.name] = Stored {
+        area: [-1, 0, Int(job.par), Int(job.good), 9000][rng.below(5)],
+        poses: damaged(job, Damage.all[(round + i) % Damage.all.size], edit rng),
+      }
+    }
+
+    draft = `"drafts":{"handrail":[{"x":0,"y":0,"degrees":0},{"x":0,"y":21000,"degrees":5}]}`
+    tab = opened_with("\{{draft},\"bests\":{json.encode(bests)}}")
+    expect (tab.stored(:local, "one-wrench") else "").contains(draft)
+
+    told = notices(tab)
+    expect told.size == 1
+    for i, job in Job.all {
+      earned = cut_again(job, bests[job.name].poses)
+      tab.click(job_tab(i + 1))
+      expect stars(tab, i + 1) == (earned?.stars() else 0).with_noun("star", "stars")
+      expect told[0].contains(job.title) == (earned is none)
+      expect tab.count(css(".best")) == if earned is none { 0 } else { 1 }
+      if earned is some(made) {
+        expect tab.has_text(css(".best"), "Your best is {words.area(made.opening.area())}.")
+      }
+    }
+
+    tab.reload()
+    expect notices(tab).is_empty()
+    tab.close()
+  }
 }
