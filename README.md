@@ -11,7 +11,6 @@ It's written in Stet, whose pages are experimental. It has only been tried in Ch
 ## Questions for the owner
 
 - **Should a grip need some depth of metal?** Today any metal counts, even a graze that's under a micrometer deep, so a wrench with three stars may not hold a real nut. A least depth would mean finding new marks for the stars.
-- **Should saved bests be cut again when the page opens?** Today they're taken on trust, so a logbook that was edited by hand, or earned under other rules, keeps its stars. Checking would take some away. One that can't be read is set aside, and the player starts afresh without being told.
 
 ## How to play
 
@@ -33,6 +32,7 @@ The brief gives the first three. It left the rest open.
 - A layout can only be cut if it makes one hole. Outlines that touch at only a point are separate holes, and an island of metal is refused, since it would float away.
 - Every nut is always on the blank. In two jobs the bolts are down a shaft, and each center has to stay within 1 mm of the middle.
 - Stars go by the area as it's shown, to a tenth of a square millimeter. A wrench goes in the logbook as soon as it's cut, and its stars show once its test is over.
+- When the page opens, each saved best counts for just what its layout earns if it's cut now. One that grips every nut stays, with the area that's measured now. Any other is removed, as is one that can't be cut, or doesn't give each nut exactly one place where it has room. One notice names those jobs, and stays until it's dismissed. A damaged best costs no other, saved layouts are left alone, and nothing else costs a job a star.
 
 A placed nut's corners are rounded to the micrometer, and what's covered is then worked out exactly. That same outline is what's twisted. It goes a tenth of a degree at a time, and its corners are followed between the steps, so even a brief graze is a jam. A jam's angle is rounded up to its step.
 
@@ -49,8 +49,9 @@ These hold for every layout.
 - **The dots foretell the test.** A nut has both exactly when its test says it's gripped, and each is at the spot that the test finds (grip.stet).
 - **A wrench has one verdict for each nut on its job's list.** It earns a star exactly when all of them are gripped, and the other two by its measured area (wrench.stet).
 - **Moving a nut changes no other,** and puts it just where it was asked to go if there's room. A nudge never goes backward, too far, or more to the side than ahead. No center leaves its shaft, and however a nut is twisted, no corner is more than a micrometer off the blank (layout.stet).
-- **The logbook keeps the best.** A wrench is entered exactly when it grips every nut and is smaller than its job's best, and what's kept is its own area and poses. None of the logbook's methods lets a best area grow or costs a job a star (logbook.stet). Laying those poses out again brings back the same layout (layout.stet). A logbook that's read from the browser is taken on trust.
-- **The rules don't panic,** unless memory runs out. That covers moving a nut, finding its dots, tracing and measuring the hole, cutting, entering a wrench, and reading a link. Finding the dots, tracing and cutting also always end.
+- **The logbook keeps the best.** A wrench is entered exactly when it grips every nut and is smaller than its job's best, and what's kept is its own area and poses. But for the check below, none of the logbook's methods lets a best area grow or costs a job a star (logbook.stet). Laying those poses out again brings back the same layout (layout.stet).
+- **The check of a logbook leaves only what's earned, and loses nothing that is.** After it, each job's best is a layout that a player could have, with the area and stars that cutting it gives. A best whose layout earns a star is always kept. The check lists exactly the jobs that lost one, and changes no saved layout (logbook.stet). That the page runs it before showing a star, and reading a logbook that has a damaged best, are only tested.
+- **The rules don't panic,** unless memory runs out. That covers moving a nut, finding its dots, tracing and measuring the hole, cutting, entering a wrench, checking the saved bests, and reading a link. Finding the dots, tracing, cutting and that check also always end.
 
 ## What's checked as it runs
 
@@ -66,7 +67,7 @@ These hold for every layout.
 - Writing the loops as SVG. Tests read back the hole on the bench, on the cut wrench and in the saved drawing, and compare what it fills with the outlines.
 - That a nut which is pulled too far stops near the edge, toward the pointer, and that a nudge slides round the edge.
 - That each job can be done for three stars. The marks come from a search, so a smaller opening may exist.
-- The page: dragging, touch, keys, undo, the show, saving, other tabs, links, and the figures, dots and marks, which tests read back and compare with answers worked out by hand. That a drag stays smooth is only measured, with `stet profile`: a move takes about 7 ms of script for a nut that spins free in the first job.
+- The page: dragging, touch, keys, undo, the show, saving, other tabs, links, and the figures, dots and marks, which tests read back and compare with answers worked out by hand. That a drag stays smooth is only measured, with `stet profile`: a move takes about 7 ms of script for a nut that spins free in the first job. So is opening promptly: eight bests add 20 to 40 ms.
 
 ## The code
 

@@ -3,6 +3,7 @@ import widgets/shortcuts
 import widgets/tabs
 import widgets/toasts
 import widgets/tooltips
+import ./arrival
 import ./bench
 import ./board { Board }
 import ./commands
@@ -15,7 +16,10 @@ import ./sharing
 import ./tools { Tools }
 import ./trial { Caption, TestRig }
 
-task on_arrival { sharing.open_link() }
+task on_arrival {
+  arrival.check_logbook()
+  sharing.open_link()
+}
 
 view Page() {
   var listener = shortcuts.Listener()

@@ -1,8 +1,9 @@
 // When the page opens, each saved best counts for just what its layout earns if it's cut now.
 import json { Json }
 import random
-import test_tabs { BrowserTab, css, open_blank_tab }
-import ./links
+import sim { always }
+import test_tabs { BrowserTab, css, open_blank_tab, wait }
+import ./links { Shared }
 import ./player { cut_and_test, job_tab, stars }
 import ./rules/jobs { Job, best_poses }
 import ./rules/wrench
@@ -57,6 +58,54 @@ test "a best that has a place for the hex alone is removed" {
   tab = opened_with(`{"bests": {"handrail": {"area": 0, "poses": [{}]}}}`)
   expect stars(tab, 1) == "0 stars" and tab.count(css(".best")) == 0
   expect notices(tab) == ["Your best for Handrail no longer passes the test, so it was removed."]
+}
+
+test "a false best is never drawn, even for a moment" {
+  tab = open_blank_tab()
+  tab.store(:local, "one-wrench", with_bests([("handrail_0.0.0_0.0.0", 0)]))
+  always(
+    () => tab.count(css(".earned, .best")) == 0,
+    () => {
+      tab.visit(each("/", "/?wrench=handrail_0.0.0_0.30.0"))
+      wait(1s)
+    },
+  )
+}
+
+test "one notice names all the jobs that lost a best, and waits to be read" {
+  tab = opened_with(
+    `{"bests": {"antenna": null, "handrail": {"area": 5}, "airlock": {"poses": 7}}}`
+  )
+  wait(1h)
+  expect notices(tab) == [
+    "Your bests for Handrail, Airlock and Antenna no longer pass the test, so they were removed.",
+  ]
+}
+
+test "a best that's in separate holes is removed, though each nut is gripped in its own" {
+  tab = opened_with(with_bests([("handrail_-110.0.0_140.0.47", 3578)]))
+  expect stars(tab, 1) == "0 stars" and notices(tab).size == 1
+}
+
+test "eight honest bests are kept just as they were stored" {
+  shared = Job.all.map(job => links.write(Shared { job, poses: best_poses(job) }))
+  tab = opened_with(with_bests(shared.map(link => (link[..], 0))))
+  stored = tab.stored(:local, "one-wrench")
+
+  // With nothing to put right, nothing is saved, so even a full browser has nothing to say.
+  tab.set_storage_full(true)
+  tab.reload()
+  expect tab.count(css("nav .earned")) == 24 and notices(tab).is_empty()
+  expect tab.stored(:local, "one-wrench") == stored
+  expect not tab.is_visible("Your changes couldn't be saved on this device.")
+}
+
+test "a false best doesn't show even if its removal can't be saved" {
+  tab = open_blank_tab()
+  tab.store(:local, "one-wrench", with_bests([(loose_antenna, 2869)]))
+  tab.set_storage_full(true)
+  tab.visit("/")
+  expect stars(tab, 6) == "0 stars" and notices(tab).size == 1
 }
 
 // These can hold what a logbook can't, as one that was edited by hand might.

@@ -5,7 +5,7 @@ import ./rules/logbook { Logbook }
 import ./rules/outline { Pose }
 import ./rules/wrench { Wrench }
 
-live slot = storage.slot("one-wrench", Logbook())
+live slot = storage.slot("one-wrench", Logbook(), from_text: logbook.read)
 
 pub live book = @slot.value
 
@@ -18,5 +18,7 @@ task read_on_waking {
 }
 
 pub fn keep_draft(job: Job, poses: [Pose]) { @slot.change(it => it.keep_draft(job, poses)) }
+
+pub fn recheck() -> List<Job> { @slot.change(it => it.recheck()) }
 
 pub fn enter(wrench: Wrench) -> Bool { @slot.change(it => it.enter(wrench)) }

@@ -67,3 +67,14 @@ pub fn farewell(book: Logbook) -> Text? {
   if stars.has(0) { return none }
   "The whole station is repaired, with {stars.sum()} of {3 * stars.size} stars."
 }
+
+// This is none if no job lost its best.
+pub fn lost_bests(lost: [Job]) -> Text? {
+  last = (try lost.last()).title
+  others = lost[..lost.size - 1].map(job => job.title)
+  if others.is_empty() {
+    return "Your best for {last} no longer passes the test, so it was removed."
+  }
+
+  "Your bests for {others.join(", ")} and {last} no longer pass the test, so they were removed."
+}

@@ -3,7 +3,7 @@ import ./grip { Play }
 import ./layout { Layout }
 import ./nuts
 import ./opening { Area }
-import ./outline { Nut, Reach, blank_radius }
+import ./outline { Nut, Pose, Reach, blank_radius }
 
 // An opening earns a second star at `good` and a third at `par`. Each par is a little above the
 // best layout that a long search found, and jobs.tests has those layouts.
@@ -76,6 +76,24 @@ pub fn Job.first_layout(self) -> Layout {
   }
 
   spread
+}
+
+// Returns none unless there's exactly one pose for each nut, and the nut has room there.
+pub fn Job.laid_out(self, poses: [Pose]) -> Layout? {
+  claim if result is some(layout) { @is_its_layout(layout) and layout.poses() == poses }
+  claim every layout: Layout {
+    if @is_its_layout(layout) and layout.poses() == poses { result?.placed == layout.placed }
+  }
+
+  claim never panics
+
+  var layout = @first_layout()
+  layout.arrange(poses)
+  if layout.poses() == poses { layout } else { none }
+}
+
+pub fn Job.is_its_layout(self, layout: Layout) -> Bool {
+  layout.placed.map(it => it.nut) == @nuts() and layout.leeway == @leeway
 }
 
 fn far(factor: F64) -> Int { (factor * 2.0 * F64(blank_radius)).round().to_int_clamped() }

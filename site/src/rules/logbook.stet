@@ -1,9 +1,10 @@
 // What's kept between visits: each job's layout as it was left, and the best wrench cut for it.
 import json { Json }
 import ./jobs { Job }
+import ./layout { Layout }
 import ./opening { Area }
 import ./outline { Pose }
-import ./wrench { Stars, Wrench, stars_for }
+import ./wrench { Stars, Wrench, starred_area, stars_for }
 
 pub data Best { area: Area, poses: List<Pose> }
 Best is Json
@@ -14,21 +15,46 @@ pub type Logbook {
   drafts: Map<Text, List<Pose>> = Map(),
   bests: Map<Text, Best> = Map(),
 }
-  // Whatever is done to a logbook, no job's best area grows, and no job loses a star.
-  claim every method {
+  // Whatever else is done to a logbook, no job's best area grows, and no job loses a star.
+  claim every method except [recheck] {
     every job: Job {
       if (old self).best(job) is some(before) {
         @best(job) is some(after) and after.area <= before.area
       }
     }
   }
-  claim every method {
+  claim every method except [recheck] {
     every job: Job { @stars(job) >= (old self).stars(job) }
   }
 
 pub Logbook is Json
 
 pub fn Logbook.new() -> Logbook { Logbook {} }
+
+// A logbook whose bests are yet to be read, and the part of a best that its area comes from.
+data Rough is Json {
+  last_job: Text = "",
+  drafts: Map<Text, List<Pose>> = Map(),
+  bests: Map<Text, json.RawJson> = Map(),
+}
+
+data Places is Json { poses: List<Pose> }
+
+// A damaged best mustn't cost a player the others, so it's read as far as it can be, and left for
+// `recheck` to measure or remove.
+pub fn read(text: Str) -> Logbook? {
+  claim if json.try_decode<Logbook>(text) is some(book) { result == book }
+
+  if json.try_decode<Logbook>(text) is some(book) { return book }
+  rough = try json.try_decode<Rough>(text)
+  var book = Logbook { last_job: rough.last_job, drafts: rough.drafts }
+  for name, best in rough.bests {
+    poses = json.try_decode<Places>(best.text())?.poses else []
+    book.bests[name] = json.try_decode<Best>(best.text()) else Best { area: Area.largest(), poses }
+  }
+
+  book
+}
 
 pub fn Logbook.job(self) -> Job { Job.from_name(@last_job) else :handrail }
 pub fn Logbook.draft(self, job: Job) -> List<Pose> { @drafts.get(job.name) else [] }
@@ -81,4 +107,67 @@ pub fn Logbook.enter(edit self, wrench: Wrench) -> Bool {
   if @best(wrench.job) is some(best) and best.area <= area { return false }
   @bests[wrench.job.name] = Best { area, poses: wrench.placed.map(it => it.pose) }
   true
+}
+
+// Makes each best count for just what its layout earns now. Returns the jobs that lost theirs.
+pub fn Logbook.recheck(edit self) -> List<Job> {
+  claim every job: Job { as_earned(job, (old self).best(job)) returns _ }
+  claim every job: Job { @best(job) == as_earned(job, (old self).best(job)) }
+  claim every job: Job {
+    result.has(job) == ((old self).best(job) is not none and @best(job) is none)
+  }
+
+  claim identical(self, Logbook { ..old self, bests: @bests })
+  claim never panics
+  claim terminates
+
+  before = copy self
+  for i, job in Job.all {
+    invariant every other: Job {
+      if Int(other) < i { as_earned(other, before.best(other)) returns _ }
+    }
+
+    invariant every other: Job {
+      @best(other)
+        == if Int(other) < i { as_earned(other, before.best(other)) } else { before.best(other) }
+    }
+
+    if as_earned(job, before.best(job)) is some(best) {
+      @bests[job.name] = best
+    } else {
+      _ = @bests.swap_remove(job.name)
+    }
+  }
+
+  Job.all.filter(job => before.best(job) is not none and @best(job) is none)
+}
+
+fn as_earned(job: Job, best: Best?) -> Best? {
+  poses = try best?.poses
+  Best { area: try starred_area(job, try job.laid_out(poses)), poses }
+}
+
+// No star or area is left that its layout wouldn't earn if it were cut.
+pub fn leaves_only_what_is_earned(take book: Logbook, job: Job) -> Bool {
+  claim result
+
+  _ = book.recheck()
+  best = book.best(job) else return book.stars(job) == 0
+  layout = job.laid_out(best.poses) else return false
+  made = wrench.cut(job, layout) else return false
+  best.area == made.opening.area() and book.stars(job) == made.stars()
+}
+
+// A best whose layout earns a star is never lost, and has that layout's own area and stars,
+// whatever area was saved with it.
+pub fn keeps_an_honest_best(take book: Logbook, job: Job, layout: Layout) -> Bool {
+  require job.is_its_layout(layout) and book.best(job)?.poses == layout.poses()
+  claim result
+
+  made = wrench.cut(job, layout) else return true
+  if made.stars() == 0 { return true }
+  lost = book.recheck()
+  book.best(job) == Best { area: made.opening.area(), poses: layout.poses() }
+    and book.stars(job) == made.stars()
+    and not lost.has(job)
 }

@@ -27,5 +27,19 @@ test "the best is the first of the smallest wrenches that grip, with its own pos
 }
 
 test "a logbook reads back as it was saved" (book: Logbook) {
-  expect json.decode<Logbook>(json.encode(book)) == book
+  expect json.decode<Logbook>(json.encode(book)) == book and read(json.encode(book)) == book
+}
+
+test "a damaged best costs a logbook nothing else" (book: Logbook) {
+  var whole = book
+  whole.bests["handrail"] = Best { area: 0, poses: [] }
+  var found = read(json.encode(whole).replace(`"handrail":{"area":0,`, `"handrail":{"area":-1,`))
+    else panic("it can be read")
+  found.bests["handrail"].area = 0
+  expect found == whole
+}
+
+test "a best for a job that isn't on the list is left alone" {
+  var book = Logbook { bests: Map.of(["hatch"], name => (Text(name), Best { area: 5, poses: [] })) }
+  expect book.recheck().is_empty() and book.bests.has("hatch")
 }

@@ -39,6 +39,29 @@ pub fn cut(job: Job, layout: Layout) -> Wrench? {
   Wrench { job, placed: layout.placed, opening, trials: grip.try_all(layout.placed, job.play) }
 }
 
+// The area of the wrench that a layout would cut, or none if that wouldn't earn a star. It's
+// quicker than cutting, since no nut is twisted further than the play.
+pub fn starred_area(job: Job, layout: Layout) -> Area? {
+  require layout.placed.map(it => it.nut) == job.nuts()
+  claim if cut(job, layout) is some(made) and made.stars() > 0 {
+    result == made.opening.area()
+  } else {
+    result is none
+  }
+
+  claim never panics
+  claim terminates
+
+  opening = Opening(layout.placed)
+  if opening.flaw() is not none { return none }
+  for nut in layout.placed {
+    bites = grip.bites(layout.placed, nut, job.play)
+    if bites.clockwise is none or bites.counterclockwise is none { return none }
+  }
+
+  opening.area()
+}
+
 pub fn Wrench.stars(self) -> Stars {
   claim (result > 0) == every trial in @trials { trial.verdict == :gripped }
   claim if result > 0 { result == stars_for(@job, @opening.area()) }
