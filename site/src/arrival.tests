@@ -1,8 +1,7 @@
-// When the page opens, each saved best counts for just what its layout earns if it's cut now.
 import json { Json }
 import random
 import sim { always }
-import test_tabs { BrowserTab, css, open_blank_tab, wait }
+import test_tabs { BrowserTab, css, open_blank_tab, open_tab, wait }
 import ./links { Shared }
 import ./player { cut_and_test, job_tab, stars }
 import ./rules/jobs { Job, best_poses }
@@ -106,6 +105,38 @@ test "a false best doesn't show even if its removal can't be saved" {
   tab.set_storage_full(true)
   tab.visit("/")
   expect stars(tab, 6) == "0 stars" and notices(tab).size == 1
+}
+
+const unreadable = "Your saved progress couldn't be read, so you're starting afresh."
+
+test "a player is told if their logbook can't be read, and starts on the first job" {
+  tab = opened_with(
+    each("nonsense", "", "null", `{"last_job": "antenna", "bests": {"handr`, `{"drafts": 5}`)
+  )
+  expect notices(tab) == [unreadable]
+  expect tab.texts(css("h2")) == ["Handrail"] and tab.count(css(".earned")) == 0
+}
+
+// Opening another job saves, which replaces the text that couldn't be read.
+test "they're told if they arrive by a link to another job too, and not once they've started afresh" {
+  tab = opened_with("nonsense", address: "/?wrench=airlock_0.0.0_6.8.0_0.0.0")
+  expect notices(tab) == [unreadable]
+  tab.reload()
+  expect notices(tab).is_empty() and tab.stored(:local, "one-wrench.unread") == "nonsense"
+}
+
+test "they're told if it can no longer be read while the page is open" {
+  tab = open_tab("/")
+  tab.press("left")
+  tab.store(:local, "one-wrench", "nonsense")
+  expect notices(tab) == [unreadable]
+}
+
+test "a new player is told nothing" {
+  tab = open_tab("/")
+  expect notices(tab).is_empty()
+  tab.reload()
+  expect notices(tab).is_empty() and tab.stored(:local, "one-wrench") is none
 }
 
 // These can hold what a logbook can't, as one that was edited by hand might.
