@@ -33,6 +33,7 @@ The brief gives the first three. It left the rest open.
 - Every nut is always on the blank. In two jobs the bolts are down a shaft, and each center has to stay within 1 mm of the middle.
 - Stars go by the area as it's shown, to a tenth of a square millimeter. A wrench goes in the logbook as soon as it's cut, and its stars show once its test is over.
 - When the page opens, each saved best counts for just what its layout earns if it's cut now. One that grips every nut stays, with the area that's measured now. Any other is removed, as is one that can't be cut, or doesn't give each nut exactly one place where it has room. One notice names those jobs, and stays until it's dismissed. A damaged best costs no other, saved layouts are left alone, and nothing else costs a job a star.
+- If the rest of the logbook can't be read, the page says so and starts afresh. It says so on each visit until something is saved, and the old text is then set aside in the browser. A new player is told nothing.
 
 A placed nut's corners are rounded to the micrometer, and what's covered is then worked out exactly. That same outline is what's twisted. It goes a tenth of a degree at a time, and its corners are followed between the steps, so even a brief graze is a jam. A jam's angle is rounded up to its step.
 

@@ -3,6 +3,12 @@ import widgets/toasts
 import ./saved
 import ./words
 
+task tell_if_unreadable {
+  run while saved.is_unreadable
+
+  tell("Your saved progress couldn't be read, so you're starting afresh.")
+}
+
 pub fn check_logbook() {
   if words.lost_bests(saved.recheck()) is some(text) { tell(text) }
 }

@@ -8,6 +8,7 @@ import ./rules/wrench { Wrench }
 live slot = storage.slot("one-wrench", Logbook(), from_text: logbook.read)
 
 pub live book = @slot.value
+pub live is_unreadable = @slot.is_unreadable
 
 // A tab that the browser has put to sleep doesn't hear what the others save.
 task read_on_waking {
@@ -19,6 +20,9 @@ task read_on_waking {
 
 pub fn keep_draft(job: Job, poses: [Pose]) { @slot.change(it => it.keep_draft(job, poses)) }
 
-pub fn recheck() -> List<Job> { @slot.change(it => it.recheck()) }
+// Where there's no logbook to check, this doesn't start one.
+pub fn recheck() -> List<Job> {
+  if @slot.found is none { [] } else { @slot.change(it => it.recheck()) }
+}
 
 pub fn enter(wrench: Wrench) -> Bool { @slot.change(it => it.enter(wrench)) }
