@@ -135,3 +135,16 @@ test "a nut can't pass through metal between two steps of its twist" {
     expect tab.texts(css(".ruling")) == ["Gripped"]
   }
 }
+
+test "two marks at the very same spot can both be seen" {
+  tab = open_tab("/?wrench=handrail_0.0.0_-34.17.59")
+  (width, height) = each((1280, 800), (360, 740))
+  tab.resize(width, height)
+  cut_and_test(tab)
+  expect caption(tab).contains("0.1° clockwise and 0.1° counterclockwise")
+  expect tab.count(css(".contact[cx='-7.64'][cy='4.25']")) == 2
+
+  [under, over] = tab.bounding_boxes(css(".contact")) else panic("there are two marks")
+  expect over.width >= 6.0
+  expect under.x + 3.0 <= over.x and over.x + over.width + 3.0 <= under.x + under.width
+}
