@@ -1,5 +1,9 @@
+import random
 import test_tabs { BrowserTab, css, open_tab, role }
 import ./player { job_tab, center, cut_and_test, put_square_in_hex, selected, start_drag, verdicts }
+import ./links { Shared }
+import ./rules/jobs { Job, best_poses }
+import ./rules/wrench
 
 with test_tabs
 
@@ -147,4 +151,43 @@ test "two marks at the very same spot can both be seen" {
   [under, over] = tab.bounding_boxes(css(".contact")) else panic("there are two marks")
   expect over.width >= 6.0
   expect under.x + 3.0 <= over.x and over.x + over.width + 3.0 <= under.x + under.width
+}
+
+fn number(tab: BrowserTab, selector: Str, name: Str) -> F64 {
+  tab.attribute(css(selector), name)?.to_float() else panic("{selector} has no {name}")
+}
+
+// A circle can't hide one that's wider, wherever the two are.
+test "in any test, each way's mark is at its jam, says if it was late, and is left in sight" {
+  set_time_limit(480s)
+  var rng = random.new(1), lateness = Set<Bool>()
+  tab = open_tab("/")
+  for job in Job.all {
+    var layout = job.first_layout()
+    layout.arrange(best_poses(job)
+      .map(it => outline.Pose { ..it, degrees: (it.degrees + rng.below(5)) % 360 }))
+    made = wrench.cut(job, layout) else panic("it's one hole")
+    tab.visit("/?wrench={links.write(Shared { job, poses: layout.poses() })}")
+    cut_and_test(tab)
+    for i, trial in made.trials {
+      stops = trial.stops else continue
+      tab.click(css(".nuts .nut-{i} button"))
+      (under, over) = (".stop:not(:last-child) .contact", ".stop:last-child .contact")
+      expect number(tab, under, "r") >= number(tab, over, "r") + 0.5
+
+      for (way, jam) in [
+        ("clockwise", stops.clockwise),
+        ("counterclockwise", stops.counterclockwise),
+      ] {
+        expect number(tab, ".{way} .contact", "cx") == jam.spot.x.round_to(2)
+        expect number(tab, ".{way} .contact", "cy") == jam.spot.y.round_to(2)
+        expect (tab.count(css(".{way}.late")) == 1) == (jam.turn > job.play)
+        _ = lateness.add(jam.turn > job.play)
+      }
+
+      expect tab.attribute(css(".clockwise .contact"), "r") == tab.attribute(css(under), "r")
+    }
+  }
+
+  expect lateness.size == 2
 }
