@@ -27,6 +27,8 @@ h2 { font-size: 1.45rem }
 .legend { font-size: 0.8rem; line-height: 1.5; color: var(--faint) }
 .legend span { color: var(--text); white-space: nowrap }
 .legend span::before { content: "● "; color: var(--way) }
+.legend .ring, .legend .dot { --way: var(--good) }
+.legend .ring::before { content: "↻ " / ""; font-weight: 700 }
 
 /* In a short window the list scrolls, and the main button stays in sight. */
 footer {

@@ -18,7 +18,15 @@ pub view Panel() {
       <p class="briefing">{jobs.briefing(bench.job)}</p>
     </header>
     <NutList/>
-    if not rig.is_open {
+    if rig.is_open {
+      <p class="legend">
+        "Marks show where the selected nut met metal, "
+        <span class="ring">"clockwise"</span>
+        " and "
+        <span class="dot">"counterclockwise"</span>
+        ". A red one came after the play."
+      </p>
+    } else {
       <p class="legend">
         "Dots show where the selected nut would bite, "
         <span class="clockwise">"clockwise"</span>

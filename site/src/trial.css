@@ -14,7 +14,8 @@
 .stop.late { --tone: #ff4d5e }
 .jammed { fill: none; stroke: white; stroke-width: 0.07; stroke-dasharray: 0.3 0.25 }
 .travel { fill: none; stroke: var(--tone); stroke-width: 0.55 }
-.contact { fill: var(--tone); stroke: var(--space); stroke-width: 0.14 }
+.contact, .arrowhead { fill: var(--tone); stroke: var(--space); stroke-width: 0.14 }
+.clockwise .contact { fill: var(--space); fill-opacity: 0.7; stroke: var(--tone); stroke-width: 0.32 }
 .swept { fill: #ff4d5e22; stroke: #ff4d5e; stroke-width: 0.14; stroke-dasharray: 0.5 0.35 }
 
 .caption {

@@ -3,8 +3,9 @@ import ./bench
 import ./gesture
 import ./paths
 import ./rules/compass { full_turn, per_degree }
-import ./rules/grip { Jam, Play, Trial }
+import ./rules/grip { Jam, Play, Trial, Way }
 import ./rules/outline { Placed }
+import ./rules/plane { Spot }
 import ./rules/wrench { Wrench }
 import ./scenery
 import ./show { Motion, Scene }
@@ -96,24 +97,41 @@ view Findings(placed: Placed, trial: Trial, play: Play) {
   live center = paths.center(placed.pose)
 
   if trial.stops is some(stops) {
-    <Stop placed={placed} jam={stops.clockwise} sign={1} play={play}/>
-    <Stop placed={placed} jam={stops.counterclockwise} sign={-1} play={play}/>
+    <Stop placed={placed} jam={stops.clockwise} way={:clockwise} play={play}/>
+    <Stop placed={placed} jam={stops.counterclockwise} way={:counterclockwise} play={play}/>
   } else {
     <circle class="swept" cx={@center.x} cy={@center.y} r={paths.millimeters(placed.nut.reach())}/>
   }
 }
 
-view Stop(placed: Placed, jam: Jam, sign: Int, play: Play) {
+view Stop(placed: Placed, jam: Jam, way: Way, play: Play) {
+  live sign = if way == :clockwise { 1 } else { -1 }
+
   // SVG draws nothing for an arc that ends where it began.
   live travel = min(jam.turn, full_turn - 1)
 
-  <g class="stop" class.late={jam.turn > play}>
-    <path class="jammed" d={paths.outline(placed, turn: sign * jam.turn)}/>
+  <g class="stop {way.name}" class.late={jam.turn > play}>
+    <path class="jammed" d={paths.outline(placed, turn: @sign * jam.turn)}/>
     <path
       class="travel"
-      d={paths.arc(gesture.ring_radius(placed), 0, sign * @travel)}
+      d={paths.arc(gesture.ring_radius(placed), 0, @sign * @travel)}
       transform="translate({paths.pair(paths.center(placed.pose))})"
     />
-    <circle class="contact" cx={jam.spot.x.round_to(2)} cy={jam.spot.y.round_to(2)} r="0.6"/>
+    <Mark spot={jam.spot} way={way}/>
   </g>
+}
+
+// The clockwise mark is a ring with an arrowhead. The other is a dot that fits inside it and is
+// drawn later, so both show wherever they are.
+view Mark(spot: Spot, way: Way) {
+  (x, y) = (spot.x.round_to(2), spot.y.round_to(2))
+
+  <circle class="contact" cx={x} cy={y} r={if way == :clockwise { 1.2 } else { 0.6 }}/>
+  if way == :clockwise {
+    <path
+      class="arrowhead"
+      d="M-0.6 -1.9L1 -1.3L-0.6 -0.7L-0.25 -1.3Z"
+      transform="translate({x} {y})"
+    />
+  }
 }

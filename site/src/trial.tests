@@ -3,6 +3,7 @@ import test_tabs { BrowserTab, css, open_tab, role }
 import ./player { job_tab, center, cut_and_test, put_square_in_hex, selected, start_drag, verdicts }
 import ./links { Shared }
 import ./rules/jobs { Job, best_poses }
+import ./rules/outline { Pose }
 import ./rules/wrench
 
 with test_tabs
@@ -147,6 +148,8 @@ test "two marks at the very same spot can both be seen" {
   cut_and_test(tab)
   expect caption(tab).contains("0.1° clockwise and 0.1° counterclockwise")
   expect tab.count(css(".contact[cx='-7.64'][cy='4.25']")) == 2
+  expect tab.count(css(".clockwise .arrowhead")) == 1 and tab.count(css(".arrowhead")) == 1
+  expect tab.texts(css(".legend .ring")) == ["clockwise"]
 
   [under, over] = tab.bounding_boxes(css(".contact")) else panic("there are two marks")
   expect over.width >= 6.0
@@ -165,7 +168,7 @@ test "in any test, each way's mark is at its jam, says if it was late, and is le
   for job in Job.all {
     var layout = job.first_layout()
     layout.arrange(best_poses(job)
-      .map(it => outline.Pose { ..it, degrees: (it.degrees + rng.below(5)) % 360 }))
+      .map(it => Pose { ..it, degrees: (it.degrees + rng.below(5)) % 360 }))
     made = wrench.cut(job, layout) else panic("it's one hole")
     tab.visit("/?wrench={links.write(Shared { job, poses: layout.poses() })}")
     cut_and_test(tab)
