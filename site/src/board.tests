@@ -181,6 +181,14 @@ test "both dots are by a corner that sticks out" {
   expect ruling == "Gripped" and caption.contains("0.1° clockwise and 0.1° counterclockwise")
 }
 
+test "a nut that bites shows both dots and both dashed outlines, and no filled sliver" {
+  tab = open_nut(each("handrail_0.0.0_29.4.28", "handrail_0.0.0_22.-2.2"), "Square")
+  expect dots(tab) == (1, 1)
+  for way in ["clockwise", "counterclockwise"] {
+    expect tab.count(css(".ghosts path.{way}")) == 1 and tab.count(css("#board path.{way}")) == 1
+  }
+}
+
 test "a wrench that earns three stars shows both dots" {
   tab = open_nut("handrail_0.0.0_13.12.72", "Square")
   expect dots(tab) == (1, 1)
