@@ -3,6 +3,8 @@ import test_tabs { BrowserTab, css, open_blank_tab, open_tab, role }
 import ./player {
   job_tab, area, blank, center, click_at, cut_and_test, degrees, drag, selected, start_drag,
 }
+import ./links { Shared }
+import ./rules/jobs { Job, best_poses }
 import ./rules/plane { Spot }
 
 with test_tabs
@@ -186,6 +188,27 @@ test "a nut that bites shows both dots and both dashed outlines, and no filled s
   expect dots(tab) == (1, 1)
   for way in ["clockwise", "counterclockwise"] {
     expect tab.count(css(".ghosts path.{way}")) == 1 and tab.count(css("#board path.{way}")) == 1
+  }
+}
+
+test "in every job, only the dashed outlines draw a nut anywhere but where it's placed" {
+  set_time_limit(120s)
+  tab = open_tab("/")
+  for job in Job.all {
+    tab.visit("/?wrench={links.write(Shared { job, poses: best_poses(job) })}")
+    var layout = job.first_layout()
+    layout.arrange(best_poses(job))
+    for i, placed in layout.placed {
+      tab.click(css(".nuts .nut-{i} button"))
+      for turn in [job.play, -job.play] {
+        twisted = "[d='{paths.outline(placed, turn: turn)}']"
+        expect tab.count(css("#board {twisted}")) == 1 and tab.count(css(".ghosts {twisted}")) == 1
+      }
+
+      // Nothing else has a way's color, but the dots.
+      expect tab.count(css("#board .clockwise, #board .counterclockwise"))
+        == 2 + tab.count(css(".bite-mark"))
+    }
   }
 }
 
