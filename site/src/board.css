@@ -15,7 +15,6 @@
 .hovered .shape { fill-opacity: 0.2 }
 .selected .shape { fill-opacity: 0.3; stroke-width: 0.16; stroke-opacity: 1 }
 
-.bites path { fill: var(--way) }
 .bite-mark circle { fill: var(--way); stroke: #101d45; stroke-width: 0.13 }
 .ghosts path { fill: none; stroke: var(--way); stroke-width: 0.06; stroke-dasharray: 0.25 0.25; opacity: 0.7 }
 .ring { fill: none; stroke: var(--nut); stroke-width: 0.1; opacity: 0.65 }

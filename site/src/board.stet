@@ -33,7 +33,6 @@ pub view Board() {
   >
     <scenery.Sky/>
     <scenery.Metal job={bench.job} hole=""/>
-    <g class="bites"><Twisted placed={bench.current}/></g>
     <path class="marked" d={paths.hole(bench.opening)}/>
     for i, placed in bench.layout.placed key i {
       <g
@@ -83,15 +82,14 @@ fn turn_by_wheel(event: PointerEvent) {
   bench.nudge(0, 0, if event.dy > 0.0 { 1 } else { -1 })
 }
 
-// The selected nut, twisted each way as far as the play allows. It's drawn filled under the
-// opening, so that only the parts that would be in metal show, and again as a faint line on top.
+// The selected nut, twisted each way as far as the play allows. It's drawn as a dashed line.
 view Twisted(placed: Placed) {
   <path class="clockwise" d={paths.outline(placed, turn: bench.job.play)}/>
   <path class="counterclockwise" d={paths.outline(placed, turn: -bench.job.play)}/>
 }
 
-// A dot marks where the test will find that the nut first meets metal. The slivers can't show that,
-// since a corner may be through the metal and out again by the end of the play.
+// A dot marks where the test will find that the nut first meets metal. The dashed outlines can't
+// show that, since a corner may be through the metal and out again by the end of the play.
 view BiteMark(jam: Jam?, radius: F64, ...g) {
   <g class="bite-mark" ...>
     if jam?.spot is some(spot) {

@@ -28,13 +28,13 @@ test "the knob turns a nut about its center" {
     == "M-11 10L-19.66 5L-19.66 -5L-11 -10L-2.34 -5L-2.34 5Z"
 }
 
-test "the bites are the selected nut twisted each way by the play" {
+test "the dashed outlines are the selected nut twisted each way by the play" {
   tab = open_tab("/")
   tab.click("Hex")
 
   // 10 cos 12° is 9.781, and 10 sin 12° is 2.079.
-  expect tab.count(css(".bites .clockwise[d^='M-1.219 2.079L']")) == 1
-  expect tab.count(css(".bites .counterclockwise[d^='M-1.219 -2.079L']")) == 1
+  expect tab.count(css(".ghosts .clockwise[d^='M-1.219 2.079L']")) == 1
+  expect tab.count(css(".ghosts .counterclockwise[d^='M-1.219 -2.079L']")) == 1
 }
 
 test "a nut can't be dragged off the blank, or its center out of a shaft" {
