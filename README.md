@@ -8,13 +8,9 @@ A puzzle in a web page. An astronaut can take only one wrench outside, so you ov
 
 It's written in Stet, whose pages are experimental. It has only been tried in Chromium, and has to be served at the top of its site.
 
-## Questions for the owner
-
-- **Should a grip need some depth of metal?** Today any metal counts, even a graze that's under a micrometer deep, so a wrench with three stars may not hold a real nut. A least depth would mean finding new marks for the stars.
-
 ## How to play
 
-Drag an outline to move it, and turn it by its knob or the wheel. The arrow keys, Q and E make fine moves, as do the buttons by the blank. Pick a buried nut from the list, or click the pile again. A white dot shows where the selected nut would bite clockwise, and a smaller red one counterclockwise. Then press **Cut and test**. The test marks the clockwise jam with a ring and its arrowhead, and the counterclockwise one with a dot. A mark is green if it came within the play, and red if after. **How to play** lists the other keys.
+Drag an outline to move it, and turn it by its knob or the wheel. The arrow keys, Q and E make fine moves, as do the buttons by the blank. Pick a buried nut from the list, or click the pile again. A white dot shows where the selected nut would bite clockwise, and a smaller red one counterclockwise. The dashed outlines show it at each end of its play. Then press **Cut and test**. The test marks the clockwise jam with a ring and its arrowhead, and the counterclockwise one with a dot. A mark is green if it came within the play, and red if after. **How to play** lists the other keys.
 
 Your layouts and best wrenches are kept in the browser. A wrench that works can be sent as a link, or saved as a life-size SVG. Each job keeps one layout. Tabs that have the same job open follow each other, and a move in one clears Undo in the rest.
 
@@ -27,7 +23,7 @@ The brief gives the first three. It left the rest open.
 - The opening is exactly the union of the placed outlines.
 - A nut is gripped only if turning it about its own center meets metal within the job's play.
 - Every nut on the job's list gets one test and one verdict: gripped, too loose, or spins free.
-- A wrench has to tighten and loosen, so a nut has to meet metal within the play *both* ways. Just touching a wall isn't meeting it.
+- A wrench has to tighten and loosen, so a nut has to meet metal within the play *both* ways. Just touching a wall isn't meeting it, but any metal counts, however shallow.
 - A dot shows exactly when the test would find that the selected nut meets metal that way within the play, and a jam at exactly the play counts. It sits at the spot that the test marks, where the nut first meets metal. The dots follow every move, even in a layout that can't be cut yet.
 - A layout can only be cut if it makes one hole. Outlines that touch at only a point are separate holes, and an island of metal is refused, since it would float away.
 - Every nut is always on the blank. In two jobs the bolts are down a shaft, and each center has to stay within 1 mm of the middle.
@@ -51,7 +47,7 @@ These hold for every layout.
 - **A wrench has one verdict for each nut on its job's list.** It earns a star exactly when all of them are gripped, and the other two by its measured area (wrench.stet).
 - **Moving a nut changes no other,** and puts it just where it was asked to go if there's room. A nudge never goes backward, too far, or more to the side than ahead. No center leaves its shaft, and however a nut is twisted, no corner is more than a micrometer off the blank (layout.stet).
 - **The logbook keeps the best.** A wrench is entered exactly when it grips every nut and is smaller than its job's best, and what's kept is its own area and poses. But for the check below, none of the logbook's methods lets a best area grow or costs a job a star (logbook.stet). Laying those poses out again brings back the same layout (layout.stet).
-- **The check of a logbook leaves only what's earned, and loses nothing that is.** After it, each job's best is a layout that a player could have, with the area and stars that cutting it gives. A best whose layout earns a star is always kept. The check lists exactly the jobs that lost one, and changes no saved layout (logbook.stet). That the page runs it before showing a star, and reading a logbook that has a damaged best, are only tested.
+- **The check of a logbook leaves only what's earned, and loses nothing that is.** After it, each job's best gives every nut one place where it has room, and has the area and stars that cutting that layout gives. A best whose layout earns a star is always kept. The check lists exactly the jobs that lost one, and changes no saved layout (logbook.stet). That the page runs it before showing a star, and reading a logbook that has a damaged best, are only tested.
 - **The rules don't panic,** unless memory runs out. That covers moving a nut, finding its dots, tracing and measuring the hole, cutting, entering a wrench, checking the saved bests, and reading a link. Finding the dots, tracing, cutting and that check also always end.
 
 ## What's checked as it runs
@@ -68,10 +64,11 @@ These hold for every layout.
 - Writing the loops as SVG. Tests read back the hole on the bench, on the cut wrench and in the saved drawing, and compare what it fills with the outlines.
 - That a nut which is pulled too far stops near the edge, toward the pointer, and that a nudge slides round the edge.
 - That each job can be done for three stars. The marks come from a search, so a smaller opening may exist.
-- The page: dragging, touch, keys, undo, the show, saving, other tabs, links, and the figures, dots and marks, which tests read back and compare with answers worked out by hand. That a drag stays smooth is only measured, with `stet profile`: a move takes about 7 ms of script for a nut that spins free in the first job. So is opening promptly: eight bests add 20 to 40 ms.
+- That nothing done in a link's layout changes the saved one until it's kept. Two tabs are compared with a model through 500 random steps.
+- The page: dragging, touch, keys, undo, the show, saving, other tabs, links, the notices, and the figures, dots and marks, which tests read back and compare with answers worked out by hand. That a drag stays smooth is only measured, with `stet profile`: a move takes about 7 ms of script for a nut that spins free in the first job. So is opening promptly: eight bests add 20 to 40 ms.
 
 ## The code
 
-site/src/rules/ has the geometry and the scoring, with no vars or views. Start at cover.stet, on which both the cut and the test are built. The longer proofs are in site/src/rules/proofs/. In site/src/, bench.stet, rig.stet and saved.stet hold the state, and board.stet, trial.stet and panel.stet are the main views.
+site/src/rules/ has the geometry and the scoring, with no vars or views. Start at cover.stet, on which both the cut and the test are built. The longer proofs are in site/src/rules/proofs/. In site/src/, bench.stet, rig.stet and saved.stet hold the state, arrival.stet checks the logbook as the page opens, and board.stet, trial.stet and panel.stet are the main views.
 
 The page uses Stet's look, icons, tabs, dialog, toasts, tooltips, shortcuts and extra/undo. It leaves out extra/zoomable and extra/gestures, which pan on a drag, since here a drag moves a nut. It also leaves out extra/data_table, since the list of nuts is a picker, with nothing to sort or filter.

@@ -31,13 +31,14 @@ pub Logbook is Json
 
 pub fn Logbook.new() -> Logbook { Logbook {} }
 
-// A logbook whose bests are yet to be read, and the part of a best that its area comes from.
+// A logbook whose bests are yet to be read.
 data Rough is Json {
   last_job: Text = "",
   drafts: Map<Text, List<Pose>> = Map(),
   bests: Map<Text, json.RawJson> = Map(),
 }
 
+// A best without its area.
 data Places is Json { poses: List<Pose> }
 
 // A damaged best mustn't cost a player the others, so it's read as far as it can be, and left for
