@@ -1,6 +1,6 @@
 # One Wrench for Everything
 
-A puzzle in a web page. An astronaut can take only one wrench outside, so you overlay the station's odd nuts on a blank, and cut their combined shape as one hole. Each nut is then twisted in it, until it jams or spins free. Grip them all for a star, and make the opening small for two more. There are eight jobs.
+A puzzle in a web page. An astronaut can take only one wrench outside, so you overlay the station's odd nuts on a blank, and cut their combined shape as one hole. Each nut is then twisted in it, until it jams or spins free. Grip them all for a star, and make the opening small for two more. There are eight jobs, and a **Gloves** switch gives each a harder test, with its own stars.
 
     stet run --watch    # serves it at http://127.0.0.1:8080
     stet test
@@ -22,16 +22,26 @@ The brief gives the first three. It left the rest open.
 
 - The opening is exactly the union of the placed outlines.
 - A nut is gripped only if turning it about its own center meets metal within the job's play.
-- Every nut on the job's list gets one test and one verdict: gripped, too loose, or spins free.
+- Every nut on the job's list gets one test and one verdict: gripped, too loose, spins free or, in gloves, slips.
 - A wrench has to tighten and loosen, so a nut has to meet metal within the play *both* ways. Just touching a wall isn't meeting it, but any metal counts, however shallow.
 - A dot shows exactly when the test would find that the selected nut meets metal that way within the play, and a jam at exactly the play counts. It sits at the spot that the test marks, where the nut first meets metal. The dots follow every move, even in a layout that can't be cut yet.
 - A layout can only be cut if it makes one hole. Outlines that touch at only a point are separate holes, and an island of metal is refused, since it would float away.
 - Every nut is always on the blank. In two jobs the bolts are down a shaft, and each center has to stay within 1 mm of the middle.
 - Stars go by the area as it's shown, to a tenth of a square millimeter. A wrench goes in the logbook as soon as it's cut, and its stars show once its test is over.
-- When the page opens, each saved best counts for just what its layout earns if it's cut now. One that grips every nut stays, with the area that's measured now. Any other is removed, as is one that can't be cut, or doesn't give each nut exactly one place where it has room. One notice names those jobs, and stays until it's dismissed. A damaged best costs no other, saved layouts are left alone, and nothing else costs a job a star.
+- When the page opens, each saved best counts for just what its layout earns if it's cut now, by its own test. One that grips every nut stays, with the area that's measured now. Any other is removed, as is one that can't be cut, or doesn't give each nut exactly one place where it has room. One notice names those jobs, says which bests were gloved, and stays until it's dismissed. A damaged best costs no other, saved layouts are left alone, and nothing else costs a job a star.
 - If the rest of the logbook can't be read, the page says so and starts afresh. It says so on each visit until something is saved, and the old text is then set aside in the browser. A new player is told nothing.
 
 A placed nut's corners are rounded to the micrometer, and what's covered is then worked out exactly. That same outline is what's twisted. It goes a tenth of a degree at a time, and its corners are followed between the steps, so even a brief graze is a jam. A jam's angle is rounded up to its step.
+
+### In gloves
+
+- A nut that would be gripped **slips** instead if, either way, its outline at the end of the play can be shifted to where it meets no metal. A shift is whole tenths of a millimeter across and down, or none at all, and its straight length is at most the job's wobble. Only where it ends counts, and just touching isn't meeting. The other verdicts are as without gloves.
+- The finding gives the length of the shortest such shift, to a hundredth, and which way the nut slips. Clockwise wins a tie. The show has the wrench slide off and the nut turn to the end of its play, and leaves them there.
+- When the selected nut has both dots, the bench says whether it would slip, and draws it at the end of its play, moved by the finding's shift. That's always for the layout as it is now.
+- A wrench that grips every nut earns a gloved star, and two more by the job's gloved marks. It's also entered as a plain wrench, by the plain marks. Any other cut in gloves earns nothing, and a plain cut never earns a gloved star.
+- Each job keeps a gloved best beside its plain one, and neither depends on the other once it's saved. The tabs' stars, the gauge, the best, "Your best yet", the advice and the farewell follow the switch. The job's card shows the wobble while it's on.
+- The switch starts off, and doesn't follow other tabs. The next visit has it as it was last set, in any tab, by hand or by a link. Switching moves no nut, and leaves Undo and a link's layout as they were. It returns to the bench, even during a test, and clears the last cut's verdicts.
+- A link sets the switch as its wrench was cut. A gloved wrench's link ends in `_gloves`, and any other turns the switch off. A broken link leaves it alone, as does **Back to my layout**.
 
 ## What's proved
 
