@@ -51,7 +51,7 @@ pub spec fn meets_metal(placed: [Placed], nut: Placed, way: Way, step: Step) -> 
   reaches_metal(placed, swept(nut, way, step))
 }
 
-spec fn reaches_metal(placed: [Placed], segments: [Segment]) -> Bool {
+pub spec fn reaches_metal(placed: [Placed], segments: [Segment]) -> Bool {
   any segment in segments {
     any t: Fraction {
       is_inside(whole, t) and is_metal(placed, place_on(segment, t))
@@ -201,18 +201,18 @@ spec fn if_in_time(stop: Jam?, play: Play) -> Jam? {
   if stop is some(jam) and jam.turn <= play { stop } else { none }
 }
 
-spec fn is_outside(opening: [Wedge], place: Place) -> Bool {
+pub spec fn is_outside(opening: [Wedge], place: Place) -> Bool {
   every wedge in opening { not holds(wedge, place) }
 }
 
-fn wedges_of(placed: [Placed]) -> List<Wedge> {
+pub fn wedges_of(placed: [Placed]) -> List<Wedge> {
   claim every place: Place { is_outside(result, place) == is_metal(placed, place) }
 
   placed.flat_map(nut => nut.outline())
 }
 
 // Finds a spot where a segment has left the opening.
-fn contact(segments: [Segment], opening: [Wedge]) -> Spot? {
+pub fn contact(segments: [Segment], opening: [Wedge]) -> Spot? {
   claim (result is not none) == any segment in segments {
     any t: Fraction {
       is_inside(whole, t) and is_outside(opening, place_on(segment, t))

@@ -104,7 +104,7 @@ pub fn union_area(polygons: [List<Spot>]) -> F64 {
   total
 }
 
-fn cross(a: Spot, b: Spot) -> F64 { a.x * b.y - a.y * b.x }
+pub fn cross(a: Spot, b: Spot) -> F64 { a.x * b.y - a.y * b.x }
 
 fn width(polygons: [List<Spot>], y: F64) -> F64 {
   var all = polygons.flat_map(it => spans(it, y)), reached = -100.0, total = 0.0

@@ -1,5 +1,7 @@
+import random
 import ./grip
-import ./outline { Pose }
+import ./layout { step }
+import ./outline { Placed, Pose }
 import ./wrench
 
 // The best layouts known, in tenths of a millimeter and degrees.
@@ -21,6 +23,17 @@ fn solution(job: Job) -> List<(Int, Int, Int)> {
 
 pub fn best_poses(job: Job) -> List<Pose> {
   solution(job).map(((x, y, degrees)) => Pose { x: x * 100, y: y * 100, degrees })
+}
+
+// Players who want three stars end up near the best layout, where the nuts barely clear each other.
+pub fn tight_layout(job: Job, seed: u64) -> List<Placed> {
+  var rng = random.new(seed), made = job.first_layout()
+  for i, best in best_poses(job) {
+    (x, y) = (best.x + (rng.below(7) - 3) * step, best.y + (rng.below(7) - 3) * step)
+    made.put(i, x, y, best.degrees + rng.below(11) - 5)
+  }
+
+  made.placed
 }
 
 fn stars(job: Job, layout: Layout) -> Int { wrench.cut(job, layout)?.stars() else 0 }

@@ -1,11 +1,8 @@
 // Compares the grip test with a model that turns a nut's placed outline rigidly, by any angle.
-import random
 import ./grip { Jam }
 import ./helpers { corners_of, distance_to_border, encloses }
-import ./jobs { Job, best_poses }
-import ./layout { step }
+import ./jobs { Job, tight_layout }
 import ./opening { Opening }
-import ./outline { Placed }
 import ./plane { Spot }
 
 const nanometer = 1e-6
@@ -51,17 +48,6 @@ fn Model.deepest_in(self, turn: Int, moments: Int = 4) -> F64 {
   }
 
   deepest
-}
-
-// Players who want three stars end up near the best layout, where the nuts barely clear each other.
-fn tight_layout(job: Job, seed: u64) -> List<Placed> {
-  var rng = random.new(seed), made = job.first_layout()
-  for i, best in best_poses(job) {
-    (x, y) = (best.x + (rng.below(7) - 3) * step, best.y + (rng.below(7) - 3) * step)
-    made.put(i, x, y, best.degrees + rng.below(11) - 5)
-  }
-
-  made.placed
 }
 
 // Gives each nut's model and its bite, each way.

@@ -1,0 +1,64 @@
+// The harder test. In gloves the wrench wobbles, so it slides off a nut that a small shift would
+// let turn to the end of its play.
+import ./compass { Turn, full_turn }
+import ./cover { Wedge }
+import ./grip { Play, Way, contact, is_outside, reaches_metal, wedges_of }
+import ./outline { Placed }
+import ./plane { End, Place, Segment, Spot }
+
+must not panic
+
+// Wobbles and shifts are in tenths of a millimeter.
+const most_wobble = 10
+const nanometers_per_tenth = 100_000
+
+pub type Wobble = Int where 0 <= it <= most_wobble
+pub type Tenths = Int where -most_wobble <= it <= most_wobble
+
+// How the nut moves in the opening. The wrench moves the other way.
+pub data Shift { across: Tenths, down: Tenths }
+
+pub data Slip { way: Way, shift: Shift }
+
+// Lengths are compared by their squares, which are exact.
+fn Shift.square(self) -> Int { @across * @across + @down * @down }
+
+pub fn Shift.in_millimeters(self) -> Spot { Spot { x: F64(@across), y: F64(@down) } / 10.0 }
+
+// Returns none if no shift within the wobble clears the nut at either end of its play.
+pub fn shortest_slip(placed: [Placed], nut: Placed, play: Play, wobble: Wobble) -> Slip? {
+  opening = wedges_of(placed)
+  ahead = shortest_shift(nut.sides(play), opening, wobble)
+  behind = shortest_shift(nut.sides(full_turn - play), opening, wobble)
+  if behind is some(shift) and is_shorter(shift, ahead) {
+    return Slip { way: :counterclockwise, shift }
+  }
+
+  Slip { way: :clockwise, shift: try ahead }
+}
+
+fn is_shorter(shift: Shift, best: Shift?) -> Bool {
+  if best is some(other) { shift.square() < other.square() } else { true }
+}
+
+fn shortest_shift(sides: [Segment], opening: [Wedge], wobble: Wobble) -> Shift? {
+  var best: Shift? = none
+  for down in -wobble..=wobble {
+    for across in -wobble..=wobble {
+      shift = Shift { across, down }
+      if shift.square() > wobble * wobble or not is_shorter(shift, best) { continue }
+      if contact(sides.map(side => shifted(side, shift)), opening) is none { best = shift }
+    }
+  }
+
+  best
+}
+
+fn shifted(side: Segment, shift: Shift) -> Segment {
+  (x, y) = (shift.across * nanometers_per_tenth, shift.down * nanometers_per_tenth)
+  Segment {
+    ..side,
+    from: End { x: side.from.x + x, y: side.from.y + y },
+    to: End { x: side.to.x + x, y: side.to.y + y },
+  }
+}
