@@ -4,7 +4,7 @@ import sim { always }
 import test_tabs { BrowserTab, css, open_blank_tab, open_tab, wait }
 import ./links { Shared }
 import ./player { cut_and_test, job_tab, stars }
-import ./rules/jobs { Job, best_poses }
+import ./rules/jobs { Job, best_poses, marks }
 import ./rules/wrench
 import ./words
 
@@ -169,7 +169,7 @@ fn cut_again(job: Job, places: [Place]) -> wrench.Wrench? {
   for i, it in places[..min(places.size, job.nuts().size)] { layout.put(i, it.x, it.y, it.degrees) }
   reached = layout.poses().map(it => Place { x: it.x, y: it.y, degrees: it.degrees })
   if reached != places { return none }
-  made = try wrench.cut(job, layout)
+  made = try wrench.cut(job, :plain, layout)
   if made.stars() > 0 { made } else { none }
 }
 
@@ -180,7 +180,7 @@ test "whatever is stored as each job's best, the page opens with just what that 
     var bests = Map<Text, Stored>()
     for i, job in Job.all {
       bests[job.name] = Stored {
-        area: [-1, 0, Int(job.par), Int(job.good), 9000][rng.below(5)],
+        area: [-1, 0, Int(marks(job, :plain).par), Int(marks(job, :plain).good), 9000][rng.below(5)],
         poses: damaged(job, Damage.all[(round + i) % Damage.all.size], edit rng),
       }
     }

@@ -3,7 +3,7 @@ import ./bench
 import ./outcome { Outcome }
 import ./paths
 import ./rig
-import ./rules/jobs { Job }
+import ./rules/jobs { Job, Marks }
 import ./rules/opening { Area }
 import ./saved
 import ./sharing { Keepsakes, LinkChoice }
@@ -37,7 +37,7 @@ pub view Panel() {
     }
     <footer>
       if not rig.is_open and bench.is_from_link { <LinkChoice/> }
-      <Gauge job={bench.job} area={bench.opening.area()}/>
+      <Gauge marks={jobs.marks(bench.job, :plain)} area={bench.opening.area()}/>
       if not rig.is_open and saved.book.best(bench.job) is some(best) {
         <p class="best">
           "Your best is {words.area(best.area)}."
@@ -67,7 +67,7 @@ view NutList() {
           </svg>
           <span class="name">{placed.nut.name}</span>
           if (rig.scene else :over).has_verdict(i) and rig.last_cut?.trials.get(i) is some(trial) {
-            <span class="verdict {trial.verdict.name}" class.past={not rig.is_open}>
+            <span class="verdict" class.gripped={trial.verdict == :gripped} class.past={not rig.is_open}>
               if not rig.is_open { "Last cut: " }
               {words.verdict(trial.verdict)}
             </span>
@@ -79,15 +79,15 @@ view NutList() {
 }
 
 // The bar runs from well under the third star's mark to well over the second's.
-view Gauge(job: Job, area: Area) {
-  live percent = (30.0 + 35.0 * F64(area - job.par) / F64(job.good - job.par)).clamp(0.0, 100.0)
+view Gauge(marks: Marks, area: Area) {
+  live percent = (30.0 + 35.0 * F64(area - marks.par) / F64(marks.good - marks.par)).clamp(0.0, 100.0)
 
   <div class="gauge">
     <p>"Opening" <strong class="area">{words.area(area)}</strong></p>
     <div class="bar"><div class="needle" style.left="{@percent.round_to(1)}%"></div></div>
     <p class="marks">
-      <span>"★★★ {words.round_figure(job.par)}"</span>
-      <span>"★★ {words.round_figure(job.good)}"</span>
+      <span>"★★★ {words.round_figure(marks.par)}"</span>
+      <span>"★★ {words.round_figure(marks.good)}"</span>
     </p>
   </div>
 }

@@ -30,7 +30,7 @@ tested claim if @is_playing and @last_cut is some(tested) and tested.stars() > 0
 
 pub fn cut() {
   if not @can_cut { return }
-  made = wrench.cut(bench.job, bench.layout) else panic("an opening with no flaw can be cut")
+  made = wrench.cut(bench.job, :plain, bench.layout) else panic("an opening with no flaw can be cut")
   @stars_before_cut = saved.book.stars(bench.job)
   @is_new_best = saved.enter(made)
   @last_cut = made

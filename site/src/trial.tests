@@ -169,7 +169,7 @@ test "in any test, each way's mark is at its jam, says if it was late, and is le
     var layout = job.first_layout()
     layout.arrange(best_poses(job)
       .map(it => Pose { ..it, degrees: (it.degrees + rng.below(5)) % 360 }))
-    made = wrench.cut(job, layout) else panic("it's one hole")
+    made = wrench.cut(job, :plain, layout) else panic("it's one hole")
     tab.visit("/?wrench={links.write(Shared { job, poses: layout.poses() })}")
     cut_and_test(tab)
     for i, trial in made.trials {

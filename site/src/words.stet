@@ -34,6 +34,7 @@ pub table verdict(it: Verdict) -> Str {
   :gripped => "Gripped"
   :loose   => "Too loose"
   :spins   => "Spins free"
+  :slips(_) => "Slips"
 }
 
 pub fn finding(nut: Nut, trial: Trial, play: Play) -> Text {
@@ -52,11 +53,11 @@ pub fn headline(wrench: Wrench) -> Text {
 }
 
 pub fn advice(wrench: Wrench) -> Text {
-  size = wrench.opening.area()
+  (size, marks) = (wrench.opening.area(), jobs.marks(wrench.job, wrench.mode))
   match wrench.stars() {
     0 => "If a nut slips, tuck it against a wall, or let one of its corners stick out."
-    1 => "It grips every nut. Trim {area(size - wrench.job.good)} for a second star."
-    2 => "It grips every nut. Trim {area(size - wrench.job.par)} for a third star."
+    1 => "It grips every nut. Trim {area(size - marks.good)} for a second star."
+    2 => "It grips every nut. Trim {area(size - marks.par)} for a third star."
     else => "It grips every nut, with hardly any room to spare."
   }
 }

@@ -2,7 +2,7 @@
 // let turn to the end of its play.
 import ./compass { Turn, full_turn }
 import ./cover { Wedge }
-import ./grip { Play, Way, contact, is_outside, reaches_metal, wedges_of }
+import ./grip { Play, Trial, Verdict, Way, contact, is_outside, reaches_metal, wedges_of }
 import ./outline { Placed }
 import ./plane { End, Place, Segment, Spot }
 
@@ -25,8 +25,30 @@ fn Shift.square(self) -> Int { @across * @across + @down * @down }
 
 pub fn Shift.in_millimeters(self) -> Spot { Spot { x: F64(@across), y: F64(@down) } / 10.0 }
 
+// Gives each placed nut its one trial in gloves, in the order that they're listed.
+pub fn try_all(placed: [Placed], play: Play, wobble: Wobble) -> List<Trial> {
+  plain = grip.try_all(placed, play)
+  List.filled_by(placed.size, i => {
+    if plain[i].verdict == :gripped {
+      Trial { ..plain[i], verdict: wobbled(placed, placed[i], play, wobble) }
+    } else {
+      plain[i]
+    }
+  })
+}
+
+// The verdict in gloves on a nut that's gripped without them.
+pub fn wobbled(placed: [Placed], nut: Placed, play: Play, wobble: Wobble) -> Verdict {
+  if shortest_slip(placed, nut, play, wobble) is some(slip) { :slips(slip) } else { :gripped }
+}
+
+// The trial that the same nut would have had without gloves.
+pub spec fn barehanded(trial: Trial) -> Trial {
+  if trial.verdict is :slips(_) { Trial { ..trial, verdict: :gripped } } else { trial }
+}
+
 // Returns none if no shift within the wobble clears the nut at either end of its play.
-pub fn shortest_slip(placed: [Placed], nut: Placed, play: Play, wobble: Wobble) -> Slip? {
+fn shortest_slip(placed: [Placed], nut: Placed, play: Play, wobble: Wobble) -> Slip? {
   opening = wedges_of(placed)
   ahead = shortest_shift(nut.sides(play), opening, wobble)
   behind = shortest_shift(nut.sides(full_turn - play), opening, wobble)

@@ -1,5 +1,5 @@
 import ./helpers { at, block, corners_of, cross, distance_to_border, encloses }
-import ./jobs { Job, tight_layout }
+import ./jobs { Job, Mode, tight_layout }
 import ./nuts
 
 // The last nut's slip, as its way and its shift.
@@ -104,8 +104,8 @@ test "a model that tries every shift agrees on the slip, in tight layouts of eve
   set_time_limit(480s)
   var kinds = Set<Way?>()
   for job in Job.all {
-    for seed in 0..3 {
-      placed = tight_layout(job, u64(seed))
+    for seed in 0..6 {
+      placed = tight_layout(job, u64(seed), mode: Mode.all[seed % 2])
       for i, nut in placed {
         wobble = [10, 5, 1][(seed + i) % 3]
         (found, all) =

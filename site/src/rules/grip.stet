@@ -2,6 +2,7 @@
 // center, a tenth of a degree at a time, until it meets metal.
 import ./compass { full_turn }
 import ./cover { Wedge, holds, holds_its_rim, is_clockwise, is_inside, uncovered, whole }
+import ./gloves { Slip }
 import ./outline { Placed, runs_clockwise }
 import ./plane { Fraction, Place, Segment, Spot, along, in_millimeters, place_on }
 
@@ -16,8 +17,9 @@ pub type Step = Int where 1 <= it <= full_turn
 
 pub type Way = clockwise | counterclockwise
 
-// A loose nut does jam in the end, but only after more than the allowed play.
-pub type Verdict = gripped | loose | spins
+// A loose nut does jam in the end, but only after more than the allowed play. A nut only slips in
+// gloves.
+pub type Verdict = gripped | loose | spins | slips(Slip)
 
 // The step in which the nut first met metal, and where that was.
 pub data Jam { turn: Step, spot: Spot }
@@ -28,6 +30,8 @@ pub data Trial { stops: Stops?, verdict: Verdict }
 
 // The stops that come within the play, which the bench shows before anything is cut.
 pub data Bites { clockwise: Jam?, counterclockwise: Jam? }
+
+pub fn Bites.has_both(self) -> Bool { @clockwise is not none and @counterclockwise is not none }
 
 // This defines the opening: there's metal everywhere but in the placed outlines.
 pub spec fn is_metal(placed: [Placed], place: Place) -> Bool {

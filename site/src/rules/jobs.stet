@@ -1,24 +1,52 @@
 // The repairs that the station needs, from the easiest to the hardest.
+import ./gloves { Wobble }
 import ./grip { Play }
 import ./layout { Layout }
 import ./nuts
 import ./opening { Area }
 import ./outline { Nut, Pose, Reach, blank_radius }
 
-// An opening earns a second star at `good` and a third at `par`. Each par is a little above the
-// best layout that a long search found, and jobs.tests has those layouts.
-pub table Job  | title: Str     | play: Play | good: Area | par: Area | leeway: Reach {
-  handrail     | "Handrail"     | 120        | 2750       | 2600      | blank_radius
-  solar_array  | "Solar array"  | 100        | 2500       | 2390      | blank_radius
-  coolant_pump | "Coolant pump" | 80         | 2900       | 2750      | blank_radius
-  airlock      | "Airlock"      | 80         | 2700       | 2600      | 1000
-  plumbing     | "Old plumbing" | 60         | 3220       | 3150      | blank_radius
-  antenna      | "Antenna"      | 50         | 2750       | 2580      | blank_radius
-  gyroscope    | "Gyroscope"    | 40         | 3550       | 3390      | 1000
-  everything   | "Everything"   | 30         | 3750       | 3550      | blank_radius
+// Each job can be done either way, and has separate stars for each.
+pub type Mode = plain | gloved
+
+// An opening earns a second star at `good` and a third at `par`.
+pub data Marks { good: Area, par: Area }
+
+pub table Job  | title: Str     | play: Play | wobble: Wobble | leeway: Reach {
+  handrail     | "Handrail"     | 120        | 10             | blank_radius
+  solar_array  | "Solar array"  | 100        | 10             | blank_radius
+  coolant_pump | "Coolant pump" | 80         | 10             | blank_radius
+  airlock      | "Airlock"      | 80         | 5              | 1000
+  plumbing     | "Old plumbing" | 60         | 5              | blank_radius
+  antenna      | "Antenna"      | 50         | 10             | blank_radius
+  gyroscope    | "Gyroscope"    | 40         | 1              | 1000
+  everything   | "Everything"   | 30         | 10             | blank_radius
 }
 
-claim every job: Job { job.par < job.good }
+// Each par is a little above the best layout that a long search found, and jobs.tests has those
+// layouts.
+pub table marks(job: Job, mode: Mode) -> Marks {
+  :handrail     | :plain  => Marks { good: 2750, par: 2600 }
+  :handrail     | :gloved => Marks { good: 2800, par: 2660 }
+  :solar_array  | :plain  => Marks { good: 2500, par: 2390 }
+  :solar_array  | :gloved => Marks { good: 2550, par: 2430 }
+  :coolant_pump | :plain  => Marks { good: 2900, par: 2750 }
+  :coolant_pump | :gloved => Marks { good: 2900, par: 2750 }
+  :airlock      | :plain  => Marks { good: 2700, par: 2600 }
+  :airlock      | :gloved => Marks { good: 2700, par: 2600 }
+  :plumbing     | :plain  => Marks { good: 3220, par: 3150 }
+  :plumbing     | :gloved => Marks { good: 3450, par: 3310 }
+  :antenna      | :plain  => Marks { good: 2750, par: 2580 }
+  :antenna      | :gloved => Marks { good: 2750, par: 2600 }
+  :gyroscope    | :plain  => Marks { good: 3550, par: 3390 }
+  :gyroscope    | :gloved => Marks { good: 3550, par: 3390 }
+  :everything   | :plain  => Marks { good: 3750, par: 3550 }
+  :everything   | :gloved => Marks { good: 3750, par: 3600 }
+}
+
+claim every job: Job {
+  every mode: Mode { marks(job, mode).par < marks(job, mode).good }
+}
 
 // The build makes the lists, so it would stop at a nut whose corners were out of order.
 const lists: List<List<Nut>> = Job.all.map(list_for)

@@ -62,7 +62,7 @@ pub fn Logbook.draft(self, job: Job) -> List<Pose> { @drafts.get(job.name) else 
 pub fn Logbook.best(self, job: Job) -> Best? { @bests.get(job.name) }
 
 pub fn Logbook.stars(self, job: Job) -> Stars {
-  @best(job).map(best => stars_for(job, best.area)) else 0
+  @best(job).map(best => stars_for(job, :plain, best.area)) else 0
 }
 
 pub fn Logbook.keep_draft(edit self, job: Job, poses: [Pose]) {
@@ -145,7 +145,7 @@ pub fn Logbook.recheck(edit self) -> List<Job> {
 
 fn as_earned(job: Job, best: Best?) -> Best? {
   poses = try best?.poses
-  Best { area: try starred_area(job, try job.laid_out(poses)), poses }
+  Best { area: try starred_area(job, :plain, try job.laid_out(poses)), poses }
 }
 
 // No star or area is left that its layout wouldn't earn if it were cut.
@@ -155,7 +155,7 @@ pub fn leaves_only_what_is_earned(take book: Logbook, job: Job) -> Bool {
   _ = book.recheck()
   best = book.best(job) else return book.stars(job) == 0
   layout = job.laid_out(best.poses) else return false
-  made = wrench.cut(job, layout) else return false
+  made = wrench.cut(job, :plain, layout) else return false
   best.area == made.opening.area() and book.stars(job) == made.stars()
 }
 
@@ -165,7 +165,7 @@ pub fn keeps_an_honest_best(take book: Logbook, job: Job, layout: Layout) -> Boo
   require job.is_its_layout(layout) and book.best(job)?.poses == layout.poses()
   claim result
 
-  made = wrench.cut(job, layout) else return true
+  made = wrench.cut(job, :plain, layout) else return true
   if made.stars() == 0 { return true }
   lost = book.recheck()
   book.best(job) == Best { area: made.opening.area(), poses: layout.poses() }

@@ -5,7 +5,7 @@ import ./wrench
 fn handrail(square_y: Int) -> Wrench {
   var layout = Layout(Job.handrail.nuts(), Job.handrail.leeway)
   layout.put(1, 0, square_y, 0)
-  wrench.cut(:handrail, layout) else panic("it's one hole")
+  wrench.cut(:handrail, :plain, layout) else panic("it's one hole")
 }
 
 test "the best is the first of the smallest wrenches that grip, with its own poses" {

@@ -1,7 +1,8 @@
 // Cuts a wrench from a layout, tries the job's nuts in it, and scores it.
 import ./border { are_the_walls }
+import ./gloves { barehanded }
 import ./grip { Trial, is_fair, shows_its_jams }
-import ./jobs { Job }
+import ./jobs { Job, Mode, marks }
 import ./layout { Layout }
 import ./loops { draws }
 import ./opening { Area, Opening }
@@ -11,6 +12,7 @@ pub type Stars = Int where 0 <= it <= 3
 
 pub type Wrench {
   pub readonly job: Job,
+  pub readonly mode: Mode,
   pub readonly placed: List<Placed>,
   pub readonly opening: Opening,
   pub readonly trials: List<Trial>,
@@ -22,28 +24,40 @@ pub type Wrench {
   // Every nut on the job's list has one verdict, and it's the right one for the job's play.
   claim @placed.map(it => it.nut) == @job.nuts()
   claim @trials.size == @placed.size
-  claim every i, nut in @placed { is_fair(@trials[i].verdict, @placed, nut, @job.play) }
+  claim every i, nut in @placed {
+    is_fair(barehanded(@trials[i]).verdict, @placed, nut, @job.play)
+  }
   // The angles and spots that it shows are where each nut first meets metal.
-  claim every i, nut in @placed { shows_its_jams(@trials[i], @placed, nut, @job.play) }
+  claim every i, nut in @placed {
+    shows_its_jams(barehanded(@trials[i]), @placed, nut, @job.play)
+  }
 
 // Returns none if the outlines don't make one hole.
-pub fn cut(job: Job, layout: Layout) -> Wrench? {
+pub fn cut(job: Job, mode: Mode, layout: Layout) -> Wrench? {
   require layout.placed.map(it => it.nut) == job.nuts()
   claim (result is none) == (Opening(layout.placed).flaw() is not none)
-  claim if result is some(wrench) { wrench.job == job and wrench.placed == layout.placed }
+  claim if result is some(wrench) {
+    wrench.job == job and wrench.mode == mode and wrench.placed == layout.placed
+  }
+
   claim never panics
   claim terminates
 
   opening = Opening(layout.placed)
   if opening.flaw() is not none { return none }
-  Wrench { job, placed: layout.placed, opening, trials: grip.try_all(layout.placed, job.play) }
+  trials = match mode {
+    :plain => grip.try_all(layout.placed, job.play)
+    :gloved => gloves.try_all(layout.placed, job.play, job.wobble)
+  }
+
+  Wrench { job, mode, placed: layout.placed, opening, trials }
 }
 
 // The area of the wrench that a layout would cut, or none if that wouldn't earn a star. It's
 // quicker than cutting, since no nut is twisted further than the play.
-pub fn starred_area(job: Job, layout: Layout) -> Area? {
+pub fn starred_area(job: Job, mode: Mode, layout: Layout) -> Area? {
   require layout.placed.map(it => it.nut) == job.nuts()
-  claim if cut(job, layout) is some(made) and made.stars() > 0 {
+  claim if cut(job, mode, layout) is some(made) and made.stars() > 0 {
     result == made.opening.area()
   } else {
     result is none
@@ -55,8 +69,10 @@ pub fn starred_area(job: Job, layout: Layout) -> Area? {
   opening = Opening(layout.placed)
   if opening.flaw() is not none { return none }
   for nut in layout.placed {
-    bites = grip.bites(layout.placed, nut, job.play)
-    if bites.clockwise is none or bites.counterclockwise is none { return none }
+    if not grip.bites(layout.placed, nut, job.play).has_both() { return none }
+    if mode == :gloved and gloves.wobbled(layout.placed, nut, job.play, job.wobble) != :gripped {
+      return none
+    }
   }
 
   opening.area()
@@ -64,7 +80,7 @@ pub fn starred_area(job: Job, layout: Layout) -> Area? {
 
 pub fn Wrench.stars(self) -> Stars {
   claim (result > 0) == every trial in @trials { trial.verdict == :gripped }
-  claim if result > 0 { result == stars_for(@job, @opening.area()) }
+  claim if result > 0 { result == stars_for(@job, @mode, @opening.area()) }
 
   // However small it is, a wrench never earns a star if a nut can get past its play untouched.
   claim if result > 0 {
@@ -74,13 +90,15 @@ pub fn Wrench.stars(self) -> Stars {
     }
   }
 
-  if @trials.all(trial => trial.verdict == :gripped) { stars_for(@job, @opening.area()) } else { 0 }
+  if @trials.any(trial => trial.verdict != :gripped) { return 0 }
+  stars_for(@job, @mode, @opening.area())
 }
 
 // What an opening of this size earns, if it grips every nut.
-pub fn stars_for(job: Job, area: Area) -> Stars {
+pub fn stars_for(job: Job, mode: Mode, area: Area) -> Stars {
   claim result >= 1
-  claim (result >= 2) == (area <= job.good) and (result == 3) == (area <= job.par)
+  claim (result >= 2) == (area <= marks(job, mode).good)
+  claim (result == 3) == (area <= marks(job, mode).par)
 
-  if area <= job.par { 3 } else if area <= job.good { 2 } else { 1 }
+  if area <= marks(job, mode).par { 3 } else if area <= marks(job, mode).good { 2 } else { 1 }
 }
