@@ -86,6 +86,24 @@ test "a best that's in separate holes is removed, though each nut is gripped in 
   expect stars(tab, 1) == "0 stars" and notices(tab).size == 1
 }
 
+const slipping = `{"area": 2598, "poses": [{}, {"y": 3000}]}`
+
+test "a gloved best that only passes the plain test is removed, and the plain one stays" {
+  tab = opened_with("\{\"bests\": \{\"handrail\": {slipping}, \"handrail in gloves\": {slipping}}}")
+  expect stars(tab, 1) == "3 stars"
+  expect notices(tab)
+    == ["Your best for Handrail in gloves no longer passes the test, so it was removed."]
+  tab.reload()
+  expect notices(tab).is_empty() and stars(tab, 1) == "3 stars"
+}
+
+test "the one notice says which of the lost bests were gloved" {
+  tab = opened_with(`{"bests": {"handrail": null, "antenna": 5, "antenna in gloves": {"area": 5}}}`)
+  expect notices(tab) == [
+    "Your bests for Antenna in gloves, Handrail and Antenna no longer pass the test, so they were removed.",
+  ]
+}
+
 test "eight honest bests are kept just as they were stored" {
   shared = Job.all.map(job => links.write(Shared { job, poses: best_poses(job) }))
   tab = opened_with(with_bests(shared.map(link => (link[..], 0))))
@@ -180,7 +198,9 @@ test "whatever is stored as each job's best, the page opens with just what that 
     var bests = Map<Text, Stored>()
     for i, job in Job.all {
       bests[job.name] = Stored {
-        area: [-1, 0, Int(marks(job, :plain).par), Int(marks(job, :plain).good), 9000][rng.below(5)],
+        area: [-1, 0, Int(marks(job, :plain).par), Int(marks(job, :plain).good), 9000][rng.below(
+          5
+        )],
         poses: damaged(job, Damage.all[(round + i) % Damage.all.size], edit rng),
       }
     }

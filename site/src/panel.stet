@@ -38,7 +38,7 @@ pub view Panel() {
     <footer>
       if not rig.is_open and bench.is_from_link { <LinkChoice/> }
       <Gauge marks={jobs.marks(bench.job, :plain)} area={bench.opening.area()}/>
-      if not rig.is_open and saved.book.best(bench.job) is some(best) {
+      if not rig.is_open and saved.book.best(bench.job, :plain) is some(best) {
         <p class="best">
           "Your best is {words.area(best.area)}."
           <button class="link" on.click={bench.arrange(best.poses)}>"Lay it out again"</button>

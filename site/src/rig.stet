@@ -25,13 +25,13 @@ tested claim if @is_open {
 // The show may be left at any moment, so the logbook has to have the wrench already, or a better
 // one.
 tested claim if @is_playing and @last_cut is some(tested) and tested.stars() > 0 {
-  saved.book.best(tested.job) is some(best) and best.area <= tested.opening.area()
+  saved.book.best(tested.job, tested.mode) is some(best) and best.area <= tested.opening.area()
 }
 
 pub fn cut() {
   if not @can_cut { return }
   made = wrench.cut(bench.job, :plain, bench.layout) else panic("an opening with no flaw can be cut")
-  @stars_before_cut = saved.book.stars(bench.job)
+  @stars_before_cut = saved.book.stars(bench.job, :plain)
   @is_new_best = saved.enter(made)
   @last_cut = made
   @scene = :cutting(0.0)
@@ -40,7 +40,7 @@ pub fn cut() {
 
 // A job's new stars are held back during the show, or they'd give its ending away.
 pub fn stars_to_show(job: Job) -> Stars {
-  if @is_playing and job == bench.job { @stars_before_cut } else { saved.book.stars(job) }
+  if @is_playing and job == bench.job { @stars_before_cut } else { saved.book.stars(job, :plain) }
 }
 
 // The bench has to match the wrench that's on show, so it only catches up once that's put away.

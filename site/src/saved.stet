@@ -1,7 +1,7 @@
 // The logbook, in the browser's storage.
 import storage
 import ./rules/jobs { Job }
-import ./rules/logbook { Logbook }
+import ./rules/logbook { Logbook, Lost }
 import ./rules/outline { Pose }
 import ./rules/wrench { Wrench }
 
@@ -21,8 +21,8 @@ task read_on_waking {
 pub fn keep_draft(job: Job, poses: [Pose]) { @slot.change(it => it.keep_draft(job, poses)) }
 
 // Where there's no logbook to check, this doesn't start one.
-pub fn recheck() -> List<Job> {
-  if @slot.found is none { [] } else { @slot.change(it => it.recheck()) }
+pub fn recheck() -> Lost {
+  if @slot.found is none { Lost {} } else { @slot.change(it => it.recheck()) }
 }
 
 pub fn enter(wrench: Wrench) -> Bool { @slot.change(it => it.enter(wrench)) }

@@ -1,7 +1,7 @@
 // How the page words its figures and findings.
 import ./rules/grip { Play, Stops, Trial, Verdict }
 import ./rules/jobs { Job }
-import ./rules/logbook { Logbook }
+import ./rules/logbook { Logbook, Lost }
 import ./rules/opening { Area, Flaw }
 import ./rules/outline { Nut, Pose }
 import ./rules/wrench { Wrench }
@@ -64,15 +64,17 @@ pub fn advice(wrench: Wrench) -> Text {
 
 // This is none until every job has been done.
 pub fn farewell(book: Logbook) -> Text? {
-  stars = Job.all.map(job => Int(book.stars(job)))
+  stars = Job.all.map(job => Int(book.stars(job, :plain)))
   if stars.has(0) { return none }
   "The whole station is repaired, with {stars.sum()} of {3 * stars.size} stars."
 }
 
-// This is none if no job lost its best.
-pub fn lost_bests(lost: [Job]) -> Text? {
-  last = (try lost.last()).title
-  others = lost[..lost.size - 1].map(job => job.title)
+// This is none if no job lost a best. The gloved ones come first, since a list that ended with "in
+// gloves" would seem to say that of them all.
+pub fn lost_bests(lost: Lost) -> Text? {
+  var others = lost.gloved.map(job => "{job.title} in gloves")
+  for job in lost.plain { others.push(job.title) }
+  last = try others.pop()
   if others.is_empty() {
     return "Your best for {last} no longer passes the test, so it was removed."
   }

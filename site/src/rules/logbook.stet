@@ -1,6 +1,6 @@
-// What's kept between visits: each job's layout as it was left, and the best wrench cut for it.
+// What's kept between visits: each job's layout as it was left, and the best wrenches cut for it.
 import json { Json }
-import ./jobs { Job }
+import ./jobs { Job, Mode }
 import ./layout { Layout }
 import ./opening { Area }
 import ./outline { Pose }
@@ -16,15 +16,19 @@ pub type Logbook {
   bests: Map<Text, Best> = Map(),
 }
   // Whatever else is done to a logbook, no job's best area grows, and no job loses a star.
-  claim every method except [recheck] {
+  claim every method except [recheck, recheck_in] {
     every job: Job {
-      if (old self).best(job) is some(before) {
-        @best(job) is some(after) and after.area <= before.area
+      every mode: Mode {
+        if (old self).best(job, mode) is some(before) {
+          @best(job, mode) is some(after) and after.area <= before.area
+        }
       }
     }
   }
-  claim every method except [recheck] {
-    every job: Job { @stars(job) >= (old self).stars(job) }
+  claim every method except [recheck, recheck_in] {
+    every job: Job {
+      every mode: Mode { @stars(job, mode) >= (old self).stars(job, mode) }
+    }
   }
 
 pub Logbook is Json
@@ -59,10 +63,16 @@ pub fn read(text: Str) -> Logbook? {
 
 pub fn Logbook.job(self) -> Job { Job.from_name(@last_job) else :handrail }
 pub fn Logbook.draft(self, job: Job) -> List<Pose> { @drafts.get(job.name) else [] }
-pub fn Logbook.best(self, job: Job) -> Best? { @bests.get(job.name) }
+pub fn Logbook.best(self, job: Job, mode: Mode) -> Best? { @bests.get(key(job, mode)) }
 
-pub fn Logbook.stars(self, job: Job) -> Stars {
-  @best(job).map(best => stars_for(job, :plain, best.area)) else 0
+// Gloved bests share the plain ones' map. A tab from before there were gloves keeps a name that it
+// doesn't know, where it would drop a new field.
+fn key(job: Job, mode: Mode) -> Text {
+  if mode == :gloved { "{job.name} in gloves" } else { job.name }
+}
+
+pub fn Logbook.stars(self, job: Job, mode: Mode) -> Stars {
+  @best(job, mode).map(best => stars_for(job, mode, best.area)) else 0
 }
 
 pub fn Logbook.keep_draft(edit self, job: Job, poses: [Pose]) {
@@ -75,100 +85,157 @@ pub fn Logbook.keep_draft(edit self, job: Job, poses: [Pose]) {
   @drafts[job.name] = poses
 }
 
-// Returns true if the wrench is the best yet for its job.
+// Returns true if the wrench is the best yet for its job, in the mode that it was cut in.
 pub fn Logbook.enter(edit self, wrench: Wrench) -> Bool {
   claim never panics
 
   // Only a wrench that grips every nut is entered, and no job ever loses a star.
-  claim if result { wrench.stars() > 0 } else { identical(self, old self) }
-  claim every job: Job { @stars(job) >= (old self).stars(job) }
-  claim @stars(wrench.job) >= wrench.stars()
-
-  // It's entered exactly when it's smaller than the best so far, so a tie keeps the earlier one.
-  spec is_smallest = if (old self).best(wrench.job) is some(best) {
-    wrench.opening.area() < best.area
-  } else {
-    true
+  claim if wrench.stars() == 0 { identical(self, old self) }
+  claim every job: Job {
+    every mode: Mode { @stars(job, mode) >= (old self).stars(job, mode) }
   }
 
-  claim result == (wrench.stars() > 0 and is_smallest)
+  claim @stars(wrench.job, wrench.mode) >= wrench.stars()
+  claim result == takes_over(wrench, wrench.mode, (old self).best(wrench.job, wrench.mode))
+  claim if not result and wrench.mode == :plain { identical(self, old self) }
 
   // What's kept is this wrench's own area and poses, and nothing else changes.
-  claim if result {
-    @best(wrench.job) is some(best)
-      and best.area == wrench.opening.area()
-      and best.poses == wrench.placed.map(it => it.pose)
+  spec own = Best { area: wrench.opening.area(), poses: wrench.placed.map(it => it.pose) }
+  claim every job: Job {
+    every mode: Mode {
+      if job == wrench.job and takes_over(wrench, mode, (old self).best(job, mode)) {
+        @best(job, mode) == own
+      } else {
+        @best(job, mode) == (old self).best(job, mode)
+      }
+    }
   }
 
-  claim every job: Job { job == wrench.job or @best(job) == (old self).best(job) }
   claim identical(self, Logbook { ..old self, bests: @bests })
 
-  area = wrench.opening.area()
   if wrench.stars() == 0 { return false }
-  if @best(wrench.job) is some(best) and best.area <= area { return false }
-  @bests[wrench.job.name] = Best { area, poses: wrench.placed.map(it => it.pose) }
+  best = Best { area: wrench.opening.area(), poses: wrench.placed.map(it => it.pose) }
+  if wrench.mode == :gloved { _ = @offer(wrench.job, :plain, best) }
+  @offer(wrench.job, wrench.mode, best)
+}
+
+// A gloved wrench counts in both modes, and a plain one only in its own. It has to be smaller than
+// the best so far, so a tie keeps the earlier one.
+spec fn takes_over(wrench: Wrench, mode: Mode, before: Best?) -> Bool {
+  wrench.stars() > 0
+    and (mode == :plain or wrench.mode == :gloved)
+    and if before is some(best) { wrench.opening.area() < best.area } else { true }
+}
+
+fn Logbook.offer(edit self, job: Job, mode: Mode, best: Best) -> Bool {
+  if @best(job, mode) is some(kept) and kept.area <= best.area { return false }
+  @bests[key(job, mode)] = best
   true
 }
 
-// Makes each best count for just what its layout earns now. Returns the jobs that lost theirs.
-pub fn Logbook.recheck(edit self) -> List<Job> {
-  claim every job: Job { as_earned(job, (old self).best(job)) returns _ }
-  claim every job: Job { @best(job) == as_earned(job, (old self).best(job)) }
+// The jobs that have lost each kind of best.
+pub data Lost { plain: List<Job> = [], gloved: List<Job> = [] }
+
+fn Lost.has(self, job: Job, mode: Mode) -> Bool {
+  if mode == :plain { @plain.has(job) } else { @gloved.has(job) }
+}
+
+// Makes each best count for just what its layout earns now, by its own test.
+pub fn Logbook.recheck(edit self) -> Lost {
   claim every job: Job {
-    result.has(job) == ((old self).best(job) is not none and @best(job) is none)
+    every mode: Mode { as_earned(job, mode, (old self).best(job, mode)) returns _ }
+  }
+
+  claim every job: Job {
+    every mode: Mode {
+      @best(job, mode) == as_earned(job, mode, (old self).best(job, mode))
+    }
+  }
+
+  claim every job: Job {
+    every mode: Mode {
+      result.has(job, mode) == ((old self).best(job, mode) is not none and @best(job, mode) is none)
+    }
   }
 
   claim identical(self, Logbook { ..old self, bests: @bests })
   claim never panics
   claim terminates
 
-  before = copy self
-  for i, job in Job.all {
-    invariant every other: Job {
-      if Int(other) < i { as_earned(other, before.best(other)) returns _ }
-    }
+  Lost { plain: @recheck_in(:plain), gloved: @recheck_in(:gloved) }
+}
 
-    invariant every other: Job {
-      @best(other)
-        == if Int(other) < i { as_earned(other, before.best(other)) } else { before.best(other) }
-    }
+fn Logbook.recheck_in(edit self, mode: Mode) -> List<Job> {
+  claim every job: Job { as_earned(job, mode, (old self).best(job, mode)) returns _ }
+  claim every job: Job {
+    @best(job, mode) == as_earned(job, mode, (old self).best(job, mode))
+  }
 
-    if as_earned(job, before.best(job)) is some(best) {
-      @bests[job.name] = best
-    } else {
-      _ = @bests.swap_remove(job.name)
+  claim every job: Job {
+    result.has(job) == ((old self).best(job, mode) is not none and @best(job, mode) is none)
+  }
+
+  claim every job: Job {
+    every other: Mode {
+      other == mode or @best(job, other) == (old self).best(job, other)
     }
   }
 
-  Job.all.filter(job => before.best(job) is not none and @best(job) is none)
+  claim identical(self, Logbook { ..old self, bests: @bests })
+
+  before = copy self
+  for i, job in Job.all {
+    invariant every other: Job {
+      if Int(other) < i { as_earned(other, mode, before.best(other, mode)) returns _ }
+    }
+
+    invariant every other: Job {
+      every kind: Mode {
+        @best(other, kind)
+          == if kind == mode and Int(other) < i {
+            as_earned(other, mode, before.best(other, mode))
+          } else {
+            before.best(other, kind)
+          }
+      }
+    }
+
+    if as_earned(job, mode, before.best(job, mode)) is some(best) {
+      @bests[key(job, mode)] = best
+    } else {
+      _ = @bests.swap_remove(key(job, mode))
+    }
+  }
+
+  Job.all.filter(job => before.best(job, mode) is not none and @best(job, mode) is none)
 }
 
-fn as_earned(job: Job, best: Best?) -> Best? {
+fn as_earned(job: Job, mode: Mode, best: Best?) -> Best? {
   poses = try best?.poses
-  Best { area: try starred_area(job, :plain, try job.laid_out(poses)), poses }
+  Best { area: try starred_area(job, mode, try job.laid_out(poses)), poses }
 }
 
 // No star or area is left that its layout wouldn't earn if it were cut.
-pub fn leaves_only_what_is_earned(take book: Logbook, job: Job) -> Bool {
+pub fn leaves_only_what_is_earned(take book: Logbook, job: Job, mode: Mode) -> Bool {
   claim result
 
   _ = book.recheck()
-  best = book.best(job) else return book.stars(job) == 0
+  best = book.best(job, mode) else return book.stars(job, mode) == 0
   layout = job.laid_out(best.poses) else return false
-  made = wrench.cut(job, :plain, layout) else return false
-  best.area == made.opening.area() and book.stars(job) == made.stars()
+  made = wrench.cut(job, mode, layout) else return false
+  best.area == made.opening.area() and book.stars(job, mode) == made.stars()
 }
 
 // A best whose layout earns a star is never lost, and has that layout's own area and stars,
 // whatever area was saved with it.
-pub fn keeps_an_honest_best(take book: Logbook, job: Job, layout: Layout) -> Bool {
-  require job.is_its_layout(layout) and book.best(job)?.poses == layout.poses()
+pub fn keeps_an_honest_best(take book: Logbook, job: Job, mode: Mode, layout: Layout) -> Bool {
+  require job.is_its_layout(layout) and book.best(job, mode)?.poses == layout.poses()
   claim result
 
-  made = wrench.cut(job, :plain, layout) else return true
+  made = wrench.cut(job, mode, layout) else return true
   if made.stars() == 0 { return true }
   lost = book.recheck()
-  book.best(job) == Best { area: made.opening.area(), poses: layout.poses() }
-    and book.stars(job) == made.stars()
-    and not lost.has(job)
+  book.best(job, mode) == Best { area: made.opening.area(), poses: layout.poses() }
+    and book.stars(job, mode) == made.stars()
+    and not lost.has(job, mode)
 }
