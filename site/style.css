@@ -13,6 +13,7 @@
   --text: #e8edf7;
   --faint: #9aa8c4;
   --gold: #ffc857;
+  --ice: #7fdcff;
   --good: #5fe3a1;
   --bad: #ff7d7d;
 }

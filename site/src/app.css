@@ -14,14 +14,23 @@ nav :global([role=tab]) {
 }
 nav :global([role=tab][aria-selected=true]) { background: var(--raised); border-color: var(--gold) }
 
+.gloves { display: flex; align-items: center; gap: 0.4rem; min-height: 2.25rem; cursor: pointer }
+.gloves input:checked { background-color: var(--ice) }
+
 .workshop { display: grid; grid-template: minmax(0, 1fr) / minmax(0, 1fr) 22rem; height: 100%; margin: 0; padding: 0 }
 .stage { position: relative; background: var(--space) }
 .window { position: relative; height: 100%; overflow: hidden }
 
+/* The title takes two lines, which leaves room for the switch. */
+@media (max-width: 62rem) {
+  header { column-gap: 0.5rem }
+  h1 { font-size: 1rem; line-height: 1.1 }
+  h1 span { display: block }
+}
+
 @media (max-width: 50rem) {
   .app { display: block; height: auto }
   header { column-gap: 0; padding-inline: 0.75rem }
-  h1 { font-size: 1.05rem }
   nav { order: 1; width: 100% }
   nav :global([role=tab]) { flex: 1; min-width: 0 }
   .workshop { display: block }

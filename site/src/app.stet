@@ -31,6 +31,7 @@ view Page() {
     <header>
       <h1>"One Wrench " <span>"for Everything"</span></h1>
       <JobTabs/>
+      <GlovesSwitch/>
       <Help/>
     </header>
     <main>
@@ -52,6 +53,18 @@ view Page() {
   </div>
 }
 
+view GlovesSwitch() {
+  <label class="gloves">
+    <input
+      type="checkbox"
+      role="switch"
+      checked={bench.mode == :gloved}
+      on.change={rig.switch_to(if checked { :gloved } else { :plain })}
+    />
+    "Gloves"
+  </label>
+}
+
 view JobTabs() {
   // The arrows go from tab to tab here, and mustn't nudge a nut as well.
   <nav on.keydown={if event.key.starts_with("Arrow") { event.stop_propagation() }}>
@@ -64,7 +77,7 @@ view JobTabs() {
     >
       view label(job) {
         "{Int(job) + 1}" <span class="sr-only">" {job.title}"</span>
-        <StarRow stars={rig.stars_to_show(job)}/>
+        <StarRow stars={rig.stars_to_show(job)} mode={bench.mode}/>
       }
     </tabs.Tabs>
   </nav>

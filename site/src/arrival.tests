@@ -95,6 +95,8 @@ test "a gloved best that only passes the plain test is removed, and the plain on
     == ["Your best for Handrail in gloves no longer passes the test, so it was removed."]
   tab.reload()
   expect notices(tab).is_empty() and stars(tab, 1) == "3 stars"
+  tab.click("Gloves")
+  expect stars(tab, 1) == "0 gloved stars" and tab.count(css(".best")) == 0
 }
 
 test "the one notice says which of the lost bests were gloved" {

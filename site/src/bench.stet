@@ -2,7 +2,7 @@
 import extra/undo
 import ./camera
 import ./gesture { Grab }
-import ./rules/jobs { Job }
+import ./rules/jobs { Job, Mode }
 import ./rules/layout { Layout }
 import ./rules/opening { Opening }
 import ./rules/outline { Pose }
@@ -20,6 +20,9 @@ pub var selected: Size = 1
 pub var framing = camera.wide
 var drag: Drag? = none
 var history = undo.History<Layout>.new()
+
+// The Gloves switch. It's only read from storage as the page opens, so it follows no other tab.
+pub var mode = saved.last_mode
 
 // A link's layout is kept apart from the player's own. It isn't saved, and follows no other tab.
 pub var is_from_link = false
@@ -53,6 +56,11 @@ pub fn open(job: Job) {
   @selected = 1
   take_up_saved()
   save()
+}
+
+pub fn set_mode(mode: Mode) {
+  @mode = mode
+  saved.keep_mode(mode)
 }
 
 // Puts the player's latest saved layout on the bench, with nothing to undo or redo.

@@ -8,6 +8,7 @@ h3.failed { color: var(--bad) }
 
 .stars { font-size: 0.7rem; line-height: 1; color: #3a4868 }
 .earned { color: var(--gold) }
+.gloved .earned { color: var(--ice) }
 .award { display: flex; align-items: center; justify-content: space-between }
 .award .stars { font-size: 2rem }
 

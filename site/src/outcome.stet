@@ -2,6 +2,7 @@
 import icons { Icon }
 import ./bench
 import ./rig
+import ./rules/jobs { Mode }
 import ./rules/wrench { Stars, Wrench }
 import ./saved
 import ./words
@@ -13,13 +14,13 @@ pub view Outcome() {
     } else if rig.is_open and rig.last_cut is some(wrench) {
       if wrench.stars() > 0 {
         <p class="award">
-          <StarRow stars={wrench.stars()}/>
+          <StarRow stars={wrench.stars()} mode={wrench.mode}/>
           if rig.is_new_best { <span class="badge">"Your best yet"</span> }
         </p>
       }
       <h3 class.failed={wrench.stars() == 0}>{words.headline(wrench)}</h3>
       <p class="advice">{words.advice(wrench)}</p>
-      if wrench.stars() > 0 and words.farewell(saved.book) is some(text) {
+      if wrench.stars() > 0 and words.farewell(saved.book, wrench.mode) is some(text) {
         <p class="farewell">{text}</p>
       }
     } else if bench.opening.flaw() is some(flaw) {
@@ -53,8 +54,8 @@ view NextSteps(is_done: Bool) {
   }
 }
 
-pub view StarRow(stars: Stars) {
-  <span class="stars" role="img" aria-label={stars.with_noun("star", "stars")}>
-    for i in 0..3 { <span class.earned={i < stars}>"★"</span> }
+pub view StarRow(stars: Stars, mode: Mode) {
+  <span class="stars" class.gloved={mode == :gloved} role="img" aria-label={words.stars(stars, mode)}>
+    for i in 0..3 { <span class.earned={i < stars}>{words.star_sign(mode)}</span> }
   </span>
 }

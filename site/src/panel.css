@@ -5,11 +5,12 @@
 .panel p, .panel h2 { margin: 0 }
 
 header { display: grid; grid-template-columns: 1fr auto; gap: 0.2rem 0.5rem; align-items: center }
-h2 { font-size: 1.45rem }
-.eyebrow, .briefing { grid-column: 1 / -1; color: var(--faint) }
+h2 { grid-column: 1; font-size: 1.45rem }
+.eyebrow, .briefing { color: var(--faint) }
 .eyebrow { font-size: 0.72rem; letter-spacing: 0.12em; text-transform: uppercase }
-.play { padding: 0.15rem 0.6rem; border: 1px solid var(--line); border-radius: 1rem; font-size: 0.85rem }
-.briefing { padding-top: 0.25rem; font-size: 0.92rem; line-height: 1.45 }
+.play, .wobble { padding: 0.15rem 0.6rem; border: 1px solid var(--line); border-radius: 1rem; font-size: 0.85rem; text-align: center }
+.wobble { color: var(--ice) }
+.briefing { grid-column: 1 / -1; padding-top: 0.25rem; font-size: 0.92rem; line-height: 1.45 }
 
 .nuts { display: grid; gap: 0.25rem; margin: 0; padding: 0; list-style: none }
 .nuts button {
@@ -42,6 +43,7 @@ footer {
   position: relative; height: 0.5rem; margin-block: 0.4rem; border-radius: 0.25rem;
   background: linear-gradient(to right, var(--gold) 30%, #8f7a48 30% 65%, var(--line) 65%);
 }
+.gloved .bar { background: linear-gradient(to right, var(--ice) 30%, #4a7f9a 30% 65%, var(--line) 65%) }
 .needle {
   position: absolute; top: -0.3rem; width: 0.5rem; height: 1.1rem; translate: -50%;
   border: 2px solid var(--panel); border-radius: 0.25rem; background: white;

@@ -3,7 +3,7 @@ import ./bench
 import ./outcome { Outcome }
 import ./paths
 import ./rig
-import ./rules/jobs { Job, Marks }
+import ./rules/jobs { Job, Mode }
 import ./rules/opening { Area }
 import ./saved
 import ./sharing { Keepsakes, LinkChoice }
@@ -13,6 +13,9 @@ pub view Panel() {
   <aside class="panel" aria-label="Job">
     <header>
       <p class="eyebrow">"Job {Int(bench.job) + 1} of {Job.all.size}"</p>
+      if bench.mode == :gloved {
+        <p class="wobble">"Wobble {words.round_figure(bench.job.wobble)} mm"</p>
+      }
       <h2>{bench.job.title}</h2>
       <p class="play">"Play ±{words.round_figure(bench.job.play)}°"</p>
       <p class="briefing">{jobs.briefing(bench.job)}</p>
@@ -37,10 +40,10 @@ pub view Panel() {
     }
     <footer>
       if not rig.is_open and bench.is_from_link { <LinkChoice/> }
-      <Gauge marks={jobs.marks(bench.job, :plain)} area={bench.opening.area()}/>
-      if not rig.is_open and saved.book.best(bench.job, :plain) is some(best) {
+      <Gauge job={bench.job} mode={bench.mode} area={bench.opening.area()}/>
+      if not rig.is_open and saved.book.best(bench.job, bench.mode) is some(best) {
         <p class="best">
-          "Your best is {words.area(best.area)}."
+          {words.best(best.area, bench.mode)}
           <button class="link" on.click={bench.arrange(best.poses)}>"Lay it out again"</button>
         </p>
       }
@@ -79,15 +82,16 @@ view NutList() {
 }
 
 // The bar runs from well under the third star's mark to well over the second's.
-view Gauge(marks: Marks, area: Area) {
-  live percent = (30.0 + 35.0 * F64(area - marks.par) / F64(marks.good - marks.par)).clamp(0.0, 100.0)
+view Gauge(job: Job, mode: Mode, area: Area) {
+  live marks = jobs.marks(job, mode)
+  live percent = (30.0 + 35.0 * F64(area - @marks.par) / F64(@marks.good - @marks.par)).clamp(0.0, 100.0)
 
-  <div class="gauge">
+  <div class="gauge" class.gloved={mode == :gloved}>
     <p>"Opening" <strong class="area">{words.area(area)}</strong></p>
     <div class="bar"><div class="needle" style.left="{@percent.round_to(1)}%"></div></div>
     <p class="marks">
-      <span>"★★★ {words.round_figure(marks.par)}"</span>
-      <span>"★★ {words.round_figure(marks.good)}"</span>
+      <span>"{words.star_sign(mode).repeat(3)} {words.round_figure(@marks.par)}"</span>
+      <span>"{words.star_sign(mode).repeat(2)} {words.round_figure(@marks.good)}"</span>
     </p>
   </div>
 }

@@ -1,5 +1,5 @@
 // What the page tests share: things that a player does, and things that they read.
-import test_tabs { BrowserTab, css }
+import test_tabs { BrowserTab, css, open_tab }
 
 pub const blank = css("#board")
 
@@ -56,6 +56,13 @@ pub fn put_square_in_hex(tab: BrowserTab, down: F64) {
 pub fn cut_and_test(tab: BrowserTab) {
   tab.click("Cut and test")
   tab.click("Skip to the verdicts")
+}
+
+// Opens one of the links that turn the switch off, and then turns it on.
+pub fn open_in_gloves(link: Str) -> BrowserTab {
+  tab = open_tab("/?wrench={link}")
+  if not tab.is_checked("Gloves") { tab.click("Gloves") }
+  tab
 }
 
 pub fn verdicts(tab: BrowserTab) -> List<Text> { tab.texts(css(".verdict")) }

@@ -1,6 +1,6 @@
 // The wrench that was last cut, and how far its test has been shown.
 import ./bench
-import ./rules/jobs { Job }
+import ./rules/jobs { Job, Mode }
 import ./rules/wrench { Stars, Wrench }
 import ./saved
 import ./show { Scene }
@@ -22,6 +22,9 @@ tested claim if @is_open {
   @last_cut is some(tested) and tested.job == bench.job and tested.placed == bench.layout.placed
 }
 
+// Verdicts are never shown under the other mode's switch.
+tested claim if @last_cut is some(tested) { tested.mode == bench.mode }
+
 // The show may be left at any moment, so the logbook has to have the wrench already, or a better
 // one.
 tested claim if @is_playing and @last_cut is some(tested) and tested.stars() > 0 {
@@ -30,8 +33,8 @@ tested claim if @is_playing and @last_cut is some(tested) and tested.stars() > 0
 
 pub fn cut() {
   if not @can_cut { return }
-  made = wrench.cut(bench.job, :plain, bench.layout) else panic("an opening with no flaw can be cut")
-  @stars_before_cut = saved.book.stars(bench.job, :plain)
+  made = wrench.cut(bench.job, bench.mode, bench.layout) else panic("an opening with no flaw can be cut")
+  @stars_before_cut = saved.book.stars(bench.job, bench.mode)
   @is_new_best = saved.enter(made)
   @last_cut = made
   @scene = :cutting(0.0)
@@ -40,7 +43,7 @@ pub fn cut() {
 
 // A job's new stars are held back during the show, or they'd give its ending away.
 pub fn stars_to_show(job: Job) -> Stars {
-  if @is_playing and job == bench.job { @stars_before_cut } else { saved.book.stars(job, :plain) }
+  if @is_playing and job == bench.job { @stars_before_cut } else { saved.book.stars(job, bench.mode) }
 }
 
 // The bench has to match the wrench that's on show, so it only catches up once that's put away.
@@ -89,4 +92,11 @@ pub fn open_job(job: Job) {
   @last_cut = none
   @scene = none
   bench.open(job)
+}
+
+pub fn switch_to(mode: Mode) {
+  if mode == bench.mode { return }
+  @last_cut = none
+  @scene = none
+  bench.set_mode(mode)
 }

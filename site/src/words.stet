@@ -1,6 +1,6 @@
 // How the page words its figures and findings.
 import ./rules/grip { Play, Stops, Trial, Verdict }
-import ./rules/jobs { Job }
+import ./rules/jobs { Job, Mode }
 import ./rules/logbook { Logbook, Lost }
 import ./rules/opening { Area, Flaw }
 import ./rules/outline { Nut, Pose }
@@ -20,6 +20,23 @@ pub fn round_figure(tenths: Int) -> Text {
 }
 
 fn decimal(tenths: Int) -> Text { (F64(tenths) / 10.0).to_fixed(1) }
+
+// A gloved star has its own shape as well as its own color.
+pub table star_sign(mode: Mode) -> Str {
+  :plain  => "★"
+  :gloved => "✦"
+}
+
+table star(mode: Mode) -> Str {
+  :plain  => "star"
+  :gloved => "gloved star"
+}
+
+pub fn stars(count: Int, mode: Mode) -> Text { count.with_noun(star(mode), "{star(mode)}s") }
+
+pub fn best(size: Area, mode: Mode) -> Text {
+  "Your {if mode == :gloved { "gloved best" } else { "best" }} is {area(size)}."
+}
 
 pub fn flaw(found: Flaw) -> Text {
   match found {
@@ -55,18 +72,19 @@ pub fn headline(wrench: Wrench) -> Text {
 pub fn advice(wrench: Wrench) -> Text {
   (size, marks) = (wrench.opening.area(), jobs.marks(wrench.job, wrench.mode))
   match wrench.stars() {
+    0 if wrench.mode == :gloved => "One wall won't hold a nut in gloves. Wedge it, or let its corners stick well out."
     0 => "If a nut slips, tuck it against a wall, or let one of its corners stick out."
-    1 => "It grips every nut. Trim {area(size - marks.good)} for a second star."
-    2 => "It grips every nut. Trim {area(size - marks.par)} for a third star."
+    1 => "It grips every nut. Trim {area(size - marks.good)} for a second {star(wrench.mode)}."
+    2 => "It grips every nut. Trim {area(size - marks.par)} for a third {star(wrench.mode)}."
     else => "It grips every nut, with hardly any room to spare."
   }
 }
 
 // This is none until every job has been done.
-pub fn farewell(book: Logbook) -> Text? {
-  stars = Job.all.map(job => Int(book.stars(job, :plain)))
-  if stars.has(0) { return none }
-  "The whole station is repaired, with {stars.sum()} of {3 * stars.size} stars."
+pub fn farewell(book: Logbook, mode: Mode) -> Text? {
+  earned = Job.all.map(job => Int(book.stars(job, mode)))
+  if earned.has(0) { return none }
+  "The whole station is repaired, with {earned.sum()} of {stars(3 * earned.size, mode)}."
 }
 
 // This is none if no job lost a best. The gloved ones come first, since a list that ended with "in

@@ -1,0 +1,170 @@
+// The Gloves switch, and what follows it.
+import test_tabs { BrowserTab, css, open_blank_tab, open_tab, wait }
+import ./links { Shared }
+import ./player { area, blank, center, cut_and_test, job_tab, open_in_gloves, stars, verdicts }
+import ./rules/jobs { Job, best_poses }
+
+with test_tabs
+
+// The first job's stars with the switch off and on. It's left as it was.
+fn both_stars(tab: BrowserTab) -> List<Text> {
+  var found = List<Text>()
+  for _ in 0..2 {
+    found.insert(if tab.is_checked("Gloves") { found.size } else { 0 }, stars(tab, 1) else "")
+    tab.click("Gloves")
+  }
+
+  found
+}
+
+test "a nut that slips earns no star of either kind, and a plain cut earns no gloved one" {
+  tab = open_in_gloves("handrail_0.0.0_0.30.0")
+  cut_and_test(tab)
+  expect verdicts(tab) == ["Gripped", "Slips"] and area(tab) == "259.8 mm²"
+  expect tab.texts(css(".outcome h3, .advice")) == [
+    "It grips 1 of 2",
+    "One wall won't hold a nut in gloves. Wedge it, or let its corners stick well out.",
+  ]
+
+  expect both_stars(tab) == ["0 stars", "0 gloved stars"]
+  tab.click("Gloves")
+  cut_and_test(tab)
+  expect both_stars(tab) == ["3 stars", "0 gloved stars"]
+}
+
+test "a wrench that grips in gloves earns both kinds of star, each by its own marks" {
+  tab = open_in_gloves("handrail_0.0.0_0.43.0")
+  cut_and_test(tab)
+  tab.click("Back to the bench")
+  tab.press("down")
+  cut_and_test(tab)
+  expect verdicts(tab) == ["Gripped", "Gripped"] and area(tab) == "266.6 mm²"
+  expect tab.texts(css(".advice")) == ["It grips every nut. Trim 0.6 mm² for a third gloved star."]
+  expect tab.texts(css(".award .gloved .earned")) == ["✦", "✦"]
+  expect both_stars(tab) == ["2 stars", "2 gloved stars"]
+}
+
+test "each job's card has its wobble and its gloved marks, only while the switch is on" {
+  tab = open_tab("/")
+  expect not tab.is_checked("Gloves") and tab.count(css(".wobble")) == 0
+  tab.click("Gloves")
+  for i, (wobble, good, par) in [
+    ("1", 280, 266), ("1", 255, 243), ("1", 290, 275), ("0.5", 270, 260), ("0.5", 345, 331),
+    ("1", 275, 260), ("0.1", 355, 339), ("1", 375, 360),
+  ] {
+    tab.click(job_tab(i + 1))
+    expect tab.texts(css(".wobble")) == ["Wobble {wobble} mm"]
+    expect tab.texts(css(".marks span")) == ["✦✦✦ {par}", "✦✦ {good}"]
+  }
+}
+
+// 272.6 is 47% of the way from 266 to 280.
+test "the needle goes by the gloved marks" {
+  tab = open_in_gloves("handrail_0.0.0_0.50.0")
+  expect (tab.attribute(css(".gauge .needle"), "style") else "").contains("46.5%")
+}
+
+test "a logbook from before gloves keeps its best, and gains a gloved one beside it" {
+  tab = open_blank_tab()
+  old_book = `{"last_job":"handrail","drafts":{},"bests":{"handrail":{"area":2598,"poses":[{"x":0,"y":0,"degrees":0},{"x":0,"y":3000,"degrees":0}]}}}`
+  tab.store(:local, "one-wrench", old_book)
+  tab.visit("/")
+  expect not tab.is_checked("Gloves") and stars(tab, 1) == "3 stars"
+  expect tab.count(css(".toasts [data-kind]")) == 0
+  tab.click("Gloves")
+  expect stars(tab, 1) == "0 gloved stars" and tab.count(css(".best")) == 0
+
+  tab.visit("/?wrench=handrail_0.0.342_25.-25.0")
+  if not tab.is_checked("Gloves") { tab.click("Gloves") }
+  cut_and_test(tab)
+  expect tab.is_visible("Your best yet")
+  tab.reload()
+  expect tab.is_checked("Gloves") and tab.has_text(css(".best"), "Your gloved best is 263.3 mm².")
+  tab.click("Lay it out again")
+  expect center(tab, 1) == "2.5 -2.5"
+  tab.click("Gloves")
+  expect tab.has_text(css(".best"), "Your best is 259.8 mm².")
+  tab.click("Lay it out again")
+  expect center(tab, 1) == "0 3"
+}
+
+test "the farewell counts the stars of the kind that was cut for" {
+  set_time_limit(120s)
+  tab = open_tab("/")
+  for job in Job.all {
+    tab.visit("/?wrench={links.write(Shared { job, poses: best_poses(job, mode: :gloved) })}")
+    if not tab.is_checked("Gloves") { tab.click("Gloves") }
+    cut_and_test(tab)
+    expect tab.is_visible(css(".award [aria-label='3 gloved stars']"))
+    expect tab.count(css(".farewell")) == if job == :everything { 1 } else { 0 }
+  }
+
+  expect tab.texts(css(".farewell"))
+    == ["The whole station is repaired, with 24 of 24 gloved stars."]
+  tab.click("Gloves")
+  cut_and_test(tab)
+  expect tab.texts(css(".farewell")) == ["The whole station is repaired, with 20 of 24 stars."]
+}
+
+test "switching at any point of a test returns to the bench, with no verdicts and no star lost" {
+  tab = open_in_gloves("handrail_0.0.0_0.44.0")
+  tab.click("Cut and test")
+  pause = each(0s, 4s, 10s)
+  wait(pause)
+  expect stars(tab, 1) == if pause < 10s { "0 gloved stars" } else { "2 gloved stars" }
+  tab.click("Gloves")
+  wait(10s)
+  expect center(tab, 1) == "0 4.4" and verdicts(tab).is_empty()
+  expect both_stars(tab) == ["2 stars", "2 gloved stars"]
+}
+
+test "switching at the bench clears the last cut's verdicts" {
+  tab = open_in_gloves("handrail_0.0.0_0.30.0")
+  cut_and_test(tab)
+  tab.click("Back to the bench")
+  expect verdicts(tab) == ["Last cut: Gripped", "Last cut: Slips"]
+  tab.click("Gloves")
+  expect verdicts(tab).is_empty()
+}
+
+test "switching moves no nut and leaves Undo and Redo alone, and the keys still work after it" {
+  tab = open_tab("/")
+  for key in ["left", "n", "right", "ctrl+z"] { tab.press(key) }
+  tab.click("Gloves")
+  expect center(tab, 0) == "-11 0" and center(tab, 1) == "13.9 0" and tab.is_enabled("Redo")
+  for key in ["ctrl+z", "right"] { tab.press(key) }
+  expect center(tab, 0) == "-10.9 0" and center(tab, 1) == "14 0"
+}
+
+test "the switch is remembered for the next visit, and doesn't follow another tab" {
+  (first, second) = (open_tab("/"), open_tab("/"))
+  first.click("Gloves")
+  first.press("left")
+  second.hide()
+  second.show()
+  expect center(second, 1) == "13.9 0" and not second.is_checked("Gloves")
+  second.press("left")
+  third = open_tab("/")
+  expect first.is_checked("Gloves") and third.is_checked("Gloves")
+  first.click("Gloves")
+  expect third.is_checked("Gloves") and not open_tab("/").is_checked("Gloves")
+}
+
+test "two tabs that cut at once, one of them in gloves, each keep their best" {
+  (first, second) =
+    (open_tab("/?wrench=handrail_0.0.0_0.30.0"), open_in_gloves("handrail_0.0.0_0.44.0"))
+  for tab in each([first, second], [second, first]) { tab.click("Cut and test") }
+  wait(10s)
+  expect stars(first, 1) == "3 stars" and stars(second, 1) == "2 gloved stars"
+  expect both_stars(open_tab("/")) == ["3 stars", "2 gloved stars"]
+}
+
+test "the switch works in a full browser, and starts off if what's stored is damaged" {
+  tab = open_blank_tab()
+  tab.store(:local, "one-wrench-gloves", "nonsense")
+  tab.visit("/")
+  expect not tab.is_checked("Gloves")
+  tab.set_storage_full(true)
+  tab.click("Gloves")
+  expect tab.is_checked("Gloves") and stars(tab, 1) == "0 gloved stars"
+}
