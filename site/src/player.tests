@@ -58,11 +58,6 @@ pub fn cut_and_test(tab: BrowserTab) {
   tab.click("Skip to the verdicts")
 }
 
-// Opens one of the links that turn the switch off, and then turns it on.
-pub fn open_in_gloves(link: Str) -> BrowserTab {
-  tab = open_tab("/?wrench={link}")
-  if not tab.is_checked("Gloves") { tab.click("Gloves") }
-  tab
-}
+pub fn open_in_gloves(layout: Str) -> BrowserTab { open_tab("/?wrench={layout}_gloves") }
 
 pub fn verdicts(tab: BrowserTab) -> List<Text> { tab.texts(css(".verdict")) }

@@ -50,7 +50,7 @@ pub view LinkChoice() {
 action copy_link() {
   skip if running
 
-  text = links.write(Shared { job: bench.job, poses: bench.layout.poses() })
+  text = links.write(Shared { job: bench.job, poses: bench.layout.poses(), mode: bench.mode })
   if await Clipboard.write("{window.origin}/?wrench={text}") {
     toasts.show("The link is copied.", kind: :success)
   } else {
@@ -74,6 +74,7 @@ pub fn open_link() {
   text = router.query("wrench") else return
   if links.read(text) is some(shared) {
     rig.open_job(shared.job)
+    rig.switch_to(shared.mode)
     bench.try_link(shared.poses)
   } else {
     toasts.show("That link doesn't describe a wrench.", kind: :error)

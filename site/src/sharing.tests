@@ -20,6 +20,34 @@ test "a friend who opens a copied link gets the same layout, and can keep it and
   expect center(friend, 1) == "-11 2.9"
 }
 
+test "a link sets the switch as its wrench was cut, and switching leaves its layout a link's" {
+  tab = open_tab("/?wrench=handrail_0.0.342_25.-25.0")
+  tab.click("Gloves")
+  cut_and_test(tab)
+  tab.click("Copy a link")
+  link = "/?wrench=handrail_0.0.342_25.-25.0_gloves"
+  expect (tab.copied() else "").ends_with(link)
+
+  friend = open_tab(link, browser: "friend")
+  expect friend.is_checked("Gloves") and friend.is_visible("Keep this layout")
+  friend.press("right")
+  friend.click("Gloves")
+  expect center(friend, 1) == "2.6 -2.5" and friend.is_visible("Keep this layout")
+  friend.click("Undo")
+  expect center(friend, 1) == "2.5 -2.5"
+  friend.click("Gloves")
+  friend.visit("/?wrench=handrail_0.0.0_0.30.0")
+  expect not friend.is_checked("Gloves")
+}
+
+test "the switch stays as a link set it, after its layout is put away or a broken link is opened" {
+  tab = open_tab("/?wrench=airlock_0.0.0_6.8.0_0.0.0_gloves")
+  tab.click("Back to my layout")
+  expect tab.is_checked("Gloves")
+  tab.visit(each("/", "/?wrench=airlock_0.0"))
+  expect tab.is_checked("Gloves")
+}
+
 test "Undo brings back the layout that a kept link replaced" {
   tab = open_tab("/")
   tab.press("left")

@@ -75,7 +75,7 @@ test "a logbook from before gloves keeps its best, and gains a gloved one beside
   expect stars(tab, 1) == "0 gloved stars" and tab.count(css(".best")) == 0
 
   tab.visit("/?wrench=handrail_0.0.342_25.-25.0")
-  if not tab.is_checked("Gloves") { tab.click("Gloves") }
+  tab.click("Gloves")
   cut_and_test(tab)
   expect tab.is_visible("Your best yet")
   tab.reload()
@@ -92,8 +92,9 @@ test "the farewell counts the stars of the kind that was cut for" {
   set_time_limit(120s)
   tab = open_tab("/")
   for job in Job.all {
-    tab.visit("/?wrench={links.write(Shared { job, poses: best_poses(job, mode: :gloved) })}")
-    if not tab.is_checked("Gloves") { tab.click("Gloves") }
+    tab.visit(
+      "/?wrench={links.write(Shared { job, poses: best_poses(job, mode: :gloved), mode: :gloved })}"
+    )
     cut_and_test(tab)
     expect tab.is_visible(css(".award [aria-label='3 gloved stars']"))
     expect tab.count(css(".farewell")) == if job == :everything { 1 } else { 0 }
