@@ -33,7 +33,8 @@ tested claim if @is_playing and @last_cut is some(tested) and tested.stars() > 0
 
 pub fn cut() {
   if not @can_cut { return }
-  made = wrench.cut(bench.job, bench.mode, bench.layout) else panic("an opening with no flaw can be cut")
+  made =
+    wrench.cut(bench.job, bench.mode, bench.layout) else panic("an opening with no flaw can be cut")
   @stars_before_cut = saved.book.stars(bench.job, bench.mode)
   @is_new_best = saved.enter(made)
   @last_cut = made
@@ -43,7 +44,11 @@ pub fn cut() {
 
 // A job's new stars are held back during the show, or they'd give its ending away.
 pub fn stars_to_show(job: Job) -> Stars {
-  if @is_playing and job == bench.job { @stars_before_cut } else { saved.book.stars(job, bench.mode) }
+  if @is_playing and job == bench.job {
+    @stars_before_cut
+  } else {
+    saved.book.stars(job, bench.mode)
+  }
 }
 
 // The bench has to match the wrench that's on show, so it only catches up once that's put away.

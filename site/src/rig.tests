@@ -1,5 +1,5 @@
 import test_tabs { BrowserTab, css, open_tab, role, wait }
-import ./player { job_tab, put_square_in_hex, selected, verdicts }
+import ./player { job_tab, open_in_gloves, put_square_in_hex, selected, verdicts }
 
 with test_tabs
 
@@ -73,4 +73,27 @@ test "a nut that has jammed drags the wrench round its own center" {
   tab.click("Cut and test")
   wait(4420ms)
   expect tab.count(css(".tool[transform^='rotate(2.'][transform$=' 0 3)']")) == 1
+}
+
+// After 12°, the square's first corner is at 57°, and 7 cos 57° is 3.813.
+test "the wrench slides off a nut that slips, which turns to the end of its play and stays there" {
+  tab = open_in_gloves("handrail_0.0.0_0.30.0")
+  tab.click("Cut and test")
+  for (pause, slide, corner, ruling) in [
+    (1s, "0 0", "", ""),
+    (3420ms, "0 0", "M4.115 8.663L", ""),
+    (900ms, "0 0.3", "M3.813 8.871L", "Slips"),
+    (1s, "0 0.3", "M3.813 8.871L", "Slips"),
+  ] {
+    wait(pause)
+    expect tab.attribute(css(".sliding"), "transform") == "translate({slide})"
+    expect corner.is_empty() or tab.count(css(".solid[d^='{corner}']")) == 1
+    expect tab.texts(css(".ruling")).join("") == ruling
+  }
+
+  // The marks go with the wrench, and the arcs stay round the nut.
+  expect tab.count(css(".stop[transform='translate(0 0.3)'] .travel[transform='translate(0 2.7)']"))
+    == 2
+  tab.click(css(".nuts .nut-0 button"))
+  expect tab.attribute(css(".sliding"), "transform") == "translate(0 0)"
 }

@@ -1,6 +1,7 @@
 // The timing of the show that follows a cut. It only acts out verdicts that are already settled.
 import ./rules/compass { full_turn }
-import ./rules/grip { Stops, Trial }
+import ./rules/gloves { Slip }
+import ./rules/grip { Play, Stops, Trial }
 import ./rules/loops { Loop }
 import ./rules/plane { Spot }
 
@@ -33,15 +34,34 @@ pub fn Scene.has_verdict(self, nut: Int) -> Bool {
 }
 
 // `turn` is the nut's twist in the opening, in tenths of a degree. Once it has jammed, it drags the
-// wrench round with it by `strain` degrees.
-pub data Motion { arrival: F64 = 1.0, turn: Int = 0, strain: F64 = 0.0 }
+// wrench round with it by `strain` degrees. If it slips, the wrench moves off it by `slide`.
+pub data Motion { arrival: F64 = 1.0, turn: Int = 0, strain: F64 = 0.0, slide: Spot = Spot {} }
 
-pub fn motion(trial: Trial, progress: F64) -> Motion {
+pub fn motion(trial: Trial, play: Play, progress: F64) -> Motion {
   arrival = eased(progress, 0.0, 0.14)
-  if trial.stops is some(stops) {
-    Motion { arrival, turn: back_and_forth(stops, progress), strain: tugs(progress) }
+  stops = trial.stops
+    else return Motion { arrival, turn: whole(F64(2 * full_turn) * eased(progress, 0.14, 1.0)) }
+  if trial.verdict is :slips(slip) {
+    Motion { ..slipping(slip, stops, play, progress), arrival }
   } else {
-    Motion { arrival, turn: whole(F64(2 * full_turn) * eased(progress, 0.14, 1.0)) }
+    Motion { arrival, turn: back_and_forth(stops, progress), strain: tugs(progress) }
+  }
+}
+
+// Once the show is over, a nut that slipped stays where that took it.
+pub fn at_rest(trial: Trial, play: Play) -> Motion {
+  if trial.verdict is :slips(_) { motion(trial, play, 1.0) } else { Motion {} }
+}
+
+// The nut jams and tugs the way that it slips. Then the wrench slides off, and it turns on.
+fn slipping(slip: Slip, stops: Stops, play: Play, progress: F64) -> Motion {
+  jam = if slip.way == :clockwise { stops.clockwise } else { stops.counterclockwise }
+  travel =
+    F64(jam.turn) * eased(progress, 0.14, 0.26) + F64(play - jam.turn) * eased(progress, 0.5, 0.7)
+  Motion {
+    turn: slip.way.sign() * whole(travel),
+    strain: F64(slip.way.sign()) * tugs(min(progress, 0.42)),
+    slide: slip.shift.in_millimeters() * -eased(progress, 0.42, 0.6),
   }
 }
 

@@ -1,4 +1,5 @@
-import ./rules/grip { Jam }
+import ./rules/gloves { Shift }
+import ./rules/grip { Jam, Way }
 
 test "every nut has one scene, in order, and its verdict never goes away" {
   var tried = List<Int>(), verdicts = 0
@@ -19,7 +20,7 @@ test "a nut is shown going just as far as its jams, and it moves the wrench only
     counterclockwise: Jam { turn: 130, spot: Spot {} },
   }
 
-  motions = List.filled_by(101, i => motion(Trial { stops, verdict: :loose }, F64(i) / 100.0))
+  motions = List.filled_by(101, i => motion(Trial { stops, verdict: :loose }, 120, F64(i) / 100.0))
   turns = motions.map(it => it.turn)
   expect turns.max() == 50 and turns.min() == -130 and turns.last() == 0
   expect Set.of(motions.filter(it => it.strain > 0.0).map(it => it.turn)) == Set.of([50])
@@ -28,7 +29,27 @@ test "a nut is shown going just as far as its jams, and it moves the wrench only
 
 test "a nut that spins goes round twice, and never moves the wrench" {
   spinner = Trial { stops: none, verdict: :spins }
-  expect motion(spinner, 1.0) == Motion { turn: 7200 } and motion(spinner, 0.33).strain == 0.0
+  expect motion(spinner, 120, 1.0) == Motion { turn: 7200 }
+    and motion(spinner, 120, 0.33).strain == 0.0
+}
+
+test "a nut that slips only gets past its jam once the wrench slides, and is done by its verdict" {
+  stops = Stops {
+    clockwise: Jam { turn: 50, spot: Spot {} },
+    counterclockwise: Jam { turn: 70, spot: Spot {} },
+  }
+
+  (way, jam, end) = each((Way.clockwise, 50, 120), (Way.counterclockwise, -70, -120))
+  trial = Trial { stops, verdict: :slips(Slip { way, shift: Shift { across: 3, down: -9 } }) }
+  for i in 0..=100 {
+    now = motion(trial, 120, F64(i) / 100.0)
+    expect now.turn * end >= 0 and (now.turn.abs() <= jam.abs() or now.slide.y > 0.0)
+    expect now.strain == 0.0 or (now.turn == jam and now.strain * F64(end) > 0.0)
+  }
+
+  for last in [motion(trial, 120, verdict_at), at_rest(trial, 120)] {
+    expect last.turn == end and last.slide == Spot { x: -0.3, y: 0.9 }
+  }
 }
 
 test "the torch moves along the border at an even speed" {

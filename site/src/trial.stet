@@ -16,10 +16,10 @@ pub view TestRig(wrench: Wrench, scene: Scene) {
   live hole = paths.hole(wrench.opening)
   live placed = wrench.placed[bench.selected]
   live trial = wrench.trials[bench.selected]
-  live motion = if scene is :trying(_, progress) {
-    show.motion(@trial, progress)
-  } else {
-    Motion {}
+  live motion = match scene {
+    :cutting(_) | :clearing(_) => Motion {}
+    :trying(_, progress) => show.motion(@trial, wrench.job.play, progress)
+    :over => show.at_rest(@trial, wrench.job.play)
   }
 
   live has_verdict = scene.has_verdict(bench.selected)
@@ -30,8 +30,10 @@ pub view TestRig(wrench: Wrench, scene: Scene) {
       class="tool"
       transform="rotate({@motion.strain.round_to(2)} {paths.pair(paths.center(@placed.pose))})"
     >
-      <scenery.Metal job={wrench.job} hole={@hole}/>
-      <path class="cut-edge" d={@hole}/>
+      <g class="sliding" transform="translate({paths.pair(@motion.slide)})">
+        <scenery.Metal job={wrench.job} hole={@hole}/>
+        <path class="cut-edge" d={@hole}/>
+      </g>
       match scene {
         :cutting(progress) => <Cutting opening={wrench.opening} progress={progress}/>
         :clearing(progress) => <Slug opening={wrench.opening} progress={progress}/>
@@ -39,7 +41,7 @@ pub view TestRig(wrench: Wrench, scene: Scene) {
           <SolidNut placed={@placed} turn={@motion.turn}/>
           <Dial placed={@placed} play={wrench.job.play} turn={@motion.turn}/>
           if @has_verdict {
-            <Findings placed={@placed} trial={@trial} play={wrench.job.play}/>
+            <Findings placed={@placed} trial={@trial} play={wrench.job.play} slide={@motion.slide}/>
           }
         </g>
       }
@@ -64,7 +66,7 @@ pub view Caption(wrench: Wrench, scene: Scene) {
     match scene {
       :cutting(_) | :clearing(_) => "Cutting…"
       :trying(index, _) => "Test {index + 1} of {wrench.placed.size}: {@nut.name}"
-      :over => "{words.finding(@nut, wrench.trials[bench.selected], wrench.job.play)}"
+      :over => "{words.finding(@nut, wrench.trials[bench.selected], wrench.job)}"
     }
   </p>
 }
@@ -93,29 +95,38 @@ view Dial(placed: Placed, play: Play, turn: Int) {
 }
 
 // How far the nut got each way, and where it met metal.
-view Findings(placed: Placed, trial: Trial, play: Play) {
+view Findings(placed: Placed, trial: Trial, play: Play, slide: Spot) {
   live center = paths.center(placed.pose)
 
   if trial.stops is some(stops) {
-    <Stop placed={placed} jam={stops.clockwise} way={:clockwise} play={play}/>
-    <Stop placed={placed} jam={stops.counterclockwise} way={:counterclockwise} play={play}/>
+    <Stop placed={placed} jam={stops.clockwise} way={:clockwise} play={play} slide={slide}/>
+    <Stop
+      placed={placed}
+      jam={stops.counterclockwise}
+      way={:counterclockwise}
+      play={play}
+      slide={slide}
+    />
   } else {
     <circle class="swept" cx={@center.x} cy={@center.y} r={paths.millimeters(placed.nut.reach())}/>
   }
 }
 
-view Stop(placed: Placed, jam: Jam, way: Way, play: Play) {
-  live sign = if way == :clockwise { 1 } else { -1 }
-
+// A jam is a place on the wrench, and slides with it. Its arc stays on the nut's dial.
+view Stop(placed: Placed, jam: Jam, way: Way, play: Play, slide: Spot) {
   // SVG draws nothing for an arc that ends where it began.
   live travel = min(jam.turn, full_turn - 1)
 
-  <g class="stop {way.name}" class.late={jam.turn > play}>
-    <path class="jammed" d={paths.outline(placed, turn: @sign * jam.turn)}/>
+  <g
+    class="stop {way.name}"
+    class.late={jam.turn > play}
+    transform="translate({paths.pair(slide)})"
+  >
+    <path class="jammed" d={paths.outline(placed, turn: way.sign() * jam.turn)}/>
     <path
       class="travel"
-      d={paths.arc(gesture.ring_radius(placed), 0, @sign * @travel)}
-      transform="translate({paths.pair(paths.center(placed.pose))})"
+      d={paths.arc(gesture.ring_radius(placed), 0, way.sign() * @travel)}
+      transform="translate({paths.pair(paths.center(placed.pose) - slide)})"
     />
     <Mark spot={jam.spot} way={way}/>
   </g>

@@ -1,6 +1,8 @@
 import random
 import test_tabs { BrowserTab, css, open_tab, role }
-import ./player { job_tab, center, cut_and_test, put_square_in_hex, selected, start_drag, verdicts }
+import ./player {
+  job_tab, center, cut_and_test, open_in_gloves, put_square_in_hex, selected, start_drag, verdicts,
+}
 import ./links { Shared }
 import ./rules/jobs { Job, best_poses }
 import ./rules/outline { Pose }
@@ -139,6 +141,34 @@ test "a nut can't pass through metal between two steps of its twist" {
     expect caption(tab).starts_with("{name}: meets metal after {finding} counterclockwise")
     expect tab.texts(css(".ruling")) == ["Gripped"]
   }
+}
+
+test "a slip's finding has its way and the length of its shortest shift" {
+  for (layout, verdict, finding) in [
+    ("0.30.0", "Slips", "slips clockwise with 0.30 mm, and the wobble is 1 mm."),
+    ("0.43.0", "Slips", "slips clockwise with 1.00 mm, and the wobble is 1 mm."),
+    ("-11.40.19", "Slips", "slips counterclockwise with 0.95 mm, and the wobble is 1 mm."),
+    ("-10.19.55", "Slips", "slips clockwise with 0.00 mm, and the wobble is 1 mm."),
+    (
+      "0.20.0",
+      "Too loose",
+      "meets metal after 27.1° clockwise and 27.1° counterclockwise, with 12° allowed.",
+    ),
+    ("0.0.0", "Spins free", "a full turn without meeting metal."),
+  ] {
+    tab = open_in_gloves("handrail_0.0.0_{layout}")
+    cut_and_test(tab)
+    expect verdicts(tab) == ["Gripped", verdict] and caption(tab) == "Square: {finding}"
+  }
+}
+
+test "the best plain wrench for everything grips five of seven in gloves" {
+  tab = open_in_gloves("everything_0.0.0_3.-4.228_-5.9.233_-2.-2.5_-13.7.141_-11.5.157_15.4.261")
+  cut_and_test(tab)
+  expect outcome(tab)[0] == "It grips 5 of 7"
+  expect caption(tab).starts_with("Ratchet: slips counterclockwise with 0.10 mm,")
+  tab.press("n")
+  expect caption(tab).starts_with("Worn nut: slips clockwise with 0.10 mm,")
 }
 
 test "two marks at the very same spot can both be seen" {

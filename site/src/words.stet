@@ -1,5 +1,6 @@
 // How the page words its figures and findings.
-import ./rules/grip { Play, Stops, Trial, Verdict }
+import ./rules/gloves { Slip }
+import ./rules/grip { Stops, Trial, Verdict }
 import ./rules/jobs { Job, Mode }
 import ./rules/logbook { Logbook, Lost }
 import ./rules/opening { Area, Flaw }
@@ -54,10 +55,18 @@ pub table verdict(it: Verdict) -> Str {
   :slips(_) => "Slips"
 }
 
-pub fn finding(nut: Nut, trial: Trial, play: Play) -> Text {
+pub fn finding(nut: Nut, trial: Trial, job: Job) -> Text {
+  if trial.verdict is :slips(slip) {
+    return "{nut.name}: slips {how(slip)}, and the wobble is {round_figure(job.wobble)} mm."
+  }
+
   stops = trial.stops else return "{nut.name}: a full turn without meeting metal."
   "{nut.name}: meets metal after {angle(stops.clockwise.turn)} clockwise"
-    + " and {angle(stops.counterclockwise.turn)} counterclockwise, with {round_figure(play)}° allowed."
+    + " and {angle(stops.counterclockwise.turn)} counterclockwise, with {round_figure(job.play)}° allowed."
+}
+
+fn how(slip: Slip) -> Text {
+  "{slip.way.name} with {slip.shift.in_millimeters().length().to_fixed(2)} mm"
 }
 
 pub fn headline(wrench: Wrench) -> Text {

@@ -17,6 +17,8 @@ pub type Step = Int where 1 <= it <= full_turn
 
 pub type Way = clockwise | counterclockwise
 
+pub fn Way.sign(self) -> Int { if self == :clockwise { 1 } else { -1 } }
+
 // A loose nut does jam in the end, but only after more than the allowed play. A nut only slips in
 // gloves.
 pub type Verdict = gripped | loose | spins | slips(Slip)
