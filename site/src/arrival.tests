@@ -21,7 +21,8 @@ fn opened_with(stored: Str, address: Str = "/") -> BrowserTab {
 fn with_bests(bests: [(Str, Int)]) -> Text {
   entries = bests.map(((link, area)) => {
     shared = links.read(link) else panic("not a link: {link}")
-    "\"{shared.job.name}\": {json.fill(`{"area": ?, "poses": ?}`, area, shared.poses)}"
+    name = if shared.mode == :gloved { "{shared.job.name} in gloves" } else { shared.job.name }
+    "\"{name}\": {json.fill(`{"area": ?, "poses": ?}`, area, shared.poses)}"
   })
 
   "\{\"bests\": \{{entries.join(", ")}}}"

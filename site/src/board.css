@@ -20,3 +20,14 @@
 .ring { fill: none; stroke: var(--nut); stroke-width: 0.1; opacity: 0.65 }
 .knob circle { fill: var(--nut); stroke: #101d45; stroke-width: 0.14 }
 .knob path { fill: none; stroke: #101d45; stroke-width: 0.17; stroke-linecap: round; stroke-linejoin: round }
+
+.slipped { fill: none; stroke: var(--bad); stroke-width: 0.2; stroke-linejoin: round }
+.forecast {
+  position: absolute; inset: auto 0.75rem 0.75rem auto; max-width: calc(100% - 12rem); margin: 0; padding: 0.4rem 0.75rem;
+  border: 1px solid; border-radius: 12px; background: rgb(14 21 38 / 0.92); color: var(--good); pointer-events: none;
+}
+.forecast.slips { color: var(--bad) }
+
+@media (max-width: 50rem) {
+  .forecast { inset: auto 0 0; max-width: none; padding: 0.1rem 0; border: 0; border-radius: 0; font-size: 0.75rem; text-align: center }
+}

@@ -2,15 +2,22 @@
 import ./bench
 import ./gesture { Grab }
 import ./paths
+import ./rules/gloves { Slip }
 import ./rules/grip { Jam }
 import ./rules/outline { Placed }
 import ./rules/plane { Spot }
 import ./scenery
+import ./words
 
 pub view Board() {
   var hover: Spot? = none
   live target = if bench.is_dragging { none } else { grab_at(try @hover, 1.6) }
   live bites = grip.bites(bench.layout.placed, bench.current, bench.job.play)
+  live forecast = if bench.mode == :gloved {
+    gloves.foretold(@bites, bench.layout.placed, bench.current, bench.job.play, bench.job.wobble)
+  } else {
+    none
+  }
 
   <svg
     id="board"
@@ -57,11 +64,17 @@ pub view Board() {
       <circle class="island" cx={island.middle().x} cy={island.middle().y} r="1.4"/>
     }
     <g class="ghosts"><Twisted placed={bench.current}/></g>
+    if @forecast is some(:slips(slip)) { <Slipped placed={bench.current} slip={slip}/> }
     // The red dot is smaller and on top, so both show even when they're at the same spot.
     <BiteMark jam={@bites.clockwise} radius={0.85} class="clockwise"/>
     <BiteMark jam={@bites.counterclockwise} radius={0.45} class="counterclockwise"/>
     <Handle placed={bench.current}/>
   </svg>
+  <div role="status" aria-busy={bench.is_dragging}>
+    if @forecast is some(verdict) {
+      <p class="forecast" class.slips={verdict != :gripped}>{words.forecast(bench.current.nut, verdict)}</p>
+    }
+  </div>
 }
 
 fn grab_at(spot: Spot, slack: F64) -> Grab? {
@@ -86,6 +99,15 @@ fn turn_by_wheel(event: PointerEvent) {
 view Twisted(placed: Placed) {
   <path class="clockwise" d={paths.outline(placed, turn: bench.job.play)}/>
   <path class="counterclockwise" d={paths.outline(placed, turn: -bench.job.play)}/>
+}
+
+// The selected nut at the end of its play, where its shortest shift would take it.
+view Slipped(placed: Placed, slip: Slip) {
+  <path
+    class="slipped"
+    d={paths.outline(placed, turn: slip.way.sign() * bench.job.play)}
+    transform="translate({paths.pair(slip.shift.in_millimeters())})"
+  />
 }
 
 // A dot marks where the test will find that the nut first meets metal. The dashed outlines can't

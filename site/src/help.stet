@@ -43,11 +43,18 @@ view Rules() {
       </li>
       <li>
         <strong>"Test. "</strong>
-        "Each nut is twisted about its own center. It's gripped if it meets metal within the job's play, both ways."
+        "Each nut is twisted about its own center. Without gloves, it's gripped if it meets metal within the job's play, both ways."
       </li>
     </ol>
     <p>
       "Grip every nut for one star. The smaller the opening, the more you earn, but a big nut can erase the corners that held a little one."
+    </p>
+    <p>
+      <strong>"Gloves "</strong>
+      "make a harder test, with its own stars (✦), since the wrench wobbles. A nut that would be gripped slips instead if, at either end of its play, a shift within the job's wobble clears it of all metal. A wrench that grips in gloves earns plain stars too."
+    </p>
+    <p>
+      "In gloves, when the selected nut has both dots, the bench says whether it would slip, and a solid red outline shows where to."
     </p>
   </section>
 }

@@ -29,6 +29,7 @@ h2 { grid-column: 1; font-size: 1.45rem }
 .legend span { color: var(--text); white-space: nowrap }
 .legend span::before { content: "● "; color: var(--way) }
 .legend .ring, .legend .dot { --way: var(--good) }
+.legend .slip::before { content: "◇ " / ""; color: var(--bad); font-weight: 700 }
 .legend .ring::before { content: "↻ " / ""; font-weight: 700 }
 
 /* In a short window the list scrolls, and the main button stays in sight. */

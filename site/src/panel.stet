@@ -28,6 +28,7 @@ pub view Panel() {
         " and "
         <span class="dot">"counterclockwise"</span>
         ". A red one came after the play."
+        if bench.mode == :gloved { " In gloves, a nut with two green ones can still slip." }
       </p>
     } else {
       <p class="legend">
@@ -35,7 +36,13 @@ pub view Panel() {
         <span class="clockwise">"clockwise"</span>
         " and "
         <span class="counterclockwise">"counterclockwise"</span>
-        ". With both, it's gripped."
+        if bench.mode == :gloved {
+          ". With both, it's gripped unless it would slip. A solid red outline shows "
+          <span class="slip">"where it would slip to"</span>
+          "."
+        } else {
+          ". With both, it's gripped."
+        }
       </p>
     }
     <footer>

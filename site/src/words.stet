@@ -65,6 +65,11 @@ pub fn finding(nut: Nut, trial: Trial, job: Job) -> Text {
     + " and {angle(stops.counterclockwise.turn)} counterclockwise, with {round_figure(job.play)}° allowed."
 }
 
+pub fn forecast(nut: Nut, foretold: Verdict) -> Text {
+  :slips(slip) = foretold else return "{nut.name} wouldn't slip."
+  "{nut.name} would slip {how(slip)}."
+}
+
 fn how(slip: Slip) -> Text {
   "{slip.way.name} with {slip.shift.in_millimeters().length().to_fixed(2)} mm"
 }

@@ -2,7 +2,7 @@
 // let turn to the end of its play.
 import ./compass { Turn, full_turn }
 import ./cover { Wedge }
-import ./grip { Play, Trial, Verdict, Way, contact, is_outside, reaches_metal, wedges_of }
+import ./grip { Bites, Play, Trial, Verdict, Way, contact, is_outside, reaches_metal, wedges_of }
 import ./outline { Placed }
 import ./plane { End, Place, Segment, Spot }
 
@@ -37,8 +37,13 @@ pub fn try_all(placed: [Placed], play: Play, wobble: Wobble) -> List<Trial> {
   })
 }
 
+// What the bench says of a nut that has these bites. It says nothing unless there are both.
+pub fn foretold(bites: Bites, placed: [Placed], nut: Placed, play: Play, wobble: Wobble) -> Verdict? {
+  if bites.has_both() { wobbled(placed, nut, play, wobble) } else { none }
+}
+
 // The verdict in gloves on a nut that's gripped without them.
-pub fn wobbled(placed: [Placed], nut: Placed, play: Play, wobble: Wobble) -> Verdict {
+fn wobbled(placed: [Placed], nut: Placed, play: Play, wobble: Wobble) -> Verdict {
   if shortest_slip(placed, nut, play, wobble) is some(slip) { :slips(slip) } else { :gripped }
 }
 

@@ -69,10 +69,13 @@ pub fn starred_area(job: Job, mode: Mode, layout: Layout) -> Area? {
   opening = Opening(layout.placed)
   if opening.flaw() is not none { return none }
   for nut in layout.placed {
-    if not grip.bites(layout.placed, nut, job.play).has_both() { return none }
-    if mode == :gloved and gloves.wobbled(layout.placed, nut, job.play, job.wobble) != :gripped {
-      return none
+    bites = grip.bites(layout.placed, nut, job.play)
+    is_gripped = match mode {
+      :plain => bites.has_both()
+      :gloved => gloves.foretold(bites, layout.placed, nut, job.play, job.wobble) == :gripped
     }
+
+    if not is_gripped { return none }
   }
 
   opening.area()
