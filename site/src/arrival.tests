@@ -4,7 +4,7 @@ import sim { always }
 import test_tabs { BrowserTab, css, open_blank_tab, open_tab, wait }
 import ./links { Shared }
 import ./player { cut_and_test, job_tab, stars }
-import ./rules/jobs { Job, best_poses, marks }
+import ./rules/jobs { Job, Mode, best_poses, marks }
 import ./rules/wrench
 import ./words
 
@@ -107,8 +107,14 @@ test "the one notice says which of the lost bests were gloved" {
   ]
 }
 
-test "eight honest bests are kept just as they were stored" {
-  shared = Job.all.map(job => links.write(Shared { job, poses: best_poses(job) }))
+test "sixteen honest bests are kept just as they were stored" {
+  set_time_limit(120s)
+  shared = Job.all.flat_map(job => Mode.all.map(mode => links.write(Shared {
+    job,
+    poses: best_poses(job, mode: mode),
+    mode,
+  })))
+
   tab = opened_with(with_bests(shared.map(link => (link[..], 0))))
   stored = tab.stored(:local, "one-wrench")
 
@@ -118,6 +124,8 @@ test "eight honest bests are kept just as they were stored" {
   expect tab.count(css("nav .earned")) == 24 and notices(tab).is_empty()
   expect tab.stored(:local, "one-wrench") == stored
   expect not tab.is_visible("Your changes couldn't be saved on this device.")
+  tab.click("Gloves")
+  expect tab.count(css("nav .gloved .earned")) == 24
 }
 
 test "a false best doesn't show even if its removal can't be saved" {

@@ -1,7 +1,7 @@
 // Finds the parts of a segment that some triangles leave uncovered. Both the cut and the grip test
 // come down to this: a wall of the opening is a part of an outline that no other outline covers,
 // and a nut meets metal when a part of its outline is covered by none.
-import ./plane { Edge, Fraction, Place, Point, Segment, along, one, place_on, precedes, side, zero }
+import ./plane { Edge, End, Fraction, Place, Point, Scale, Segment, along, one, place_on, precedes, side, zero }
 
 // A triangle whose corners run clockwise. An outline is a fan of these round its center.
 pub data Wedge { center: Point, rim: Edge }
@@ -24,6 +24,14 @@ pub fn Wedge.contains(self, point: Point) -> Bool {
   @rim.side_of(point) >= 0
     and Edge { from: @center, to: @rim.from }.side_of(point) >= 0
     and Edge { from: @rim.to, to: @center }.side_of(point) >= 0
+}
+
+pub fn Wedge.contains_end(self, end: End, scale: Scale) -> Bool {
+  claim result == holds(self, Place { x: end.x, y: end.y, scale })
+
+  @rim.side_of_end(end, scale) >= 0
+    and Edge { from: @center, to: @rim.from }.side_of_end(end, scale) >= 0
+    and Edge { from: @rim.to, to: @center }.side_of_end(end, scale) >= 0
 }
 
 pub spec fn is_inside(stretch: Stretch, t: Fraction) -> Bool {

@@ -38,7 +38,13 @@ pub fn try_all(placed: [Placed], play: Play, wobble: Wobble) -> List<Trial> {
 }
 
 // What the bench says of a nut that has these bites. It says nothing unless there are both.
-pub fn foretold(bites: Bites, placed: [Placed], nut: Placed, play: Play, wobble: Wobble) -> Verdict? {
+pub fn foretold(
+  bites: Bites,
+  placed: [Placed],
+  nut: Placed,
+  play: Play,
+  wobble: Wobble,
+) -> Verdict? {
   if bites.has_both() { wobbled(placed, nut, play, wobble) } else { none }
 }
 
@@ -74,11 +80,18 @@ fn shortest_shift(sides: [Segment], opening: [Wedge], wobble: Wobble) -> Shift? 
     for across in -wobble..=wobble {
       shift = Shift { across, down }
       if shift.square() > wobble * wobble or not is_shorter(shift, best) { continue }
-      if contact(sides.map(side => shifted(side, shift)), opening) is none { best = shift }
+      if fits(sides.map(side => shifted(side, shift)), opening) { best = shift }
     }
   }
 
   best
+}
+
+// Nearly every shift leaves a corner in metal, which is much quicker to find than a stretch of a
+// side.
+fn fits(sides: [Segment], opening: [Wedge]) -> Bool {
+  sides.all(side => opening.any(wedge => wedge.contains_end(side.from, side.scale)))
+    and contact(sides, opening) is none
 }
 
 fn shifted(side: Segment, shift: Shift) -> Segment {
