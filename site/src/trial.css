@@ -23,8 +23,9 @@
   border: 1px solid var(--line); border-radius: 12px; background: rgb(14 21 38 / 0.92); text-align: center;
 }
 
+/* At any zoom, the engraved name is in the top half of the picture. */
 .ruling {
-  position: absolute; inset: 3.5% 0 auto; width: fit-content; margin: 0 auto; padding: 0.2rem 1rem;
+  position: absolute; inset: auto 1rem 6.5rem auto; margin: 0; padding: 0.2rem 1rem;
   border: 3px solid; border-radius: 8px; background: rgb(14 21 38 / 0.92); color: var(--good); rotate: -3deg;
   font-size: clamp(1rem, 3.2vmin, 1.7rem); font-weight: 800; letter-spacing: 0.1em; text-transform: uppercase;
 }
@@ -36,6 +37,7 @@
 @keyframes stamp { from { scale: 1.8; opacity: 0 } }
 
 @media (max-width: 50rem) {
+  .ruling { inset: auto 0.5rem 0.6rem auto; padding: 0.1rem 0.5rem }
   .caption {
     position: static; display: grid; align-content: center; width: auto; min-height: 4.6rem;
     border: 0; border-radius: 0; background: var(--panel);

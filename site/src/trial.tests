@@ -224,3 +224,23 @@ test "in any test, each way's mark is at its jam, says if it was late, and is le
 
   expect lateness.size == 2
 }
+
+test "the verdict's stamp covers neither the engraved name nor the finding, zoomed in or out" {
+  set_time_limit(120s)
+  tab = open_in_gloves(
+    each("handrail_0.-110.0_0.-110.0", "coolant_pump_0.0.0_8.-6.0_7.-6.0_-2.12.144")
+  )
+  cut_and_test(tab)
+  for _ in 0..2 {
+    for (width, height) in [(1280, 800), (820, 480), (375, 667), (320, 568)] {
+      tab.resize(width, height)
+      [stamp, name, finding, window] = [".ruling", ".stamp", ".caption", ".window"].map(
+        it => tab.bounding_box(css(it))
+      ) else panic("there are four")
+      expect not stamp.overlaps(name) and not stamp.overlaps(finding)
+      expect stamp.y >= window.y and stamp.y + stamp.height <= window.y + window.height
+    }
+
+    tab.press("z")
+  }
+}
