@@ -30,12 +30,18 @@ nav :global([role=tab][aria-selected=true]) { background: var(--raised); border-
 
 @media (max-width: 50rem) {
   .app { display: block; height: auto }
-  header { column-gap: 0; padding-inline: 0.75rem }
+  header { gap: 0.15rem 0.5rem; padding: 0.25rem 0.75rem }
   nav { order: 1; width: 100% }
   nav :global([role=tab]) { flex: 1; min-width: 0 }
   .workshop { display: block }
-  .window { height: min(100vw, max(100dvh - 24.5rem, 18rem)) }
+  .window { height: min(100vw, max(100dvh - 24rem, 16rem)) }
 
   /* The blank makes room for a link's two buttons, so that the main one stays on the first screen. */
-  .with-link .window { height: min(100vw, max(100dvh - 29.25rem, 16rem)) }
+  .with-link .window { height: min(100vw, max(100dvh - 27.75rem, 13.5rem)) }
+}
+
+@media (max-width: 22rem) {
+  header { column-gap: 0.25rem }
+  header > :global(button) { padding-inline: 0.25rem }
+  h1 { font-size: 0.9rem }
 }

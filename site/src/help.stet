@@ -54,7 +54,7 @@ view Rules() {
       "make a harder test, with its own stars (✦), since the wrench wobbles. A nut that would be gripped slips instead if, at either end of its play, a shift within the job's wobble clears it of all metal. A wrench that grips in gloves earns plain stars too."
     </p>
     <p>
-      "In gloves, when the selected nut has both dots, the bench says whether it would slip, and a solid red outline shows where to."
+      "In gloves, when dots show that the selected nut bites both ways, the bench says whether it would slip, and a solid red outline shows where to."
     </p>
   </section>
 }

@@ -72,4 +72,5 @@ footer {
   .verdict.past { opacity: 0.45 }
   footer { order: -1; position: static; gap: 0.3rem; padding-block: 0 0.75rem }
   .area { font-size: 1.15rem }
+  .best { order: 1 }
 }

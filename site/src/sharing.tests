@@ -101,3 +101,24 @@ test "the bench, the cut wrench and the saved drawing all have the union of the 
   expect tab.downloads()[0].text().lines()[1..]
     == ["<path d=\"{paths.blank}{hole}\" fill=\"#8795ab\" fill-rule=\"evenodd\"/>", "</svg>"]
 }
+
+test "on a small phone, the main button, the switch and a link's buttons show without scrolling" {
+  set_time_limit(120s)
+  tab = open_tab("/?wrench=handrail_0.0.0_0.44.0_gloves")
+  cut_and_test(tab)
+  tab.resize(375, 667)
+
+  // The first job now has a best. The last link has an island, which gets the longest advice.
+  for address in [
+    "/?wrench=handrail_0.0.0_0.30.0", "/", "/?wrench=handrail_0.0.0_-11.40.19_gloves", "/",
+    "/?wrench=coolant_pump_0.0.0_0.50.0_0.50.90_74.-74.0_gloves", "/",
+  ] {
+    tab.visit(address)
+    expect not tab.overflows_horizontally(css("html")) and tab.bounding_box(css("h1")).y >= 0.0
+    var controls: List<Text> = ["Gloves", "Cut and test"]
+    if address != "/" { controls += ["Keep this layout", "Back to my layout"] }
+    for box in controls.map(it => tab.bounding_box(it)) {
+      expect box.y >= 0.0 and box.y + box.height <= 667.0 and box.x + box.width <= 375.0
+    }
+  }
+}
