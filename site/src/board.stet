@@ -72,7 +72,9 @@ pub view Board() {
   </svg>
   <div role="status" aria-busy={bench.is_dragging}>
     if @forecast is some(verdict) {
-      <p class="forecast" class.slips={verdict != :gripped}>{words.forecast(bench.current.nut, verdict)}</p>
+      <p class="forecast" class.slips={verdict != :gripped}>
+        {words.forecast(bench.current.nut, verdict)}
+      </p>
     }
   </div>
 }

@@ -55,7 +55,14 @@ view NextSteps(is_done: Bool) {
 }
 
 pub view StarRow(stars: Stars, mode: Mode) {
-  <span class="stars" class.gloved={mode == :gloved} role="img" aria-label={words.stars(stars, mode)}>
-    for i in 0..3 { <span class.earned={i < stars}>{words.star_sign(mode)}</span> }
+  <span
+    class="stars"
+    class.gloved={mode == :gloved}
+    role="img"
+    aria-label={words.stars(stars, mode)}
+  >
+    for i in 0..3 {
+      <span class.earned={i < stars}>{words.star_sign(mode)}</span>
+    }
   </span>
 }

@@ -77,7 +77,11 @@ view NutList() {
           </svg>
           <span class="name">{placed.nut.name}</span>
           if (rig.scene else :over).has_verdict(i) and rig.last_cut?.trials.get(i) is some(trial) {
-            <span class="verdict" class.gripped={trial.verdict == :gripped} class.past={not rig.is_open}>
+            <span
+              class="verdict"
+              class.gripped={trial.verdict == :gripped}
+              class.past={not rig.is_open}
+            >
               if not rig.is_open { "Last cut: " }
               {words.verdict(trial.verdict)}
             </span>
@@ -91,7 +95,8 @@ view NutList() {
 // The bar runs from well under the third star's mark to well over the second's.
 view Gauge(job: Job, mode: Mode, area: Area) {
   live marks = jobs.marks(job, mode)
-  live percent = (30.0 + 35.0 * F64(area - @marks.par) / F64(@marks.good - @marks.par)).clamp(0.0, 100.0)
+  live percent =
+    (30.0 + 35.0 * F64(area - @marks.par) / F64(@marks.good - @marks.par)).clamp(0.0, 100.0)
 
   <div class="gauge" class.gloved={mode == :gloved}>
     <p>"Opening" <strong class="area">{words.area(area)}</strong></p>

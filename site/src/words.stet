@@ -49,9 +49,9 @@ pub fn flaw(found: Flaw) -> Text {
 }
 
 pub table verdict(it: Verdict) -> Str {
-  :gripped => "Gripped"
-  :loose   => "Too loose"
-  :spins   => "Spins free"
+  :gripped  => "Gripped"
+  :loose    => "Too loose"
+  :spins    => "Spins free"
   :slips(_) => "Slips"
 }
 
@@ -86,7 +86,8 @@ pub fn headline(wrench: Wrench) -> Text {
 pub fn advice(wrench: Wrench) -> Text {
   (size, marks) = (wrench.opening.area(), jobs.marks(wrench.job, wrench.mode))
   match wrench.stars() {
-    0 if wrench.mode == :gloved => "One wall won't hold a nut in gloves. Wedge it, or let its corners stick well out."
+    0 if wrench.mode == :gloved =>
+      "One wall won't hold a nut in gloves. Wedge it, or let its corners stick well out."
     0 => "If a nut slips, tuck it against a wall, or let one of its corners stick out."
     1 => "It grips every nut. Trim {area(size - marks.good)} for a second {star(wrench.mode)}."
     2 => "It grips every nut. Trim {area(size - marks.par)} for a third {star(wrench.mode)}."

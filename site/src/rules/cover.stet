@@ -1,7 +1,9 @@
 // Finds the parts of a segment that some triangles leave uncovered. Both the cut and the grip test
 // come down to this: a wall of the opening is a part of an outline that no other outline covers,
 // and a nut meets metal when a part of its outline is covered by none.
-import ./plane { Edge, End, Fraction, Place, Point, Scale, Segment, along, one, place_on, precedes, side, zero }
+import ./plane {
+  Edge, End, Fraction, Place, Point, Scale, Segment, along, one, place_on, precedes, side, zero,
+}
 
 // A triangle whose corners run clockwise. An outline is a fan of these round its center.
 pub data Wedge { center: Point, rim: Edge }

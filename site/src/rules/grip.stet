@@ -17,7 +17,9 @@ pub type Step = Int where 1 <= it <= full_turn
 
 pub type Way = clockwise | counterclockwise
 
-pub fn Way.sign(self) -> Int { if self == :clockwise { 1 } else { -1 } }
+pub fn Way.sign(self) -> Int {
+  if self == :clockwise { 1 } else { -1 }
+}
 
 // A loose nut does jam in the end, but only after more than the allowed play. A nut only slips in
 // gloves.
@@ -57,7 +59,7 @@ pub spec fn meets_metal(placed: [Placed], nut: Placed, way: Way, step: Step) -> 
   reaches_metal(placed, swept(nut, way, step))
 }
 
-pub spec fn reaches_metal(placed: [Placed], segments: [Segment]) -> Bool {
+spec fn reaches_metal(placed: [Placed], segments: [Segment]) -> Bool {
   any segment in segments {
     any t: Fraction {
       is_inside(whole, t) and is_metal(placed, place_on(segment, t))
@@ -218,7 +220,7 @@ pub fn wedges_of(placed: [Placed]) -> List<Wedge> {
 }
 
 // Finds a spot where a segment has left the opening.
-pub fn contact(segments: [Segment], opening: [Wedge]) -> Spot? {
+fn contact(segments: [Segment], opening: [Wedge]) -> Spot? {
   claim (result is not none) == any segment in segments {
     any t: Fraction {
       is_inside(whole, t) and is_outside(opening, place_on(segment, t))

@@ -4,7 +4,10 @@ import ./compass {
   Component, Direction, Turn, direction, full_turn, half_turn, per_degree, steps_are_equal, unit,
 }
 import ./cover { Wedge }
-import ./plane { Edge, End, Place, Point, Segment, per_micrometer, per_millimeter, side }
+import ./plane {
+  Edge, End, Place, Point, Segment, has_room_to_shift, is_well_inside, per_micrometer,
+  per_millimeter, side,
+}
 
 part proofs/outline
 
@@ -117,6 +120,7 @@ pub fn Placed.contains(self, point: Point) -> Bool {
 pub fn Placed.twisted(self, turn: Turn) -> List<End> {
   claim result.size == @nut.corners.size
   claim every i, end in result { is_twisted(end, @outline()[i].rim.from, @pose, turn) }
+  claim every end in result { is_well_inside(end) }
 
   twist = direction(turn)
   @nut.corners.map(corner => {
@@ -145,6 +149,7 @@ pub fn Placed.sides(self, turn: Turn) -> List<Segment> {
   claim result.size == @nut.corners.size
   claim every i, it in result { it.scale == 1000 and it.from == @twisted(turn)[i] }
   claim every i, it in result { it.to == result[(i + 1) % result.size].from }
+  claim every it in result { has_room_to_shift(it) }
 
   ends = @twisted(turn)
   List.filled_by(ends.size, i => Segment {

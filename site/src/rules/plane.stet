@@ -35,12 +35,21 @@ pub fn Edge.side_of(self, point: Point) -> Side {
 // A twisted nut is placed to the nanometer, since one step can move its flat by under a micrometer.
 pub const per_micrometer = 1000
 
-pub type FineCoordinate = Int where -63_000 * per_micrometer <= it <= 63_000 * per_micrometer
+pub type FineCoordinate = Int where -64_000 * per_micrometer <= it <= 64_000 * per_micrometer
 pub type Scale = Int where 1 <= it <= per_micrometer
 
 // A segment is like an edge, but its ends are counted in units of which `scale` make a micrometer.
 pub data End { x: FineCoordinate, y: FineCoordinate }
 pub data Segment { from: End, to: End, scale: Scale }
+
+// The segment is in nanometers, and its ends would still be in range a millimeter further out.
+pub spec fn has_room_to_shift(segment: Segment) -> Bool {
+  segment.scale == 1000 and is_well_inside(segment.from) and is_well_inside(segment.to)
+}
+
+pub spec fn is_well_inside(end: End) -> Bool {
+  end.x.abs() <= 63_000_000 and end.y.abs() <= 63_000_000
+}
 
 pub fn Edge.segment(self) -> Segment {
   claim every t: Fraction { place_on(result, t) == along(self, t) }

@@ -1,6 +1,6 @@
 // Cuts a wrench from a layout, tries the job's nuts in it, and scores it.
 import ./border { are_the_walls }
-import ./gloves { barehanded }
+import ./gloves { Slip, barehanded }
 import ./grip { Trial, is_fair, shows_its_jams }
 import ./jobs { Job, Mode, marks }
 import ./layout { Layout }
@@ -27,6 +27,15 @@ pub type Wrench {
   claim every i, nut in @placed {
     is_fair(barehanded(@trials[i]).verdict, @placed, nut, @job.play)
   }
+  // A nut only slips in gloves, and there it's gripped only if no shift within the wobble clears
+  // it.
+  claim every i, nut in @placed {
+    if @mode == :gloved and barehanded(@trials[i]).verdict == :gripped {
+      gloves.is_fair(@trials[i].verdict, @placed, nut, @job.play, @job.wobble)
+    } else {
+      @trials[i].verdict is not :slips(_)
+    }
+  }
   // The angles and spots that it shows are where each nut first meets metal.
   claim every i, nut in @placed {
     shows_its_jams(barehanded(@trials[i]), @placed, nut, @job.play)
@@ -45,12 +54,14 @@ pub fn cut(job: Job, mode: Mode, layout: Layout) -> Wrench? {
 
   opening = Opening(layout.placed)
   if opening.flaw() is not none { return none }
-  trials = match mode {
-    :plain => grip.try_all(layout.placed, job.play)
-    :gloved => gloves.try_all(layout.placed, job.play, job.wobble)
-  }
+  Wrench { job, mode, placed: layout.placed, opening, trials: try_all(job, mode, layout.placed) }
+}
 
-  Wrench { job, mode, placed: layout.placed, opening, trials }
+fn try_all(job: Job, mode: Mode, placed: [Placed]) -> List<Trial> {
+  match mode {
+    :plain => grip.try_all(placed, job.play)
+    :gloved => gloves.try_all(placed, job.play, job.wobble)
+  }
 }
 
 // The area of the wrench that a layout would cut, or none if that wouldn't earn a star. It's
@@ -68,17 +79,28 @@ pub fn starred_area(job: Job, mode: Mode, layout: Layout) -> Area? {
 
   opening = Opening(layout.placed)
   if opening.flaw() is not none { return none }
-  for nut in layout.placed {
-    bites = grip.bites(layout.placed, nut, job.play)
-    is_gripped = match mode {
-      :plain => bites.has_both()
-      :gloved => gloves.foretold(bites, layout.placed, nut, job.play, job.wobble) == :gripped
-    }
+  if grips_all(job, mode, layout.placed) { opening.area() } else { none }
+}
 
-    if not is_gripped { return none }
+fn grips_all(job: Job, mode: Mode, placed: [Placed]) -> Bool {
+  claim result == every trial in try_all(job, mode, placed) { trial.verdict == :gripped }
+
+  for index in 0..placed.size {
+    if not would_grip(job, mode, placed, index) { return false }
   }
 
-  opening.area()
+  true
+}
+
+fn would_grip(job: Job, mode: Mode, placed: [Placed], index: Size) -> Bool {
+  require index < placed.size
+  claim result == (try_all(job, mode, placed)[index].verdict == :gripped)
+
+  bites = grip.bites(placed, placed[index], job.play)
+  match mode {
+    :plain => bites.has_both()
+    :gloved => gloves.foretold(bites, placed, placed[index], job.play, job.wobble) == :gripped
+  }
 }
 
 pub fn Wrench.stars(self) -> Stars {
@@ -93,8 +115,28 @@ pub fn Wrench.stars(self) -> Stars {
     }
   }
 
+  // Nor does it earn a gloved star if it could wobble off a nut.
+  claim if result > 0 and @mode == :gloved {
+    every nut in @placed {
+      every slip: Slip {
+        not gloves.can_slip(slip, @placed, nut, @job.play, @job.wobble)
+      }
+    }
+  }
+
   if @trials.any(trial => trial.verdict != :gripped) { return 0 }
   stars_for(@job, @mode, @opening.area())
+}
+
+// A wrench that earns a gloved star is entered as a plain one too. That's honest, since its layout
+// would earn a plain star with the same area.
+pub fn a_gloved_star_is_a_plain_one_too(job: Job, layout: Layout) -> Bool {
+  require layout.placed.map(it => it.nut) == job.nuts()
+  claim result
+
+  gloved = cut(job, :gloved, layout) else return true
+  plain = cut(job, :plain, layout) else return false
+  gloved.stars() == 0 or (plain.stars() > 0 and plain.opening.area() == gloved.opening.area())
 }
 
 // What an opening of this size earns, if it grips every nut.
