@@ -174,8 +174,9 @@ data Stored is Json { area: Int, poses: List<Place> }
 
 type Damage = intact | jostled | too_few | too_many | out_of_room | off_the_blank | overturned
 
-fn damaged(job: Job, damage: Damage, edit rng: random.Rng) -> List<Place> {
-  var places = best_poses(job).map(it => Place { x: it.x, y: it.y, degrees: it.degrees })
+fn damaged(job: Job, mode: Mode, damage: Damage, edit rng: random.Rng) -> List<Place> {
+  var places =
+    best_poses(job, mode: mode).map(it => Place { x: it.x, y: it.y, degrees: it.degrees })
   i = rng.below(places.size)
   match damage {
     :intact => {}
@@ -193,12 +194,12 @@ fn damaged(job: Job, damage: Damage, edit rng: random.Rng) -> List<Place> {
 }
 
 // Lays the places out as a player would, and cuts them. This is none unless that earns a star.
-fn cut_again(job: Job, places: [Place]) -> wrench.Wrench? {
+fn cut_again(job: Job, mode: Mode, places: [Place]) -> wrench.Wrench? {
   var layout = job.first_layout()
   for i, it in places[..min(places.size, job.nuts().size)] { layout.put(i, it.x, it.y, it.degrees) }
   reached = layout.poses().map(it => Place { x: it.x, y: it.y, degrees: it.degrees })
   if reached != places { return none }
-  made = try wrench.cut(job, :plain, layout)
+  made = try wrench.cut(job, mode, layout)
   if made.stars() > 0 { made } else { none }
 }
 
@@ -212,7 +213,7 @@ test "whatever is stored as each job's best, the page opens with just what that 
         area: [-1, 0, Int(marks(job, :plain).par), Int(marks(job, :plain).good), 9000][rng.below(
           5
         )],
-        poses: damaged(job, Damage.all[(round + i) % Damage.all.size], edit rng),
+        poses: damaged(job, :plain, Damage.all[(round + i) % Damage.all.size], edit rng),
       }
     }
 
@@ -223,7 +224,7 @@ test "whatever is stored as each job's best, the page opens with just what that 
     told = notices(tab)
     expect told.size == 1
     for i, job in Job.all {
-      earned = cut_again(job, bests[job.name].poses)
+      earned = cut_again(job, :plain, bests[job.name].poses)
       tab.click(job_tab(i + 1))
       expect stars(tab, i + 1) == (earned?.stars() else 0).with_noun("star", "stars")
       expect told[0].contains(job.title) == (earned is none)
@@ -237,4 +238,51 @@ test "whatever is stored as each job's best, the page opens with just what that 
     expect notices(tab).is_empty()
     tab.close()
   }
+}
+
+// The two kinds are damaged out of step, and a gloved best may hold the best plain layout.
+test "whatever is stored as a job's two bests, each keeps just what it earns by its own test" {
+  set_time_limit(480s)
+  var rng = random.new(2), outcomes = Set<(Bool, Bool)>()
+  for _ in 0..4 {
+    var bests = Map<Text, Stored>()
+    for job in Job.all {
+      for name in [job.name, "{job.name} in gloves"] {
+        damage = if rng.below(2) == 0 {
+          Damage.intact
+        } else {
+          Damage.all[rng.below(Damage.all.size)]
+        }
+
+        bests[name] = Stored {
+          area: [-1, 0, 9000][rng.below(3)],
+          poses: damaged(job, Mode.all[min(rng.below(3), 1)], damage, edit rng),
+        }
+      }
+    }
+
+    tab = opened_with("\{\"bests\":{json.encode(bests)}}")
+    [told] = notices(tab) else panic("there's one notice")
+    for i, job in Job.all {
+      tab.click(job_tab(i + 1))
+      plain = cut_again(job, :plain, bests[job.name].poses)
+      gloved = cut_again(job, :gloved, bests["{job.name} in gloves"].poses)
+      _ = outcomes.add((plain is none, gloved is none))
+      expect told.contains("{job.title} in gloves") == (gloved is none)
+      expect told.replace("{job.title} in gloves", "").contains(job.title) == (plain is none)
+      for (mode, earned) in [(Mode.plain, plain), (Mode.gloved, gloved)] {
+        expect stars(tab, i + 1) == words.stars(earned?.stars() else 0, mode)
+        expect tab.count(css(".best")) == if earned is none { 0 } else { 1 }
+        if earned is some(made) {
+          expect tab.has_text(css(".best"), words.area(made.opening.area()))
+        }
+
+        tab.click("Gloves")
+      }
+    }
+
+    tab.close()
+  }
+
+  expect outcomes.size == 4
 }
