@@ -10,7 +10,7 @@ It's written in Stet, whose pages are experimental. It has only been tried in Ch
 
 ## How to play
 
-Drag an outline to move it, and turn it by its knob or the wheel. The arrow keys, Q and E make fine moves, as do the buttons by the blank. Pick a buried nut from the list, or click the pile again. A white dot shows where the selected nut would bite clockwise, and a smaller red one counterclockwise. The dashed outlines show it at each end of its play. Then press **Cut and test**. The test marks the clockwise jam with a ring and its arrowhead, and the counterclockwise one with a dot. A mark is green if it came within the play, and red if after. **How to play** lists the other keys.
+Drag an outline to move it, and turn it by its knob or the wheel. The arrow keys, Q and E make fine moves, as do the buttons by the blank. Pick a buried nut from the list, or click the pile again. A white dot shows where the selected nut would bite clockwise, and a smaller red one counterclockwise. The dashed outlines show it at each end of its play. Then press **Cut and test**. The test marks the clockwise jam with a ring and its arrowhead, and the counterclockwise one with a dot. A mark is green if it came within the play, and red if after. With **Gloves** on, the bench also says whether a nut with both dots would slip, and a solid red outline shows where to. Gloved stars are blue, with four points. **How to play** lists the other keys.
 
 Your layouts and best wrenches are kept in the browser. A wrench that works can be sent as a link, or saved as a life-size SVG. Each job keeps one layout. Tabs that have the same job open follow each other, and a move in one clears Undo in the rest.
 
@@ -37,7 +37,7 @@ A placed nut's corners are rounded to the micrometer, and what's covered is then
 
 - A nut that would be gripped **slips** instead if, either way, its outline at the end of the play can be shifted to where it meets no metal. A shift is whole tenths of a millimeter across and down, or none at all, and its straight length is at most the job's wobble. Only where it ends counts, and just touching isn't meeting. The other verdicts are as without gloves.
 - The finding gives the length of the shortest such shift, to a hundredth, and which way the nut slips. Clockwise wins a tie. The show has the wrench slide off and the nut turn to the end of its play, and leaves them there.
-- When the selected nut has both dots, the bench says whether it would slip, and draws it at the end of its play, moved by the finding's shift. That's always for the layout as it is now.
+- When the selected nut has both dots, the bench says whether it would slip, and draws it at the end of its play, moved by the finding's shift. That's always for the layout as it is now, even during a drag or in one that can't be cut yet.
 - A wrench that grips every nut earns a gloved star, and two more by the job's gloved marks. It's also entered as a plain wrench, by the plain marks. Any other cut in gloves earns nothing, and a plain cut never earns a gloved star.
 - Each job keeps a gloved best beside its plain one, and neither depends on the other once it's saved. The tabs' stars, the gauge, the best, "Your best yet", the advice and the farewell follow the switch. The job's card shows the wobble while it's on.
 - The switch starts off, and doesn't follow other tabs. The next visit has it as it was last set, in any tab, by hand or by a link. Switching moves no nut, and leaves Undo and a link's layout as they were. It returns to the bench, even during a test, and clears the last cut's verdicts.
@@ -51,34 +51,37 @@ These hold for every layout.
 - **The hole that's traced is that same union.** Every wall has metal just to its left and the opening just to its right. No wall is missing: a straight path from the opening into metal crosses one, if its line misses the nuts' centers and corners, and the points where their sides' lines cross (border.stet). A wrench's hole is one loop that has every wall once, and nothing else (loops.stet, wrench.stet). The proof stops at that loop's points, which are the walls' exact ends divided into millimeters.
 - **A twist turns a nut about its own center,** by the angle and in the direction named. Each corner is placed at its distance and bearing from the center, to the micrometer, and is rotated from there to the nanometer. A placed outline always runs clockwise (outline.stet). The directions come from a table of sines that the build checks, and are proved to go once round in 3,600 equal steps, to two parts in a billion (compass.stet).
 - **Every nut goes into the opening** where it was placed (grip.stet).
-- **The verdicts are right.** A nut is gripped exactly when it meets metal in some step within the play in each direction, and it spins exactly when it does so in no step of a full turn either way (grip.stet). Here meeting metal means that there's some on a side where the step ends, or on a corner's straight track during the step.
+- **The verdicts are right.** Without gloves, a nut is gripped exactly when it meets metal in some step within the play in each direction, and it spins exactly when it does so in no step of a full turn either way (grip.stet). Here meeting metal means that there's some on a side where the step ends, or on a corner's straight track during the step.
 - **So are the jams,** within the play or after it. Each has the first step at which the nut meets metal that way, and a spot in metal on one of those sides or tracks (grip.stet, wrench.stet).
-- **The dots foretell the test.** A nut has both exactly when its test says it's gripped, and each is at the spot that the test finds (grip.stet).
-- **A wrench has one verdict for each nut on its job's list.** It earns a star exactly when all of them are gripped, and the other two by its measured area (wrench.stet).
+- **The dots foretell the test.** A nut has both exactly when its plain test says it's gripped, and each is at the spot that the test finds (grip.stet).
+- **In gloves, a nut is gripped exactly when it's gripped without them, and no shift within the wobble clears it** at either end of its play. Clear means that no point of its outline is in metal. If a shift does, the nut slips, and its finding has a shortest one, which is clockwise if there's a tie. Every other verdict, and every jam, is as without gloves, and no nut slips in a plain cut (gloves.stet, wrench.stet).
+- **What the bench works out about a slip is what the test finds,** down to the shift. It has no answer just when the nut would be too loose or spin (gloves.stet). Wording and drawing that answer, for the layout as it is now, are only tested.
+- **A wrench has one verdict for each nut on its job's list.** It earns a star exactly when all of them are gripped, and the other two by its measured area, against the marks for the way that it was cut. A layout that earns a gloved star also earns a plain one (wrench.stet).
 - **Moving a nut changes no other,** and puts it just where it was asked to go if there's room. A nudge never goes backward, too far, or more to the side than ahead. No center leaves its shaft, and however a nut is twisted, no corner is more than a micrometer off the blank (layout.stet).
-- **The logbook keeps the best.** A wrench is entered exactly when it grips every nut and is smaller than its job's best, and what's kept is its own area and poses. But for the check below, none of the logbook's methods lets a best area grow or costs a job a star (logbook.stet). Laying those poses out again brings back the same layout (layout.stet).
-- **The check of a logbook leaves only what's earned, and loses nothing that is.** After it, each job's best gives every nut one place where it has room, and has the area and stars that cutting that layout gives. A best whose layout earns a star is always kept. The check lists exactly the jobs that lost one, and changes no saved layout (logbook.stet). That the page runs it before showing a star, and reading a logbook that has a damaged best, are only tested.
-- **The rules don't panic,** unless memory runs out. That covers moving a nut, finding its dots, tracing and measuring the hole, cutting, entering a wrench, checking the saved bests, and reading a link. Finding the dots, tracing, cutting and that check also always end.
+- **The logbook keeps the best of each kind.** A wrench becomes its job's plain best exactly when it grips every nut in its test and is smaller than that best. The same goes for the gloved best, but only if it was cut in gloves. What's kept is its own area and poses. But for the check below, none of the logbook's methods lets a best area of either kind grow, or costs a job a star (logbook.stet). Laying those poses out again brings back the same layout (layout.stet).
+- **The check of a logbook leaves only what's earned, and loses nothing that is.** After it, each of a job's bests gives every nut one place where it has room, and has the area and stars that cutting that layout gives, in gloves if it's the gloved one. A best whose layout earns a star that way is always kept. The check lists exactly the jobs that lost each kind, and changes no saved layout (logbook.stet). That the page runs it before showing a star, and reading a logbook that has a damaged best, are only tested.
+- **The rules don't panic,** unless memory runs out. That covers moving a nut, finding its dots and its slip, tracing and measuring the hole, cutting, entering a wrench, checking the saved bests, and reading a link. Finding the dots and a slip, tracing, cutting and that check also always end.
 
 ## What's checked as it runs
 
 - That the walls join up into loops. Joining is proved to give up only if more walls arrive at some point than leave it. That shouldn't happen, and no test has seen it, but it isn't proved. The page would then refuse the cut, and ask for a nudge.
-- That the page cuts a layout of the job's own nuts, and only moves or draws a nut that's on the list. The page's handlers and views aren't proved never to panic. Page tests check these two after every event, and also that the wrench on show is the layout on the bench, and that the logbook already has it or a better one, if it grips.
+- That the page cuts a layout of the job's own nuts, and only moves or draws a nut that's on the list. The page's handlers and views aren't proved never to panic. Page tests check these two after every event, and also that the wrench on show is the layout on the bench, that the last cut was made with the switch as it is now, and that the logbook already has it or a better one, if it grips.
 - That each nut's corners go once round its center. This is checked when the page is built.
 
 ## What's only tested
 
 - The area, on which the second and third stars and the logbook depend. It's added up from the loops in floats. On generated layouts of every job, it's compared with an exact model to a billionth of a square millimeter, and what's shown has to be the nearest tenth.
 - That those sides and tracks find just what a smoothly turning nut would meet. On tight layouts of every job, a separate model agrees within the play, to ten nanometers.
+- That the shifts are judged as a rigid nut would find them. On tight layouts of every job, a separate model that tries every shift agrees on each slip.
 - That no two walls overlap, that a layout which makes one hole is never refused, and whether a refused one has separate holes or islands. Where holes touch at single points to make a ring, the refusal may count too few of them.
 - Writing the loops as SVG. Tests read back the hole on the bench, on the cut wrench and in the saved drawing, and compare what it fills with the outlines.
 - That a nut which is pulled too far stops near the edge, toward the pointer, and that a nudge slides round the edge.
-- That each job can be done for three stars. The marks come from a search, so a smaller opening may exist.
+- That each job can be done for three stars, with gloves and without, and that the wobbles and marks are the owner's. A search found those layouts, so a smaller opening may exist.
 - That nothing done in a link's layout changes the saved one until it's kept. Two tabs are compared with a model through 500 random steps.
-- The page: dragging, touch, keys, undo, the show, saving, other tabs, links, the notices, and the figures, dots and marks, which tests read back and compare with answers worked out by hand. That a drag stays smooth is only measured, with `stet profile`: a move takes about 7 ms of script for a nut that spins free in the first job. So is opening promptly: eight bests add 20 to 40 ms.
+- The page: dragging, touch, keys, undo, the show, saving, other tabs, links, the switch, the notices, the fit on a phone, and the figures, dots, slips and marks, which tests read back and compare with answers worked out by hand. That a drag stays smooth is only measured, with `stet profile`: a move takes about 7 ms of script for a nut that spins free in the first job. In gloves it takes 3 to 5 ms in the last job's best layout, and 9 ms in the worst of 1,500 generated ones. So is opening promptly: with sixteen bests, the page's script takes 90 to 130 ms in all.
 
 ## The code
 
-site/src/rules/ has the geometry and the scoring, with no vars or views. Start at cover.stet, on which both the cut and the test are built. The longer proofs are in site/src/rules/proofs/. In site/src/, bench.stet, rig.stet and saved.stet hold the state, arrival.stet checks the logbook as the page opens, and board.stet, trial.stet and panel.stet are the main views.
+site/src/rules/ has the geometry and the scoring, with no vars or views. Start at cover.stet, on which both the cut and the test are built. grip.stet has the plain test, and gloves.stet the harder one. The longer proofs are in site/src/rules/proofs/. In site/src/, bench.stet, rig.stet and saved.stet hold the state, arrival.stet checks the logbook as the page opens, and board.stet, trial.stet and panel.stet are the main views.
 
 The page uses Stet's look, icons, tabs, dialog, toasts, tooltips, shortcuts and extra/undo. It leaves out extra/zoomable and extra/gestures, which pan on a drag, since here a drag moves a nut. It also leaves out extra/data_table, since the list of nuts is a picker, with nothing to sort or filter.

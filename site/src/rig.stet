@@ -79,7 +79,7 @@ fn advance(next: Scene) {
   @scene = next
 }
 
-// Ends the show, and turns to the first nut that slipped.
+// Ends the show, and turns to the first nut that wasn't gripped.
 pub fn finish() {
   if not @is_playing { return }
   tested = @last_cut else return
