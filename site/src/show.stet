@@ -1,9 +1,11 @@
-// The timing of the show that follows a cut. It only acts out verdicts that are already settled.
+// The show that follows a cut: which nuts it has, and its timing. It only acts out verdicts that
+// are already settled.
 import ./rules/compass { full_turn }
 import ./rules/gloves { Slip }
 import ./rules/grip { Play, Stops, Trial }
 import ./rules/loops { Loop }
 import ./rules/plane { Spot }
+import ./rules/wrench { Wrench }
 
 const cutting_seconds = 1.3
 const clearing_seconds = 0.7
@@ -11,6 +13,52 @@ const seconds_per_nut = 1.8
 
 // A nut's verdict is given this far through its turn in the show.
 pub const verdict_at = 0.72
+
+// The nuts to show, by their places in the job's list. `last` is the cut before this one.
+pub fn lineup(wrench: Wrench, last: Wrench?) -> List<Size> {
+  require last is none or (last?.job == wrench.job and last?.mode == wrench.mode)
+  spec count = wrench.placed.size
+  spec is_replay = every nut in 0..count { is_old_news(wrench, last, nut) }
+  claim every nut in 0..count {
+    result.has(nut) == (is_replay or not is_old_news(wrench, last, nut))
+  }
+
+  // They're the job's own nuts, in the list's order, and none comes twice.
+  claim every nut in result { nut < count }
+  claim every later in 0..result.size {
+    every earlier in 0..later { result[earlier] < result[later] }
+  }
+
+  // The player never misses a nut that fails, that they moved, or that hadn't been gripped.
+  claim every nut in 0..count {
+    if not result.has(nut) {
+      wrench.trials[nut].verdict == :gripped
+        and last is some(before)
+        and before.trials[nut].verdict == :gripped
+        and before.placed[nut].pose == wrench.placed[nut].pose
+    }
+  }
+
+  claim never panics
+
+  all = List.filled_by(wrench.placed.size, nut => Size(nut))
+  news = all.filter(nut => not passes_again(wrench, last, nut))
+  if news.is_empty() { all } else { news }
+}
+
+spec fn is_old_news(wrench: Wrench, last: Wrench?, nut: Int) -> Bool {
+  last is some(before)
+    and before.placed[nut].pose == wrench.placed[nut].pose
+    and every cut in [before, wrench] { cut.trials[nut].verdict == :gripped }
+}
+
+// Staying put isn't enough, since moving another nut can erase the wall that held this one.
+fn passes_again(wrench: Wrench, last: Wrench?, nut: Size) -> Bool {
+  before = last else return false
+  before.placed[nut].pose == wrench.placed[nut].pose
+    and before.trials[nut].verdict == :gripped
+    and wrench.trials[nut].verdict == :gripped
+}
 
 // Each scene's number is its progress, from 0 to 1.
 pub type Scene = cutting(F64) | clearing(F64) | trying(index: Size, progress: F64) | over

@@ -1,5 +1,45 @@
+import ./links
 import ./rules/gloves { Shift }
 import ./rules/grip { Jam, Way }
+
+fn cut_from(link: Str) -> Wrench {
+  shared = links.read(link) else panic("it's a link")
+  layout = shared.job.laid_out(shared.poses) else panic("each nut has room")
+  wrench.cut(shared.job, shared.mode, layout) else panic("it's one hole")
+}
+
+fn handrail_lineup(last: Str, now: Str) -> List<Size> {
+  lineup(cut_from("handrail_{now}"), cut_from("handrail_{last}"))
+}
+
+test "with no last cut, every nut is shown" {
+  expect lineup(cut_from("handrail_0.0.0_0.30.0"), none) == [0, 1]
+}
+
+test "a gripped nut is passed over unless its center or its angle has changed" {
+  for square in ["1.30.0", "0.31.0", "0.30.1", "0.30.90"] {
+    expect handrail_lineup("0.0.0_0.30.0", "0.0.0_{square}") == [1]
+  }
+
+  expect handrail_lineup("0.0.0_0.30.0", "1.0.0_0.30.0") == [0]
+}
+
+test "a nut that wasn't gripped is shown, though it hasn't moved and whatever it does now" {
+  expect handrail_lineup("0.0.0_0.0.0", "0.0.0_0.0.0") == [1]
+  expect handrail_lineup("0.10.0_0.30.0", "0.0.0_0.30.0") == [0, 1]
+  expect handrail_lineup("0.0.0_0.43.0_gloves", "0.0.0_0.43.0_gloves") == [1]
+}
+
+// The square is then too loose, spins free, and slips.
+test "a nut that hasn't moved is shown if another's move has cost it its grip" {
+  expect handrail_lineup("0.0.0_0.30.0", "0.10.0_0.30.0") == [0, 1]
+  expect handrail_lineup("0.0.0_0.30.0", "0.30.0_0.30.0") == [0, 1]
+  expect handrail_lineup("0.0.0_0.44.0_gloves", "0.1.0_0.44.0_gloves") == [0, 1]
+}
+
+test "if every nut would be passed over, they're all shown" {
+  expect handrail_lineup("0.0.0_0.30.0", "0.0.0_0.30.0") == [0, 1]
+}
 
 test "every nut has one scene, in order, and its verdict never goes away" {
   var tried = List<Int>(), verdicts = 0
