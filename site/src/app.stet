@@ -38,7 +38,7 @@ view Page() {
       <tabs.Panel id="jobs" class="workshop">
         <div class="stage" class.with-link={bench.is_from_link}>
           if rig.scene is some(scene) and rig.last_cut is some(wrench) {
-            <div class="window"><TestRig wrench={wrench} scene={scene}/></div>
+            <div class="window"><TestRig wrench={wrench} scene={scene} shown={rig.shown}/></div>
             <Caption wrench={wrench} scene={scene}/>
           } else {
             <div class="window"><Board/></div>

@@ -10,6 +10,9 @@ pub var last_cut: Wrench? = none
 // This is none while the player is at the bench.
 pub var scene: Scene? = none
 
+// The nuts that the last cut's show has.
+pub var shown = List<Size>()
+
 pub var is_new_best = false
 var stars_before_cut: Stars = 0
 
@@ -22,8 +25,9 @@ tested claim if @is_open {
   @last_cut is some(tested) and tested.job == bench.job and tested.placed == bench.layout.placed
 }
 
-// Verdicts are never shown under the other mode's switch.
-tested claim if @last_cut is some(tested) { tested.mode == bench.mode }
+// Verdicts are never shown under another job or the other mode's switch, nor compared with a cut
+// that's made there.
+tested claim if @last_cut is some(tested) { tested.job == bench.job and tested.mode == bench.mode }
 
 // The show may be left at any moment, so the logbook has to have the wrench already, or a better
 // one.
@@ -37,6 +41,7 @@ pub fn cut() {
     wrench.cut(bench.job, bench.mode, bench.layout) else panic("an opening with no flaw can be cut")
   @stars_before_cut = saved.book.stars(bench.job, bench.mode)
   @is_new_best = saved.enter(made)
+  @shown = show.lineup(made, @last_cut)
   @last_cut = made
   @scene = :cutting(0.0)
   if Window.matches_media("(prefers-reduced-motion: reduce)") { finish() }
@@ -69,7 +74,7 @@ task play {
     // A hidden tab gets no frames, so a long gap counts as a short one.
     seconds += min(now - last_frame, 100.0) / 1000.0
     last_frame = now
-    advance(show.scene_at(seconds, bench.layout.placed.size))
+    advance(show.scene_at(seconds, @shown))
   }
 }
 

@@ -60,23 +60,25 @@ fn passes_again(wrench: Wrench, last: Wrench?, nut: Size) -> Bool {
     and wrench.trials[nut].verdict == :gripped
 }
 
-// Each scene's number is its progress, from 0 to 1.
+// Each scene's number is its progress, from 0 to 1. `index` is the nut's place in the whole list.
 pub type Scene = cutting(F64) | clearing(F64) | trying(index: Size, progress: F64) | over
 
-pub fn scene_at(seconds: F64, nut_count: Size) -> Scene {
+pub fn scene_at(seconds: F64, shown: [Size]) -> Scene {
   if seconds < cutting_seconds { return :cutting(seconds / cutting_seconds) }
   since_cut = seconds - cutting_seconds
   if since_cut < clearing_seconds { return :clearing(since_cut / clearing_seconds) }
 
   nuts_tried = (since_cut - clearing_seconds) / seconds_per_nut
-  index = nuts_tried.floor().to_int_clamped(0, nut_count)
-  if index == nut_count { :over } else { :trying(index, nuts_tried - F64(index)) }
+  done = nuts_tried.floor().to_int_clamped(0, shown.size)
+  if done == shown.size { :over } else { :trying(shown[done], nuts_tried - F64(done)) }
 }
 
-pub fn Scene.has_verdict(self, nut: Int) -> Bool {
+// A nut that isn't shown has its verdict as soon as the hole is clear.
+pub fn Scene.has_verdict(self, nut: Size, shown: [Size]) -> Bool {
   match self {
     :cutting(_) | :clearing(_) => false
-    :trying(index, progress) => nut < index or (nut == index and progress >= verdict_at)
+    :trying(index, progress) =>
+      not shown.has(nut) or nut < index or (nut == index and progress >= verdict_at)
     :over => true
   }
 }

@@ -44,14 +44,32 @@ test "if every nut would be passed over, they're all shown" {
 test "every nut has one scene, in order, and its verdict never goes away" {
   var tried = List<Int>(), verdicts = 0
   for frame in 0..600 {
-    scene = scene_at(F64(frame) / 60.0, 3)
+    scene = scene_at(F64(frame) / 60.0, [0, 1, 2])
     if scene is :trying(index, _) and tried.last() != index { tried.push(index) }
-    given = [0, 1, 2].count(nut => scene.has_verdict(nut))
+    given = [0, 1, 2].count(nut => scene.has_verdict(nut, [0, 1, 2]))
     expect verdicts <= given <= tried.size
     verdicts = given
   }
 
   expect tried == [0, 1, 2] and verdicts == 3
+}
+
+test "any lineup plays once each with no gaps, and the rest have their verdicts from the start" {
+  picks = each(1..128)
+  all = List.filled_by(7, nut => Size(nut))
+  shown = all.filter(nut => (picks >> nut) % 2 == 1)
+
+  // In tenths of a second, the hole takes 20. Each nut takes 18, and has its verdict after 13.
+  for tenth in 0..160 {
+    scene = scene_at((F64(tenth) + 0.5) / 10.0, shown)
+    on_stage = if scene is :trying(index, _) { some(index) } else { none }
+    expect on_stage == if tenth < 20 { none } else { shown.get((tenth - 20) / 18) }
+    expect (scene == :over) == (tenth >= 20 + 18 * shown.size)
+    for nut in all {
+      due = if shown.find(nut) is some(place) { 33 + 18 * place } else { 20 }
+      expect scene.has_verdict(nut, shown) == (tenth >= due)
+    }
+  }
 }
 
 test "a nut is shown going just as far as its jams, and it moves the wrench only there" {

@@ -12,7 +12,7 @@ import ./show { Motion, Scene }
 import ./torch { Cutting, Slug }
 import ./words
 
-pub view TestRig(wrench: Wrench, scene: Scene) {
+pub view TestRig(wrench: Wrench, scene: Scene, shown: [Size]) {
   live hole = paths.hole(wrench.opening)
   live placed = wrench.placed[bench.selected]
   live trial = wrench.trials[bench.selected]
@@ -22,7 +22,7 @@ pub view TestRig(wrench: Wrench, scene: Scene) {
     :over => show.at_rest(@trial, wrench.job.play)
   }
 
-  live has_verdict = scene.has_verdict(bench.selected)
+  live has_verdict = scene.has_verdict(bench.selected, shown)
 
   <svg class="rig" viewBox={bench.framing.view_box()} role="img" aria-label="The cut wrench">
     <scenery.Sky/>
