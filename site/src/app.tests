@@ -30,6 +30,7 @@ test "the help opens and closes, and keys pressed in it don't move a nut" {
   tab.click("How to play")
   expect tab.has_text(role(:dialog), "Overlap the outlines.")
   expect tab.has_text(role(:dialog), "a shift within the job's wobble")
+  expect tab.has_text(role(:dialog), "the show passes over any gripped nut that you haven't moved")
   tab.press("left")
   tab.click("Got it")
   expect tab.count(role(:dialog)) == 0 and tab.is_disabled("Undo")

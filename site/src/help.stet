@@ -43,7 +43,8 @@ view Rules() {
       </li>
       <li>
         <strong>"Test. "</strong>
-        "Each nut is twisted about its own center. Without gloves, it's gripped if it meets metal within the job's play, both ways."
+        "Each nut is twisted about its own center. Without gloves, it's gripped if it meets metal within the job's play, both ways. "
+        "When you cut again, the show passes over any gripped nut that you haven't moved and that's still gripped, unless that leaves none to show."
       </li>
     </ol>
     <p>
