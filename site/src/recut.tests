@@ -83,6 +83,9 @@ test "a nut that failed is shown again, though nothing has moved" {
   expect watch(tab, 5600ms) == both and verdicts(tab) == ["Gripped", "Spins free"]
   tab.click("Back to the bench")
   expect watch(tab, 3800ms) == just_the_square and verdicts(tab) == ["Gripped", "Spins free"]
+  expect tab.texts(css(".advice")) == [
+    "If a nut spins or is too loose, tuck it against a wall, or let one of its corners stick out.",
+  ]
 }
 
 test "a move that's taken back doesn't count, and a nut that was passed over can be picked" {

@@ -44,6 +44,12 @@ test "a wrench that grips in gloves earns both kinds of star, each by its own ma
   expect both_stars(tab) == ["2 stars", "2 gloved stars"]
 }
 
+test "the first job's briefing doesn't promise that one wall will do, with gloves or without" {
+  tab = open_tab("/")
+  if each(false, true) { tab.click("Gloves") }
+  expect tab.has_text(css(".briefing"), "it will only spin, so move it outward until it's held.")
+}
+
 test "each job's card has its wobble and its gloved marks, only while the switch is on" {
   tab = open_tab("/")
   expect not tab.is_checked("Gloves") and tab.count(css(".wobble")) == 0

@@ -75,7 +75,7 @@ fn list_for(job: Job) -> List<Nut> {
 }
 
 pub table briefing(job: Job) -> Str {
-  :handrail     => "You can take only one wrench outside, so cut one small hole that grips both nuts. Drag the square into the hex. In the middle it will only spin, so find it a wall."
+  :handrail     => "You can take only one wrench outside, so cut one small hole that grips both nuts. Drag the square into the hex. In the middle it will only spin, so move it outward until it's held."
   :solar_array  => "Neither big nut fits inside the other. Turn them until as little as possible sticks out."
   :coolant_pump => "Long nuts can share an arm. The little octagon needs somewhere snug."
   :airlock      => "These bolts are down a narrow shaft, so no nut can go far. The triangle has to catch the corners that the others leave."
