@@ -76,7 +76,8 @@ view NutList() {
             <path d={paths.upright(placed.nut)}/>
           </svg>
           <span class="name">{placed.nut.name}</span>
-          if (rig.scene else :over).has_verdict(i, rig.shown) and rig.last_cut?.trials.get(i) is some(trial) {
+          if (rig.scene else :over).has_verdict(i, rig.shown)
+              and rig.last_cut?.trials.get(i) is some(trial) {
             <span
               class="verdict"
               class.gripped={trial.verdict == :gripped}

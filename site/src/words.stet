@@ -88,7 +88,8 @@ pub fn advice(wrench: Wrench) -> Text {
   match wrench.stars() {
     0 if wrench.mode == :gloved =>
       "One wall won't hold a nut in gloves. Wedge it, or let its corners stick well out."
-    0 => "If a nut spins or is too loose, tuck it against a wall, or let one of its corners stick out."
+    0 =>
+      "If a nut spins or is too loose, tuck it against a wall, or let one of its corners stick out."
     1 => "It grips every nut. Trim {area(size - marks.good)} for a second {star(wrench.mode)}."
     2 => "It grips every nut. Trim {area(size - marks.par)} for a third {star(wrench.mode)}."
     else => "It grips every nut, with hardly any room to spare."
