@@ -69,6 +69,7 @@ These hold for every layout.
 - **In gloves, a nut is gripped exactly when it's gripped without them, and no shift within the wobble clears it** at either end of its play. Clear means that no point of its outline is in metal. If a shift does, the nut slips, and its finding has a shortest one, which is clockwise if there's a tie. Every other verdict, and every jam, is as without gloves, and no nut slips in a plain cut (gloves.stet, wrench.stet).
 - **What the bench works out about a slip is what the test finds,** down to the shift. It has no answer just when the nut would be too loose or spin (gloves.stet). Wording and drawing that answer, for the layout as it is now, are only tested.
 - **A wrench has one verdict for each nut on its job's list.** It earns a star exactly when all of them are gripped, and the other two by its measured area, against the marks for the way that it was cut. A layout that earns a gloved star also earns a plain one (wrench.stet).
+- **The show's list leaves out only nuts that pass again.** A nut is left out exactly when it has the center and angle that it had at the last cut, and both cuts grip it, unless that goes for every nut. All the others are on it once each, in the job's order (show.stet). Remembering the last cut, and playing that list, are only tested.
 - **Moving a nut changes no other,** and puts it just where it was asked to go if there's room. A nudge never goes backward, too far, or more to the side than ahead. No center leaves its shaft, and however a nut is twisted, no corner is more than a micrometer off the blank (layout.stet).
 - **The logbook keeps the best of each kind.** A wrench becomes its job's plain best exactly when it grips every nut in its test and is smaller than that best. The same goes for the gloved best, but only if it was cut in gloves. What's kept is its own area and poses. But for the check below, none of the logbook's methods lets a best area of either kind grow, or costs a job a star (logbook.stet). Laying those poses out again brings back the same layout (layout.stet).
 - **The check of a logbook leaves only what's earned, and loses nothing that is.** After it, each of a job's bests gives every nut one place where it has room, and has the area and stars that cutting that layout gives, in gloves if it's the gloved one. A best whose layout earns a star that way is always kept. The check lists exactly the jobs that lost each kind, and changes no saved layout (logbook.stet). That the page runs it before showing a star, and reading a logbook that has a damaged best, are only tested.
@@ -77,7 +78,7 @@ These hold for every layout.
 ## What's checked as it runs
 
 - That the walls join up into loops. Joining is proved to give up only if more walls arrive at some point than leave it. That shouldn't happen, and no test has seen it, but it isn't proved. The page would then refuse the cut, and ask for a nudge.
-- That the page cuts a layout of the job's own nuts, and only moves or draws a nut that's on the list. The page's handlers and views aren't proved never to panic. Page tests check these two after every event, and also that the wrench on show is the layout on the bench, that the last cut was made with the switch as it is now, and that the logbook already has it or a better one, if it grips.
+- That the page cuts a layout of the job's own nuts, and only moves or draws a nut that's on the list. The page's handlers and views aren't proved never to panic. Page tests check these two after every event, and also that the wrench on show is the layout on the bench, that the last cut was made in this job and with the switch as it is now, and that the logbook already has it or a better one, if it grips.
 - That each nut's corners go once round its center. This is checked when the page is built.
 
 ## What's only tested
@@ -90,10 +91,11 @@ These hold for every layout.
 - That a nut which is pulled too far stops near the edge, toward the pointer, and that a nudge slides round the edge.
 - That each job can be done for three stars, with gloves and without, and that the wobbles and marks are the owner's. A search found those layouts, so a smaller opening may exist.
 - That nothing done in a link's layout changes the saved one until it's kept. Two tabs are compared with a model through 500 random steps.
+- That the show plays each nut on its list once, with no gaps, and lists the other verdicts as soon as the hole is clear. Its timing is tried on every choice of seven nuts. Page tests watch whole shows, and check every tenth of a second that no new star or "Your best yet" has appeared.
 - The page: dragging, touch, keys, undo, the show, saving, other tabs, links, the switch, the notices, the fit on a phone, and the figures, dots, slips and marks, which tests read back and compare with answers worked out by hand. That a drag stays smooth is only measured, with `stet profile`: a move takes about 7 ms of script for a nut that spins free in the first job. In gloves it takes 3 to 5 ms in the last job's best layout, and 9 ms in the worst of 1,500 generated ones. So is opening promptly: with sixteen bests, the page's script takes 90 to 130 ms in all.
 
 ## The code
 
-site/src/rules/ has the geometry and the scoring, with no vars or views. Start at cover.stet, on which both the cut and the test are built. grip.stet has the plain test, and gloves.stet the harder one. The longer proofs are in site/src/rules/proofs/. In site/src/, bench.stet, rig.stet and saved.stet hold the state, arrival.stet checks the logbook as the page opens, and board.stet, trial.stet and panel.stet are the main views.
+site/src/rules/ has the geometry and the scoring, with no vars or views. Start at cover.stet, on which both the cut and the test are built. grip.stet has the plain test, and gloves.stet the harder one. The longer proofs are in site/src/rules/proofs/. In site/src/, bench.stet, rig.stet and saved.stet hold the state, arrival.stet checks the logbook as the page opens, show.stet picks the nuts to show and times them, and board.stet, trial.stet and panel.stet are the main views.
 
 The page uses Stet's look, icons, tabs, dialog, toasts, tooltips, shortcuts and extra/undo. It leaves out extra/zoomable and extra/gestures, which pan on a drag, since here a drag moves a nut. It also leaves out extra/data_table, since the list of nuts is a picker, with nothing to sort or filter.
