@@ -57,23 +57,35 @@ A placed nut's corners are rounded to the micrometer, and what's covered is then
 
 ## What's proved
 
-These hold for every layout.
+These hold for every layout. They're about the answers that the rules work out, so they share three gaps, which are only tested:
 
-- **The opening that a nut is tested in is the union.** A point along an edge counts as metal exactly when it's in none of the placed outlines (cover.stet, grip.stet).
-- **The hole that's traced is that same union.** Every wall has metal just to its left and the opening just to its right. No wall is missing: a straight path from the opening into metal crosses one, if its line misses the nuts' centers and corners, and the points where their sides' lines cross (border.stet). A wrench's hole is one loop that has every wall once, and nothing else (loops.stet, wrench.stet). The proof stops at that loop's points, which are the walls' exact ends divided into millimeters.
-- **A twist turns a nut about its own center,** by the angle and in the direction named. Each corner is placed at its distance and bearing from the center, to the micrometer, and is rotated from there to the nanometer. A placed outline always runs clockwise (outline.stet). The directions come from a table of sines that the build checks, and are proved to go once round in 3,600 equal steps, to two parts in a billion (compass.stet).
+- **The page.** That covers turning a drag or a key into a move, drawing and wording each answer, and saving the logbook and reading it back.
+- **The area.** Stars and bests are proved to follow the measured area, but the measuring isn't proved.
+- **The motion of a twist.** It's judged in steps of a tenth of a degree. A nut *meets metal* in a step if there's some on a side where the step ends, or on a corner's straight track during it. The proofs take those sides and tracks from the code. They don't show that each step has the right ones, or that clockwise and counterclockwise aren't swapped.
+
+The opening:
+
+- **A nut is tested in exactly the union of the outlines.** A point counts as metal just when it's in none of them (cover.stet, grip.stet).
+- **The hole that's cut is that same union.** Every wall has metal on one side and the opening on the other. No wall is missing: a straight path from the opening into metal crosses one, unless it's exactly in line with a center, a corner, or a point where two sides' lines cross (border.stet). A wrench's hole is one loop that has every wall once, and nothing else (loops.stet, wrench.stet).
 - **Every nut goes into the opening** where it was placed (grip.stet).
-- **The verdicts are right.** Without gloves, a nut is gripped exactly when it meets metal in some step within the play in each direction, and it spins exactly when it does so in no step of a full turn either way (grip.stet). Here meeting metal means that there's some on a side where the step ends, or on a corner's straight track during the step.
-- **So are the jams,** within the play or after it. Each has the first step at which the nut meets metal that way, and a spot in metal on one of those sides or tracks (grip.stet, wrench.stet).
-- **The dots foretell the test.** A nut has both exactly when its plain test says it's gripped, and each is at the spot that the test finds (grip.stet).
-- **In gloves, a nut is gripped exactly when it's gripped without them, and no shift within the wobble clears it** at either end of its play. Clear means that no point of its outline is in metal. If a shift does, the nut slips, and its finding has a shortest one, which is clockwise if there's a tie. Every other verdict, and every jam, is as without gloves, and no nut slips in a plain cut (gloves.stet, wrench.stet).
-- **What the bench works out about a slip is what the test finds,** down to the shift. It has no answer just when the nut would be too loose or spin (gloves.stet). Wording and drawing that answer, for the layout as it is now, are only tested.
-- **A wrench has one verdict for each nut on its job's list.** It earns a star exactly when all of them are gripped, and the other two by its measured area, against the marks for the way that it was cut. A layout that earns a gloved star also earns a plain one (wrench.stet).
-- **The show's list leaves out only nuts that pass again.** A nut is left out exactly when it has the center and angle that it had at the last cut, and both cuts grip it, unless that goes for every nut. All the others are on it once each, in the job's order (show.stet). Remembering the last cut, and playing that list, are only tested.
+
+The test:
+
+- **A nut keeps its shape, and turns about its own center.** Its corners are placed to the micrometer, and turned by a given angle to the nanometer (outline.stet). The angles go once round in 3,600 equal steps, to two parts in a billion (compass.stet).
+- **Without gloves, a nut is gripped exactly when it meets metal within the play, both ways.** It spins exactly when it meets none in a full turn (grip.stet).
+- **Each jam is the first step at which the nut meets metal that way,** within the play or after it. Its spot is a place where it does (grip.stet, wrench.stet).
+- **In gloves, a nut that would be gripped slips exactly when a shift within the wobble clears its outline of metal,** at either end of its play. Only shifts in whole tenths of a millimeter count. The slip that's found is a shortest one, and clockwise wins a tie. Gloves change no other verdict and no jam, and no nut slips without them (gloves.stet, wrench.stet).
+- **The bench foretells the test.** A nut has both dots exactly when it would be gripped without gloves, and each is at the spot that the test finds (grip.stet). In gloves, the bench finds the same slip as the test, or agrees that there's none, unless the nut would be too loose or spin. Then it has no answer (gloves.stet).
+- **A wrench has one verdict for each nut on its job's list.** It earns a star exactly when all of them are gripped. The other two go by its area, against the plain or the gloved marks. A layout that earns a gloved star also earns a plain one (wrench.stet).
+- **The show leaves out only nuts that pass again.** A nut is left out exactly when it has the center and angle that it had at the last cut, and both cuts grip it. If that would leave none, none is left out. The rest are listed once each, in the job's order (show.stet). Remembering the last cut, and playing that list, are only tested.
+
+Layouts and the logbook:
+
 - **Moving a nut changes no other,** and puts it just where it was asked to go if there's room. A nudge never goes backward, too far, or more to the side than ahead. No center leaves its shaft, and however a nut is twisted, no corner is more than a micrometer off the blank (layout.stet).
-- **The logbook keeps the best of each kind.** A wrench becomes its job's plain best exactly when it grips every nut in its test and is smaller than that best. The same goes for the gloved best, but only if it was cut in gloves. What's kept is its own area and poses. But for the check below, none of the logbook's methods lets a best area of either kind grow, or costs a job a star (logbook.stet). Laying those poses out again brings back the same layout (layout.stet).
-- **The check of a logbook leaves only what's earned, and loses nothing that is.** After it, each of a job's bests gives every nut one place where it has room, and has the area and stars that cutting that layout gives, in gloves if it's the gloved one. A best whose layout earns a star that way is always kept. The check lists exactly the jobs that lost each kind, and changes no saved layout (logbook.stet). That the page runs it before showing a star, and reading a logbook that has a damaged best, are only tested.
-- **The rules don't panic,** unless memory runs out. That covers moving a nut, finding its dots and its slip, tracing and measuring the hole, cutting, entering a wrench, checking the saved bests, and reading a link. Finding the dots and a slip, tracing, cutting and that check also always end.
+- **A wrench becomes its job's best exactly when it grips every nut, and no best so far is as small.** A gloved wrench is tried against both bests, and a plain one only against the plain best. Its own area and layout are kept (logbook.stet), and laying it out again brings back that very layout (layout.stet).
+- **Entering a wrench or a layout in the logbook never makes a best worse, or costs a star** (logbook.stet). Stars can still be lost if the browser can't save the logbook, or the page can't read it.
+- **Checking the logbook leaves only what's earned, and loses nothing that is.** Afterward, each best has the area and stars that cutting its layout gives, in gloves if it's a gloved best. One whose layout earns a star that way is always kept. The check lists exactly the bests that it removed, and changes no saved layout (logbook.stet). That the page runs it before showing a star is only tested.
+- **These don't panic,** unless memory runs out: moving a nut, finding its dots and its slip, tracing and measuring the hole, cutting, entering a wrench, checking the logbook, and reading a link. Finding the dots and a slip, tracing, cutting and that check also always end.
 
 ## What's checked as it runs
 
@@ -84,7 +96,7 @@ These hold for every layout.
 ## What's only tested
 
 - The area, on which the second and third stars and the logbook depend. It's added up from the loops in floats. On generated layouts of every job, it's compared with an exact model to a billionth of a square millimeter, and what's shown has to be the nearest tenth.
-- That those sides and tracks find just what a smoothly turning nut would meet. On tight layouts of every job, a separate model agrees within the play, to ten nanometers.
+- That a twist's sides and tracks find just what a smoothly turning nut would meet. On tight layouts of every job, a separate model agrees within the play, to ten nanometers.
 - That the shifts are judged as a rigid nut would find them. On tight layouts of every job, a separate model that tries every shift agrees on each slip.
 - That no two walls overlap, that a layout which makes one hole is never refused, and whether a refused one has separate holes or islands. Where holes touch at single points to make a ring, the refusal may count too few of them.
 - Writing the loops as SVG. Tests read back the hole on the bench, on the cut wrench and in the saved drawing, and compare what it fills with the outlines.
