@@ -8,10 +8,6 @@ A puzzle in a web page. An astronaut can take only one wrench outside, so you ov
 
 It's written in Stet, whose pages are experimental. It has only been tried in Chromium, and has to be served at the top of its site.
 
-## Questions for the owner
-
-- **Should the show play a nut that wasn't moved, but has lost its grip?** Moving one nut can erase the wall that held another. Cut `handrail_0.0.0_0.30.0`, move only the hex down 1 mm, and the square is too loose. That square hasn't "already passed", so today it's shown, and gets its new verdict in its turn. The show could pass over it instead, and list the failure at the start.
-
 ## How to play
 
 Drag an outline to move it, and turn it by its knob or the wheel. The arrow keys, Q and E make fine moves, as do the buttons by the blank. Pick a buried nut from the list, or click the pile again. A white dot shows where the selected nut would bite clockwise, and a smaller red one counterclockwise. The dashed outlines show it at each end of its play. Then press **Cut and test**. When you cut again, the show passes over the nuts that you haven't moved and that are gripped both times. The test marks the clockwise jam with a ring and its arrowhead, and the counterclockwise one with a dot. A mark is green if it came within the play, and red if after. With **Gloves** on, the bench also says whether a nut with both dots would slip, and a solid red outline shows where to. Gloved stars are blue, with four points. **How to play** lists the other keys.
@@ -40,7 +36,7 @@ A placed nut's corners are rounded to the micrometer, and what's covered is then
 ### The show
 
 - Every cut tests every nut afresh, and no verdict is carried over from an earlier one.
-- The show passes over a nut that the last cut gripped, that hasn't moved, and that's still gripped. Its verdict is in the list as soon as the hole is cut and cleared. Every other nut is shown exactly once, in the list's order, with no gaps, and under its number in the whole list. It's the same in gloves.
+- The show passes over a nut that the last cut gripped, that hasn't moved, and that's still gripped. Its verdict is in the list as soon as the hole is cut and cleared. Every other nut is shown exactly once, in the list's order, with no gaps, and under its number in the whole list. That includes one that hasn't moved, but has lost its grip. It's the same in gloves.
 - The last cut is the one that the list's "Last cut" speaks of, whether or not it was watched to the end. Opening another job, switching Gloves or reloading forgets it. A nut hasn't moved if its center and angle are as they were at that cut, whatever happened in between.
 - If there's no last cut, or no nut would be left to show, the whole show plays.
 - No new star, and no "Your best yet", appears before the show is over. Any nut can then be picked for its marks and its finding.
