@@ -1,5 +1,5 @@
 // What the page tests share: things that a player does, and things that they read.
-import test_tabs { BrowserTab, css, open_tab }
+import test_tabs { BrowserTab, css, open_blank_tab, open_tab }
 
 pub const blank = css("#board")
 
@@ -17,6 +17,22 @@ pub fn drag(tab: BrowserTab, from: (F64, F64), to: (F64, F64)) {
 }
 
 pub fn click_at(tab: BrowserTab, spot: (F64, F64)) { drag(tab, spot, spot) }
+
+// A millimeter is about 5 pixels on this screen.
+pub fn open_on_phone(address: Str) -> BrowserTab {
+  tab = open_blank_tab()
+  tab.add_touch_screen()
+  tab.resize(390, 664)
+  tab.visit(address)
+  tab
+}
+
+// A finger lands on the first spot, slides through the rest, and lifts.
+pub fn touch(tab: BrowserTab, spots: [(F64, F64)]) {
+  tab.finger_down(blank, spots[0].0, spots[0].1)
+  for (x, y) in spots[1..] { tab.finger_move(blank, x, y) }
+  tab.finger_up()
+}
 
 // Where a nut's center is drawn, as in "14 0".
 pub fn center(tab: BrowserTab, nut: Int) -> Text {
