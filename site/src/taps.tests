@@ -1,6 +1,9 @@
 // A finger is never quite still, so a tap has some room to slide.
-import test_tabs { BrowserTab, open_tab }
-import ./player { center, cut_and_test, drag, open_on_phone, selected, stars, touch }
+import random
+import test_tabs { BrowserTab, css, open_tab }
+import ./player {
+  blank, center, cut_and_test, degrees, drag, open_on_phone, selected, stars, touch,
+}
 
 with test_tabs
 
@@ -32,4 +35,49 @@ test "a mouse can still make a very short drag" {
   tab = kept(open_tab(link))
   drag(tab, (3.0, 5.0), (3.0, 4.6))
   expect center(tab, 1) == "0 2.6"
+}
+
+// A spot that's this many millimeters from another, in any direction.
+fn away_from(spot: (F64, F64), length: F64, edit rng: random.Rng) -> (F64, F64) {
+  angle = (rng.float() * 360.0).to_radians()
+  (spot.0 + length * angle.cos(), spot.1 + length * angle.sin())
+}
+
+// How many millimeters a pixel is.
+fn pixel(tab: BrowserTab) -> F64 {
+  box = tab.bounding_box(blank)
+  shown = (tab.attribute(blank, "viewBox") else "").split(' ').list()[2].to_float()
+  (shown else panic("it's a number")) / min(box.width, box.height)
+}
+
+test "on any screen and at any zoom, a finger taps within 8 pixels, and drags beyond them" {
+  set_time_limit(240s)
+  tab = open_on_phone(link)
+  (width, height) = each((320, 568), (390, 664), (1280, 800))
+  tab.resize(width, height)
+  if each(false, true) { tab.click("Zoom in") }
+  var rng = random.new(u64(width))
+  size = pixel(tab)
+
+  // Each spot has the two centers and the angle that a drag of 0.4 mm to the right leaves.
+  for (spot, dragged) in [
+    ((3.0, 5.0), ("0 0", "0.4 3", 0)),   // The square's body
+    ((0.0, 3.0), ("0 0", "0.4 3", 0)),   // Its bolt
+    ((0.0, -6.0), ("0 0", "0 3", 3)),    // Its knob
+    ((0.0, 12.0), ("0 0", "0 3", 357)),  // Its ring
+    ((0.0, 0.0), ("0.4 0", "0 3", 0)),   // The hex's bolt
+  ] {
+    tab.click(css(".nuts .nut-1 button"))
+    touch(tab, [spot])
+    by_a_still_tap = selected(tab)
+
+    tab.click(css(".nuts .nut-1 button"))
+    touch(tab, [spot] + [rng.float() * 7.9, 7.9].map(it => away_from(spot, it * size, edit rng)))
+    expect selected(tab) == by_a_still_tap and tab.is_disabled("Undo")
+
+    tab.click(css(".nuts .nut-1 button"))
+    touch(tab, [spot, away_from(spot, 8.1 * size, edit rng), (spot.0 + 0.4, spot.1)])
+    expect (center(tab, 0), center(tab, 1), degrees(tab) else -1) == dragged
+    tab.click("Undo")
+  }
 }
