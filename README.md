@@ -33,6 +33,11 @@ The brief gives the first three. It left the rest open.
 
 A placed nut's corners are rounded to the micrometer, and what's covered is then worked out exactly. That same outline is what's twisted. It goes a tenth of a degree at a time, and its corners are followed between the steps, so even a brief graze is a jam. A jam's angle is rounded up to its step.
 
+### Taps and clicks
+
+- A tap or a click never changes a layout.
+- A finger that stays within 8 pixels of where it landed is a tap, at any zoom, on a nut or its knob. It selects as a still tap does. Once it has gone further, it's a drag until it lifts, measured from where it landed. A pen counts as a finger. A mouse drags once it has gone a quarter of a millimeter on the blank.
+
 ### The show
 
 - Every cut tests every nut afresh, and no verdict is carried over from an earlier one.

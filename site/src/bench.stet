@@ -1,7 +1,7 @@
 // The job on the bench, how its nuts are laid out, and the drag that's changing that.
 import extra/undo
 import ./camera
-import ./gesture { Grab }
+import ./gesture { Grab, Pointer }
 import ./rules/jobs { Job, Mode }
 import ./rules/layout { Layout }
 import ./rules/opening { Opening }
@@ -9,10 +9,8 @@ import ./rules/outline { Pose }
 import ./rules/plane { Spot }
 import ./saved
 
-// A press that goes no further than this, in millimeters, is a click.
-const click_slop = 0.25
-
-data Drag { pointer: Int, grab: Grab, before: Layout, was_selected: Bool, has_moved: Bool = false }
+// `pointer` is as it landed. Until it has moved, this is a click or a tap.
+data Drag { pointer: Pointer, grab: Grab, before: Layout, was_selected: Bool, has_moved: Bool = false }
 
 pub var job = saved.book.job()
 pub var layout = as_left(@job)
@@ -101,17 +99,17 @@ pub fn toggle_close_up() {
 }
 
 // A second finger is ignored while the first is down.
-pub fn press(pointer: Int, grab: Grab) {
-  if @drag is some(drag) and drag.pointer != pointer { return }
+pub fn press(pointer: Pointer, grab: Grab) {
+  if @drag is some(drag) and drag.pointer.id != pointer.id { return }
   @drag = Drag { pointer, grab, before: @layout, was_selected: grab.index == @selected }
   @selected = grab.index
 }
 
-pub fn drag_to(pointer: Int, spot: Spot) {
-  if edit @drag is some(drag) and drag.pointer == pointer {
+pub fn drag_to(pointer: Pointer) {
+  if edit @drag is some(drag) and drag.pointer.id == pointer.id {
     grab = copy drag.grab
-    if (spot - grab.from).length() > click_slop { drag.has_moved = true }
-    if drag.has_moved { follow(grab, spot) }
+    if not pointer.is_still_at(drag.pointer) { drag.has_moved = true }
+    if drag.has_moved { follow(grab, pointer.spot) }
   }
 }
 
@@ -124,7 +122,7 @@ fn follow(grab: Grab, spot: Spot) {
 }
 
 pub fn release(pointer: Int) {
-  if @drag?.pointer != pointer { return }
+  if @drag?.pointer.id != pointer { return }
   ended = @drag.take() else return
   keep(ended.before)
   if ended.was_selected and not ended.has_moved and ended.grab.hold == :body {
@@ -133,7 +131,7 @@ pub fn release(pointer: Int) {
 }
 
 pub fn interrupt(pointer: Int) {
-  if @drag?.pointer == pointer { cancel_drag() }
+  if @drag?.pointer.id == pointer { cancel_drag() }
 }
 
 // Puts back whatever is being dragged.

@@ -31,7 +31,7 @@ pub view Board() {
     on.pointerdown={press(event)}
     on.pointermove={
       @hover = if event.touch { none } else { bench.framing.spot_of(event) }
-      bench.drag_to(event.id, bench.framing.spot_of(event))
+      bench.drag_to(bench.framing.pointer_of(event))
     }
     on.pointerup={bench.release(event.id)}
     on.pointercancel={bench.interrupt(event.id)}
@@ -86,7 +86,7 @@ fn grab_at(spot: Spot, slack: F64) -> Grab? {
 fn press(event: PointerEvent) {
   if event.button != 0 { return }
   grab = grab_at(bench.framing.spot_of(event), if event.touch { 3.0 } else { 1.6 }) else return
-  bench.press(event.id, grab)
+  bench.press(bench.framing.pointer_of(event), grab)
 }
 
 // Outside the selected nut's ring, the wheel is left to scroll the page.

@@ -1,5 +1,5 @@
 // Which part of the blank is in the picture.
-import ./gesture
+import ./gesture { Pointer }
 import ./paths
 import ./rules/outline { Placed }
 import ./rules/plane { Spot }
@@ -27,4 +27,13 @@ pub fn Camera.view_box(self) -> Text { "{paths.pair(@center - @size / 2.0)} {@si
 pub fn Camera.spot_of(self, event: PointerEvent) -> Spot {
   from_middle = Spot { x: event.x - event.width / 2.0, y: event.y - event.height / 2.0 }
   @center + from_middle * (@size / max(min(event.width, event.height), 1.0))
+}
+
+pub fn Camera.pointer_of(self, event: PointerEvent) -> Pointer {
+  Pointer {
+    id: event.id,
+    spot: @spot_of(event),
+    pixel: Spot { x: event.client_x, y: event.client_y },
+    taps: event.touch or event.pen,
+  }
 }

@@ -6,6 +6,21 @@ import ./rules/plane { Coordinate, Point, Spot, per_millimeter }
 
 const bolt_radius = 1.4
 
+// A click may wander this many millimeters of the blank, and a tap this many pixels at any zoom.
+const click_slop = 0.25
+const tap_slop = 8.0
+
+// `spot` is on the blank, and `pixel` in the window. A finger or a pen taps, and a mouse doesn't.
+pub data Pointer { id: Int, spot: Spot, pixel: Spot, taps: Bool }
+
+// Whether it's near enough to where it was that the player meant the same place.
+pub fn Pointer.is_still_at(self, before: Pointer) -> Bool {
+  if not @taps { return (@spot - before.spot).length() <= click_slop }
+
+  // A browser's pixels have rounding errors, which mustn't make a drag of exactly the limit.
+  (@pixel - before.pixel).length().round_to(2) <= tap_slop
+}
+
 pub type Hold = body | knob
 
 // `pose` is the nut's, and `from` the pointer's, when it was pressed.
