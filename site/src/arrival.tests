@@ -3,7 +3,7 @@ import random
 import sim { always }
 import test_tabs { BrowserTab, css, open_blank_tab, open_tab, wait }
 import ./links { Shared }
-import ./player { cut_and_test, job_tab, stars }
+import ./player { cut_and_test, job_tab, notices, stars }
 import ./rules/jobs { Job, Mode, best_poses, marks }
 import ./rules/wrench
 import ./words
@@ -26,10 +26,6 @@ fn with_bests(bests: [(Str, Int)]) -> Text {
   })
 
   "\{\"bests\": \{{entries.join(", ")}}}"
-}
-
-fn notices(tab: BrowserTab) -> List<Text> {
-  tab.texts(css(".toasts [data-kind]")).map(it => it.replace(" ×", ""))
 }
 
 const loose_antenna = "antenna_9.-10.243_11.23.191_-3.14.124_6.12.150_-10.23.167"

@@ -77,3 +77,7 @@ pub fn cut_and_test(tab: BrowserTab) {
 pub fn open_in_gloves(layout: Str) -> BrowserTab { open_tab("/?wrench={layout}_gloves") }
 
 pub fn verdicts(tab: BrowserTab) -> List<Text> { tab.texts(css(".verdict")) }
+
+pub fn notices(tab: BrowserTab) -> List<Text> {
+  tab.texts(css(".toasts [data-kind]")).map(it => it.replace(" ×", ""))
+}

@@ -1,6 +1,9 @@
 // A browser has no lock on its storage, so a tab may save before it hears what another has saved.
-import test_tabs { BrowserTab, css, open_tab }
-import ./player { cut_and_test, job_tab, stars }
+import random
+import test_tabs { BrowserTab, css, open_blank_tab, open_tab }
+import ./player { blank, cut_and_test, job_tab, notices, stars }
+import ./rules/jobs { Mode }
+import ./words
 
 with test_tabs
 
@@ -57,6 +60,80 @@ test "a best stays though a link was opening in another tab, which may have been
     }
 
     tab.click(job_tab(1))
+    expect tab.has_text(css(".best"), "Your best is 259.8 mm².")
+  }
+}
+
+// The square's place in a link, and the area. Each of these grips, in gloves too.
+const wrenches = [(60, 2825), (50, 2726), (49, 2716), (44, 2666)]
+
+type Act = cut | open_link | move | reload
+
+test "whatever tabs do at the same time, each mode's best is the smallest that any has cut" {
+  set_time_limit(240s)
+  var rng = random.new(each(u64(1), 2, 3, 4, 5, 6))
+  var browser = Browser { tabs: ["a", "b", "c"].map(name => open_tab("/", browser: name)) }
+  var smallest = Map<Mode, Int>()
+  for _ in 0..4 {
+    for tab in browser.tabs {
+      match [Act.cut, :cut, :cut, :open_link, :move, :reload][rng.below(6)] {
+        :cut => {
+          ((down, area), is_gloved) = (wrenches[rng.below(wrenches.size)], rng.below(2) == 0)
+          tab.visit("/?wrench=handrail_0.0.0_0.{down}.0{if is_gloved { "_gloves" } else { "" }}")
+          cut_and_test(tab)
+          for mode in Mode.all.filter(it => is_gloved or it == :plain) {
+            smallest[mode] = min(area, smallest.get(mode) else area)
+          }
+
+          // A page that's left at once never learns that its save was overwritten.
+          if rng.below(2) == 0 { tab.reload() } else { tab.click("Back to the bench") }
+        }
+        :open_link => tab.visit(plumbing)
+        :move => tab.press_in(blank, "e")
+        :reload => tab.reload()
+      }
+    }
+
+    rng.shuffle(edit browser.tabs)
+    browser.settle()
+    for tab in browser.tabs {
+      tab.click(job_tab(1))
+      for _ in Mode.all {
+        mode = if tab.is_checked("Gloves") { Mode.gloved } else { Mode.plain }
+        expected = smallest.get(mode).map(it => "{words.best(it, mode)} Lay it out again")
+        expect tab.texts(css(".best")).first() == expected
+        tab.click("Gloves")
+      }
+
+      expect notices(tab).is_empty()
+    }
+
+    browser.settle()
+  }
+}
+
+// It would be the smallest there is, but its square spins.
+const false_best = `{"bests": {"handrail": {"area": 1, "poses": [{}, {}]}}}`
+
+test "a best that the opening check removed stays removed, though another tab saves it again" {
+  tab = open_blank_tab()
+  tab.store(:local, "one-wrench", false_best)
+  tab.visit("/")
+  expect notices(tab).size == 1
+  tab.store(:local, "one-wrench", false_best)
+  expect stars(tab, 1) == "0 stars" and notices(tab).size == 1
+  tab.reload()
+  expect stars(tab, 1) == "0 stars" and notices(tab).is_empty()
+}
+
+test "a false best from another tab doesn't cost an honest one, cut before it or after" {
+  tab = open_tab(handrail)
+  is_before = each(true, false)
+  if is_before { cut_and_test(tab) }
+  tab.store(:local, "one-wrench", false_best)
+  if not is_before { cut_and_test(tab) }
+  for _ in 0..2 {
+    tab.reload()
     expect tab.has_text(css(".best"), "Your best is 259.8 mm².")
   }
 }
