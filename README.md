@@ -28,7 +28,8 @@ The brief gives the first three. It left the rest open.
 - A layout can only be cut if it makes one hole. Outlines that touch at only a point are separate holes, and an island of metal is refused, since it would float away.
 - Every nut is always on the blank. In two jobs the bolts are down a shaft, and each center has to stay within 1 mm of the middle.
 - Stars go by the area as it's shown, to a tenth of a square millimeter. A wrench goes in the logbook as soon as it's cut, and its stars show once its test is over.
-- When the page opens, each saved best counts for just what its layout earns if it's cut now, by its own test. One that grips every nut stays, with the area that's measured now. Any other is removed, as is one that can't be cut, or doesn't give each nut exactly one place where it has room. One notice names those jobs, says which bests were gloved, and stays until it's dismissed. A damaged best costs no other, saved layouts are left alone, and nothing else costs a job a star.
+- While the browser can save, a best stays, whatever another tab is opening, moving or cutting. Of two bests for one job and mode, the smaller stays. Two tabs that save at the same moment can overwrite each other's logbook, so each best that's cut also gets a spare copy, which only a smaller one replaces. A layout has no spare, so such a clash can still take back a move.
+- When the page opens, each saved best counts for just what its layout earns if it's cut now, by its own test. One that grips every nut stays, with the area that's measured now. Any other is removed, and stays removed, as is one that can't be cut, or doesn't give each nut exactly one place where it has room. One notice names those jobs, says which bests were gloved, and stays until it's dismissed. A damaged best costs no other, saved layouts are left alone, and nothing else costs a job a star.
 - If the rest of the logbook can't be read, the page says so and starts afresh. It says so on each visit until something is saved, and the old text is then set aside in the browser. A new player is told nothing.
 
 A placed nut's corners are rounded to the micrometer, and what's covered is then worked out exactly. That same outline is what's twisted. It goes a tenth of a degree at a time, and its corners are followed between the steps, so even a brief graze is a jam. A jam's angle is rounded up to its step.
@@ -85,6 +86,7 @@ Layouts and the logbook:
 - **Moving a nut changes no other,** and puts it just where it was asked to go if there's room. A nudge never goes backward, too far, or more to the side than ahead. No center leaves its shaft, and however a nut is twisted, no corner is more than a micrometer off the blank (layout.stet).
 - **A wrench becomes its job's best exactly when it grips every nut, and no best so far is as small.** A gloved wrench is tried against both bests, and a plain one only against the plain best. Its own area and layout are kept (logbook.stet), and laying it out again brings back that very layout (layout.stet).
 - **Entering a wrench or a layout in the logbook never makes a best worse, or costs a star** (logbook.stet). Stars can still be lost if the browser can't save the logbook, or the page can't read it.
+- **Taking in the spare copies leaves each job and mode with the smallest** of its own best and those spares, and changes nothing else (logbook.stet). Saving the spares, and reading them back, are only tested.
 - **Checking the logbook leaves only what's earned, and loses nothing that is.** Afterward, each best has the area and stars that cutting its layout gives, in gloves if it's a gloved best. One whose layout earns a star that way is always kept. The check lists exactly the bests that it removed, and changes no saved layout (logbook.stet). That the page runs it before showing a star is only tested.
 - **These don't panic,** unless memory runs out: moving a nut, finding its dots and its slip, tracing and measuring the hole, cutting, entering a wrench, checking the logbook, and reading a link. Finding the dots and a slip, tracing, cutting and that check also always end.
 
@@ -104,11 +106,12 @@ Layouts and the logbook:
 - That a nut which is pulled too far stops near the edge, toward the pointer, and that a nudge slides round the edge.
 - That each job can be done for three stars, with gloves and without, and that the wobbles and marks are the owner's. A search found those layouts, so a smaller opening may exist.
 - That nothing done in a link's layout changes the saved one until it's kept. Two tabs are compared with a model through 500 random steps.
+- That no tab costs another a best. Three tabs, each with its own copy of the storage, cut and save at random before they hear from each other. slow/racing-tabs.mjs races two real ones in Chromium, and the gate doesn't run it. A tab that's still open from before there were spares saves none for its own cuts.
 - That the show plays each nut on its list once, with no gaps, and lists the other verdicts as soon as the hole is clear. Its timing is tried on every choice of seven nuts. Page tests watch whole shows, and check every tenth of a second that no new star or "Your best yet" has appeared.
 - The page: dragging, touch, keys, undo, the show, saving, other tabs, links, the switch, the notices, the fit on a phone, and the figures, dots, slips and marks, which tests read back and compare with answers worked out by hand. That a drag stays smooth is only measured, with `stet profile`: a move takes about 7 ms of script for a nut that spins free in the first job. In gloves it takes 3 to 5 ms in the last job's best layout, and 9 ms in the worst of 1,500 generated ones. So is opening promptly: with sixteen bests, the page's script takes 90 to 130 ms in all.
 
 ## The code
 
-site/src/rules/ has the geometry and the scoring, with no vars or views. Start at cover.stet, on which both the cut and the test are built. grip.stet has the plain test, and gloves.stet the harder one. The longer proofs are in site/src/rules/proofs/. In site/src/, bench.stet, rig.stet and saved.stet hold the state, arrival.stet checks the logbook as the page opens, show.stet picks the nuts to show and times them, and board.stet, trial.stet and panel.stet are the main views.
+site/src/rules/ has the geometry and the scoring, with no vars or views. Start at cover.stet, on which both the cut and the test are built. grip.stet has the plain test, and gloves.stet the harder one. The longer proofs are in site/src/rules/proofs/. In site/src/, bench.stet, rig.stet, saved.stet and spares.stet hold the state, arrival.stet checks the logbook as the page opens, show.stet picks the nuts to show and times them, and board.stet, trial.stet and panel.stet are the main views.
 
 The page uses Stet's look, icons, tabs, dialog, toasts, tooltips, shortcuts and extra/undo. It leaves out extra/zoomable and extra/gestures, which pan on a drag, since here a drag moves a nut. It also leaves out extra/data_table, since the list of nuts is a picker, with nothing to sort or filter.

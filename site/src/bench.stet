@@ -10,7 +10,13 @@ import ./rules/plane { Spot }
 import ./saved
 
 // `pointer` is as it landed. Until it has moved, this is a click or a tap.
-data Drag { pointer: Pointer, grab: Grab, before: Layout, was_selected: Bool, has_moved: Bool = false }
+data Drag {
+  pointer: Pointer,
+  grab: Grab,
+  before: Layout,
+  was_selected: Bool,
+  has_moved: Bool = false,
+}
 
 pub var job = saved.book.job()
 pub var layout = as_left(@job)

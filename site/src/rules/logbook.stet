@@ -133,6 +133,43 @@ fn Logbook.offer(edit self, job: Job, mode: Mode, best: Best) -> Bool {
   true
 }
 
+// One best, apart from any logbook.
+pub data Entry { job: Job, mode: Mode, best: Best }
+
+pub fn Entry.rivals(self, other: Entry) -> Bool { @job == other.job and @mode == other.mode }
+
+// This is as `recheck` would leave it in a logbook.
+pub fn Entry.rechecked(self) -> Entry? {
+  Entry { ..self, best: try as_earned(@job, @mode, copy @best) }
+}
+
+pub fn Logbook.has(self, entry: Entry) -> Bool { @best(entry.job, entry.mode) == entry.best }
+
+pub fn Logbook.entries(self) -> List<Entry> {
+  Job.all.flat_map(job => Mode.all.filter_map(mode => @best(job, mode)
+    .map(best => Entry { job, mode, best })))
+}
+
+// Each job and mode is left with the smallest of its own best and the spares.
+pub fn Logbook.take_in(edit self, spares: [Entry]) {
+  claim every it in spares {
+    @best(it.job, it.mode) is some(best) and best.area <= it.best.area
+  }
+
+  claim every job: Job {
+    every mode: Mode {
+      @best(job, mode) == (old self).best(job, mode) or any it in spares {
+        it.job == job and it.mode == mode and @best(job, mode) == it.best
+      }
+    }
+  }
+
+  claim identical(self, Logbook { ..old self, bests: @bests })
+  claim never panics
+
+  for it in spares { _ = @offer(it.job, it.mode, it.best) }
+}
+
 // The jobs that have lost each kind of best.
 pub data Lost { plain: List<Job> = [], gloved: List<Job> = [] }
 

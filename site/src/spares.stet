@@ -1,0 +1,62 @@
+// A spare copy of each best that's cut, under a key of its own in the browser's storage.
+//
+// A browser has no lock on its storage, so a tab may save a logbook that lacks what another has
+// just entered. But a spare's key has its area, so no tab writes a larger wrench over it, and it's
+// only removed if a smaller spare is there too, or it no longer passes its test.
+import json
+import storage
+import ./rules/jobs { Job, Mode }
+import ./rules/logbook { Best, Entry, Logbook }
+import ./rules/wrench { Wrench }
+
+const prefix = "one-wrench-best"
+
+// Each of these has passed its test.
+pub var all = List<Entry>()
+
+live other_tabs = storage.watch(prefix, on.outside_change: read_again())
+
+pub fn keep(wrench: Wrench) {
+  var own = Logbook()
+  _ = own.enter(wrench)
+  for entry in own.entries() {
+    if @all.any(it => it.rivals(entry) and it.best.area <= entry.best.area) { continue }
+
+    // If there's no room, the logbook either has this best or says that it couldn't be saved.
+    key = "{prefix}/{entry.job.name}/{entry.mode.name}/{entry.best.area}"
+    _ = Storage.set(:local, key, json.encode(entry.best))
+  }
+
+  gather(@all + own.entries())
+}
+
+pub fn read_again() { gather(copy @all) }
+
+// Reads the spares, and removes those that fail or are beaten. A test takes time, so it's left out
+// for any that's in `passed`.
+pub fn gather(passed: [Entry]) {
+  var found = List<(Text, Entry)>()
+  for key in Storage.keys(:local) {
+    stored = entry_at(key) else continue
+    earned = if passed.has(stored) { stored } else { stored.rechecked() }
+    if earned is some(entry) { found.push((key, entry)) } else { remove(key) }
+  }
+
+  @all.clear()
+  for (key, entry) in found {
+    is_beaten = found.any(((_, it)) => it.rivals(entry) and it.best.area < entry.best.area)
+    if is_beaten { remove(key) } else { @all.push(entry) }
+  }
+}
+
+fn entry_at(key: Str) -> Entry? {
+  [first, job, mode, _] = key.split('/').list() else return none
+  if first != prefix { return none }
+  Entry {
+    job: try Job.from_name(job),
+    mode: try Mode.from_name(mode),
+    best: try json.try_decode<Best>(try Storage.get(:local, key)),
+  }
+}
+
+fn remove(key: Str) { _ = Storage.set(:local, key, none) }
