@@ -3,7 +3,7 @@ import random
 import sim { always }
 import test_tabs { BrowserTab, css, open_blank_tab, open_tab, wait }
 import ./links { Shared }
-import ./player { cut_and_test, job_tab, notices, stars }
+import ./player { center, cut_and_test, job_tab, notices, stars }
 import ./rules/jobs { Job, Mode, best_poses, marks }
 import ./rules/wrench
 import ./words
@@ -136,7 +136,14 @@ const unreadable = "Your saved progress couldn't be read, so you're starting afr
 
 test "a player is told if their logbook can't be read, and starts on the first job" {
   tab = opened_with(
-    each("nonsense", "", "null", `{"last_job": "antenna", "bests": {"handr`, `{"drafts": 5}`)
+    each(
+      "nonsense",
+      "",
+      "null",
+      `{"last_job": "antenna", "bests": {"handr`,
+      `{"drafts": 5}`,
+      `{"bests":{"handrail":{"area":25`,
+    )
   )
   expect notices(tab) == [unreadable]
   expect tab.texts(css("h2")) == ["Handrail"] and tab.count(css(".earned")) == 0
@@ -162,6 +169,42 @@ test "a new player is told nothing" {
   expect notices(tab).is_empty()
   tab.reload()
   expect notices(tab).is_empty() and tab.stored(:local, "one-wrench") is none
+}
+
+const partly_unreadable = "Some of what was saved couldn't be read, but the rest was kept."
+
+test "a damaged layout costs only itself, with a notice that doesn't come back" {
+  tab = opened_with(
+    `{"last_job":"antenna","drafts":{"antenna":[{"x":99999999999}],"handrail":[{},{"y":7000}]},"bests":{"handrail":{"area":2598,"poses":[{},{"y":3000}]},"handrail in gloves":{"area":2666,"poses":[{},{"y":4400}]},"airlock":{"area":1,"poses":[]}}}`
+  )
+  wait(1h)
+  expect notices(tab).sorted() == [
+    "Your best for Airlock no longer passes the test, so it was removed.",
+    "Your saved layout for Antenna couldn't be read, so it was reset.",
+  ]
+
+  if each(false, true) {
+    tab.reload()
+    expect notices(tab).is_empty()
+  }
+
+  newcomer = open_tab("/", browser: "new")
+  newcomer.click(job_tab(6))
+  expect tab.texts(css("h2")) == ["Antenna"]
+  for nut in 0..5 { expect center(tab, nut) == center(newcomer, nut) }
+  tab.click(job_tab(1))
+  expect stars(tab, 1) == "3 stars" and center(tab, 1) == "0 7"
+  tab.click("Gloves")
+  expect stars(tab, 1) == "2 gloved stars"
+}
+
+test "damage elsewhere costs no best, and the player is told once" {
+  best = `"bests":{"handrail":{"area":2598,"poses":[{},{"y":3000}]}`
+  tab = opened_with(each(`{"last_job":7,"drafts":"x",` + best + "}}", "\{" + best + `,"ante`))
+  expect tab.texts(css("h2")) == ["Handrail"] and stars(tab, 1) == "3 stars"
+  expect notices(tab) == [partly_unreadable]
+  tab.reload()
+  expect stars(tab, 1) == "3 stars" and notices(tab).is_empty()
 }
 
 // These can hold what a logbook can't, as one that was edited by hand might.
