@@ -30,7 +30,9 @@ The brief gives the first three. It left the rest open.
 - Stars go by the area as it's shown, to a tenth of a square millimeter. A wrench goes in the logbook as soon as it's cut, and its stars show once its test is over.
 - While the browser can save, a best stays, whatever another tab is opening, moving or cutting. Of two bests for one job and mode, the smaller stays. Two tabs that save at the same moment can overwrite each other's logbook, so each best that's cut also gets a spare copy, which only a smaller one replaces. A layout has no spare, so such a clash can still take back a move.
 - When the page opens, each saved best counts for just what its layout earns if it's cut now, by its own test. One that grips every nut stays, with the area that's measured now. Any other is removed, and stays removed, as is one that can't be cut, or doesn't give each nut exactly one place where it has room. One notice names those jobs, says which bests were gloved, and stays until it's dismissed. A damaged best costs no other, saved layouts are left alone, and nothing else costs a job a star.
-- If the rest of the logbook can't be read, the page says so and starts afresh. It says so on each visit until something is saved, and the old text is then set aside in the browser. A new player is told nothing.
+- A saved layout that can't be read costs only itself. That job opens as it does for a new player, and every best and every other layout is read as usual. One notice names those jobs, stays until it's dismissed, and isn't repeated on the next visit.
+- Damage elsewhere in the logbook costs no readable best or layout either, even if the text is cut short or isn't JSON. The player is told that some of what was saved couldn't be read. They're told the same if a best is removed and its spare takes its place. A page that's open when damage comes says so too, and so does the next visit, unless something is saved first. As the page opens, the damaged text is set aside in the browser.
+- If no layout and no best can be read, and there's no spare, the page says so and starts afresh. It says so on each visit until something is saved, and the old text is then set aside in the browser. A new player is told nothing.
 
 A placed nut's corners are rounded to the micrometer, and what's covered is then worked out exactly. That same outline is what's twisted. It goes a tenth of a degree at a time, and its corners are followed between the steps, so even a brief graze is a jam. A jam's angle is rounded up to its step.
 
@@ -107,11 +109,12 @@ Layouts and the logbook:
 - That each job can be done for three stars, with gloves and without, and that the wobbles and marks are the owner's. A search found those layouts, so a smaller opening may exist.
 - That nothing done in a link's layout changes the saved one until it's kept. Two tabs are compared with a model through 500 random steps.
 - That no tab costs another a best. Three tabs, each with its own copy of the storage, cut and save at random before they hear from each other. slow/racing-tabs.mjs races two real ones in Chromium, and the gate doesn't run it. A tab that's still open from before there were spares saves none for its own cuts.
+- That damage costs only the entry that it's in. Entries are replaced with junk at random, and the text is cut or garbled at random points.
 - That the show plays each nut on its list once, with no gaps, and lists the other verdicts as soon as the hole is clear. Its timing is tried on every choice of seven nuts. Page tests watch whole shows, and check every tenth of a second that no new star or "Your best yet" has appeared.
 - The page: dragging, touch, keys, undo, the show, saving, other tabs, links, the switch, the notices, the fit on a phone, and the figures, dots, slips and marks, which tests read back and compare with answers worked out by hand. That a drag stays smooth is only measured, with `stet profile`: a move takes about 7 ms of script for a nut that spins free in the first job. In gloves it takes 3 to 5 ms in the last job's best layout, and 9 ms in the worst of 1,500 generated ones. So is opening promptly: with sixteen bests, the page's script takes 90 to 130 ms in all.
 
 ## The code
 
-site/src/rules/ has the geometry and the scoring, with no vars or views. Start at cover.stet, on which both the cut and the test are built. grip.stet has the plain test, and gloves.stet the harder one. The longer proofs are in site/src/rules/proofs/. In site/src/, bench.stet, rig.stet, saved.stet and spares.stet hold the state, arrival.stet checks the logbook as the page opens, show.stet picks the nuts to show and times them, and board.stet, trial.stet and panel.stet are the main views.
+site/src/rules/ has the geometry and the scoring, with no vars or views. Start at cover.stet, on which both the cut and the test are built. grip.stet has the plain test, and gloves.stet the harder one. salvage.stet takes a damaged logbook apart. The longer proofs are in site/src/rules/proofs/. In site/src/, bench.stet, rig.stet, saved.stet and spares.stet hold the state, arrival.stet checks the logbook as the page opens, show.stet picks the nuts to show and times them, and board.stet, trial.stet and panel.stet are the main views.
 
 The page uses Stet's look, icons, tabs, dialog, toasts, tooltips, shortcuts and extra/undo. It leaves out extra/zoomable and extra/gestures, which pan on a drag, since here a drag moves a nut. It also leaves out extra/data_table, since the list of nuts is a picker, with nothing to sort or filter.

@@ -3,10 +3,17 @@ import widgets/toasts
 import ./saved
 import ./words
 
-task tell_if_unreadable {
-  run while saved.is_unreadable
+task tell_of_damage {
+  restart on saved.damage, saved.is_afresh
 
-  tell("Your saved progress couldn't be read, so you're starting afresh.")
+  if saved.is_afresh {
+    return tell("Your saved progress couldn't be read, so you're starting afresh.")
+  }
+
+  if words.lost_layouts(saved.damage.layouts) is some(text) { tell(text) }
+  if saved.damage.is_elsewhere {
+    tell("Some of what was saved couldn't be read, but the rest was kept.")
+  }
 }
 
 pub fn check_logbook() {

@@ -200,11 +200,61 @@ test "a damaged layout costs only itself, with a notice that doesn't come back" 
 
 test "damage elsewhere costs no best, and the player is told once" {
   best = `"bests":{"handrail":{"area":2598,"poses":[{},{"y":3000}]}`
-  tab = opened_with(each(`{"last_job":7,"drafts":"x",` + best + "}}", "\{" + best + `,"ante`))
+  damaged = each(`{"last_job":7,"drafts":"x",` + best + "}}", "\{" + best + `,"ante`)
+  tab = opened_with(damaged)
+  expect tab.stored(:local, "one-wrench.unread") == damaged
   expect tab.texts(css("h2")) == ["Handrail"] and stars(tab, 1) == "3 stars"
   expect notices(tab) == [partly_unreadable]
   tab.reload()
   expect stars(tab, 1) == "3 stars" and notices(tab).is_empty()
+}
+
+test "one notice names all the jobs that lost a layout, even with nothing else saved" {
+  tab = opened_with(
+    `{"drafts": {"antenna": 5, "handrail": [{"degrees": 394}], "airlock": null}}`,
+    address: each("/", "/?wrench=coolant_pump_0.0.0_0.50.0_0.50.90_74.-74.0"),
+  )
+  expect notices(tab) == [
+    "Your saved layouts for Handrail, Airlock and Antenna couldn't be read, so they were reset.",
+  ]
+  tab.reload()
+  expect notices(tab).is_empty()
+}
+
+test "they're told of damage that comes while the page is open, and keep the rest" {
+  tab = open_tab("/")
+  tab.store(
+    :local,
+    "one-wrench",
+    `{"drafts":{"antenna":[7]},"bests":{"handrail":{"area":2598,"poses":[{},{"y":3000}]}}}`,
+  )
+  expect notices(tab) == ["Your saved layout for Antenna couldn't be read, so it was reset."]
+  tab.press("left")
+  expect notices(tab).size == 1
+  tab.reload()
+  expect stars(tab, 1) == "3 stars" and notices(tab).is_empty()
+}
+
+test "a best's spare outlasts any damage to the logbook, and the player is told once" {
+  tab = open_tab("/?wrench=handrail_0.0.0_0.30.0")
+  cut_and_test(tab)
+  tab.store(:local, "one-wrench", each("nonsense", `{"bests": {"handrail": null}}`))
+  tab.reload()
+  expect stars(tab, 1) == "3 stars" and notices(tab) == [partly_unreadable]
+  tab.reload()
+  expect stars(tab, 1) == "3 stars" and notices(tab).is_empty()
+}
+
+test "a damaged logbook's bests show even if it can't be saved again" {
+  tab = open_blank_tab()
+  tab.store(
+    :local,
+    "one-wrench",
+    `{"drafts":7,"bests":{"handrail":{"area":2598,"poses":[{},{"y":3000}]}}}`,
+  )
+  tab.set_storage_full(true)
+  tab.visit("/")
+  expect stars(tab, 1) == "3 stars" and notices(tab) == [partly_unreadable]
 }
 
 // These can hold what a logbook can't, as one that was edited by hand might.

@@ -4,6 +4,7 @@ import ./jobs { Job, Mode }
 import ./layout { Layout }
 import ./opening { Area }
 import ./outline { Pose }
+import ./salvage
 import ./wrench { Stars, Wrench, starred_area, stars_for }
 
 pub data Best { area: Area, poses: List<Pose> }
@@ -35,30 +36,40 @@ pub Logbook is Json
 
 pub fn Logbook.new() -> Logbook { Logbook {} }
 
-// A logbook whose bests are yet to be read.
-data Rough is Json {
-  last_job: Text = "",
-  drafts: Map<Text, List<Pose>> = Map(),
-  bests: Map<Text, json.RawJson> = Map(),
-}
+// What couldn't be read: some jobs' layouts, or anything else but a best.
+pub data Damage { layouts: List<Job> = [], is_elsewhere: Bool = false }
 
 // A best without its area.
 data Places is Json { poses: List<Pose> }
 
-// A damaged best mustn't cost a player the others, so it's read as far as it can be, and left for
-// `recheck` to measure or remove.
+// Damage costs only the entry that it's in. This is none if it has left no layout and no best.
 pub fn read(text: Str) -> Logbook? {
   claim if json.try_decode<Logbook>(text) is some(book) { result == book }
 
-  if json.try_decode<Logbook>(text) is some(book) { return book }
-  rough = try json.try_decode<Rough>(text)
-  var book = Logbook { last_job: rough.last_job, drafts: rough.drafts }
-  for name, best in rough.bests {
-    poses = json.try_decode<Places>(best.text())?.poses else []
-    book.bests[name] = json.try_decode<Best>(best.text()) else Best { area: Area.largest(), poses }
+  (book, damage) = read_around_damage(text)
+  is_empty = book.drafts.is_empty() and book.bests.all((_, best) => best.poses.is_empty())
+  if damage.is_elsewhere and is_empty { none } else { book }
+}
+
+pub fn damage_in(text: Str) -> Damage { read_around_damage(text).1 }
+
+fn read_around_damage(text: Str) -> (Logbook, Damage) {
+  if json.try_decode<Logbook>(text) is some(book) { return (book, Damage {}) }
+  parts = salvage.parts_of(text, Job.all.flat_map(job => Mode.all.map(mode => key(job, mode))))
+  var book = Logbook { last_job: parts.last_job }
+  for name, draft in parts.drafts {
+    if json.try_decode<List<Pose>>(draft) is some(poses) { book.drafts[name] = poses }
   }
 
-  book
+  // A damaged best is read as far as it can be, and left for `recheck` to measure or remove.
+  for name, best in parts.bests {
+    poses = json.try_decode<Places>(best)?.poses else []
+    book.bests[name] = json.try_decode<Best>(best) else Best { area: Area.largest(), poses }
+  }
+
+  unread = parts.drafts.keys().filter(name => not book.drafts.has(name))
+  layouts = Job.all.filter(job => unread.has(job.name))
+  (book, Damage { layouts, is_elsewhere: not parts.is_whole or unread.size > layouts.size })
 }
 
 pub fn Logbook.job(self) -> Job { Job.from_name(@last_job) else :handrail }
