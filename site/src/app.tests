@@ -1,5 +1,5 @@
 import test_tabs { css, open_tab, role }
-import ./player { job_tab }
+import ./player { cut_and_test, job_tab }
 
 with test_tabs
 
@@ -71,4 +71,13 @@ test "the list draws each nut upright, and to one scale" {
   tab = open_tab("/")
   expect tab.attribute(css(".nuts .nut-1 path"), "d")
     == "M4.95 4.95L-4.95 4.95L-4.95 -4.95L4.95 -4.95Z"
+}
+
+test "earned stars are solid and the rest hollow, on the tabs and after a cut" {
+  (link, earned, unplayed) = each(("70.0", "★☆☆", "☆☆☆"), ("44.0_gloves", "✦✦✧", "✧✧✧"))
+  tab = open_tab("/?wrench=handrail_0.0.0_0.{link}")
+  cut_and_test(tab)
+  expect tab.texts(css(".award .stars")) == [earned]
+  rows = tab.texts(css("[role=tab] .stars"))
+  expect rows[0] == earned and rows[1..] == [unplayed; 7]
 }
