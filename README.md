@@ -3,14 +3,14 @@
 A puzzle in a web page. An astronaut can take only one wrench outside, so you overlay the station's odd nuts on a blank, and cut their combined shape as one hole. Each nut is then twisted in it, until it jams or spins free. Grip them all for a star, and make the opening small for two more. There are eight jobs, and a **Gloves** switch gives each a harder test, with its own stars.
 
     stet run --watch    # serves it at http://127.0.0.1:8080
-    stet test
+    stet test --scripts
     stet prove
 
 It's written in Stet, whose pages are experimental. It has only been tried in Chromium, and has to be served at the top of its site.
 
 ## How to play
 
-Drag an outline to move it, and turn it by its knob or the wheel. The arrow keys, Q and E make fine moves, as do the buttons by the blank. Pick a buried nut from the list, or click the pile again. A white dot shows where the selected nut would bite clockwise, and a smaller red one counterclockwise. The dashed outlines show it at each end of its play. Then press **Cut and test**. When you cut again, the show passes over the nuts that you haven't moved and that are gripped both times. The test marks the clockwise jam with a ring and its arrowhead, and the counterclockwise one with a dot. A mark is green if it came within the play, and red if after. With **Gloves** on, the bench also says whether a nut with both dots would slip, and a solid red outline shows where to. Gloved stars are blue, with four points. **How to play** lists the other keys.
+Drag an outline to move it, and turn it by its knob or the wheel. The arrow keys, Q and E make fine moves, as do the buttons by the blank. Pick a buried nut from the list, or click the pile again. A white dot shows where the selected nut would bite clockwise, and a smaller red one counterclockwise. The dashed outlines show it at each end of its play. Then press **Cut and test**. When you cut again, the show passes over the nuts that you haven't moved and that are gripped both times. The test marks the clockwise jam with a ring and its arrowhead, and the counterclockwise one with a dot. A mark is green if it came within the play, and red if after. With **Gloves** on, the bench also says whether a nut with both dots would slip, and a solid red outline shows where to. Earned stars are solid and the rest hollow, in any colors. Gloved stars are blue, with four points. **How to play** lists the other keys.
 
 Your layouts and best wrenches are kept in the browser. A wrench that works can be sent as a link, or saved as a life-size SVG. Each job keeps one layout. Tabs that have the same job open follow each other, and a move in one clears Undo in the rest.
 
@@ -110,6 +110,7 @@ Layouts and the logbook:
 - That nothing done in a link's layout changes the saved one until it's kept. Two tabs are compared with a model through 500 random steps.
 - That no tab costs another a best. Three tabs, each with its own copy of the storage, cut and save at random before they hear from each other. slow/racing-tabs.mjs races two real ones in Chromium, and the gate doesn't run it. A tab that's still open from before there were spares saves none for its own cuts.
 - That damage costs only the entry that it's in. Entries are replaced with junk at random, and the text is cut or garbled at random points.
+- That with forced colors, light or dark, the text is easy to read, the gauge has its bar, and only earned stars are solid. test/high-contrast.mjs reads Chromium's pixels for that, in the first job.
 - That the show plays each nut on its list once, with no gaps, and lists the other verdicts as soon as the hole is clear. Its timing is tried on every choice of seven nuts. Page tests watch whole shows, and check every tenth of a second that no new star or "Your best yet" has appeared.
 - The page: dragging, touch, keys, undo, the show, saving, other tabs, links, the switch, the notices, the fit on a phone, and the figures, dots, slips and marks, which tests read back and compare with answers worked out by hand. That a drag stays smooth is only measured, with `stet profile`: a move takes about 7 ms of script for a nut that spins free in the first job. In gloves it takes 3 to 5 ms in the last job's best layout, and 9 ms in the worst of 1,500 generated ones. So is opening promptly: with sixteen bests, the page's script takes 90 to 130 ms in all.
 

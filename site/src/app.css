@@ -45,3 +45,8 @@ nav :global([role=tab][aria-selected=true]) { background: var(--raised); border-
   header > :global(button) { padding-inline: 0.25rem }
   h1 { font-size: 0.9rem }
 }
+
+/* The look gives what's selected the theme's text color, so it needs the theme's background too. */
+@media (forced-colors: active) {
+  nav :global([role=tab][aria-selected=true]) { background: Highlight; border-color: Highlight; color: HighlightText }
+}

@@ -6,7 +6,7 @@ h3.failed { color: var(--bad) }
 .farewell { font-size: 0.9rem }
 .flaw, .farewell { color: var(--gold) }
 
-.stars { font-size: 0.7rem; line-height: 1; color: #3a4868 }
+.stars { font-size: 0.7rem; line-height: 1; color: var(--faint) }
 .earned { color: var(--gold) }
 .gloved .earned { color: var(--ice) }
 .award { display: flex; align-items: center; justify-content: space-between }
@@ -15,3 +15,7 @@ h3.failed { color: var(--bad) }
 .choices { display: flex; gap: 0.5rem }
 .choices button:not(.primary) { background: var(--raised); border-color: var(--line) }
 .choices button { flex: auto; height: 2.9rem; font-size: 1rem }
+
+@media (forced-colors: active) {
+  .stars, .earned, .gloved .earned { color: inherit }
+}

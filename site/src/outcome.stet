@@ -62,7 +62,11 @@ pub view StarRow(stars: Stars, mode: Mode) {
     aria-label={words.stars(stars, mode)}
   >
     for i in 0..3 {
-      <span class.earned={i < stars}>{words.star_sign(mode)}</span>
+      if i < stars {
+        <span class="earned">{words.star_sign(mode)}</span>
+      } else {
+        <span>{words.hollow_star_sign(mode)}</span>
+      }
     }
   </span>
 }

@@ -74,3 +74,16 @@ footer {
   .area { font-size: 1.15rem }
   .best { order: 1 }
 }
+
+/* Forced colors would drop the bar's gradient. The selected nut is colored as the open job's tab is. */
+@media (forced-colors: active) {
+  .nuts button[aria-pressed=true]:is(:enabled, :disabled, :hover:enabled) { background: Highlight; border-color: Highlight; color: HighlightText }
+  .verdict, .verdict.gripped { color: inherit }
+  .nuts svg { stroke: currentColor }
+  .nuts button:disabled { border-color: ButtonText; color: ButtonText }
+  .bar, .gloved .bar {
+    forced-color-adjust: none; box-shadow: inset 0 0 0 1px CanvasText;
+    background: linear-gradient(to right, CanvasText 30%, color-mix(in srgb, CanvasText, Canvas) 30% 65%, Canvas 65%);
+  }
+  .needle { border-color: Canvas; background: CanvasText }
+}

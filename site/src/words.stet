@@ -28,6 +28,12 @@ pub table star_sign(mode: Mode) -> Str {
   :gloved => "✦"
 }
 
+// A star that isn't earned is hollow, since the player may have replaced the page's colors.
+pub table hollow_star_sign(mode: Mode) -> Str {
+  :plain  => "☆"
+  :gloved => "✧"
+}
+
 table star(mode: Mode) -> Str {
   :plain  => "star"
   :gloved => "gloved star"
