@@ -40,6 +40,8 @@ A placed nut's corners are rounded to the micrometer, and what's covered is then
 
 - A tap or a click never changes a layout.
 - A finger that stays within 8 pixels of where it landed is a tap, at any zoom, on a nut or its knob. It selects as a still tap does. Once it has gone further, it's a drag until it lifts, measured from where it landed. A pen counts as a finger. A mouse drags once it has gone a quarter of a millimeter on the blank.
+- A press takes hold of the selected nut's knob, or else of a nut that covers the spot. One whose bolt is there comes first, then the selected one, then the smallest. A drag moves that nut. A first click selects it, or the next in the pile if it was selected already and wasn't taken by its knob.
+- Clicks on one spot, with nothing else done in between, select every nut that covers it before any comes round again, from small to large, even on a bolt or a knob. So do taps. A click or a tap is on the same spot as the last if it's over the same nuts, and within the room that it has to slide.
 
 ### The show
 
@@ -111,6 +113,7 @@ Layouts and the logbook:
 - That no tab costs another a best. Three tabs, each with its own copy of the storage, cut and save at random before they hear from each other. slow/racing-tabs.mjs races two real ones in Chromium, and the gate doesn't run it. A tab that's still open from before there were spares saves none for its own cuts.
 - That damage costs only the entry that it's in. Entries are replaced with junk at random, and the text is cut or garbled at random points.
 - That with forced colors, light or dark, the text is easy to read, the gauge has its bar, and only earned stars are solid. test/high-contrast.mjs reads Chromium's pixels for that, in the first job.
+- That a tap moves nothing, on three screens at both zooms, and that clicks go round the pile, at the bolts and knobs of four jobs and at random spots. Touch is emulated, and a pen isn't tried.
 - That the show plays each nut on its list once, with no gaps, and lists the other verdicts as soon as the hole is clear. Its timing is tried on every choice of seven nuts. Page tests watch whole shows, and check every tenth of a second that no new star or "Your best yet" has appeared.
 - The page: dragging, touch, keys, undo, the show, saving, other tabs, links, the switch, the notices, the fit on a phone, and the figures, dots, slips and marks, which tests read back and compare with answers worked out by hand. That a drag stays smooth is only measured, with `stet profile`: a move takes about 7 ms of script for a nut that spins free in the first job. In gloves it takes 3 to 5 ms in the last job's best layout, and 9 ms in the worst of 1,500 generated ones. So is opening promptly: with sixteen bests, the page's script takes 90 to 130 ms in all.
 

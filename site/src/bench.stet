@@ -9,12 +9,13 @@ import ./rules/outline { Pose }
 import ./rules/plane { Spot }
 import ./saved
 
-// `pointer` is as it landed. Until it has moved, this is a click or a tap.
+// `pointer` is as it landed. Until it has moved, this is a click or a tap, which goes on to the next
+// nut in the pile if `steps_on`.
 data Drag {
   pointer: Pointer,
   grab: Grab,
   before: Layout,
-  was_selected: Bool,
+  steps_on: Bool,
   has_moved: Bool = false,
 }
 
@@ -33,6 +34,9 @@ pub var is_from_link = false
 
 // A run of nudges to one nut is a single step for Undo. This is the nut whose run is going on.
 var nudged: Size? = none
+
+// The last click or tap, unless something else has been done since.
+var last_click: Pointer? = none
 
 // The job's saved poses, as this tab last read or wrote them.
 var known_draft = @layout.poses()
@@ -64,12 +68,14 @@ pub fn open(job: Job) {
 
 pub fn set_mode(mode: Mode) {
   @mode = mode
+  forget_click()
   saved.keep_mode(mode)
 }
 
 // Puts the player's latest saved layout on the bench, with nothing to undo or redo.
 pub fn take_up_saved() {
   @drag = none
+  forget_click()
   @is_from_link = false
   @layout = as_left(@job)
   @known_draft = saved.book.draft(@job)
@@ -96,19 +102,28 @@ pub fn keep_link() {
 }
 
 pub fn select(index: Size) {
-  if not @is_dragging { @selected = index }
+  if @is_dragging { return }
+  @selected = index
+  forget_click()
 }
+
+pub fn forget_click() { @last_click = none }
 
 pub fn toggle_close_up() {
   if @is_dragging { return }
   @framing = if @is_close_up { camera.wide } else { camera.close_on(@layout.placed) }
+  forget_click()
 }
 
 // A second finger is ignored while the first is down.
 pub fn press(pointer: Pointer, grab: Grab) {
   if @drag is some(drag) and drag.pointer.id != pointer.id { return }
-  @drag = Drag { pointer, grab, before: @layout, was_selected: grab.index == @selected }
-  @selected = grab.index
+  is_repeat = @last_click.take() is some(click) and gesture.repeats(@layout.placed, pointer, click)
+  steps_on = is_repeat or (grab.index == @selected and grab.hold == :body)
+  @drag = Drag { pointer, grab, before: @layout, steps_on }
+
+  // A click that's repeated goes on from the selected nut, whichever one a drag would take.
+  if not is_repeat { @selected = grab.index }
 }
 
 pub fn drag_to(pointer: Pointer) {
@@ -120,6 +135,7 @@ pub fn drag_to(pointer: Pointer) {
 }
 
 fn follow(grab: Grab, spot: Spot) {
+  @selected = grab.index
   (start, now, shift) = (grab.pose, copy @current.pose, grab.shift(spot))
   match grab.hold {
     :body => @layout.put(grab.index, start.x + shift.0, start.y + shift.1, now.degrees)
@@ -131,9 +147,9 @@ pub fn release(pointer: Int) {
   if @drag?.pointer.id != pointer { return }
   ended = @drag.take() else return
   keep(ended.before)
-  if ended.was_selected and not ended.has_moved and ended.grab.hold == :body {
-    @selected = gesture.next_in_pile(@layout.placed, @selected, ended.grab.from)
-  }
+  if ended.has_moved { return }
+  if ended.steps_on { @selected = gesture.next_in_pile(@layout.placed, @selected, ended.grab.from) }
+  @last_click = ended.pointer
 }
 
 pub fn interrupt(pointer: Int) {
@@ -142,11 +158,13 @@ pub fn interrupt(pointer: Int) {
 
 // Puts back whatever is being dragged.
 pub fn cancel_drag() {
+  forget_click()
   if @drag.take() is some(ended) { @layout = ended.before }
 }
 
 // Moves the selected nut by some steps, and turns it by some degrees.
 pub fn nudge(right: i8, down: i8, degrees: i8) {
+  forget_click()
   before = copy @layout
   @layout.nudge(@selected, right, down, degrees)
 

@@ -85,7 +85,9 @@ fn grab_at(spot: Spot, slack: F64) -> Grab? {
 
 fn press(event: PointerEvent) {
   if event.button != 0 { return }
-  grab = grab_at(bench.framing.spot_of(event), if event.touch { 3.0 } else { 1.6 }) else return
+  grab = grab_at(bench.framing.spot_of(event), if event.touch { 3.0 } else { 1.6 })
+    else return bench.forget_click()
+
   bench.press(bench.framing.pointer_of(event), grab)
 }
 

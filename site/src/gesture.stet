@@ -65,10 +65,16 @@ fn pile(placed: [Placed], spot: Spot) -> List<Size> {
   found.sorted_by(i => placed[i].nut.reach())
 }
 
-// Clicking the same spot again and again goes down through the pile.
+// Whether a press is at the same spot as the last click, and over the same nuts.
+pub fn repeats(placed: [Placed], pointer: Pointer, click: Pointer) -> Bool {
+  pointer.is_still_at(click) and pile(placed, pointer.spot) == pile(placed, click.spot)
+}
+
+// Clicking the same spot again and again goes down through the pile. From a nut that isn't in it,
+// which was clicked by its knob, that starts at the top.
 pub fn next_in_pile(placed: [Placed], index: Size, spot: Spot) -> Size {
   found = pile(placed, spot)
-  at = found.find(index) else return index
+  at = found.find(index) else return found.first() else index
   found[(at + 1) % found.size]
 }
 

@@ -43,6 +43,7 @@ pub fn cut() {
   @is_new_best = saved.enter(made)
   @shown = show.lineup(made, @last_cut)
   @last_cut = made
+  bench.forget_click()
   @scene = :cutting(0.0)
   if Window.matches_media("(prefers-reduced-motion: reduce)") { finish() }
 }
