@@ -9,15 +9,9 @@ import ./rules/outline { Pose }
 import ./rules/plane { Spot }
 import ./saved
 
-// `pointer` is as it landed. Until it has moved, this is a click or a tap, which goes on to the next
-// nut in the pile if `steps_on`.
-data Drag {
-  pointer: Pointer,
-  grab: Grab,
-  before: Layout,
-  steps_on: Bool,
-  has_moved: Bool = false,
-}
+// `pointer` is as it landed. Until it has moved, this is a click or a tap, which goes on to the
+// next nut in the pile if `steps_on`.
+data Drag { pointer: Pointer, grab: Grab, before: Layout, steps_on: Bool, has_moved: Bool = false }
 
 pub var job = saved.book.job()
 pub var layout = as_left(@job)
@@ -148,7 +142,10 @@ pub fn release(pointer: Int) {
   ended = @drag.take() else return
   keep(ended.before)
   if ended.has_moved { return }
-  if ended.steps_on { @selected = gesture.next_in_pile(@layout.placed, @selected, ended.grab.from) }
+  if ended.steps_on {
+    @selected = gesture.next_in_pile(@layout.placed, @selected, ended.grab.from)
+  }
+
   @last_click = ended.pointer
 }
 

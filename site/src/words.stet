@@ -126,6 +126,9 @@ pub fn lost_bests(lost: Lost) -> Text? {
 pub fn lost_layouts(lost: [Job]) -> Text? {
   var others = lost.map(job => Text(job.title))
   last = try others.pop()
-  if others.is_empty() { return "Your saved layout for {last} couldn't be read, so it was reset." }
+  if others.is_empty() {
+    return "Your saved layout for {last} couldn't be read, so it was reset."
+  }
+
   "Your saved layouts for {others.join(", ")} and {last} couldn't be read, so they were reset."
 }
