@@ -5,6 +5,7 @@ A puzzle in a web page. An astronaut can take only one wrench outside, so you ov
     stet run --watch    # serves it at http://127.0.0.1:8080
     stet test --scripts
     stet prove
+    stet build && slow/racing-tabs.mjs
 
 It's written in Stet, whose pages are experimental. It has only been tried in Chromium, and has to be served at the top of its site.
 
@@ -28,7 +29,7 @@ The brief gives the first three. It left the rest open.
 - A layout can only be cut if it makes one hole. Outlines that touch at only a point are separate holes, and an island of metal is refused, since it would float away.
 - Every nut is always on the blank. In two jobs the bolts are down a shaft, and each center has to stay within 1 mm of the middle.
 - Stars go by the area as it's shown, to a tenth of a square millimeter. A wrench goes in the logbook as soon as it's cut, and its stars show once its test is over.
-- While the browser can save, a best stays, whatever another tab is opening, moving or cutting. Of two bests for one job and mode, the smaller stays. Two tabs that save at the same moment can overwrite each other's logbook, so each best that's cut also gets a spare copy, which only a smaller one replaces. A layout has no spare, so such a clash can still take back a move.
+- While the browser can save, a best stays, whatever another tab is opening, moving or cutting. Of two bests for one job and mode, the smaller stays. Two tabs that save at the same moment can overwrite each other's logbook, so each best that's cut also gets a spare copy, which only a smaller one replaces. A spare counts for just what its layout earns, as any saved best does. A layout has no spare, so such a clash can still take back a move.
 - When the page opens, each saved best counts for just what its layout earns if it's cut now, by its own test. One that grips every nut stays, with the area that's measured now. Any other is removed, and stays removed, as is one that can't be cut, or doesn't give each nut exactly one place where it has room. One notice names those jobs, says which bests were gloved, and stays until it's dismissed. A damaged best costs no other, saved layouts are left alone, and nothing else costs a job a star.
 - A saved layout that can't be read costs only itself. That job opens as it does for a new player, and every best and every other layout is read as usual. One notice names those jobs, stays until it's dismissed, and isn't repeated on the next visit.
 - Damage elsewhere in the logbook costs no readable best or layout either, even if the text is cut short or isn't JSON. The player is told that some of what was saved couldn't be read. They're told the same if a best is removed and its spare takes its place. A page that's open when damage comes says so too, and so does the next visit, unless something is saved first. As the page opens, the damaged text is set aside in the browser.
@@ -89,7 +90,7 @@ Layouts and the logbook:
 
 - **Moving a nut changes no other,** and puts it just where it was asked to go if there's room. A nudge never goes backward, too far, or more to the side than ahead. No center leaves its shaft, and however a nut is twisted, no corner is more than a micrometer off the blank (layout.stet).
 - **A wrench becomes its job's best exactly when it grips every nut, and no best so far is as small.** A gloved wrench is tried against both bests, and a plain one only against the plain best. Its own area and layout are kept (logbook.stet), and laying it out again brings back that very layout (layout.stet).
-- **Entering a wrench or a layout in the logbook never makes a best worse, or costs a star** (logbook.stet). Stars can still be lost if the browser can't save the logbook, or the page can't read it.
+- **Entering a wrench or a layout in the logbook never makes a best worse, or costs a star** (logbook.stet). Stars can still be lost if the browser can't save, or if the page can read neither a best nor its spare.
 - **Taking in the spare copies leaves each job and mode with the smallest** of its own best and those spares, and changes nothing else (logbook.stet). Saving the spares, and reading them back, are only tested.
 - **Checking the logbook leaves only what's earned, and loses nothing that is.** Afterward, each best has the area and stars that cutting its layout gives, in gloves if it's a gloved best. One whose layout earns a star that way is always kept. The check lists exactly the bests that it removed, and changes no saved layout (logbook.stet). That the page runs it before showing a star is only tested.
 - **These don't panic,** unless memory runs out: moving a nut, finding its dots and its slip, tracing and measuring the hole, cutting, entering a wrench, checking the logbook, and reading a link. Finding the dots and a slip, tracing, cutting and that check also always end.
