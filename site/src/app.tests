@@ -1,5 +1,5 @@
 import test_tabs { css, open_tab, role }
-import ./player { cut_and_test, job_tab }
+import ./player { cut_and_test, job_tab, open_link_to }
 
 with test_tabs
 
@@ -54,7 +54,7 @@ test "the main button stays in sight in a short window, under the longest list" 
 
 test "clicking about at random breaks nothing" {
   set_time_limit(120s)
-  tab = open_tab("/?wrench=solar_array_0.0.0_-8.0.210_9.-20.255")
+  tab = open_link_to("solar_array_0.0.0_-8.0.210_9.-20.255")
   tab.run_random_steps(150)
 }
 
@@ -75,7 +75,7 @@ test "the list draws each nut upright, and to one scale" {
 
 test "earned stars are solid and the rest hollow, on the tabs and after a cut" {
   (link, earned, unplayed) = each(("70.0", "★☆☆", "☆☆☆"), ("44.0_gloves", "✦✦✧", "✧✧✧"))
-  tab = open_tab("/?wrench=handrail_0.0.0_0.{link}")
+  tab = open_link_to("handrail_0.0.0_0.{link}")
   cut_and_test(tab)
   expect tab.texts(css(".award .stars")) == [earned]
   rows = tab.texts(css("[role=tab] .stars"))

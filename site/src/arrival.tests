@@ -1,21 +1,17 @@
 import json { Json }
 import random
 import sim { always }
-import test_tabs { BrowserTab, css, open_blank_tab, open_tab, wait }
+import test_tabs { css, open_blank_tab, open_tab, wait }
+import ./layouts { three_star_handrail }
 import ./links { Shared }
-import ./player { center, cut_and_test, job_tab, notices, stars }
+import ./player {
+  center, cut_and_test, job_tab, link_to, notices, open_link_to, opened_with, stars,
+}
 import ./rules/jobs { Job, Mode, best_poses, marks }
 import ./rules/wrench
 import ./words
 
 with test_tabs
-
-fn opened_with(stored: Str, address: Str = "/") -> BrowserTab {
-  tab = open_blank_tab()
-  tab.store(:local, "one-wrench", stored)
-  tab.visit(address)
-  tab
-}
 
 // A logbook's text, from each best's layout as a link gives it, and its area.
 fn with_bests(bests: [(Str, Int)]) -> Text {
@@ -31,7 +27,7 @@ fn with_bests(bests: [(Str, Int)]) -> Text {
 const loose_antenna = "antenna_9.-10.243_11.23.191_-3.14.124_6.12.150_-10.23.167"
 
 test "a best that no longer grips is removed, with a notice that doesn't come back" {
-  tab = opened_with(with_bests([("handrail_0.0.0_0.30.0", 2598), (loose_antenna, 2869)]))
+  tab = opened_with(with_bests([(three_star_handrail, 2598), (loose_antenna, 2869)]))
   expect stars(tab, 1) == "3 stars" and stars(tab, 6) == "0 stars"
   expect notices(tab) == ["Your best for Antenna no longer passes the test, so it was removed."]
   expect tab.has_text(css(".best"), "Your best is 259.8 mm².")
@@ -45,7 +41,7 @@ test "a best whose area is wrong is measured again without a word, and can then 
   tab = opened_with(with_bests([("handrail_0.0.0_0.50.0", 0)]))
   expect tab.has_text(css(".best"), "Your best is 272.6 mm².")
   expect stars(tab, 1) == "2 stars" and notices(tab).is_empty()
-  tab.visit("/?wrench=handrail_0.0.0_0.30.0")
+  tab.visit(link_to(three_star_handrail))
   cut_and_test(tab)
   expect tab.is_visible("Your best yet") and stars(tab, 1) == "3 stars"
 }
@@ -62,7 +58,7 @@ test "a false best is never drawn, even for a moment" {
   always(
     () => tab.count(css(".earned, .best")) == 0,
     () => {
-      tab.visit(each("/", "/?wrench=handrail_0.0.0_0.30.0"))
+      tab.visit(each("/", link_to(three_star_handrail)))
       wait(1s)
     },
   )
@@ -236,7 +232,7 @@ test "they're told of damage that comes while the page is open, and keep the res
 }
 
 test "a best's spare outlasts any damage to the logbook, and the player is told once" {
-  tab = open_tab("/?wrench=handrail_0.0.0_0.30.0")
+  tab = open_link_to(three_star_handrail)
   cut_and_test(tab)
   tab.store(:local, "one-wrench", each("nonsense", `{"bests": {"handrail": null}}`))
   tab.reload()

@@ -2,18 +2,19 @@
 import json
 import random
 import test_tabs { BrowserTab, css, open_tab }
-import ./player { area, blank, center, cut_and_test, drag, job_tab, stars }
+import ./layouts { three_star_handrail }
+import ./player {
+  area, blank, center, cut_and_test, drag, job_tab, link_to, open_link_to, pick, stars,
+}
 import ./rules/logbook { Logbook }
 
 with test_tabs
-
-const link = "/?wrench=handrail_0.0.0_0.30.0"
 
 // The player's own square is at (13.9, 0), and the link's is at (0, 3).
 fn trying_a_link() -> BrowserTab {
   tab = open_tab("/")
   tab.press("left")
-  tab.visit(link)
+  tab.visit(link_to(three_star_handrail))
   tab
 }
 
@@ -72,7 +73,7 @@ test "another tab neither follows a link's layout nor disturbs it" {
 }
 
 test "a player who has no layout for a link's job goes back to its starting one" {
-  tab = open_tab("/?wrench=airlock_0.0.0_6.8.0_0.0.0")
+  tab = open_link_to("airlock_0.0.0_6.8.0_0.0.0")
   tab.press("left")
   if each(true, false) { tab.click("Back to my layout") } else { tab.reload() }
   expect tab.texts(css("h2")) == ["Airlock"] and center(tab, 0) == "-1 0"
@@ -93,7 +94,7 @@ test "either button hands the focus to the blank" {
 }
 
 test "both buttons and the main one are on a phone's first screen, side by side" {
-  tab = open_tab(link)
+  tab = open_link_to(three_star_handrail)
   width = each(320, 360, 412)
   tab.resize(width, 740)
   expect not tab.overflows_horizontally(css("html"))
@@ -168,7 +169,7 @@ fn play(act: Act, tab: BrowserTab, edit model: Model, own: Center) {
     }
     :cut => {
       for key in ["c", "escape", "escape"] { tab.press(key) }
-      tab.click(css(".nuts .nut-1 button"))
+      pick(tab, "Square")
     }
     :link => {
       tab.visit("/?wrench=handrail_0.0.0_0.50.0")
@@ -200,7 +201,7 @@ fn drawn(square: Center) -> Text { "{F64(square.0) / 10.0} {F64(square.1) / 10.0
 
 test "whatever two tabs do, the saved layout is the last that was the player's own or was kept" {
   set_time_limit(480s)
-  tabs = [open_tab(link), open_tab("/")]
+  tabs = [open_link_to(three_star_handrail), open_tab("/")]
   cut_and_test(tabs[0])
   tabs[0].reload()
 

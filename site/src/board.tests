@@ -1,9 +1,11 @@
 // In the first job, the hex starts at (-11, 0). The square starts at (14, 0), turned by 47°.
-import test_tabs { BrowserTab, css, open_blank_tab, open_tab, role }
-import ./player {
-  job_tab, area, blank, center, click_at, cut_and_test, degrees, drag, selected, start_drag,
-}
+import test_tabs { BrowserTab, css, open_blank_tab, open_tab }
+import ./layouts { three_star_handrail }
 import ./links { Shared }
+import ./player {
+  area, blank, caption, center, click_at, cut_and_test, degrees, drag, job_tab, open_link_to, pick,
+  ruling, selected, start_drag,
+}
 import ./rules/jobs { Job, best_poses }
 import ./rules/plane { Spot }
 
@@ -21,7 +23,7 @@ test "dragging the square into the hex leaves one hole, which is the hex" {
 
 test "the knob turns a nut about its center" {
   tab = open_tab("/")
-  tab.click("Hex")
+  pick(tab, "Hex")
   drag(tab, (-11.0, -12.0), (4.0, 0.0))
   expect degrees(tab) == 90 and center(tab, 0) == "-11 0"
   expect tab.attribute(css(".nut-0 .shape"), "d")
@@ -30,7 +32,7 @@ test "the knob turns a nut about its center" {
 
 test "the dashed outlines are the selected nut twisted each way by the play" {
   tab = open_tab("/")
-  tab.click("Hex")
+  pick(tab, "Hex")
 
   // 10 cos 12° is 9.781, and 10 sin 12° is 2.079.
   expect tab.count(css(".ghosts .clockwise[d^='M-1.219 2.079L']")) == 1
@@ -42,7 +44,7 @@ test "a nut can't be dragged off the blank, or its center out of a shaft" {
   drag(tab, (14.0, 0.0), (0.0, 26.0))
   expect center(tab, 1) == "0 14"
   tab.click(job_tab(4))
-  tab.click("Star")
+  pick(tab, "Star")
   drag(tab, (-1.0, 0.0), (0.0, -20.0))
   expect center(tab, 0) == "0 -1"
 }
@@ -124,7 +126,7 @@ test "spreading the nuts out or changing jobs zooms out, so that no nut is lost"
 
 // The square is 3 below the hex's center, where it has 9° of play each way when it's upright.
 test "a dot shows for each way that the selected nut would bite" {
-  tab = open_tab("/?wrench=handrail_0.0.0_0.30.0")
+  tab = open_link_to(three_star_handrail)
   expect dots(tab) == (1, 1)
   for _ in 0..4 { tab.press("e") }
   expect dots(tab) == (1, 0)
@@ -157,8 +159,8 @@ fn is_by(dot: Spot?, place: (F64, F64), within: F64) -> Bool {
 }
 
 fn open_nut(link: Str, name: Str) -> BrowserTab {
-  tab = open_tab("/?wrench={link}")
-  tab.click(css(".nuts .name", text: name))
+  tab = open_link_to(link)
+  pick(tab, name)
   tab
 }
 
@@ -167,11 +169,11 @@ fn open_nut(link: Str, name: Str) -> BrowserTab {
 fn test_the_dots(tab: BrowserTab) -> (Text, Text) {
   (name, shown) = (selected(tab), dot_spots(tab))
   cut_and_test(tab)
-  tab.click(css(".nuts .name", text: name))
+  pick(tab, name)
   clockwise = circle_at(tab, ".stop:not(.late):not(:last-child) .contact")
   counterclockwise = circle_at(tab, ".stop:not(.late):last-child .contact")
   expect shown == (clockwise, counterclockwise)
-  (tab.texts(css(".ruling")).join(""), tab.texts(css(".caption")).join(""))
+  (ruling(tab), caption(tab))
 }
 
 // By the time it has used up its play, the corner has gone through the metal and out again.
@@ -179,8 +181,8 @@ test "both dots are by a corner that sticks out" {
   tab = open_nut("handrail_0.0.0_29.4.28", "Square")
   (white, red) = dot_spots(tab)
   expect is_by(white, (9.6, -1.6), 1.0) and is_by(red, (9.6, -1.6), 1.0)
-  (ruling, caption) = test_the_dots(tab)
-  expect ruling == "Gripped" and caption.contains("0.1° clockwise and 0.1° counterclockwise")
+  (verdict, finding) = test_the_dots(tab)
+  expect verdict == "Gripped" and finding.contains("0.1° clockwise and 0.1° counterclockwise")
 }
 
 test "a nut that bites shows both dots and both dashed outlines, and no filled sliver" {
@@ -198,8 +200,8 @@ test "in every job, only the dashed outlines draw a nut anywhere but where it's 
     tab.visit("/?wrench={links.write(Shared { job, poses: best_poses(job) })}")
     var layout = job.first_layout()
     layout.arrange(best_poses(job))
-    for i, placed in layout.placed {
-      tab.click(css(".nuts .nut-{i} button"))
+    for placed in layout.placed {
+      pick(tab, placed.nut.name)
       for turn in [job.play, -job.play] {
         twisted = "[d='{paths.outline(placed, turn: turn)}']"
         expect tab.count(css("#board {twisted}")) == 1 and tab.count(css(".ghosts {twisted}")) == 1
@@ -215,8 +217,8 @@ test "in every job, only the dashed outlines draw a nut anywhere but where it's 
 test "a wrench that earns three stars shows both dots" {
   tab = open_nut("handrail_0.0.0_13.12.72", "Square")
   expect dots(tab) == (1, 1)
-  (ruling, caption) = test_the_dots(tab)
-  expect ruling == "Gripped" and caption.contains("0.1° clockwise and 0.1° counterclockwise")
+  (verdict, finding) = test_the_dots(tab)
+  expect verdict == "Gripped" and finding.contains("0.1° clockwise and 0.1° counterclockwise")
   expect area(tab) == "259.8 mm²" and tab.is_visible(css(".outcome [aria-label='3 stars']"))
 }
 
@@ -238,26 +240,26 @@ test "where the dots are at one spot, the red one is on top and leaves a rim of 
 test "a nut that only grazes metal, and only clockwise, shows the white dot" {
   tab = open_nut("airlock_7.7.211_3.-5.140_-6.-5.197", "Triangle")
   expect dots(tab) == (1, 0)
-  (ruling, caption) = test_the_dots(tab)
-  expect ruling == "Too loose" and caption.contains("0.3° clockwise and 76.1° counterclockwise")
+  (verdict, finding) = test_the_dots(tab)
+  expect verdict == "Too loose" and finding.contains("0.3° clockwise and 76.1° counterclockwise")
 }
 
 test "a dot is where the nut first meets metal, and not where its play would end" {
   tab = open_nut("handrail_0.0.0_0.30.4", "Square")
   expect dots(tab) == (1, 0)
-  (ruling, caption) = test_the_dots(tab)
-  expect ruling == "Too loose" and caption.contains("5.0° clockwise and 13.0° counterclockwise")
+  (verdict, finding) = test_the_dots(tab)
+  expect verdict == "Too loose" and finding.contains("5.0° clockwise and 13.0° counterclockwise")
 }
 
 test "a jam at exactly the play has its dot" {
-  for (degrees, finding) in [
+  for (angle, expected) in [
     (3, "6.0° clockwise and 12.0° counterclockwise"),
     (357, "12.0° clockwise and 6.0° counterclockwise"),
   ] {
-    tab = open_nut("handrail_0.0.0_0.30.{degrees}", "Square")
+    tab = open_nut("handrail_0.0.0_0.30.{angle}", "Square")
     expect dots(tab) == (1, 1)
-    (ruling, caption) = test_the_dots(tab)
-    expect ruling == "Gripped" and caption.contains(finding)
+    (verdict, finding) = test_the_dots(tab)
+    expect verdict == "Gripped" and finding.contains(expected)
   }
 }
 
@@ -295,7 +297,7 @@ fn dots_are_by(tab: BrowserTab, white: (F64, F64), red: (F64, F64)) -> Bool {
 }
 
 test "a nut's own walls are the parts of it that stick out" {
-  tab = open_tab("/?wrench=handrail_0.0.0_0.60.0")
+  tab = open_link_to("handrail_0.0.0_0.60.0")
   expect tab.attribute(css(".nut-1 .walls"), "d")
     == "M4.95 10.95L-4.95 10.95M-4.95 10.95L-4.95 8.66M4.95 8.66L4.95 10.95"
 }
@@ -309,7 +311,7 @@ test "the ring turns a nut too, wherever it isn't over another" {
 // The octagon closes off a corner of the cross. That leaves a triangle of metal, whose corners are
 // at (3.4, -3.4), (5.52, -3.4) and (3.4, -5.52).
 test "an island's ring is centered on it, and it can't be cut" {
-  tab = open_tab("/?wrench=coolant_pump_0.0.0_0.50.0_0.50.90_74.-74.0")
+  tab = open_link_to("coolant_pump_0.0.0_0.50.0_0.50.90_74.-74.0")
   expect (tab.attribute(css(".island"), "cx") else "").starts_with("4.10")
   expect (tab.attribute(css(".island"), "cy") else "").starts_with("-4.10")
   expect tab.is_disabled("Cut and test")

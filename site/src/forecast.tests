@@ -1,8 +1,11 @@
 // What the bench says of a slip.
 import sim { always }
 import test_tabs { BrowserTab, css, open_tab }
+import ./layouts { three_star_handrail }
 import ./links { Shared }
-import ./player { blank, center, cut_and_test, open_in_gloves, start_drag }
+import ./player {
+  blank, caption, center, cut_and_test, open_in_gloves, open_link_to, pick, ruling, start_drag,
+}
 import ./rules/jobs { Job, Mode, tight_layout }
 
 with test_tabs
@@ -31,7 +34,7 @@ test "a nut that would slip is drawn at the end of its play, moved by its shift"
 
 test "the bench says nothing of a slip without gloves, or without both dots" {
   for link in ["0.30.0", "0.30.4_gloves", "0.30.356_gloves", "0.0.0_gloves"] {
-    tab = open_tab("/?wrench=handrail_0.0.0_{link}")
+    tab = open_link_to("handrail_0.0.0_{link}")
     expect forecast(tab) == "" and drawn(tab) is none
   }
 }
@@ -54,7 +57,7 @@ test "the forecast follows a nudge, Undo, the selected nut and the switch" {
 }
 
 test "it follows a drag, and is never shown for an earlier layout" {
-  tab = open_in_gloves("handrail_0.0.0_0.30.0")
+  tab = open_in_gloves(three_star_handrail)
   always(
     () => forecast(tab) == match center(tab, 1) {
       "0 3" => "Square would slip clockwise with 0.30 mm."
@@ -84,22 +87,22 @@ test "in every job, the test finds what the bench said, and leaves the nut where
   var rulings = Set<Text>()
   for (job, near) in Job.all.flat_map(job => Mode.all.map(mode => (job, mode))) {
     poses = tight_layout(job, 1, mode: near).map(it => it.pose)
-    tab = open_tab("/?wrench={links.write(Shared { job, poses, mode: :gloved })}")
+    tab = open_link_to(links.write(Shared { job, poses, mode: :gloved }))
     var said = List<(Text, (Text, Text)?)>()
-    for i in 0..poses.size {
-      tab.click(css(".nuts .nut-{i} button"))
+    for nut in job.nuts() {
+      pick(tab, nut.name)
       said.push((forecast(tab), drawn(tab)))
     }
 
     cut_and_test(tab)
     for i, (text, outline) in said {
-      tab.click(css(".nuts .nut-{i} button"))
-      ruling = tab.texts(css(".ruling")).join("")
-      _ = rulings.add(ruling)
-      expect (ruling == "Gripped") == text.ends_with("wouldn't slip.")
-      expect (ruling == "Slips") == (outline is not none)
+      pick(tab, job.nuts()[i].name)
+      verdict = ruling(tab)
+      _ = rulings.add(verdict)
+      expect (verdict == "Gripped") == text.ends_with("wouldn't slip.")
+      expect (verdict == "Slips") == (outline is not none)
       (path, shift) = outline else continue
-      (finding, _) = tab.texts(css(".caption")).join("").cut(',')
+      (finding, _) = caption(tab).cut(',')
       expect text == "{finding.replace(": slips", " would slip")}."
       expect tab.attribute(css(".solid"), "d") == path
       expect numbers_in(tab.attribute(css(".sliding"), "transform") else "")

@@ -5,6 +5,21 @@ pub const blank = css("#board")
 
 pub fn job_tab(number: Int) -> Text { css("[role=tab]:nth-of-type({number})") }
 
+pub fn link_to(layout: Str) -> Text { "/?wrench={layout}" }
+pub fn open_link_to(layout: Str) -> BrowserTab { open_tab(link_to(layout)) }
+pub fn open_in_gloves(layout: Str) -> BrowserTab { open_link_to("{layout}_gloves") }
+
+// Opens the page in a browser that has this text as its logbook.
+pub fn opened_with(stored: Str, address: Str = "/") -> BrowserTab {
+  tab = open_blank_tab()
+  tab.store(:local, "one-wrench", stored)
+  tab.visit(address)
+  tab
+}
+
+// Picks a nut from the list.
+pub fn pick(tab: BrowserTab, name: Str) { tab.click(css(".nuts button", showing: name)) }
+
 pub fn start_drag(tab: BrowserTab, from: (F64, F64), to: (F64, F64)) {
   tab.point_at(blank, from.0, from.1)
   tab.pointer_down()
@@ -74,7 +89,9 @@ pub fn cut_and_test(tab: BrowserTab) {
   tab.click("Skip to the verdicts")
 }
 
-pub fn open_in_gloves(layout: Str) -> BrowserTab { open_tab("/?wrench={layout}_gloves") }
+// The line under the cut wrench, and the verdict that's stamped on it.
+pub fn caption(tab: BrowserTab) -> Text { tab.texts(css(".caption")).join("") }
+pub fn ruling(tab: BrowserTab) -> Text { tab.texts(css(".ruling")).join("") }
 
 pub fn verdicts(tab: BrowserTab) -> List<Text> { tab.texts(css(".verdict")) }
 

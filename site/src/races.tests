@@ -1,7 +1,8 @@
 // A browser has no lock on its storage, so a tab may save before it hears what another has saved.
 import random
-import test_tabs { BrowserTab, css, open_blank_tab, open_tab }
-import ./player { blank, cut_and_test, job_tab, notices, stars }
+import test_tabs { BrowserTab, css, open_tab }
+import ./layouts { three_star_handrail, three_star_plumbing }
+import ./player { blank, cut_and_test, job_tab, link_to, notices, open_link_to, opened_with, stars }
 import ./rules/jobs { Mode }
 import ./words
 
@@ -42,11 +43,11 @@ fn Browser.settle(edit self) {
   panic("the tabs go on saving")
 }
 
-const handrail = "/?wrench=handrail_0.0.0_0.30.0"
-const plumbing = "/?wrench=plumbing_0.0.0_6.2.270_-15.11.172_2.20.271"
-
 test "a best stays though a link was opening in another tab, which may have been cutting too" {
-  (first, second) = (open_tab(handrail, browser: "first"), open_tab(plumbing, browser: "second"))
+  (first, second) = (
+    open_tab(link_to(three_star_handrail), browser: "first"),
+    open_tab(link_to(three_star_plumbing), browser: "second"),
+  )
   cut_and_test(first)
   do_both_cut = each(false, true)
   if do_both_cut { cut_and_test(second) }
@@ -88,7 +89,7 @@ test "whatever tabs do at the same time, each mode's best is the smallest that a
           // A page that's left at once never learns that its save was overwritten.
           if rng.below(2) == 0 { tab.reload() } else { tab.click("Back to the bench") }
         }
-        :open_link => tab.visit(plumbing)
+        :open_link => tab.visit(link_to(three_star_plumbing))
         :move => tab.press_in(blank, "e")
         :reload => tab.reload()
       }
@@ -116,9 +117,7 @@ test "whatever tabs do at the same time, each mode's best is the smallest that a
 const false_best = `{"bests": {"handrail": {"area": 1, "poses": [{}, {}]}}}`
 
 test "a best that the opening check removed stays removed, though another tab saves it again" {
-  tab = open_blank_tab()
-  tab.store(:local, "one-wrench", false_best)
-  tab.visit("/")
+  tab = opened_with(false_best)
   expect notices(tab).size == 1
   tab.store(:local, "one-wrench", false_best)
   expect stars(tab, 1) == "0 stars" and notices(tab).size == 1
@@ -127,7 +126,7 @@ test "a best that the opening check removed stays removed, though another tab sa
 }
 
 test "a false best from another tab doesn't cost an honest one, cut before it or after" {
-  tab = open_tab(handrail)
+  tab = open_link_to(three_star_handrail)
   is_before = each(true, false)
   if is_before { cut_and_test(tab) }
   tab.store(:local, "one-wrench", false_best)

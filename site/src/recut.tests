@@ -1,15 +1,16 @@
 // Cutting again, when the show passes over the nuts that have already passed.
 import test_tabs { BrowserTab, css, open_tab, wait }
-import ./player { area, cut_and_test, job_tab, open_in_gloves, selected, stars, verdicts }
+import ./layouts { three_star_everything, three_star_handrail }
+import ./player {
+  area, caption, cut_and_test, job_tab, open_in_gloves, open_link_to, pick, selected, stars,
+  verdicts,
+}
 
 with test_tabs
 
-const all_but_worn = "everything_0.0.0_3.-4.228_-5.9.233_-2.-2.5_-13.7.141_-11.5.157"
 const both: List<Text> = ["Test 1 of 2: Hex", "Test 2 of 2: Square"]
 const just_the_square: List<Text> = ["Test 2 of 2: Square"]
 
-fn caption(tab: BrowserTab) -> Text { tab.texts(css(".caption")).join("") }
-fn pick(tab: BrowserTab, name: Str) { tab.click(css(".nuts .name", text: name)) }
 fn tabs_stars(tab: BrowserTab) -> Int { tab.count(css("[role=tab] .earned")) }
 
 fn move(tab: BrowserTab, name: Str, key: Str) {
@@ -44,7 +45,7 @@ fn watch(tab: BrowserTab, length: Duration) -> List<Text> {
 
 test "after one small move in the last job, only that nut is shown" {
   set_time_limit(120s)
-  tab = open_tab("/?wrench={all_but_worn}_15.4.261")
+  tab = open_link_to(three_star_everything)
   expect watch(tab, 14600ms) == [
     "Test 1 of 7: Cross", "Test 2 of 7: Triangle", "Test 3 of 7: Star", "Test 4 of 7: Wing nut",
     "Test 5 of 7: Hex", "Test 6 of 7: Ratchet", "Test 7 of 7: Worn nut",
@@ -67,7 +68,7 @@ test "after one small move in the last job, only that nut is shown" {
 
 test "a skipped cut counts, the nuts come in the list's order, and the stars wait for the end" {
   set_time_limit(120s)
-  tab = open_tab("/?wrench={all_but_worn}_14.4.261")
+  tab = open_link_to("everything_0.0.0_3.-4.228_-5.9.233_-2.-2.5_-13.7.141_-11.5.157_14.4.261")
   cut_and_test(tab)
   expect verdicts(tab) == List<Text>.filled(6, "Gripped") + ["Too loose"]
   tab.click("Back to the bench")
@@ -79,7 +80,7 @@ test "a skipped cut counts, the nuts come in the list's order, and the stars wai
 }
 
 test "a nut that failed is shown again, though nothing has moved" {
-  tab = open_tab("/?wrench=handrail_0.0.0_0.0.0")
+  tab = open_link_to("handrail_0.0.0_0.0.0")
   expect watch(tab, 5600ms) == both and verdicts(tab) == ["Gripped", "Spins free"]
   tab.click("Back to the bench")
   expect watch(tab, 3800ms) == just_the_square and verdicts(tab) == ["Gripped", "Spins free"]
@@ -89,7 +90,7 @@ test "a nut that failed is shown again, though nothing has moved" {
 }
 
 test "a move that's taken back doesn't count, and a nut that was passed over can be picked" {
-  tab = open_tab("/?wrench=handrail_0.0.0_0.30.0")
+  tab = open_link_to(three_star_handrail)
   cut_unwatched(tab)
   tab.press("right")
   tab.click("Undo")
@@ -117,7 +118,7 @@ test "it's the same in gloves, and switching them off brings back the whole show
 }
 
 test "another job or a reload brings back the whole show" {
-  tab = open_tab("/?wrench=handrail_0.0.0_0.0.0")
+  tab = open_link_to("handrail_0.0.0_0.0.0")
   tab.click("Keep this layout")
   cut_and_test(tab)
   tab.click(job_tab(2))
@@ -130,7 +131,7 @@ test "another job or a reload brings back the whole show" {
 test "a nut that loses its grip to another's move is shown failing, and there's no star" {
   (link, key, verdict) =
     each(("0.30.0", "shift+down", "Too loose"), ("0.44.0_gloves", "down", "Slips"))
-  tab = open_tab("/?wrench=handrail_0.0.0_{link}")
+  tab = open_link_to("handrail_0.0.0_{link}")
   cut_unwatched(tab)
   expect verdicts(tab) == ["Last cut: Gripped", "Last cut: Gripped"]
   move(tab, "Hex", key)
@@ -140,7 +141,7 @@ test "a nut that loses its grip to another's move is shown failing, and there's 
 
 // The square was 3 mm below the hex's center, and is now 3.1.
 test "a nut that's passed over has its verdict early, and its finding is the new cut's" {
-  tab = open_tab("/?wrench=handrail_0.0.0_0.30.0")
+  tab = open_link_to(three_star_handrail)
   cut_unwatched(tab)
   move(tab, "Hex", "up")
   tab.click("Cut and test")
@@ -157,7 +158,7 @@ test "a nut that's passed over has its verdict early, and its finding is the new
 }
 
 test "a move that another tab makes counts as a move" {
-  first = open_tab("/?wrench=handrail_0.0.0_0.30.0")
+  first = open_link_to(three_star_handrail)
   first.click("Keep this layout")
   second = open_tab("/")
   cut_unwatched(first)
@@ -166,7 +167,7 @@ test "a move that another tab makes counts as a move" {
 }
 
 test "a short show can be skipped, and less motion leaves it out" {
-  tab = open_tab("/?wrench=handrail_0.0.0_0.0.0")
+  tab = open_link_to("handrail_0.0.0_0.0.0")
   cut_unwatched(tab)
   pick(tab, "Hex")
   wants_less_motion = each(false, true)

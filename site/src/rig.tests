@@ -1,5 +1,8 @@
-import test_tabs { BrowserTab, css, open_tab, role, wait }
-import ./player { job_tab, open_in_gloves, put_square_in_hex, selected, verdicts }
+import test_tabs { BrowserTab, css, open_tab, wait }
+import ./layouts { three_star_handrail }
+import ./player {
+  blank, job_tab, open_in_gloves, open_link_to, pick, put_square_in_hex, ruling, selected, verdicts,
+}
 
 with test_tabs
 
@@ -41,7 +44,7 @@ test "changing jobs in the middle of the show ends it" {
   wait(3s)
   tab.click(job_tab(2))
   wait(10s)
-  expect tab.count(css("#board")) == 1 and verdicts(tab).is_empty()
+  expect tab.count(blank) == 1 and verdicts(tab).is_empty()
 }
 
 test "someone who asks for less motion gets the verdicts at once" {
@@ -55,7 +58,7 @@ test "someone who asks for less motion gets the verdicts at once" {
 // With 3 mm between the centers, the square jams at 9° each way. Its first corner is then at 54° or
 // 36°. It was placed at (4.95, 4.95), and 4.95√2 cos 54° is 4.115.
 test "the nut is drawn twisting to each jam in turn, and then back where it was placed" {
-  tab = open_tab("/?wrench=handrail_0.0.0_0.30.0")
+  tab = open_link_to(three_star_handrail)
   tab.click("Cut and test")
   for (pause, corner, needle) in [
     (4420ms, "M4.115 8.663L", "rotate(9)"),
@@ -69,7 +72,7 @@ test "the nut is drawn twisting to each jam in turn, and then back where it was 
 }
 
 test "a nut that has jammed drags the wrench round its own center" {
-  tab = open_tab("/?wrench=handrail_0.0.0_0.30.0")
+  tab = open_link_to(three_star_handrail)
   tab.click("Cut and test")
   wait(4420ms)
   expect tab.count(css(".tool[transform^='rotate(2.'][transform$=' 0 3)']")) == 1
@@ -77,9 +80,9 @@ test "a nut that has jammed drags the wrench round its own center" {
 
 // After 12°, the square's first corner is at 57°, and 7 cos 57° is 3.813.
 test "the wrench slides off a nut that slips, which turns to the end of its play and stays there" {
-  tab = open_in_gloves("handrail_0.0.0_0.30.0")
+  tab = open_in_gloves(three_star_handrail)
   tab.click("Cut and test")
-  for (pause, slide, corner, ruling) in [
+  for (pause, slide, corner, verdict) in [
     (1s, "0 0", "", ""),
     (3420ms, "0 0", "M4.115 8.663L", ""),
     (900ms, "0 0.3", "M3.813 8.871L", "Slips"),
@@ -88,12 +91,12 @@ test "the wrench slides off a nut that slips, which turns to the end of its play
     wait(pause)
     expect tab.attribute(css(".sliding"), "transform") == "translate({slide})"
     expect corner.is_empty() or tab.count(css(".solid[d^='{corner}']")) == 1
-    expect tab.texts(css(".ruling")).join("") == ruling
+    expect ruling(tab) == verdict
   }
 
   // The marks go with the wrench, and the arcs stay round the nut.
   expect tab.count(css(".stop[transform='translate(0 0.3)'] .travel[transform='translate(0 2.7)']"))
     == 2
-  tab.click(css(".nuts .nut-0 button"))
+  pick(tab, "Hex")
   expect tab.attribute(css(".sliding"), "transform") == "translate(0 0)"
 }

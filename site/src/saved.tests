@@ -1,6 +1,10 @@
 import random
-import test_tabs { BrowserTab, css, open_blank_tab, open_tab, wait }
-import ./player { area, blank, center, cut_and_test, drag, job_tab, put_square_in_hex, stars }
+import test_tabs { BrowserTab, css, open_tab, wait }
+import ./layouts { three_star_handrail }
+import ./player {
+  area, blank, center, cut_and_test, drag, job_tab, link_to, open_link_to, pick, put_square_in_hex,
+  stars,
+}
 
 with test_tabs
 
@@ -65,7 +69,7 @@ test "the stars aren't given away before the show ends" {
 }
 
 test "a wrench keeps its stars, whenever and however its show is left" {
-  tab = open_tab("/?wrench=handrail_0.0.0_0.30.0")
+  tab = open_link_to(three_star_handrail)
   tab.click("Cut and test")
 
   // By the last of these, both nuts have been ruled gripped.
@@ -101,7 +105,7 @@ test "a tab that was asleep catches up too" {
 }
 
 test "work on another job in another tab leaves a link's layout and its Undo alone" {
-  (first, second) = (open_tab("/?wrench=handrail_0.0.0_0.30.0"), open_tab("/"))
+  (first, second) = (open_link_to(three_star_handrail), open_tab("/"))
   first.press("right")
   second.click(job_tab(2))
   second.press("e")
@@ -134,7 +138,7 @@ test "a damaged logbook, or one with nuts off the blank, still opens" {
 
 test "the station is repaired once the last job that was left is done" {
   others = Job.all[1..].map(job => "\"{job.name}\": \{\"area\": 9000, \"poses\": []}").join(",")
-  tab = open_tab("/?wrench=handrail_0.0.0_0.30.0")
+  tab = open_link_to(three_star_handrail)
   cut_and_test(tab)
   expect tab.count(css(".farewell")) == 0
   tab.store(:local, "one-wrench", "\{\"bests\": \{{others}}}")
@@ -151,7 +155,7 @@ test "a saved layout lasts through anything that isn't a move" (looks: [Look]) {
   tab.press("left")
   for look in looks[..min(looks.size, 8)] {
     match look {
-      :link => tab.visit("/?wrench=handrail_0.0.0_0.30.0")
+      :link => tab.visit(link_to(three_star_handrail))
       :reload => tab.reload()
       :other_job => tab.click(job_tab(2))
       :this_job => tab.click(job_tab(1))
@@ -173,7 +177,7 @@ type Act = nudge | undo | cut | escape | change_job
 // One tab moves the hex, and the other the square. A tab that's in the rig shows no blank.
 test "two tabs never take back each other's moves" {
   set_time_limit(120s)
-  first = open_tab("/?wrench=handrail_0.0.0_0.50.0")
+  first = open_link_to("handrail_0.0.0_0.50.0")
   first.press("right")
   first.click("Keep this layout")
   first.reload()
@@ -190,7 +194,7 @@ test "two tabs never take back each other's moves" {
       :escape => tab.press("escape")
       :change_job => {
         for job in [2, 1] { tab.click(job_tab(job)) }
-        tab.click(css(".nuts .nut-{nut} button"))
+        pick(tab, ["Hex", "Square"][nut])
       }
     }
 

@@ -1,3 +1,4 @@
+import ./layouts { three_star_handrail }
 import ./links
 import ./rules/gloves { Shift }
 import ./rules/grip { Jam, Way }
@@ -13,7 +14,7 @@ fn handrail_lineup(last: Str, now: Str) -> List<Size> {
 }
 
 test "with no last cut, every nut is shown" {
-  expect lineup(cut_from("handrail_0.0.0_0.30.0"), none) == [0, 1]
+  expect lineup(cut_from(three_star_handrail), none) == [0, 1]
 }
 
 test "a gripped nut is passed over unless its center or its angle has changed" {

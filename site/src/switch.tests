@@ -1,7 +1,11 @@
 // The Gloves switch, and what follows it.
 import test_tabs { BrowserTab, css, open_blank_tab, open_tab, wait }
+import ./layouts { three_star_handrail }
 import ./links { Shared }
-import ./player { area, blank, center, cut_and_test, job_tab, open_in_gloves, stars, verdicts }
+import ./player {
+  area, center, cut_and_test, job_tab, notices, open_in_gloves, open_link_to, opened_with, stars,
+  verdicts,
+}
 import ./rules/jobs { Job, best_poses }
 
 with test_tabs
@@ -18,7 +22,7 @@ fn both_stars(tab: BrowserTab) -> List<Text> {
 }
 
 test "a nut that slips earns no star of either kind, and a plain cut earns no gloved one" {
-  tab = open_in_gloves("handrail_0.0.0_0.30.0")
+  tab = open_in_gloves(three_star_handrail)
   cut_and_test(tab)
   expect verdicts(tab) == ["Gripped", "Slips"] and area(tab) == "259.8 mm²"
   expect tab.texts(css(".outcome h3, .advice")) == [
@@ -71,12 +75,10 @@ test "the needle goes by the gloved marks" {
 }
 
 test "a logbook from before gloves keeps its best, and gains a gloved one beside it" {
-  tab = open_blank_tab()
   old_book = `{"last_job":"handrail","drafts":{},"bests":{"handrail":{"area":2598,"poses":[{"x":0,"y":0,"degrees":0},{"x":0,"y":3000,"degrees":0}]}}}`
-  tab.store(:local, "one-wrench", old_book)
-  tab.visit("/")
+  tab = opened_with(old_book)
   expect not tab.is_checked("Gloves") and stars(tab, 1) == "3 stars"
-  expect tab.count(css(".toasts [data-kind]")) == 0
+  expect notices(tab).is_empty()
   tab.click("Gloves")
   expect stars(tab, 1) == "0 gloved stars" and tab.count(css(".best")) == 0
 
@@ -126,7 +128,7 @@ test "switching at any point of a test returns to the bench, with no verdicts an
 }
 
 test "switching at the bench clears the last cut's verdicts" {
-  tab = open_in_gloves("handrail_0.0.0_0.30.0")
+  tab = open_in_gloves(three_star_handrail)
   cut_and_test(tab)
   tab.click("Back to the bench")
   expect verdicts(tab) == ["Last cut: Gripped", "Last cut: Slips"]
@@ -158,8 +160,7 @@ test "the switch is remembered for the next visit, and doesn't follow another ta
 }
 
 test "two tabs that cut at once, one of them in gloves, each keep their best" {
-  (first, second) =
-    (open_tab("/?wrench=handrail_0.0.0_0.30.0"), open_in_gloves("handrail_0.0.0_0.44.0"))
+  (first, second) = (open_link_to(three_star_handrail), open_in_gloves("handrail_0.0.0_0.44.0"))
   for tab in each([first, second], [second, first]) { tab.click("Cut and test") }
   wait(10s)
   expect stars(first, 1) == "3 stars" and stars(second, 1) == "2 gloved stars"

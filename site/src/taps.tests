@@ -1,13 +1,13 @@
 // A finger is never quite still, so a tap has some room to slide.
 import random
-import test_tabs { BrowserTab, css, open_tab }
+import test_tabs { BrowserTab }
+import ./layouts { three_star_handrail }
 import ./player {
-  blank, center, cut_and_test, degrees, drag, open_on_phone, selected, stars, touch,
+  blank, center, cut_and_test, degrees, drag, link_to, open_link_to, open_on_phone, pick, selected,
+  stars, touch,
 }
 
 with test_tabs
-
-const link = "/?wrench=handrail_0.0.0_0.30.0"
 
 // The square is selected, at (0, 3).
 fn kept(tab: BrowserTab) -> BrowserTab {
@@ -17,7 +17,7 @@ fn kept(tab: BrowserTab) -> BrowserTab {
 }
 
 test "a tap that slides a little selects the next nut, and spoils nothing" {
-  tab = kept(open_on_phone(link))
+  tab = kept(open_on_phone(link_to(three_star_handrail)))
   touch(tab, [(3.0, 5.0), (3.0, 5.0 - each(0.4, 1.2))])
   expect selected(tab) == "Hex" and center(tab, 1) == "0 3" and tab.is_disabled("Undo")
   cut_and_test(tab)
@@ -25,14 +25,14 @@ test "a tap that slides a little selects the next nut, and spoils nothing" {
 }
 
 test "a finger that has gone further drags until it lifts, measured from where it landed" {
-  tab = kept(open_on_phone(link))
+  tab = kept(open_on_phone(link_to(three_star_handrail)))
   (end, expected) = each((2.0, "0 0"), (4.6, "0 2.6"))
   touch(tab, [(3.0, 5.0), (3.0, 2.0), (3.0, end)])
   expect center(tab, 1) == expected and selected(tab) == "Square"
 }
 
 test "a mouse can still make a very short drag" {
-  tab = kept(open_tab(link))
+  tab = kept(open_link_to(three_star_handrail))
   drag(tab, (3.0, 5.0), (3.0, 4.6))
   expect center(tab, 1) == "0 2.6"
 }
@@ -52,7 +52,7 @@ fn pixel(tab: BrowserTab) -> F64 {
 
 test "on any screen and at any zoom, a finger taps within 8 pixels, and drags beyond them" {
   set_time_limit(240s)
-  tab = open_on_phone(link)
+  tab = open_on_phone(link_to(three_star_handrail))
   (width, height) = each((320, 568), (390, 664), (1280, 800))
   tab.resize(width, height)
   if each(false, true) { tab.click("Zoom in") }
@@ -67,15 +67,15 @@ test "on any screen and at any zoom, a finger taps within 8 pixels, and drags be
     ((0.0, 12.0), ("0 0", "0 3", 357)),  // Its ring
     ((0.0, 0.0), ("0.4 0", "0 3", 0)),   // The hex's bolt
   ] {
-    tab.click(css(".nuts .nut-1 button"))
+    pick(tab, "Square")
     touch(tab, [spot])
     by_a_still_tap = selected(tab)
 
-    tab.click(css(".nuts .nut-1 button"))
+    pick(tab, "Square")
     touch(tab, [spot] + [rng.float() * 7.9, 7.9].map(it => away_from(spot, it * size, edit rng)))
     expect selected(tab) == by_a_still_tap and tab.is_disabled("Undo")
 
-    tab.click(css(".nuts .nut-1 button"))
+    pick(tab, "Square")
     touch(tab, [spot, away_from(spot, 8.1 * size, edit rng), (spot.0 + 0.4, spot.1)])
     expect (center(tab, 0), center(tab, 1), degrees(tab) else -1) == dragged
     tab.click("Undo")

@@ -1,5 +1,5 @@
-import test_tabs { css, open_tab, role }
-import ./player { job_tab, blank, center, degrees, drag, selected, start_drag }
+import test_tabs { css, open_tab }
+import ./player { blank, center, degrees, drag, job_tab, selected, start_drag }
 
 with test_tabs
 

@@ -1,9 +1,11 @@
 import random
-import test_tabs { BrowserTab, css, open_tab, role }
-import ./player {
-  job_tab, center, cut_and_test, open_in_gloves, put_square_in_hex, selected, start_drag, verdicts,
-}
+import test_tabs { BrowserTab, css, open_tab }
+import ./layouts { three_star_everything }
 import ./links { Shared }
+import ./player {
+  blank, caption, center, cut_and_test, job_tab, open_in_gloves, open_link_to, pick,
+  put_square_in_hex, selected, start_drag, verdicts,
+}
 import ./rules/jobs { Job, best_poses }
 import ./rules/outline { Pose }
 import ./rules/wrench
@@ -18,7 +20,6 @@ fn tested(down: F64, browser: Str = "first") -> BrowserTab {
 }
 
 fn outcome(tab: BrowserTab) -> List<Text> { tab.texts(css(".outcome h3, .advice")) }
-fn caption(tab: BrowserTab) -> Text { tab.texts(css(".caption")).join("") }
 
 test "separate holes can't be cut, by button or by key" {
   tab = open_tab("/")
@@ -76,7 +77,7 @@ test "a roomier wrench is told how much to trim, and its hole is the two outline
 
 test "choosing another nut shows its test" {
   tab = tested(0.0)
-  tab.click(css(".nuts button", showing: "Hex"))
+  pick(tab, "Hex")
   expect caption(tab)
     == "Hex: meets metal after 0.1° clockwise and 0.1° counterclockwise, with 12° allowed."
 }
@@ -84,7 +85,7 @@ test "choosing another nut shows its test" {
 test "nothing moves while the wrench is in the rig, and the bench is as it was left" {
   tab = tested(0.0)
   for key in ["left", "e", "ctrl+z", "c", "escape"] { tab.press(key) }
-  expect center(tab, 1) == "-11 0" and tab.is_focused(css("#board"))
+  expect center(tab, 1) == "-11 0" and tab.is_focused(blank)
   expect verdicts(tab) == ["Last cut: Gripped", "Last cut: Spins free"]
 }
 
@@ -100,11 +101,11 @@ test "a nut that's still being dragged can't be cut" {
 test "changing jobs leaves the rig, and forgets its verdicts" {
   tab = tested(0.0)
   tab.click(job_tab(8))
-  expect tab.count(css("#board")) == 1 and verdicts(tab).is_empty()
+  expect tab.count(blank) == 1 and verdicts(tab).is_empty()
 }
 
 test "a nut that jams at exactly the allowed play is gripped, and is drawn that way" {
-  tab = open_tab("/?wrench=handrail_0.0.0_0.30.3")
+  tab = open_link_to("handrail_0.0.0_0.30.3")
   cut_and_test(tab)
   expect caption(tab).contains("12.0° counterclockwise") and verdicts(tab)[1] == "Gripped"
   expect tab.count(css(".stop")) == 2 and tab.count(css(".late")) == 0
@@ -119,7 +120,7 @@ test "as many stars are lit as were earned" { expect tested(5.0).count(css(".awa
 // Only a short piece of the worn nut's flat is a wall. Turning one way takes the flat off that
 // piece, by less than a micrometer at first, and doesn't bring it back until 9.8°.
 test "a nut that turns away from a wall isn't gripped by it" {
-  tab = open_tab("/?wrench=antenna_9.-10.243_11.23.191_-3.14.124_6.12.150_-10.23.167")
+  tab = open_link_to("antenna_9.-10.243_11.23.191_-3.14.124_6.12.150_-10.23.167")
   cut_and_test(tab)
   expect verdicts(tab)[4] == "Too loose" and outcome(tab)[0] == "It grips 4 of 5"
   expect caption(tab)
@@ -135,9 +136,9 @@ test "a nut can't pass through metal between two steps of its twist" {
     // Here it's a corner of the metal that the nut clips on its way.
     ("coolant_pump_2.-1.358_10.-5.3_6.-7.2_-1.14.320", "Octagon", "4.1° clockwise and 0.8°"),
   ] {
-    tab = open_tab("/?wrench={link}")
+    tab = open_link_to(link)
     cut_and_test(tab)
-    tab.click(css(".nuts .name", text: name))
+    pick(tab, name)
     expect caption(tab).starts_with("{name}: meets metal after {finding} counterclockwise")
     expect tab.texts(css(".ruling")) == ["Gripped"]
   }
@@ -163,7 +164,7 @@ test "a slip's finding has its way and the length of its shortest shift" {
 }
 
 test "the best plain wrench for everything grips five of seven in gloves" {
-  tab = open_in_gloves("everything_0.0.0_3.-4.228_-5.9.233_-2.-2.5_-13.7.141_-11.5.157_15.4.261")
+  tab = open_in_gloves(three_star_everything)
   cut_and_test(tab)
   expect outcome(tab)[0] == "It grips 5 of 7"
   expect caption(tab).starts_with("Ratchet: slips counterclockwise with 0.10 mm,")
@@ -172,7 +173,7 @@ test "the best plain wrench for everything grips five of seven in gloves" {
 }
 
 test "two marks at the very same spot can both be seen" {
-  tab = open_tab("/?wrench=handrail_0.0.0_-34.17.59")
+  tab = open_link_to("handrail_0.0.0_-34.17.59")
   (width, height) = each((1280, 800), (360, 740))
   tab.resize(width, height)
   cut_and_test(tab)
@@ -204,7 +205,7 @@ test "in any test, each way's mark is at its jam, says if it was late, and is le
     cut_and_test(tab)
     for i, trial in made.trials {
       stops = trial.stops else continue
-      tab.click(css(".nuts .nut-{i} button"))
+      pick(tab, job.nuts()[i].name)
       (under, over) = (".stop:not(:last-child) .contact", ".stop:last-child .contact")
       expect number(tab, under, "r") >= number(tab, over, "r") + 0.5
 
