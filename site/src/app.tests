@@ -1,5 +1,6 @@
 import test_tabs { css, open_tab, role }
-import ./player { cut_and_test, job_tab, open_link_to }
+import ./layouts { three_star_handrail }
+import ./player { cut_and_test, job_tab, link_to, open_link_to }
 
 with test_tabs
 
@@ -80,4 +81,29 @@ test "earned stars are solid and the rest hollow, on the tabs and after a cut" {
   expect tab.texts(css(".award .stars")) == [earned]
   rows = tab.texts(css("[role=tab] .stars"))
   expect rows[0] == earned and rows[1..] == [unplayed; 7]
+}
+
+test "on a small phone, the main button, the switch and a link's buttons show without scrolling" {
+  set_time_limit(120s)
+  tab = open_link_to("handrail_0.0.0_0.44.0_gloves")
+  cut_and_test(tab)
+  tab.resize(375, 667)
+
+  // The first job now has a best. The last link has an island, which gets the longest advice.
+  for address in [
+    link_to(three_star_handrail),
+    "/",
+    "/?wrench=handrail_0.0.0_-11.40.19_gloves",
+    "/",
+    "/?wrench=coolant_pump_0.0.0_0.50.0_0.50.90_74.-74.0_gloves",
+    "/",
+  ] {
+    tab.visit(address)
+    expect not tab.overflows_horizontally(css("html")) and tab.bounding_box(css("h1")).y >= 0.0
+    var controls: List<Text> = ["Gloves", "Cut and test"]
+    if address != "/" { controls += ["Keep this layout", "Back to my layout"] }
+    for box in controls.map(it => tab.bounding_box(it)) {
+      expect box.y >= 0.0 and box.y + box.height <= 667.0 and box.x + box.width <= 375.0
+    }
+  }
 }

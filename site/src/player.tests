@@ -1,5 +1,6 @@
 // What the page tests share: things that a player does, and things that they read.
 import test_tabs { BrowserTab, css, open_blank_tab, open_tab }
+import ./layouts { three_star_handrail }
 
 pub const blank = css("#board")
 
@@ -97,4 +98,19 @@ pub fn verdicts(tab: BrowserTab) -> List<Text> { tab.texts(css(".verdict")) }
 
 pub fn notices(tab: BrowserTab) -> List<Text> {
   tab.texts(css(".toasts [data-kind]")).map(it => it.replace(" ×", ""))
+}
+
+// The player's own square is at (13.9, 0), and the link's is at (0, 3).
+pub fn trying_a_link() -> BrowserTab {
+  tab = open_tab("/")
+  tab.press("left")
+  tab.visit(link_to(three_star_handrail))
+  tab
+}
+
+pub fn offers_a_choice(tab: BrowserTab) -> Bool {
+  parts = ["This layout is from a link, and isn't saved.", "Keep this layout", "Back to my layout"]
+  shown = parts.count(it => tab.is_visible(it))
+  expect shown == 0 or shown == parts.size
+  shown > 0
 }

@@ -3,7 +3,7 @@ import test_tabs { BrowserTab, css, open_tab }
 import ./layouts { three_star_everything }
 import ./links { Shared }
 import ./player {
-  blank, caption, center, cut_and_test, job_tab, open_in_gloves, open_link_to, pick,
+  area, blank, caption, center, cut_and_test, job_tab, open_in_gloves, open_link_to, pick,
   put_square_in_hex, selected, start_drag, verdicts,
 }
 import ./rules/jobs { Job, best_poses }
@@ -244,4 +244,11 @@ test "the verdict's stamp covers neither the engraved name nor the finding, zoom
 
     tab.press("z")
   }
+}
+
+test "the last job can be finished, and the browser scores it as the rules do" {
+  tab = open_link_to(three_star_everything)
+  cut_and_test(tab)
+  expect verdicts(tab) == ["Gripped"; 7] and area(tab) == "349.4 mm²"
+  expect tab.is_visible("Cleared to go outside") and not tab.is_visible("Next job")
 }

@@ -1,65 +1,15 @@
-// A link's layout is kept apart from the player's own.
+// Several tabs that share one browser's storage.
 import json
 import random
-import test_tabs { BrowserTab, css, open_tab }
+import test_tabs { BrowserTab, open_tab }
 import ./layouts { three_star_handrail }
 import ./player {
-  area, blank, center, cut_and_test, drag, job_tab, link_to, open_link_to, pick, stars,
+  blank, center, cut_and_test, job_tab, offers_a_choice, open_link_to, pick, trying_a_link,
 }
 import ./rules/logbook { Logbook }
+import ./rules/outline { Pose }
 
 with test_tabs
-
-// The player's own square is at (13.9, 0), and the link's is at (0, 3).
-fn trying_a_link() -> BrowserTab {
-  tab = open_tab("/")
-  tab.press("left")
-  tab.visit(link_to(three_star_handrail))
-  tab
-}
-
-fn offers_a_choice(tab: BrowserTab) -> Bool {
-  parts = ["This layout is from a link, and isn't saved.", "Keep this layout", "Back to my layout"]
-  shown = parts.count(it => tab.is_visible(it))
-  expect shown == 0 or shown == parts.size
-  shown > 0
-}
-
-test "a link's layout can be moved and cut for its stars, and the player's own is still there" {
-  tab = trying_a_link()
-  tab.press("right")
-  cut_and_test(tab)
-  expect area(tab) == "259.8 mm²" and stars(tab, 1) == "3 stars"
-  tab.reload()
-  expect center(tab, 1) == "13.9 0" and stars(tab, 1) == "3 stars"
-  expect not tab.screen().contains("link")
-  tab.click("Lay it out again")
-  expect center(tab, 1) == "0.1 3"
-}
-
-test "Undo stops at the link as it opened, and going back leaves nothing to undo or redo" {
-  tab = trying_a_link()
-  tab.press("right")
-  tab.click("Undo")
-  expect center(tab, 1) == "0 3" and tab.is_disabled("Undo")
-  tab.click("Spread the nuts out")
-  expect center(tab, 1) == "14 0" and offers_a_choice(tab)
-  tab.click("Back to my layout")
-  expect center(tab, 1) == "13.9 0" and not offers_a_choice(tab)
-  expect tab.is_disabled("Undo") and tab.is_disabled("Redo")
-}
-
-test "keeping a link's layout saves it, as one move that can be undone" {
-  tab = trying_a_link()
-  tab.press("right")
-  tab.click("Keep this layout")
-  expect not offers_a_choice(tab)
-  (is_undone, expected) = each((false, "0.1 3"), (true, "13.9 0"))
-  if is_undone { tab.click("Undo") }
-  expect center(tab, 1) == expected and tab.is_disabled("Undo") == is_undone
-  tab.reload()
-  expect center(tab, 1) == expected
-}
 
 test "another tab neither follows a link's layout nor disturbs it" {
   first = trying_a_link()
@@ -72,38 +22,12 @@ test "another tab neither follows a link's layout nor disturbs it" {
   expect center(first, 1) == "13.8 0"
 }
 
-test "a player who has no layout for a link's job goes back to its starting one" {
-  tab = open_link_to("airlock_0.0.0_6.8.0_0.0.0")
+test "looking at a link in another tab doesn't cost a player their own layout" {
+  tab = open_tab("/")
   tab.press("left")
-  if each(true, false) { tab.click("Back to my layout") } else { tab.reload() }
-  expect tab.texts(css("h2")) == ["Airlock"] and center(tab, 0) == "-1 0"
-}
-
-test "dragging a nut in a link's layout doesn't save it either" {
-  tab = trying_a_link()
-  drag(tab, (0.0, 3.0), (2.0, 4.0))
-  expect center(tab, 1) == "2 4" and offers_a_choice(tab)
+  open_link_to(three_star_handrail).close()
   tab.reload()
   expect center(tab, 1) == "13.9 0"
-}
-
-test "either button hands the focus to the blank" {
-  tab = trying_a_link()
-  tab.click(each("Keep this layout", "Back to my layout"))
-  expect tab.is_focused(blank)
-}
-
-test "both buttons and the main one are on a phone's first screen, side by side" {
-  tab = open_link_to(three_star_handrail)
-  width = each(320, 360, 412)
-  tab.resize(width, 740)
-  expect not tab.overflows_horizontally(css("html"))
-  buttons = ["Keep this layout", "Back to my layout", "Cut and test"]
-  boxes = buttons.map(it => tab.bounding_box(it))
-  for i, box in boxes {
-    expect box.x >= 0.0 and box.x + box.width <= F64(width) and box.y + box.height <= 740.0
-    expect not tab.overflows_horizontally(buttons[i]) and not boxes[..i].any(it => it.overlaps(box))
-  }
 }
 
 // A model of one tab in the first job. It knows a layout by its square's center, in steps.
