@@ -4,9 +4,7 @@ import sim { always }
 import test_tabs { css, open_blank_tab, open_tab, wait }
 import ./layouts { three_star_handrail }
 import ./links { Shared }
-import ./player {
-  center, cut_and_test, job_tab, link_to, notices, open_link_to, opened_with, stars,
-}
+import ./player { center, cut_and_test, job_tab, link_to, notices, open_link_to, opened_with, stars }
 import ./rules/jobs { Job, Mode, best_poses, marks }
 import ./rules/wrench
 import ./words

@@ -2,10 +2,7 @@
 import test_tabs { BrowserTab, css, open_blank_tab, open_tab }
 import ./layouts { three_star_handrail }
 import ./links { Shared }
-import ./player {
-  area, blank, caption, center, click_at, cut_and_test, degrees, drag, job_tab, open_link_to, pick,
-  ruling, selected, start_drag,
-}
+import ./player { area, blank, caption, center, click_at, cut_and_test, degrees, drag, job_tab, open_link_to, pick, ruling, selected, start_drag }
 import ./rules/jobs { Job, best_poses }
 import ./rules/plane { Spot }
 

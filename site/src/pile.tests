@@ -5,9 +5,7 @@ import ./gesture
 import ./layouts { three_star_everything, three_star_handrail, three_star_plumbing }
 import ./links { Shared }
 import ./paths
-import ./player {
-  center, click_at, drag, link_to, open_link_to, open_on_phone, pick, selected, touch,
-}
+import ./player { center, click_at, drag, link_to, open_link_to, open_on_phone, pick, selected, touch }
 import ./rules/helpers { distance_to_border, encloses, polygon }
 import ./rules/jobs { Job, best_poses }
 import ./rules/plane { Spot }

@@ -1,5 +1,5 @@
 // What the page tests share: things that a player does, and things that they read.
-import test_tabs { BrowserTab, css, open_blank_tab, open_tab }
+import test_tabs { BrowserTab, css, open_blank_tab, open_tab, wait }
 import ./layouts { three_star_handrail }
 
 pub const blank = css("#board")
@@ -114,3 +114,41 @@ pub fn offers_a_choice(tab: BrowserTab) -> Bool {
   expect shown == 0 or shown == parts.size
   shown > 0
 }
+
+// The first job's stars with the switch off and on. It's left as it was.
+pub fn both_stars(tab: BrowserTab) -> List<Text> {
+  var found = List<Text>()
+  for _ in 0..2 {
+    found.insert(if tab.is_checked("Gloves") { found.size } else { 0 }, stars(tab, 1) else "")
+    tab.click("Gloves")
+  }
+
+  found
+}
+
+// Cuts, skips the show at once, and goes back to the bench.
+pub fn cut_unwatched(tab: BrowserTab) {
+  cut_and_test(tab)
+  tab.click("Back to the bench")
+}
+
+// Cuts, and returns the captions of the nuts that are shown. The show has to last for `length`, to
+// a tenth of a second, and give no award away until then.
+pub fn watch_the_show(tab: BrowserTab, length: Duration) -> List<Text> {
+  stars_before = tabs_stars(tab)
+  tab.click("Cut and test")
+  var captions = List<Text>()
+  for _ in 1..length.ms() / 100 {
+    wait(100ms)
+    expect tab.is_visible("Skip to the verdicts") and tabs_stars(tab) == stars_before
+    expect tab.count(css(".award, .best")) == 0 and not tab.is_visible("Your best yet")
+    now = caption(tab)
+    if now != "Cutting…" and captions.last() != now { captions.push(now) }
+  }
+
+  wait(200ms)
+  expect tab.is_visible("Back to the bench")
+  captions
+}
+
+fn tabs_stars(tab: BrowserTab) -> Int { tab.count(css("[role=tab] .earned")) }

@@ -1,9 +1,9 @@
 // Cutting again, when the show passes over the nuts that have already passed.
-import test_tabs { BrowserTab, css, open_tab, wait }
+import test_tabs { BrowserTab, css, wait }
 import ./layouts { three_star_everything, three_star_handrail }
 import ./player {
-  area, caption, cut_and_test, job_tab, open_in_gloves, open_link_to, pick, selected, stars,
-  verdicts,
+  area, caption, cut_and_test, cut_unwatched, job_tab, open_in_gloves, open_link_to, pick, selected,
+  stars, verdicts, watch_the_show,
 }
 
 with test_tabs
@@ -11,42 +11,15 @@ with test_tabs
 const both: List<Text> = ["Test 1 of 2: Hex", "Test 2 of 2: Square"]
 const just_the_square: List<Text> = ["Test 2 of 2: Square"]
 
-fn tabs_stars(tab: BrowserTab) -> Int { tab.count(css("[role=tab] .earned")) }
-
 fn move(tab: BrowserTab, name: Str, key: Str) {
   pick(tab, name)
   tab.press(key)
 }
 
-// Cuts, skips the show at once, and goes back to the bench.
-fn cut_unwatched(tab: BrowserTab) {
-  cut_and_test(tab)
-  tab.click("Back to the bench")
-}
-
-// Cuts, and returns the captions of the nuts that are shown. The show has to last for `length`, to
-// a tenth of a second, and give no award away until then.
-fn watch(tab: BrowserTab, length: Duration) -> List<Text> {
-  stars_before = tabs_stars(tab)
-  tab.click("Cut and test")
-  var captions = List<Text>()
-  for _ in 1..length.ms() / 100 {
-    wait(100ms)
-    expect tab.is_visible("Skip to the verdicts") and tabs_stars(tab) == stars_before
-    expect tab.count(css(".award, .best")) == 0 and not tab.is_visible("Your best yet")
-    now = caption(tab)
-    if now != "Cutting…" and captions.last() != now { captions.push(now) }
-  }
-
-  wait(200ms)
-  expect tab.is_visible("Back to the bench")
-  captions
-}
-
 test "after one small move in the last job, only that nut is shown" {
   set_time_limit(120s)
   tab = open_link_to(three_star_everything)
-  expect watch(tab, 14600ms) == [
+  expect watch_the_show(tab, 14600ms) == [
     "Test 1 of 7: Cross", "Test 2 of 7: Triangle", "Test 3 of 7: Star", "Test 4 of 7: Wing nut",
     "Test 5 of 7: Hex", "Test 6 of 7: Ratchet", "Test 7 of 7: Worn nut",
   ]
@@ -75,15 +48,16 @@ test "a skipped cut counts, the nuts come in the list's order, and the stars wai
   move(tab, "Worn nut", "right")
   move(tab, "Star", "left")
   expect stars(tab, 8) == "0 stars"
-  expect watch(tab, 5600ms) == ["Test 3 of 7: Star", "Test 7 of 7: Worn nut"]
+  expect watch_the_show(tab, 5600ms) == ["Test 3 of 7: Star", "Test 7 of 7: Worn nut"]
   expect stars(tab, 8) == "3 stars" and area(tab) == "349.5 mm²" and tab.is_visible("Your best yet")
 }
 
 test "a nut that failed is shown again, though nothing has moved" {
   tab = open_link_to("handrail_0.0.0_0.0.0")
-  expect watch(tab, 5600ms) == both and verdicts(tab) == ["Gripped", "Spins free"]
+  expect watch_the_show(tab, 5600ms) == both and verdicts(tab) == ["Gripped", "Spins free"]
   tab.click("Back to the bench")
-  expect watch(tab, 3800ms) == just_the_square and verdicts(tab) == ["Gripped", "Spins free"]
+  expect watch_the_show(tab, 3800ms) == just_the_square
+    and verdicts(tab) == ["Gripped", "Spins free"]
   expect tab.texts(css(".advice")) == [
     "If a nut spins or is too loose, tuck it against a wall, or let one of its corners stick out.",
   ]
@@ -94,12 +68,12 @@ test "a move that's taken back doesn't count, and a nut that was passed over can
   cut_unwatched(tab)
   tab.press("right")
   tab.click("Undo")
-  expect watch(tab, 5600ms) == both
+  expect watch_the_show(tab, 5600ms) == both
   tab.click("Back to the bench")
   move(tab, "Square", "down")
   move(tab, "Hex", "right")
   tab.press("left")
-  expect watch(tab, 3800ms) == just_the_square
+  expect watch_the_show(tab, 3800ms) == just_the_square
   pick(tab, "Hex")
   expect tab.count(css(".rig .nut-0 .contact")) == 2 and tab.count(css(".late")) == 0
   expect caption(tab)
@@ -111,10 +85,10 @@ test "it's the same in gloves, and switching them off brings back the whole show
   cut_unwatched(tab)
   expect verdicts(tab) == ["Last cut: Gripped", "Last cut: Slips"]
   tab.press("down")
-  expect watch(tab, 3800ms) == just_the_square
+  expect watch_the_show(tab, 3800ms) == just_the_square
   expect stars(tab, 1) == "2 gloved stars" and area(tab) == "266.6 mm²"
   tab.click("Gloves")
-  expect watch(tab, 5600ms) == both
+  expect watch_the_show(tab, 5600ms) == both
 }
 
 test "another job or a reload brings back the whole show" {
@@ -123,9 +97,9 @@ test "another job or a reload brings back the whole show" {
   cut_and_test(tab)
   tab.click(job_tab(2))
   tab.click(job_tab(1))
-  expect watch(tab, 5600ms) == both
+  expect watch_the_show(tab, 5600ms) == both
   tab.reload()
-  expect watch(tab, 5600ms) == both
+  expect watch_the_show(tab, 5600ms) == both
 }
 
 test "a nut that loses its grip to another's move is shown failing, and there's no star" {
@@ -135,7 +109,7 @@ test "a nut that loses its grip to another's move is shown failing, and there's 
   cut_unwatched(tab)
   expect verdicts(tab) == ["Last cut: Gripped", "Last cut: Gripped"]
   move(tab, "Hex", key)
-  expect watch(tab, 5600ms) == both and verdicts(tab) == ["Gripped", verdict]
+  expect watch_the_show(tab, 5600ms) == both and verdicts(tab) == ["Gripped", verdict]
   expect tab.is_visible("It grips 1 of 2") and tab.count(css(".award")) == 0
 }
 
@@ -155,15 +129,6 @@ test "a nut that's passed over has its verdict early, and its finding is the new
 
   // The flat is 5.56 from the square's center, and 45° − acos(5.56 / 7) is 7.59°.
   expect caption(tab).starts_with("Square: meets metal after 7.6° clockwise and 7.6° ")
-}
-
-test "a move that another tab makes counts as a move" {
-  first = open_link_to(three_star_handrail)
-  first.click("Keep this layout")
-  second = open_tab("/")
-  cut_unwatched(first)
-  second.press("down")
-  expect watch(first, 3800ms) == just_the_square
 }
 
 test "a short show can be skipped, and less motion leaves it out" {

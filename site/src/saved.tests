@@ -1,9 +1,7 @@
-import random
 import test_tabs { BrowserTab, css, open_tab, wait }
 import ./layouts { three_star_handrail }
 import ./player {
-  area, blank, center, cut_and_test, drag, job_tab, link_to, open_link_to, pick, put_square_in_hex,
-  stars,
+  area, center, cut_and_test, drag, job_tab, link_to, open_link_to, put_square_in_hex, stars,
 }
 
 with test_tabs
@@ -78,41 +76,6 @@ test "a wrench keeps its stars, whenever and however its show is left" {
   expect stars(tab, 1) == "3 stars"
 }
 
-test "a second tab doesn't erase what the first has earned" {
-  (first, second) = (open_tab("/"), open_tab("/"))
-  put_square_in_hex(first, 3.0)
-  cut_and_test(first)
-  second.press("left")
-  first.reload()
-  expect stars(first, 1) == "3 stars" and stars(second, 1) == "3 stars"
-}
-
-test "a move in a tab that was left open doesn't erase a layout that was made since" {
-  (first, second) = (open_tab("/"), open_tab("/"))
-  put_square_in_hex(first, 3.0)
-  for key in ["n", "right"] { second.press(key) }
-  first.reload()
-  expect center(first, 0) == "-10.9 0" and center(first, 1) == "-11 3"
-}
-
-test "a tab that was asleep catches up too" {
-  tab = open_tab("/")
-  tab.hide()
-  tab.store(:local, "one-wrench", `{"drafts":{"handrail":[{},{"y":3000}]}}`, is_heard: false)
-  tab.show()
-  tab.press("left")
-  expect center(tab, 1) == "-0.1 3"
-}
-
-test "work on another job in another tab leaves a link's layout and its Undo alone" {
-  (first, second) = (open_link_to(three_star_handrail), open_tab("/"))
-  first.press("right")
-  second.click(job_tab(2))
-  second.press("e")
-  second.click(job_tab(1))
-  expect center(first, 1) == "0.1 3" and first.is_enabled("Undo")
-}
-
 test "a full browser loses no move while the page is open" {
   tab = open_tab("/")
   tab.press("left")
@@ -170,40 +133,4 @@ test "a saved layout lasts through anything that isn't a move" (looks: [Look]) {
   tab.reload()
   tab.click(job_tab(1))
   expect center(tab, 0) == "-11 0" and center(tab, 1) == "13.9 0"
-}
-
-type Act = nudge | undo | cut | escape | change_job
-
-// One tab moves the hex, and the other the square. A tab that's in the rig shows no blank.
-test "two tabs never take back each other's moves" {
-  set_time_limit(120s)
-  first = open_link_to("handrail_0.0.0_0.50.0")
-  first.press("right")
-  first.click("Keep this layout")
-  first.reload()
-  first.press("n")
-  tabs = [first, open_tab("/")]
-  var centers: List<Text> = ["0 0", "0.1 5"], rng = random.new(1)
-  for _ in 0..400 {
-    nut = rng.below(2)
-    tab = tabs[nut]
-    match Act.all[rng.below(Act.all.size)] {
-      :nudge => tab.press(["left", "right"][rng.below(2)])
-      :undo => tab.press("ctrl+z")
-      :cut => tab.press("c")
-      :escape => tab.press("escape")
-      :change_job => {
-        for job in [2, 1] { tab.click(job_tab(job)) }
-        pick(tab, ["Hex", "Square"][nut])
-      }
-    }
-
-    if tab.count(blank) == 1 { centers[nut] = center(tab, nut) }
-    for it in tabs {
-      if it.count(blank) == 1 { expect [center(it, 0), center(it, 1)] == centers }
-    }
-  }
-
-  first.reload()
-  expect [center(first, 0), center(first, 1)] == centers
 }

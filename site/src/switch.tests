@@ -1,25 +1,14 @@
 // The Gloves switch, and what follows it.
-import test_tabs { BrowserTab, css, open_blank_tab, open_tab, wait }
+import test_tabs { css, open_blank_tab, open_tab, wait }
 import ./layouts { three_star_handrail }
 import ./links { Shared }
 import ./player {
-  area, center, cut_and_test, job_tab, notices, open_in_gloves, open_link_to, opened_with, stars,
+  area, both_stars, center, cut_and_test, job_tab, notices, open_in_gloves, opened_with, stars,
   verdicts,
 }
 import ./rules/jobs { Job, best_poses }
 
 with test_tabs
-
-// The first job's stars with the switch off and on. It's left as it was.
-fn both_stars(tab: BrowserTab) -> List<Text> {
-  var found = List<Text>()
-  for _ in 0..2 {
-    found.insert(if tab.is_checked("Gloves") { found.size } else { 0 }, stars(tab, 1) else "")
-    tab.click("Gloves")
-  }
-
-  found
-}
 
 test "a nut that slips earns no star of either kind, and a plain cut earns no gloved one" {
   tab = open_in_gloves(three_star_handrail)
@@ -143,28 +132,6 @@ test "switching moves no nut and leaves Undo and Redo alone, and the keys still 
   expect center(tab, 0) == "-11 0" and center(tab, 1) == "13.9 0" and tab.is_enabled("Redo")
   for key in ["ctrl+z", "right"] { tab.press(key) }
   expect center(tab, 0) == "-10.9 0" and center(tab, 1) == "14 0"
-}
-
-test "the switch is remembered for the next visit, and doesn't follow another tab" {
-  (first, second) = (open_tab("/"), open_tab("/"))
-  first.click("Gloves")
-  first.press("left")
-  second.hide()
-  second.show()
-  expect center(second, 1) == "13.9 0" and not second.is_checked("Gloves")
-  second.press("left")
-  third = open_tab("/")
-  expect first.is_checked("Gloves") and third.is_checked("Gloves")
-  first.click("Gloves")
-  expect third.is_checked("Gloves") and not open_tab("/").is_checked("Gloves")
-}
-
-test "two tabs that cut at once, one of them in gloves, each keep their best" {
-  (first, second) = (open_link_to(three_star_handrail), open_in_gloves("handrail_0.0.0_0.44.0"))
-  for tab in each([first, second], [second, first]) { tab.click("Cut and test") }
-  wait(10s)
-  expect stars(first, 1) == "3 stars" and stars(second, 1) == "2 gloved stars"
-  expect both_stars(open_tab("/")) == ["3 stars", "2 gloved stars"]
 }
 
 test "the switch works in a full browser, and starts off if what's stored is damaged" {

@@ -2,10 +2,7 @@ import random
 import test_tabs { BrowserTab, css, open_tab }
 import ./layouts { three_star_everything }
 import ./links { Shared }
-import ./player {
-  area, blank, caption, center, cut_and_test, job_tab, open_in_gloves, open_link_to, pick,
-  put_square_in_hex, selected, start_drag, verdicts,
-}
+import ./player { area, blank, caption, center, cut_and_test, job_tab, open_in_gloves, open_link_to, pick, put_square_in_hex, selected, start_drag, verdicts }
 import ./rules/jobs { Job, best_poses }
 import ./rules/outline { Pose }
 import ./rules/wrench
