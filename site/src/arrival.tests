@@ -4,7 +4,9 @@ import sim { always }
 import test_tabs { css, open_blank_tab, open_tab, wait }
 import ./layouts { three_star_handrail }
 import ./links { Shared }
-import ./player { center, cut_and_test, job_tab, link_to, notices, open_link_to, opened_with, stars }
+import ./player {
+  both_stars, center, cut_and_test, job_tab, link_to, notices, open_link_to, opened_with, stars,
+}
 import ./rules/jobs { Job, Mode, best_poses, marks }
 import ./rules/wrench
 import ./words
@@ -249,6 +251,34 @@ test "a damaged logbook's bests show even if it can't be saved again" {
   tab.set_storage_full(true)
   tab.visit("/")
   expect stars(tab, 1) == "3 stars" and notices(tab) == [partly_unreadable]
+}
+
+test "a logbook that's cut short in a best keeps all that came before, and the player is told once" {
+  tab = opened_with(
+    `{"last_job":"airlock","drafts":{"handrail":[{},{"y":7000}]},"bests":{"handrail":{"area":"x","poses":[{},{"y":3000}]},"handrail in gloves":{"area":2666,"poses":[{},{"y":44`
+  )
+  expect notices(tab).sorted() == [
+    partly_unreadable,
+    "Your best for Handrail in gloves no longer passes the test, so it was removed.",
+  ]
+
+  if each(false, true) {
+    tab.reload()
+    expect notices(tab).is_empty()
+  }
+
+  expect tab.texts(css("h2")) == ["Airlock"]
+  tab.click(job_tab(1))
+  expect center(tab, 1) == "0 7" and both_stars(tab) == ["3 stars", "0 gloved stars"]
+}
+
+test "damage that's still there isn't told of again when the tab wakes" {
+  tab = opened_with("nonsense")
+  tab.click("Dismiss")
+  tab.hide()
+  tab.show()
+  wait(1s)
+  expect notices(tab).is_empty() and tab.stored(:local, "one-wrench") == "nonsense"
 }
 
 // These can hold what a logbook can't, as one that was edited by hand might.

@@ -2,7 +2,10 @@
 import test_tabs { BrowserTab, css, open_blank_tab, open_tab }
 import ./layouts { three_star_handrail }
 import ./links { Shared }
-import ./player { area, blank, caption, center, click_at, cut_and_test, degrees, drag, job_tab, open_link_to, pick, ruling, selected, start_drag }
+import ./player {
+  area, blank, caption, center, click_at, cut_and_test, degrees, drag, job_tab, open_link_to, pick,
+  ruling, selected, start_drag,
+}
 import ./rules/jobs { Job, best_poses }
 import ./rules/plane { Spot }
 
@@ -312,4 +315,12 @@ test "an island's ring is centered on it, and it can't be cut" {
   expect (tab.attribute(css(".island"), "cx") else "").starts_with("4.10")
   expect (tab.attribute(css(".island"), "cy") else "").starts_with("-4.10")
   expect tab.is_disabled("Cut and test")
+}
+
+test "two islands are both ringed, and the advice counts them" {
+  tab = open_link_to("coolant_pump_-70.10.180_60.60.135_70.-50.180_60.20.45")
+  expect area(tab) == "533.8 mm²" and tab.count(css(".island")) == 2
+  expect tab.is_disabled("Cut and test")
+  expect tab.texts(css(".advice"))
+    == ["The 2 ringed islands of metal would float away. Close them up."]
 }

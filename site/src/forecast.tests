@@ -3,7 +3,9 @@ import sim { always }
 import test_tabs { BrowserTab, css, open_tab }
 import ./layouts { three_star_handrail }
 import ./links { Shared }
-import ./player { blank, caption, center, cut_and_test, open_in_gloves, open_link_to, pick, ruling, start_drag }
+import ./player {
+  blank, caption, center, cut_and_test, open_in_gloves, open_link_to, pick, ruling, start_drag,
+}
 import ./rules/jobs { Job, Mode, tight_layout }
 
 with test_tabs

@@ -1,6 +1,6 @@
 // Undo and Redo.
 import test_tabs { open_tab }
-import ./player { blank, center, degrees, drag, job_tab, start_drag }
+import ./player { blank, center, click_at, degrees, drag, job_tab, selected, start_drag }
 
 with test_tabs
 
@@ -44,5 +44,42 @@ test "a drag is one step, and Escape abandons it" {
   tab.pointer_up()
   expect center(tab, 1) == "5 5" and degrees(tab) == 47
   tab.click("Undo")
+  expect center(tab, 1) == "14 0" and tab.is_disabled("Undo")
+}
+
+test "selecting, clicking, zooming and switching don't end a run of nudges" {
+  tab = open_tab("/")
+  for key in ["left", "n", "n", "left"] { tab.press(key) }
+  click_at(tab, (13.0, 2.0))
+  tab.press("z")
+  tab.click("Gloves")
+  tab.press("left")
+  expect center(tab, 1) == "13.7 0"
+  tab.click("Undo")
+  expect center(tab, 1) == "14 0" and tab.is_disabled("Undo")
+}
+
+test "a drag, Undo and Redo each end a run of nudges" {
+  tab = open_tab("/")
+  tab.press("left")
+  drag(tab, (13.9, 0.0), (10.0, 0.0))
+  for key in ["left", "left", "ctrl+z", "ctrl+shift+z", "left"] { tab.press(key) }
+  expect center(tab, 1) == "9.7 0"
+  for across in ["9.8", "10", "13.9", "14"] {
+    tab.click("Undo")
+    expect center(tab, 1) == "{across} 0"
+  }
+}
+
+test "during a drag, N and Z do nothing, and Undo abandons it" {
+  tab = open_tab("/")
+  start_drag(tab, (14.0, 0.0), (5.0, 5.0))
+  for key in ["n", "z"] { tab.press(key) }
+  expect selected(tab) == "Square" and tab.attribute(blank, "viewBox") == "-27 -27 54 54"
+  expect center(tab, 1) == "5 5"
+  tab.press("ctrl+z")
+  expect center(tab, 1) == "14 0"
+  tab.point_at(blank, 2.0, 2.0)
+  tab.pointer_up()
   expect center(tab, 1) == "14 0" and tab.is_disabled("Undo")
 }

@@ -1,7 +1,10 @@
 // Sending a wrench as a link, and opening one. Its layout is kept apart from the player's own.
 import test_tabs { css, open_tab }
 import ./layouts { three_star_handrail }
-import ./player { area, blank, center, cut_and_test, drag, link_to, offers_a_choice, open_link_to, put_square_in_hex, stars, trying_a_link }
+import ./player {
+  area, blank, center, cut_and_test, drag, link_to, offers_a_choice, open_link_to,
+  put_square_in_hex, stars, trying_a_link,
+}
 
 with test_tabs
 

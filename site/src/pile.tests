@@ -5,7 +5,10 @@ import ./gesture
 import ./layouts { three_star_everything, three_star_handrail, three_star_plumbing }
 import ./links { Shared }
 import ./paths
-import ./player { center, click_at, drag, link_to, open_link_to, open_on_phone, pick, selected, touch }
+import ./player {
+  blank, center, click_at, drag, job_tab, link_to, open_link_to, open_on_phone, pick, selected,
+  touch,
+}
 import ./rules/helpers { distance_to_border, encloses, polygon }
 import ./rules/jobs { Job, best_poses }
 import ./rules/plane { Spot }
@@ -109,5 +112,30 @@ test "after anything else, or at another spot, a click is a first click again" {
 
     click_at(tab, (0.0, if steps.is_empty() { -0.3 } else { 0.0 }))
     expect selected(tab) == "Ratchet"
+  }
+}
+
+test "a right click or the job's own tab doesn't end a run of clicks, but a key that's idle does" {
+  set_time_limit(120s)
+  tab = open_link_to(three_star_everything)
+  for (steps, expected) in [
+    (["right click"][..], "Wing nut"),
+    (["own tab"], "Wing nut"),
+    (["escape"], "Ratchet"),
+    (["ctrl+z"], "Ratchet"),
+    (["e", "q"], "Ratchet"),
+  ] {
+    pick(tab, "Triangle")
+    expect click_or_tap(tab, (0.0, 0.0), false, 3) == ["Worn nut", "Ratchet", "Hex"]
+    for step in steps {
+      match step {
+        "right click" => tab.right_click(blank)
+        "own tab" => tab.click(job_tab(8))
+        else => tab.press(step)
+      }
+    }
+
+    click_at(tab, (0.0, 0.0))
+    expect selected(tab) == expected
   }
 }

@@ -1,6 +1,8 @@
 import test_tabs { BrowserTab, css, open_tab, wait }
 import ./layouts { three_star_handrail }
-import ./player { blank, job_tab, open_in_gloves, open_link_to, pick, put_square_in_hex, ruling, selected, verdicts }
+import ./player {
+  blank, job_tab, open_in_gloves, open_link_to, pick, put_square_in_hex, ruling, selected, verdicts,
+}
 
 with test_tabs
 

@@ -2,7 +2,10 @@
 import random
 import test_tabs { BrowserTab }
 import ./layouts { three_star_handrail }
-import ./player { blank, center, cut_and_test, degrees, drag, link_to, open_link_to, open_on_phone, pick, selected, stars, touch }
+import ./player {
+  blank, center, cut_and_test, degrees, drag, link_to, open_link_to, open_on_phone, pick, selected,
+  stars, touch,
+}
 
 with test_tabs
 

@@ -2,7 +2,10 @@ import random
 import test_tabs { BrowserTab, css, open_tab }
 import ./layouts { three_star_everything }
 import ./links { Shared }
-import ./player { area, blank, caption, center, cut_and_test, job_tab, open_in_gloves, open_link_to, pick, put_square_in_hex, selected, start_drag, verdicts }
+import ./player {
+  area, blank, caption, center, cut_and_test, job_tab, open_in_gloves, open_link_to, pick,
+  put_square_in_hex, selected, stars, start_drag, verdicts,
+}
 import ./rules/jobs { Job, best_poses }
 import ./rules/outline { Pose }
 import ./rules/wrench
@@ -248,4 +251,18 @@ test "the last job can be finished, and the browser scores it as the rules do" {
   cut_and_test(tab)
   expect verdicts(tab) == ["Gripped"; 7] and area(tab) == "349.4 mm²"
   expect tab.is_visible("Cleared to go outside") and not tab.is_visible("Next job")
+}
+
+// README.md has this as its example.
+test "a newcomer's square spins in the middle, and earns three stars 3 mm down" {
+  tab = open_link_to("handrail_0.0.0_0.0.0")
+  cut_and_test(tab)
+  expect verdicts(tab) == ["Gripped", "Spins free"]
+  tab.click("Back to the bench")
+  for _ in 0..3 { tab.press("shift+down") }
+  cut_and_test(tab)
+  expect verdicts(tab) == ["Gripped", "Gripped"] and area(tab) == "259.8 mm²"
+  expect stars(tab, 1) == "3 stars"
+  expect caption(tab)
+    == "Square: meets metal after 9.0° clockwise and 9.0° counterclockwise, with 12° allowed."
 }
