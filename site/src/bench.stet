@@ -2,6 +2,7 @@
 import extra/undo
 import ./camera
 import ./gesture { Grab, Pointer }
+import ./rules/challenge { Challenge }
 import ./rules/jobs { Job, Mode }
 import ./rules/layout { Layout }
 import ./rules/opening { Opening }
@@ -35,6 +36,7 @@ var last_click: Pointer? = none
 // The job's saved poses, as this tab last read or wrote them.
 var known_draft = @layout.poses()
 
+pub live challenge = Challenge(@job, @mode)
 pub live opening = Opening(@layout.placed)
 pub live current = @layout.placed[@selected]
 pub live is_dragging = @drag is not none

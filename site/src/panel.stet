@@ -48,7 +48,7 @@ pub view Panel() {
     <footer>
       if not rig.is_open and bench.is_from_link { <LinkChoice/> }
       <Gauge job={bench.job} mode={bench.mode} area={bench.opening.area()}/>
-      if not rig.is_open and saved.book.best(bench.job, bench.mode) is some(best) {
+      if not rig.is_open and saved.book.best(bench.challenge) is some(best) {
         <p class="best">
           {words.best(best.area, bench.mode)}
           <button class="link" on.click={bench.arrange(best.poses)}>"Lay it out again"</button>

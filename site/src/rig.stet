@@ -1,5 +1,6 @@
 // The wrench that was last cut, and how far its test has been shown.
 import ./bench
+import ./rules/challenge { Challenge }
 import ./rules/jobs { Job, Mode }
 import ./rules/wrench { Stars, Wrench }
 import ./saved
@@ -32,14 +33,14 @@ tested claim if @last_cut is some(tested) { tested.job == bench.job and tested.m
 // The show may be left at any moment, so the logbook has to have the wrench already, or a better
 // one.
 tested claim if @is_playing and @last_cut is some(tested) and tested.stars() > 0 {
-  saved.book.best(tested.job, tested.mode) is some(best) and best.area <= tested.opening.area()
+  saved.book.best(tested.challenge()) is some(best) and best.area <= tested.opening.area()
 }
 
 pub fn cut() {
   if not @can_cut { return }
   made =
     wrench.cut(bench.job, bench.mode, bench.layout) else panic("an opening with no flaw can be cut")
-  @stars_before_cut = saved.book.stars(bench.job, bench.mode)
+  @stars_before_cut = saved.book.stars(bench.challenge)
   @is_new_best = saved.enter(made)
   @shown = show.lineup(made, @last_cut)
   @last_cut = made
@@ -53,7 +54,7 @@ pub fn stars_to_show(job: Job) -> Stars {
   if @is_playing and job == bench.job {
     @stars_before_cut
   } else {
-    saved.book.stars(job, bench.mode)
+    saved.book.stars(Challenge(job, bench.mode))
   }
 }
 

@@ -1,8 +1,9 @@
 // The logbook and the Gloves switch, in the browser's storage.
 import json
 import storage
+import ./rules/challenge { Challenge }
 import ./rules/jobs { Job, Mode }
-import ./rules/logbook { Damage, Entry, Logbook, Lost }
+import ./rules/logbook { Damage, Entry, Logbook }
 import ./rules/outline { Pose }
 import ./rules/wrench { Wrench }
 import ./spares
@@ -61,9 +62,9 @@ pub fn keep_draft(job: Job, poses: [Pose]) { @slot.change(it => it.keep_draft(jo
 pub fn keep_mode(mode: Mode) { @gloves.set(mode == :gloved) }
 
 // Where there's no logbook to check, this doesn't start one.
-pub fn recheck() -> Lost {
+pub fn recheck() -> List<Challenge> {
   (text, before) = (saved_text(), @slot.value.entries())
-  lost = if @slot.found is none { Lost {} } else { @slot.change(it => it.recheck()) }
+  lost = if @slot.found is none { List<Challenge>() } else { @slot.change(it => it.recheck()) }
   @overruled = before.filter(it => not @slot.value.has(it))
 
   // The spares come second, or a false best could keep an honest one out.
@@ -73,11 +74,7 @@ pub fn recheck() -> Lost {
   if @damage != Damage {} and not @is_afresh { set_aside(text) }
 
   // Where a spare has taken a best's place, the job hasn't lost one.
-  gone = Lost {
-    plain: lost.plain.filter(job => @book.best(job, :plain) is none),
-    gloved: lost.gloved.filter(job => @book.best(job, :gloved) is none),
-  }
-
+  gone = lost.filter(it => @book.best(it) is none)
   if gone != lost { @damage.is_elsewhere = true }
   gone
 }

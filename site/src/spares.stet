@@ -5,6 +5,7 @@
 // only removed if a smaller spare is there too, or it no longer passes its test.
 import json
 import storage
+import ./rules/challenge { Challenge }
 import ./rules/jobs { Job, Mode }
 import ./rules/logbook { Best, Entry, Logbook }
 import ./rules/wrench { Wrench }
@@ -23,7 +24,7 @@ pub fn keep(wrench: Wrench) {
     if @all.any(it => it.rivals(entry) and it.best.area <= entry.best.area) { continue }
 
     // If there's no room, the logbook either has this best or says that it couldn't be saved.
-    key = "{prefix}/{entry.job.name}/{entry.mode.name}/{entry.best.area}"
+    key = "{prefix}/{entry.challenge.job.name}/{entry.challenge.mode.name}/{entry.best.area}"
     _ = Storage.set(:local, key, json.encode(entry.best))
   }
 
@@ -53,8 +54,7 @@ fn entry_at(key: Str) -> Entry? {
   [first, job, mode, _] = key.split('/').list() else return none
   if first != prefix { return none }
   Entry {
-    job: try Job.from_name(job),
-    mode: try Mode.from_name(mode),
+    challenge: Challenge(try Job.from_name(job), try Mode.from_name(mode)),
     best: try json.try_decode<Best>(try Storage.get(:local, key)),
   }
 }

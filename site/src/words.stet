@@ -1,8 +1,9 @@
 // How the page words its figures and findings.
+import ./rules/challenge { Challenge }
 import ./rules/gloves { Slip }
 import ./rules/grip { Stops, Trial, Verdict }
 import ./rules/jobs { Job, Mode }
-import ./rules/logbook { Logbook, Lost }
+import ./rules/logbook { Logbook }
 import ./rules/opening { Area, Flaw }
 import ./rules/outline { Nut, Pose }
 import ./rules/wrench { Wrench }
@@ -104,22 +105,25 @@ pub fn advice(wrench: Wrench) -> Text {
 
 // This is none until every job has been done.
 pub fn farewell(book: Logbook, mode: Mode) -> Text? {
-  earned = Job.all.map(job => Int(book.stars(job, mode)))
+  earned = Job.all.map(job => Int(book.stars(Challenge(job, mode))))
   if earned.has(0) { return none }
   "The whole station is repaired, with {earned.sum()} of {stars(3 * earned.size, mode)}."
 }
 
 // This is none if no job lost a best. The gloved ones come first, since a list that ended with "in
 // gloves" would seem to say that of them all.
-pub fn lost_bests(lost: Lost) -> Text? {
-  var others = lost.gloved.map(job => "{job.title} in gloves")
-  for job in lost.plain { others.push(job.title) }
+pub fn lost_bests(lost: [Challenge]) -> Text? {
+  var others = lost.sorted_by(it => it.mode == :plain).map(title)
   last = try others.pop()
   if others.is_empty() {
     return "Your best for {last} no longer passes the test, so it was removed."
   }
 
   "Your bests for {others.join(", ")} and {last} no longer pass the test, so they were removed."
+}
+
+fn title(challenge: Challenge) -> Text {
+  "{challenge.job.title}{if challenge.mode == :gloved { " in gloves" } else { "" }}"
 }
 
 // This is none if no job lost its layout.

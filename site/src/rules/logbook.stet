@@ -1,6 +1,7 @@
 // What's kept between visits: each job's layout as it was left, and the best wrenches cut for it.
 import json { Json }
-import ./jobs { Job, Mode }
+import ./challenge { Challenge }
+import ./jobs { Job }
 import ./layout { Layout }
 import ./opening { Area }
 import ./outline { Pose }
@@ -17,19 +18,15 @@ pub type Logbook {
   bests: Map<Text, Best> = Map(),
 }
   // Whatever else is done to a logbook, no job's best area grows, and no job loses a star.
-  claim every method except [recheck, recheck_in] {
-    every job: Job {
-      every mode: Mode {
-        if (old self).best(job, mode) is some(before) {
-          @best(job, mode) is some(after) and after.area <= before.area
-        }
+  claim every method except [recheck] {
+    every it: Challenge {
+      if (old self).best(it) is some(before) {
+        @best(it) is some(after) and after.area <= before.area
       }
     }
   }
-  claim every method except [recheck, recheck_in] {
-    every job: Job {
-      every mode: Mode { @stars(job, mode) >= (old self).stars(job, mode) }
-    }
+  claim every method except [recheck] {
+    every it: Challenge { @stars(it) >= (old self).stars(it) }
   }
 
 pub Logbook is Json
@@ -55,7 +52,7 @@ pub fn damage_in(text: Str) -> Damage { read_around_damage(text).1 }
 
 fn read_around_damage(text: Str) -> (Logbook, Damage) {
   if json.try_decode<Logbook>(text) is some(book) { return (book, Damage {}) }
-  parts = salvage.parts_of(text, Job.all.flat_map(job => Mode.all.map(mode => key(job, mode))))
+  parts = salvage.parts_of(text, Challenge.all().map(it => it.name()))
   var book = Logbook { last_job: parts.last_job }
   for name, draft in parts.drafts {
     if json.try_decode<List<Pose>>(draft) is some(poses) { book.drafts[name] = poses }
@@ -74,16 +71,10 @@ fn read_around_damage(text: Str) -> (Logbook, Damage) {
 
 pub fn Logbook.job(self) -> Job { Job.from_name(@last_job) else :handrail }
 pub fn Logbook.draft(self, job: Job) -> List<Pose> { @drafts.get(job.name) else [] }
-pub fn Logbook.best(self, job: Job, mode: Mode) -> Best? { @bests.get(key(job, mode)) }
+pub fn Logbook.best(self, challenge: Challenge) -> Best? { @bests.get(challenge.name()) }
 
-// Gloved bests share the plain ones' map. A tab from before there were gloves keeps a name that it
-// doesn't know, where it would drop a new field.
-fn key(job: Job, mode: Mode) -> Text {
-  if mode == :gloved { "{job.name} in gloves" } else { job.name }
-}
-
-pub fn Logbook.stars(self, job: Job, mode: Mode) -> Stars {
-  @best(job, mode).map(best => stars_for(job, mode, best.area)) else 0
+pub fn Logbook.stars(self, challenge: Challenge) -> Stars {
+  @best(challenge).map(best => stars_for(challenge.job, challenge.mode, best.area)) else 0
 }
 
 pub fn Logbook.keep_draft(edit self, job: Job, poses: [Pose]) {
@@ -100,25 +91,21 @@ pub fn Logbook.keep_draft(edit self, job: Job, poses: [Pose]) {
 pub fn Logbook.enter(edit self, wrench: Wrench) -> Bool {
   claim never panics
 
-  // Only a wrench that grips every nut is entered, and no job ever loses a star.
+  // Only a wrench that grips every nut is entered.
   claim if wrench.stars() == 0 { identical(self, old self) }
-  claim every job: Job {
-    every mode: Mode { @stars(job, mode) >= (old self).stars(job, mode) }
-  }
 
-  claim @stars(wrench.job, wrench.mode) >= wrench.stars()
-  claim result == takes_over(wrench, wrench.mode, (old self).best(wrench.job, wrench.mode))
+  spec cut_for = wrench.challenge()
+  claim @stars(cut_for) >= wrench.stars()
+  claim result == takes_over(wrench, cut_for, (old self).best(cut_for))
   claim if not result and wrench.mode == :plain { identical(self, old self) }
 
   // What's kept is this wrench's own area and poses, and nothing else changes.
   spec own = Best { area: wrench.opening.area(), poses: wrench.placed.map(it => it.pose) }
-  claim every job: Job {
-    every mode: Mode {
-      if job == wrench.job and takes_over(wrench, mode, (old self).best(job, mode)) {
-        @best(job, mode) == own
-      } else {
-        @best(job, mode) == (old self).best(job, mode)
-      }
+  claim every it: Challenge {
+    if takes_over(wrench, it, (old self).best(it)) {
+      @best(it) == own
+    } else {
+      @best(it) == (old self).best(it)
     }
   }
 
@@ -126,164 +113,113 @@ pub fn Logbook.enter(edit self, wrench: Wrench) -> Bool {
 
   if wrench.stars() == 0 { return false }
   best = Best { area: wrench.opening.area(), poses: wrench.placed.map(it => it.pose) }
-  if wrench.mode == :gloved { _ = @offer(wrench.job, :plain, best) }
-  @offer(wrench.job, wrench.mode, best)
+  if wrench.mode == :gloved { _ = @offer(Challenge(wrench.job, :plain), best) }
+  @offer(wrench.challenge(), best)
 }
 
-// A gloved wrench counts in both modes, and a plain one only in its own. It has to be smaller than
-// the best so far, so a tie keeps the earlier one.
-spec fn takes_over(wrench: Wrench, mode: Mode, before: Best?) -> Bool {
+// A gloved wrench counts for its job in both modes, and a plain one only in its own. It has to be
+// smaller than the best so far, so a tie keeps the earlier one.
+spec fn takes_over(wrench: Wrench, challenge: Challenge, before: Best?) -> Bool {
   wrench.stars() > 0
-    and (mode == :plain or wrench.mode == :gloved)
+    and challenge.job == wrench.job
+    and (challenge.mode == :plain or wrench.mode == :gloved)
     and if before is some(best) { wrench.opening.area() < best.area } else { true }
 }
 
-fn Logbook.offer(edit self, job: Job, mode: Mode, best: Best) -> Bool {
-  if @best(job, mode) is some(kept) and kept.area <= best.area { return false }
-  @bests[key(job, mode)] = best
+fn Logbook.offer(edit self, challenge: Challenge, best: Best) -> Bool {
+  if @best(challenge) is some(kept) and kept.area <= best.area { return false }
+  @bests[challenge.name()] = best
   true
 }
 
 // One best, apart from any logbook.
-pub data Entry { job: Job, mode: Mode, best: Best }
+pub data Entry { challenge: Challenge, best: Best }
 
-pub fn Entry.rivals(self, other: Entry) -> Bool { @job == other.job and @mode == other.mode }
+pub fn Entry.rivals(self, other: Entry) -> Bool { @challenge == other.challenge }
 
 // This is as `recheck` would leave it in a logbook.
 pub fn Entry.rechecked(self) -> Entry? {
-  Entry { ..self, best: try as_earned(@job, @mode, copy @best) }
+  Entry { ..self, best: try as_earned(@challenge, copy @best) }
 }
 
-pub fn Logbook.has(self, entry: Entry) -> Bool { @best(entry.job, entry.mode) == entry.best }
+pub fn Logbook.has(self, entry: Entry) -> Bool { @best(entry.challenge) == entry.best }
 
 pub fn Logbook.entries(self) -> List<Entry> {
-  Job.all.flat_map(job => Mode.all.filter_map(mode => @best(job, mode)
-    .map(best => Entry { job, mode, best })))
+  Challenge.all().filter_map(challenge => @best(challenge).map(best => Entry { challenge, best }))
 }
 
-// Each job and mode is left with the smallest of its own best and the spares.
+// Each challenge is left with the smallest of its own best and the spares.
 pub fn Logbook.take_in(edit self, spares: [Entry]) {
   claim every it in spares {
-    @best(it.job, it.mode) is some(best) and best.area <= it.best.area
+    @best(it.challenge) is some(best) and best.area <= it.best.area
   }
 
-  claim every job: Job {
-    every mode: Mode {
-      @best(job, mode) == (old self).best(job, mode) or any it in spares {
-        it.job == job and it.mode == mode and @best(job, mode) == it.best
-      }
-    }
+  claim every challenge: Challenge {
+    @best(challenge) == (old self).best(challenge)
+      or any it in spares { it.challenge == challenge and @best(challenge) == it.best }
   }
 
   claim identical(self, Logbook { ..old self, bests: @bests })
   claim never panics
 
-  for it in spares { _ = @offer(it.job, it.mode, it.best) }
+  for it in spares { _ = @offer(it.challenge, it.best) }
 }
 
-// The jobs that have lost each kind of best.
-pub data Lost { plain: List<Job> = [], gloved: List<Job> = [] }
-
-fn Lost.has(self, job: Job, mode: Mode) -> Bool {
-  if mode == :plain { @plain.has(job) } else { @gloved.has(job) }
-}
-
-// Makes each best count for just what its layout earns now, by its own test.
-pub fn Logbook.recheck(edit self) -> Lost {
-  claim every job: Job {
-    every mode: Mode { as_earned(job, mode, (old self).best(job, mode)) returns _ }
-  }
-
-  claim every job: Job {
-    every mode: Mode {
-      @best(job, mode) == as_earned(job, mode, (old self).best(job, mode))
-    }
-  }
-
-  claim every job: Job {
-    every mode: Mode {
-      result.has(job, mode) == ((old self).best(job, mode) is not none and @best(job, mode) is none)
-    }
+// Makes each best count for just what its layout earns now, by its own test. Returns the challenges
+// whose bests were removed.
+pub fn Logbook.recheck(edit self) -> List<Challenge> {
+  claim every it: Challenge { as_earned(it, (old self).best(it)) returns _ }
+  claim every it: Challenge { @best(it) == as_earned(it, (old self).best(it)) }
+  claim every it: Challenge {
+    result.has(it) == ((old self).best(it) is not none and @best(it) is none)
   }
 
   claim identical(self, Logbook { ..old self, bests: @bests })
   claim never panics
   claim terminates
 
-  Lost { plain: @recheck_in(:plain), gloved: @recheck_in(:gloved) }
-}
+  (before, all) = (copy self, Challenge.all())
+  for i, challenge in all {
+    invariant every it in all[..i] { as_earned(it, before.best(it)) returns _ }
+    invariant every it in all[..i] { @best(it) == as_earned(it, before.best(it)) }
 
-fn Logbook.recheck_in(edit self, mode: Mode) -> List<Job> {
-  claim every job: Job { as_earned(job, mode, (old self).best(job, mode)) returns _ }
-  claim every job: Job {
-    @best(job, mode) == as_earned(job, mode, (old self).best(job, mode))
-  }
-
-  claim every job: Job {
-    result.has(job) == ((old self).best(job, mode) is not none and @best(job, mode) is none)
-  }
-
-  claim every job: Job {
-    every other: Mode {
-      other == mode or @best(job, other) == (old self).best(job, other)
-    }
-  }
-
-  claim identical(self, Logbook { ..old self, bests: @bests })
-
-  before = copy self
-  for i, job in Job.all {
-    invariant every other: Job {
-      if Int(other) < i { as_earned(other, mode, before.best(other, mode)) returns _ }
-    }
-
-    invariant every other: Job {
-      every kind: Mode {
-        @best(other, kind)
-          == if kind == mode and Int(other) < i {
-            as_earned(other, mode, before.best(other, mode))
-          } else {
-            before.best(other, kind)
-          }
-      }
-    }
-
-    if as_earned(job, mode, before.best(job, mode)) is some(best) {
-      @bests[key(job, mode)] = best
+    if as_earned(challenge, before.best(challenge)) is some(best) {
+      @bests[challenge.name()] = best
     } else {
-      _ = @bests.swap_remove(key(job, mode))
+      _ = @bests.swap_remove(challenge.name())
     }
   }
 
-  Job.all.filter(job => before.best(job, mode) is not none and @best(job, mode) is none)
+  all.filter(it => before.best(it) is not none and @best(it) is none)
 }
 
-fn as_earned(job: Job, mode: Mode, best: Best?) -> Best? {
+fn as_earned(challenge: Challenge, best: Best?) -> Best? {
   poses = try best?.poses
-  Best { area: try starred_area(job, mode, try job.laid_out(poses)), poses }
+  layout = try challenge.job.laid_out(poses)
+  Best { area: try starred_area(challenge.job, challenge.mode, layout), poses }
 }
 
 // No star or area is left that its layout wouldn't earn if it were cut.
-pub fn leaves_only_what_is_earned(take book: Logbook, job: Job, mode: Mode) -> Bool {
+pub fn leaves_only_what_is_earned(take book: Logbook, challenge: Challenge) -> Bool {
   claim result
 
   _ = book.recheck()
-  best = book.best(job, mode) else return book.stars(job, mode) == 0
-  layout = job.laid_out(best.poses) else return false
-  made = wrench.cut(job, mode, layout) else return false
-  best.area == made.opening.area() and book.stars(job, mode) == made.stars()
+  best = book.best(challenge) else return book.stars(challenge) == 0
+  layout = challenge.job.laid_out(best.poses) else return false
+  made = wrench.cut(challenge.job, challenge.mode, layout) else return false
+  best.area == made.opening.area() and book.stars(challenge) == made.stars()
 }
 
 // A best whose layout earns a star is never lost, and has that layout's own area and stars,
 // whatever area was saved with it.
-pub fn keeps_an_honest_best(take book: Logbook, job: Job, mode: Mode, layout: Layout) -> Bool {
-  require job.is_its_layout(layout) and book.best(job, mode)?.poses == layout.poses()
+pub fn keeps_an_honest_best(take book: Logbook, challenge: Challenge, layout: Layout) -> Bool {
+  require challenge.job.is_its_layout(layout) and book.best(challenge)?.poses == layout.poses()
   claim result
 
-  made = wrench.cut(job, mode, layout) else return true
+  made = wrench.cut(challenge.job, challenge.mode, layout) else return true
   if made.stars() == 0 { return true }
   lost = book.recheck()
-  book.best(job, mode) == Best { area: made.opening.area(), poses: layout.poses() }
-    and book.stars(job, mode) == made.stars()
-    and not lost.has(job, mode)
+  book.best(challenge) == Best { area: made.opening.area(), poses: layout.poses() }
+    and book.stars(challenge) == made.stars()
+    and not lost.has(challenge)
 }

@@ -1,6 +1,10 @@
 import random
+import ./jobs { Mode }
 import ./layout { Layout }
 import ./wrench
+
+const plain = Challenge(:handrail, :plain)
+const gloved = Challenge(:handrail, :gloved)
 
 // The square is this far below the hex's center. wrench.tests has the areas.
 fn handrail(square_y: Int, mode: Mode = :plain) -> Wrench {
@@ -21,11 +25,12 @@ test "the best is the first of the smallest wrenches that grip, with its own pos
     (3600, false, 2598, 3700),  // It's a tie.
   ] {
     expect book.enter(handrail(square_y)) == is_entered
-    expect book.best(:handrail, :plain) == Best { area, poses: [Pose {}, Pose { y: kept_y }] }
+    expect book.best(plain) == Best { area, poses: [Pose {}, Pose { y: kept_y }] }
   }
 
-  expect book.best(:airlock, :plain) is none and book.stars(:airlock, :plain) == 0
-  expect book.best(:handrail, :gloved) is none and book.stars(:handrail, :gloved) == 0
+  expect book.best(Challenge(:airlock, :plain)) is none
+    and book.stars(Challenge(:airlock, :plain)) == 0
+  expect book.best(gloved) is none and book.stars(gloved) == 0
 }
 
 test "a wrench that earns a gloved star is a plain one too, and each best is beaten separately" {
@@ -40,10 +45,10 @@ test "a wrench that earns a gloved star is a plain one too, and each best is bea
     (4400, Mode.gloved, false, 2598, 2666),
   ] {
     expect book.enter(handrail(square_y, mode: mode)) == is_new_best
-    expect Mode.all.map(it => book.best(:handrail, it)?.area else 0) == [plain_area, gloved_area]
+    expect [plain, gloved].map(it => book.best(it)?.area else 0) == [plain_area, gloved_area]
   }
 
-  expect Mode.all.map(it => book.stars(:handrail, it)) == [3, 2]
+  expect [plain, gloved].map(it => book.stars(it)) == [3, 2]
 }
 
 test "a logbook reads back as it was saved" (book: Logbook) {
@@ -61,7 +66,7 @@ test "a damaged best costs a logbook nothing else" (book: Logbook) {
 
 test "a best for a job that isn't on the list is left alone" {
   var book = Logbook { bests: Map.of(["hatch"], name => (Text(name), Best { area: 5, poses: [] })) }
-  expect book.recheck() == Lost {} and book.bests.has("hatch")
+  expect book.recheck().is_empty() and book.bests.has("hatch")
 }
 
 // Every job has a layout and both bests, and no two are alike.
@@ -70,7 +75,10 @@ fn full_logbook() -> Logbook {
   for i, job in Job.all {
     book.keep_draft(job, [Pose { x: i }, Pose { y: -i }])
     for mode in Mode.all {
-      book.bests[key(job, mode)] = Best { area: 100 * i + Int(mode), poses: [Pose { degrees: i }] }
+      book.bests[Challenge(job, mode).name()] = Best {
+        area: 100 * i + Int(mode),
+        poses: [Pose { degrees: i }],
+      }
     }
   }
 
@@ -108,7 +116,7 @@ test "whichever entries are damaged, and however, the rest are read" (seed: u64)
     job = Job.all[rng.below(Job.all.size)]
     (name, value) = [
       (job.name, json.encode(book.draft(job))),
-      (job.name, json.encode(book.best(job, :plain))),
+      (job.name, json.encode(book.best(Challenge(job, :plain)))),
       ("last_job", json.encode(book.last_job)),
       ("drafts", json.encode(book.drafts)),
       ("bests", json.encode(book.bests)),

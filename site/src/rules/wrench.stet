@@ -1,5 +1,6 @@
 // Cuts a wrench from a layout, tries the job's nuts in it, and scores it.
 import ./border { are_the_walls }
+import ./challenge { Challenge }
 import ./gloves { Slip, barehanded }
 import ./grip { Trial, is_fair, shows_its_jams }
 import ./jobs { Job, Mode, marks }
@@ -102,6 +103,8 @@ fn would_grip(job: Job, mode: Mode, placed: [Placed], index: Size) -> Bool {
     :gloved => gloves.foretold(bites, placed, placed[index], job.play, job.wobble) == :gripped
   }
 }
+
+pub fn Wrench.challenge(self) -> Challenge { Challenge(@job, @mode) }
 
 pub fn Wrench.stars(self) -> Stars {
   claim (result > 0) == every trial in @trials { trial.verdict == :gripped }
