@@ -2,8 +2,9 @@
 import json
 import storage
 import ./rules/challenge { Challenge }
+import ./rules/entry { Entry }
 import ./rules/jobs { Job, Mode }
-import ./rules/logbook { Damage, Entry, Logbook }
+import ./rules/logbook { Damage, Logbook }
 import ./rules/outline { Pose }
 import ./rules/wrench { Wrench }
 import ./spares

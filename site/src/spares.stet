@@ -6,8 +6,9 @@
 import json
 import storage
 import ./rules/challenge { Challenge }
+import ./rules/entry { Best, Entry }
 import ./rules/jobs { Job, Mode }
-import ./rules/logbook { Best, Entry, Logbook }
+import ./rules/logbook { Logbook }
 import ./rules/wrench { Wrench }
 
 const prefix = "one-wrench-best"
