@@ -6,9 +6,8 @@
 import json
 import storage
 import ./rules/challenge { Challenge }
-import ./rules/entry { Best, Entry }
+import ./rules/entry { Best, Entry, entries_for }
 import ./rules/jobs { Job, Mode }
-import ./rules/logbook { Logbook }
 import ./rules/wrench { Wrench }
 
 const prefix = "one-wrench-best"
@@ -19,17 +18,15 @@ pub var all = List<Entry>()
 live other_tabs = storage.watch(prefix, on.outside_change: read_again())
 
 pub fn keep(wrench: Wrench) {
-  var own = Logbook()
-  _ = own.enter(wrench)
-  for entry in own.entries() {
+  entries = entries_for(wrench)
+  for entry in entries {
     if @all.any(it => it.rivals(entry) and it.best.area <= entry.best.area) { continue }
 
     // If there's no room, the logbook either has this best or says that it couldn't be saved.
-    key = "{prefix}/{entry.challenge.job.name}/{entry.challenge.mode.name}/{entry.best.area}"
-    _ = Storage.set(:local, key, json.encode(entry.best))
+    _ = Storage.set(:local, key_of(entry), json.encode(entry.best))
   }
 
-  gather(@all + own.entries())
+  gather(@all + entries)
 }
 
 pub fn read_again() { gather(copy @all) }
@@ -49,6 +46,10 @@ pub fn gather(passed: [Entry]) {
     is_beaten = found.any(((_, it)) => it.rivals(entry) and it.best.area < entry.best.area)
     if is_beaten { remove(key) } else { @all.push(entry) }
   }
+}
+
+fn key_of(entry: Entry) -> Text {
+  "{prefix}/{entry.challenge.job.name}/{entry.challenge.mode.name}/{entry.best.area}"
 }
 
 fn entry_at(key: Str) -> Entry? {

@@ -3,12 +3,22 @@ import json { Json }
 import ./challenge { Challenge }
 import ./opening { Area }
 import ./outline { Pose }
-import ./wrench { starred_area }
+import ./wrench { Wrench, starred_area }
 
 pub data Best { area: Area, poses: List<Pose> }
 Best is Json
 
 pub data Entry { challenge: Challenge, best: Best }
+
+// What a wrench is entered as, both in the logbook and among the spares. One that grips in gloves
+// is a plain wrench too.
+pub fn entries_for(wrench: Wrench) -> List<Entry> {
+  if wrench.stars() == 0 { return [] }
+  best = Best { area: wrench.opening.area(), poses: wrench.placed.map(it => it.pose) }
+  plain = Entry { challenge: Challenge(wrench.job, :plain), best }
+  if wrench.mode == :plain { return [plain] }
+  [plain, Entry { challenge: wrench.challenge(), best }]
+}
 
 pub fn Entry.rivals(self, other: Entry) -> Bool { @challenge == other.challenge }
 

@@ -1,7 +1,7 @@
 // What's kept between visits: each job's layout as it was left, and the best wrenches cut for it.
 import json { Json, RawJson }
 import ./challenge { Challenge }
-import ./entry { Best, Entry, as_earned }
+import ./entry { Best, Entry, as_earned, entries_for }
 import ./jobs { Job }
 import ./layout { Layout }
 import ./opening { Area }
@@ -50,6 +50,31 @@ pub fn Logbook.keep_draft(edit self, job: Job, poses: [Pose]) {
   @drafts[job.name] = poses
 }
 
+// Each challenge is left with the smallest of its own best and the entries. A tie keeps its own.
+pub fn Logbook.take_in(edit self, entries: [Entry]) {
+  claim every it in entries {
+    @best(it.challenge) is some(best) and best.area <= it.best.area
+  }
+
+  claim every challenge: Challenge {
+    @best(challenge) == (old self).best(challenge) or any it in entries {
+      it.challenge == challenge and @best(challenge) == it.best and (old self).would_take(it)
+    }
+  }
+
+  claim if every it in entries { not (old self).would_take(it) } { identical(self, old self) }
+  claim identical(self, Logbook { ..old self, bests: @bests })
+  claim never panics
+
+  for it in entries {
+    if @would_take(it) { @bests[it.challenge.name()] = it.best }
+  }
+}
+
+fn Logbook.would_take(self, entry: Entry) -> Bool {
+  if @best(entry.challenge) is some(kept) { entry.best.area < kept.area } else { true }
+}
+
 // Returns true if the wrench is the best yet for its job, in the mode that it was cut in.
 pub fn Logbook.enter(edit self, wrench: Wrench) -> Bool {
   claim never panics
@@ -74,10 +99,9 @@ pub fn Logbook.enter(edit self, wrench: Wrench) -> Bool {
 
   claim identical(self, Logbook { ..old self, bests: @bests })
 
-  if wrench.stars() == 0 { return false }
-  best = Best { area: wrench.opening.area(), poses: wrench.placed.map(it => it.pose) }
-  if wrench.mode == :gloved { _ = @offer(Challenge(wrench.job, :plain), best) }
-  @offer(wrench.challenge(), best)
+  before = @best(wrench.challenge())
+  @take_in(entries_for(wrench))
+  @best(wrench.challenge()) != before
 }
 
 // A gloved wrench counts for its job in both modes, and a plain one only in its own. It has to be
@@ -89,31 +113,8 @@ spec fn takes_over(wrench: Wrench, challenge: Challenge, before: Best?) -> Bool 
     and if before is some(best) { wrench.opening.area() < best.area } else { true }
 }
 
-fn Logbook.offer(edit self, challenge: Challenge, best: Best) -> Bool {
-  if @best(challenge) is some(kept) and kept.area <= best.area { return false }
-  @bests[challenge.name()] = best
-  true
-}
-
 pub fn Logbook.has(self, entry: Entry) -> Bool { @best(entry.challenge) == entry.best }
 
 pub fn Logbook.entries(self) -> List<Entry> {
   Challenge.all().filter_map(challenge => @best(challenge).map(best => Entry { challenge, best }))
-}
-
-// Each challenge is left with the smallest of its own best and the spares.
-pub fn Logbook.take_in(edit self, spares: [Entry]) {
-  claim every it in spares {
-    @best(it.challenge) is some(best) and best.area <= it.best.area
-  }
-
-  claim every challenge: Challenge {
-    @best(challenge) == (old self).best(challenge)
-      or any it in spares { it.challenge == challenge and @best(challenge) == it.best }
-  }
-
-  claim identical(self, Logbook { ..old self, bests: @bests })
-  claim never panics
-
-  for it in spares { _ = @offer(it.challenge, it.best) }
 }
