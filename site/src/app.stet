@@ -12,14 +12,10 @@ import ./outcome { StarRow }
 import ./panel { Panel }
 import ./rig
 import ./rules/jobs { Job }
-import ./sharing
 import ./tools { Tools }
 import ./trial { Caption, TestRig }
 
-task on_arrival {
-  arrival.check_logbook()
-  sharing.open_link()
-}
+task on_arrival { arrival.open_page() }
 
 view Page() {
   var listener = shortcuts.Listener()

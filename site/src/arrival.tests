@@ -7,9 +7,8 @@ import ./links { Shared }
 import ./player {
   both_stars, center, cut_and_test, job_tab, link_to, notices, open_link_to, opened_with, stars,
 }
-import ./rules/jobs { Job, Mode, best_poses, marks }
+import ./rules/jobs { Mode, best_poses, marks }
 import ./rules/wrench
-import ./words
 
 with test_tabs
 

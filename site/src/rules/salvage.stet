@@ -6,15 +6,15 @@ part of logbook
 pub data Damage {
   layouts: List<Job> = [],     // These jobs' layouts.
   is_elsewhere: Bool = false,  // Something besides a job's layout or a best.
+  is_total: Bool = false,      // That damage has left no layout and no best.
 }
 
-// This is none if the damage has left no layout and no best.
+// This is none if the damage is total.
 pub fn read(text: Str) -> Logbook? {
   claim if json.try_decode<Logbook>(text) is some(book) { result == book }
 
   (book, damage) = read_around_damage(text)
-  is_empty = book.drafts.is_empty() and book.bests.all((_, best) => best.poses.is_empty())
-  if damage.is_elsewhere and is_empty { none } else { book }
+  if damage.is_total { none } else { book }
 }
 
 pub fn damage_in(text: Str) -> Damage { read_around_damage(text).1 }
@@ -31,7 +31,9 @@ fn read_around_damage(text: Str) -> (Logbook, Damage) {
 
   unread = parts.drafts.keys().filter(name => not book.drafts.has(name))
   layouts = Job.all.filter(job => unread.has(job.name))
-  (book, Damage { layouts, is_elsewhere: not parts.is_intact or unread.size > layouts.size })
+  is_elsewhere = not parts.is_intact or unread.size > layouts.size
+  is_empty = book.drafts.is_empty() and book.bests.all((_, best) => best.poses.is_empty())
+  (book, Damage { layouts, is_elsewhere, is_total: is_elsewhere and is_empty })
 }
 
 // A best whose area can't be read counts as the worst there could be, until `recheck` measures it.
