@@ -7,6 +7,7 @@ import ./arrival
 import ./bench
 import ./board { Board }
 import ./commands
+import ./draft
 import ./help { Help }
 import ./outcome { StarRow }
 import ./panel { Panel }
@@ -32,7 +33,7 @@ view Page() {
     </header>
     <main>
       <tabs.Panel id="jobs" class="workshop">
-        <div class="stage" class.with-link={bench.is_from_link}>
+        <div class="stage" class.with-link={draft.is_from_link}>
           if rig.scene is some(scene) and rig.last_cut is some(wrench) {
             <div class="window"><TestRig wrench={wrench} scene={scene} shown={rig.shown}/></div>
             <Caption wrench={wrench} scene={scene}/>

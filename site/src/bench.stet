@@ -1,7 +1,8 @@
 // The job on the bench, how its nuts are laid out, and the drag that's changing that.
-import extra/undo
 import ./camera
+import ./draft
 import ./gesture { Grab, Pointer }
+import ./history { History, Way }
 import ./rules/challenge { Challenge }
 import ./rules/jobs { Job, Mode }
 import ./rules/layout { Layout }
@@ -15,26 +16,17 @@ import ./saved
 data Drag { pointer: Pointer, grab: Grab, before: Layout, steps_on: Bool, has_moved: Bool = false }
 
 pub var job = saved.book.job()
-pub var layout = as_left(@job)
+pub var layout = draft.as_saved(@job)
 pub var selected: Size = 1
 pub var framing = camera.wide
 var drag: Drag? = none
-var history = undo.History<Layout>.new()
+var history = History()
 
 // The Gloves switch. It's only read from storage as the page opens, so it follows no other tab.
 pub var mode = saved.last_mode
 
-// A link's layout is kept apart from the player's own. It isn't saved, and follows no other tab.
-pub var is_from_link = false
-
-// A run of nudges to one nut is a single step for Undo. This is the nut whose run is going on.
-var nudged: Size? = none
-
 // The last click or tap, unless something else has been done since.
 var last_click: Pointer? = none
-
-// The job's saved poses, as this tab last read or wrote them.
-var known_draft = @layout.poses()
 
 pub live challenge = Challenge(@job, @mode)
 pub live opening = Opening(@layout.placed)
@@ -48,18 +40,12 @@ pub live can_redo = @history.can_redo()
 tested claim @layout.placed.map(it => it.nut) == @job.nuts() and @layout.leeway == @job.leeway
 tested claim @selected < @layout.placed.size
 
-fn as_left(job: Job) -> Layout {
-  var left = job.first_layout()
-  left.arrange(saved.book.draft(job))
-  left
-}
-
 pub fn open(job: Job) {
   if job == @job { return }
   @job = job
   @selected = 1
   take_up_saved()
-  save()
+  draft.save(@job, @layout)
 }
 
 pub fn set_mode(mode: Mode) {
@@ -72,29 +58,22 @@ pub fn set_mode(mode: Mode) {
 pub fn take_up_saved() {
   @drag = none
   forget_click()
-  @is_from_link = false
-  @layout = as_left(@job)
-  @known_draft = saved.book.draft(@job)
+  @layout = draft.take_up(@job)
   @framing = camera.wide
-  @history.clear()
-  @nudged = none
+  @history = History()
 }
 
 pub fn try_link(poses: [Pose]) {
-  @is_from_link = true
+  draft.leave_for_link()
   arrange(poses)
-  @history.clear()
+  @history = History()
 }
 
 // This is one step from the player's latest saved layout, whatever was done to the link's.
 pub fn keep_link() {
   cancel_drag()
-  own = as_left(@job)
-  @is_from_link = false
-  @history.clear()
-  if own != @layout { @history.record(own) }
-  @nudged = none
-  save()
+  @history = History()
+  keep(draft.take_up(@job))
 }
 
 pub fn select(index: Size) {
@@ -142,7 +121,7 @@ fn follow(grab: Grab, spot: Spot) {
 pub fn release(pointer: Int) {
   if @drag?.pointer.id != pointer { return }
   ended = @drag.take() else return
-  keep(ended.before)
+  if @layout != ended.before { keep(ended.before) }
   if ended.has_moved { return }
   if ended.steps_on {
     @selected = gesture.next_in_pile(@layout.placed, @selected, ended.grab.from)
@@ -168,55 +147,33 @@ pub fn nudge(right: i8, down: i8, degrees: i8) {
   @layout.nudge(@selected, right, down, degrees)
 
   // During a drag, this is a part of the drag's own step.
-  if @is_dragging or @layout == before { return }
-  if @nudged != @selected { @history.record(before) }
-  @nudged = @selected
-  save()
+  if not @is_dragging and @layout != before { keep(before, nudged: copy @selected) }
 }
 
 // Lays the nuts out as a step that can be undone.
 pub fn arrange(poses: [Pose]) {
   cancel_drag()
-  @history.change(edit @layout, it => it.arrange(poses))
+  before = copy @layout
+  @layout.arrange(poses)
   @framing = camera.wide
-  @nudged = none
-  save()
+  keep(before)
 }
 
 pub fn start_over() { arrange(@job.first_layout().poses()) }
 
-pub fn undo_step() {
+pub fn retrace(way: Way) {
   cancel_drag()
-  if not @history.undo(edit @layout) { return }
-  @nudged = none
-  save()
+  if @history.retrace(way, edit @layout) { draft.save(@job, @layout) }
 }
 
-pub fn redo_step() {
-  cancel_drag()
-  if not @history.redo(edit @layout) { return }
-  @nudged = none
-  save()
-}
-
-// Makes whatever has changed since `before` a step that can be undone.
-fn keep(before: Layout) {
-  if before == @layout { return }
-  @history.record(before)
-  @nudged = none
-  save()
-}
-
-fn save() {
-  if @is_from_link { return }
-  @known_draft = @layout.poses()
-  saved.keep_draft(@job, @layout.poses())
+// Saves whatever has changed since `before`, as a move that can be undone.
+fn keep(before: Layout, nudged: Size? = none) {
+  @history.record(before, @layout, nudged: nudged)
+  draft.save(@job, @layout)
 }
 
 // Takes up a layout that another tab has saved for this job. Undo would erase it, so that's
 // cleared.
 pub fn catch_up() {
-  draft = saved.book.draft(@job)
-  if @is_from_link or draft.is_empty() or draft == @known_draft { return }
-  take_up_saved()
+  if draft.is_behind(@job) { take_up_saved() }
 }

@@ -59,8 +59,8 @@ pub fn run(action: Action) {
     :turn(degrees) => bench.nudge(0, 0, degrees)
     :next_nut if rig.is_playing => {}
     :next_nut => bench.select((bench.selected + 1) % bench.layout.placed.size)
-    :undo => bench.undo_step()
-    :redo => bench.redo_step()
+    :undo => bench.retrace(:back)
+    :redo => bench.retrace(:forward)
     :zoom => bench.toggle_close_up()
     :cut => rig.cut()
     :escape if rig.is_playing => rig.finish()

@@ -34,6 +34,15 @@ test "a tab that was asleep catches up too" {
   expect center(tab, 1) == "-0.1 3"
 }
 
+test "a tab isn't disturbed when another saves the layout that it already has" {
+  (first, second) = (open_tab("/"), open_tab("/"))
+  first.click("Zoom in")
+  for job in [2, 1] { second.click(job_tab(job)) }
+  expect first.is_visible("Zoom out")
+  second.press_in(blank, "left")
+  expect first.is_visible("Zoom in")
+}
+
 test "a move that another tab makes counts as a move" {
   first = open_link_to(three_star_handrail)
   first.click("Keep this layout")

@@ -1,5 +1,6 @@
 // The job's card: its briefing, its list of nuts, and the size of the opening.
 import ./bench
+import ./draft
 import ./outcome { Outcome }
 import ./paths
 import ./rig
@@ -46,7 +47,7 @@ pub view Panel() {
       </p>
     }
     <footer>
-      if not rig.is_open and bench.is_from_link { <LinkChoice/> }
+      if not rig.is_open and draft.is_from_link { <LinkChoice/> }
       <Gauge job={bench.job} mode={bench.mode} area={bench.opening.area()}/>
       if not rig.is_open and saved.book.best(bench.challenge) is some(best) {
         <p class="best">

@@ -27,13 +27,13 @@ pub view Tools() {
         label="Undo"
         icon={icons.undo_2}
         disabled={not bench.can_undo}
-        on.click={bench.undo_step()}
+        on.click={bench.retrace(:back)}
       />
       <Tool
         label="Redo"
         icon={icons.redo_2}
         disabled={not bench.can_redo}
-        on.click={bench.redo_step()}
+        on.click={bench.retrace(:forward)}
       />
       <Tool label="Spread the nuts out" icon={icons.refresh_ccw_dot} on.click={bench.start_over()}/>
       <Tool
