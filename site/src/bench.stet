@@ -1,19 +1,16 @@
 // The job on the bench, how its nuts are laid out, and the drag that's changing that.
 import ./camera
 import ./draft
+import ./drag { Drag }
 import ./gesture { Grab, Pointer }
 import ./history { History, Way }
+import ./pile
 import ./rules/challenge { Challenge }
 import ./rules/jobs { Job, Mode }
 import ./rules/layout { Layout }
 import ./rules/opening { Opening }
 import ./rules/outline { Pose }
-import ./rules/plane { Spot }
 import ./saved
-
-// `pointer` is as it landed. Until it has moved, this is a click or a tap, which goes on to the
-// next nut in the pile if `steps_on`.
-data Drag { pointer: Pointer, grab: Grab, before: Layout, steps_on: Bool, has_moved: Bool = false }
 
 pub var job = saved.book.job()
 pub var layout = draft.as_saved(@job)
@@ -24,9 +21,6 @@ var history = History()
 
 // The Gloves switch. It's only read from storage as the page opens, so it follows no other tab.
 pub var mode = saved.last_mode
-
-// The last click or tap, unless something else has been done since.
-var last_click: Pointer? = none
 
 pub live challenge = Challenge(@job, @mode)
 pub live opening = Opening(@layout.placed)
@@ -50,14 +44,14 @@ pub fn open(job: Job) {
 
 pub fn set_mode(mode: Mode) {
   @mode = mode
-  forget_click()
+  pile.end_run()
   saved.keep_mode(mode)
 }
 
 // Puts the player's latest saved layout on the bench, with nothing to undo or redo.
 pub fn take_up_saved() {
   @drag = none
-  forget_click()
+  pile.end_run()
   @layout = draft.take_up(@job)
   @framing = camera.wide
   @history = History()
@@ -79,70 +73,54 @@ pub fn keep_link() {
 pub fn select(index: Size) {
   if @is_dragging { return }
   @selected = index
-  forget_click()
+  pile.end_run()
 }
-
-pub fn forget_click() { @last_click = none }
 
 pub fn toggle_close_up() {
   if @is_dragging { return }
   @framing = if @is_close_up { camera.wide } else { camera.close_on(@layout.placed) }
-  forget_click()
+  pile.end_run()
 }
 
-// A second finger is ignored while the first is down.
-pub fn press(pointer: Pointer, grab: Grab) {
-  if @drag is some(drag) and drag.pointer.id != pointer.id { return }
-  is_repeat = @last_click.take() is some(click) and gesture.repeats(@layout.placed, pointer, click)
-  steps_on = is_repeat or (grab.index == @selected and grab.hold == :body)
-  @drag = Drag { pointer, grab, before: @layout, steps_on }
-
-  // A click that's repeated goes on from the selected nut, whichever one a drag would take.
-  if not is_repeat { @selected = grab.index }
+// `grab` is none on bare metal. A second finger is ignored while the first is down.
+pub fn press(pointer: Pointer, grab: Grab?) {
+  if @drag is some(held) and held.landing.id != pointer.id { return }
+  taken = grab else return pile.end_run()
+  @drag = Drag { landing: pointer, grab: taken, before: @layout }
+  @selected = pile.press(@layout.placed, @selected, pointer, taken)
 }
 
 pub fn drag_to(pointer: Pointer) {
-  if edit @drag is some(drag) and drag.pointer.id == pointer.id {
-    grab = copy drag.grab
-    if not pointer.is_still_at(drag.pointer) { drag.has_moved = true }
-    if drag.has_moved { follow(grab, pointer.spot) }
-  }
-}
-
-fn follow(grab: Grab, spot: Spot) {
-  @selected = grab.index
-  (start, now, shift) = (grab.pose, copy @current.pose, grab.shift(spot))
-  match grab.hold {
-    :body => @layout.put(grab.index, start.x + shift.0, start.y + shift.1, now.degrees)
-    :knob => @layout.put(grab.index, now.x, now.y, start.degrees + grab.swing(spot))
+  if edit @drag is some(held) and held.landing.id == pointer.id {
+    if not pointer.is_still_at(held.landing) { held.has_moved = true }
+    if not held.has_moved { return }
+    @selected = held.grab.index
+    held.follow(pointer.spot, edit @layout)
   }
 }
 
 pub fn release(pointer: Int) {
-  if @drag?.pointer.id != pointer { return }
+  if @drag?.landing.id != pointer { return }
   ended = @drag.take() else return
   if @layout != ended.before { keep(ended.before) }
-  if ended.has_moved { return }
-  if ended.steps_on {
-    @selected = gesture.next_in_pile(@layout.placed, @selected, ended.grab.from)
+  if not ended.has_moved {
+    @selected = pile.click(@layout.placed, @selected, ended.landing)
   }
-
-  @last_click = ended.pointer
 }
 
 pub fn interrupt(pointer: Int) {
-  if @drag?.pointer.id == pointer { cancel_drag() }
+  if @drag?.landing.id == pointer { cancel_drag() }
 }
 
 // Puts back whatever is being dragged.
 pub fn cancel_drag() {
-  forget_click()
+  pile.end_run()
   if @drag.take() is some(ended) { @layout = ended.before }
 }
 
 // Moves the selected nut by some steps, and turns it by some degrees.
 pub fn nudge(right: i8, down: i8, degrees: i8) {
-  forget_click()
+  pile.end_run()
   before = copy @layout
   @layout.nudge(@selected, right, down, degrees)
 

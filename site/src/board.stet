@@ -1,6 +1,6 @@
 // The blank, with the outlines laid over it to be dragged and turned.
 import ./bench
-import ./gesture { Grab }
+import ./gesture { Grab, finger_slack, mouse_slack }
 import ./paths
 import ./rules/gloves { Slip }
 import ./rules/grip { Jam }
@@ -11,7 +11,7 @@ import ./words
 
 pub view Board() {
   var hover: Spot? = none
-  live target = if bench.is_dragging { none } else { grab_at(try @hover, 1.6) }
+  live target = if bench.is_dragging { none } else { grab_at(try @hover, mouse_slack) }
   live bites = grip.bites(bench.layout.placed, bench.current, bench.job.play)
   live forecast = if bench.mode == :gloved {
     gloves.foretold(@bites, bench.layout.placed, bench.current, bench.job.play, bench.job.wobble)
@@ -85,10 +85,8 @@ fn grab_at(spot: Spot, slack: F64) -> Grab? {
 
 fn press(event: PointerEvent) {
   if event.button != 0 { return }
-  grab = grab_at(bench.framing.spot_of(event), if event.touch { 3.0 } else { 1.6 })
-    else return bench.forget_click()
-
-  bench.press(bench.framing.pointer_of(event), grab)
+  pointer = bench.framing.pointer_of(event)
+  bench.press(pointer, grab_at(pointer.spot, if event.touch { finger_slack } else { mouse_slack }))
 }
 
 // Outside the selected nut's ring, the wheel is left to scroll the page.

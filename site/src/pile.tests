@@ -1,7 +1,5 @@
-// Clicking one spot again and again goes through the nuts that cover it.
 import random
 import test_tabs { BrowserTab, open_tab }
-import ./gesture
 import ./layouts { three_star_everything, three_star_handrail, three_star_plumbing }
 import ./links { Shared }
 import ./paths
@@ -11,7 +9,6 @@ import ./player {
 }
 import ./rules/helpers { distance_to_border, encloses, polygon }
 import ./rules/jobs { Job, best_poses }
-import ./rules/plane { Spot }
 
 with test_tabs
 
@@ -138,4 +135,9 @@ test "a right click or the job's own tab doesn't end a run of clicks, but a key 
     click_at(tab, (0.0, 0.0))
     expect selected(tab) == expected
   }
+}
+
+// A wide window shows more of the handle than a Point can reach.
+test "far along the handle, there's no other nut to go on to" {
+  expect next_nut(Job.handrail.first_layout().placed, 1, Spot { y: -60.0 }) == 1
 }

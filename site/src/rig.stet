@@ -1,5 +1,6 @@
 // The wrench that was last cut, and how far its test has been shown.
 import ./bench
+import ./pile
 import ./rules/challenge { Challenge }
 import ./rules/jobs { Job, Mode }
 import ./rules/wrench { Stars, Wrench }
@@ -44,7 +45,7 @@ pub fn cut() {
   @is_new_best = saved.enter(made)
   @shown = show.lineup(made, @last_cut)
   @last_cut = made
-  bench.forget_click()
+  pile.end_run()
   @scene = :cutting(0.0)
   if Window.matches_media("(prefers-reduced-motion: reduce)") { finish() }
 }
