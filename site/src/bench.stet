@@ -1,4 +1,4 @@
-// The job on the bench, how its nuts are laid out, and the drag that's changing that.
+// What's on the bench. It's changed by `act`, and by a pointer that presses the blank.
 import ./camera
 import ./draft
 import ./drag { Drag }
@@ -34,52 +34,104 @@ pub live can_redo = @history.can_redo()
 tested claim @layout.placed.map(it => it.nut) == @job.nuts() and @layout.leeway == @job.leeway
 tested claim @selected < @layout.placed.size
 
-pub fn open(job: Job) {
-  if job == @job { return }
+pub type Action =
+  | open(Job)
+  | switch_to(Mode)
+  | select(nut: Size)
+  | zoom
+  | nudge(right: i8, down: i8, degrees: i8)  // The selected nut, by steps and degrees.
+  | arrange(poses: List<Pose>)
+  | spread_out
+  | retrace(Way)
+  | try_link(poses: List<Pose>)
+  | keep_link
+  | take_up_saved
+  | let_go  // Only ends a drag or a run of clicks.
+
+type DuringDrag = is_ignored | goes_ahead | cancels_it
+
+table during_drag(action: Action) -> DuringDrag {
+  :select(_) or :zoom              => :is_ignored
+  :nudge(_, _, _) or :switch_to(_) => :goes_ahead
+  else                             => :cancels_it
+}
+
+// Every action ends a run of clicks, even one that changes nothing.
+pub fn act(action: Action) {
+  pile.end_run()
+  match during_drag(action) {
+    :is_ignored => if @is_dragging { return }
+    :goes_ahead => {}
+    :cancels_it => cancel_drag()
+  }
+
+  match action {
+    :open(job) => open(job)
+    :switch_to(mode) => switch_to(mode)
+    :select(nut) => @selected = nut
+    :zoom => @framing = if @is_close_up { camera.wide } else { camera.close_on(@layout.placed) }
+    :nudge(right, down, degrees) => nudge(right, down, degrees)
+    :arrange(poses) => arrange(poses)
+    :spread_out => arrange(@job.first_layout().poses())
+    :retrace(way) => if @history.retrace(way, edit @layout) { draft.save(@job, @layout) }
+    :try_link(poses) => try_link(poses)
+    :keep_link => keep_link()
+    :take_up_saved => take_up_saved()
+    :let_go => {}
+  }
+}
+
+fn open(job: Job) {
   @job = job
   @selected = 1
   take_up_saved()
   draft.save(@job, @layout)
 }
 
-pub fn set_mode(mode: Mode) {
+fn switch_to(mode: Mode) {
   @mode = mode
-  pile.end_run()
   saved.keep_mode(mode)
 }
 
-// Puts the player's latest saved layout on the bench, with nothing to undo or redo.
-pub fn take_up_saved() {
-  @drag = none
-  pile.end_run()
-  @layout = draft.take_up(@job)
-  @framing = camera.wide
-  @history = History()
+fn nudge(right: i8, down: i8, degrees: i8) {
+  before = copy @layout
+  @layout.nudge(@selected, right, down, degrees)
+
+  // During a drag, this is a part of the drag's own step.
+  if not @is_dragging and @layout != before { keep(before, nudged: copy @selected) }
 }
 
-pub fn try_link(poses: [Pose]) {
+fn arrange(poses: [Pose]) {
+  before = copy @layout
+  @layout.arrange(poses)
+  @framing = camera.wide
+  keep(before)
+}
+
+fn try_link(poses: [Pose]) {
   draft.leave_for_link()
   arrange(poses)
   @history = History()
 }
 
 // This is one step from the player's latest saved layout, whatever was done to the link's.
-pub fn keep_link() {
-  cancel_drag()
+fn keep_link() {
   @history = History()
   keep(draft.take_up(@job))
 }
 
-pub fn select(index: Size) {
-  if @is_dragging { return }
-  @selected = index
-  pile.end_run()
+// Puts the player's latest saved layout on the bench. Undo is cleared, since it could erase what
+// another tab has saved.
+fn take_up_saved() {
+  @layout = draft.take_up(@job)
+  @framing = camera.wide
+  @history = History()
 }
 
-pub fn toggle_close_up() {
-  if @is_dragging { return }
-  @framing = if @is_close_up { camera.wide } else { camera.close_on(@layout.placed) }
-  pile.end_run()
+// Saves whatever has changed since `before`, as a move that can be undone.
+fn keep(before: Layout, nudged: Size? = none) {
+  @history.record(before, @layout, nudged: nudged)
+  draft.save(@job, @layout)
 }
 
 // `grab` is none on bare metal. A second finger is ignored while the first is down.
@@ -113,45 +165,6 @@ pub fn interrupt(pointer: Int) {
 }
 
 // Puts back whatever is being dragged.
-pub fn cancel_drag() {
-  pile.end_run()
+fn cancel_drag() {
   if @drag.take() is some(ended) { @layout = ended.before }
-}
-
-// Moves the selected nut by some steps, and turns it by some degrees.
-pub fn nudge(right: i8, down: i8, degrees: i8) {
-  pile.end_run()
-  before = copy @layout
-  @layout.nudge(@selected, right, down, degrees)
-
-  // During a drag, this is a part of the drag's own step.
-  if not @is_dragging and @layout != before { keep(before, nudged: copy @selected) }
-}
-
-// Lays the nuts out as a step that can be undone.
-pub fn arrange(poses: [Pose]) {
-  cancel_drag()
-  before = copy @layout
-  @layout.arrange(poses)
-  @framing = camera.wide
-  keep(before)
-}
-
-pub fn start_over() { arrange(@job.first_layout().poses()) }
-
-pub fn retrace(way: Way) {
-  cancel_drag()
-  if @history.retrace(way, edit @layout) { draft.save(@job, @layout) }
-}
-
-// Saves whatever has changed since `before`, as a move that can be undone.
-fn keep(before: Layout, nudged: Size? = none) {
-  @history.record(before, @layout, nudged: nudged)
-  draft.save(@job, @layout)
-}
-
-// Takes up a layout that another tab has saved for this job. Undo would erase it, so that's
-// cleared.
-pub fn catch_up() {
-  if draft.is_behind(@job) { take_up_saved() }
 }

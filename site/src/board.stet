@@ -94,7 +94,7 @@ fn turn_by_wheel(event: PointerEvent) {
   distance = gesture.distance(bench.current, bench.framing.spot_of(event))
   if event.ctrl or event.dy == 0.0 or distance > gesture.ring_radius(bench.current) { return }
   event.prevent_default()
-  bench.nudge(0, 0, if event.dy > 0.0 { 1 } else { -1 })
+  bench.act(:nudge(0, 0, if event.dy > 0.0 { 1 } else { -1 }))
 }
 
 // The selected nut, twisted each way as far as the play allows. It's drawn as a dashed line.

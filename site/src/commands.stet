@@ -55,16 +55,16 @@ fn coarse(command: Command<Action>) -> Command<Action> {
 
 pub fn run(action: Action) {
   match action {
-    :nudge(right, down) => bench.nudge(right, down, 0)
-    :turn(degrees) => bench.nudge(0, 0, degrees)
+    :nudge(right, down) => bench.act(:nudge(right, down, 0))
+    :turn(degrees) => bench.act(:nudge(0, 0, degrees))
     :next_nut if rig.is_playing => {}
-    :next_nut => bench.select((bench.selected + 1) % bench.layout.placed.size)
-    :undo => bench.retrace(:back)
-    :redo => bench.retrace(:forward)
-    :zoom => bench.toggle_close_up()
+    :next_nut => bench.act(:select((bench.selected + 1) % bench.layout.placed.size))
+    :undo => bench.act(:retrace(:back))
+    :redo => bench.act(:retrace(:forward))
+    :zoom => bench.act(:zoom)
     :cut => rig.cut()
     :escape if rig.is_playing => rig.finish()
     :escape if rig.is_open => rig.back_to_bench()
-    :escape => bench.cancel_drag()
+    :escape => bench.act(:let_go)
   }
 }

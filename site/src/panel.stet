@@ -52,7 +52,9 @@ pub view Panel() {
       if not rig.is_open and saved.book.best(bench.challenge) is some(best) {
         <p class="best">
           {words.best(best.area, bench.mode)}
-          <button class="link" on.click={bench.arrange(best.poses)}>"Lay it out again"</button>
+          <button class="link" on.click={bench.act(:arrange(best.poses))}>
+            "Lay it out again"
+          </button>
         </p>
       }
       <Outcome/>
@@ -71,7 +73,7 @@ view NutList() {
           class="plain"
           aria-pressed={i == bench.selected}
           disabled={rig.is_playing}
-          on.click={bench.select(i)}
+          on.click={bench.act(:select(i))}
         >
           <svg viewBox="-13 -13 26 26" aria-hidden="true">
             <path d={paths.upright(placed.nut)}/>

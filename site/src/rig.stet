@@ -1,6 +1,6 @@
 // The wrench that was last cut, and how far its test has been shown.
 import ./bench
-import ./pile
+import ./draft
 import ./rules/challenge { Challenge }
 import ./rules/jobs { Job, Mode }
 import ./rules/wrench { Stars, Wrench }
@@ -45,7 +45,7 @@ pub fn cut() {
   @is_new_best = saved.enter(made)
   @shown = show.lineup(made, @last_cut)
   @last_cut = made
-  pile.end_run()
+  bench.act(:let_go)
   @scene = :cutting(0.0)
   if Window.matches_media("(prefers-reduced-motion: reduce)") { finish() }
 }
@@ -64,7 +64,7 @@ task follow_other_tabs {
   run while not @is_open
   restart on saved.book
 
-  bench.catch_up()
+  if draft.is_behind(bench.job) { bench.act(:take_up_saved) }
 }
 
 task play {
@@ -83,7 +83,7 @@ task play {
 
 fn advance(next: Scene) {
   if next == :over { return finish() }
-  if next is :trying(index, _) { bench.select(index) }
+  if next is :trying(index, _) { bench.act(:select(index)) }
   @scene = next
 }
 
@@ -92,7 +92,9 @@ pub fn finish() {
   if not @is_playing { return }
   tested = @last_cut else return
   @scene = :over
-  if tested.trials.find_where(trial => trial.verdict != :gripped) is some(i) { bench.select(i) }
+  if tested.trials.find_where(trial => trial.verdict != :gripped) is some(i) {
+    bench.act(:select(i))
+  }
 }
 
 pub fn back_to_bench() {
@@ -104,12 +106,12 @@ pub fn open_job(job: Job) {
   if job == bench.job { return }
   @last_cut = none
   @scene = none
-  bench.open(job)
+  bench.act(:open(job))
 }
 
 pub fn switch_to(mode: Mode) {
   if mode == bench.mode { return }
   @last_cut = none
   @scene = none
-  bench.set_mode(mode)
+  bench.act(:switch_to(mode))
 }

@@ -29,7 +29,7 @@ pub view LinkChoice() {
     <button
       class="small"
       on.click={
-        bench.keep_link()
+        bench.act(:keep_link)
         Window.focus("board")
       }
     >
@@ -38,7 +38,7 @@ pub view LinkChoice() {
     <button
       class="small"
       on.click={
-        bench.take_up_saved()
+        bench.act(:take_up_saved)
         Window.focus("board")
       }
     >
@@ -75,7 +75,7 @@ pub fn open_link() {
   if links.read(text) is some(shared) {
     rig.open_job(shared.job)
     rig.switch_to(shared.mode)
-    bench.try_link(shared.poses)
+    bench.act(:try_link(shared.poses))
   } else {
     toasts.show("That link doesn't describe a wrench.", kind: :error)
   }

@@ -1,6 +1,6 @@
 // The buttons round the blank, for making fine moves, taking moves back, and zooming.
 import icons { Drawing, Icon }
-import ./bench
+import ./bench { Action }
 import ./words
 
 pub view Tools() {
@@ -10,44 +10,41 @@ pub view Tools() {
         <strong>{bench.current.nut.name}</strong>
         <span class="pose">{words.pose(bench.current.pose)}</span>
       </p>
-      <Tool
-        label="Turn counterclockwise"
-        keys="Q"
-        icon={icons.rotate_ccw}
-        on.click={bench.nudge(0, 0, -1)}
-      />
-      <Tool label="Nudge up" keys="↑" icon={icons.arrow_up} on.click={bench.nudge(0, -1, 0)}/>
-      <Tool label="Turn clockwise" keys="E" icon={icons.rotate_cw} on.click={bench.nudge(0, 0, 1)}/>
-      <Tool label="Nudge left" keys="←" icon={icons.arrow_left} on.click={bench.nudge(-1, 0, 0)}/>
-      <Tool label="Nudge down" keys="↓" icon={icons.arrow_down} on.click={bench.nudge(0, 1, 0)}/>
-      <Tool label="Nudge right" keys="→" icon={icons.arrow_right} on.click={bench.nudge(1, 0, 0)}/>
+      <Tool label="Turn counterclockwise" keys="Q" icon={icons.rotate_ccw} does={:nudge(0, 0, -1)}/>
+      <Tool label="Nudge up" keys="↑" icon={icons.arrow_up} does={:nudge(0, -1, 0)}/>
+      <Tool label="Turn clockwise" keys="E" icon={icons.rotate_cw} does={:nudge(0, 0, 1)}/>
+      <Tool label="Nudge left" keys="←" icon={icons.arrow_left} does={:nudge(-1, 0, 0)}/>
+      <Tool label="Nudge down" keys="↓" icon={icons.arrow_down} does={:nudge(0, 1, 0)}/>
+      <Tool label="Nudge right" keys="→" icon={icons.arrow_right} does={:nudge(1, 0, 0)}/>
     </div>
     <div class="extras" role="group" aria-label="Bench">
-      <Tool
-        label="Undo"
-        icon={icons.undo_2}
-        disabled={not bench.can_undo}
-        on.click={bench.retrace(:back)}
-      />
+      <Tool label="Undo" icon={icons.undo_2} disabled={not bench.can_undo} does={:retrace(:back)}/>
       <Tool
         label="Redo"
         icon={icons.redo_2}
         disabled={not bench.can_redo}
-        on.click={bench.retrace(:forward)}
+        does={:retrace(:forward)}
       />
-      <Tool label="Spread the nuts out" icon={icons.refresh_ccw_dot} on.click={bench.start_over()}/>
+      <Tool label="Spread the nuts out" icon={icons.refresh_ccw_dot} does={:spread_out}/>
       <Tool
         label={if bench.is_close_up { "Zoom out" } else { "Zoom in" }}
         keys="Z"
         icon={if bench.is_close_up { icons.zoom_out } else { icons.zoom_in }}
-        on.click={bench.toggle_close_up()}
+        does={:zoom}
       />
     </div>
   </div>
 }
 
-view Tool(label: Str, icon: Drawing, keys: Str? = none, ...button) {
-  <button class="icon" aria-label={label} data-tip={label} data-tip-keys={keys} ...>
+view Tool(label: Str, icon: Drawing, does: Action, keys: Str? = none, ...button) {
+  <button
+    class="icon"
+    aria-label={label}
+    data-tip={label}
+    data-tip-keys={keys}
+    on.click={bench.act(does)}
+    ...
+  >
     <Icon name={icon}/>
   </button>
 }
