@@ -88,13 +88,13 @@ fn walls_along(rim: Edge, owner: Int, outlines: [List<Wedge>]) -> List<Wall> {
 
   claim is_walled(rim, owner, result, outlines)
 
-  segment = rim.segment()
-  uncovered(segment, hiding(rim, owner, outlines)).map(stretch => Wall {
+  fine = rim.fine()
+  uncovered(fine, hiding(rim, owner, outlines)).map(stretch => Wall {
     owner,
     rim,
     stretch,
-    from: segment.spot_at(stretch.from),
-    to: segment.spot_at(stretch.to),
+    from: fine.spot_at(stretch.from),
+    to: fine.spot_at(stretch.to),
   })
 }
 

@@ -1,8 +1,9 @@
-// Finds the parts of a segment that some triangles leave uncovered. Both the cut and the grip test
+// Finds the parts of a FineEdge that some triangles leave uncovered. Both the cut and the grip test
 // come down to this: a wall of the opening is a part of an outline that no other outline covers,
 // and a nut meets metal when a part of its outline is covered by none.
 import ./plane {
-  Edge, End, Fraction, Place, Point, Scale, Segment, along, one, place_on, precedes, side, zero,
+  Edge, FineEdge, FinePoint, Fraction, Place, Point, Scale, along, one, place_on, precedes, side,
+  zero,
 }
 
 // A triangle whose corners run clockwise. An outline is a fan of these round its center.
@@ -10,7 +11,7 @@ pub data Wedge { center: Point, rim: Edge }
 
 pub data Stretch { from: Fraction, to: Fraction } where is_end(from) and is_end(to)
 
-// A stretch ends where its segment does, or where that crosses a line, so its numbers never grow.
+// A stretch ends where its edge does, or where that crosses a line, so its numbers never grow.
 fn is_end(t: Fraction) -> Bool { 0 <= t.top <= t.bottom <= 1 << 46 }
 
 // A wedge holds its own border, so a nut that only touches a wall hasn't met metal.
@@ -20,20 +21,12 @@ pub spec fn holds(wedge: Wedge, place: Place) -> Bool {
     and side(Edge { from: wedge.rim.to, to: wedge.center }, place) >= 0
 }
 
-pub fn Wedge.contains(self, point: Point) -> Bool {
-  claim result == holds(self, Place { x: point.x, y: point.y, scale: 1 })
+pub fn Wedge.contains(self, point: FinePoint, scale: Scale) -> Bool {
+  claim result == holds(self, Place { x: point.x, y: point.y, scale })
 
-  @rim.side_of(point) >= 0
-    and Edge { from: @center, to: @rim.from }.side_of(point) >= 0
-    and Edge { from: @rim.to, to: @center }.side_of(point) >= 0
-}
-
-pub fn Wedge.contains_end(self, end: End, scale: Scale) -> Bool {
-  claim result == holds(self, Place { x: end.x, y: end.y, scale })
-
-  @rim.side_of_end(end, scale) >= 0
-    and Edge { from: @center, to: @rim.from }.side_of_end(end, scale) >= 0
-    and Edge { from: @rim.to, to: @center }.side_of_end(end, scale) >= 0
+  @rim.side_of_fine(point, scale) >= 0
+    and Edge { from: @center, to: @rim.from }.side_of_fine(point, scale) >= 0
+    and Edge { from: @rim.to, to: @center }.side_of_fine(point, scale) >= 0
 }
 
 pub spec fn is_inside(stretch: Stretch, t: Fraction) -> Bool {
@@ -53,11 +46,11 @@ pub fn Stretch.somewhere(self) -> Fraction {
   Fraction { top: @from.top + @to.top, bottom: @from.bottom + @to.bottom }
 }
 
-// Returns the stretches of `segment` that lie in none of the wedges, in order.
-pub fn uncovered(segment: Segment, wedges: [Wedge]) -> List<Stretch> {
+// Returns the stretches of `edge` that lie in none of the wedges, in order.
+pub fn uncovered(edge: FineEdge, wedges: [Wedge]) -> List<Stretch> {
   claim every t: Fraction {
     (any stretch in result { is_inside(stretch, t) })
-      == (is_inside(whole, t) and every wedge in wedges { not holds(wedge, place_on(segment, t)) })
+      == (is_inside(whole, t) and every wedge in wedges { not holds(wedge, place_on(edge, t)) })
   }
 
   claim every stretch in result { precedes(stretch.from, stretch.to) }
@@ -65,34 +58,34 @@ pub fn uncovered(segment: Segment, wedges: [Wedge]) -> List<Stretch> {
   var open: List<Stretch> = [whole]
   for wedge in wedges {
     if open.is_empty() { break }
-    if covered(segment, wedge) is some(hidden) { open = without(open, hidden) }
+    if covered(edge, wedge) is some(hidden) { open = without(open, hidden) }
   }
 
   open
 }
 
-fn covered(segment: Segment, wedge: Wedge) -> Stretch? {
+fn covered(edge: FineEdge, wedge: Wedge) -> Stretch? {
   claim every t: Fraction {
-    is_on(result, t) == (is_on(whole, t) and holds(wedge, place_on(segment, t)))
+    is_on(result, t) == (is_on(whole, t) and holds(wedge, place_on(edge, t)))
   }
 
-  first = try right_of(wedge.rim, segment, whole)
-  second = try right_of(Edge { from: wedge.center, to: wedge.rim.from }, segment, first)
-  right_of(Edge { from: wedge.rim.to, to: wedge.center }, segment, second)
+  first = try right_of(wedge.rim, edge, whole)
+  second = try right_of(Edge { from: wedge.center, to: wedge.rim.from }, edge, first)
+  right_of(Edge { from: wedge.rim.to, to: wedge.center }, edge, second)
 }
 
-// Narrows a stretch of `segment` to the part that's on `line` or to its right.
-fn right_of(line: Edge, segment: Segment, stretch: Stretch) -> Stretch? {
+// Narrows a stretch of `edge` to the part that's on `line` or to its right.
+fn right_of(line: Edge, edge: FineEdge, stretch: Stretch) -> Stretch? {
   claim every t: Fraction {
     if is_on(whole, t) {
-      is_on(result, t) == (is_on(stretch, t) and side(line, place_on(segment, t)) >= 0)
+      is_on(result, t) == (is_on(stretch, t) and side(line, place_on(edge, t)) >= 0)
     }
   }
 
-  start = line.side_of_end(segment.from, segment.scale)
-  end = line.side_of_end(segment.to, segment.scale)
+  start = line.side_of_fine(edge.from, edge.scale)
+  end = line.side_of_fine(edge.to, edge.scale)
   prove every t: Fraction {
-    side(line, place_on(segment, t)) == start * (t.bottom - t.top) + end * t.top
+    side(line, place_on(edge, t)) == start * (t.bottom - t.top) + end * t.top
   }
 
   if start >= 0 and end >= 0 { return stretch }

@@ -7,7 +7,7 @@ const corner = Wedge {
 // Gives the uncovered stretches of an edge as percentages of its length.
 fn percents(from: (Int, Int), to: (Int, Int), wedges: [Wedge]) -> List<(Int, Int)> {
   edge = Edge { from: Point { x: from.0, y: from.1 }, to: Point { x: to.0, y: to.1 } }
-  uncovered(edge.segment(), wedges)
+  uncovered(edge.fine(), wedges)
     .map(s => (s.from.top * 100 / s.from.bottom, s.to.top * 100 / s.to.bottom))
 }
 

@@ -4,7 +4,7 @@ import ./compass { Turn, full_turn }
 import ./cover { Wedge, is_inside, uncovered, whole }
 import ./grip { Bites, Play, Trial, Verdict, Way, is_metal, is_outside, wedges_of }
 import ./outline { Placed }
-import ./plane { End, Fraction, Place, Segment, Spot, has_room_to_shift, place_on }
+import ./plane { FineEdge, FinePoint, Fraction, Place, Spot, has_room_to_shift, place_on }
 
 must not panic
 
@@ -42,7 +42,7 @@ pub spec fn can_slip(
 }
 
 // Once they're shifted, neither a corner nor any other point of a side is in metal.
-spec fn clears(shift: Shift, sides: [Segment], placed: [Placed]) -> Bool {
+spec fn clears(shift: Shift, sides: [FineEdge], placed: [Placed]) -> Bool {
   every side in sides {
     not is_metal(placed, moved(corner(side), shift)) and every t: Fraction {
       not (is_inside(whole, t) and is_metal(placed, moved(place_on(side, t), shift)))
@@ -50,7 +50,7 @@ spec fn clears(shift: Shift, sides: [Segment], placed: [Placed]) -> Bool {
   }
 }
 
-spec fn corner(side: Segment) -> Place {
+spec fn corner(side: FineEdge) -> Place {
   Place { x: side.from.x, y: side.from.y, scale: side.scale }
 }
 
@@ -162,7 +162,7 @@ fn is_shorter(shift: Shift, best: Shift?) -> Bool {
   if best is some(other) { shift.square() < other.square() } else { true }
 }
 
-fn shortest_shift(sides: [Segment], placed: [Placed], wobble: Wobble) -> Shift? {
+fn shortest_shift(sides: [FineEdge], placed: [Placed], wobble: Wobble) -> Shift? {
   proved require every side in sides { has_room_to_shift(side) }
   claim if result is some(best) {
     best.square() <= wobble * wobble and clears(best, sides, placed)
@@ -195,7 +195,7 @@ fn shortest_shift(sides: [Segment], placed: [Placed], wobble: Wobble) -> Shift? 
 // `across` in its own.
 spec fn is_shortest(
   best: Shift?,
-  sides: [Segment],
+  sides: [FineEdge],
   placed: [Placed],
   wobble: Wobble,
   down: Int,
@@ -214,7 +214,7 @@ spec fn is_shortest(
 
 // Nearly every shift leaves a corner in metal, which is much quicker to find than a stretch of a
 // side.
-fn fits(sides: [Segment], shift: Shift, opening: [Wedge]) -> Bool {
+fn fits(sides: [FineEdge], shift: Shift, opening: [Wedge]) -> Bool {
   proved require every side in sides { has_room_to_shift(side) }
   claim every placed: [Placed] {
     if (every place: Place { is_outside(opening, place) == is_metal(placed, place) }) {
@@ -226,15 +226,15 @@ fn fits(sides: [Segment], shift: Shift, opening: [Wedge]) -> Bool {
     and sides.all(side => side_fits(side, shift, opening))
 }
 
-fn corner_fits(side: Segment, shift: Shift, opening: [Wedge]) -> Bool {
+fn corner_fits(side: FineEdge, shift: Shift, opening: [Wedge]) -> Bool {
   proved require has_room_to_shift(side)
   claim result == not is_outside(opening, moved(corner(side), shift))
 
-  end = shifted(side, shift).from
-  opening.any(wedge => wedge.contains_end(end, side.scale))
+  tip = shifted(side, shift).from
+  opening.any(wedge => wedge.contains(tip, side.scale))
 }
 
-fn side_fits(side: Segment, shift: Shift, opening: [Wedge]) -> Bool {
+fn side_fits(side: FineEdge, shift: Shift, opening: [Wedge]) -> Bool {
   proved require has_room_to_shift(side)
   claim result == every t: Fraction {
     not (is_inside(whole, t) and is_outside(opening, moved(place_on(side, t), shift)))
@@ -248,15 +248,15 @@ fn side_fits(side: Segment, shift: Shift, opening: [Wedge]) -> Bool {
   false
 }
 
-fn shifted(side: Segment, shift: Shift) -> Segment {
+fn shifted(side: FineEdge, shift: Shift) -> FineEdge {
   proved require has_room_to_shift(side)
   claim corner(result) == moved(corner(side), shift)
   claim every t: Fraction { place_on(result, t) == moved(place_on(side, t), shift) }
 
   (x, y) = (shift.across * nanometers_per_tenth, shift.down * nanometers_per_tenth)
-  Segment {
+  FineEdge {
     ..side,
-    from: End { x: side.from.x + x, y: side.from.y + y },
-    to: End { x: side.to.x + x, y: side.to.y + y },
+    from: FinePoint { x: side.from.x + x, y: side.from.y + y },
+    to: FinePoint { x: side.to.x + x, y: side.to.y + y },
   }
 }

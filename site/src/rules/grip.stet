@@ -4,7 +4,7 @@ import ./compass { full_turn }
 import ./cover { Wedge, holds, holds_its_rim, is_clockwise, is_inside, uncovered, whole }
 import ./gloves { Slip }
 import ./outline { Placed, runs_clockwise }
-import ./plane { Fraction, Place, Segment, Spot, along, in_millimeters, place_on }
+import ./plane { FineEdge, Fraction, Place, Spot, along, in_millimeters, place_on }
 
 // This covers the modules that are imported too.
 must not panic
@@ -48,7 +48,7 @@ pub spec fn is_metal(placed: [Placed], place: Place) -> Bool {
 // its corners on the way there. With the sides where it began, they fence in all that it sweeps
 // over. Turning counterclockwise by some angle is the same as turning clockwise by the rest of a
 // turn.
-fn swept(nut: Placed, way: Way, step: Step) -> List<Segment> {
+fn swept(nut: Placed, way: Way, step: Step) -> List<FineEdge> {
   match way {
     :clockwise => nut.sides(step % full_turn) + nut.tracks(step - 1)
     :counterclockwise => nut.sides(full_turn - step) + nut.tracks(full_turn - step)
@@ -59,21 +59,19 @@ pub spec fn meets_metal(placed: [Placed], nut: Placed, way: Way, step: Step) -> 
   reaches_metal(placed, swept(nut, way, step))
 }
 
-spec fn reaches_metal(placed: [Placed], segments: [Segment]) -> Bool {
-  any segment in segments {
-    any t: Fraction {
-      is_inside(whole, t) and is_metal(placed, place_on(segment, t))
-    }
+spec fn reaches_metal(placed: [Placed], edges: [FineEdge]) -> Bool {
+  any edge in edges {
+    any t: Fraction { is_inside(whole, t) and is_metal(placed, place_on(edge, t)) }
   }
 }
 
-// The spot is on one of the segments, and in metal.
-spec fn reaches_metal_at(placed: [Placed], segments: [Segment], spot: Spot) -> Bool {
-  any segment in segments {
+// The spot is on one of the edges, and in metal.
+spec fn reaches_metal_at(placed: [Placed], edges: [FineEdge], spot: Spot) -> Bool {
+  any edge in edges {
     any t: Fraction {
       is_inside(whole, t)
-        and is_metal(placed, place_on(segment, t))
-        and identical(spot, in_millimeters(place_on(segment, t)))
+        and is_metal(placed, place_on(edge, t))
+        and identical(spot, in_millimeters(place_on(edge, t)))
     }
   }
 }
@@ -219,27 +217,27 @@ pub fn wedges_of(placed: [Placed]) -> List<Wedge> {
   placed.flat_map(nut => nut.outline())
 }
 
-// Finds a spot where a segment has left the opening.
-fn contact(segments: [Segment], opening: [Wedge]) -> Spot? {
-  claim (result is not none) == any segment in segments {
+// Finds a spot where an edge has left the opening.
+fn contact(edges: [FineEdge], opening: [Wedge]) -> Spot? {
+  claim (result is not none) == any edge in edges {
     any t: Fraction {
-      is_inside(whole, t) and is_outside(opening, place_on(segment, t))
+      is_inside(whole, t) and is_outside(opening, place_on(edge, t))
     }
   }
 
   claim if result is some(spot) {
-    any segment in segments {
+    any edge in edges {
       any t: Fraction {
         is_inside(whole, t)
-          and is_outside(opening, place_on(segment, t))
-          and identical(spot, in_millimeters(place_on(segment, t)))
+          and is_outside(opening, place_on(edge, t))
+          and identical(spot, in_millimeters(place_on(edge, t)))
       }
     }
   }
 
-  for segment in segments {
-    if uncovered(segment, opening).first() is some(stretch) {
-      return segment.spot_at(stretch.somewhere())
+  for edge in edges {
+    if uncovered(edge, opening).first() is some(stretch) {
+      return edge.spot_at(stretch.somewhere())
     }
   }
 

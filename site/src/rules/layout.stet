@@ -171,8 +171,8 @@ pub proof fn stays_on_the_blank(layout: Layout, index: Size, turn: Turn, corner:
   require index < layout.placed.size and corner < layout.placed[index].nut.corners.size
 
   spec nut = layout.placed[index]
-  spec end = nut.twisted(turn)[corner]
-  claim end.x * end.x + end.y * end.y <= 21_001_000 * 21_001_000
+  spec tip = nut.twisted(turn)[corner]
+  claim tip.x * tip.x + tip.y * tip.y <= 21_001_000 * 21_001_000
   claim nut.pose.x * nut.pose.x + nut.pose.y * nut.pose.y <= layout.leeway * layout.leeway
 
   room = room_for(nut.nut, layout.leeway)

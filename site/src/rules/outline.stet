@@ -5,7 +5,7 @@ import ./compass {
 }
 import ./cover { Wedge }
 import ./plane {
-  Edge, End, Place, Point, Segment, has_room_to_shift, is_well_inside, per_micrometer,
+  Edge, FineEdge, FinePoint, Place, Point, has_room_to_shift, is_well_inside, per_micrometer,
   per_millimeter, side,
 }
 
@@ -112,20 +112,21 @@ fn rounded(exact: Int, divisor: Int) -> Int {
 }
 
 pub fn Placed.contains(self, point: Point) -> Bool {
-  @outline().any(wedge => wedge.contains(point))
+  fine = FinePoint { x: point.x, y: point.y }
+  @outline().any(wedge => wedge.contains(fine, 1))
 }
 
 // The corners of the placed outline, in nanometers, once it has been twisted by `turn`. They're
 // rotated from where they were put, so it's the very shape that was cut.
-pub fn Placed.twisted(self, turn: Turn) -> List<End> {
+pub fn Placed.twisted(self, turn: Turn) -> List<FinePoint> {
   claim result.size == @nut.corners.size
-  claim every i, end in result { is_twisted(end, @outline()[i].rim.from, @pose, turn) }
-  claim every end in result { is_well_inside(end) }
+  claim every i, tip in result { is_twisted(tip, @outline()[i].rim.from, @pose, turn) }
+  claim every tip in result { is_well_inside(tip) }
 
   twist = direction(turn)
   @nut.corners.map(corner => {
     (x, y) = arm(corner, @pose)
-    End {
+    FinePoint {
       x: @pose.x * per_micrometer + rounded(x * twist.x - y * twist.y, unit / per_micrometer),
       y: @pose.y * per_micrometer + rounded(x * twist.y + y * twist.x, unit / per_micrometer),
     }
@@ -134,8 +135,8 @@ pub fn Placed.twisted(self, turn: Turn) -> List<End> {
 
 // The point has been rotated about the nut's own center, clockwise by the angle that's named, and
 // is right to the nearest nanometer.
-pub spec fn is_twisted(end: End, point: Point, pose: Pose, turn: Turn) -> Bool {
-  after = Vector { x: end.x - pose.x * 1000, y: end.y - pose.y * 1000 }
+pub spec fn is_twisted(tip: FinePoint, point: Point, pose: Pose, turn: Turn) -> Bool {
+  after = Vector { x: tip.x - pose.x * 1000, y: tip.y - pose.y * 1000 }
   is_rotated(after, offset(point, pose), direction(turn))
 }
 
@@ -145,29 +146,29 @@ spec fn is_rotated(after: Vector, before: Vector, twist: Direction) -> Bool {
 }
 
 // The twisted nut's sides, each from its corner to the next.
-pub fn Placed.sides(self, turn: Turn) -> List<Segment> {
+pub fn Placed.sides(self, turn: Turn) -> List<FineEdge> {
   claim result.size == @nut.corners.size
   claim every i, it in result { it.scale == 1000 and it.from == @twisted(turn)[i] }
   claim every i, it in result { it.to == result[(i + 1) % result.size].from }
   claim every it in result { has_room_to_shift(it) }
 
-  ends = @twisted(turn)
-  List.filled_by(ends.size, i => Segment {
-    from: ends[i],
-    to: ends[(i + 1) % ends.size],
+  tips = @twisted(turn)
+  List.filled_by(tips.size, i => FineEdge {
+    from: tips[i],
+    to: tips[(i + 1) % tips.size],
     scale: per_micrometer,
   })
 }
 
 // The lines that the corners travel between `turn` and the next step clockwise. Each is within ten
 // nanometers of its arc.
-pub fn Placed.tracks(self, turn: Turn) -> List<Segment> {
+pub fn Placed.tracks(self, turn: Turn) -> List<FineEdge> {
   claim result.size == @nut.corners.size
   claim every i, it in result { it.scale == 1000 and it.from == @twisted(turn)[i] }
   claim every i, it in result { it.to == @twisted((turn + 1) % 3600)[i] }
 
   (starts, ends) = (@twisted(turn), @twisted((turn + 1) % full_turn))
-  List.filled_by(starts.size, i => Segment { from: starts[i], to: ends[i], scale: per_micrometer })
+  List.filled_by(starts.size, i => FineEdge { from: starts[i], to: ends[i], scale: per_micrometer })
 }
 
 // Wherever a nut is and however it's turned, its center is strictly on the right of every rim.
@@ -192,13 +193,13 @@ pub proof fn stays_in_reach(placed: Placed, turn: Turn, index: Size, room: Reach
   require placed.pose.x * placed.pose.x + placed.pose.y * placed.pose.y <= room * room
 
   spec corner = placed.nut.corners[index]
-  spec end = placed.twisted(turn)[index]
+  spec tip = placed.twisted(turn)[index]
   spec limit = (room + corner.reach + 1) * 1000
-  claim end.x * end.x + end.y * end.y <= limit * limit
+  claim tip.x * tip.x + tip.y * tip.y <= limit * limit
 
   (x, y) = (placed.pose.x * 1000, placed.pose.y * 1000)
   before = offset(placed.outline()[index].rim.from, placed.pose)
-  after = Vector { x: end.x - x, y: end.y - y }
+  after = Vector { x: tip.x - x, y: tip.y - y }
   steps_are_equal(heading(corner, placed.pose), 0)
   rounding_keeps_length(before, corner.reach, direction(heading(corner, placed.pose)))
   steps_are_equal(turn, 0)

@@ -2,11 +2,11 @@ import ./helpers { at, block, every_kind }
 import ./nuts
 
 fn corners(placed: Placed, turn: Turn = 0) -> List<(Int, Int)> {
-  placed.twisted(turn).map(end => (rounded(end.x, 1000), rounded(end.y, 1000)))
+  placed.twisted(turn).map(tip => (rounded(tip.x, 1000), rounded(tip.y, 1000)))
 }
 
 // This is in micrometers.
-fn distance(a: End, b: End) -> F64 { F64(a.x - b.x).hypot(F64(a.y - b.y)) / 1000.0 }
+fn distance(a: FinePoint, b: FinePoint) -> F64 { F64(a.x - b.x).hypot(F64(a.y - b.y)) / 1000.0 }
 
 test "an outline is drawn round the nut's center" {
   expect corners(at(block(4.0), 10.0, -1.0))
@@ -27,7 +27,7 @@ test "turning keeps every corner's distance from the center and its neighbor" (
 ) {
   for nut in every_kind(9.0) {
     (placed, upright) = (Placed { nut, pose }, at(nut, 0.0, 0.0).sides(0))
-    center = End { x: pose.x * 1000, y: pose.y * 1000 }
+    center = FinePoint { x: pose.x * 1000, y: pose.y * 1000 }
     for i, put in placed.sides(0) {
       (reach, length) = (distance(put.from, center), distance(put.from, put.to))
       expect reach.is_near(F64(nut.corners[i].reach), 0.71)

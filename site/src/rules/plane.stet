@@ -1,5 +1,12 @@
-// Points and lines, in whole micrometers so that nothing about them is rounded. As on a screen, y
-// points down.
+// Points and lines. As on a screen, y points down. Verdicts are worked out in whole numbers, so
+// that nothing about them is rounded, and those come in two sizes:
+//
+// - A Point and an Edge are in micrometers. The outlines that are cut are made of them.
+// - A FinePoint and a FineEdge can be in nanometers. They're what is tried against those outlines.
+//
+// One size wouldn't do for both. A step of a twist can move a nut's flat by under a micrometer. But
+// if outlines were in nanometers too, their products could pass 2⁵³, which is as far as a browser's
+// own numbers are exact.
 
 pub const per_millimeter = 1000
 
@@ -32,37 +39,43 @@ pub fn Edge.side_of(self, point: Point) -> Side {
   (@to.x - @from.x) * (point.y - @from.y) - (@to.y - @from.y) * (point.x - @from.x)
 }
 
-// A twisted nut is placed to the nanometer, since one step can move its flat by under a micrometer.
 pub const per_micrometer = 1000
 
 pub type FineCoordinate = Int where -64_000 * per_micrometer <= it <= 64_000 * per_micrometer
 pub type Scale = Int where 1 <= it <= per_micrometer
 
-// A segment is like an edge, but its ends are counted in units of which `scale` make a micrometer.
-pub data End { x: FineCoordinate, y: FineCoordinate }
-pub data Segment { from: End, to: End, scale: Scale }
+// These count in units of which `scale` make a micrometer. A twisted nut's are nanometers.
+pub data FinePoint { x: FineCoordinate, y: FineCoordinate }
+pub data FineEdge { from: FinePoint, to: FinePoint, scale: Scale }
 
-// The segment is in nanometers, and its ends would still be in range a millimeter further out.
-pub spec fn has_room_to_shift(segment: Segment) -> Bool {
-  segment.scale == 1000 and is_well_inside(segment.from) and is_well_inside(segment.to)
+// The edge is in nanometers, and its ends would still be in range a millimeter further out.
+pub spec fn has_room_to_shift(edge: FineEdge) -> Bool {
+  edge.scale == 1000 and is_well_inside(edge.from) and is_well_inside(edge.to)
 }
 
-pub spec fn is_well_inside(end: End) -> Bool {
-  end.x.abs() <= 63_000_000 and end.y.abs() <= 63_000_000
+pub spec fn is_well_inside(point: FinePoint) -> Bool {
+  point.x.abs() <= 63_000_000 and point.y.abs() <= 63_000_000
 }
 
-pub fn Edge.segment(self) -> Segment {
+// This leaves the edge in micrometers, so that `spot_at` has exact numbers to divide.
+pub fn Edge.fine(self) -> FineEdge {
   claim every t: Fraction { place_on(result, t) == along(self, t) }
 
-  Segment { from: End { x: @from.x, y: @from.y }, to: End { x: @to.x, y: @to.y }, scale: 1 }
+  FineEdge {
+    from: FinePoint { x: @from.x, y: @from.y },
+    to: FinePoint { x: @to.x, y: @to.y },
+    scale: 1,
+  }
 }
 
 pub type FineSide = Int where -(1 << 45) <= it <= 1 << 45
 
-pub fn Edge.side_of_end(self, end: End, scale: Scale) -> FineSide {
-  claim result == side(self, Place { x: end.x, y: end.y, scale })
+// This is `side_of` for a FinePoint. Both are needed, since the proofs in border.stet rely on the
+// smaller range of a Side.
+pub fn Edge.side_of_fine(self, point: FinePoint, scale: Scale) -> FineSide {
+  claim result == side(self, Place { x: point.x, y: point.y, scale })
 
-  (@to.x - @from.x) * (end.y - @from.y * scale) - (@to.y - @from.y) * (end.x - @from.x * scale)
+  (@to.x - @from.x) * (point.y - @from.y * scale) - (@to.y - @from.y) * (point.x - @from.x * scale)
 }
 
 // A position in millimeters, for measuring and drawing. No verdict depends on one.
@@ -78,9 +91,9 @@ pub fn Spot.is_same(self, other: Spot) -> Bool {
   not (@x < other.x or @x > other.x) and @x.bits() == other.x.bits() and @y.bits() == other.y.bits()
 }
 
-// On an Edge's segment, each coordinate comes from one division of two exact numbers. So however a
-// point is reached, and along whichever edge, it gives the very same Spot.
-pub fn Segment.spot_at(self, t: Fraction) -> Spot {
+// On one that `Edge.fine` made, each coordinate comes from one division of two exact numbers. So
+// however a point is reached, and along whichever edge, it gives the very same Spot.
+pub fn FineEdge.spot_at(self, t: Fraction) -> Spot {
   claim identical(result, in_millimeters(place_on(self, t)))
 
   (top, bottom) = (i128(t.top), i128(t.bottom))
@@ -102,11 +115,11 @@ pub spec fn along(edge: Edge, t: Fraction) -> Place {
   }
 }
 
-pub spec fn place_on(segment: Segment, t: Fraction) -> Place {
+pub spec fn place_on(edge: FineEdge, t: Fraction) -> Place {
   Place {
-    x: segment.from.x * (t.bottom - t.top) + segment.to.x * t.top,
-    y: segment.from.y * (t.bottom - t.top) + segment.to.y * t.top,
-    scale: t.bottom * segment.scale,
+    x: edge.from.x * (t.bottom - t.top) + edge.to.x * t.top,
+    y: edge.from.y * (t.bottom - t.top) + edge.to.y * t.top,
+    scale: t.bottom * edge.scale,
   }
 }
 
