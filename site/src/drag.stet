@@ -1,9 +1,9 @@
 // A pointer that's down on a nut, and where it takes that nut.
-import ./gesture { Grab, Pointer, whole }
+import ./gesture { Grab, Pointer }
 import ./paths
 import ./rules/layout { Layout, step }
 import ./rules/outline { Pose }
-import ./rules/plane { Spot, per_millimeter }
+import ./rules/plane { Spot, nearest_int, per_millimeter }
 
 // `landing` and `before` are the pointer and the layout at the press. Until it has moved, this is a
 // click or a tap.
@@ -25,11 +25,11 @@ pub fn Drag.follow(self, spot: Spot, edit layout: Layout) {
 // How far the pointer has gone, to the nearest step each way.
 fn shift(from: Spot, to: Spot) -> (Int, Int) {
   steps = (to - from) * F64(per_millimeter / step)
-  (whole(steps.x) * step, whole(steps.y) * step)
+  (nearest_int(steps.x) * step, nearest_int(steps.y) * step)
 }
 
 // How many degrees the pointer has gone round the nut.
 fn swing(nut: Pose, from: Spot, to: Spot) -> Int {
   (before, after) = (from - paths.center(nut), to - paths.center(nut))
-  whole((after.y.atan2(after.x) - before.y.atan2(before.x)).to_degrees())
+  nearest_int((after.y.atan2(after.x) - before.y.atan2(before.x)).to_degrees())
 }

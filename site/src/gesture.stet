@@ -1,7 +1,7 @@
 // What a press on the blank takes hold of.
 import ./paths
 import ./rules/outline { Placed }
-import ./rules/plane { Coordinate, Point, Spot, per_millimeter }
+import ./rules/plane { Coordinate, Point, Spot, nearest_int, per_millimeter }
 
 const bolt_radius = 1.4
 
@@ -55,8 +55,8 @@ fn pick(placed: [Placed], selected: Size, spot: Spot) -> Size? {
 
 // The nuts that cover a spot, with the smallest first.
 pub fn nuts_at(placed: [Placed], spot: Spot) -> List<Size> {
-  x = Coordinate.of(whole(spot.x * F64(per_millimeter))) else return []
-  y = Coordinate.of(whole(spot.y * F64(per_millimeter))) else return []
+  x = Coordinate.of(nearest_int(spot.x * F64(per_millimeter))) else return []
+  y = Coordinate.of(nearest_int(spot.y * F64(per_millimeter))) else return []
   var found = List<Size>()
   for i, nut in placed {
     if nut.contains(Point { x, y }) { found.push(i) }
@@ -64,5 +64,3 @@ pub fn nuts_at(placed: [Placed], spot: Spot) -> List<Size> {
 
   found.sorted_by(i => placed[i].nut.reach())
 }
-
-pub fn whole(number: F64) -> Int { number.round().to_int_clamped() }

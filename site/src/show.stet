@@ -4,7 +4,7 @@ import ./rules/compass { full_turn }
 import ./rules/gloves { Slip }
 import ./rules/grip { Play, Stops, Trial }
 import ./rules/loops { Loop }
-import ./rules/plane { Spot }
+import ./rules/plane { Spot, nearest_int }
 import ./rules/wrench { Wrench }
 
 const cutting_seconds = 1.3
@@ -89,8 +89,11 @@ pub data Motion { arrival: F64 = 1.0, turn: Int = 0, strain: F64 = 0.0, slide: S
 
 pub fn motion(trial: Trial, play: Play, progress: F64) -> Motion {
   arrival = eased(progress, 0.0, 0.14)
-  stops = trial.stops
-    else return Motion { arrival, turn: whole(F64(2 * full_turn) * eased(progress, 0.14, 1.0)) }
+  stops = trial.stops else return Motion {
+    arrival,
+    turn: nearest_int(F64(2 * full_turn) * eased(progress, 0.14, 1.0)),
+  }
+
   if trial.verdict is :slips(slip) {
     Motion { ..slipping(slip, stops, play, progress), arrival }
   } else {
@@ -109,7 +112,7 @@ fn slipping(slip: Slip, stops: Stops, play: Play, progress: F64) -> Motion {
   travel =
     F64(jam.turn) * eased(progress, 0.14, 0.26) + F64(play - jam.turn) * eased(progress, 0.5, 0.7)
   Motion {
-    turn: slip.way.sign() * whole(travel),
+    turn: slip.way.sign() * nearest_int(travel),
     strain: F64(slip.way.sign()) * tugs(min(progress, 0.42)),
     slide: slip.shift.in_millimeters() * -eased(progress, 0.42, 0.6),
   }
@@ -117,7 +120,7 @@ fn slipping(slip: Slip, stops: Stops, play: Play, progress: F64) -> Motion {
 
 fn back_and_forth(stops: Stops, progress: F64) -> Int {
   (ahead, behind) = (F64(stops.clockwise.turn), F64(stops.counterclockwise.turn))
-  whole(
+  nearest_int(
     ahead * eased(progress, 0.14, 0.26)
       - (ahead + behind) * eased(progress, 0.42, 0.56)
       + behind * eased(progress, 0.72, 0.86)
@@ -135,8 +138,6 @@ fn eased(progress: F64, start: F64, end: F64) -> F64 {
   t = ((progress - start) / (end - start)).clamp(0.0, 1.0)
   t * t * (3.0 - 2.0 * t)
 }
-
-fn whole(number: F64) -> Int { number.round().to_int_clamped() }
 
 // The part of the border that the torch has cut so far. The torch is at its end.
 pub fn torch_trail(border: Loop, progress: F64) -> List<Spot> {

@@ -1,5 +1,5 @@
 // Finds the walls of the opening: the parts of the outlines that have metal beside them.
-import ./cover { Stretch, Wedge, holds, is_inside, uncovered, whole }
+import ./cover { Stretch, Wedge, full_stretch, holds, is_inside, uncovered }
 import ./grip { is_metal }
 import ./outline { Placed, runs_clockwise }
 import ./plane { Edge, Fraction, Place, Point, Spot, along, in_millimeters, precedes, side }
@@ -45,7 +45,7 @@ spec fn is_walled(rim: Edge, owner: Int, walls: [Wall], outlines: [List<Wedge>])
 
 // Where two outlines share a wall, each covers the other's, so the earlier one keeps it.
 spec fn is_bare(rim: Edge, t: Fraction, owner: Int, outlines: [List<Wedge>]) -> Bool {
-  is_inside(whole, t) and every index, outline in outlines {
+  is_inside(full_stretch, t) and every index, outline in outlines {
     every wedge in outline {
       not holds(wedge, along(rim, t)) or (index >= owner and runs_along(wedge.rim, rim))
     }

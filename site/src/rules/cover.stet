@@ -37,7 +37,7 @@ spec fn is_on(stretch: Stretch?, t: Fraction) -> Bool {
   stretch is some(s) and not precedes(t, s.from) and not precedes(s.to, t)
 }
 
-pub const whole = Stretch { from: zero, to: one }
+pub const full_stretch = Stretch { from: zero, to: one }
 
 // Adding the tops and the bottoms gives a fraction between the two, and keeps its numbers small.
 pub fn Stretch.somewhere(self) -> Fraction {
@@ -50,12 +50,13 @@ pub fn Stretch.somewhere(self) -> Fraction {
 pub fn uncovered(edge: FineEdge, wedges: [Wedge]) -> List<Stretch> {
   claim every t: Fraction {
     (any stretch in result { is_inside(stretch, t) })
-      == (is_inside(whole, t) and every wedge in wedges { not holds(wedge, place_on(edge, t)) })
+      == (is_inside(full_stretch, t)
+        and every wedge in wedges { not holds(wedge, place_on(edge, t)) })
   }
 
   claim every stretch in result { precedes(stretch.from, stretch.to) }
 
-  var open: List<Stretch> = [whole]
+  var open: List<Stretch> = [full_stretch]
   for wedge in wedges {
     if open.is_empty() { break }
     if covered(edge, wedge) is some(hidden) { open = without(open, hidden) }
@@ -66,10 +67,10 @@ pub fn uncovered(edge: FineEdge, wedges: [Wedge]) -> List<Stretch> {
 
 fn covered(edge: FineEdge, wedge: Wedge) -> Stretch? {
   claim every t: Fraction {
-    is_on(result, t) == (is_on(whole, t) and holds(wedge, place_on(edge, t)))
+    is_on(result, t) == (is_on(full_stretch, t) and holds(wedge, place_on(edge, t)))
   }
 
-  first = try right_of(wedge.rim, edge, whole)
+  first = try right_of(wedge.rim, edge, full_stretch)
   second = try right_of(Edge { from: wedge.center, to: wedge.rim.from }, edge, first)
   right_of(Edge { from: wedge.rim.to, to: wedge.center }, edge, second)
 }
@@ -77,7 +78,7 @@ fn covered(edge: FineEdge, wedge: Wedge) -> Stretch? {
 // Narrows a stretch of `edge` to the part that's on `line` or to its right.
 fn right_of(line: Edge, edge: FineEdge, stretch: Stretch) -> Stretch? {
   claim every t: Fraction {
-    if is_on(whole, t) {
+    if is_on(full_stretch, t) {
       is_on(result, t) == (is_on(stretch, t) and side(line, place_on(edge, t)) >= 0)
     }
   }
@@ -163,7 +164,7 @@ pub spec fn is_clockwise(wedge: Wedge) -> Bool {
 }
 
 pub proof fn holds_its_rim(wedge: Wedge, t: Fraction) {
-  require is_clockwise(wedge) and is_inside(whole, t)
+  require is_clockwise(wedge) and is_inside(full_stretch, t)
   claim holds(wedge, along(wedge.rim, t))
 
   area = side(wedge.rim, Place { x: wedge.center.x, y: wedge.center.y, scale: 1 })

@@ -1,7 +1,7 @@
 // The harder test. In gloves the wrench wobbles, so it slides off a nut that a small shift would
 // let turn to the end of its play.
 import ./compass { Turn, full_turn }
-import ./cover { Wedge, is_inside, uncovered, whole }
+import ./cover { Wedge, full_stretch, is_inside, uncovered }
 import ./grip { Bites, Play, Trial, Verdict, Way, is_metal, is_outside, wedges_of }
 import ./outline { Placed }
 import ./plane { FineEdge, FinePoint, Fraction, Place, Spot, has_room_to_shift, place_on }
@@ -45,7 +45,7 @@ pub spec fn can_slip(
 spec fn clears(shift: Shift, sides: [FineEdge], placed: [Placed]) -> Bool {
   every side in sides {
     not is_metal(placed, moved(corner(side), shift)) and every t: Fraction {
-      not (is_inside(whole, t) and is_metal(placed, moved(place_on(side, t), shift)))
+      not (is_inside(full_stretch, t) and is_metal(placed, moved(place_on(side, t), shift)))
     }
   }
 }
@@ -237,14 +237,14 @@ fn corner_fits(side: FineEdge, shift: Shift, opening: [Wedge]) -> Bool {
 fn side_fits(side: FineEdge, shift: Shift, opening: [Wedge]) -> Bool {
   proved require has_room_to_shift(side)
   claim result == every t: Fraction {
-    not (is_inside(whole, t) and is_outside(opening, moved(place_on(side, t), shift)))
+    not (is_inside(full_stretch, t) and is_outside(opening, moved(place_on(side, t), shift)))
   }
 
   stretch = uncovered(shifted(side, shift), opening).first() else return true
 
   // Any point of the stretch is in metal.
   spec t = stretch.somewhere()
-  prove is_inside(whole, t) and is_outside(opening, place_on(shifted(side, shift), t))
+  prove is_inside(full_stretch, t) and is_outside(opening, place_on(shifted(side, shift), t))
   false
 }
 

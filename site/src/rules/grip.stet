@@ -1,7 +1,7 @@
 // The test that each nut gets: it's seated where it was placed, and twisted each way about its own
 // center, a tenth of a degree at a time, until it meets metal.
 import ./compass { full_turn }
-import ./cover { Wedge, holds, holds_its_rim, is_clockwise, is_inside, uncovered, whole }
+import ./cover { Wedge, full_stretch, holds, holds_its_rim, is_clockwise, is_inside, uncovered }
 import ./gloves { Slip }
 import ./outline { Placed, runs_clockwise }
 import ./plane { FineEdge, Fraction, Place, Spot, along, in_millimeters, place_on }
@@ -61,7 +61,9 @@ pub spec fn meets_metal(placed: [Placed], nut: Placed, way: Way, step: Step) -> 
 
 spec fn reaches_metal(placed: [Placed], edges: [FineEdge]) -> Bool {
   any edge in edges {
-    any t: Fraction { is_inside(whole, t) and is_metal(placed, place_on(edge, t)) }
+    any t: Fraction {
+      is_inside(full_stretch, t) and is_metal(placed, place_on(edge, t))
+    }
   }
 }
 
@@ -69,7 +71,7 @@ spec fn reaches_metal(placed: [Placed], edges: [FineEdge]) -> Bool {
 spec fn reaches_metal_at(placed: [Placed], edges: [FineEdge], spot: Spot) -> Bool {
   any edge in edges {
     any t: Fraction {
-      is_inside(whole, t)
+      is_inside(full_stretch, t)
         and is_metal(placed, place_on(edge, t))
         and identical(spot, in_millimeters(place_on(edge, t)))
     }
@@ -221,14 +223,14 @@ pub fn wedges_of(placed: [Placed]) -> List<Wedge> {
 fn contact(edges: [FineEdge], opening: [Wedge]) -> Spot? {
   claim (result is not none) == any edge in edges {
     any t: Fraction {
-      is_inside(whole, t) and is_outside(opening, place_on(edge, t))
+      is_inside(full_stretch, t) and is_outside(opening, place_on(edge, t))
     }
   }
 
   claim if result is some(spot) {
     any edge in edges {
       any t: Fraction {
-        is_inside(whole, t)
+        is_inside(full_stretch, t)
           and is_outside(opening, place_on(edge, t))
           and identical(spot, in_millimeters(place_on(edge, t)))
       }
@@ -249,7 +251,7 @@ pub proof fn admits(placed: [Placed], index: Size) {
   require index < placed.size
   claim every wedge in placed[index].outline() {
     every t: Fraction {
-      not (is_inside(whole, t) and is_metal(placed, along(wedge.rim, t)))
+      not (is_inside(full_stretch, t) and is_metal(placed, along(wedge.rim, t)))
     }
   }
 
@@ -259,7 +261,7 @@ pub proof fn admits(placed: [Placed], index: Size) {
 
   prove every wedge in placed[index].outline() {
     every t: Fraction {
-      if is_inside(whole, t) { holds(wedge, along(wedge.rim, t)) }
+      if is_inside(full_stretch, t) { holds(wedge, along(wedge.rim, t)) }
     }
   } by {
     holds_its_rim(wedge, t)

@@ -3,7 +3,7 @@ import random
 import ./jobs { Job }
 import ./layout { Layout, step }
 import ./nuts
-import ./outline { Nut, Placed, Pose }
+import ./outline { Corner, Nut, Placed, Pose }
 import ./plane { Spot }
 
 pub fn at(nut: Nut, x: F64, y: F64, degrees: Int = 0) -> Placed {
@@ -15,10 +15,20 @@ pub fn micrometers(millimeters: F64) -> Int { (millimeters * 1000.0).round().to_
 // An upright square whose sides have this length.
 pub fn block(side: F64) -> Nut { nuts.square(side / 2.0.sqrt()) }
 
+// No job has this nut. Its long way is across.
+pub fn diamond(size: F64) -> Nut {
+  corners = List.filled_by(4, i => Corner {
+    bearing: 900 * i,
+    reach: micrometers(size * [1.0, 0.55][i % 2]),
+  })
+
+  Nut { name: "Diamond", corners }
+}
+
 pub fn every_kind(size: F64) -> List<Nut> {
   [
     nuts.triangle(size), nuts.square(size), nuts.pentagon(size), nuts.hex(size),
-    nuts.octagon(size), nuts.worn(size), nuts.bar(size), nuts.diamond(size), nuts.star(size),
+    nuts.octagon(size), nuts.worn(size), nuts.bar(size), diamond(size), nuts.star(size),
     nuts.ratchet(size), nuts.cross(size), nuts.tri_wing(size), nuts.wing(size), nuts.spline(size),
     nuts.kite(size), nuts.one_flat(size),
   ]

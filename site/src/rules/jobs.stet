@@ -5,6 +5,7 @@ import ./layout { Layout }
 import ./nuts
 import ./opening { Area }
 import ./outline { Nut, Pose, Reach, blank_radius }
+import ./plane { nearest_int }
 
 // Each job can be done either way, and has separate stars for each.
 pub type Mode = plain | gloved
@@ -124,4 +125,4 @@ pub fn Job.is_its_layout(self, layout: Layout) -> Bool {
   layout.placed.map(it => it.nut) == @nuts() and layout.leeway == @leeway
 }
 
-fn far(factor: F64) -> Int { (factor * 2.0 * F64(blank_radius)).round().to_int_clamped() }
+fn far(factor: F64) -> Int { nearest_int(factor * 2.0 * F64(blank_radius)) }

@@ -1,4 +1,4 @@
-import ./cover { whole }
+import ./cover { full_stretch }
 import ./plane { Edge, Point }
 
 // Walls between numbered spots.
@@ -7,7 +7,7 @@ fn walls(pairs: [(Int, Int)]) -> List<Wall> {
   pairs.map(((from, to)) => Wall {
     owner: 0,
     rim,
-    stretch: whole,
+    stretch: full_stretch,
     from: Spot { x: F64(from) },
     to: Spot { x: F64(to) },
   })

@@ -1,7 +1,7 @@
 // The kinds of nut that the station uses. Sizes are in millimeters, from the center to a corner.
 import ./compass { full_turn, per_degree }
 import ./outline { Corner, Nut }
-import ./plane { per_millimeter }
+import ./plane { nearest_int, per_millimeter }
 
 pub fn triangle(size: F64) -> Nut { repeated("Triangle", 3, [(30.0, size)]) }
 pub fn square(size: F64) -> Nut { repeated("Square", 4, [(45.0, size)]) }
@@ -11,7 +11,6 @@ pub fn octagon(size: F64) -> Nut { repeated("Octagon", 8, [(22.5, size)]) }
 pub fn worn(size: F64) -> Nut { repeated("Worn nut", 12, [(15.0, size)]) }
 
 pub fn bar(size: F64) -> Nut { repeated("Bar", 2, [(20.0, size), (160.0, size)]) }
-pub fn diamond(size: F64) -> Nut { repeated("Diamond", 2, [(0.0, size), (90.0, size * 0.55)]) }
 pub fn star(size: F64) -> Nut { repeated("Star", 5, [(18.0, size * 0.52), (54.0, size)]) }
 pub fn ratchet(size: F64) -> Nut { repeated("Ratchet", 5, [(0.0, size), (8.0, size * 0.66)]) }
 
@@ -46,13 +45,11 @@ fn repeated(name: Str, times: Int, pattern: [(F64, F64)]) -> Nut {
   for repeat in 0..times {
     for (degrees, millimeters) in pattern {
       corners.push(Corner {
-        bearing: repeat * full_turn / times + whole(degrees * F64(per_degree)),
-        reach: whole(millimeters * F64(per_millimeter)),
+        bearing: repeat * full_turn / times + nearest_int(degrees * F64(per_degree)),
+        reach: nearest_int(millimeters * F64(per_millimeter)),
       })
     }
   }
 
   Nut { name, corners }
 }
-
-fn whole(number: F64) -> Int { number.round().to_int_clamped() }

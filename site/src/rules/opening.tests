@@ -1,9 +1,8 @@
 import ./helpers {
-  Sample, at, block, distance_to_border, encloses, corners_of, polygon, random_layout, spans,
-  union_area,
+  Sample, at, block, corners_of, diamond, distance_to_border, encloses, polygon, random_layout,
+  spans, union_area,
 }
 import ./jobs { Job }
-import ./nuts
 import ./plane { Spot }
 
 fn blocks(centers: [(F64, F64)]) -> Opening {
@@ -32,7 +31,7 @@ test "outlines that coincide, or share all or part of a side, make one hole" {
 test "outlines that are apart, or touch at only a point, are separate holes" {
   expect blocks([(0.0, 0.0), (4.001, 0.0), (10.0, 0.0)]).flaw() == :separate_holes(3)
   expect blocks([(0.0, 0.0), (4.0, 4.0)]).flaw() == :separate_holes(2)
-  tip_on_flat = [at(block(4.0), 0.0, 0.0), at(nuts.diamond(5.0), 7.0, 0.0)]
+  tip_on_flat = [at(block(4.0), 0.0, 0.0), at(diamond(5.0), 7.0, 0.0)]
   expect Opening(tip_on_flat).flaw() == :separate_holes(2)
 }
 

@@ -78,6 +78,8 @@ pub fn Edge.side_of_fine(self, point: FinePoint, scale: Scale) -> FineSide {
   (@to.x - @from.x) * (point.y - @from.y * scale) - (@to.y - @from.y) * (point.x - @from.x * scale)
 }
 
+pub fn nearest_int(number: F64) -> Int { number.round().to_int_clamped() }
+
 // A position in millimeters, for measuring and drawing. No verdict depends on one.
 pub data Spot { x: F64 = 0.0, y: F64 = 0.0 }
 pub Spot is vector

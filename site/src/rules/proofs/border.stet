@@ -35,7 +35,7 @@ proof fn step_keeps_side(line: Edge, from: Place, toward: Point, nearness: Nearn
 }
 
 proof fn holds_beside_its_rim(wedge: Wedge, t: Fraction, toward: Point, nearness: Nearness) {
-  require size(wedge) > 0 and is_inside(whole, t) and wedge.rim.side_of(toward) >= 0
+  require size(wedge) > 0 and is_inside(full_stretch, t) and wedge.rim.side_of(toward) >= 0
   claim holds(wedge, stepped(along(wedge.rim, t), toward, nearness))
 
   place = along(wedge.rim, t)

@@ -239,7 +239,7 @@ proof fn is_on_the_rim(wedge: Wedge, path: Edge, t: Fraction, line: Edge) {
   require holds(wedge, along(path, t)) and side(wedge.rim, along(path, t)) == 0
 
   spec met = along(wedge.rim, crossing(wedge.rim, path))
-  claim is_inside(whole, crossing(wedge.rim, path)) and side(path, met) == 0
+  claim is_inside(full_stretch, crossing(wedge.rim, path)) and side(path, met) == 0
   claim (side(line, met) < 0) == (side(line, along(path, t)) < 0)
 
   place = along(path, t)
