@@ -12,9 +12,9 @@ import ./help { Help }
 import ./outcome { StarRow }
 import ./panel { Panel }
 import ./rig
+import ./rig_view { Caption, TestRig }
 import ./rules/jobs { Job }
 import ./tools { Tools }
-import ./trial { Caption, TestRig }
 
 task on_arrival { arrival.open_page() }
 

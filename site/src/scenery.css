@@ -3,8 +3,8 @@
 .bevel { fill: none; stroke: #d3dded; stroke-width: 0.3; opacity: 0.7 }
 .scribed { fill: none; stroke: #1d2740; stroke-width: 0.09; opacity: 0.45 }
 .recess { fill: #1d2740; fill-opacity: 0.32; stroke: #1d2740; stroke-opacity: 0.35; stroke-width: 0.15 }
-.stamp { font: 700 1.45px var(--font-sans); letter-spacing: 0.4px; text-anchor: middle; fill: #2b3650 }
+.engraving { font: 700 1.45px var(--font-sans); letter-spacing: 0.4px; text-anchor: middle; fill: #2b3650 }
 
 @media (forced-colors: active) {
-  .stamp { fill: black }
+  .engraving { fill: black }
 }

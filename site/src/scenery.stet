@@ -52,7 +52,7 @@ pub view Metal(job: Job, hole: Str) {
   <path class="bevel" d={paths.blank}/>
   <circle class="scribed" r="21.2"/>
   <rect class="recess" x="30" y="-4.2" width="101" height="8.4" rx="4.2"/>
-  <text class="stamp">
+  <text class="engraving">
     <textPath href="#rim" startOffset="50%">
       "Nº {Int(job) + 1} · {job.title.upper_ascii()}"
     </textPath>

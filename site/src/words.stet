@@ -110,29 +110,33 @@ pub fn farewell(book: Logbook, mode: Mode) -> Text? {
   "The whole station is repaired, with {earned.sum()} of {stars(3 * earned.size, mode)}."
 }
 
-// This is none if no job lost a best. The gloved ones come first, since a list that ended with "in
-// gloves" would seem to say that of them all.
+// The gloved ones come first, since a list that ended with "in gloves" would seem to say that of
+// them all.
 pub fn lost_bests(lost: [Challenge]) -> Text? {
-  var others = lost.sorted_by(it => it.mode == :plain).map(title)
-  last = try others.pop()
-  if others.is_empty() {
-    return "Your best for {last} no longer passes the test, so it was removed."
-  }
-
-  "Your bests for {others.join(", ")} and {last} no longer pass the test, so they were removed."
+  loss(
+    "best",
+    lost.sorted_by(it => it.mode == :plain).map(title),
+    of_one: "no longer passes the test, so it was removed",
+    of_several: "no longer pass the test, so they were removed",
+  )
 }
 
 fn title(challenge: Challenge) -> Text {
   "{challenge.job.title}{if challenge.mode == :gloved { " in gloves" } else { "" }}"
 }
 
-// This is none if no job lost its layout.
 pub fn lost_layouts(lost: [Job]) -> Text? {
-  var others = lost.map(job => Text(job.title))
-  last = try others.pop()
-  if others.is_empty() {
-    return "Your saved layout for {last} couldn't be read, so it was reset."
-  }
+  loss(
+    "saved layout",
+    lost.map(job => Text(job.title)),
+    of_one: "couldn't be read, so it was reset",
+    of_several: "couldn't be read, so they were reset",
+  )
+}
 
-  "Your saved layouts for {others.join(", ")} and {last} couldn't be read, so they were reset."
+// Says what became of something of each job's. This is none if there are no jobs.
+fn loss(thing: Str, take titles: List<Text>, of_one: Str, of_several: Str) -> Text? {
+  last = try titles.pop()
+  if titles.is_empty() { return "Your {thing} for {last} {of_one}." }
+  "Your {thing}s for {titles.join(", ")} and {last} {of_several}."
 }

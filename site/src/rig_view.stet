@@ -1,4 +1,4 @@
-// The cut wrench, with a nut being tried in it.
+// Draws the rig: the cut wrench, with a nut being tried in it.
 import ./bench
 import ./gesture
 import ./paths
@@ -50,7 +50,7 @@ pub view TestRig(wrench: Wrench, scene: Scene, shown: [Size]) {
   if @has_verdict {
     <p
       class="ruling"
-      class.slipped={@trial.verdict != :gripped}
+      class.failed={@trial.verdict != :gripped}
       key={bench.selected}
       aria-hidden="true"
     >

@@ -29,7 +29,7 @@
   border: 3px solid; border-radius: 8px; background: rgb(14 21 38 / 0.92); color: var(--good); rotate: -3deg;
   font-size: clamp(1rem, 3.2vmin, 1.7rem); font-weight: 800; letter-spacing: 0.1em; text-transform: uppercase;
 }
-.ruling.slipped { color: var(--bad) }
+.ruling.failed { color: var(--bad) }
 
 @media (prefers-reduced-motion: no-preference) {
   .ruling { animation: stamp 0.16s ease-out }

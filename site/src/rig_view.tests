@@ -235,7 +235,7 @@ test "the verdict's stamp covers neither the engraved name nor the finding, zoom
   for _ in 0..2 {
     for (width, height) in [(1280, 800), (820, 480), (375, 667), (320, 568)] {
       tab.resize(width, height)
-      [stamp, name, finding, window] = [".ruling", ".stamp", ".caption", ".window"].map(
+      [stamp, name, finding, window] = [".ruling", ".engraving", ".caption", ".window"].map(
         it => tab.bounding_box(css(it))
       ) else panic("there are four")
       expect not stamp.overlaps(name) and not stamp.overlaps(finding)
