@@ -47,6 +47,13 @@ task read_on_waking {
   }
 }
 
+// This has to come after `other_tabs`, or it would save over damage before that had been seen.
+task keep_overruling {
+  run while saved.has_overruled_best
+
+  saved.overrule_again()
+}
+
 fn look_for_damage() { report(news_in(saved.logbook_text())) }
 
 fn news_in(text: Str) -> News {

@@ -230,6 +230,15 @@ test "they're told of damage that comes while the page is open, and keep the res
   expect stars(tab, 1) == "3 stars" and notices(tab).is_empty()
 }
 
+test "they're told of damage that comes along with a best that was removed before" {
+  tab = opened_with(`{"bests":{"handrail":null}}`)
+  tab.click("Dismiss")
+  tab.store(:local, "one-wrench", `{"drafts":{"antenna":[7]},"bests":{"handrail":null}}`)
+  wait(1s)
+  expect notices(tab) == ["Your saved layout for Antenna couldn't be read, so it was reset."]
+  expect stars(tab, 1) == "0 stars"
+}
+
 test "a best's spare outlasts any damage to the logbook, and the player is told once" {
   tab = open_link_to(three_star_handrail)
   cut_and_test(tab)

@@ -65,12 +65,10 @@ pub fn recheck() -> List<Challenge> {
   removed
 }
 
-// A tab that hadn't heard of the check may save the overruled bests again.
-task overrule_again {
-  run while @overruled.any(it => @slot.value.has(it))
+// A tab that hadn't heard of the check may save an overruled best again.
+pub live has_overruled_best = @overruled.any(it => @slot.value.has(it))
 
-  _ = @slot.change(it => it.recheck())
-}
+pub fn overrule_again() { _ = @slot.change(it => it.recheck()) }
 
 // Reads the spares, and saves the logbook with them. Its own bests have to have been checked, since
 // a spare that's the same as one of them isn't tested again.
