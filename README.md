@@ -1,125 +1,142 @@
 # One Wrench for Everything
 
-A puzzle in a web page. An astronaut can take only one wrench outside, so you overlay the station's odd nuts on a blank, and cut their combined shape as one hole. Each nut is then twisted in it, until it jams or spins free. Grip them all for a star, and make the opening small for two more. There are eight jobs, and a **Gloves** switch gives each a harder test, with its own stars.
+This is a puzzle in a web page, about making one shape do several jobs. An astronaut can take only one wrench outside, and the station's nuts come in many shapes. You overlay their outlines on a blank wrench, and cut the combined shape as one hole. Each nut is then twisted in it, until it jams or spins free. Grip them all for a star, and make the hole small for two more. There are eight jobs.
 
-    stet run --watch    # serves it at http://127.0.0.1:8080
-    stet test --scripts
-    stet prove
-    stet build && slow/racing-tabs.mjs
+## Your first wrench
 
-It's written in Stet, whose pages are experimental. It has only been tried in Chromium, and has to be served at the top of its site.
+The page is written in Stet, and needs node 22.15 or later. Start it from this folder:
 
-## How to play
+    stet run --watch
 
-Drag an outline to move it, and turn it by its knob or the wheel. The arrow keys, Q and E make fine moves, as do the buttons by the blank. Pick a buried nut from the list, or click the pile again. A white dot shows where the selected nut would bite clockwise, and a smaller red one counterclockwise. The dashed outlines show it at each end of its play. Then press **Cut and test**. When you cut again, the show passes over the nuts that you haven't moved and that are gripped both times. The test marks the clockwise jam with a ring and its arrowhead, and the counterclockwise one with a dot. A mark is green if it came within the play, and red if after. With **Gloves** on, the bench also says whether a nut with both dots would slip, and a solid red outline shows where to. Earned stars are solid and the rest hollow, in any colors. Gloved stars are blue, with four points. **How to play** lists the other keys.
+1. Open <http://127.0.0.1:8080/?wrench=handrail_0.0.0_0.0.0>. This is the first job, with the square nut in the middle of the hex.
+2. Press **Cut and test**, and watch. The hex is gripped, but the square spins free.
+3. Press **Back to the bench**, and then Shift+Down three times. That moves the square 3 mm toward a wall.
+4. Press **Cut and test** again. Both nuts are gripped, and the opening of 259.8 mm² earns three stars. The square meets metal after 9.0° each way, with 12° allowed.
 
-Your layouts and best wrenches are kept in the browser. A wrench that works can be sent as a link, or saved as a life-size SVG. Each job keeps one layout. Tabs that have the same job open follow each other, and a move in one clears Undo in the rest.
+To move a nut, drag it or use the arrow keys. To turn it, use its knob, the wheel, or Q and E. The buttons by the blank do the same, and **How to play** lists the other keys. To reach a buried nut, pick it from the list or click the pile again. A wrench that works can be sent as a link, or saved as a life-size SVG.
 
-A link's layout is kept apart from yours. You can move it, and cut it for its stars, but no move is saved, Undo stops at the link as it opened, and other tabs neither follow it nor disturb it. **Keep this layout** makes it your saved one, as a move that Undo takes back. **Back to my layout** puts it away, as does a reload or opening another job.
+## Words
+
+- The **bench** is the screen where you lay the nuts out, and a **layout** is where they all are.
+- The **opening** is the hole that a layout cuts.
+- The **play** is how far a job lets a nut turn before it has to meet metal. A **jam** is where it does.
+- The **show** is the animation after a cut, in which the nuts are tried one by one. It takes place in the **rig**, where a nut's **finding** says what happened to it.
+- The **Gloves** switch turns on a harder test, with its own stars. A job's **wobble** is how far the wrench may then shift on a nut.
+- A **best** is the smallest wrench that has gripped all of a job's nuts. The **logbook** keeps your bests and layouts in the browser.
+
+## How far it can be trusted
+
+It's proved, for every layout, that the hole is exactly the union of the outlines, that each verdict follows the rules, that the bench foretells it, and that entering a wrench in the logbook never costs a star. Measuring the area, the motion of a twist, and the page itself are only tested. The details come after the rules.
 
 ## The rules
 
-The brief gives the first three. It left the rest open.
+SPEC.md gives the union, the grip and the one verdict for each nut. It left the rest open.
 
-- The opening is exactly the union of the placed outlines.
-- A nut is gripped only if turning it about its own center meets metal within the job's play.
-- Every nut on the job's list gets one test and one verdict: gripped, too loose, spins free or, in gloves, slips.
-- A wrench has to tighten and loosen, so a nut has to meet metal within the play *both* ways. Just touching a wall isn't meeting it, but any metal counts, however shallow.
-- A dot shows exactly when the test would find that the selected nut meets metal that way within the play, and a jam at exactly the play counts. It sits at the spot that the test marks, where the nut first meets metal. The dots follow every move, even in a layout that can't be cut yet.
-- A layout can only be cut if it makes one hole. Outlines that touch at only a point are separate holes, and an island of metal is refused, since it would float away.
+### Cutting and testing
+
+- The opening is exactly the union of the placed outlines, once their corners are rounded to the micrometer.
+- It can only be cut if it's one hole. Outlines that touch at only a point are separate holes, and an island of metal is refused, since it would float away.
 - Every nut is always on the blank. In two jobs the bolts are down a shaft, and each center has to stay within 1 mm of the middle.
-- Stars go by the area as it's shown, to a tenth of a square millimeter. A wrench goes in the logbook as soon as it's cut, and its stars show once its test is over.
-- While the browser can save, a best stays, whatever another tab is opening, moving or cutting. Of two bests for one job and mode, the smaller stays. Two tabs that save at the same moment can overwrite each other's logbook, so each best that's cut also gets a spare copy, which only a smaller one replaces. A spare counts for just what its layout earns, as any saved best does. A layout has no spare, so such a clash can still take back a move.
-- When the page opens, each saved best counts for just what its layout earns if it's cut now, by its own test. One that grips every nut stays, with the area that's measured now. Any other is removed, and stays removed, as is one that can't be cut, or doesn't give each nut exactly one place where it has room. One notice names those jobs, says which bests were gloved, and stays until it's dismissed. A damaged best costs no other, saved layouts are left alone, and nothing else costs a job a star.
-- A saved layout that can't be read costs only itself. That job opens as it does for a new player, and every best and every other layout is read as usual. One notice names those jobs, stays until it's dismissed, and isn't repeated on the next visit.
-- Damage elsewhere in the logbook costs no readable best or layout either, even if the text is cut short or isn't JSON. The player is told that some of what was saved couldn't be read. They're told the same if a best is removed and its spare takes its place. A page that's open when damage comes says so too, and so does the next visit, unless something is saved first. As the page opens, the damaged text is set aside in the browser.
-- If no layout and no best can be read, and there's no spare, the page says so and starts afresh. It says so on each visit until something is saved, and the old text is then set aside in the browser. A new player is told nothing.
+- Every cut gives each of the job's nuts one fresh test and one verdict: gripped, too loose, spins free or, in gloves, slips.
+- A nut is gripped only if turning it about its own center meets metal within the play, both ways. A jam at exactly the play counts. Just touching a wall isn't meeting it, but any metal is, however shallow or brief. The outline that was cut is turned a tenth of a degree at a time, with its corners followed between the steps, and a jam's angle is rounded up to its step.
+- In gloves, a nut that would be gripped slips instead if, at either end of its play, its outline can be shifted to where it meets no metal. A shift is whole tenths of a millimeter across and down, or none at all, and its straight length is at most the wobble. Only where it ends counts. The finding gives the way and the length of the shortest, to a hundredth, and clockwise wins a tie.
 
-A placed nut's corners are rounded to the micrometer, and what's covered is then worked out exactly. That same outline is what's twisted. It goes a tenth of a degree at a time, and its corners are followed between the steps, so even a brief graze is a jam. A jam's angle is rounded up to its step.
+### Stars and the switch
 
-### Taps and clicks
+- A wrench that grips every nut earns a star, and any other earns nothing. The other two stars go by the job's targets, and the area as it's shown, to a tenth of a square millimeter.
+- Each job has separate targets, stars and bests with gloves and without, and neither best depends on the other once it's saved. A wrench that grips in gloves counts for both, and a plain one never earns a gloved star.
+- Earned stars are solid and the rest hollow, in any colors. Gloved stars are blue, with four points.
+- The tabs' stars, the gauge, the best, "Your best yet", the advice and the farewell follow the switch. The job's card shows the wobble while it's on.
+- The switch starts off, and doesn't follow other tabs. The next visit has it as it was last set, in any tab, by hand or by a link. Switching returns to the bench, even during a show. It moves no nut, and leaves Undo and a link's layout alone.
 
-- A tap or a click never changes a layout.
-- A finger that stays within 8 pixels of where it landed is a tap, at any zoom, on a nut or its knob. It selects as a still tap does. Once it has gone further, it's a drag until it lifts, measured from where it landed. A pen counts as a finger. A mouse drags once it has gone a quarter of a millimeter on the blank.
+### At the bench
+
+- A white dot shows exactly where the test would find the selected nut's clockwise jam, if that's within the play, and a smaller red one its counterclockwise jam. Dashed outlines show the nut at each end of its play.
+- In gloves, if there are both dots, the bench says whether the nut would slip. A solid red outline shows where to, at the end of its play. This and the dots follow every move, even during a drag or in a layout that can't be cut yet.
+- A drag is one step for Undo, and so is a run of nudges to one nut.
+- A click or a tap never changes a layout. It selects as a still one would, and only becomes a drag once a mouse has gone a quarter of a millimeter on the blank, or a finger or a pen has gone more than 8 pixels at any zoom. It's then a drag until it lifts, measured from where it landed.
 - A press takes hold of the selected nut's knob, or else of a nut that covers the spot. One whose bolt is there comes first, then the selected one, then the smallest. A drag moves that nut. A first click selects it, or the next in the pile if it was selected already and wasn't taken by its knob.
-- Clicks on one spot, with nothing else done in between, select every nut that covers it before any comes round again, from small to large, even on a bolt or a knob. So do taps. A click or a tap is on the same spot as the last if it's over the same nuts, and within the room that it has to slide.
+- Clicks or taps on one spot, with nothing else done in between, go through every nut that covers it, from small to large, even on a bolt or a knob. A spot is the same if it's over the same nuts, and nearer than a drag would be.
 
 ### The show
 
-- Every cut tests every nut afresh, and no verdict is carried over from an earlier one.
-- The show passes over a nut that the last cut gripped, that hasn't moved, and that's still gripped. Its verdict is in the list as soon as the hole is cut and cleared. Every other nut is shown exactly once, in the list's order, with no gaps, and under its number in the whole list. That includes one that hasn't moved, but has lost its grip. It's the same in gloves.
-- The last cut is the one that the list's "Last cut" speaks of, whether or not it was watched to the end. Opening another job, switching Gloves or reloading forgets it. A nut hasn't moved if its center and angle are as they were at that cut, whatever happened in between.
-- If there's no last cut, or no nut would be left to show, the whole show plays.
-- No new star, and no "Your best yet", appears before the show is over. Any nut can then be picked for its marks and its finding.
+- The show passes over a nut that the last cut gripped, that's still gripped, and whose center and angle are as they were then. Its verdict is listed as soon as the hole is clear. Every other nut is shown once, in the list's order, with no gaps, and under its number in the whole list. If there's no last cut, or no nut would be left, they're all shown.
+- The last cut, whose verdicts the list keeps, counts whether or not it was watched to the end. Opening another job, switching Gloves or reloading forgets it and its verdicts.
+- A wrench goes in the logbook as soon as it's cut, but no new star or "Your best yet" appears until the show is over. Any nut can then be picked for its marks and its finding.
+- A ring with an arrowhead marks the clockwise jam, and a dot the counterclockwise one. A mark is green if it came within the play, and red if after. When a nut slips, the wrench slides off, the nut turns to the end of its play, and they stay there.
 
-### In gloves
+### Layouts and links
 
-- A nut that would be gripped **slips** instead if, either way, its outline at the end of the play can be shifted to where it meets no metal. A shift is whole tenths of a millimeter across and down, or none at all, and its straight length is at most the job's wobble. Only where it ends counts, and just touching isn't meeting. The other verdicts are as without gloves.
-- The finding gives the length of the shortest such shift, to a hundredth, and which way the nut slips. Clockwise wins a tie. The show has the wrench slide off and the nut turn to the end of its play, and leaves them there.
-- When the selected nut has both dots, the bench says whether it would slip, and draws it at the end of its play, moved by the finding's shift. That's always for the layout as it is now, even during a drag or in one that can't be cut yet.
-- A wrench that grips every nut earns a gloved star, and two more by the job's gloved marks. It's also entered as a plain wrench, by the plain marks. Any other cut in gloves earns nothing, and a plain cut never earns a gloved star.
-- Each job keeps a gloved best beside its plain one, and neither depends on the other once it's saved. The tabs' stars, the gauge, the best, "Your best yet", the advice and the farewell follow the switch. The job's card shows the wobble while it's on.
-- The switch starts off, and doesn't follow other tabs. The next visit has it as it was last set, in any tab, by hand or by a link. Switching moves no nut, and leaves Undo and a link's layout as they were. It returns to the bench, even during a test, and clears the last cut's verdicts.
-- A link sets the switch as its wrench was cut. A gloved wrench's link ends in `_gloves`, and any other turns the switch off. A broken link leaves it alone, as does **Back to my layout**.
+- Each job keeps one saved layout. Tabs that have the same job open follow each other, and a move in one clears Undo in the rest.
+- A link's layout is kept apart from yours. You can move it, and cut it for its stars, but no move is saved, Undo stops at the link as it opened, and other tabs neither follow it nor disturb it. **Keep this layout** makes it yours, as a move that Undo takes back. **Back to my layout** puts it away, as does a reload or opening another job.
+- A gloved wrench's link ends in `_gloves` and turns the switch on, and any other turns it off. A broken link leaves the switch alone, as does **Back to my layout**.
+
+### The logbook
+
+- While the browser can save, a best stays until a smaller one replaces it, whatever another tab does. Two tabs that save at once can overwrite each other's logbook, so each best that's cut also gets a **spare** copy, which is kept the same way. A layout has none, so such a clash can still take back a move.
+- When the page opens, it **rechecks** each best and spare, which counts for just what its layout earns now, by its own test. One that grips every nut stays, with the area that's measured now. Any other is removed for good, as is one that can't be cut, or doesn't give each nut exactly one place where it has room. Saved layouts are left alone, and nothing else costs a job a star.
+- Damage costs only the best or layout that it's in, even if the text is cut short or isn't JSON. A job whose layout can't be read opens as it does for a new player. The damaged text is set aside in the browser as the page opens.
+- One notice names the jobs that lost a best, and says which were gloved. Another names those that lost a layout. A third says that some of what was saved couldn't be read, if there's other damage, or if a spare has replaced a removed best. Each stays until it's dismissed, and isn't repeated on the next visit.
+- If damage comes while the page is open, it says so. The next visit does too, unless something is saved first.
+- If no layout and no best can be read, and there's no spare, the page says that it's starting afresh. It does so on each visit until something is saved, and only then sets the old text aside. A new player is told nothing.
+
+## Known limits
+
+- The ring that marks an island can miss a curved one.
+- After a failed save, another tab's save stops the first from saving until it's reloaded. The player is warned, but loses what wasn't saved.
+- On a small phone held sideways, the show plays off the screen.
+- A cut doesn't end a run of nudges, so one Undo takes back both sides of it.
+- Job 5 earns one star with no move.
+
+Stet's pages are experimental. This one has only been tried in Chromium, and has to be served at the top of its site.
 
 ## What's proved
 
-These hold for every layout. They're about the answers that the rules work out, so they share three gaps, which are only tested:
+These are about the answers that the rules work out, and not about how the page asks for them, draws them or saves them. The files are in site/src/rules/, apart from show.stet and links.stet.
 
-- **The page.** That covers turning a drag or a key into a move, drawing and wording each answer, and saving the logbook and reading it back.
-- **The area.** Stars and bests are proved to follow the measured area, but the measuring isn't proved.
-- **The motion of a twist.** It's judged in steps of a tenth of a degree. A nut *meets metal* in a step if there's some on a side where the step ends, or on a corner's straight track during it. The proofs take those sides and tracks from the code. They don't show that each step has the right ones, or that clockwise and counterclockwise aren't swapped.
-
-The opening:
-
-- **A nut is tested in exactly the union of the outlines.** A point counts as metal just when it's in none of them (cover.stet, grip.stet).
-- **The hole that's cut is that same union.** Every wall has metal on one side and the opening on the other. No wall is missing: a straight path from the opening into metal crosses one, unless it's exactly in line with a center, a corner, or a point where two sides' lines cross (border.stet). A wrench's hole is one loop that has every wall once, and nothing else (loops.stet, wrench.stet).
-- **Every nut goes into the opening** where it was placed (grip.stet).
-
-The test:
-
-- **A nut keeps its shape, and turns about its own center.** Its corners are placed to the micrometer, and turned by a given angle to the nanometer (outline.stet). The angles go once round in 3,600 equal steps, to two parts in a billion (compass.stet).
-- **Without gloves, a nut is gripped exactly when it meets metal within the play, both ways.** It spins exactly when it meets none in a full turn (grip.stet).
-- **Each jam is the first step at which the nut meets metal that way,** within the play or after it. Its spot is a place where it does (grip.stet, wrench.stet).
-- **In gloves, a nut that would be gripped slips exactly when a shift within the wobble clears its outline of metal,** at either end of its play. Only shifts in whole tenths of a millimeter count. The slip that's found is a shortest one, and clockwise wins a tie. Gloves change no other verdict and no jam, and no nut slips without them (gloves.stet, wrench.stet).
-- **The bench foretells the test.** A nut has both dots exactly when it would be gripped without gloves, and each is at the spot that the test finds (grip.stet). In gloves, the bench finds the same slip as the test, or agrees that there's none, unless the nut would be too loose or spin. Then it has no answer (gloves.stet).
-- **A wrench has one verdict for each nut on its job's list.** It earns a star exactly when all of them are gripped. The other two go by its area, against the plain or the gloved marks. A layout that earns a gloved star also earns a plain one (wrench.stet).
-- **The show leaves out only nuts that pass again.** A nut is left out exactly when it has the center and angle that it had at the last cut, and both cuts grip it. If that would leave none, none is left out. The rest are listed once each, in the job's order (show.stet). Remembering the last cut, and playing that list, are only tested.
-
-Layouts and the logbook:
-
-- **Moving a nut changes no other,** and puts it just where it was asked to go if there's room. A nudge never goes backward, too far, or more to the side than ahead. No center leaves its shaft, and however a nut is twisted, no corner is more than a micrometer off the blank (layout.stet).
-- **A wrench becomes its job's best exactly when it grips every nut, and no best so far is as small.** A gloved wrench is tried against both bests, and a plain one only against the plain best. Its own area and layout are kept (logbook.stet), and laying it out again brings back that very layout (layout.stet).
-- **Entering a wrench or a layout in the logbook never makes a best worse, or costs a star** (logbook.stet). Stars can still be lost if the browser can't save, or if the page can read neither a best nor its spare.
-- **Taking in the spare copies leaves each job and mode with the smallest** of its own best and those spares, and changes nothing else (logbook.stet). Saving the spares, and reading them back, are only tested.
-- **Checking the logbook leaves only what's earned, and loses nothing that is.** Afterward, each best has the area and stars that cutting its layout gives, in gloves if it's a gloved best. One whose layout earns a star that way is always kept. The check lists exactly the bests that it removed, and changes no saved layout (logbook.stet). That the page runs it before showing a star is only tested.
-- **These don't panic,** unless memory runs out: moving a nut, finding its dots and its slip, tracing and measuring the hole, cutting, entering a wrench, checking the logbook, and reading a link. Finding the dots and a slip, tracing, cutting and that check also always end.
+- **The opening.** A point counts as metal just when it's in no outline, and every nut goes in where it was placed (cover.stet, grip.stet).
+- **The cut.** Every wall has metal on one side and the opening on the other. A straight path from the opening into metal crosses a wall, unless it's exactly in line with a center, a corner, or a point where two sides' lines cross (border.stet). A wrench's hole is one loop that has every wall once, and nothing else (loops.stet, wrench.stet).
+- **The nuts.** Each keeps its shape, and turns about its own center. Its corners are placed to the micrometer, and turned to the nanometer (outline.stet). The angles go once round in 3,600 equal steps, to two parts in a billion (compass.stet).
+- **The verdicts.** Each nut gets one verdict. Without gloves, it's gripped exactly when it meets metal within the play both ways, and spins exactly when it meets none in a full turn. Each jam is the first step that meets metal, at a spot where it does (grip.stet, wrench.stet).
+- **Gloves.** A nut slips exactly when the rule says, by a shortest shift. Gloves change no other verdict and no jam, and no nut slips without them (gloves.stet, wrench.stet).
+- **The bench.** The dots are exactly the test's jams within the play. With both, the bench finds the same slip as the test, or agrees that there's none (grip.stet, gloves.stet).
+- **The stars.** A wrench earns a star exactly when every nut is gripped, and the others follow its measured area. A layout that earns a gloved star also earns a plain one (wrench.stet).
+- **The show's list.** It has just the nuts that the rule says, once each and in order (show.stet).
+- **Moves.** Moving a nut changes no other, and puts it where it was asked to go if there's room. A nudge never goes backward, too far, or more to the side than ahead. No center leaves its shaft, and however a nut is twisted, no corner is more than a micrometer off the blank (layout.stet).
+- **Bests.** A wrench becomes a best exactly when it counts for that job and mode, and no best so far is as small. Its own area and layout are kept, and laying it out again brings back that very layout. Taking in the spares leaves the smallest. Only the recheck can make a best worse (logbook.stet, layout.stet). Stars can still be lost if the browser can't save, or if neither a best nor its spare can be read.
+- **The recheck.** It leaves each best with just the area and stars that cutting its layout gives, never removes one that earns a star, lists exactly those that it removed, and changes no saved layout (recheck.stet).
+- **No panics,** unless memory runs out, in moving a nut, finding its dots and its slip, tracing and measuring the hole, cutting, entering a wrench, rechecking, or reading a link (links.stet). Finding the dots and a slip, tracing, cutting and rechecking also always end.
 
 ## What's checked as it runs
 
-- That the walls join up into loops. Joining is proved to give up only if more walls arrive at some point than leave it. That shouldn't happen, and no test has seen it, but it isn't proved. The page would then refuse the cut, and ask for a nudge.
-- That the page cuts a layout of the job's own nuts, and only moves or draws a nut that's on the list. The page's handlers and views aren't proved never to panic. Page tests check these two after every event, and also that the wrench on show is the layout on the bench, that the last cut was made in this job and with the switch as it is now, and that the logbook already has it or a better one, if it grips.
-- That each nut's corners go once round its center. This is checked when the page is built.
+- The walls have to join up into loops. Joining is proved to give up only if more walls arrive at some point than leave it, which no test has seen. The page would then refuse the cut, and ask for a nudge.
+- The page's handlers and views aren't proved never to panic. After every event, page tests check that the layout has the job's own nuts, that one of them is selected, that the wrench on show is that layout, that the last cut was made in this job and mode, and that the logbook already has it or a better one, if it grips.
+- The build checks that each nut's corners go once round its center.
 
 ## What's only tested
 
-- The area, on which the second and third stars and the logbook depend. It's added up from the loops in floats. On generated layouts of every job, it's compared with an exact model to a billionth of a square millimeter, and what's shown has to be the nearest tenth.
-- That a twist's sides and tracks find just what a smoothly turning nut would meet. On tight layouts of every job, a separate model agrees within the play, to ten nanometers.
-- That the shifts are judged as a rigid nut would find them. On tight layouts of every job, a separate model that tries every shift agrees on each slip.
-- That no two walls overlap, that a layout which makes one hole is never refused, and whether a refused one has separate holes or islands. Where holes touch at single points to make a ring, the refusal may count too few of them.
-- Writing the loops as SVG. Tests read back the hole on the bench, on the cut wrench and in the saved drawing, and compare what it fills with the outlines.
-- That a nut which is pulled too far stops near the edge, toward the pointer, and that a nudge slides round the edge.
-- That each job can be done for three stars, with gloves and without, and that the wobbles and marks are the owner's. A search found those layouts, so a smaller opening may exist.
-- That nothing done in a link's layout changes the saved one until it's kept. Two tabs are compared with a model through 500 random steps.
-- That no tab costs another a best. Three tabs, each with its own copy of the storage, cut and save at random before they hear from each other. slow/racing-tabs.mjs races two real ones in Chromium, and the gate doesn't run it. A tab that's still open from before there were spares saves none for its own cuts.
-- That damage costs only the entry that it's in. Entries are replaced with junk at random, and the text is cut or garbled at random points.
-- That with forced colors, light or dark, the text is easy to read, the gauge has its bar, and only earned stars are solid. test/high-contrast.mjs reads Chromium's pixels for that, in the first job.
-- That a tap moves nothing, on three screens at both zooms, and that clicks go round the pile, at the bolts and knobs of four jobs and at random spots. Touch is emulated, and a pen isn't tried.
-- That the show plays each nut on its list once, with no gaps, and lists the other verdicts as soon as the hole is clear. Its timing is tried on every choice of seven nuts. Page tests watch whole shows, and check every tenth of a second that no new star or "Your best yet" has appeared.
-- The page: dragging, touch, keys, undo, the show, saving, other tabs, links, the switch, the notices, the fit on a phone, and the figures, dots, slips and marks, which tests read back and compare with answers worked out by hand. That a drag stays smooth is only measured, with `stet profile`: a move takes about 7 ms of script for a nut that spins free in the first job. In gloves it takes 3 to 5 ms in the last job's best layout, and 9 ms in the worst of 1,500 generated ones. So is opening promptly: with sixteen bests, the page's script takes 90 to 130 ms in all.
+- **The area** is added up in floats. On generated layouts of every job, it matches an exact model to a billionth of a square millimeter, and is shown to the nearest tenth.
+- **The motion of a twist.** In the proofs, a nut meets metal in a step if there's some on a side where the step ends, or on a corner's straight track during it. They don't show that those are the right sides and tracks, or that the two ways aren't swapped. On tight layouts of every job, separate models agree on the jams within the play, to ten nanometers, and on each slip.
+- **Refusals.** Tests check that no two walls overlap, that one hole is never refused, and that a refusal gives the right reason. Where holes touch at single points to make a ring, it may count too few.
+- **The jobs.** Each can be done for three stars, with gloves and without, and has the owner's wobble and targets. A search found those layouts, so smaller ones may exist.
+- **Other tabs.** Two tabs with links are compared with a model through 500 random steps, and three cut and save at random before they hear from each other. A tab that's still open from before there were spares saves none.
+- **Saving and damage.** Entries are replaced with junk, and the text is cut or garbled at random. Saving the spares, and running the recheck before any star shows, are only tested too.
+- **The page.** Tests read back the figures, dots, slips, marks, notices and SVG, and compare them with answers worked out by hand or by a model. They cover dragging to the edge, keys, Undo, taps, the pile, links, the switch, the last cut, whole shows and the fit on a phone. Touch is emulated, and a pen isn't tried. test/high-contrast.mjs reads Chromium's pixels with forced colors.
+- **Speed** is only measured, with `stet profile`. A move takes 3 to 9 ms of script, and opening with sixteen bests takes 90 to 150 ms.
 
 ## The code
 
-site/src/rules/ has the geometry and the scoring, with no vars or views. Start at cover.stet, on which both the cut and the test are built. grip.stet has the plain test, and gloves.stet the harder one. salvage.stet takes a damaged logbook apart. The longer proofs are in site/src/rules/proofs/. In site/src/, bench.stet, rig.stet, saved.stet and spares.stet hold the state, arrival.stet checks the logbook as the page opens, show.stet picks the nuts to show and times them, and board.stet, trial.stet and panel.stet are the main views.
+    stet prove
+    stet test --scripts
+    stet build && slow/racing-tabs.mjs    # races two real tabs, which the tests don't
+
+site/src/rules/ has the geometry, the scoring and the logbook, with no vars or views. Start at plane.stet and cover.stet, on which both the cut and the test are built. The longer proofs are in its proofs/ folder. The page is in site/src/:
+
+- arrival.stet has all that happens as the page opens, in order. saved.stet and spares.stet use the browser's storage.
+- bench.stet has what's on the bench. It leaves Undo to history.stet, saving and links to draft.stet, and the pointer to gesture.stet, drag.stet and pile.stet.
+- rig.stet has the last cut, and show.stet picks the nuts to show and times them.
+- board.stet draws the bench, rig_view.stet the rig, and panel.stet the job's card.
+
+Tests are filed by subject. The page tests share player.tests and layouts.tests.
 
 The page uses Stet's look, icons, tabs, dialog, toasts, tooltips, shortcuts and extra/undo. It leaves out extra/zoomable and extra/gestures, which pan on a drag, since here a drag moves a nut. It also leaves out extra/data_table, since the list of nuts is a picker, with nothing to sort or filter.
