@@ -3,7 +3,7 @@ import icons { Icon }
 import ./bench
 import ./rig
 import ./rules/jobs { Mode }
-import ./rules/wrench { Stars, Wrench }
+import ./rules/wrench { Stars }
 import ./saved
 import ./words
 

@@ -1,5 +1,5 @@
 // Shapes as the text of SVG paths, in millimeters.
-import ./rules/compass { Turn, full_turn }
+import ./rules/compass { full_turn }
 import ./rules/opening { Opening }
 import ./rules/outline { Nut, Placed, Pose }
 import ./rules/plane { Spot, per_millimeter, zero }

@@ -112,7 +112,7 @@ test "after anything else, or at another spot, a click is a first click again" {
   }
 }
 
-test "a right click or the job's own tab doesn't end a run of clicks, but a key that's idle does" {
+test "a run of clicks outlasts a right click or the job's own tab, but not keys that change nothing" {
   set_time_limit(120s)
   tab = open_link_to(three_star_everything)
   for (steps, expected) in [

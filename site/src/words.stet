@@ -1,7 +1,7 @@
 // How the page words its figures and findings.
 import ./rules/challenge { Challenge }
 import ./rules/gloves { Slip }
-import ./rules/grip { Stops, Trial, Verdict }
+import ./rules/grip { Trial, Verdict }
 import ./rules/jobs { Job, Mode }
 import ./rules/logbook { Logbook }
 import ./rules/opening { Area, Flaw }

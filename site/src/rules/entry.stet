@@ -22,7 +22,7 @@ pub fn entries_for(wrench: Wrench) -> List<Entry> {
 
 pub fn Entry.rivals(self, other: Entry) -> Bool { @challenge == other.challenge }
 
-// This is as the opening check would leave it in a logbook.
+// This is as `Logbook.recheck` would leave it.
 pub fn Entry.rechecked(self) -> Entry? {
   Entry { ..self, best: try as_earned(@challenge, copy @best) }
 }

@@ -1,6 +1,6 @@
 // The harder test. In gloves the wrench wobbles, so it slides off a nut that a small shift would
 // let turn to the end of its play.
-import ./compass { Turn, full_turn }
+import ./compass { full_turn }
 import ./cover { Wedge, full_stretch, is_inside, uncovered }
 import ./grip { Bites, Play, Trial, Verdict, Way, is_metal, is_outside, wedges_of }
 import ./outline { Placed }

@@ -1,7 +1,7 @@
 // A nut's shape, and its outline once it has been put somewhere on the blank.
 import json { Json }
 import ./compass {
-  Component, Direction, Turn, direction, full_turn, half_turn, per_degree, steps_are_equal, unit,
+  Direction, Turn, direction, full_turn, half_turn, per_degree, steps_are_equal, unit,
 }
 import ./cover { Wedge }
 import ./plane {
